@@ -1,0 +1,37 @@
+// An admin adds accounts, and hands out their tokens.
+import error
+import json { Json }
+import sql { Row }
+import server/auth
+import server/db { Tx }
+import server/http { Created, Staff }
+import server/verbs { Verbs }
+import /src/access { Role }
+
+pub fn add_routes(edit router: http.Router<Text>) {
+  router.change("POST /accounts", add_account)
+  router.change("POST /accounts/:id/token", replace_token)
+}
+
+type AccountName = Text where 1 <= it.char_count() <= 100
+
+data NewAccount is Json { name: AccountName, role: Role }
+data Account is Json, Row { id: Int, name: Text, role: Role }
+
+fn add_account(admin: Staff<Text>, edit tx: Tx, new: NewAccount) -> Created<Account> {
+  added = tx.execute_one<Account>("""
+    insert into {access.accounts_for_admin(admin)} (name, role) values ({new.name}, {new.role})
+    on conflict (name) do nothing returning *
+    """)
+
+  Created(added else fail error.conflict("An account has that name already.", code: "name_taken"))
+}
+
+// The account's last token stops working.
+fn replace_token(admin: Staff<Text>, edit tx: Tx, id: Int) -> http.Response {
+  token = auth.new_token()
+  tx.must_change(
+    "update {access.accounts_for_admin(admin)} set token_hash = {token.hash} where id = {id}"
+  )
+  http.json_with_token(201, "token", token)
+}

@@ -1,0 +1,49 @@
+// These tests run the real server beside an empty database, on a simulated network and clock.
+import json
+import keys { FakeKeys }
+import server/db { Schema }
+import server/scenarios { Reply, TestClient, anonymous, as_user }
+import server/test_db
+
+with scenarios
+
+const admin_token: Str = "the admin's token for tests"
+
+// The test database accepts any client, so its password is empty.
+with Keys, KeyChecks =
+  FakeKeys.with_keys([("DATABASE_URL", "".bytes), ("ADMIN_TOKEN", admin_token.bytes)])
+
+fn with_server(scene: fn()) { test_db.run(main, database.Migrations.steps, scene) }
+
+fn with_token(name: Str, token: Str) -> TestClient {
+  as_user(name).with_header("authorization", "Bearer {token}")
+}
+
+fn admin() -> TestClient { with_token("admin", admin_token) }
+
+fn add_coach(name: Str) -> TestClient {
+  body = json.object().text("name", name).text("role", "coach").finish()
+  id = admin().post("/accounts", body).int_at("id")
+  with_token(name, admin().post("/accounts/{id}/token", "").text_at("token"))
+}
+
+// ## Accounts and problems
+
+test "only an admin hands out tokens, and a new token ends the last one" {
+  with_server(() => {
+    ann = add_coach("ann")
+    expect anonymous().post("/problems", `{"title":"Sums"}`).status() == 401
+    expect ann.post("/accounts", `{"name":"bo","role":"admin"}`).status() == 403
+    expect ann.post("/accounts/2/token", "").status() == 403
+    expect admin().post("/accounts/2/token", "").status() == 201
+    expect ann.post("/problems", `{"title":"Sums"}`).status() == 401
+  })
+}
+
+test "a coach is the author of the problem that they create, and a repeat makes no second one" {
+  with_server(() => {
+    ann = add_coach("ann")
+    expect ann.post("/problems", `{"title":"Sums"}`).int_at("author_id") == 2
+    expect ann.post("/problems", `{"title":"Sums"}`).text_at("code") == "title_taken"
+  })
+}
