@@ -1,0 +1,63 @@
+// Tests, groups, and which of them go together. Membership is worked out from the limits whenever
+// it's needed, and is never stored, so it can't fall behind a change.
+import json { Json }
+import ./names { Name }
+
+pub type Amount = Int where it >= 0
+pub type Points = Int where 0 <= it <= 100
+
+// The one measure that the service takes itself. A coach declares the others, such as n.
+pub const bytes_measure: Str = "bytes"
+
+pub data Test {
+  number: Int,
+  name: Name,
+  digest: Text,  // The input's SHA-256, in hex.
+  bytes: Amount,
+  sizes: Map<Name, Amount> = Map(),
+  kept_out_of: List<Name> = [],  // The groups that a coach has taken it out of.
+}
+
+pub data Limit is Json { measure: Name, min: Amount = 0, max: Amount? = none }
+pub data Group is Json { name: Name, points: Points, limits: List<Limit> = [] }
+
+pub fn Test.size_of(self, measure: Name) -> Amount? {
+  claim result == if measure == "bytes" { some(@bytes) } else { @sizes.get(measure) }
+
+  if measure == bytes_measure { @bytes } else { @sizes.get(measure) }
+}
+
+// A size that was never declared satisfies no limit.
+pub fn Test.satisfies(self, limit: Limit) -> Bool {
+  size = @size_of(limit.measure) else return false
+  size >= limit.min and (if limit.max is some(most) { size <= most } else { true })
+}
+
+pub fn Test.fits(self, group: Group) -> Bool { group.limits.all(limit => @satisfies(limit)) }
+
+pub fn Test.belongs_to(self, group: Group) -> Bool {
+  claim result == (is_within_limits(self, group) and not @kept_out_of.has(group.name))
+
+  @fits(group) and not @kept_out_of.has(group.name)
+}
+
+spec fn is_within_limits(test: Test, group: Group) -> Bool {
+  every limit in group.limits {
+    test.size_of(limit.measure) is some(size)
+      and limit.min <= size
+      and not (limit.max is some(most) and most < size)
+  }
+}
+
+// The numbers of the group's tests.
+pub fn Group.members(self, tests: [Test]) -> List<Int> {
+  claim every number in result {
+    any test in tests { test.number == number and is_within_limits(test, self) }
+  }
+
+  claim every test in tests {
+    if test.belongs_to(self) { result.has(test.number) }
+  }
+
+  tests.filter_map(test => if test.belongs_to(self) { test.number } else { none })
+}
