@@ -1,5 +1,6 @@
 // Who is calling. Everyone who has an account is a coach of the same team.
 
+import error
 import json { Json }
 import keys
 import sql { Row }
@@ -37,6 +38,15 @@ pub type Coach = MaybeStaff<Text>
 
 pub fn account_id(coach: Coach) -> Int {
   coach.caller.id.to_int() else panic("sign_in only gives ids that are numbers")
+}
+
+// Who may make a change. An admin may do whatever a problem's author may.
+pub type Right = any_coach | author
+
+pub fn check_right(coach: Coach, right: Right, author_id: Int) {
+  if right is :author and coach.staff is none and account_id(coach) != author_id {
+    fail error.forbidden("Only the problem's author may do that.", code: "not_author")
+  }
 }
 
 pub type Accounts {}

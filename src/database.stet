@@ -1,5 +1,6 @@
 // The tables.
 import server/db
+import server/db_rules
 
 pub type Migrations {}
 
@@ -28,6 +29,23 @@ pub Migrations is db.Schema {
           title text not null unique,
           author_id bigint not null references account)
         """,
+    ),
+    db.step(
+      "create_scoring_group",
+      """
+        create table scoring_group (
+          problem_id bigint not null references problem on delete cascade,
+          position integer not null,
+          name text not null,
+          points integer not null check (points between 0 and 100),
+          limits jsonb not null,
+          primary key (problem_id, name))
+        """,
+    ),
+    db_rules.always(
+      "points_total_100",
+      "problem",
+      "100 = (select sum(points) from scoring_group where problem_id = problem.id)",
     ),
   ]
 }

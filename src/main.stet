@@ -13,6 +13,7 @@ import ./access { Role }
 import ./database
 import ./api/accounts
 import ./api/problems
+import ./api/refusals
 
 fn add_routes(edit router: http.Router<Text>) {
   // No write needs a key, since a repeat either sets the same values or is refused as a duplicate.
@@ -51,7 +52,7 @@ fn main() {
         port,
         http_config,
         request => access.sign_in(request, admin_token),
-        http.json_errors,
+        refusals.respond,
         add_routes,
       )
     }

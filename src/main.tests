@@ -1,4 +1,5 @@
 // These tests run the real server beside an empty database, on a simulated network and clock.
+import error
 import json
 import keys { FakeKeys }
 import server/db { Schema }
@@ -45,5 +46,75 @@ test "a coach is the author of the problem that they create, and a repeat makes 
     ann = add_coach("ann")
     expect ann.post("/problems", `{"title":"Sums"}`).int_at("author_id") == 2
     expect ann.post("/problems", `{"title":"Sums"}`).text_at("code") == "title_taken"
+  })
+}
+
+// Returns the new problem's path.
+fn add_problem(author: TestClient, title: Str = "Sums") -> Text {
+  "/problems/{author.post("/problems", json.object().text("title", title).finish()).int_at("id")}"
+}
+
+test "every coach sees a problem, and only its author or an admin can delete it" {
+  with_server(() => {
+    (ann, bo) = (add_coach("ann"), add_coach("bo"))
+    (sums, paths) = (add_problem(ann), add_problem(ann, "Paths"))
+    expect bo.get("/problems").text_at("items.1.title") == "Paths"
+    expect bo.delete(sums).status() == 403
+    expect ann.delete("{sums}?dry_run=true").status() == 204 and ann.get(sums).status() == 200
+    expect ann.delete(sums).status() == 204 and admin().delete(paths).status() == 204
+    expect ann.get(sums).status() == 404 and ann.get("/problems").int_at("items.size") == 0
+  })
+}
+
+// ## Groups
+
+// The group small is worth 30 points and has n up to `most`, and full has every test.
+fn two_groups(most: Int = 10) -> Text {
+  small = `{"name":"small","points":30,"limits":[{"measure":"n","max":MOST}]}`
+  `{"groups":[SMALL,{"name":"full","points":70}]}`.replace("SMALL", small).replace("MOST", "{most}")
+}
+
+test "a problem starts with one group, and only its author can replace that" {
+  with_server(() => {
+    (ann, bo) = (add_coach("ann"), add_coach("bo"))
+    sums = add_problem(ann)
+    expect bo.put("{sums}/groups", two_groups()).status() == 403
+    expect ann.put("{sums}/groups?dry_run=true", two_groups()).status() == 204
+    expect ann.put("{sums}/groups?dry_run", two_groups()).status() == 400
+    expect ann.get(sums).int_at("groups.0.points") == 100
+
+    expect ann.put("{sums}/groups", two_groups()).status() == 204
+    expect bo.get(sums).int_at("groups.0.limits.0.max") == 10
+    expect bo.get(sums).text_at("groups.1.name") == "full"
+  })
+}
+
+test "groups that make no sense are refused, with the reason" {
+  with_server(() => {
+    ann = add_coach("ann")
+    path = "{add_problem(ann)}/groups"
+    short = ann.put(path, two_groups().replace("70", "69"))
+    expect short.status() == 400
+    expect short.text_at("error") == "The groups are worth 99 points, and have to be worth 100."
+    expect ann.put(path, `{"groups":[]}`).text_at("code") == "wrong_total"
+    expect ann.put(path, two_groups().replace("full", "small")).text_at("code") == "repeated_group"
+
+    backward = two_groups().replace(`"max"`, `"min":11,"max"`)
+    expect ann.put(path, backward).text_at("code") == "empty_range"
+    expect ann.put(path, two_groups().replace("30", "-30").replace("70", "130")).status() == 400
+  })
+}
+
+test "the database itself refuses points that don't total 100" {
+  with_server(() => {
+    _ = add_problem(admin())
+    with db.Pool = db.new_pool(), db.Db = test_db.of_scene() {
+      expect db.execute("update scoring_group set points = 99") fails error.Error {
+        status: 500,
+        ..,
+      }
+    }
+
+    expect admin().get("/problems/1").int_at("groups.0.points") == 100
   })
 }

@@ -1,0 +1,27 @@
+// The one path by which routes change a problem.
+import server/db { Tx }
+import server/http
+import /src/access { Coach, Right }
+import /src/rules/problem { Problem }
+import /src/rules/refusal { Refusal }
+import /src/store
+import ./refusals
+
+// A dry run gets the reply that the change would, and saves nothing. An empty value is refused, so
+// that a bare `?dry_run` isn't taken for the real thing.
+pub data Mode is http.Query { dry_run: Bool = false }
+
+pub fn apply(
+  edit tx: Tx,
+  coach: Coach,
+  right: Right,
+  id: Int,
+  mode: Mode,
+  change: fn(edit Problem) fails Refusal,
+) {
+  locked = store.lock(edit tx, id)
+  access.check_right(coach, right, locked.heading.author_id)
+  var after = copy locked.problem
+  change(edit after) catch refused { fail refusals.explain(refused) }
+  if not mode.dry_run { store.save(edit tx, locked, after) }
+}

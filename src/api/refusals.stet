@@ -1,0 +1,29 @@
+// Puts a refusal into words, and into JSON that a client can act on.
+import error
+import json { Json }
+import server/http
+import /src/rules/refusal { Refusal }
+
+data Explanation is Json { error: Text, code: Text }
+
+// The explanation has names that people chose, so it travels as an attachment, which isn't logged.
+fn refuse(status: u16, code: Str, message: Str) -> error.Error {
+  body = json.encode(Explanation { error: message, code })
+  error.with_attachment(error.new(status, "a rule refused it"), "explanation", body.into_bytes())
+}
+
+// Makes the response for every failure.
+pub fn respond(request: http.Request, failure: error.Error) -> http.Response {
+  (_, body) = failure.attachments().first() else return http.json_errors(request, failure)
+  http.bytes(failure.status, "application/json", copy body)
+}
+
+pub fn explain(refused: Refusal) -> error.Error {
+  match refused {
+    :wrong_total(total) =>
+      refuse(400, "wrong_total", "The groups are worth {total} points, and have to be worth 100.")
+    :repeated_group(name) => refuse(400, "repeated_group", "Two groups are named {name}.")
+    :empty_range(group, measure) =>
+      refuse(400, "empty_range", "In group {group}, the min of {measure} is above its max.")
+  }
+}
