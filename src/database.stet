@@ -47,5 +47,27 @@ pub Migrations is db.Schema {
       "problem",
       "100 = (select sum(points) from scoring_group where problem_id = problem.id)",
     ),
+    db.step(
+      "create_test",
+      """
+        alter table problem add next_number bigint not null default 1;
+        create table test (
+          problem_id bigint not null references problem on delete cascade,
+          number bigint not null,
+          name text not null,
+          digest text not null,
+          bytes bigint not null check (bytes >= 0),
+          sizes jsonb not null,
+          kept_out_of text[] not null,
+          primary key (problem_id, number),
+          unique (problem_id, digest));
+        create table test_input (
+          problem_id bigint not null,
+          digest text not null,
+          content bytea not null,
+          primary key (problem_id, digest),
+          foreign key (problem_id, digest) references test (problem_id, digest) on delete cascade)
+        """,
+    ),
   ]
 }

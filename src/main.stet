@@ -14,6 +14,7 @@ import ./database
 import ./api/accounts
 import ./api/problems
 import ./api/refusals
+import ./api/test_cases
 
 fn add_routes(edit router: http.Router<Text>) {
   // No write needs a key, since a repeat either sets the same values or is refused as a duplicate.
@@ -21,6 +22,7 @@ fn add_routes(edit router: http.Router<Text>) {
 
   accounts.add_routes(edit router)
   problems.add_routes(edit router)
+  test_cases.add_routes(edit router)
   router.health("/healthz", () => true)
 }
 

@@ -79,11 +79,11 @@ test "a problem starts with one group, and only its author can replace that" {
     (ann, bo) = (add_coach("ann"), add_coach("bo"))
     sums = add_problem(ann)
     expect bo.put("{sums}/groups", two_groups()).status() == 403
-    expect ann.put("{sums}/groups?dry_run=true", two_groups()).status() == 204
+    expect ann.put("{sums}/groups?dry_run=true", two_groups()).status() == 200
     expect ann.put("{sums}/groups?dry_run", two_groups()).status() == 400
     expect ann.get(sums).int_at("groups.0.points") == 100
 
-    expect ann.put("{sums}/groups", two_groups()).status() == 204
+    expect ann.put("{sums}/groups", two_groups()).status() == 200
     expect bo.get(sums).int_at("groups.0.limits.0.max") == 10
     expect bo.get(sums).text_at("groups.1.name") == "full"
   })
@@ -116,5 +116,65 @@ test "the database itself refuses points that don't total 100" {
     }
 
     expect admin().get("/problems/1").int_at("groups.0.points") == 100
+  })
+}
+
+// ## Tests
+
+// The input is the same as the name.
+fn add_test(coach: TestClient, problem: Str, name: Str, n: Int) -> Reply {
+  body = json.object().text("name", name).text("input", name)
+  coach.post("{problem}/tests", body.object("sizes", json.object().int("n", n)).finish())
+}
+
+test "tests are filed as they're added, and refiled when a limit changes" {
+  with_server(() => {
+    (ann, bo) = (add_coach("ann"), add_coach("bo"))
+    sums = add_problem(ann)
+    expect ann.put("{sums}/groups", two_groups()).json_at("warnings.empty_groups")
+      == `["small","full"]`
+    expect add_test(bo, sums, "a", 10).json_at("refiled.0.joined") == `["small","full"]`
+    expect add_test(bo, sums, "b", 11).json_at("added") == "[2]"
+    expect ann.get(sums).json_at("groups.0.tests") == "[1]"
+
+    raised = ann.put("{sums}/groups", two_groups(11))
+    expect raised.json_at("refiled") == `[{"test":2,"joined":["small"],"left":[]}]`
+    expect ann.put("{sums}/groups", two_groups(9)).json_at("refiled.0.left") == `["small"]`
+    expect bo.get("{sums}/tests").json_at("tests.0.groups") == `["full"]`
+
+    narrow = `{"groups":[{"name":"g","points":100,"limits":[{"measure":"n","min":11}]}]}`
+    expect ann.put("{sums}/groups", narrow).json_at("warnings.unfiled_tests") == "[1]"
+  })
+}
+
+test "an input is kept exactly, and only once in a problem" {
+  with_server(() => {
+    ann = add_coach("ann")
+    (sums, body) = (add_problem(ann), `{"name":"odd","input":"é\u0000 \r\n"}`)
+    expect ann.post("{sums}/tests?dry_run=true", body).status() == 201
+    expect ann.get("{sums}/tests/1/input").status() == 404
+
+    expect ann.post("{sums}/tests", body).status() == 201
+    expect ann.get("{sums}/tests/1/input").bytes() == [0xc3, 0xa9, 0, ' ', '\r', '\n']
+    expect ann.get("{sums}/tests").int_at("tests.0.bytes") == 6
+    expect ann.post("{sums}/tests", body).text_at("error") == "Test 1 has the same input."
+    expect ann.post("{add_problem(ann, "Paths")}/tests", body).status() == 201
+  })
+}
+
+test "a test's sizes are checked" {
+  with_server(() => {
+    path = "{add_problem(admin())}/tests"
+    for (sizes, status) in [
+      (`{"bytes":1}`, 400),
+      (`{"n":-1}`, 400),
+      (`{"n n":1}`, 400),
+      (`{"a":1,"b":1,"c":1,"d":1,"e":1,"f":1,"g":1,"h":1,"i":1}`, 409),
+      (`{"n":9223372036854775807}`, 201),
+    ] {
+      expect admin().post(path, `{"name":"a","input":"","sizes":` + sizes + "}").status() == status
+    }
+
+    expect admin().get(path).int_at("tests.0.sizes.n") == Int.max_value()
   })
 }

@@ -5,7 +5,7 @@ import sql { Row }
 import server/db { Page, Tx }
 import server/tables
 import ./access { Coach }
-import ./rules/filing { Group, Limit, Points }
+import ./rules/filing { Amount, Group, Limit, Points, Sizes, Test }
 import ./rules/names { Name }
 import ./rules/problem { Problem }
 
@@ -21,6 +21,12 @@ Problems is tables.Shared {
 type Groups {}
 Groups is tables.Shared { name = "scoring_group" }
 
+type Tests {}
+Tests is tables.Shared { name = "test" }
+
+type Inputs {}
+Inputs is tables.Shared { name = "test_input" }
+
 // ## Reading
 
 pub fn page(edit tx: Tx, wanted: db.PageRequest) -> Page<Heading> {
@@ -33,9 +39,9 @@ pub fn heading(edit tx: Tx, id: Int) -> Heading {
 
 // This sends several statements, so it needs a snapshot or the problem's lock.
 pub fn load(edit tx: Tx, id: Int) -> Problem {
-  groups = load_groups(edit tx, id)
-  if groups.is_empty() { fail error.not_found() }  // Every problem has a group.
-  Problem.restore(groups)
+  next_number =
+    error.found(tx.one<Int>("select next_number from {Problems.rows()} where id = {id}"))
+  Problem.restore(load_groups(edit tx, id), load_tests(edit tx, id), next_number)
 }
 
 data GroupRow is Row {
@@ -51,6 +57,35 @@ fn load_groups(edit tx: Tx, id: Int) -> List<Group> {
     .map(row => Group { name: row.name, points: row.points, limits: row.limits.value })
 }
 
+data TestRow is Row {
+  problem_id: Int,
+  number: Int,
+  name: Name,
+  digest: Text,
+  bytes: Amount,
+  sizes: json.AsText<Sizes>,
+  kept_out_of: List<Name>,
+}
+
+fn load_tests(edit tx: Tx, id: Int) -> List<Test> {
+  tx.all<TestRow>("select * from {Tests.rows()} where problem_id = {id} order by number")
+    .map(row => Test {
+      number: row.number,
+      name: row.name,
+      digest: row.digest,
+      bytes: row.bytes,
+      sizes: row.sizes.value,
+      kept_out_of: row.kept_out_of,
+    })
+}
+
+pub fn input(edit tx: Tx, id: Int, number: Int) -> List<u8> {
+  error.found(tx.one<List<u8>>("""
+    select content from {Inputs.rows()} join {Tests.rows()} using (problem_id, digest)
+    where problem_id = {id} and number = {number}
+    """))
+}
+
 // ## Writing
 
 pub fn create(edit tx: Tx, author: Coach, title: Str) -> Heading {
@@ -64,7 +99,7 @@ pub fn create(edit tx: Tx, author: Coach, title: Str) -> Heading {
   added
 }
 
-// A problem that nobody else can change until the transaction ends. Every write needs one.
+// A problem that nobody else can change until the transaction ends.
 pub type Locked { pub readonly heading: Heading, pub readonly problem: Problem }
 
 pub fn lock(edit tx: Tx, id: Int) -> Locked {
@@ -80,6 +115,10 @@ pub fn remove(edit tx: Tx, locked: Locked) {
 pub fn save(edit tx: Tx, locked: Locked, after: Problem) {
   (id, before) = (locked.heading.id, locked.problem)
   if after.groups != before.groups { save_groups(edit tx, id, after.groups) }
+  save_tests(edit tx, id, before.tests, after.tests)
+  if after.next_number != before.next_number {
+    tx.must_change("update {Problems.rows()} set next_number = {after.next_number} where id = {id}")
+  }
 }
 
 fn save_groups(edit tx: Tx, id: Int, groups: [Group]) {
@@ -91,4 +130,31 @@ fn save_groups(edit tx: Tx, id: Int, groups: [Group]) {
 
   tx.execute("delete from {Groups.rows()} where problem_id = {id}")
   _ = tx.insert_all(Groups.rows(), rows)
+}
+
+fn test_row(id: Int, test: Test) -> TestRow {
+  TestRow {
+    problem_id: id,
+    number: test.number,
+    name: test.name,
+    digest: test.digest,
+    bytes: test.bytes,
+    sizes: json.AsText(copy test.sizes),
+    kept_out_of: test.kept_out_of,
+  }
+}
+
+fn save_tests(edit tx: Tx, id: Int, before: [Test], after: [Test]) {
+  saved = Map.of(before, test => (test.number, test_row(id, test)))
+  changed = after.map(test => test_row(id, test)).filter(row => saved.get(row.number) != row)
+  _ = tx.insert_all(Tests.rows(), changed, on_conflict: """
+    (problem_id, number) do update set sizes = excluded.sizes, kept_out_of = excluded.kept_out_of
+    """)
+}
+
+// Call this in the transaction that saved the test. The input is deleted along with it.
+pub fn save_input(edit tx: Tx, id: Int, digest: Str, content: [u8]) {
+  tx.execute("""
+    insert into {Inputs.rows()} (problem_id, digest, content) values ({id}, {digest}, {content})
+    """)
 }

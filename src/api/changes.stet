@@ -3,9 +3,11 @@ import server/db { Tx }
 import server/http
 import /src/access { Coach, Right }
 import /src/rules/problem { Problem }
+import /src/rules/quotas
 import /src/rules/refusal { Refusal }
 import /src/store
 import ./refusals
+import ./views { Report }
 
 // A dry run gets the reply that the change would, and saves nothing. An empty value is refused, so
 // that a bare `?dry_run` isn't taken for the real thing.
@@ -18,10 +20,17 @@ pub fn apply(
   id: Int,
   mode: Mode,
   change: fn(edit Problem) fails Refusal,
-) {
+) -> Report {
   locked = store.lock(edit tx, id)
   access.check_right(coach, right, locked.heading.author_id)
   var after = copy locked.problem
-  change(edit after) catch refused { fail refusals.explain(refused) }
+  {
+    change(edit after)
+    quotas.check_tests(after.tests)
+  } catch refused {
+    fail refusals.explain(refused)
+  }
+
   if not mode.dry_run { store.save(edit tx, locked, after) }
+  views.of_change(locked.problem, after, mode.dry_run)
 }

@@ -8,7 +8,7 @@ import /src/access { Coach }
 import /src/rules/filing { Group }
 import /src/store { Heading }
 import ./changes { Mode }
-import ./views { ProblemView }
+import ./views { ProblemView, Report }
 
 pub fn add_routes(edit router: http.Router<Text>) {
   router.query("GET /problems", list)
@@ -41,6 +41,6 @@ fn remove(coach: Coach, edit tx: Tx, id: Int, mode: Mode) {
 
 data NewGroups is Json { groups: List<Group> }
 
-fn set_groups(coach: Coach, edit tx: Tx, id: Int, mode: Mode, new: NewGroups) {
+fn set_groups(coach: Coach, edit tx: Tx, id: Int, mode: Mode, new: NewGroups) -> Report {
   changes.apply(edit tx, coach, :author, id, mode, problem => problem.set_groups(new.groups))
 }

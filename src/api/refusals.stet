@@ -20,10 +20,15 @@ pub fn respond(request: http.Request, failure: error.Error) -> http.Response {
 
 pub fn explain(refused: Refusal) -> error.Error {
   match refused {
+    :over_quota(quota) =>
+      refuse(409, "over_quota", "There can be at most {quota.most} {quota.counted}.")
     :wrong_total(total) =>
       refuse(400, "wrong_total", "The groups are worth {total} points, and have to be worth 100.")
     :repeated_group(name) => refuse(400, "repeated_group", "Two groups are named {name}.")
     :empty_range(group, measure) =>
       refuse(400, "empty_range", "In group {group}, the min of {measure} is above its max.")
+    :declares_bytes =>
+      refuse(400, "declares_bytes", "The size named bytes is measured, and can't be declared.")
+    :identical_to(number) => refuse(409, "identical_test", "Test {number} has the same input.")
   }
 }

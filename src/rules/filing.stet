@@ -9,12 +9,14 @@ pub type Points = Int where 0 <= it <= 100
 // The one measure that the service takes itself. A coach declares the others, such as n.
 pub const bytes_measure: Str = "bytes"
 
+pub type Sizes = Map<Name, Amount>
+
 pub data Test {
   number: Int,
   name: Name,
   digest: Text,  // The input's SHA-256, in hex.
   bytes: Amount,
-  sizes: Map<Name, Amount> = Map(),
+  sizes: Sizes = Map(),
   kept_out_of: List<Name> = [],  // The groups that a coach has taken it out of.
 }
 
@@ -60,4 +62,12 @@ pub fn Group.members(self, tests: [Test]) -> List<Int> {
   }
 
   tests.filter_map(test => if test.belongs_to(self) { test.number } else { none })
+}
+
+pub fn Test.group_names(self, groups: [Group]) -> List<Name> {
+  claim every name in result {
+    any group in groups { group.name == name and is_within_limits(self, group) }
+  }
+
+  groups.filter_map(group => if @belongs_to(group) { copy group.name } else { none })
 }

@@ -1,4 +1,11 @@
 import ./names { Name }
+import ./quotas { Quota }
 
-// Why a change to a problem wasn't made.
-pub type Refusal = wrong_total(Int) | repeated_group(Name) | empty_range(group: Name, measure: Name)
+// Why a change to a problem wasn't made. A test is named by its number.
+pub type Refusal =
+  | over_quota(Quota)
+  | wrong_total(Int)
+  | repeated_group(Name)
+  | empty_range(group: Name, measure: Name)
+  | declares_bytes
+  | identical_to(Int)

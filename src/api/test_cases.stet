@@ -1,0 +1,46 @@
+// The routes for a problem's tests.
+import codec
+import json { Json }
+import sha256
+import server/db { Tx }
+import server/http { Created }
+import server/verbs { Verbs }
+import /src/access { Coach }
+import /src/rules/filing { Sizes }
+import /src/rules/names { Name }
+import /src/store
+import ./changes { Mode }
+import ./views { Report, TestView }
+
+pub fn add_routes(edit router: http.Router<Text>) {
+  router.query("GET /problems/:id/tests", list)
+  router.query("GET /problems/:id/tests/:number/input", download)
+
+  // This leaves room for the largest input, even if JSON escapes every byte of it as two.
+  router.with(http.Options { max_body: 33 << 20 }, group => {
+    group.change("POST /problems/:id/tests", add)
+  })
+}
+
+data TestList is Json { tests: List<TestView> }
+
+fn list(_: Coach, edit tx: Tx, id: Int) -> TestList {
+  shown = store.load(edit tx, id)
+  TestList { tests: shown.tests.map(test => views.of_test(shown, test)) }
+}
+
+fn download(_: Coach, edit tx: Tx, id: Int, number: Int) -> http.Response {
+  http.bytes(200, "text/plain", store.input(edit tx, id, number))
+}
+
+data NewTest is Json { name: Name, input: Text, sizes: Sizes = Map() }
+
+fn add(coach: Coach, edit tx: Tx, id: Int, mode: Mode, new: NewTest) -> Created<Report> {
+  digest = codec.hex(sha256.sha256(new.input))
+  report = changes.apply(edit tx, coach, :any_coach, id, mode, problem => {
+    problem.add_test(new.name, digest, new.input.size, new.sizes)
+  })
+
+  if not mode.dry_run { store.save_input(edit tx, id, digest, new.input) }
+  Created(report)
+}
