@@ -2,6 +2,7 @@
 // it's needed, and is never stored, so it can't fall behind a change.
 import json { Json }
 import ./names { Name }
+import ./scoring { Verdict }
 
 pub type Amount = Int where it >= 0
 pub type Points = Int where 0 <= it <= 100
@@ -17,7 +18,8 @@ pub data Test {
   digest: Text,  // The input's SHA-256, in hex.
   bytes: Amount,
   sizes: Sizes = Map(),
-  kept_out_of: List<Name> = [],  // The groups that a coach has taken it out of.
+  kept_out_of: List<Name> = [],         // The groups that a coach has taken it out of.
+  results: Map<Name, Verdict> = Map(),  // By the solution's name.
 }
 
 pub data Limit is Json { measure: Name, min: Amount = 0, max: Amount? = none }
