@@ -69,5 +69,25 @@ pub Migrations is db.Schema {
           foreign key (problem_id, digest) references test (problem_id, digest) on delete cascade)
         """,
     ),
+    db.step(
+      "create_solution",
+      """
+        create table solution (
+          problem_id bigint not null references problem on delete cascade,
+          name text not null,
+          kind text not null,
+          expected integer not null check (expected between 0 and 100),
+          primary key (problem_id, name));
+        create table result (
+          problem_id bigint not null,
+          test bigint not null,
+          solution text not null,
+          verdict text not null,
+          primary key (problem_id, test, solution),
+          foreign key (problem_id, test) references test on delete cascade,
+          foreign key (problem_id, solution) references solution on delete cascade);
+        create index result_by_solution on result (problem_id, solution)
+        """,
+    ),
   ]
 }

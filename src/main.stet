@@ -15,6 +15,7 @@ import ./api/accounts
 import ./api/problems
 import ./api/refusals
 import ./api/test_cases
+import ./api/solutions
 
 fn add_routes(edit router: http.Router<Text>) {
   // No write needs a key, since a repeat either sets the same values or is refused as a duplicate.
@@ -23,6 +24,7 @@ fn add_routes(edit router: http.Router<Text>) {
   accounts.add_routes(edit router)
   problems.add_routes(edit router)
   test_cases.add_routes(edit router)
+  solutions.add_routes(edit router)
   router.health("/healthz", () => true)
 }
 

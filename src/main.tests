@@ -178,3 +178,87 @@ test "a test's sizes are checked" {
     expect admin().get(path).int_at("tests.0.sizes.n") == Int.max_value()
   })
 }
+
+// ## Solutions
+
+fn add_solution(coach: TestClient, problem: Str, name: Str, kind: Str, expected: Int) -> Reply {
+  body = json.object().text("name", name).text("kind", kind).int("expected", expected).finish()
+  coach.post("{problem}/solutions", body)
+}
+
+fn record(coach: TestClient, problem: Str, solution: Str, results: [(Int, Str)]) -> Reply {
+  runs = results.map(((test, verdict)) => {
+    json.object().int("test", test).text("verdict", verdict).finish()
+  })
+
+  coach.patch("{problem}/solutions/{solution}/results", `{"results":[` + runs.join(",") + "]}")
+}
+
+// Test 1 is small. Tests 2 and 3 are large, and both catch brute, which should earn 30.
+fn add_sums(author: TestClient, title: Str = "Sums") -> Text {
+  sums = add_problem(author, title)
+  expect author.put("{sums}/groups", two_groups()).status() == 200
+  for n in [5, 50, 90] { expect add_test(author, sums, "n{n}", n).status() == 201 }
+  expect add_solution(author, sums, "brute", "slow", 30).status() == 201
+  results = [(1, "accepted"), (2, "time_limit"), (3, "time_limit")]
+  expect record(author, sums, "brute", results).status() == 200
+  sums
+}
+
+fn scored(least: Int, most: Int) -> Text {
+  json.object().int("least", least).int("most", most).finish()
+}
+
+test "scores follow the results and the limits" {
+  with_server(() => {
+    (ann, bo) = (add_coach("ann"), add_coach("bo"))
+    sums = add_sums(ann)
+    expect bo.get(sums).json_at("solutions.0.score") == scored(30, 30)
+    expect bo.get(sums).json_at("solutions.0.groups") == `{"small":"passed","full":"failed"}`
+
+    _ = add_solution(bo, sums, "main", "correct", 100)
+    recorded = record(bo, sums, "main", [(1, "accepted"), (2, "accepted")])
+    expect recorded.json_at("rescored.0.after") == scored(30, 100)
+    expect recorded.json_at("warnings.off_target") == "[]"
+    expect record(bo, sums, "main", [(2, "runtime_error")]).json_at("warnings.off_target")
+      == `["main"]`
+    expect bo.get("{sums}/tests").text_at("tests.1.results.main") == "runtime_error"
+
+    raised = ann.put("{sums}/groups", two_groups(50))
+    expect raised.json_at("rescored.0.before") == scored(30, 30)
+    expect raised.json_at("rescored.0.after") == scored(0, 0)
+  })
+}
+
+test "a list of results is recorded whole or not at all" {
+  with_server(() => {
+    ann = add_coach("ann")
+    sums = add_sums(ann)
+    before = ann.get("{sums}/tests").body
+    expect record(ann, sums, "brute", [(2, "accepted"), (4, "accepted")]).status() == 404
+    expect record(ann, sums, "brute", [(2, "accepted"), (2, "time_limit")]).status() == 400
+    expect record(ann, sums, "brute", [(2, "fine")]).status() == 400
+    expect record(ann, sums, "nobody", [(2, "accepted")]).text_at("code") == "no_such_solution"
+    expect ann.get("{sums}/tests").body == before
+  })
+}
+
+test "only the author revises or removes a solution, and its results go with it" {
+  with_server(() => {
+    (ann, bo) = (add_coach("ann"), add_coach("bo"))
+    sums = add_sums(ann)
+    (brute, revision) = ("{sums}/solutions/brute", `{"kind":"wrong","expected":0}`)
+    expect add_solution(bo, sums, "brute", "correct", 100).text_at("code") == "name_taken"
+    expect add_solution(bo, sums, "half", "correct", 50).text_at("code") == "correct_but_partial"
+    expect bo.put(brute, revision).status() == 403 and bo.delete(brute).status() == 403
+    expect ann.put(brute, revision.replace("wrong", "correct")).status() == 400
+
+    expect ann.put(brute, revision).json_at("warnings.off_target") == `["brute"]`
+    expect ann.get(sums).text_at("solutions.0.kind") == "wrong"
+    expect ann.get(sums).json_at("solutions.0.score") == scored(30, 30)
+
+    expect ann.delete(brute).status() == 200 and ann.delete(brute).status() == 404
+    _ = add_solution(bo, sums, "brute", "slow", 30)
+    expect ann.get(sums).json_at("solutions.0.score") == scored(0, 100)
+  })
+}

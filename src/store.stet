@@ -8,6 +8,7 @@ import ./access { Coach }
 import ./rules/filing { Amount, Group, Limit, Points, Sizes, Test }
 import ./rules/names { Name }
 import ./rules/problem { Problem }
+import ./rules/scoring { Kind, Solution, Verdict }
 
 pub data Heading is Json, Row { id: Int, title: Text, author_id: Int }
 
@@ -27,6 +28,12 @@ Tests is tables.Shared { name = "test" }
 type Inputs {}
 Inputs is tables.Shared { name = "test_input" }
 
+type Solutions {}
+Solutions is tables.Shared { name = "solution" }
+
+type Results {}
+Results is tables.Shared { name = "result" }
+
 // ## Reading
 
 pub fn page(edit tx: Tx, wanted: db.PageRequest) -> Page<Heading> {
@@ -41,7 +48,12 @@ pub fn heading(edit tx: Tx, id: Int) -> Heading {
 pub fn load(edit tx: Tx, id: Int) -> Problem {
   next_number =
     error.found(tx.one<Int>("select next_number from {Problems.rows()} where id = {id}"))
-  Problem.restore(load_groups(edit tx, id), load_tests(edit tx, id), next_number)
+  Problem.restore(
+    load_groups(edit tx, id),
+    load_tests(edit tx, id),
+    load_solutions(edit tx, id),
+    next_number,
+  )
 }
 
 data GroupRow is Row {
@@ -67,7 +79,16 @@ data TestRow is Row {
   kept_out_of: List<Name>,
 }
 
+data ResultRow is Row { problem_id: Int, test: Int, solution: Name, verdict: Verdict }
+
 fn load_tests(edit tx: Tx, id: Int) -> List<Test> {
+  var results = Map<Int, Map<Name, Verdict>>()
+  for row in tx.all<ResultRow>(
+    "select * from {Results.rows()} where problem_id = {id} order by test, solution"
+  ) {
+    results.get_or_insert(row.test, Map())[row.solution] = row.verdict
+  }
+
   tx.all<TestRow>("select * from {Tests.rows()} where problem_id = {id} order by number")
     .map(row => Test {
       number: row.number,
@@ -76,7 +97,15 @@ fn load_tests(edit tx: Tx, id: Int) -> List<Test> {
       bytes: row.bytes,
       sizes: row.sizes.value,
       kept_out_of: row.kept_out_of,
+      results: results.swap_remove(row.number) else Map(),
     })
+}
+
+data SolutionRow is Row { problem_id: Int, name: Name, kind: Kind, expected: Points }
+
+fn load_solutions(edit tx: Tx, id: Int) -> List<Solution> {
+  tx.all<SolutionRow>("select * from {Solutions.rows()} where problem_id = {id} order by name")
+    .map(row => Solution { name: row.name, kind: row.kind, expected: row.expected })
 }
 
 pub fn input(edit tx: Tx, id: Int, number: Int) -> List<u8> {
@@ -116,6 +145,8 @@ pub fn save(edit tx: Tx, locked: Locked, after: Problem) {
   (id, before) = (locked.heading.id, locked.problem)
   if after.groups != before.groups { save_groups(edit tx, id, after.groups) }
   save_tests(edit tx, id, before.tests, after.tests)
+  save_solutions(edit tx, id, before.solutions, after.solutions)
+  save_results(edit tx, id, before.tests, after.tests)
   if after.next_number != before.next_number {
     tx.must_change("update {Problems.rows()} set next_number = {after.next_number} where id = {id}")
   }
@@ -149,6 +180,39 @@ fn save_tests(edit tx: Tx, id: Int, before: [Test], after: [Test]) {
   changed = after.map(test => test_row(id, test)).filter(row => saved.get(row.number) != row)
   _ = tx.insert_all(Tests.rows(), changed, on_conflict: """
     (problem_id, number) do update set sizes = excluded.sizes, kept_out_of = excluded.kept_out_of
+    """)
+}
+
+fn save_solutions(edit tx: Tx, id: Int, before: [Solution], after: [Solution]) {
+  if after == before { return }
+
+  kept = after.map(solution => copy solution.name)
+  tx.execute("delete from {Solutions.rows()} where problem_id = {id} and name <> all({kept})")
+  rows = after.map(solution => SolutionRow {
+    problem_id: id,
+    name: solution.name,
+    kind: solution.kind,
+    expected: solution.expected,
+  })
+
+  _ = tx.insert_all(Solutions.rows(), rows, on_conflict: """
+    (problem_id, name) do update set kind = excluded.kind, expected = excluded.expected
+    """)
+}
+
+// A result only goes away with its test or its solution, and the foreign keys see to that.
+fn save_results(edit tx: Tx, id: Int, before: [Test], after: [Test]) {
+  var changed = List<ResultRow>()
+  for test in after {
+    saved = before.first_where(earlier => earlier.number == test.number)
+    for solution, verdict in test.results {
+      if saved is some(earlier) and earlier.results.get(solution) == verdict { continue }
+      changed.push(ResultRow { problem_id: id, test: test.number, solution, verdict })
+    }
+  }
+
+  _ = tx.insert_all(Results.rows(), changed, on_conflict: """
+    (problem_id, test, solution) do update set verdict = excluded.verdict
     """)
 }
 

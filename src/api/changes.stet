@@ -26,7 +26,7 @@ pub fn apply(
   var after = copy locked.problem
   {
     change(edit after)
-    quotas.check_tests(after.tests)
+    quotas.check_contents(after.tests, after.solutions)
   } catch refused {
     fail refusals.explain(refused)
   }

@@ -30,5 +30,16 @@ pub fn explain(refused: Refusal) -> error.Error {
     :declares_bytes =>
       refuse(400, "declares_bytes", "The size named bytes is measured, and can't be declared.")
     :identical_to(number) => refuse(409, "identical_test", "Test {number} has the same input.")
+    :no_such_test(number) => refuse(404, "no_such_test", "The problem has no test {number}.")
+    :repeated_test(number) => refuse(400, "repeated_test", "Test {number} is listed twice.")
+    :no_such_solution(name) =>
+      refuse(404, "no_such_solution", "The problem has no solution named {name}.")
+    :repeated_solution(name) =>
+      refuse(409, "name_taken", "The problem has a solution named {name} already.")
+    :correct_but_partial => refuse(
+      400,
+      "correct_but_partial",
+      "A correct solution should earn 100 points. Enter a partial one as wrong or slow.",
+    )
   }
 }

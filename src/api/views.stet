@@ -3,15 +3,37 @@ import json { Json }
 import /src/rules/filing { Limit, Sizes, Test }
 import /src/rules/names { Name }
 import /src/rules/problem { Problem }
+import /src/rules/scoring { Kind, Outcome, Score, Solution, Verdict }
 import /src/store { Heading }
 
 pub data GroupView is Json { name: Text, points: Int, limits: List<Limit>, tests: List<Int> }
+
+pub data SolutionView is Json {
+  name: Name,
+  kind: Kind,
+  expected: Int,
+  score: Score,
+  groups: Map<Name, Outcome>,
+}
+
+fn of_solution(shown: Problem, solution: Solution) -> SolutionView {
+  SolutionView {
+    name: solution.name,
+    kind: solution.kind,
+    expected: solution.expected,
+    score: shown.score(solution.name),
+    groups: Map.of(shown.groups, group => {
+      (copy group.name, scoring.outcome(solution.name, group, shown.tests))
+    }),
+  }
+}
 
 pub data ProblemView is Json {
   id: Int,
   title: Text,
   author_id: Int,
   groups: List<GroupView>,
+  solutions: List<SolutionView>,
   warnings: Warnings,
 }
 
@@ -26,11 +48,16 @@ pub fn of_problem(heading: Heading, shown: Problem) -> ProblemView {
       limits: group.limits,
       tests: group.members(shown.tests),
     }),
+    solutions: shown.solutions.map(solution => of_solution(shown, solution)),
     warnings: warnings_of(shown),
   }
 }
 
-pub data Warnings is Json { empty_groups: List<Name>, unfiled_tests: List<Int> }
+pub data Warnings is Json {
+  empty_groups: List<Name>,
+  unfiled_tests: List<Int>,
+  off_target: List<Name>,  // The solutions whose expected score is outside their range.
+}
 
 fn warnings_of(shown: Problem) -> Warnings {
   Warnings {
@@ -40,6 +67,9 @@ fn warnings_of(shown: Problem) -> Warnings {
     unfiled_tests: shown.tests.filter_map(test => {
       if shown.groups.any(group => test.belongs_to(group)) { none } else { test.number }
     }),
+    off_target: shown.solutions
+      .filter(solution => not shown.score(solution.name).allows(solution.expected))
+      .map(solution => copy solution.name),
   }
 }
 
@@ -50,6 +80,7 @@ pub data TestView is Json {
   bytes: Int,
   sizes: Sizes,
   groups: List<Name>,
+  results: Map<Name, Verdict>,
 }
 
 pub fn of_test(shown: Problem, test: Test) -> TestView {
@@ -60,18 +91,21 @@ pub fn of_test(shown: Problem, test: Test) -> TestView {
     bytes: test.bytes,
     sizes: test.sizes,
     groups: test.group_names(shown.groups),
+    results: test.results,
   }
 }
 
 // ## Changes
 
 pub data Refiled is Json { test: Int, joined: List<Name>, left: List<Name> }
+pub data Rescored is Json { solution: Name, expected: Int, before: Score, after: Score }
 
 // What a change did, or in a dry run, what it would do.
 pub data Report is Json {
   dry_run: Bool,
   added: List<Int>,
   refiled: List<Refiled>,
+  rescored: List<Rescored>,
   warnings: Warnings,
 }
 
@@ -81,6 +115,7 @@ pub fn of_change(before: Problem, after: Problem, dry_run: Bool) -> Report {
     dry_run,
     added: now.keys().filter(number => not was.has(number)),
     refiled: now.filter_map((number, groups) => refiled(number, was.get(number) else [], groups)),
+    rescored: after.solutions.filter_map(solution => rescored(solution, before, after)),
     warnings: warnings_of(after),
   }
 }
@@ -93,4 +128,10 @@ fn refiled(test: Int, was: [Name], now: [Name]) -> Refiled? {
   joined = now.filter(name => not was.has(name))
   left = was.filter(name => not now.has(name))
   if joined.is_empty() and left.is_empty() { none } else { Refiled { test, joined, left } }
+}
+
+fn rescored(solution: Solution, before: Problem, after: Problem) -> Rescored? {
+  (was, now) = (before.score(solution.name), after.score(solution.name))
+  if was == now { return none }
+  Rescored { solution: solution.name, expected: solution.expected, before: was, after: now }
 }

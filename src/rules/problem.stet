@@ -1,12 +1,15 @@
 // One problem's test set, and every way in which it can change.
+import json { Json }
 import ./filing { Amount, Group, Sizes, Test, bytes_measure }
 import ./names { Name }
 import ./quotas
 import ./refusal { Refusal }
+import ./scoring { Score, Solution, Verdict }
 
 pub type Problem {
   pub readonly groups: List<Group>,
   pub readonly tests: List<Test> = [],
+  pub readonly solutions: List<Solution> = [],
   // No number is used twice, so an old one can't hit a new test.
   pub readonly next_number: Int = 1,
 }
@@ -18,11 +21,12 @@ pub fn Problem.new() -> Problem { Problem { groups: [Group { name: "all", points
 pub fn Problem.restore(
   take groups: List<Group>,
   take tests: List<Test>,
+  take solutions: List<Solution>,
   next_number: Int,
 ) -> Problem {
   require groups.sum(group => group.points) == 100
 
-  Problem { groups, tests, next_number }
+  Problem { groups, tests, solutions, next_number }
 }
 
 // ## Groups
@@ -56,6 +60,10 @@ pub fn Problem.set_groups(edit self, take groups: List<Group>) {
 
 // ## Tests
 
+fn Problem.position_of(self, number: Int) -> Int {
+  @tests.find_where(test => test.number == number) else fail Refusal.no_such_test(number)
+}
+
 fn check_sizes(sizes: Sizes) {
   if sizes.any((measure, _) => measure == bytes_measure) { fail Refusal.declares_bytes }
 }
@@ -69,3 +77,52 @@ pub fn Problem.add_test(edit self, name: Name, digest: Str, bytes: Amount, sizes
   @tests.push(Test { number: @next_number, name, digest, bytes, sizes })
   @next_number += 1
 }
+
+// ## Solutions
+
+fn Problem.solution_position(self, name: Name) -> Int {
+  @solutions.find_where(solution => solution.name == name) else fail Refusal.no_such_solution(name)
+}
+
+// Otherwise a partial solution could be entered as correct, and its tests wouldn't be guarded.
+fn check_solution(solution: Solution) {
+  if solution.kind is :correct and solution.expected != 100 { fail Refusal.correct_but_partial }
+}
+
+pub fn Problem.add_solution(edit self, solution: Solution) {
+  check_solution(solution)
+  if @solutions.any(other => other.name == solution.name) {
+    fail Refusal.repeated_solution(solution.name)
+  }
+
+  @solutions.push(solution)
+}
+
+pub fn Problem.revise_solution(edit self, solution: Solution) {
+  at = @solution_position(solution.name)
+  check_solution(solution)
+  @solutions[at] = solution
+}
+
+pub fn Problem.remove_solution(edit self, name: Name) {
+  _ = @solutions.remove(@solution_position(name))
+  for edit test in @tests { test.results.swap_remove(name) }
+}
+
+pub data Run is Json { test: Int, verdict: Verdict }
+
+// A run replaces the solution's earlier result on that test.
+pub fn Problem.record(edit self, name: Name, runs: [Run]) {
+  _ = @solution_position(name)
+  var verdicts = Map<Int, Verdict>()
+  for run in runs {
+    _ = @position_of(run.test)
+    if verdicts.put(run.test, run.verdict) is not none { fail Refusal.repeated_test(run.test) }
+  }
+
+  for edit test in @tests {
+    if verdicts.get(test.number) is some(verdict) { test.results[name] = verdict }
+  }
+}
+
+pub fn Problem.score(self, solution: Name) -> Score { scoring.score(solution, @groups, @tests) }

@@ -1,11 +1,13 @@
 // How large one problem may grow. Each request loads a whole problem, apart from its inputs.
 import ./filing { Test }
 import ./refusal { Refusal }
+import ./scoring { Solution }
 
 pub table Quota   | most: Int | counted: Str {
   groups          | 20        | "groups in a problem"
   limits          | 8         | "limits in a group"
   tests           | 500       | "tests in a problem"
+  solutions       | 50        | "solutions in a problem"
   sizes           | 8         | "declared sizes of a test"
   input_bytes     | 16 << 20  | "bytes in a test's input"
   all_input_bytes | 256 << 20 | "bytes in all of a problem's inputs"
@@ -15,7 +17,8 @@ pub fn check_one(quota: Quota, used: Int) {
   if used > quota.most { fail Refusal.over_quota(quota) }
 }
 
-pub fn check_tests(tests: [Test]) {
+pub fn check_contents(tests: [Test], solutions: [Solution]) {
+  check_one(:solutions, solutions.size)
   check_one(:tests, tests.size)
   for test in tests {
     check_one(:sizes, test.sizes.size)

@@ -9,3 +9,8 @@ pub type Refusal =
   | empty_range(group: Name, measure: Name)
   | declares_bytes
   | identical_to(Int)
+  | no_such_test(Int)
+  | repeated_test(Int)
+  | no_such_solution(Name)
+  | repeated_solution(Name)
+  | correct_but_partial

@@ -40,6 +40,8 @@ pub fn outcome(solution: Name, group: Group, tests: [Test]) -> Outcome {
 // The two ends differ by the points of the open groups.
 pub data Score is Json { least: Int, most: Int }
 
+pub fn Score.allows(self, points: Int) -> Bool { @least <= points <= @most }
+
 pub fn score(solution: Name, groups: [Group], tests: [Test]) -> Score {
   // Whatever the missing results turn out to be, a judge's score is within the range.
   claim every failed: Set<Int> {
