@@ -2,6 +2,7 @@
 import error
 import json
 import keys { FakeKeys }
+import tasks
 import server/db { Schema }
 import server/scenarios { Reply, TestClient, anonymous, as_user }
 import server/test_db
@@ -260,5 +261,59 @@ test "only the author revises or removes a solution, and its results go with it"
     expect ann.delete(brute).status() == 200 and ann.delete(brute).status() == 404
     _ = add_solution(bo, sums, "brute", "slow", 30)
     expect ann.get(sums).json_at("solutions.0.score") == scored(0, 100)
+  })
+}
+
+// ## Deletions
+
+fn delete_tests(coach: TestClient, problem: Str, numbers: [Int]) -> Reply {
+  coach.post("{problem}/deletions", json.object().put("tests", numbers).finish())
+}
+
+test "the last test to catch a wrong solution can't be deleted" {
+  with_server(() => {
+    (ann, bo) = (add_coach("ann"), add_coach("bo"))
+    sums = add_sums(ann)
+    both = delete_tests(ann, sums, [1, 2, 3])
+    expect both.status() == 409 and both.json_at("openings.0.caught_by") == "[2,3]"
+    expect both.text_at("reasons.0")
+      == "brute could gain 70 points in group full, where it's only known to fail tests 2, 3."
+
+    expect delete_tests(ann, sums, [2, 4]).text_at("code") == "no_such_test"
+    expect bo.delete("{sums}/tests/3").status() == 403
+    expect ann.delete("{sums}/tests/3?dry_run=true").json_at("deleted") == "[3]"
+    expect ann.get("{sums}/tests").int_at("tests.size") == 3
+
+    expect ann.delete("{sums}/tests/3").json_at("rescored") == "[]"
+    expect ann.get("{sums}/tests/3/input").status() == 404
+    expect ann.delete("{sums}/tests/2").text_at("code") == "wrong_solution_gains"
+    expect add_test(ann, sums, "n90", 90).json_at("added") == "[4]"
+  })
+}
+
+test "a test that might catch a wrong solution stays until its result is known" {
+  with_server(() => {
+    ann = add_coach("ann")
+    sums = add_sums(ann)
+    _ = add_test(ann, sums, "new", 7)
+    expect ann.delete("{sums}/tests/4").text_at("reasons.0")
+      == "brute could gain 30 points in group small, where nothing is known to catch it. "
+        + "Record its result on test 4 first."
+
+    _ = record(ann, sums, "brute", [(4, "accepted")])
+    expect ann.delete("{sums}/tests/4").status() == 200
+  })
+}
+
+test "of two deletions at once that are each safe alone, only one is made" {
+  with_server(() => {
+    ann = add_coach("ann")
+    sums = add_sums(ann)
+    statuses = simulate(only: [], () => {
+      tasks.map_index(2, i => ann.delete("{sums}/tests/{i + 2}").status())
+    })
+
+    expect statuses.sorted() == [200, 409]
+    expect ann.get(sums).json_at("solutions.0.score") == scored(30, 30)
   })
 }

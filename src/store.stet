@@ -177,6 +177,12 @@ fn test_row(id: Int, test: Test) -> TestRow {
 
 fn save_tests(edit tx: Tx, id: Int, before: [Test], after: [Test]) {
   saved = Map.of(before, test => (test.number, test_row(id, test)))
+  kept = Set.of(after.map(test => test.number))
+  gone = saved.keys().filter(number => not kept.has(number))
+  if not gone.is_empty() {
+    tx.execute("delete from {Tests.rows()} where problem_id = {id} and number = any({gone})")
+  }
+
   changed = after.map(test => test_row(id, test)).filter(row => saved.get(row.number) != row)
   _ = tx.insert_all(Tests.rows(), changed, on_conflict: """
     (problem_id, number) do update set sizes = excluded.sizes, kept_out_of = excluded.kept_out_of

@@ -2,14 +2,25 @@
 import error
 import json { Json }
 import server/http
+import /src/rules/guards { Opening }
 import /src/rules/refusal { Refusal }
 
-data Explanation is Json { error: Text, code: Text }
+// `reasons` has a sentence for each item of whichever list comes with it.
+data Explanation is Json {
+  error: Text,
+  code: Text,
+  reasons: List<Text>? = none,
+  openings: List<Opening>? = none,
+}
 
 // The explanation has names that people chose, so it travels as an attachment, which isn't logged.
+fn Explanation.with_status(self, status: u16) -> error.Error {
+  body = json.encode(self).into_bytes()
+  error.with_attachment(error.new(status, "a rule refused it"), "explanation", body)
+}
+
 fn refuse(status: u16, code: Str, message: Str) -> error.Error {
-  body = json.encode(Explanation { error: message, code })
-  error.with_attachment(error.new(status, "a rule refused it"), "explanation", body.into_bytes())
+  Explanation { error: message, code }.with_status(status)
 }
 
 // Makes the response for every failure.
@@ -41,5 +52,26 @@ pub fn explain(refused: Refusal) -> error.Error {
       "correct_but_partial",
       "A correct solution should earn 100 points. Enter a partial one as wrong or slow.",
     )
+    :unguarded(openings) => Explanation {
+      error: "Nothing was deleted, because a known wrong solution could gain points.",
+      code: "wrong_solution_gains",
+      reasons: openings.map(describe_opening),
+      openings,
+    }.with_status(409)
   }
+}
+
+fn name_tests(numbers: [Int]) -> Text {
+  listed = numbers.map(number => "{number}").join(", ")
+  if numbers.size == 1 { "test {listed}" } else { "tests {listed}" }
+}
+
+fn describe_opening(opening: Opening) -> Text {
+  prize = "{opening.points.with_noun("point", "points")} in group {opening.group}"
+  if opening.caught_by.is_empty() {
+    return "{opening.solution} could gain {prize}, where nothing is known to catch it. "
+      + "Record its result on {name_tests(opening.not_run_on)} first."
+  }
+
+  "{opening.solution} could gain {prize}, where it's only known to fail {name_tests(opening.caught_by)}."
 }

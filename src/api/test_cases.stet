@@ -15,6 +15,8 @@ import ./views { Report, TestView }
 pub fn add_routes(edit router: http.Router<Text>) {
   router.query("GET /problems/:id/tests", list)
   router.query("GET /problems/:id/tests/:number/input", download)
+  router.change("DELETE /problems/:id/tests/:number", delete_one)
+  router.change("POST /problems/:id/deletions", delete_many)
 
   // This leaves room for the largest input, even if JSON escapes every byte of it as two.
   router.with(http.Options { max_body: 33 << 20 }, group => {
@@ -43,4 +45,15 @@ fn add(coach: Coach, edit tx: Tx, id: Int, mode: Mode, new: NewTest) -> Created<
 
   if not mode.dry_run { store.save_input(edit tx, id, digest, new.input) }
   Created(report)
+}
+
+fn delete_one(coach: Coach, edit tx: Tx, id: Int, number: Int, mode: Mode) -> Report {
+  delete_many(coach, edit tx, id, mode, Deletion { tests: [number] })
+}
+
+data Deletion is Json { tests: List<Int> }
+
+fn delete_many(coach: Coach, edit tx: Tx, id: Int, mode: Mode, deletion: Deletion) -> Report {
+  numbers = Set.of(deletion.tests)
+  changes.apply(edit tx, coach, :author, id, mode, problem => problem.delete_tests(numbers))
 }

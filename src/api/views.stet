@@ -104,6 +104,7 @@ pub data Rescored is Json { solution: Name, expected: Int, before: Score, after:
 pub data Report is Json {
   dry_run: Bool,
   added: List<Int>,
+  deleted: List<Int>,
   refiled: List<Refiled>,
   rescored: List<Rescored>,
   warnings: Warnings,
@@ -114,6 +115,7 @@ pub fn of_change(before: Problem, after: Problem, dry_run: Bool) -> Report {
   Report {
     dry_run,
     added: now.keys().filter(number => not was.has(number)),
+    deleted: was.keys().filter(number => not now.has(number)),
     refiled: now.filter_map((number, groups) => refiled(number, was.get(number) else [], groups)),
     rescored: after.solutions.filter_map(solution => rescored(solution, before, after)),
     warnings: warnings_of(after),

@@ -1,10 +1,11 @@
 // One problem's test set, and every way in which it can change.
 import json { Json }
 import ./filing { Amount, Group, Sizes, Test, bytes_measure }
+import ./guards
 import ./names { Name }
 import ./quotas
 import ./refusal { Refusal }
-import ./scoring { Score, Solution, Verdict }
+import ./scoring { Score, Solution, Verdict, is_possible, judged }
 
 pub type Problem {
   pub readonly groups: List<Group>,
@@ -76,6 +77,33 @@ pub fn Problem.add_test(edit self, name: Name, digest: Str, bytes: Amount, sizes
 
   @tests.push(Test { number: @next_number, name, digest, bytes, sizes })
   @next_number += 1
+}
+
+// The tests are judged together, since two that can each go may not both go.
+pub fn Problem.delete_tests(edit self, numbers: Set<Int>) {
+  // No known wrong solution gains a point, whatever its missing results turn out to be.
+  claim every solution in @solutions {
+    every failed: Set<Int> {
+      if solution.is_known_wrong() and is_possible(failed, solution.name, old @tests) {
+        judged(failed, @groups, @tests) <= judged(failed, @groups, old @tests)
+      }
+    }
+  }
+
+  // Just the tests that were named go, or else none does.
+  claim if succeeds {
+    @tests == (old @tests).filter(test => not numbers.has(test.number))
+  }
+
+  claim if fails { identical(self, old self) }
+  claim identical(self, Problem { ..old self, tests: @tests })
+
+  for number in numbers { _ = @position_of(number) }
+  deleted = @tests.filter(test => numbers.has(test.number))
+  kept = @tests.filter(test => not numbers.has(test.number))
+  openings = guards.openings(@solutions, @groups, deleted, kept)
+  if not openings.is_empty() { fail Refusal.unguarded(openings) }
+  @tests = kept
 }
 
 // ## Solutions

@@ -1,3 +1,4 @@
+import ./guards { Opening }
 import ./names { Name }
 import ./quotas { Quota }
 
@@ -14,3 +15,4 @@ pub type Refusal =
   | no_such_solution(Name)
   | repeated_solution(Name)
   | correct_but_partial
+  | unguarded(List<Opening>)

@@ -1,0 +1,26 @@
+import ./samples { run_by, sized, small_and_full, up_to }
+
+const greedy = Solution { name: "greedy", kind: :wrong, expected: 0 }
+
+test "a test that's the only catch in a small group stays, though another catches in the full one" {
+  tests = [sized(1, 5), sized(2, 50)].map(test => run_by("greedy", test, :wrong_answer))
+  var problem = Problem.restore(small_and_full(), copy tests, [greedy], 3)
+  expect problem.delete_tests(Set.of([1])) fails :unguarded([guards.Opening { points: 30, .. }])
+  problem.delete_tests(Set.of([2]))
+}
+
+test "a group that's worth nothing guards nothing" {
+  groups = [up_to("samples", 0, 10), up_to("full", 100, 100)]
+  tests = [sized(1, 5), sized(2, 50)].map(test => run_by("greedy", test, :wrong_answer))
+  var problem = Problem.restore(groups, tests, [greedy], 3)
+  problem.delete_tests(Set.of([1]))
+  expect problem.score("greedy") == Score { least: 0, most: 0 }
+}
+
+test "a test that only a correct solution fails can go" {
+  main = Solution { name: "main", kind: :correct, expected: 100 }
+  tests = [run_by("main", sized(1, 5), :accepted), run_by("main", sized(2, 6), :runtime_error)]
+  var problem = Problem.restore(small_and_full(), tests, [main], 3)
+  problem.delete_tests(Set.of([2]))
+  expect problem.score("main") == Score { least: 100, most: 100 }
+}
