@@ -317,3 +317,62 @@ test "of two deletions at once that are each safe alone, only one is made" {
     expect ann.get(sums).json_at("solutions.0.score") == scored(30, 30)
   })
 }
+
+// ## Refiling
+
+test "a limit that would let a wrong solution earn too much takes the author's say-so" {
+  with_server(() => {
+    ann = add_coach("ann")
+    sums = add_sums(ann)
+    narrow = `{"groups":[{"name":"all","points":100,"limits":[{"measure":"n","max":10}]}]}`
+    expect ann.put("{sums}/groups", narrow).text_at("reasons.0")
+      == "brute would go from 30 to 100, and should earn 30."
+
+    overruled = ann.put("{sums}/groups?allow_gains=true", narrow)
+    expect overruled.json_at("warnings.off_target") == `["brute"]`
+    expect overruled.json_at("warnings.unfiled_tests") == "[2,3]"
+
+    // It may fall, and then rise as far as it should.
+    expect ann.put("{sums}/groups", two_groups(50)).json_at("rescored.0.after") == scored(0, 0)
+    expect ann.put("{sums}/groups", two_groups(49)).json_at("rescored.0.after") == scored(30, 30)
+  })
+}
+
+test "a coach can file a test by hand, within the limits and the guard" {
+  with_server(() => {
+    (ann, bo) = (add_coach("ann"), add_coach("bo"))
+    sums = add_sums(ann)
+    (second, third) = ("{sums}/tests/2/groups", "{sums}/tests/3/groups")
+    expect bo.put(second, `{"groups":["small"]}`).text_at("error")
+      == "Group small needs n to be at most 10, and the test's is 50."
+    expect bo.put(second, `{"groups":["tiny"]}`).text_at("code") == "no_such_group"
+
+    expect bo.put(second, `{"groups":[]}`).json_at("refiled.0.left") == `["full"]`
+    expect bo.put(third, `{"groups":[]}`).text_at("code") == "wrong_solution_gains"
+    expect bo.put("{third}?allow_gains=true", `{"groups":[]}`).status() == 403
+    expect ann.delete("{sums}/tests/3").status() == 409
+
+    // The choice lasts as long as a group of that name does.
+    expect ann.put("{sums}/groups", two_groups(20)).json_at("warnings.unfiled_tests") == "[2]"
+    expect ann.put("{sums}/groups", two_groups().replace("full", "large")).status() == 200
+    expect ann.put("{sums}/groups", two_groups()).json_at("warnings.unfiled_tests") == "[]"
+  })
+}
+
+test "correcting a test's sizes refiles it" {
+  with_server(() => {
+    (ann, bo) = (add_coach("ann"), add_coach("bo"))
+    sums = add_sums(ann)
+    sizes = "{sums}/tests/2/sizes"
+    expect bo.put(sizes, `{"sizes":{"n":6}}`).json_at("rescored.0.after") == scored(0, 0)
+    expect bo.put(sizes, `{"sizes":{"m":6}}`).json_at("refiled.0.left") == `["small"]`
+    expect bo.get("{sums}/tests").json_at("tests.1.sizes") == `{"m":6}`
+    expect bo.put("{sums}/tests/2/groups", `{"groups":["small"]}`).text_at("error")
+      == "Group small limits n, which the test doesn't declare."
+
+    _ = record(bo, sums, "brute", [(1, "wrong_answer")])
+    _ = ann.put("{sums}/solutions/brute", `{"kind":"wrong","expected":0}`)
+    expect bo.put("{sums}/tests/1/sizes", `{"sizes":{"n":11}}`).text_at("reasons.0")
+      == "brute would go from 0 to between 0 and 30, and should earn 0."
+  })
+}

@@ -13,6 +13,13 @@ import ./views { Report }
 // that a bare `?dry_run` isn't taken for the real thing.
 pub data Mode is http.Query { dry_run: Bool = false }
 
+// Lets a refiling raise a wrong solution above its expected score. Only the author may ask for it.
+pub data Overrule is http.Query { allow_gains: Bool = false }
+
+pub fn Overrule.right(self) -> Right {
+  if @allow_gains { :author } else { :any_coach }
+}
+
 pub fn apply(
   edit tx: Tx,
   coach: Coach,

@@ -7,7 +7,7 @@ import server/verbs { Verbs }
 import /src/access { Coach }
 import /src/rules/filing { Group }
 import /src/store { Heading }
-import ./changes { Mode }
+import ./changes { Mode, Overrule }
 import ./views { ProblemView, Report }
 
 pub fn add_routes(edit router: http.Router<Text>) {
@@ -41,6 +41,15 @@ fn remove(coach: Coach, edit tx: Tx, id: Int, mode: Mode) {
 
 data NewGroups is Json { groups: List<Group> }
 
-fn set_groups(coach: Coach, edit tx: Tx, id: Int, mode: Mode, new: NewGroups) -> Report {
-  changes.apply(edit tx, coach, :author, id, mode, problem => problem.set_groups(new.groups))
+fn set_groups(
+  coach: Coach,
+  edit tx: Tx,
+  id: Int,
+  mode: Mode,
+  overrule: Overrule,
+  new: NewGroups,
+) -> Report {
+  changes.apply(edit tx, coach, :author, id, mode, problem => {
+    problem.set_groups(new.groups, overrule.allow_gains)
+  })
 }

@@ -2,8 +2,10 @@
 import error
 import json { Json }
 import server/http
-import /src/rules/guards { Opening }
+import /src/rules/filing { Amount, Limit }
+import /src/rules/guards { Opening, Rescored }
 import /src/rules/refusal { Refusal }
+import /src/rules/scoring { Score }
 
 // `reasons` has a sentence for each item of whichever list comes with it.
 data Explanation is Json {
@@ -11,6 +13,7 @@ data Explanation is Json {
   code: Text,
   reasons: List<Text>? = none,
   openings: List<Opening>? = none,
+  gains: List<Rescored>? = none,
 }
 
 // The explanation has names that people chose, so it travels as an attachment, which isn't logged.
@@ -58,6 +61,16 @@ pub fn explain(refused: Refusal) -> error.Error {
       reasons: openings.map(describe_opening),
       openings,
     }.with_status(409)
+    :no_such_group(name) => refuse(404, "no_such_group", "The problem has no group named {name}.")
+    :outside_limit(group, limit, size) =>
+      refuse(409, "outside_limit", describe_limit(group, limit, size))
+    :overshoots(gains) => Explanation {
+      error: "Nothing was refiled, because a known wrong solution could earn more than it should. "
+        + "The author can overrule this with ?allow_gains=true.",
+      code: "wrong_solution_gains",
+      reasons: gains.map(describe_gain),
+      gains,
+    }.with_status(409)
   }
 }
 
@@ -74,4 +87,25 @@ fn describe_opening(opening: Opening) -> Text {
   }
 
   "{opening.solution} could gain {prize}, where it's only known to fail {name_tests(opening.caught_by)}."
+}
+
+fn describe_limit(group: Str, limit: Limit, declared: Amount?) -> Text {
+  measure = limit.measure
+  size = declared else return "Group {group} limits {measure}, which the test doesn't declare."
+  broken = if limit.max is some(most) and size > most {
+    "at most {most}"
+  } else {
+    "at least {limit.min}"
+  }
+
+  "Group {group} needs {measure} to be {broken}, and the test's is {size}."
+}
+
+fn describe_score(score: Score) -> Text {
+  if score.least == score.most { "{score.least}" } else { "between {score.least} and {score.most}" }
+}
+
+fn describe_gain(gain: Rescored) -> Text {
+  "{gain.solution} would go from {describe_score(gain.before)} to {describe_score(gain.after)}, "
+    + "and should earn {gain.expected}."
 }

@@ -9,12 +9,14 @@ import /src/access { Coach }
 import /src/rules/filing { Sizes }
 import /src/rules/names { Name }
 import /src/store
-import ./changes { Mode }
+import ./changes { Mode, Overrule }
 import ./views { Report, TestView }
 
 pub fn add_routes(edit router: http.Router<Text>) {
   router.query("GET /problems/:id/tests", list)
   router.query("GET /problems/:id/tests/:number/input", download)
+  router.change("PUT /problems/:id/tests/:number/sizes", set_sizes)
+  router.change("PUT /problems/:id/tests/:number/groups", file_by_hand)
   router.change("DELETE /problems/:id/tests/:number", delete_one)
   router.change("POST /problems/:id/deletions", delete_many)
 
@@ -45,6 +47,38 @@ fn add(coach: Coach, edit tx: Tx, id: Int, mode: Mode, new: NewTest) -> Created<
 
   if not mode.dry_run { store.save_input(edit tx, id, digest, new.input) }
   Created(report)
+}
+
+data NewSizes is Json { sizes: Sizes }
+
+fn set_sizes(
+  coach: Coach,
+  edit tx: Tx,
+  id: Int,
+  number: Int,
+  mode: Mode,
+  overrule: Overrule,
+  new: NewSizes,
+) -> Report {
+  changes.apply(edit tx, coach, overrule.right(), id, mode, problem => {
+    problem.set_sizes(number, new.sizes, overrule.allow_gains)
+  })
+}
+
+data Filing is Json { groups: List<Name> }
+
+fn file_by_hand(
+  coach: Coach,
+  edit tx: Tx,
+  id: Int,
+  number: Int,
+  mode: Mode,
+  overrule: Overrule,
+  filing: Filing,
+) -> Report {
+  changes.apply(edit tx, coach, overrule.right(), id, mode, problem => {
+    problem.file_by_hand(number, Set.of(filing.groups), overrule.allow_gains)
+  })
 }
 
 fn delete_one(coach: Coach, edit tx: Tx, id: Int, number: Int, mode: Mode) -> Report {

@@ -1,6 +1,7 @@
 // How a problem is shown to clients.
 import json { Json }
 import /src/rules/filing { Limit, Sizes, Test }
+import /src/rules/guards { Rescored }
 import /src/rules/names { Name }
 import /src/rules/problem { Problem }
 import /src/rules/scoring { Kind, Outcome, Score, Solution, Verdict }
@@ -80,6 +81,7 @@ pub data TestView is Json {
   bytes: Int,
   sizes: Sizes,
   groups: List<Name>,
+  kept_out_of: List<Name>,
   results: Map<Name, Verdict>,
 }
 
@@ -91,6 +93,7 @@ pub fn of_test(shown: Problem, test: Test) -> TestView {
     bytes: test.bytes,
     sizes: test.sizes,
     groups: test.group_names(shown.groups),
+    kept_out_of: test.kept_out_of,
     results: test.results,
   }
 }
@@ -98,7 +101,6 @@ pub fn of_test(shown: Problem, test: Test) -> TestView {
 // ## Changes
 
 pub data Refiled is Json { test: Int, joined: List<Name>, left: List<Name> }
-pub data Rescored is Json { solution: Name, expected: Int, before: Score, after: Score }
 
 // What a change did, or in a dry run, what it would do.
 pub data Report is Json {
@@ -117,7 +119,9 @@ pub fn of_change(before: Problem, after: Problem, dry_run: Bool) -> Report {
     added: now.keys().filter(number => not was.has(number)),
     deleted: was.keys().filter(number => not now.has(number)),
     refiled: now.filter_map((number, groups) => refiled(number, was.get(number) else [], groups)),
-    rescored: after.solutions.filter_map(solution => rescored(solution, before, after)),
+    rescored: after.solutions
+      .map(solution => before.rescore(solution, after))
+      .filter(change => change.before != change.after),
     warnings: warnings_of(after),
   }
 }
@@ -130,10 +134,4 @@ fn refiled(test: Int, was: [Name], now: [Name]) -> Refiled? {
   joined = now.filter(name => not was.has(name))
   left = was.filter(name => not now.has(name))
   if joined.is_empty() and left.is_empty() { none } else { Refiled { test, joined, left } }
-}
-
-fn rescored(solution: Solution, before: Problem, after: Problem) -> Rescored? {
-  (was, now) = (before.score(solution.name), after.score(solution.name))
-  if was == now { return none }
-  Rescored { solution: solution.name, expected: solution.expected, before: was, after: now }
 }

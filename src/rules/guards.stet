@@ -2,7 +2,9 @@
 import json { Json }
 import ./filing { Group, Test }
 import ./names { Name }
-import ./scoring { Solution, is_caught, passes }
+import ./scoring { Score, Solution, is_caught, passes }
+
+// ## Deletions
 
 // A group whose points a deletion would, or might, hand to a wrong solution.
 pub data Opening is Json {
@@ -53,4 +55,13 @@ fn describe(solution: Name, group: Group, deleted: [Test]) -> Opening {
       if not test.results.has(solution) and test.belongs_to(group) { test.number } else { none }
     }),
   }
+}
+
+// ## Refiling
+
+pub data Rescored is Json { solution: Name, expected: Int, before: Score, after: Score }
+
+// Groups are reshaped to bring scores to what they should be, so a rise as far as that is welcome.
+pub fn overshoots(expected: Int, before: Score, after: Score) -> Bool {
+  after.least > max(before.least, expected) or after.most > max(before.most, expected)
 }

@@ -1,7 +1,7 @@
 // One problem's test set, and every way in which it can change.
 import json { Json }
 import ./filing { Amount, Group, Sizes, Test, bytes_measure }
-import ./guards
+import ./guards { Rescored }
 import ./names { Name }
 import ./quotas
 import ./refusal { Refusal }
@@ -30,6 +30,45 @@ pub fn Problem.restore(
   Problem { groups, tests, solutions, next_number }
 }
 
+// ## Scores
+
+pub fn Problem.score(self, solution: Name) -> Score { scoring.score(solution, @groups, @tests) }
+
+pub fn Problem.rescore(self, solution: Solution, after: Problem) -> Rescored {
+  Rescored {
+    solution: solution.name,
+    expected: solution.expected,
+    before: @score(solution.name),
+    after: after.score(solution.name),
+  }
+}
+
+spec fn keeps_guard(before: Problem, after: Problem) -> Bool {
+  every solution in before.solutions {
+    if solution.is_known_wrong() {
+      after.score(solution.name).least <= max(before.score(solution.name).least, solution.expected)
+        and after.score(solution.name).most
+          <= max(before.score(solution.name).most, solution.expected)
+    }
+  }
+}
+
+// A test that's refiled out of a group is as good as deleted from it, so each such change ends
+// here.
+fn Problem.refile(edit self, take refiled: Problem, allow_gains: Bool) {
+  claim succeeds == (allow_gains or keeps_guard(old self, refiled))
+  claim identical(self, if succeeds { refiled } else { old self })
+
+  gains = @solutions.filter_map(solution => {
+    change = @rescore(solution, refiled)
+    is_gain = guards.overshoots(change.expected, change.before, change.after)
+    if solution.is_known_wrong() and is_gain { change } else { none }
+  })
+
+  if not allow_gains and not gains.is_empty() { fail Refusal.overshoots(gains) }
+  self = refiled
+}
+
 // ## Groups
 
 fn check_groups(groups: [Group]) {
@@ -54,9 +93,20 @@ fn check_groups(groups: [Group]) {
 }
 
 // All of the groups are set at once, since points can't move to one without leaving another.
-pub fn Problem.set_groups(edit self, take groups: List<Group>) {
+pub fn Problem.set_groups(edit self, take groups: List<Group>, allow_gains: Bool) {
+  claim if succeeds {
+    @groups == groups and (allow_gains or keeps_guard(old self, self))
+  }
+
   check_groups(groups)
-  @groups = groups
+
+  // A later group that reuses a name shouldn't inherit what was kept out of the earlier one.
+  var tests = copy @tests
+  for edit test in tests {
+    test.kept_out_of.retain(name => groups.any(group => group.name == name))
+  }
+
+  @refile(Problem { ..self, groups, tests }, allow_gains)
 }
 
 // ## Tests
@@ -77,6 +127,36 @@ pub fn Problem.add_test(edit self, name: Name, digest: Str, bytes: Amount, sizes
 
   @tests.push(Test { number: @next_number, name, digest, bytes, sizes })
   @next_number += 1
+}
+
+pub fn Problem.set_sizes(edit self, number: Int, sizes: Sizes, allow_gains: Bool) {
+  claim if succeeds { allow_gains or keeps_guard(old self, self) }
+
+  at = @position_of(number)
+  check_sizes(sizes)
+  var tests = copy @tests
+  tests[at].sizes = sizes
+  @refile(Problem { ..self, tests }, allow_gains)
+}
+
+// Puts a test in these groups, and keeps it out of the others whose limits it satisfies.
+pub fn Problem.file_by_hand(edit self, number: Int, wanted: Set<Name>, allow_gains: Bool) {
+  claim if succeeds { allow_gains or keeps_guard(old self, self) }
+
+  at = @position_of(number)
+  test = @tests[at]
+  for name in wanted {
+    group = @groups.first_where(group => group.name == name) else fail Refusal.no_such_group(name)
+    if group.limits.first_where(limit => not test.satisfies(limit)) is some(limit) {
+      fail Refusal.outside_limit(name, limit, test.size_of(limit.measure))
+    }
+  }
+
+  var tests = copy @tests
+  tests[at].kept_out_of = @groups
+    .filter(group => test.fits(group) and not wanted.has(group.name))
+    .map(group => copy group.name)
+  @refile(Problem { ..self, tests }, allow_gains)
 }
 
 // The tests are judged together, since two that can each go may not both go.
@@ -152,5 +232,3 @@ pub fn Problem.record(edit self, name: Name, runs: [Run]) {
     if verdicts.get(test.number) is some(verdict) { test.results[name] = verdict }
   }
 }
-
-pub fn Problem.score(self, solution: Name) -> Score { scoring.score(solution, @groups, @tests) }

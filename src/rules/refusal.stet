@@ -1,4 +1,5 @@
-import ./guards { Opening }
+import ./filing { Amount, Limit }
+import ./guards { Opening, Rescored }
 import ./names { Name }
 import ./quotas { Quota }
 
@@ -16,3 +17,6 @@ pub type Refusal =
   | repeated_solution(Name)
   | correct_but_partial
   | unguarded(List<Opening>)
+  | no_such_group(Name)
+  | outside_limit(group: Name, limit: Limit, size: Amount?)
+  | overshoots(List<Rescored>)
