@@ -16,6 +16,7 @@ import ./api/problems
 import ./api/refusals
 import ./api/test_cases
 import ./api/solutions
+import ./api/suggestions
 
 fn add_routes(edit router: http.Router<Text>) {
   // No write needs a key, since a repeat either sets the same values or is refused as a duplicate.
@@ -25,6 +26,7 @@ fn add_routes(edit router: http.Router<Text>) {
   problems.add_routes(edit router)
   test_cases.add_routes(edit router)
   solutions.add_routes(edit router)
+  suggestions.add_routes(edit router)
   router.health("/healthz", () => true)
 }
 

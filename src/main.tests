@@ -376,3 +376,17 @@ test "correcting a test's sizes refiles it" {
       == "brute would go from 0 to between 0 and 30, and should earn 0."
   })
 }
+
+// ## Suggestions
+
+test "the suggested tests can be deleted, and then there's nothing more to suggest" {
+  with_server(() => {
+    ann = add_coach("ann")
+    sums = add_sums(ann)
+    suggested = ann.get("{sums}/suggestions")
+    expect suggested.json_at("can_go") == "[2]"
+    expect suggested.text_at("must_stay.1.reason") == "Group full needs it to catch brute."
+    expect delete_tests(ann, sums, [2]).json_at("rescored") == "[]"
+    expect ann.get("{sums}/suggestions").json_at("can_go") == "[]"
+  })
+}

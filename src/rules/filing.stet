@@ -31,6 +31,12 @@ pub fn Test.size_of(self, measure: Name) -> Amount? {
   if measure == bytes_measure { @bytes } else { @sizes.get(measure) }
 }
 
+pub fn Test.all_sizes(self) -> Sizes {
+  var sizes = copy @sizes
+  sizes[bytes_measure] = @bytes
+  sizes
+}
+
 // A size that was never declared satisfies no limit.
 pub fn Test.satisfies(self, limit: Limit) -> Bool {
   size = @size_of(limit.measure) else return false

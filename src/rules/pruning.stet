@@ -1,0 +1,130 @@
+// Finds tests that can all be deleted together without weakening the set.
+import ./filing { Group, Test }
+import ./guards
+import ./names { Name }
+import ./problem { Problem }
+import ./scoring { is_caught, outcome }
+
+// Something that a test does for a group. The group has to keep one test that does it.
+pub type Duty = catches(solution: Name) | smallest(measure: Name) | largest(measure: Name)
+
+pub type Reason =
+  | no_wrong_solutions
+  | unfiled
+  | not_run(solution: Name)
+  | last_for(group: Name, duty: Duty)
+
+pub data Advice { can_go: Set<Int>, must_stay: Map<Int, Reason> }
+
+// Each test that stays is needed, though some other choice of tests might be smaller.
+pub fn advise(problem: Problem) -> Advice {
+  claim is_as_strong(problem, result.can_go)
+
+  advice = choose(problem)
+  if not is_as_strong(problem, advice.can_go) { panic("the suggested tests would weaken the set") }
+  advice
+}
+
+// Without these tests no group is newly empty, every solution does as it did in every group, and
+// the guard on deletions has no objection.
+fn is_as_strong(problem: Problem, gone: Set<Int>) -> Bool {
+  deleted = problem.tests.filter(test => gone.has(test.number))
+  kept = problem.tests.filter(test => not gone.has(test.number))
+  guards.openings(problem.solutions, problem.groups, deleted, kept).is_empty()
+    and problem.groups.all(group => {
+      group.members(kept).is_empty() == group.members(problem.tests).is_empty()
+        and problem.solutions.all(solution => {
+          outcome(solution.name, group, kept) == outcome(solution.name, group, problem.tests)
+        })
+    })
+}
+
+// Drops one test at a time, beginning with those that catch the fewest solutions, and among those
+// with the ones that take the most room.
+fn choose(problem: Problem) -> Advice {
+  var rosters = problem.groups.map(group => Roster.new(problem, group))
+  var advice = Advice { can_go: Set(), must_stay: Map() }
+  order = problem.tests.map(test => {
+    (test.results.count((_, verdict) => verdict != :accepted), -test.bytes, -test.number)
+  })
+
+  for at in List.filled_by(order.size, at => at).sorted_by(at => order[at]) {
+    test = problem.tests[at]
+    if reason_to_keep(problem, rosters, test) is none {
+      advice.can_go.add(test.number)
+      for edit roster in rosters { roster.release(test.number) }
+    }
+  }
+
+  // The reasons come last, since a test may be left as the only catch after its turn.
+  for test in problem.tests {
+    if advice.can_go.has(test.number) { continue }
+    advice.must_stay[test.number] = reason_to_keep(problem, rosters, test)
+      else panic("a test that was needed stays needed as others go")
+  }
+
+  advice
+}
+
+fn reason_to_keep(problem: Problem, rosters: [Roster], test: Test) -> Reason? {
+  // With no wrong solution to go by, nearly every test would look useless.
+  if not problem.solutions.any(solution => solution.is_known_wrong()) { return :no_wrong_solutions }
+  if not rosters.any(roster => roster.duties.has(test.number)) { return :unfiled }
+  if problem.solutions.first_where(solution => not test.results.has(solution.name))
+      is some(solution) {
+    return :not_run(solution.name)
+  }
+
+  for roster in rosters {
+    duties = roster.duties.get(test.number) else continue
+    if duties.first_where(duty => roster.holders[duty] == 1) is some(duty) {
+      return :last_for(roster.group, duty)
+    }
+  }
+
+  none
+}
+
+// One group's duties by test, and how many of the remaining tests do each.
+type Roster { group: Name, duties: Map<Int, List<Duty>> = Map(), holders: Map<Duty, Int> = Map() }
+
+fn Roster.new(problem: Problem, group: Group) -> Roster {
+  var ranges = Map<Name, (Int, Int)>()
+  for test in problem.tests {
+    if not test.belongs_to(group) { continue }
+    for measure, size in test.all_sizes() {
+      (low, high) = ranges.get(measure) else (size, size)
+      ranges[measure] = (min(low, size), max(high, size))
+    }
+  }
+
+  var roster = Roster { group: group.name }
+  for test in problem.tests {
+    if not test.belongs_to(group) { continue }
+    duties = duties_of(problem, test, ranges)
+    for duty in duties { roster.holders.increment(duty) }
+    roster.duties[test.number] = duties
+  }
+
+  roster
+}
+
+fn Roster.release(edit self, number: Int) {
+  for duty in @duties.swap_remove(number) else [] { @holders[duty] -= 1 }
+}
+
+// The extremes are kept for the sake of wrong solutions that nobody has written yet.
+fn duties_of(problem: Problem, test: Test, ranges: Map<Name, (Int, Int)>) -> List<Duty> {
+  var duties = List<Duty>()
+  for solution in problem.solutions {
+    if is_caught(solution.name, test) { duties.push(:catches(solution.name)) }
+  }
+
+  for measure, size in test.all_sizes() {
+    (low, high) = ranges[measure]
+    if size == high { duties.push(:largest(measure)) }
+    if size == low { duties.push(:smallest(measure)) }
+  }
+
+  duties
+}

@@ -1,0 +1,52 @@
+import ./samples { run_by, sized, small_and_full, up_to }
+import ./scoring { Solution }
+
+const solution_names: List<Name> = ["x", "y"]
+
+fn wrong(name: Name) -> Solution { Solution { name, kind: :wrong, expected: 0 } }
+
+// The solutions x and y fail this test if they're listed, and pass it if not.
+fn catching(number: Int, n: filing.Amount, caught: [Str]) -> Test {
+  var test = sized(number, n)
+  for name in solution_names {
+    test = run_by(name, test, if caught.has(name) { :wrong_answer } else { :accepted })
+  }
+
+  test
+}
+
+fn advice_for(take groups: List<Group>, take tests: List<Test>) -> Advice {
+  advise(Problem.restore(groups, tests, [wrong("x"), wrong("y")], 99))
+}
+
+test "one test that catches two solutions is kept in place of two that catch one each" {
+  tests = [catching(1, 5, ["x"]), catching(2, 5, ["x", "y"]), catching(3, 5, ["y"])]
+  expect advice_for([up_to("all", 100, 10)], copy tests).can_go == Set.of([1, 3])
+}
+
+test "each group keeps its own catch, and its smallest and largest tests" {
+  advice = advice_for(small_and_full(), [
+    catching(1, 1, []),
+    catching(2, 4, ["x"]),
+    catching(3, 6, []),
+    catching(4, 10, []),
+    catching(5, 50, ["x", "y"]),
+    catching(6, 60, ["y"]),
+    catching(7, 100, []),
+  ])
+
+  expect advice.can_go == Set.of([3, 6])
+  expect advice.must_stay[1] == :last_for("small", :smallest("n"))
+  expect advice.must_stay[2] == :last_for("small", :catches("x"))
+  expect advice.must_stay[7] == :last_for("full", :largest("n"))
+}
+
+test "a test isn't suggested without evidence" {
+  tests = [catching(1, 5, ["x", "y"]), run_by("x", sized(2, 5), :accepted), catching(3, 500, [])]
+  advice = advice_for(small_and_full(), copy tests)
+  expect advice.must_stay[2] == :not_run("y") and advice.must_stay[3] == :unfiled
+
+  unjudged = Problem.restore(small_and_full(), [sized(1, 5), sized(2, 5)], [], 3)
+  expect advise(unjudged).can_go.is_empty()
+  expect advise(Problem.new()).can_go.is_empty()
+}
