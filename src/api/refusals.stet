@@ -4,6 +4,7 @@ import json { Json }
 import server/http
 import /src/rules/filing { Amount, Limit }
 import /src/rules/guards { Opening, Rescored }
+import /src/rules/merging { Conflict }
 import /src/rules/refusal { Refusal }
 import /src/rules/scoring { Score }
 
@@ -14,6 +15,7 @@ data Explanation is Json {
   reasons: List<Text>? = none,
   openings: List<Opening>? = none,
   gains: List<Rescored>? = none,
+  conflicts: List<Conflict>? = none,
 }
 
 // The explanation has names that people chose, so it travels as an attachment, which isn't logged.
@@ -71,6 +73,18 @@ pub fn explain(refused: Refusal) -> error.Error {
       reasons: gains.map(describe_gain),
       gains,
     }.with_status(409)
+    :needs_review(conflicts) => Explanation {
+      error: "Nothing was merged, because identical tests disagree. "
+        + "Send the merge again with each conflict in either keep_ours or keep_theirs.",
+      code: "needs_review",
+      reasons: conflicts.map(describe_conflict),
+      conflicts,
+    }.with_status(409)
+    :disputed_solution(name) => refuse(
+      409,
+      "disputed_solution",
+      "{name} is correct in one problem and known to be wrong in the other. Revise one first.",
+    )
   }
 }
 
@@ -108,4 +122,13 @@ fn describe_score(score: Score) -> Text {
 fn describe_gain(gain: Rescored) -> Text {
   "{gain.solution} would go from {describe_score(gain.before)} to {describe_score(gain.after)}, "
     + "and should earn {gain.expected}."
+}
+
+fn describe_conflict(conflict: Conflict) -> Text {
+  match conflict {
+    :verdict(about) => "{about.solution} has {about.ours.name} on test {about.test}, "
+      + "but {about.theirs.name} on the source's test {about.source_test}."
+    :size(about) => "{about.measure} is {about.ours} in test {about.test}, "
+      + "but {about.theirs} in the source's test {about.source_test}."
+  }
 }

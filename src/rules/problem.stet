@@ -2,6 +2,7 @@
 import json { Json }
 import ./filing { Amount, Group, Sizes, Test, bytes_measure }
 import ./guards { Rescored }
+import ./merging { Review }
 import ./names { Name }
 import ./quotas
 import ./refusal { Refusal }
@@ -231,4 +232,18 @@ pub fn Problem.record(edit self, name: Name, runs: [Run]) {
   for edit test in @tests {
     if verdicts.get(test.number) is some(verdict) { test.results[name] = verdict }
   }
+}
+
+// ## Merging
+
+// Takes in the source's tests and solutions, which are filed and scored by this problem's groups.
+pub fn Problem.merge(edit self, source: Problem, review: Review) {
+  claim if succeeds { merging.is_reviewed(old @tests, source.tests, review) }
+  claim if fails { identical(self, old self) }
+
+  solutions = merging.merge_solutions(@solutions, source.solutions)
+  tests = merging.merge_tests(@tests, source.tests, review, @next_number)
+  @next_number += tests.size - @tests.size
+  @tests = tests
+  @solutions = solutions
 }

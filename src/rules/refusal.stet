@@ -1,5 +1,6 @@
 import ./filing { Amount, Limit }
 import ./guards { Opening, Rescored }
+import ./merging { Conflict }
 import ./names { Name }
 import ./quotas { Quota }
 
@@ -20,3 +21,5 @@ pub type Refusal =
   | no_such_group(Name)
   | outside_limit(group: Name, limit: Limit, size: Amount?)
   | overshoots(List<Rescored>)
+  | needs_review(List<Conflict>)
+  | disputed_solution(Name)

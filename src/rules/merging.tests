@@ -1,0 +1,50 @@
+import ./samples { run_by, sized }
+
+// The same input as `test`, as another problem might have it.
+fn twin_of(test: Test) -> Test {
+  Test { number: 8, name: "twin", digest: test.digest, bytes: 10 }
+}
+
+test "identical tests become one, which knows what either did" {
+  ours = run_by("x", sized(1, 5), :accepted)
+  var twin = run_by("y", run_by("x", twin_of(ours), :accepted), :time_limit)
+  twin.sizes["m"] = 3
+  other = Test { ..sized(9, 7), kept_out_of: ["small"] }
+
+  merged = merge_tests([copy ours], [other, twin], Review {}, 4)
+  expect merged.map(test => test.number) == [1, 4]
+  expect merged[0].results == Map.of_pairs([("x", Verdict.accepted), ("y", :time_limit)])
+  expect merged[0].sizes == Map.of_pairs([("n", 5), ("m", 3)])
+  expect merged[1] == Test { ..sized(9, 7), number: 4 }
+}
+
+test "any two different verdicts need a review, which picks one" {
+  (first, second) = (each(Verdict.all), each(Verdict.all))
+  if first == second { return }
+
+  ours = [run_by("x", sized(1, 5), first)]
+  theirs = [run_by("x", twin_of(ours[0]), second)]
+  found = Set.of(conflicts(ours, theirs))
+  expect merge_tests(ours, theirs, Review {}, 2) fails :needs_review([_])
+  undecided = Review { keep_ours: found, keep_theirs: found }
+  expect merge_tests(ours, theirs, undecided, 2) fails :needs_review([_])
+
+  expect merge_tests(ours, theirs, Review { keep_ours: found }, 2)[0].results["x"] == first
+  expect merge_tests(ours, theirs, Review { keep_theirs: found }, 2)[0].results["x"] == second
+}
+
+test "so do different sizes" {
+  (ours, theirs) = ([sized(1, 5)], [sized(1, 6)])
+  found = Set.of(conflicts(ours, theirs))
+  expect merge_tests(ours, theirs, Review {}, 2) fails :needs_review([:size(_)])
+  expect merge_tests(ours, theirs, Review { keep_ours: found }, 2) == [sized(1, 5)]
+  expect merge_tests(ours, theirs, Review { keep_theirs: found }, 2) == [sized(1, 6)]
+}
+
+test "a solution can't be correct in one problem and wrong in the other" {
+  slow = Solution { name: "x", kind: :slow, expected: 30 }
+  wrong = Solution { name: "x", kind: :wrong, expected: 0 }
+  correct = Solution { name: "x", kind: :correct, expected: 100 }
+  expect merge_solutions([copy slow], [wrong]) == [copy slow]
+  expect merge_solutions([correct], [slow]) fails :disputed_solution(_)
+}
