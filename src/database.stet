@@ -89,5 +89,18 @@ pub Migrations is db.Schema {
         create index result_by_solution on result (problem_id, solution)
         """,
     ),
+    db.step(
+      "create_past_merge",
+      """
+        create table past_merge (
+          id bigserial primary key,
+          problem_id bigint not null references problem on delete cascade,
+          source_title text not null,
+          merged_by bigint not null references account,
+          merged_at timestamptz not null default now(),
+          review jsonb not null);
+        create index past_merge_by_problem on past_merge (problem_id, id)
+        """,
+    ),
   ]
 }

@@ -17,6 +17,7 @@ import ./api/refusals
 import ./api/test_cases
 import ./api/solutions
 import ./api/suggestions
+import ./api/merges
 
 fn add_routes(edit router: http.Router<Text>) {
   // No write needs a key, since a repeat either sets the same values or is refused as a duplicate.
@@ -27,6 +28,7 @@ fn add_routes(edit router: http.Router<Text>) {
   test_cases.add_routes(edit router)
   solutions.add_routes(edit router)
   suggestions.add_routes(edit router)
+  merges.add_routes(edit router)
   router.health("/healthz", () => true)
 }
 

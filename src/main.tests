@@ -390,3 +390,82 @@ test "the suggested tests can be deleted, and then there's nothing more to sugge
     expect ann.get("{sums}/suggestions").json_at("can_go") == "[]"
   })
 }
+
+// ## Merges
+
+fn merge(coach: TestClient, target: Str, source: Str, review: Str = `{}`) -> Reply {
+  id = source.trim_prefix("/problems/")
+  coach.post("{target}/merges", `{"source":` + id + `,"review":` + review + "}")
+}
+
+// Its test 1 is new to Sums and catches greedy. Its test 2 is Sums' test 3, which brute passes
+// here.
+fn add_rival(author: TestClient) -> Text {
+  rival = add_problem(author, "Rival")
+  for n in [7, 90] { _ = add_test(author, rival, "n{n}", n) }
+  _ = add_solution(author, rival, "brute", "slow", 100)
+  _ = add_solution(author, rival, "greedy", "wrong", 0)
+  _ = record(author, rival, "brute", [(1, "accepted"), (2, "accepted")])
+  _ = record(author, rival, "greedy", [(1, "wrong_answer")])
+  rival
+}
+
+test "a merge waits for a review of its contradictions, and then refiles and rescores" {
+  with_server(() => {
+    (ann, bo) = (add_coach("ann"), add_coach("bo"))
+    (sums, rival) = (add_sums(ann), add_rival(bo))
+    (sums_before, rival_before) = (ann.get(sums).body, ann.get("{rival}/tests").body)
+    expect merge(bo, sums, rival).status() == 403
+    expect merge(ann, sums, sums).status() == 400 and merge(ann, sums, "9").status() == 404
+
+    held = merge(ann, sums, rival)
+    expect held.status() == 409 and ann.get(sums).body == sums_before
+    expect held.text_at("reasons.0")
+      == "brute has time_limit on test 3, but accepted on the source's test 2."
+
+    merged = merge(ann, sums, rival, `{"keep_theirs":` + held.json_at("conflicts") + "}")
+    expect merged.json_at("refiled") == `[{"test":4,"joined":["small","full"],"left":[]}]`
+    expect merged.json_at("rescored.0.after") == scored(0, 0)
+    expect ann.get("{sums}/tests").text_at("tests.2.results.brute") == "accepted"
+    expect ann.get("{rival}/tests").body == rival_before
+    expect ann.delete("{sums}/tests/4").text_at("openings.0.solution") == "greedy"
+    expect merge(ann, sums, rival).json_at("added") == "[]"
+
+    // What was merged, and how it was reviewed, outlast the source.
+    expect bo.delete(rival).status() == 204
+    expect ann.get("{sums}/tests/4/input").body == "n7"
+    history = bo.get("{sums}/merges")
+    expect history.int_at("items.0.merged_by") == 2
+    expect history.json_at("items.0.review.keep_theirs") == held.json_at("conflicts")
+  })
+}
+
+test "a review doesn't count once a result that it saw has changed" {
+  with_server(() => {
+    ann = add_coach("ann")
+    (sums, rival) = (add_sums(ann), add_rival(ann))
+    review = `{"keep_theirs":` + merge(ann, sums, rival).json_at("conflicts") + "}"
+    _ = record(ann, rival, "brute", [(2, "wrong_answer")])
+    expect merge(ann, sums, rival, review).text_at("conflicts.0.theirs") == "wrong_answer"
+
+    _ = record(ann, rival, "brute", [(2, "time_limit")])
+    expect ann.post("{sums}/merges?dry_run=true", `{"source":2}`).json_at("added") == "[4]"
+    expect ann.get("{sums}/merges").int_at("items.size") == 0
+    expect merge(ann, sums, rival, review).json_at("added") == "[4]"
+    expect ann.get("{sums}/merges").json_at("items.0.review.keep_theirs") == "[]"
+  })
+}
+
+test "two problems can be merged into each other at once" {
+  with_server(() => {
+    ann = add_coach("ann")
+    both = [add_sums(ann), add_rival(ann)]
+    _ = record(ann, both[1], "brute", [(2, "time_limit")])
+    statuses = simulate(only: [], () => {
+      tasks.map_index(2, i => merge(ann, both[i], both[1 - i]).status())
+    })
+
+    expect statuses == [200, 200]
+    for problem in both { expect ann.get("{problem}/tests").int_at("tests.size") == 4 }
+  })
+}

@@ -6,6 +6,7 @@ import server/db { Page, Tx }
 import server/tables
 import ./access { Coach }
 import ./rules/filing { Amount, Group, Limit, Points, Sizes, Test }
+import ./rules/merging { Review }
 import ./rules/names { Name }
 import ./rules/problem { Problem }
 import ./rules/scoring { Kind, Solution, Verdict }
@@ -33,6 +34,9 @@ Solutions is tables.Shared { name = "solution" }
 
 type Results {}
 Results is tables.Shared { name = "result" }
+
+type PastMerges {}
+PastMerges is tables.Shared { name = "past_merge" }
 
 // ## Reading
 
@@ -115,6 +119,18 @@ pub fn input(edit tx: Tx, id: Int, number: Int) -> List<u8> {
     """))
 }
 
+pub data PastMerge is Json, Row {
+  id: Int,
+  source_title: Text,  // The source itself may have been deleted since.
+  merged_by: Int,
+  merged_at: Moment,
+  review: json.AsText<Review>,
+}
+
+pub fn past_merges(edit tx: Tx, id: Int, wanted: db.PageRequest) -> Page<PastMerge> {
+  tx.page<PastMerge>(PastMerges.rows().where("problem_id = {id}"), "id", wanted)
+}
+
 // ## Writing
 
 pub fn create(edit tx: Tx, author: Coach, title: Str) -> Heading {
@@ -134,6 +150,13 @@ pub type Locked { pub readonly heading: Heading, pub readonly problem: Problem }
 pub fn lock(edit tx: Tx, id: Int) -> Locked {
   found = error.found(tx.find_for_update<Heading>(Problems.rows(), id))
   Locked { heading: found, problem: load(edit tx, id) }
+}
+
+// The lower id is locked first, so that opposite merges can't deadlock.
+pub fn lock_both(edit tx: Tx, first: Int, second: Int) -> (Locked, Locked) {
+  lower = lock(edit tx, min(first, second))
+  higher = lock(edit tx, max(first, second))
+  if first < second { (lower, higher) } else { (higher, lower) }
 }
 
 pub fn remove(edit tx: Tx, locked: Locked) {
@@ -226,5 +249,23 @@ fn save_results(edit tx: Tx, id: Int, before: [Test], after: [Test]) {
 pub fn save_input(edit tx: Tx, id: Int, digest: Str, content: [u8]) {
   tx.execute("""
     insert into {Inputs.rows()} (problem_id, digest, content) values ({id}, {digest}, {content})
+    """)
+}
+
+// Call this after saving a merge, to bring over the inputs of the tests that it added.
+pub fn copy_inputs(edit tx: Tx, source: Locked, target: Locked) {
+  (source_id, target_id) = (source.heading.id, target.heading.id)
+  held = target.problem.tests.map(test => copy test.digest)
+  tx.execute("""
+    insert into {Inputs.rows()} (problem_id, digest, content)
+    select {target_id}, digest, content from {Inputs.rows()}
+    where problem_id = {source_id} and digest <> all({held})
+    """)
+}
+
+pub fn save_merge(edit tx: Tx, coach: Coach, source: Locked, target: Locked, take review: Review) {
+  tx.execute("""
+    insert into {PastMerges.rows()} (problem_id, source_title, merged_by, review)
+    values ({target.heading.id}, {source.heading.title}, {access.account_id(coach)}, {json.AsText(review)})
     """)
 }

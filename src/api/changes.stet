@@ -5,7 +5,7 @@ import /src/access { Coach, Right }
 import /src/rules/problem { Problem }
 import /src/rules/quotas
 import /src/rules/refusal { Refusal }
-import /src/store
+import /src/store { Locked }
 import ./refusals
 import ./views { Report }
 
@@ -29,6 +29,17 @@ pub fn apply(
   change: fn(edit Problem) fails Refusal,
 ) -> Report {
   locked = store.lock(edit tx, id)
+  apply_to(edit tx, coach, right, locked, mode, change)
+}
+
+pub fn apply_to(
+  edit tx: Tx,
+  coach: Coach,
+  right: Right,
+  locked: Locked,
+  mode: Mode,
+  change: fn(edit Problem) fails Refusal,
+) -> Report {
   access.check_right(coach, right, locked.heading.author_id)
   var after = copy locked.problem
   {

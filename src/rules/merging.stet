@@ -67,6 +67,14 @@ pub fn Review.decides(self, conflict: Conflict) -> Bool {
   @keep_ours.has(conflict) != @keep_theirs.has(conflict)
 }
 
+// Leaves out decisions about conflicts that don't exist.
+pub fn Review.only(self, found: [Conflict]) -> Review {
+  Review {
+    keep_ours: Set.of(found.filter(conflict => @keep_ours.has(conflict))),
+    keep_theirs: Set.of(found.filter(conflict => @keep_theirs.has(conflict))),
+  }
+}
+
 fn Review.prefers_theirs(self, found: Conflict?) -> Bool {
   found is some(conflict) and @keep_theirs.has(conflict)
 }
