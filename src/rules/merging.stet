@@ -79,12 +79,38 @@ fn Review.prefers_theirs(self, found: Conflict?) -> Bool {
   found is some(conflict) and @keep_theirs.has(conflict)
 }
 
+fn check_review(ours: [Test], theirs: [Test], review: Review) {
+  claim if succeeds { is_reviewed(ours, theirs, review) }
+
+  undecided = conflicts(ours, theirs).filter(conflict => not review.decides(conflict))
+  if not undecided.is_empty() { fail Refusal.needs_review(undecided) }
+}
+
 // ## Combining
 
 // Our test, with whatever only its twin knows, and the twin's values where the review chose those.
 fn combine(test: Test, twin: Test, review: Review) -> Test {
+  claim result.number == test.number and result.digest == test.digest
+  claim every solution: Name {
+    result.results.get(solution)
+      == if takes_theirs(test, twin, review, solution) {
+        twin.results.get(solution)
+      } else {
+        test.results.get(solution)
+      }
+  }
+
   var combined = copy test
   for solution, theirs in twin.results {
+    invariant every name: Name {
+      combined.results.get(name)
+        == if not _rest.has(name) and takes_theirs(test, twin, review, name) {
+          twin.results.get(name)
+        } else {
+          test.results.get(name)
+        }
+    }
+
     if not test.results.has(solution)
         or review.prefers_theirs(verdict_conflict(test, twin, solution)) {
       combined.results[solution] = theirs
@@ -100,30 +126,51 @@ fn combine(test: Test, twin: Test, review: Review) -> Test {
   combined
 }
 
+fn with_twin(test: Test, theirs: [Test], review: Review) -> Test {
+  claim carries_ours(result, test, theirs, review)
+  claim every twin in theirs {
+    if twin.digest == test.digest
+        and has_no_twins(theirs)
+        and is_pair_reviewed(test, twin, review) {
+      carries_theirs(result, twin, test, review)
+    }
+  }
+
+  twin = theirs.first_where(other => other.digest == test.digest) else return copy test
+  combine(test, twin, review)
+}
+
+// The tests that only they have. What those were kept out of were the source's groups, which don't
+// come along.
+fn newcomers(ours: [Test], theirs: [Test], next_number: Int) -> List<Test> {
+  claim every test in theirs {
+    (any other in ours { other.digest == test.digest }) or any added in result {
+      added.digest == test.digest and identical(added.results, test.results)
+    }
+  }
+
+  unseen = theirs.filter(test => not ours.any(other => other.digest == test.digest))
+  List.filled_by(unseen.size, at => Test {
+    ..copy unseen[at],
+    number: next_number + at,
+    kept_out_of: [],
+  })
+}
+
 // Returns our tests in their order, and then those that only they had, numbered from `next_number`.
 pub fn merge_tests(ours: [Test], theirs: [Test], review: Review, next_number: Int) -> List<Test> {
   claim if succeeds { is_reviewed(ours, theirs, review) }
+  claim if succeeds { keeps_ours(result, ours, theirs, review) }
+  claim if succeeds and has_no_twins(theirs) { keeps_theirs(result, ours, theirs, review) }
 
-  undecided = conflicts(ours, theirs).filter(conflict => not review.decides(conflict))
-  if not undecided.is_empty() { fail Refusal.needs_review(undecided) }
-
-  var merged = ours.map(test => {
-    twin = theirs.first_where(other => other.digest == test.digest) else return copy test
-    combine(test, twin, review)
-  })
-
-  // What a test was kept out of were the source's groups, which don't come along.
-  for test in theirs {
-    if ours.any(other => other.digest == test.digest) { continue }
-    number = next_number + merged.size - ours.size
-    merged.push(Test { ..copy test, number, kept_out_of: [] })
-  }
-
-  merged
+  check_review(ours, theirs, review)
+  ours.map(test => with_twin(test, theirs, review)) + newcomers(ours, theirs, next_number)
 }
 
 // A name means the same solution in both. Where both have one, ours keeps its expected score.
 pub fn merge_solutions(ours: [Solution], theirs: [Solution]) -> List<Solution> {
+  claim if succeeds { keeps_wrong(result, ours) and keeps_wrong(result, theirs) }
+
   var merged = copy ours
   for solution in theirs {
     if ours.first_where(other => other.name == solution.name) is some(namesake) {
@@ -150,18 +197,77 @@ spec fn contradiction(
   :verdict(VerdictConflict { test: test.number, source_test: twin.number, solution, ours, theirs })
 }
 
-// The review picks exactly one side of every contradiction between identical tests.
-pub spec fn is_reviewed(our_tests: [Test], their_tests: [Test], review: Review) -> Bool {
-  every test in our_tests {
-    every twin in their_tests {
-      every solution, ours in test.results {
-        if test.digest == twin.digest
-            and twin.results.get(solution) is some(theirs)
-            and ours != theirs {
-          review.keep_ours.has(contradiction(test, twin, solution, ours, theirs))
-            != review.keep_theirs.has(contradiction(test, twin, solution, ours, theirs))
-        }
+// The review picks exactly one side of every contradiction between these two tests.
+spec fn is_pair_reviewed(test: Test, twin: Test, review: Review) -> Bool {
+  every solution, ours in test.results {
+    if twin.results.get(solution) is some(theirs) and ours != theirs {
+      review.keep_ours.has(contradiction(test, twin, solution, ours, theirs))
+        != review.keep_theirs.has(contradiction(test, twin, solution, ours, theirs))
+    }
+  }
+}
+
+pub spec fn is_reviewed(ours: [Test], theirs: [Test], review: Review) -> Bool {
+  every test in ours {
+    every twin in theirs {
+      if test.digest == twin.digest { is_pair_reviewed(test, twin, review) }
+    }
+  }
+}
+
+spec fn takes_theirs(test: Test, twin: Test, review: Review, solution: Name) -> Bool {
+  twin.results.has(solution)
+    and (not test.results.has(solution)
+      or review.prefers_theirs(verdict_conflict(test, twin, solution)))
+}
+
+// The database's unique key makes this true of every saved problem.
+pub spec fn has_no_twins(tests: [Test]) -> Bool {
+  every i in 0..tests.size {
+    every j in 0..tests.size { i == j or tests[i].digest != tests[j].digest }
+  }
+}
+
+// `merged` is our `test`, with each of its results that the review didn't decide against.
+spec fn carries_ours(merged: Test, test: Test, their_tests: [Test], review: Review) -> Bool {
+  merged.number == test.number
+    and merged.digest == test.digest
+    and every solution, ours in test.results {
+      merged.results.get(solution) == ours or any twin in their_tests {
+        twin.digest == test.digest
+          and twin.results.get(solution) is some(theirs)
+          and review.keep_theirs.has(contradiction(test, twin, solution, ours, theirs))
       }
+    }
+}
+
+// `merged` has each result of `twin`, unless the review preferred that of our `test`.
+spec fn carries_theirs(merged: Test, twin: Test, test: Test, review: Review) -> Bool {
+  merged.digest == twin.digest and every solution, theirs in twin.results {
+    merged.results.get(solution) == theirs
+      or (test.results.get(solution) is some(ours)
+        and review.keep_ours.has(contradiction(test, twin, solution, ours, theirs)))
+  }
+}
+
+pub spec fn keeps_ours(merged: [Test], ours: [Test], theirs: [Test], review: Review) -> Bool {
+  merged.size >= ours.size
+    and every at in 0..ours.size { carries_ours(merged[at], ours[at], theirs, review) }
+}
+
+pub spec fn keeps_theirs(merged: [Test], ours: [Test], theirs: [Test], review: Review) -> Bool {
+  merged.size >= ours.size and every twin in theirs {
+    (any at in 0..ours.size { carries_theirs(merged[at], twin, ours[at], review) })
+      or any added in merged {
+        added.digest == twin.digest and identical(added.results, twin.results)
+      }
+  }
+}
+
+pub spec fn keeps_wrong(merged: [Solution], earlier: [Solution]) -> Bool {
+  every solution in earlier {
+    if solution.is_known_wrong() {
+      any kept in merged { kept.name == solution.name and kept.is_known_wrong() }
     }
   }
 }

@@ -239,6 +239,16 @@ pub fn Problem.record(edit self, name: Name, runs: [Run]) {
 // Takes in the source's tests and solutions, which are filed and scored by this problem's groups.
 pub fn Problem.merge(edit self, source: Problem, review: Review) {
   claim if succeeds { merging.is_reviewed(old @tests, source.tests, review) }
+  claim if succeeds { merging.keeps_ours(@tests, old @tests, source.tests, review) }
+  claim if succeeds and merging.has_no_twins(source.tests) {
+    merging.keeps_theirs(@tests, old @tests, source.tests, review)
+  }
+
+  claim if succeeds {
+    merging.keeps_wrong(@solutions, old @solutions)
+      and merging.keeps_wrong(@solutions, source.solutions)
+  }
+
   claim if fails { identical(self, old self) }
 
   solutions = merging.merge_solutions(@solutions, source.solutions)
