@@ -1,0 +1,136 @@
+// Compares the rules with a slow model that's written from the spec, on small generated problems.
+import ./filing { Group, Limit, Test }
+import ./problem { Problem }
+import ./pruning
+import ./refusal
+import ./scoring { Score, Solution }
+
+type Small = Int where 0 <= it <= 3
+type Seen = pass | pass_too | caught | unknown  // Passes are twice as likely, as they are in life.
+data PlainTest { n: Small, x: Seen, y: Seen, is_kept_out: Bool, is_deleted: Bool }
+type PlainTests = List<PlainTest> where it.size <= 6
+
+// Group 0 has n up to `high`, group 1 has n from `low`, and a test may be kept out of group 1.
+// Solution 0 is x, which is wrong, and solution 1 is y.
+data World { tests: PlainTests, high: Small, low: Small, share: Small, is_y_wrong: Bool }
+
+const shares = [0, 30, 50, 100]
+
+fn World.points(self, group: Int) -> Int {
+  if group == 0 { shares[@share] } else { 100 - shares[@share] }
+}
+
+fn World.is_in(self, test: PlainTest, group: Int) -> Bool {
+  if group == 0 { test.n <= @high } else { test.n >= @low and not test.is_kept_out }
+}
+
+fn PlainTest.seen(self, solution: Int) -> Seen {
+  if solution == 0 { @x } else { @y }
+}
+
+// The score if the unknown results are failures just where `guess` has a bit set.
+fn World.judge(self, solution: Int, guess: Int, is_after_deletion: Bool) -> Int {
+  var total = 0
+  for group in 0..2 {
+    var has_failed = false
+    for at, test in @tests {
+      if not @is_in(test, group) or (is_after_deletion and test.is_deleted) { continue }
+      seen = test.seen(solution)
+      if seen is :caught or (seen is :unknown and ((guess >> at) & 1) == 1) { has_failed = true }
+    }
+
+    if not has_failed { total += @points(group) }
+  }
+
+  total
+}
+
+fn World.could_gain(self, solution: Int) -> Bool {
+  for guess in 0..64 {
+    if @judge(solution, guess, true) > @judge(solution, guess, false) { return true }
+  }
+
+  false
+}
+
+fn World.to_problem(self) -> Problem {
+  var tests = List<Test>()
+  for at, plain in @tests {
+    var test = Test { number: at, name: "t", digest: "{at}", bytes: 1 }
+    test.sizes["n"] = plain.n
+    if plain.is_kept_out { test.kept_out_of.push("b") }
+    for solution, name in ["x", "y"] {
+      match plain.seen(solution) {
+        :pass | :pass_too => test.results[name] = :accepted
+        :caught => test.results[name] = :wrong_answer
+        :unknown => {}
+      }
+    }
+
+    tests.push(test)
+  }
+
+  groups: List<Group> = [
+    Group { name: "a", points: @points(0), limits: [Limit { measure: "n", max: @high }] },
+    Group { name: "b", points: @points(1), limits: [Limit { measure: "n", min: @low }] },
+  ]
+
+  solutions: List<Solution> = [
+    Solution { name: "x", kind: :wrong, expected: 0 },
+    Solution { name: "y", kind: if @is_y_wrong { :slow } else { :correct }, expected: 100 },
+  ]
+
+  Problem.restore(groups, tests, solutions, tests.size)
+}
+
+test "a score runs from the worst that the missing results could give to the best" (world: World) {
+  waiting = [0, 1].filter(group => not world.tests.any(test => world.is_in(test, group)))
+  least = world.judge(0, 63, false) - waiting.sum(group => world.points(group))
+  expect world.to_problem().score("x") == Score { least, most: world.judge(0, 0, false) }
+}
+
+test "a deletion is refused exactly when a wrong solution could gain" (world: World) {
+  var numbers = Set<Int>(), real = world.to_problem()
+  for at, test in world.tests {
+    if test.is_deleted { numbers.add(at) }
+  }
+
+  if world.could_gain(0) or (world.is_y_wrong and world.could_gain(1)) {
+    expect real.delete_tests(numbers) fails :unguarded(_)
+  } else {
+    real.delete_tests(numbers)
+  }
+}
+
+// For each group, whether it catches each solution, and the least and greatest n in it.
+fn World.strength(self, gone: Set<Int>) -> List<(Bool, Bool, Small?, Small?)> {
+  var kept = List<PlainTest>()
+  for at, test in @tests {
+    if not gone.has(at) { kept.push(test) }
+  }
+
+  [0, 1].map(group => {
+    members = kept.filter(test => @is_in(test, group))
+    sizes = members.map(test => test.n)
+    catches_x = members.any(test => test.x is :caught)
+    (catches_x, members.any(test => test.y is :caught), sizes.min(), sizes.max())
+  })
+}
+
+test "the suggestions keep the set as strong, and leave out no test that could go too" (
+  world: World,
+) {
+  var real = world.to_problem()
+  (gone, whole) = (pruning.advise(real).can_go, world.strength(Set()))
+  expect world.strength(gone) == whole
+  real.delete_tests(gone)
+
+  for at, test in world.tests {
+    is_filed = world.is_in(test, 0) or world.is_in(test, 1)
+    if not is_filed or test.x is :unknown or test.y is :unknown {
+      expect not gone.has(at)
+    } else if not gone.has(at) {
+      expect world.strength(gone.union(Set.of([at]))) != whole
+    }
+  }
+}
