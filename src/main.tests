@@ -1,11 +1,21 @@
 // These tests run the real server beside an empty database, on a simulated network and clock.
+import codec
 import error
 import json
 import keys { FakeKeys }
+import sha256
 import tasks
+import server/access_test { Customer }
 import server/db { Schema }
-import server/scenarios { Reply, TestClient, anonymous, as_user }
+import server/scenarios { Reply, TestClient, anonymous, as_user, kill, start }
 import server/test_db
+import ./api/views { ProblemView, TestView }
+import ./rules/filing { Group }
+import ./rules/merging { Review }
+import ./rules/problem { Problem, Run }
+import ./rules/refusal
+import ./rules/scoring { Solution, Verdict }
+import ./store
 
 with scenarios
 
@@ -468,4 +478,165 @@ test "two problems can be merged into each other at once" {
     expect statuses == [200, 200]
     for problem in both { expect ann.get("{problem}/tests").int_at("tests.size") == 4 }
   })
+}
+
+// ## The whole server
+
+test "a merge is made whole or not at all, and once, whatever fails" {
+  set_time_limit(5m)
+  with_server(() => {
+    ann = add_coach("ann")
+    (sums, rival) = (add_sums(ann), add_rival(ann))
+    review = `{"keep_ours":` + merge(ann, sums, rival).json_at("conflicts") + "}"
+    _ = simulate(only: [:lost_reply, :crash], () => merge(ann, sums, rival, review))
+
+    counts = test_db.rows("""
+      select (select count(*) from test where problem_id = 1),
+        (select count(*) from test_input where problem_id = 1),
+        (select count(*) from result where problem_id = 1),
+        (select count(*) from past_merge)
+      """)
+
+    expect counts == [["3", "3", "3", "0"]] or counts == [["4", "4", "5", "1"]]
+    expect merge(ann, sums, rival, review).status() == 200
+    expect ann.get("{sums}/tests").int_at("tests.size") == 4
+  })
+}
+
+type Few = Int where 1 <= it <= 4
+type Sample = brute | greedy
+
+type Action =
+  | add_test(Few)
+  | add_solution(Sample)
+  | remove_solution(Sample)
+  | record(Sample, Few, Verdict)
+  | set_limit(Few)
+  | set_size(Few, Few)
+  | file_in_full(Few)
+  | delete_test(Few)
+  | merge(keeps_theirs: Bool)
+  | crash
+
+type Actions = List<(Bool, Action)> where it.size <= 20
+
+fn Sample.solution(self) -> Solution { Solution { name: @name, kind: :wrong, expected: 30 } }
+
+fn review_for(target: Problem, source: Problem, keeps_theirs: Bool) -> Review {
+  found = Set.of(merging.conflicts(target.tests, source.tests))
+  if keeps_theirs { Review { keep_theirs: found } } else { Review {} }
+}
+
+data GroupList is json.Json { groups: List<Group> }
+data TestList is json.Json { tests: List<TestView> }
+
+fn act_in_memory(edit target: Problem, source: Problem, action: Action) {
+  match action {
+    :add_test(n) => {
+      digest = codec.hex(sha256.sha256("n{n}"))
+      target.add_test("n{n}", digest, 2, Map.of_pairs([("n", n)]))
+    }
+    :add_solution(sample) => target.add_solution(sample.solution())
+    :remove_solution(sample) => target.remove_solution(sample.name)
+    :record(sample, test, verdict) => target.record(sample.name, [Run { test, verdict }])
+    :set_limit(most) => target.set_groups(json.decode<GroupList>(two_groups(most)).groups, false)
+    :set_size(test, n) => target.set_sizes(test, Map.of_pairs([("n", n)]), false)
+    :file_in_full(test) => target.file_by_hand(test, Set.of(["full"]), false)
+    :delete_test(test) => target.delete_tests(Set.of([Int(test)]))
+    :merge(keeps_theirs) => target.merge(source, review_for(target, source, keeps_theirs))
+    :crash => {}
+  }
+}
+
+fn act_on_server(path: Str, source: Str, review: Review, action: Action) -> Reply {
+  match action {
+    :add_test(n) => add_test(admin(), path, "n{n}", n)
+    :add_solution(sample) => add_solution(admin(), path, sample.name, "wrong", 30)
+    :remove_solution(sample) => admin().delete("{path}/solutions/{sample.name}")
+    :record(sample, test, verdict) => record(admin(), path, sample.name, [(test, verdict.name)])
+    :set_limit(most) => admin().put("{path}/groups", two_groups(most))
+    :set_size(test, n) => admin().put("{path}/tests/{test}/sizes", `{"sizes":{"n":` + "{n}\}\}")
+    :file_in_full(test) => admin().put("{path}/tests/{test}/groups", `{"groups":["full"]}`)
+    :delete_test(test) => admin().delete("{path}/tests/{test}")
+    :merge(_) => merge(admin(), path, source, json.encode(review))
+    :crash => {
+      kill()
+      start([])
+      admin().get(path)
+    }
+  }
+}
+
+fn expect_same(path: Str, kept: Problem) {
+  shown = json.decode<ProblemView>(admin().get(path).body)
+  heading = store.Heading { id: shown.id, title: shown.title, author_id: shown.author_id }
+  expected = views.of_problem(heading, kept)
+  expect shown.groups == expected.groups
+  expect shown.solutions == expected.solutions.sorted_by(solution => solution.name[..])
+
+  tests = json.decode<TestList>(admin().get("{path}/tests").body).tests
+  expect tests == kept.tests.map(test => views.of_test(kept, test))
+  for test in tests {
+    expect admin().get("{path}/tests/{test.number}/input").body == test.name
+  }
+}
+
+// This checks the routes and the store. The rules have a model of their own, in rules/model.tests.
+test "two problems in the database stay the same as two in memory" (actions: Actions) {
+  set_time_limit(5m)
+  with_server(() => {
+    paths = [add_problem(admin()), add_problem(admin(), "Rival")]
+    var kept = [Problem.new(), Problem.new()], steps = List<(Bool, Action)>()
+    for is_second in [false, true] {
+      opening: List<Action> = [:set_limit(2), :add_test(1), :add_test(3), :add_solution(:brute)]
+      for action in opening { steps.push((is_second, action)) }
+    }
+
+    for (is_second, action) in steps + actions {
+      (at, other) = if is_second { (1, 0) } else { (0, 1) }
+      source = copy kept[other]
+      review = review_for(kept[at], source, action == :merge(true))
+      reply = act_on_server(paths[at], paths[other], review, action)
+      {
+        act_in_memory(edit kept[at], source, action)
+        expect reply.status() is 200 | 201
+      } catch refusal.Refusal(refused) {
+        expect reply.status() == refusals.explain(refused).status
+      }
+    }
+
+    for at in 0..2 { expect_same(paths[at], kept[at]) }
+  })
+}
+
+fn set_up_coach(name: Str) -> Customer {
+  (author, other) = (add_coach(name), add_coach("{name}'s colleague"))
+  (sums, spare) = (add_sums(author, name), add_sums(author, "{name}'s spare"))
+  _ = merge(author, sums, spare)
+  _ = author.put("{sums}/tests/1/groups", `{"groups":["small"]}`)
+  _ = author.put("{sums}/tests/1/sizes", `{"sizes":{"n":4}}`)
+  _ = author.put("{sums}/solutions/brute", `{"kind":"wrong","expected":30}`)
+  _ = delete_tests(author, spare, [2])
+  Customer {
+    people: [author, other],
+    never_changes: [
+      ([other], "select * from scoring_group where problem_id = {sums.trim_prefix("/problems/")}"),
+      (
+        [other],
+        "select * from past_merge where merged_by = {author.get(sums).int_at("author_id")}",
+      ),
+    ],
+  }
+}
+
+// The team shares its problems, so this looks for a route that lets in a stranger, or lets a coach
+// do what's for the author.
+test "each route checks who is calling" {
+  set_time_limit(5m)
+  access_test.run(
+    with_server,
+    set_up_coach,
+    [:shared("/*"), :untested("/accounts/*")],
+    read_rows: test_db.rows,
+  )
 }
