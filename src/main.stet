@@ -24,11 +24,16 @@ fn add_routes(edit router: http.Router<Text>) {
   router.ignore_idempotency_keys()
 
   accounts.add_routes(edit router)
-  problems.add_routes(edit router)
-  test_cases.add_routes(edit router)
-  solutions.add_routes(edit router)
-  suggestions.add_routes(edit router)
-  merges.add_routes(edit router)
+
+  // Scoring a problem that fills its quotas takes longer than the usual limit of 250 ms.
+  router.with(http.Options { cpu: 10s }, group => {
+    problems.add_routes(edit group)
+    test_cases.add_routes(edit group)
+    solutions.add_routes(edit group)
+    suggestions.add_routes(edit group)
+    merges.add_routes(edit group)
+  })
+
   router.health("/healthz", () => true)
 }
 

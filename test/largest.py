@@ -1,0 +1,130 @@
+#!/usr/bin/env python3
+"""Sends the built server the largest problem that its quotas allow, and prints the slowest replies."""
+import base64
+import json
+import os
+import random
+import re
+import subprocess
+import time
+import urllib.error
+import urllib.request
+
+TOKEN = "a token for this test alone"
+MIB = 1 << 20
+slowest = {}
+
+
+def call(method, path, body=None, status=200):
+    request = urllib.request.Request(
+        os.environ["URL"] + path,
+        method=method,
+        data=None if body is None else json.dumps(body).encode(),
+        headers={"authorization": f"Bearer {TOKEN}", "content-type": "application/json"},
+    )
+    began = time.monotonic()
+    try:
+        reply = urllib.request.urlopen(request, timeout=60)
+    except urllib.error.HTTPError as refusal:
+        reply = refusal
+    content = reply.read()
+    route = method + " " + re.sub(r"/(\d+|s\d+x+)", "/_", path)
+    slowest[route] = max(slowest.get(route, 0), time.monotonic() - began)
+    assert reply.status == status, (method, path, reply.status, content[:500])
+    return json.loads(content) if "json" in reply.headers.get("content-type", "") else content
+
+
+def names(prefix, count):
+    return [f"{prefix}{number:02}".ljust(64, "x") for number in range(count)]
+
+
+MEASURES, GROUPS, SOLUTIONS = names("m", 8), names("g", 20), names("s", 50)
+NUMBERS = range(1, 501)
+
+
+def add_problem(title):
+    return f"/problems/{call('POST', '/problems', {'title': title}, 201)['id']}"
+
+
+def merge(target, source, status=200, **review):
+    wanted = {"source": int(source.split("/")[-1]), "review": review}
+    return call("POST", f"{target}/merges", wanted, status)
+
+
+def set_groups(problem, most, status=200):
+    limits = [{"measure": measure, "max": most} for measure in MEASURES]
+    groups = [{"name": name, "points": 5, "limits": limits} for name in GROUPS]
+    return call("PUT", f"{problem}/groups", {"groups": groups}, status)
+
+
+def record(problem, solution, verdict_for):
+    results = [{"test": number, "verdict": verdict_for(number)} for number in NUMBERS]
+    call("PATCH", f"{problem}/solutions/{solution}/results", {"results": results})
+
+
+def most_rows():
+    ours, theirs = add_problem("ours"), add_problem("theirs")
+    for number in NUMBERS:
+        test = {"name": "t" * 64, "input": str(number), "sizes": dict.fromkeys(MEASURES, number)}
+        call("POST", f"{ours}/tests", test, 201)
+    assert call("POST", f"{ours}/tests", {"name": "t", "input": ""}, 409)["code"] == "over_quota"
+    for name in SOLUTIONS:
+        call("POST", f"{ours}/solutions", {"name": name, "kind": "slow", "expected": 0}, 201)
+    assert len(merge(theirs, ours)["added"]) == 500
+
+    # Scoring is slowest when every test is in every group, and only the last one fails.
+    for name in SOLUTIONS:
+        record(ours, name, lambda number: "time_limit" if number == 500 else "accepted")
+        record(theirs, name, lambda number: "wrong_answer")
+    set_groups(ours, 500)
+    set_groups(theirs, 500)
+    assert len(set_groups(ours, 499, 409)["gains"]) == 50
+    assert len(call("POST", f"{ours}/deletions", {"tests": list(NUMBERS)}, 409)["openings"]) == 1000
+    assert len(call("POST", f"{theirs}/deletions", {"tests": list(NUMBERS)}, 409)["openings"]) == 1000
+    assert call("GET", ours)["solutions"][49]["score"] == {"least": 0, "most": 0}
+    assert len(call("GET", f"{ours}/tests")["tests"]) == 500
+    call("PUT", f"{ours}/tests/7/groups", {"groups": GROUPS[1:]})
+    call("PUT", f"{ours}/tests/7/sizes", {"sizes": dict.fromkeys(MEASURES, 7)})
+    assert len(call("GET", f"{ours}/suggestions")["can_go"]) == 498
+
+    conflicts = merge(ours, theirs, 409)["conflicts"]
+    assert len(conflicts) == 25_000
+    merge(ours, theirs, keep_theirs=conflicts)
+    assert len(call("GET", f"{ours}/merges")["items"][0]["review"]["keep_theirs"]) == 25_000
+
+    can_go = call("GET", f"{ours}/suggestions")["can_go"]
+    assert len(call("POST", f"{ours}/deletions", {"tests": can_go})["deleted"]) == 498
+    call("DELETE", f"{theirs}/solutions/{SOLUTIONS[0]}")
+    call("DELETE", theirs, status=204)
+
+
+def most_bytes():
+    source, target = add_problem("source"), add_problem("target")
+    noise = base64.b64encode(random.Random(1).randbytes(12 * MIB)).decode()
+    inputs = ["\n" * (16 * MIB)] + [f"{number:02}{noise[2:]}" for number in range(15)]
+    too_long = {"name": "t", "input": noise + "x"}
+    assert call("POST", f"{source}/tests", too_long, 409)["code"] == "over_quota"
+    for content in inputs:
+        call("POST", f"{source}/tests", {"name": "t", "input": content}, 201)
+    assert call("POST", f"{source}/tests", {"name": "t", "input": "x"}, 409)["code"] == "over_quota"
+
+    merge(target, source)
+    call("DELETE", source, status=204)
+    assert call("GET", f"{target}/tests/16/input") == inputs[15].encode()
+
+
+server = subprocess.Popen(
+    [os.environ["PROGRAM"]],
+    env={**os.environ, "ADMIN_TOKEN": TOKEN},
+    stdout=subprocess.PIPE,
+    stderr=open("server.log", "w"),
+)
+try:
+    assert b"ready" in server.stdout.readline(), open("server.log").read()
+    most_rows()
+    most_bytes()
+finally:
+    server.terminate()
+    server.wait()
+    for route, seconds in slowest.items():
+        print(f"{seconds:6.2f} s  {route}")
