@@ -10,6 +10,8 @@
   at olympiads. A coach may then keep it out of some of those.
 - **When are two tests identical?** When their inputs are the same, byte for byte. Expected outputs
   aren't stored, since the service runs nothing.
+- **Which solutions are the same in a merge?** Those with the same name. The source's others come
+  along with its tests, so that those stay guarded.
 - **Who is an author?** The coach who created the problem. One server is for one team, whose
   coaches all see every problem.
 
@@ -23,3 +25,23 @@
 7. A refused change changes nothing, and the rules hold when coaches work at the same time.
 
 ## Other rules
+- A test that doesn't declare a size satisfies no limit on it.
+- A test that's in no group is kept, and a group may be empty. Both are reported as warnings. An empty
+  group counts toward the top of a score's range, and not the bottom.
+- A group that's worth no points, such as the samples, blocks no deletion.
+- Test numbers are never reused in a problem. Test names are only labels, and may repeat.
+- Any coach may record a result over an earlier one, but a result can't be withdrawn.
+- A test stays out of a group that a coach took it out of until it's filed by hand again, or no group
+  has that name.
+- In a merge, any two different verdicts contradict each other, even if both are failures. So do two
+  different values of one size.
+- A merge is refused if a solution is correct in one problem, and wrong or slow in the other.
+- A solution that a merge brings in keeps its expected score, although the groups may differ. One that
+  both problems have keeps the target's kind and expected score.
+- A reviewed merge may raise a wrong solution's score. Its report shows that, even in a dry run.
+- A review's decisions about conflicts that no longer exist are ignored, and aren't recorded.
+- Nothing is suggested for a problem that has no wrong or slow solution. Nor is a test that's in no
+  group, or that lacks a result for any solution.
+- A problem's author may delete the whole problem, whatever its tests catch.
+- An `idempotency-key` header is ignored. A repeated write sets the same values again or is refused,
+  and a repeated merge gets its own line in the history.

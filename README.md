@@ -1,3 +1,120 @@
 # Pruning contest test sets
 
-An HTTP service on Postgres that keeps a programming olympiad team's tests. SPEC.md describes it.
+An HTTP service, on Postgres, for the coaches of a programming olympiad team. It files each problem's
+tests into scoring groups by their sizes, and scores sample solutions from the results that coaches
+enter. It merges collections of tests, suggests tests that can go, and refuses a deletion that could
+give a known wrong solution points. It doesn't run solutions. NOTES.md has the finer rules.
+
+## Running it
+
+`stet release` builds the server in out/. It needs `DATABASE_URL`, which names a database on Postgres 14
+or later, and `ADMIN_TOKEN`, a secret of at least 16 bytes. It makes its own tables, and listens on
+`HOST` and `PORT` (127.0.0.1:8080). To reach it by a domain name, list that in `HOSTS`.
+
+With the server running, this sets up a problem whose brute force solution should earn 30 points:
+
+```sh
+call() { curl -s -X "$1" "127.0.0.1:8080$2" -H "Authorization: Bearer $TOKEN" ${3:+--json "$3"}; echo; }
+TOKEN=$ADMIN_TOKEN
+call POST /accounts '{"name":"ann","role":"coach"}'
+TOKEN=$(call POST /accounts/2/token | jq -r .token)
+
+call POST /problems '{"title":"Sums"}'
+call PUT /problems/1/groups '{"groups":[
+  {"name":"small","points":30,"limits":[{"measure":"n","max":10}]},
+  {"name":"full","points":70,"limits":[{"measure":"n","max":1000}]}]}'
+for n in 5 500 900; do
+  call POST /problems/1/tests "{\"name\":\"n$n\",\"input\":\"$n\",\"sizes\":{\"n\":$n}}"
+done
+call POST /problems/1/solutions '{"name":"brute","kind":"slow","expected":30}'
+call PATCH /problems/1/solutions/brute/results '{"results":[{"test":1,"verdict":"accepted"},
+  {"test":2,"verdict":"time_limit"},{"test":3,"verdict":"time_limit"}]}'
+
+call GET /problems/1/suggestions    # Test 2 can go.
+call DELETE /problems/1/tests/2
+call DELETE /problems/1/tests/3     # 409: brute could gain 70 points in group full.
+```
+
+This merges in a collection that disagrees about the input 900, and reviews that:
+
+```sh
+call POST /problems '{"title":"Sums, last year"}'
+call POST /problems/2/tests '{"name":"big","input":"900"}'
+call POST /problems/2/solutions '{"name":"brute","kind":"slow","expected":100}'
+call PATCH /problems/2/solutions/brute/results '{"results":[{"test":1,"verdict":"accepted"}]}'
+
+held=$(call POST /problems/1/merges '{"source":2}')    # 409, with the conflicts
+call POST /problems/1/merges "$(echo "$held" | jq '{source: 2, review: {keep_ours: .conflicts}}')"
+```
+
+## Routes
+
+Every route but `GET /healthz` needs a bearer token. All coaches see all problems. The coach who creates
+a problem is its author, and an admin may do whatever an author may. `P` stands for `/problems/:id`.
+
+| Route | Who | Body, or what it shows |
+|-|-|-|
+| `POST /accounts` | admin | `name`, and a `role` of `coach` or `admin` |
+| `POST /accounts/:id/token` | admin | A new token, which ends the last one |
+| `POST /problems` | coach | `title`. It starts with one group, worth 100 points |
+| `GET /problems` | coach | A page of `items`. Pass its `next` as `?after=` |
+| `GET P` | coach | Groups and their tests, solutions and their scores, and warnings |
+| `DELETE P` | author | |
+| `PUT P/groups` | author | All of the `groups`: `name`, `points`, and `limits` of `measure`, `min`, `max` |
+| `POST P/tests` | coach | `name`, `input`, `sizes`. An input that the problem has already is refused |
+| `GET P/tests` | coach | Each test's sizes, groups and results |
+| `GET P/tests/:number/input` | coach | The input itself |
+| `PUT P/tests/:number/sizes` | coach | `sizes` |
+| `PUT P/tests/:number/groups` | coach | The `groups` to have it in, of those whose limits it satisfies |
+| `DELETE P/tests/:number` | author | |
+| `POST P/deletions` | author | `tests`, a list of numbers. All of them go, or none |
+| `POST P/solutions` | coach | `name`, `expected`, and a `kind` of `correct`, `wrong` or `slow` |
+| `PUT P/solutions/:name` | author | `kind`, `expected` |
+| `DELETE P/solutions/:name` | author | |
+| `PATCH P/solutions/:name/results` | coach | `results`, each with a `test` and a `verdict` |
+| `GET P/suggestions` | coach | The tests that `can_go` together, and why each of the others `must_stay` |
+| `POST P/merges` | author | `source`, which is left as it is, and a `review` with `keep_ours` and `keep_theirs` |
+| `GET P/merges` | coach | A page of past merges, and their reviews |
+
+- **Sizes** are whole numbers that a coach declares, such as `n`. A limit may also be on `bytes`, the
+  input's length. Both ends of a limit are inside it.
+- **Verdicts** are `accepted`, `wrong_answer`, `time_limit`, `memory_limit` and `runtime_error`.
+- **A solution earns a group's points** if it passes all of the group's tests. A score has a `least` and
+  a `most`, which differ while results are missing. A correct solution is expected to earn 100.
+- **A change to a problem's contents replies with a report** of what was `added`, `deleted`, `refiled`
+  and `rescored`. Its `warnings` list empty groups, tests in no group, and solutions that are off their
+  expected score. Add `?dry_run=true` to see the report and save nothing.
+- **A refusal** has an `error` in words, and a `code` if one of the problem's rules refused it. If that's
+  over scores or conflicts, it also has `reasons`, and the same facts as data.
+- **A change of groups, sizes or filing** is refused if it would raise a wrong or slow solution above its
+  expected score. The author can overrule that with `?allow_gains=true`.
+- **Suggestions** leave each group a test that catches each solution that it catches now, and its
+  smallest and largest test by each size. They only know the solutions that you've entered.
+- **Quotas.** A problem has up to 500 tests, 50 solutions, 20 groups and 256 MiB of input. A test has up
+  to 16 MiB and 8 sizes, and a group up to 8 limits. A name has up to 64 letters, digits or any of `._-`.
+
+## What's proved, and what isn't
+
+These are proved of the functions in src/rules/, for every problem:
+- A test is only listed or scored in groups whose limits it satisfies.
+- A problem's groups total 100 points after every change. The database checks that too.
+- A score's range holds the true score, whatever the missing results are. It's one number once every
+  result is in and no group is empty.
+- No deletion gives a wrong or slow solution points, whatever the missing results are. A deletion removes
+  just the tests that it names.
+- Unless the author overrules it, no change of groups, sizes or filing raises either end of a wrong or slow
+  solution's range to above its expected score.
+- A merge only succeeds if its review picks one side of every contradiction between the results of two tests
+  with the same SHA-256. It loses no test, no known wrong solution, and no result that the review didn't
+  decide against. That relies on the source having no two identical tests, which a unique key ensures.
+
+This is checked on every call: deleting the suggested tests would be allowed, would empty no group, and
+would change no score.
+
+The rest is only tested:
+- That a deletion is refused only when a gain is possible, and that suggestions keep the extreme sizes and
+  miss no further test that could go. Both are compared with a brute-force model.
+- That sound groups and merges are accepted, and that conflicting sizes need a review.
+- The routes, their reports and explanations, who may call them, the quotas, and hashing an input.
+- Saving and loading, including changes made at once, lost replies and crashes. test/largest.py sends the
+  built server the largest problem that the quotas allow.
