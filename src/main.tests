@@ -315,10 +315,16 @@ test "a test that might catch a wrong solution stays until its result is known" 
   })
 }
 
+// Without this, one of two racing requests is done before the other has connected to the database.
+fn open_connections() {
+  _ = tasks.map_index(4, _ => admin().get("/problems/1").status())
+}
+
 test "of two deletions at once that are each safe alone, only one is made" {
   with_server(() => {
     ann = add_coach("ann")
     sums = add_sums(ann)
+    open_connections()
     statuses = simulate(only: [], () => {
       tasks.map_index(2, i => ann.delete("{sums}/tests/{i + 2}").status())
     })
@@ -471,6 +477,7 @@ test "two problems can be merged into each other at once" {
     ann = add_coach("ann")
     both = [add_sums(ann), add_rival(ann)]
     _ = record(ann, both[1], "brute", [(2, "time_limit")])
+    open_connections()
     statuses = simulate(only: [], () => {
       tasks.map_index(2, i => merge(ann, both[i], both[1 - i]).status())
     })
