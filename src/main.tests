@@ -7,7 +7,7 @@ import sha256
 import tasks
 import server/access_test { Customer }
 import server/db { Schema }
-import server/scenarios { Reply, TestClient, anonymous, as_user, kill, start }
+import server/scenarios { Reply, TestClient, anonymous, as_user, kill, served_routes, start }
 import server/test_db
 import ./api/views { ProblemView, TestView }
 import ./rules/filing { Group }
@@ -484,6 +484,126 @@ test "two problems can be merged into each other at once" {
 
     expect statuses == [200, 200]
     for problem in both { expect ann.get("{problem}/tests").int_at("tests.size") == 4 }
+  })
+}
+
+// ## Every route that changes a problem
+
+// A request to one of these routes, whose answer after `set_up_writes` is known.
+data Write { method: Text, path: Text, body: Text = "" }
+
+fn write(method: Str, path: Str, body: Str = "") -> Write {
+  Write { method, path: "/problems/1{path}", body }
+}
+
+fn Write.send(self, coach: TestClient, query: Str = "") -> Reply {
+  coach.call(@method, "{@path}{query}", @body)
+}
+
+fn Write.is_for(self, method: Str, pattern: Str) -> Bool {
+  (parts, wanted) = (@path.split('/').list(), pattern.split('/').list())
+  @method == method
+    and parts.size == wanted.size
+    and every at in 0..parts.size { wanted[at].starts_with(":") or wanted[at] == parts[at] }
+}
+
+// Ann has Sums, where only test 1 catches greedy, and Bo has Rival.
+fn set_up_writes() -> (TestClient, TestClient) {
+  (ann, bo) = (add_coach("ann"), add_coach("bo"))
+  (sums, _) = (add_sums(ann), add_rival(bo))
+  _ = add_solution(ann, sums, "greedy", "wrong", 0)
+  _ = record(ann, sums, "greedy", [(1, "wrong_answer"), (2, "accepted"), (3, "accepted")])
+  (ann, bo)
+}
+
+const reviewed_merge: Str = """
+  \{"source":2,"review":\{"keep_theirs":[\{"about":"verdict","test":3,"source_test":2,
+    "solution":"brute","ours":"time_limit","theirs":"accepted"}]}}
+  """
+
+fn coach_writes() -> List<Write> {
+  [
+    write("POST", "/tests", `{"name":"new","input":"new"}`),
+    write("PUT", "/tests/2/sizes", `{"sizes":{"n":6}}`),
+    write("PUT", "/tests/2/groups", `{"groups":[]}`),
+    write("POST", "/solutions", `{"name":"main","kind":"correct","expected":100}`),
+    write("PATCH", "/solutions/brute/results", `{"results":[{"test":1,"verdict":"time_limit"}]}`),
+  ]
+}
+
+fn author_writes() -> List<Write> {
+  [
+    write("DELETE", ""),
+    write("PUT", "/groups", two_groups(50)),
+    write("DELETE", "/tests/2"),
+    write("POST", "/deletions", `{"tests":[3]}`),
+    write("PUT", "/solutions/brute", `{"kind":"wrong","expected":0}`),
+    write("DELETE", "/solutions/brute"),
+    write("POST", "/merges", reviewed_merge),
+  ]
+}
+
+// Each comes with the code of its refusal.
+fn refused_writes() -> List<(Write, Text)> {
+  nine_sizes = `"sizes":{"n":1,"a":1,"b":1,"c":1,"d":1,"e":1,"f":1,"g":1,"h":1}}`
+  results = `{"results":[{"test":1,"verdict":"time_limit"},{"test":9,"verdict":"accepted"}]}`
+  [
+    (write("PUT", "/groups", two_groups().replace("70", "71")), "wrong_total"),
+    (write("POST", "/tests", `{"name":"again","input":"n5"}`), "identical_test"),
+    (write("POST", "/tests", `{"name":"new","input":"new",` + nine_sizes), "over_quota"),
+    (write("PUT", "/tests/2/sizes", `{` + nine_sizes), "over_quota"),
+    (write("PUT", "/tests/2/sizes", `{"sizes":{"bytes":1}}`), "declares_bytes"),
+    (write("PUT", "/tests/2/groups", `{"groups":["small"]}`), "outside_limit"),
+    (write("DELETE", "/tests/1"), "wrong_solution_gains"),
+    (write("POST", "/deletions", `{"tests":[2,3]}`), "wrong_solution_gains"),
+    (write("POST", "/solutions", `{"name":"brute","kind":"wrong","expected":0}`), "name_taken"),
+    (write("PUT", "/solutions/brute", `{"kind":"correct","expected":30}`), "correct_but_partial"),
+    (write("DELETE", "/solutions/nobody"), "no_such_solution"),
+    (write("PATCH", "/solutions/brute/results", results), "no_such_test"),
+    (write("POST", "/merges", `{"source":2}`), "needs_review"),
+  ]
+}
+
+test "the lists above have every route that changes a problem" {
+  with_server(() => {
+    writes = coach_writes() + author_writes()
+    unlisted = served_routes().filter(((method, pattern)) => {
+      method != "GET" and not writes.any(listed => listed.is_for(method, pattern))
+    })
+
+    expect unlisted.map(((_, pattern)) => copy pattern).sorted()
+      == ["/accounts", "/accounts/:id/token", "/problems"]
+  })
+}
+
+// Sends a dry run and then the change itself, and returns the second reply.
+fn rehearse(coach: TestClient, request: Write, allow_gains: Bool = false) -> Reply {
+  rows = test_db.read_rows()
+  dry = request.send(coach, "?allow_gains={allow_gains}&dry_run=true")
+  expect test_db.read_rows() == rows
+
+  real = request.send(coach, "?allow_gains={allow_gains}")
+  expect dry.status() == real.status()
+  expect dry.body == real.body.replace(`"dry_run":false`, `"dry_run":true`)
+  expect not real.contains(`"dry_run":true`)
+  expect (test_db.read_rows() != rows) == (real.status() < 300)
+  real
+}
+
+test "a dry run saves nothing, and replies as the change does" {
+  request = each(coach_writes() + author_writes())
+  with_server(() => {
+    (ann, _) = set_up_writes()
+    expect rehearse(ann, request).status() < 300
+  })
+}
+
+test "a refused change saves nothing, and its dry run is refused in the same words" {
+  with_server(() => {
+    (ann, _) = set_up_writes()
+    for (request, code) in refused_writes() {
+      expect rehearse(ann, request).text_at("code") == code
+    }
   })
 }
 
