@@ -543,6 +543,15 @@ fn author_writes() -> List<Write> {
   ]
 }
 
+// Each takes test 1 out of the group small, where greedy could then earn 30 points.
+fn gainful_refilings() -> List<Write> {
+  [
+    write("PUT", "/groups", two_groups(4)),
+    write("PUT", "/tests/1/sizes", `{"sizes":{"n":11}}`),
+    write("PUT", "/tests/1/groups", `{"groups":["full"]}`),
+  ]
+}
+
 // Each comes with the code of its refusal.
 fn refused_writes() -> List<(Write, Text)> {
   nine_sizes = `"sizes":{"n":1,"a":1,"b":1,"c":1,"d":1,"e":1,"f":1,"g":1,"h":1}}`
@@ -603,6 +612,51 @@ test "a refused change saves nothing, and its dry run is refused in the same wor
     (ann, _) = set_up_writes()
     for (request, code) in refused_writes() {
       expect rehearse(ann, request).text_at("code") == code
+    }
+  })
+}
+
+test "any coach may make a coach's change, and a stranger may not" {
+  request = each(coach_writes())
+  with_server(() => {
+    (_, bo) = set_up_writes()
+    expect rehearse(anonymous(), request).status() == 401
+    expect rehearse(with_token("eve", "a token that was never issued"), request).status() == 401
+    expect rehearse(bo, request).status() < 300
+  })
+}
+
+// Bo is the author of the merge's source, which gives no right to its target.
+test "an author's change is refused to any other coach, but not to an admin" {
+  request = each(author_writes())
+  with_server(() => {
+    (_, bo) = set_up_writes()
+    expect rehearse(anonymous(), request).status() == 401
+    for allow_gains in [false, true] {
+      expect rehearse(bo, request, allow_gains).text_at("code") == "not_author"
+    }
+
+    expect rehearse(admin(), request).status() < 300
+  })
+}
+
+test "only the author or an admin can overrule the guard on a refiling" {
+  (request, is_by_admin) = (each(gainful_refilings()), each(false, true))
+  with_server(() => {
+    (ann, bo) = set_up_writes()
+    entitled = if is_by_admin { admin() } else { ann }
+    expect rehearse(bo, request, allow_gains: true).text_at("code") == "not_author"
+    expect rehearse(entitled, request).text_at("code") == "wrong_solution_gains"
+    expect rehearse(entitled, request, allow_gains: true).json_at("rescored.0.after")
+      == scored(0, 30)
+  })
+}
+
+test "no other refusal can be overruled" {
+  with_server(() => {
+    (ann, _) = set_up_writes()
+    for (request, code) in refused_writes() {
+      expect rehearse(ann, request, allow_gains: true).text_at("code") == code
     }
   })
 }
