@@ -11,6 +11,8 @@ import server/db { Db, Tx }
 import server/http
 import ./access { Role }
 import ./database
+import ./store
+import ./rules/problem
 import ./api/accounts
 import ./api/problems
 import ./api/refusals
@@ -18,6 +20,9 @@ import ./api/test_cases
 import ./api/solutions
 import ./api/suggestions
 import ./api/merges
+
+// No route saves a test under a number that another test has, or once had.
+claim before store.save(_, locked, after) { problem.reuses_no_number(locked.problem, after) }
 
 fn add_routes(edit router: http.Router<Text>) {
   // No write needs a key, since a repeat either sets the same values or is refused as a duplicate.

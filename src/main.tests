@@ -315,6 +315,22 @@ test "a test that might catch a wrong solution stays until its result is known" 
   })
 }
 
+test "a deleted test's number isn't given out again, by a merge or after a restart" {
+  with_server(() => {
+    ann = add_coach("ann")
+    (sums, other) = (add_sums(ann), add_problem(ann, "Other"))
+    for n in [6, 7] { _ = add_test(ann, other, "n{n}", n) }
+    expect ann.delete("{sums}/tests/3").status() == 200
+    expect merge(ann, sums, other).json_at("added") == "[4,5]"
+
+    _ = record(ann, sums, "brute", [(5, "accepted")])
+    expect ann.delete("{sums}/tests/5").status() == 200
+    kill()
+    start([])
+    expect add_test(ann, sums, "n7", 7).json_at("added") == "[6]"
+  })
+}
+
 // Without this, one of two racing requests is done before the other has connected to the database.
 fn open_connections() {
   _ = tasks.map_index(4, _ => admin().get("/problems/1").status())

@@ -79,3 +79,18 @@ pub fn Test.group_names(self, groups: [Group]) -> List<Name> {
 
   groups.filter_map(group => if @belongs_to(group) { copy group.name } else { none })
 }
+
+// ## Terms for claims
+
+// The numbers rise from each test to the next, so no two are the same.
+pub spec fn is_numbered(tests: [Test], next_number: Int) -> Bool {
+  every j in 0..tests.size {
+    tests[j].number < next_number and every i in 0..j { tests[i].number < tests[j].number }
+  }
+}
+
+pub spec fn has_no_twins(tests: [Test]) -> Bool {
+  every i in 0..tests.size {
+    every j in 0..tests.size { i == j or tests[i].digest != tests[j].digest }
+  }
+}

@@ -1,6 +1,6 @@
 // Combines two collections of tests. Ours is the one that's merged into, and theirs is the source.
 import json { Json }
-import ./filing { Amount, Test }
+import ./filing { Amount, Test, has_no_twins, is_numbered }
 import ./names { Name }
 import ./refusal { Refusal }
 import ./scoring { Solution, Verdict }
@@ -162,6 +162,10 @@ pub fn merge_tests(ours: [Test], theirs: [Test], review: Review, next_number: In
   claim if succeeds { is_reviewed(ours, theirs, review) }
   claim if succeeds { keeps_ours(result, ours, theirs, review) }
   claim if succeeds and has_no_twins(theirs) { keeps_theirs(result, ours, theirs, review) }
+  claim if succeeds and has_no_twins(ours) and has_no_twins(theirs) { has_no_twins(result) }
+  claim if succeeds {
+    every at in ours.size..result.size { result[at].number == next_number + at - ours.size }
+  }
 
   check_review(ours, theirs, review)
   ours.map(test => with_twin(test, theirs, review)) + newcomers(ours, theirs, next_number)
@@ -219,13 +223,6 @@ spec fn takes_theirs(test: Test, twin: Test, review: Review, solution: Name) -> 
   twin.results.has(solution)
     and (not test.results.has(solution)
       or review.prefers_theirs(verdict_conflict(test, twin, solution)))
-}
-
-// The database's unique key makes this true of every saved problem.
-pub spec fn has_no_twins(tests: [Test]) -> Bool {
-  every i in 0..tests.size {
-    every j in 0..tests.size { i == j or tests[i].digest != tests[j].digest }
-  }
 }
 
 // `merged` is our `test`, with each of its results that the review didn't decide against.

@@ -12,10 +12,23 @@ pub type Problem {
   pub readonly groups: List<Group>,
   pub readonly tests: List<Test> = [],
   pub readonly solutions: List<Solution> = [],
-  // No number is used twice, so an old one can't hit a new test.
   pub readonly next_number: Int = 1,
 }
   claim @groups.sum(group => group.points) == 100
+  claim filing.is_numbered(@tests, @next_number)
+  claim filing.has_no_twins(@tests)
+
+  // No number is used twice, so an old one can't hit a new test.
+  claim every pub method { reuses_no_number(old self, self) }
+
+// Each test either had its number before, or has one that was never given out.
+pub spec fn reuses_no_number(before: Problem, after: Problem) -> Bool {
+  after.next_number >= before.next_number and every test in after.tests {
+    test.number >= before.next_number or any earlier in before.tests {
+      earlier.number == test.number and earlier.digest == test.digest
+    }
+  }
+}
 
 pub fn Problem.new() -> Problem { Problem { groups: [Group { name: "all", points: 100 }] } }
 
@@ -27,6 +40,11 @@ pub fn Problem.restore(
   next_number: Int,
 ) -> Problem {
   require groups.sum(group => group.points) == 100
+  require every j in 0..tests.size {
+    tests[j].number < next_number and every i in 0..j {
+      tests[i].number < tests[j].number and tests[i].digest != tests[j].digest
+    }
+  }
 
   Problem { groups, tests, solutions, next_number }
 }
@@ -240,7 +258,7 @@ pub fn Problem.record(edit self, name: Name, runs: [Run]) {
 pub fn Problem.merge(edit self, source: Problem, review: Review) {
   claim if succeeds { merging.is_reviewed(old @tests, source.tests, review) }
   claim if succeeds { merging.keeps_ours(@tests, old @tests, source.tests, review) }
-  claim if succeeds and merging.has_no_twins(source.tests) {
+  claim if succeeds {
     merging.keeps_theirs(@tests, old @tests, source.tests, review)
   }
 
