@@ -409,6 +409,16 @@ test "correcting a test's sizes refiles it" {
   })
 }
 
+test "correcting a test's sizes leaves it out of the groups that a coach took it out of" {
+  with_server(() => {
+    ann = add_coach("ann")
+    sums = add_sums(ann)
+    expect ann.put("{sums}/tests/1/groups", `{"groups":["small"]}`).status() == 200
+    expect ann.put("{sums}/tests/1/sizes", `{"sizes":{"n":4}}`).json_at("refiled") == "[]"
+    expect ann.get("{sums}/tests").json_at("tests.0.kept_out_of") == `["full"]`
+  })
+}
+
 // ## Suggestions
 
 test "the suggested tests can be deleted, and then there's nothing more to suggest" {

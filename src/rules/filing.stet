@@ -51,7 +51,7 @@ pub fn Test.belongs_to(self, group: Group) -> Bool {
   @fits(group) and not @kept_out_of.has(group.name)
 }
 
-spec fn is_within_limits(test: Test, group: Group) -> Bool {
+pub spec fn is_within_limits(test: Test, group: Group) -> Bool {
   every limit in group.limits {
     test.size_of(limit.measure) is some(size)
       and limit.min <= size
@@ -81,6 +81,12 @@ pub fn Test.group_names(self, groups: [Group]) -> List<Name> {
 }
 
 // ## Terms for claims
+
+pub spec fn has_distinct_names(groups: [Group]) -> Bool {
+  every j in 0..groups.size {
+    every i in 0..j { groups[i].name != groups[j].name }
+  }
+}
 
 // The numbers rise from each test to the next, so no two are the same.
 pub spec fn is_numbered(tests: [Test], next_number: Int) -> Bool {

@@ -83,10 +83,38 @@ fn World.to_problem(self) -> Problem {
   Problem.restore(groups, tests, solutions, tests.size)
 }
 
+fn World.range_of_x(self) -> Score {
+  waiting = [0, 1].filter(group => not @tests.any(test => @is_in(test, group)))
+  Score {
+    least: @judge(0, 63, false) - waiting.sum(group => @points(group)),
+    most: @judge(0, 0, false),
+  }
+}
+
 test "a score runs from the worst that the missing results could give to the best" (world: World) {
-  waiting = [0, 1].filter(group => not world.tests.any(test => world.is_in(test, group)))
-  least = world.judge(0, 63, false) - waiting.sum(group => world.points(group))
-  expect world.to_problem().score("x") == Score { least, most: world.judge(0, 0, false) }
+  expect world.to_problem().score("x") == world.range_of_x()
+}
+
+test "new groups are refused exactly when they'd lift a wrong solution above what it should earn" (
+  world: World,
+  high: Small,
+  low: Small,
+  share: Small,
+  aim: Small,
+) {
+  (reshaped, expected) = (World { ..world, high, low, share }, shares[aim])
+  (before, after) = (world.range_of_x(), reshaped.range_of_x())
+  var real = world.to_problem()
+  real.revise_solution(Solution { name: "x", kind: :wrong, expected })
+
+  if [(before.least, after.least), (before.most, after.most)].any(
+    ((was, now)) => now > was and now > expected
+  ) {
+    expect real.set_groups(reshaped.to_problem().groups, false) fails :overshoots([_])
+  } else {
+    real.set_groups(reshaped.to_problem().groups, false)
+    expect real.score("x") == after
+  }
 }
 
 test "a deletion is refused exactly when a wrong solution could gain" (world: World) {

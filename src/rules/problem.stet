@@ -15,6 +15,7 @@ pub type Problem {
   pub readonly next_number: Int = 1,
 }
   claim @groups.sum(group => group.points) == 100
+  claim filing.has_distinct_names(@groups)
   claim filing.is_numbered(@tests, @next_number)
   claim filing.has_no_twins(@tests)
 
@@ -40,6 +41,10 @@ pub fn Problem.restore(
   next_number: Int,
 ) -> Problem {
   require groups.sum(group => group.points) == 100
+  require every j in 0..groups.size {
+    every i in 0..j { groups[i].name != groups[j].name }
+  }
+
   require every j in 0..tests.size {
     tests[j].number < next_number and every i in 0..j {
       tests[i].number < tests[j].number and tests[i].digest != tests[j].digest
@@ -90,8 +95,18 @@ fn Problem.refile(edit self, take refiled: Problem, allow_gains: Bool) {
 
 // ## Groups
 
+spec fn are_sound(groups: [Group]) -> Bool {
+  groups.sum(group => group.points) == 100
+    and filing.has_distinct_names(groups)
+    and groups.size <= 20
+    and every group in groups {
+      group.limits.size <= 8
+        and every limit in group.limits { not (limit.max is some(most) and most < limit.min) }
+    }
+}
+
 fn check_groups(groups: [Group]) {
-  claim if succeeds { groups.sum(group => group.points) == 100 }
+  claim succeeds == are_sound(groups)
 
   quotas.check_one(:groups, groups.size)
   total = groups.sum(group => group.points)
@@ -117,6 +132,28 @@ pub fn Problem.set_groups(edit self, take groups: List<Group>, allow_gains: Bool
     @groups == groups and (allow_gains or keeps_guard(old self, self))
   }
 
+  claim if are_sound(groups) {
+    succeeds or (not allow_gains and fails :overshoots(_))
+  } else {
+    fails
+  }
+
+  claim if fails { identical(self, old self) }
+
+  // A test stays out of each group that a coach took it out of, as long as one has that name.
+  // Nothing else changes.
+  claim identical(self, Problem { ..old self, groups: @groups, tests: @tests })
+  claim @tests.size == (old @tests).size
+  claim if succeeds {
+    every at, test in @tests {
+      identical(test, Test { ..(old @tests)[at], kept_out_of: test.kept_out_of })
+        and every name: Name {
+          test.kept_out_of.has(name)
+            == ((old @tests)[at].kept_out_of.has(name) and groups.any(group => group.name == name))
+        }
+    }
+  }
+
   check_groups(groups)
 
   // A later group that reuses a name shouldn't inherit what was kept out of the earlier one.
@@ -129,6 +166,19 @@ pub fn Problem.set_groups(edit self, take groups: List<Group>, allow_gains: Bool
 }
 
 // ## Tests
+
+spec fn Problem.has_test(self, number: Int) -> Bool {
+  any test in @tests { test.number == number }
+}
+
+// Nothing differs between the two problems but the test with this number.
+spec fn changes_only(number: Int, before: Problem, after: Problem) -> Bool {
+  identical(after.groups, before.groups)
+    and identical(after.solutions, before.solutions)
+    and after.next_number == before.next_number
+    and after.tests.size == before.tests.size
+    and every at, test in before.tests { test.number == number or identical(after.tests[at], test) }
+}
 
 fn Problem.position_of(self, number: Int) -> Int {
   @tests.find_where(test => test.number == number) else fail Refusal.no_such_test(number)
@@ -150,6 +200,19 @@ pub fn Problem.add_test(edit self, name: Name, digest: Str, bytes: Amount, sizes
 
 pub fn Problem.set_sizes(edit self, number: Int, sizes: Sizes, allow_gains: Bool) {
   claim if succeeds { allow_gains or keeps_guard(old self, self) }
+  claim if (old self).has_test(number) and not sizes.has("bytes") {
+    succeeds or (not allow_gains and fails :overshoots(_))
+  } else {
+    fails
+  }
+
+  claim if fails { identical(self, old self) }
+
+  // Only its sizes change, so it stays out of the groups that a coach took it out of.
+  claim changes_only(number, old self, self)
+  claim every at, test in old @tests {
+    if succeeds and test.number == number { identical(@tests[at], Test { ..test, sizes }) }
+  }
 
   at = @position_of(number)
   check_sizes(sizes)
@@ -158,9 +221,42 @@ pub fn Problem.set_sizes(edit self, number: Int, sizes: Sizes, allow_gains: Bool
   @refile(Problem { ..self, tests }, allow_gains)
 }
 
+spec fn Problem.can_file(self, number: Int, wanted: Set<Name>) -> Bool {
+  any test in @tests {
+    test.number == number and every name in wanted {
+      any group in @groups { group.name == name and filing.is_within_limits(test, group) }
+    }
+  }
+}
+
 // Puts a test in these groups, and keeps it out of the others whose limits it satisfies.
 pub fn Problem.file_by_hand(edit self, number: Int, wanted: Set<Name>, allow_gains: Bool) {
   claim if succeeds { allow_gains or keeps_guard(old self, self) }
+  claim if (old self).can_file(number, wanted) {
+    succeeds or (not allow_gains and fails :overshoots(_))
+  } else {
+    fails
+  }
+
+  claim if fails { identical(self, old self) }
+
+  // The test ends up in just the groups that were asked for, and nothing else changes.
+  claim changes_only(number, old self, self)
+  claim every at, test in old @tests {
+    if succeeds and test.number == number {
+      identical(@tests[at], Test { ..test, kept_out_of: @tests[at].kept_out_of })
+        and every group in @groups { @tests[at].belongs_to(group) == wanted.has(group.name) }
+    }
+  }
+
+  // It isn't kept out of a group that it doesn't fit, so it joins that one if it comes to fit.
+  claim every test in @tests {
+    if succeeds and test.number == number {
+      every name in test.kept_out_of {
+        any group in @groups { group.name == name and test.fits(group) }
+      }
+    }
+  }
 
   at = @position_of(number)
   test = @tests[at]
