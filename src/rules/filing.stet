@@ -62,7 +62,7 @@ pub spec fn is_within_limits(test: Test, group: Group) -> Bool {
 // The numbers of the group's tests.
 pub fn Group.members(self, tests: [Test]) -> List<Int> {
   claim every number in result {
-    any test in tests { test.number == number and is_within_limits(test, self) }
+    any test in tests { test.number == number and test.belongs_to(self) }
   }
 
   claim every test in tests {
@@ -74,7 +74,11 @@ pub fn Group.members(self, tests: [Test]) -> List<Int> {
 
 pub fn Test.group_names(self, groups: [Group]) -> List<Name> {
   claim every name in result {
-    any group in groups { group.name == name and is_within_limits(self, group) }
+    any group in groups { group.name == name and @belongs_to(group) }
+  }
+
+  claim every group in groups {
+    if @belongs_to(group) { result.has(group.name) }
   }
 
   groups.filter_map(group => if @belongs_to(group) { copy group.name } else { none })

@@ -3,7 +3,7 @@ import json { Json }
 import ./filing { Amount, Test, has_no_twins, is_numbered }
 import ./names { Name }
 import ./refusal { Refusal }
-import ./scoring { Solution, Verdict }
+import ./scoring { Solution, Verdict, has_no_namesakes }
 
 // ## Conflicts
 
@@ -174,9 +174,15 @@ pub fn merge_tests(ours: [Test], theirs: [Test], review: Review, next_number: In
 // A name means the same solution in both. Where both have one, ours keeps its expected score.
 pub fn merge_solutions(ours: [Solution], theirs: [Solution]) -> List<Solution> {
   claim if succeeds { keeps_wrong(result, ours) and keeps_wrong(result, theirs) }
+  claim if succeeds and has_no_namesakes(ours) and has_no_namesakes(theirs) {
+    has_no_namesakes(result)
+  }
 
   var merged = copy ours
-  for solution in theirs {
+  for at, solution in theirs {
+    invariant every kept in merged { ours.has(kept) or theirs[..at].has(kept) }
+    invariant if has_no_namesakes(ours) and has_no_namesakes(theirs) { has_no_namesakes(merged) }
+
     if ours.first_where(other => other.name == solution.name) is some(namesake) {
       if namesake.is_known_wrong() != solution.is_known_wrong() {
         fail Refusal.disputed_solution(solution.name)

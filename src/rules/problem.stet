@@ -16,6 +16,7 @@ pub type Problem {
 }
   claim @groups.sum(group => group.points) == 100
   claim filing.has_distinct_names(@groups)
+  claim scoring.has_no_namesakes(@solutions)
   claim filing.is_numbered(@tests, @next_number)
   claim filing.has_no_twins(@tests)
 
@@ -43,6 +44,10 @@ pub fn Problem.restore(
   require groups.sum(group => group.points) == 100
   require every j in 0..groups.size {
     every i in 0..j { groups[i].name != groups[j].name }
+  }
+
+  require every j in 0..solutions.size {
+    every i in 0..j { solutions[i].name != solutions[j].name }
   }
 
   require every j in 0..tests.size {
@@ -189,6 +194,13 @@ fn check_sizes(sizes: Sizes) {
 }
 
 pub fn Problem.add_test(edit self, name: Name, digest: Str, bytes: Amount, sizes: Sizes) {
+  claim succeeds == (not sizes.has("bytes") and every test in old @tests { test.digest != digest })
+  claim if fails { identical(self, old self) }
+  claim identical(@groups, old @groups) and identical(@solutions, old @solutions)
+  claim if succeeds {
+    identical(@tests, old @tests + [Test { number: old @next_number, name, digest, bytes, sizes }])
+  }
+
   check_sizes(sizes)
   if @tests.first_where(test => test.digest == digest) is some(twin) {
     fail Refusal.identical_to(twin.number)
@@ -303,6 +315,10 @@ pub fn Problem.delete_tests(edit self, numbers: Set<Int>) {
 
 // ## Solutions
 
+spec fn Problem.has_solution(self, name: Name) -> Bool {
+  any solution in @solutions { solution.name == name }
+}
+
 fn Problem.solution_position(self, name: Name) -> Int {
   @solutions.find_where(solution => solution.name == name) else fail Refusal.no_such_solution(name)
 }
@@ -313,6 +329,12 @@ fn check_solution(solution: Solution) {
 }
 
 pub fn Problem.add_solution(edit self, solution: Solution) {
+  claim succeeds
+    == (not (old self).has_solution(solution.name)
+      and (solution.is_known_wrong() or solution.expected == 100))
+  claim identical(self, Problem { ..old self, solutions: @solutions })
+  claim @solutions == if succeeds { old @solutions + [solution] } else { old @solutions }
+
   check_solution(solution)
   if @solutions.any(other => other.name == solution.name) {
     fail Refusal.repeated_solution(solution.name)
@@ -322,12 +344,43 @@ pub fn Problem.add_solution(edit self, solution: Solution) {
 }
 
 pub fn Problem.revise_solution(edit self, solution: Solution) {
+  claim succeeds
+    == ((old self).has_solution(solution.name)
+      and (solution.is_known_wrong() or solution.expected == 100))
+  claim identical(self, Problem { ..old self, solutions: @solutions })
+  claim @solutions.size == (old @solutions).size and every at, earlier in old @solutions {
+    @solutions[at] == if succeeds and earlier.name == solution.name { solution } else { earlier }
+  }
+
   at = @solution_position(solution.name)
   check_solution(solution)
   @solutions[at] = solution
 }
 
+// The tests differ in nothing but this solution's results.
+spec fn changes_only_results(solution: Name, before: [Test], after: [Test]) -> Bool {
+  after.size == before.size and every at, test in after {
+    identical(test, Test { ..before[at], results: test.results }) and every other: Name {
+      other == solution or test.results.get(other) == before[at].results.get(other)
+    }
+  }
+}
+
 pub fn Problem.remove_solution(edit self, name: Name) {
+  claim succeeds == (old self).has_solution(name)
+  claim if fails { identical(self, old self) }
+
+  // Its results go with it, and every other solution keeps its guard.
+  claim identical(self, Problem { ..old self, tests: @tests, solutions: @solutions })
+  claim every solution: Solution {
+    @solutions.has(solution) == ((old @solutions).has(solution) and solution.name != name)
+  }
+
+  claim changes_only_results(name, old @tests, @tests)
+  claim if succeeds {
+    every test in @tests { not test.results.has(name) }
+  }
+
   _ = @solutions.remove(@solution_position(name))
   for edit test in @tests { test.results.swap_remove(name) }
 }
@@ -336,9 +389,38 @@ pub data Run is Json { test: Int, verdict: Verdict }
 
 // A run replaces the solution's earlier result on that test.
 pub fn Problem.record(edit self, name: Name, runs: [Run]) {
+  claim succeeds
+    == ((old self).has_solution(name) and every j, run in runs {
+      (old self).has_test(run.test) and every i in 0..j { runs[i].test != run.test }
+    })
+
+  claim if fails { identical(self, old self) }
+
+  // Each run is recorded on its test, and every other result stays as it was.
+  claim identical(self, Problem { ..old self, tests: @tests })
+  claim changes_only_results(name, old @tests, @tests)
+  claim if succeeds {
+    every at, test in @tests {
+      (every run in runs {
+        if run.test == test.number { test.results.get(name) == run.verdict }
+      })
+        and (runs.any(run => run.test == test.number)
+          or test.results.get(name) == (old @tests)[at].results.get(name))
+    }
+  }
+
   _ = @solution_position(name)
   var verdicts = Map<Int, Verdict>()
-  for run in runs {
+  for at, run in runs {
+    invariant every i in 0..at { verdicts.get(runs[i].test) == runs[i].verdict }
+    invariant every number, _ in verdicts {
+      any i in 0..at { runs[i].test == number }
+    }
+
+    invariant every j in 0..at {
+      @has_test(runs[j].test) and every i in 0..j { runs[i].test != runs[j].test }
+    }
+
     _ = @position_of(run.test)
     if verdicts.put(run.test, run.verdict) is not none { fail Refusal.repeated_test(run.test) }
   }

@@ -69,6 +69,12 @@ pub fn score(solution: Name, groups: [Group], tests: [Test]) -> Score {
 
 // ## Terms for claims
 
+pub spec fn has_no_namesakes(solutions: [Solution]) -> Bool {
+  every j in 0..solutions.size {
+    every i in 0..j { solutions[i].name != solutions[j].name }
+  }
+}
+
 // The score that a judge would give to a solution which really fails the tests with these numbers.
 pub spec fn judged(failed: Set<Int>, groups: [Group], tests: [Test]) -> Int {
   groups.sum(group => if loses(failed, group, tests) { 0 } else { group.points })
