@@ -498,6 +498,22 @@ test "a review doesn't count once a result that it saw has changed" {
   })
 }
 
+test "a merged test is filed by the sizes that its review chose" {
+  (side, groups) = each(("keep_ours", `["full"]`), ("keep_theirs", `["small","full"]`))
+  with_server(() => {
+    ann = add_coach("ann")
+    (sums, other) = (add_sums(ann), add_problem(ann, "Other"))
+    _ = add_test(ann, other, "n50", 8)
+    held = merge(ann, sums, other)
+    expect held.text_at("reasons.0") == "n is 50 in test 2, but 8 in the source's test 1."
+
+    review = `{"SIDE":`.replace("SIDE", side) + held.json_at("conflicts") + "}"
+    expect merge(ann, sums, other, review).status() == 200
+    expect ann.get("{sums}/tests").json_at("tests.1.groups") == groups
+    expect ann.get("{sums}/merges").json_at("items.0.review.{side}") == held.json_at("conflicts")
+  })
+}
+
 test "two problems can be merged into each other at once" {
   with_server(() => {
     ann = add_coach("ann")

@@ -36,22 +36,25 @@ fn size_conflict(test: Test, twin: Test, measure: Name) -> Conflict? {
 }
 
 fn conflicts_between(test: Test, twin: Test) -> List<Conflict> {
-  claim every solution: Name {
-    if verdict_conflict(test, twin, solution) is some(conflict) { result.has(conflict) }
-  }
+  claim every conflict in result { is_between(conflict, test, twin) }
+  claim lists_differences(result, test, twin)
 
   test.results.keys().filter_map(solution => verdict_conflict(test, twin, solution))
     + test.sizes.keys().filter_map(measure => size_conflict(test, twin, measure))
 }
 
 pub fn conflicts(ours: [Test], theirs: [Test]) -> List<Conflict> {
+  claim every conflict in result {
+    any test in ours {
+      any twin in theirs {
+        test.digest == twin.digest and is_between(conflict, test, twin)
+      }
+    }
+  }
+
   claim every test in ours {
     every twin in theirs {
-      every solution: Name {
-        if test.digest == twin.digest and verdict_conflict(test, twin, solution) is some(conflict) {
-          result.has(conflict)
-        }
-      }
+      if test.digest == twin.digest { lists_differences(result, test, twin) }
     }
   }
 
@@ -80,7 +83,7 @@ fn Review.prefers_theirs(self, found: Conflict?) -> Bool {
 }
 
 fn check_review(ours: [Test], theirs: [Test], review: Review) {
-  claim if succeeds { is_reviewed(ours, theirs, review) }
+  claim succeeds == is_reviewed(ours, theirs, review)
 
   undecided = conflicts(ours, theirs).filter(conflict => not review.decides(conflict))
   if not undecided.is_empty() { fail Refusal.needs_review(undecided) }
@@ -90,15 +93,7 @@ fn check_review(ours: [Test], theirs: [Test], review: Review) {
 
 // Our test, with whatever only its twin knows, and the twin's values where the review chose those.
 fn combine(test: Test, twin: Test, review: Review) -> Test {
-  claim result.number == test.number and result.digest == test.digest
-  claim every solution: Name {
-    result.results.get(solution)
-      == if takes_theirs(test, twin, review, solution) {
-        twin.results.get(solution)
-      } else {
-        test.results.get(solution)
-      }
-  }
+  claim is_combined(result, test, twin, review)
 
   var combined = copy test
   for solution, theirs in twin.results {
@@ -118,6 +113,15 @@ fn combine(test: Test, twin: Test, review: Review) -> Test {
   }
 
   for measure, theirs in twin.sizes {
+    invariant every name: Name {
+      combined.sizes.get(name)
+        == if not _rest.has(name) and takes_their_size(test, twin, review, name) {
+          twin.sizes.get(name)
+        } else {
+          test.sizes.get(name)
+        }
+    }
+
     if not test.sizes.has(measure) or review.prefers_theirs(size_conflict(test, twin, measure)) {
       combined.sizes[measure] = theirs
     }
@@ -127,6 +131,7 @@ fn combine(test: Test, twin: Test, review: Review) -> Test {
 }
 
 fn with_twin(test: Test, theirs: [Test], review: Review) -> Test {
+  claim is_updated(result, test, theirs, review)
   claim carries_ours(result, test, theirs, review)
   claim every twin in theirs {
     if twin.digest == test.digest
@@ -149,6 +154,8 @@ fn newcomers(ours: [Test], theirs: [Test], next_number: Int) -> List<Test> {
     }
   }
 
+  claim are_newcomers(result, ours, theirs)
+
   unseen = theirs.filter(test => not ours.any(other => other.digest == test.digest))
   List.filled_by(unseen.size, at => Test {
     ..copy unseen[at],
@@ -159,7 +166,8 @@ fn newcomers(ours: [Test], theirs: [Test], next_number: Int) -> List<Test> {
 
 // Returns our tests in their order, and then those that only they had, numbered from `next_number`.
 pub fn merge_tests(ours: [Test], theirs: [Test], review: Review, next_number: Int) -> List<Test> {
-  claim if succeeds { is_reviewed(ours, theirs, review) }
+  claim succeeds == is_reviewed(ours, theirs, review)
+  claim if succeeds { is_merged(result, ours, theirs, review) }
   claim if succeeds { keeps_ours(result, ours, theirs, review) }
   claim if succeeds and has_no_twins(theirs) { keeps_theirs(result, ours, theirs, review) }
   claim if succeeds and has_no_twins(ours) and has_no_twins(theirs) { has_no_twins(result) }
@@ -173,6 +181,8 @@ pub fn merge_tests(ours: [Test], theirs: [Test], review: Review, next_number: In
 
 // A name means the same solution in both. Where both have one, ours keeps its expected score.
 pub fn merge_solutions(ours: [Solution], theirs: [Solution]) -> List<Solution> {
+  claim if has_no_namesakes(ours) { succeeds == agree_on_kinds(ours, theirs) }
+  claim if succeeds { has_solutions_of_both(result, ours, theirs) }
   claim if succeeds { keeps_wrong(result, ours) and keeps_wrong(result, theirs) }
   claim if succeeds and has_no_namesakes(ours) and has_no_namesakes(theirs) {
     has_no_namesakes(result)
@@ -207,14 +217,53 @@ spec fn contradiction(
   :verdict(VerdictConflict { test: test.number, source_test: twin.number, solution, ours, theirs })
 }
 
-// The review picks exactly one side of every contradiction between these two tests.
+spec fn mismatch(test: Test, twin: Test, measure: Name, ours: Amount, theirs: Amount) -> Conflict {
+  :size(SizeConflict { test: test.number, source_test: twin.number, measure, ours, theirs })
+}
+
+// The two tests really do differ as the conflict says.
+spec fn is_between(conflict: Conflict, test: Test, twin: Test) -> Bool {
+  match conflict {
+    :verdict(about) => test.results.get(about.solution) == about.ours
+      and twin.results.get(about.solution) == about.theirs
+      and about.ours != about.theirs
+      and about.test == test.number
+      and about.source_test == twin.number
+    :size(about) => test.sizes.get(about.measure) == about.ours
+      and twin.sizes.get(about.measure) == about.theirs
+      and about.ours != about.theirs
+      and about.test == test.number
+      and about.source_test == twin.number
+  }
+}
+
+spec fn lists_differences(found: [Conflict], test: Test, twin: Test) -> Bool {
+  (every solution, ours in test.results {
+    if twin.results.get(solution) is some(theirs) and ours != theirs {
+      found.has(contradiction(test, twin, solution, ours, theirs))
+    }
+  })
+    and (every measure, ours in test.sizes {
+      if twin.sizes.get(measure) is some(theirs) and ours != theirs {
+        found.has(mismatch(test, twin, measure, ours, theirs))
+      }
+    })
+}
+
+// The review picks exactly one side wherever these two tests differ, in a result or in a size.
 spec fn is_pair_reviewed(test: Test, twin: Test, review: Review) -> Bool {
-  every solution, ours in test.results {
+  (every solution, ours in test.results {
     if twin.results.get(solution) is some(theirs) and ours != theirs {
       review.keep_ours.has(contradiction(test, twin, solution, ours, theirs))
         != review.keep_theirs.has(contradiction(test, twin, solution, ours, theirs))
     }
-  }
+  })
+    and (every measure, ours in test.sizes {
+      if twin.sizes.get(measure) is some(theirs) and ours != theirs {
+        review.keep_ours.has(mismatch(test, twin, measure, ours, theirs))
+          != review.keep_theirs.has(mismatch(test, twin, measure, ours, theirs))
+      }
+    })
 }
 
 pub spec fn is_reviewed(ours: [Test], theirs: [Test], review: Review) -> Bool {
@@ -226,9 +275,73 @@ pub spec fn is_reviewed(ours: [Test], theirs: [Test], review: Review) -> Bool {
 }
 
 spec fn takes_theirs(test: Test, twin: Test, review: Review, solution: Name) -> Bool {
-  twin.results.has(solution)
-    and (not test.results.has(solution)
-      or review.prefers_theirs(verdict_conflict(test, twin, solution)))
+  theirs = twin.results.get(solution) else return false
+  ours = test.results.get(solution) else return true
+  ours != theirs and review.keep_theirs.has(contradiction(test, twin, solution, ours, theirs))
+}
+
+spec fn takes_their_size(test: Test, twin: Test, review: Review, measure: Name) -> Bool {
+  theirs = twin.sizes.get(measure) else return false
+  ours = test.sizes.get(measure) else return true
+  ours != theirs and review.keep_theirs.has(mismatch(test, twin, measure, ours, theirs))
+}
+
+// Each result and size is ours, unless we have none or the review chose theirs. The rest is ours.
+spec fn is_combined(merged: Test, test: Test, twin: Test, review: Review) -> Bool {
+  identical(merged, Test { ..test, sizes: merged.sizes, results: merged.results })
+    and (every solution: Name {
+      merged.results.get(solution)
+        == if takes_theirs(test, twin, review, solution) {
+          twin.results.get(solution)
+        } else {
+          test.results.get(solution)
+        }
+    })
+    and (every measure: Name {
+      merged.sizes.get(measure)
+        == if takes_their_size(test, twin, review, measure) {
+          twin.sizes.get(measure)
+        } else {
+          test.sizes.get(measure)
+        }
+    })
+}
+
+// Our test is combined with its twin, or left as it is if it has none.
+spec fn is_updated(merged: Test, test: Test, theirs: [Test], review: Review) -> Bool {
+  if theirs.any(twin => twin.digest == test.digest) {
+    any twin in theirs {
+      twin.digest == test.digest and is_combined(merged, test, twin, review)
+    }
+  } else {
+    identical(merged, test)
+  }
+}
+
+// But for its number, it's their test, and is free to join each of our groups that it fits.
+spec fn is_brought_over(added: Test, test: Test) -> Bool {
+  added.kept_out_of.is_empty()
+    and identical(added, Test { ..test, number: added.number, kept_out_of: added.kept_out_of })
+}
+
+// These are all of the tests that only they have, and no others.
+spec fn are_newcomers(arrivals: [Test], ours: [Test], theirs: [Test]) -> Bool {
+  (every added in arrivals {
+    any test in theirs { is_brought_over(added, test) }
+  })
+    and (every added in arrivals {
+      every other in ours { other.digest != added.digest }
+    })
+    and (every test in theirs {
+      (any other in ours { other.digest == test.digest })
+        or any added in arrivals { is_brought_over(added, test) }
+    })
+}
+
+pub spec fn is_merged(merged: [Test], ours: [Test], theirs: [Test], review: Review) -> Bool {
+  merged.size >= ours.size
+    and (every at in 0..ours.size { is_updated(merged[at], ours[at], theirs, review) })
+    and are_newcomers(merged[ours.size..], ours, theirs)
 }
 
 // `merged` is our `test`, with each of its results that the review didn't decide against.
@@ -272,5 +385,26 @@ pub spec fn keeps_wrong(merged: [Solution], earlier: [Solution]) -> Bool {
     if solution.is_known_wrong() {
       any kept in merged { kept.name == solution.name and kept.is_known_wrong() }
     }
+  }
+}
+
+pub spec fn agree_on_kinds(ours: [Solution], theirs: [Solution]) -> Bool {
+  every solution in theirs {
+    every other in ours {
+      other.name != solution.name or other.is_known_wrong() == solution.is_known_wrong()
+    }
+  }
+}
+
+// All of ours, as they were, and those of theirs whose names we didn't have.
+pub spec fn has_solutions_of_both(
+  merged: [Solution],
+  ours: [Solution],
+  theirs: [Solution],
+) -> Bool {
+  every solution: Solution {
+    merged.has(solution)
+      == (ours.has(solution)
+        or (theirs.has(solution) and every other in ours { other.name != solution.name }))
   }
 }

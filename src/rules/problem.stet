@@ -434,7 +434,32 @@ pub fn Problem.record(edit self, name: Name, runs: [Run]) {
 
 // Takes in the source's tests and solutions, which are filed and scored by this problem's groups.
 pub fn Problem.merge(edit self, source: Problem, review: Review) {
-  claim if succeeds { merging.is_reviewed(old @tests, source.tests, review) }
+  claim succeeds
+    == (merging.is_reviewed(old @tests, source.tests, review)
+      and merging.agree_on_kinds(old @solutions, source.solutions))
+
+  // What the merged problem is.
+  claim identical(@groups, old @groups)
+  claim if succeeds { merging.is_merged(@tests, old @tests, source.tests, review) }
+  claim if succeeds {
+    merging.has_solutions_of_both(@solutions, old @solutions, source.solutions)
+  }
+
+  // Unless its review takes the source's side, no test leaves a group, and no solution could earn
+  // more than it could before.
+  claim if review.keep_theirs.is_empty() {
+    every at, test in old @tests {
+      every group in @groups {
+        if test.belongs_to(group) { @tests[at].belongs_to(group) }
+      }
+    }
+  }
+
+  claim if review.keep_theirs.is_empty() {
+    every solution: Name { @score(solution).most <= (old self).score(solution).most }
+  }
+
+  // Nothing is lost.
   claim if succeeds { merging.keeps_ours(@tests, old @tests, source.tests, review) }
   claim if succeeds {
     merging.keeps_theirs(@tests, old @tests, source.tests, review)
@@ -452,4 +477,30 @@ pub fn Problem.merge(edit self, source: Problem, review: Review) {
   @next_number += tests.size - @tests.size
   @tests = tests
   @solutions = solutions
+
+  prove if review.keep_theirs.is_empty() {
+    every at, test in old @tests {
+      every solution: Name {
+        if scoring.is_caught(solution, test) { scoring.is_caught(solution, @tests[at]) }
+      }
+    }
+  }
+
+  prove if review.keep_theirs.is_empty() {
+    every at, test in old @tests {
+      every group in @groups {
+        if test.belongs_to(group) { @tests[at].belongs_to(group) }
+      }
+    }
+  }
+
+  prove if review.keep_theirs.is_empty() {
+    every solution: Name {
+      every group in @groups {
+        if scoring.outcome(solution, group, old @tests) is :failed {
+          scoring.outcome(solution, group, @tests) is :failed
+        }
+      }
+    }
+  }
 }
