@@ -7,7 +7,18 @@ import ./scoring { Score, Solution }
 
 type Small = Int where 0 <= it <= 3
 type Seen = pass | pass_too | caught | unknown  // Passes are twice as likely, as they are in life.
-data PlainTest { n: Small, x: Seen, y: Seen, is_kept_out: Bool, is_deleted: Bool }
+
+// No limit is on `m`, which a test may leave undeclared, or on `bytes`.
+data PlainTest {
+  n: Small,
+  m: Small?,
+  bytes: Small,
+  x: Seen,
+  y: Seen,
+  is_kept_out: Bool,
+  is_deleted: Bool,
+}
+
 type PlainTests = List<PlainTest> where it.size <= 6
 
 // Group 0 has n up to `high`, group 1 has n from `low`, and a test may be kept out of group 1.
@@ -56,8 +67,9 @@ fn World.could_gain(self, solution: Int) -> Bool {
 fn World.to_problem(self) -> Problem {
   var tests = List<Test>()
   for at, plain in @tests {
-    var test = Test { number: at, name: "t", digest: "{at}", bytes: 1 }
+    var test = Test { number: at, name: "t", digest: "{at}", bytes: plain.bytes }
     test.sizes["n"] = plain.n
+    if plain.m is some(m) { test.sizes["m"] = m }
     if plain.is_kept_out { test.kept_out_of.push("b") }
     for solution, name in ["x", "y"] {
       match plain.seen(solution) {
@@ -130,8 +142,8 @@ test "a deletion is refused exactly when a wrong solution could gain" (world: Wo
   }
 }
 
-// For each group, whether it catches each solution, and the least and greatest n in it.
-fn World.strength(self, gone: Set<Int>) -> List<(Bool, Bool, Small?, Small?)> {
+// For each group, whether it catches each solution, and its least and greatest of each size.
+fn World.strength(self, gone: Set<Int>) -> List<(Bool, Bool, List<(Small?, Small?)>)> {
   var kept = List<PlainTest>()
   for at, test in @tests {
     if not gone.has(at) { kept.push(test) }
@@ -139,15 +151,18 @@ fn World.strength(self, gone: Set<Int>) -> List<(Bool, Bool, Small?, Small?)> {
 
   [0, 1].map(group => {
     members = kept.filter(test => @is_in(test, group))
-    sizes = members.map(test => test.n)
+    measures = [
+      members.map(test => test.n),
+      members.filter_map(test => test.m),
+      members.map(test => test.bytes),
+    ]
+    extremes = measures.map(sizes => (sizes.min(), sizes.max()))
     catches_x = members.any(test => test.x is :caught)
-    (catches_x, members.any(test => test.y is :caught), sizes.min(), sizes.max())
+    (catches_x, members.any(test => test.y is :caught), extremes)
   })
 }
 
-test "the suggestions keep the set as strong, and leave out no test that could go too" (
-  world: World,
-) {
+fn expect_sound_suggestions(world: World) {
   var real = world.to_problem()
   (gone, whole) = (pruning.advise(real).can_go, world.strength(Set()))
   expect world.strength(gone) == whole
@@ -160,5 +175,23 @@ test "the suggestions keep the set as strong, and leave out no test that could g
     } else if not gone.has(at) {
       expect world.strength(gone.union(Set.of([at]))) != whole
     }
+  }
+}
+
+// With three measures, most of six tests are the smallest or largest by one of them. So each world
+// is also tried with its tests alike in some measures, which leaves the rest to decide.
+test "the suggestions keep the set as strong, and leave out no test that could go too" (
+  world: World,
+) {
+  for alike in 0..8 {
+    var flatter = copy world
+    flatter.tests = world.tests.map(test => PlainTest {
+      ..test,
+      n: if (alike & 1) == 0 { test.n } else { world.high },
+      m: if (alike & 2) == 0 { test.m } else { none },
+      bytes: if (alike & 4) == 0 { test.bytes } else { 1 },
+    })
+
+    expect_sound_suggestions(flatter)
   }
 }

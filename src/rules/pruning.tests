@@ -41,6 +41,22 @@ test "each group keeps its own catch, and its smallest and largest tests" {
   expect advice.must_stay[7] == :last_for("full", :largest("n"))
 }
 
+test "a group keeps its shortest and longest input, and the extremes of a size that only some declare" {
+  var tests = List<Test>()
+  for at, bytes in [20, 10, 30, 20, 20, 20] {
+    tests.push(Test { ..catching(at + 1, 5, ["x", "y"]), bytes })
+  }
+
+  for at in 3..6 { tests[at].sizes["m"] = at }
+
+  advice = advice_for([up_to("all", 100, 10)], tests)
+  expect advice.can_go == Set.of([1, 5])
+  expect advice.must_stay[2] == :last_for("all", :smallest("bytes"))
+  expect advice.must_stay[3] == :last_for("all", :largest("bytes"))
+  expect advice.must_stay[4] == :last_for("all", :smallest("m"))
+  expect advice.must_stay[6] == :last_for("all", :largest("m"))
+}
+
 test "a test isn't suggested without evidence" {
   tests = [catching(1, 5, ["x", "y"]), run_by("x", sized(2, 5), :accepted), catching(3, 500, [])]
   advice = advice_for(small_and_full(), copy tests)
