@@ -32,6 +32,8 @@ pub fn Test.size_of(self, measure: Name) -> Amount? {
 }
 
 pub fn Test.all_sizes(self) -> Sizes {
+  claim every measure: Name { result.get(measure) == @size_of(measure) }
+
   var sizes = copy @sizes
   sizes[bytes_measure] = @bytes
   sizes

@@ -1,5 +1,5 @@
 // Finds tests that can all be deleted together without weakening the set.
-import ./filing { Group, Test }
+import ./filing { Amount, Group, Sizes, Test }
 import ./guards
 import ./names { Name }
 import ./problem { Problem }
@@ -20,23 +20,70 @@ pub data Advice { can_go: Set<Int>, must_stay: Map<Int, Reason> }
 pub fn advise(problem: Problem) -> Advice {
   claim is_as_strong(problem, result.can_go)
 
+  // In each group, some test that stays is at least as small as any that goes, by each of its
+  // sizes, and some is at least as large.
+  claim every group in problem.groups {
+    spans(group, problem.tests.filter(test => not result.can_go.has(test.number)), problem.tests)
+  }
+
   advice = choose(problem)
   if not is_as_strong(problem, advice.can_go) { panic("the suggested tests would weaken the set") }
   advice
 }
 
-// Without these tests no group is newly empty, every solution does as it did in every group, and
-// the guard on deletions has no objection.
+// Without these tests no group is newly empty or has a narrower range of sizes, every solution does
+// as it did in every group, and the guard on deletions has no objection.
 fn is_as_strong(problem: Problem, gone: Set<Int>) -> Bool {
   deleted = problem.tests.filter(test => gone.has(test.number))
   kept = problem.tests.filter(test => not gone.has(test.number))
   guards.openings(problem.solutions, problem.groups, deleted, kept).is_empty()
     and problem.groups.all(group => {
       group.members(kept).is_empty() == group.members(problem.tests).is_empty()
+        and has_same_ranges(group, kept, problem.tests)
         and problem.solutions.all(solution => {
           outcome(solution.name, group, kept) == outcome(solution.name, group, problem.tests)
         })
     })
+}
+
+fn has_same_ranges(group: Group, kept: [Test], tests: [Test]) -> Bool {
+  claim if result { spans(group, kept, tests) }
+
+  ranges_in(group, kept) == ranges_in(group, tests)
+}
+
+// The least and the greatest of each size that a test in the group has.
+fn ranges_in(group: Group, tests: [Test]) -> Map<Name, (Int, Int)> {
+  claim are_ranges(result, group, tests)
+
+  var ranges = Map<Name, (Int, Int)>()
+  for at, test in tests {
+    invariant are_ranges(ranges, group, tests[..at])
+
+    if test.belongs_to(group) { widen(edit ranges, test.all_sizes()) }
+  }
+
+  ranges
+}
+
+fn widen(edit ranges: Map<Name, (Int, Int)>, sizes: Sizes) {
+  claim every measure: Name {
+    ranges.get(measure) == widened((old ranges).get(measure), sizes.get(measure))
+  }
+
+  for measure, size in sizes {
+    invariant every name: Name {
+      ranges.get(name)
+        == if _rest.has(name) {
+          (old ranges).get(name)
+        } else {
+          widened((old ranges).get(name), sizes.get(name))
+        }
+    }
+
+    (low, high) = ranges.get(measure) else (size, size)
+    ranges[measure] = (min(low, size), max(high, size))
+  }
 }
 
 // Drops one test at a time, beginning with those that catch the fewest solutions, and among those
@@ -89,15 +136,7 @@ fn reason_to_keep(problem: Problem, rosters: [Roster], test: Test) -> Reason? {
 type Roster { group: Name, duties: Map<Int, List<Duty>> = Map(), holders: Map<Duty, Int> = Map() }
 
 fn Roster.new(problem: Problem, group: Group) -> Roster {
-  var ranges = Map<Name, (Int, Int)>()
-  for test in problem.tests {
-    if not test.belongs_to(group) { continue }
-    for measure, size in test.all_sizes() {
-      (low, high) = ranges.get(measure) else (size, size)
-      ranges[measure] = (min(low, size), max(high, size))
-    }
-  }
-
+  ranges = ranges_in(group, problem.tests)
   var roster = Roster { group: group.name }
   for test in problem.tests {
     if not test.belongs_to(group) { continue }
@@ -127,4 +166,46 @@ fn duties_of(problem: Problem, test: Test, ranges: Map<Name, (Int, Int)>) -> Lis
   }
 
   duties
+}
+
+// ## Terms for claims
+
+spec fn widened(range: (Int, Int)?, declared: Amount?) -> (Int, Int)? {
+  size = declared else return range
+  (low, high) = range else (size, size)
+  (min(low, size), max(high, size))
+}
+
+spec fn has_size(group: Group, tests: [Test], measure: Name, size: Int) -> Bool {
+  any test in tests {
+    test.belongs_to(group) and test.size_of(measure) is some(own) and own == size
+  }
+}
+
+spec fn are_ranges(ranges: Map<Name, (Int, Int)>, group: Group, tests: [Test]) -> Bool {
+  (every measure, range in ranges {
+    has_size(group, tests, measure, range.0) and has_size(group, tests, measure, range.1)
+  })
+    and (every test in tests {
+      every measure: Name {
+        if test.belongs_to(group) and test.size_of(measure) is some(size) {
+          ranges.get(measure) is some(range) and range.0 <= size <= range.1
+        }
+      }
+    })
+}
+
+spec fn spans(group: Group, kept: [Test], tests: [Test]) -> Bool {
+  every test in tests {
+    every measure: Name {
+      if test.belongs_to(group) and test.size_of(measure) is some(size) {
+        (any other in kept {
+          other.belongs_to(group) and other.size_of(measure) is some(low) and low <= size
+        })
+          and (any other in kept {
+            other.belongs_to(group) and other.size_of(measure) is some(high) and high >= size
+          })
+      }
+    }
+  }
 }
