@@ -1,4 +1,6 @@
 // One problem's test set, and every way in which it can change.
+part proofs/deletions
+
 import json { Json }
 import ./filing { Amount, Group, Sizes, Test, bytes_measure }
 import ./guards { Rescored }
@@ -286,16 +288,31 @@ pub fn Problem.file_by_hand(edit self, number: Int, wanted: Set<Name>, allow_gai
   @refile(Problem { ..self, tests }, allow_gains)
 }
 
+spec fn could_gain(problem: Problem, gone: Set<Int>) -> Bool {
+  kept = problem.tests.filter(test => not gone.has(test.number))
+  any solution in problem.solutions {
+    solution.is_known_wrong() and any failed: List<Int> {
+      is_possible(failed, solution.name, problem.tests)
+        and judged(failed, problem.groups, kept) > judged(failed, problem.groups, problem.tests)
+    }
+  }
+}
+
 // The tests are judged together, since two that can each go may not both go.
 pub fn Problem.delete_tests(edit self, numbers: Set<Int>) {
   // No known wrong solution gains a point, whatever its missing results turn out to be.
   claim every solution in @solutions {
-    every failed: Set<Int> {
+    every failed: List<Int> {
       if solution.is_known_wrong() and is_possible(failed, solution.name, old @tests) {
         judged(failed, @groups, @tests) <= judged(failed, @groups, old @tests)
       }
     }
   }
+
+  // It's only refused if a test is missing, or if such a solution really could gain.
+  claim succeeds
+    == ((every number in numbers { (old self).has_test(number) })
+      and not could_gain(old self, numbers))
 
   // Just the tests that were named go, or else none does.
   claim if succeeds {
@@ -309,7 +326,27 @@ pub fn Problem.delete_tests(edit self, numbers: Set<Int>) {
   deleted = @tests.filter(test => numbers.has(test.number))
   kept = @tests.filter(test => not numbers.has(test.number))
   openings = guards.openings(@solutions, @groups, deleted, kept)
+  prove every solution in @solutions {
+    every at in 0..@groups.size {
+      if solution.is_known_wrong() and guards.opens(solution.name, @groups[at], deleted, kept) {
+        could_gain(self, numbers)
+      }
+    }
+  } by {
+    opening_is_a_gain(self, numbers, solution, at)
+  }
+
   if not openings.is_empty() { fail Refusal.unguarded(openings) }
+  prove every solution in @solutions {
+    every failed: List<Int> {
+      if solution.is_known_wrong() and is_possible(failed, solution.name, @tests) {
+        judged(failed, @groups, kept) <= judged(failed, @groups, @tests)
+      }
+    }
+  } by {
+    no_opening_is_no_gain(self, numbers, solution.name, failed)
+  }
+
   @tests = kept
 }
 

@@ -44,7 +44,7 @@ pub fn Score.allows(self, points: Int) -> Bool { @least <= points <= @most }
 
 pub fn score(solution: Name, groups: [Group], tests: [Test]) -> Score {
   // Whatever the missing results turn out to be, a judge's score is within the range.
-  claim every failed: Set<Int> {
+  claim every failed: List<Int> {
     if is_possible(failed, solution, tests) {
       result.least <= judged(failed, groups, tests) <= result.most
     }
@@ -76,16 +76,16 @@ pub spec fn has_no_namesakes(solutions: [Solution]) -> Bool {
 }
 
 // The score that a judge would give to a solution which really fails the tests with these numbers.
-pub spec fn judged(failed: Set<Int>, groups: [Group], tests: [Test]) -> Int {
+pub spec fn judged(failed: [Int], groups: [Group], tests: [Test]) -> Int {
   groups.sum(group => if loses(failed, group, tests) { 0 } else { group.points })
 }
 
-pub spec fn loses(failed: Set<Int>, group: Group, tests: [Test]) -> Bool {
+pub spec fn loses(failed: [Int], group: Group, tests: [Test]) -> Bool {
   any test in tests { failed.has(test.number) and test.belongs_to(group) }
 }
 
 // Whether failing just these tests agrees with every result that's recorded for the solution.
-pub spec fn is_possible(failed: Set<Int>, solution: Name, tests: [Test]) -> Bool {
+pub spec fn is_possible(failed: [Int], solution: Name, tests: [Test]) -> Bool {
   every test in tests {
     if test.results.get(solution) is some(verdict) {
       failed.has(test.number) == (verdict is not :accepted)
