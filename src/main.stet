@@ -14,6 +14,7 @@ import ./database
 import ./store
 import ./rules/problem
 import ./api/accounts
+import ./api/changes { Mode }
 import ./api/problems
 import ./api/refusals
 import ./api/test_cases
@@ -23,6 +24,29 @@ import ./api/merges
 
 // No route saves a test under a number that another test has, or once had.
 claim before store.save(_, locked, after) { problem.reuses_no_number(locked.problem, after) }
+
+// A route only changes a problem once it has read the request's mode, and that isn't a dry run.
+claim before store.save inside http.run_route { is_for_real() }
+claim before store.save_input inside http.run_route { is_for_real() }
+claim before store.copy_inputs inside http.run_route { is_for_real() }
+claim before store.save_merge inside http.run_route { is_for_real() }
+claim before store.remove inside http.run_route { is_for_real() }
+
+// Nothing else writes to the database, but for making accounts and problems.
+claim never uses Db.write except [
+  store.save,
+  store.save_input,
+  store.copy_inputs,
+  store.save_merge,
+  store.remove,
+  store.create,
+  accounts.add_account,
+  accounts.replace_token,
+]
+
+spec fn is_for_real() -> Bool {
+  any http.has_read<Mode>(_, _, mode) returned _ { not mode.dry_run }
+}
 
 fn add_routes(edit router: http.Router<Text>) {
   // No write needs a key, since a repeat either sets the same values or is refused as a duplicate.
