@@ -44,6 +44,9 @@ pub fn account_id(coach: Coach) -> Int {
 pub type Right = any_coach | author
 
 pub fn check_right(coach: Coach, right: Right, author_id: Int) {
+  claim succeeds
+    == (right is :any_coach or coach.staff is not none or account_id(coach) == author_id)
+
   if right is :author and coach.staff is none and account_id(coach) != author_id {
     fail error.forbidden("Only the problem's author may do that.", code: "not_author")
   }

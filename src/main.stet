@@ -11,8 +11,8 @@ import server/db { Db, Tx }
 import server/http
 import ./access { Role }
 import ./database
-import ./store
-import ./rules/problem
+import ./store { Locked }
+import ./rules/problem { Problem }
 import ./api/accounts
 import ./api/changes { Mode }
 import ./api/problems
@@ -24,6 +24,10 @@ import ./api/merges
 
 // No route saves a test under a number that another test has, or once had.
 claim before store.save(_, locked, after) { problem.reuses_no_number(locked.problem, after) }
+
+// A route can't put together a problem of its own, and so get round the claims on Problem's
+// methods.
+claim never uses Problem.restore except [store.load]
 
 // A route only changes a problem once it has read the request's mode, and that isn't a dry run.
 claim before store.save inside http.run_route { is_for_real() }
@@ -46,6 +50,21 @@ claim never uses Db.write except [
 
 spec fn is_for_real() -> Bool {
   any http.has_read<Mode>(_, _, mode) returned _ { not mode.dry_run }
+}
+
+// Only a problem's author or an admin removes it, merges into it, overrules the guard on a
+// refiling, changes its groups, deletes a test, or revises or removes a solution.
+claim before store.remove(_, locked) inside http.run_route { is_by_author(locked) }
+
+claim before store.save(_, locked, after) inside http.run_route {
+  is_by_author(locked)
+    or (problem.needs_no_author(locked.problem, after) and not Problem.merge called)
+}
+
+spec fn is_by_author(locked: Locked) -> Bool {
+  any access.check_right(_, right, author_id) returned _ {
+    right is :author and author_id == locked.heading.author_id
+  }
 }
 
 fn add_routes(edit router: http.Router<Text>) {

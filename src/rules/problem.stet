@@ -25,6 +25,9 @@ pub type Problem {
   // No number is used twice, so an old one can't hit a new test.
   claim every pub method { reuses_no_number(old self, self) }
 
+  // There's no way for a test to go but the one that's guarded.
+  claim every pub method except [delete_tests] { keeps_tests(old self, self) }
+
 // Each test either had its number before, or has one that was never given out.
 pub spec fn reuses_no_number(before: Problem, after: Problem) -> Bool {
   after.next_number >= before.next_number and every test in after.tests {
@@ -32,6 +35,22 @@ pub spec fn reuses_no_number(before: Problem, after: Problem) -> Bool {
       earlier.number == test.number and earlier.digest == test.digest
     }
   }
+}
+
+// The groups are the same, each test and solution is still there, and if a test's sizes or filing
+// have changed, the guard on refiling held.
+pub spec fn needs_no_author(before: Problem, after: Problem) -> Bool {
+  after.groups == before.groups
+    and keeps_tests(before, after)
+    and (every solution in before.solutions { after.solutions.has(solution) })
+    and (keeps_guard(before, after) or every at, test in before.tests {
+      identical(after.tests[at], Test { ..test, results: after.tests[at].results })
+    })
+}
+
+spec fn keeps_tests(before: Problem, after: Problem) -> Bool {
+  after.tests.size >= before.tests.size
+    and every at, test in before.tests { after.tests[at].number == test.number }
 }
 
 pub fn Problem.new() -> Problem { Problem { groups: [Group { name: "all", points: 100 }] } }
