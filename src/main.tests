@@ -514,6 +514,21 @@ test "a merged test is filed by the sizes that its review chose" {
   })
 }
 
+test "a problem's history has just its own merges, with their source and who made them" {
+  with_server(() => {
+    ann = add_coach("ann")
+    (sums, paths) = (add_problem(ann), add_problem(ann, "Paths"))
+    _ = merge(admin(), sums, paths)
+    _ = merge(ann, paths, sums)
+    for (problem, source, coach) in [(sums, "Paths", 1), (paths, "Sums", 2)] {
+      history = ann.get("{problem}/merges")
+      expect history.int_at("items.size") == 1
+      expect history.text_at("items.0.source_title") == source
+      expect history.int_at("items.0.merged_by") == coach
+    }
+  })
+}
+
 test "two problems can be merged into each other at once" {
   with_server(() => {
     ann = add_coach("ann")
@@ -646,6 +661,24 @@ test "a dry run saves nothing, and replies as the change does" {
   with_server(() => {
     (ann, _) = set_up_writes()
     expect rehearse(ann, request).status() < 300
+  })
+}
+
+fn rows_of_other_problems() -> List<scenarios.StoredRow> {
+  test_db.read_rows().filter(row => {
+    column = if row.table == "problem" { "id" } else { "problem_id" }
+    row.table != "account" and json.parse(row.value).at(column).int() != 1
+  })
+}
+
+test "a change to one problem leaves another alone, though its numbers and names are the same" {
+  request = each(coach_writes() + author_writes())
+  with_server(() => {
+    (ann, _) = set_up_writes()
+    expect merge(ann, add_problem(ann, "Twin"), "/problems/1").json_at("added") == "[1,2,3]"
+    before = rows_of_other_problems()
+    expect request.send(ann).status() < 300
+    expect rows_of_other_problems() == before
   })
 }
 
