@@ -13,6 +13,7 @@ import ./access { Role }
 import ./database
 import ./store { Locked }
 import ./rules/problem { Problem }
+import ./rules/quotas
 import ./api/accounts
 import ./api/changes { Mode }
 import ./api/problems
@@ -24,6 +25,13 @@ import ./api/merges
 
 // No route saves a test under a number that another test has, or once had.
 claim before store.save(_, locked, after) { problem.reuses_no_number(locked.problem, after) }
+
+// Nor does one save a problem that's over its quotas.
+claim before store.save(_, _, after) inside http.run_route {
+  any quotas.check_contents(tests, solutions) returned _ {
+    identical(tests, after.tests) and identical(solutions, after.solutions)
+  }
+}
 
 // A route can't put together a problem of its own, and so get round the claims on Problem's
 // methods.

@@ -52,6 +52,18 @@ test "only an admin hands out tokens, and a new token ends the last one" {
   })
 }
 
+test "an account that's made as an admin may do what an admin may" {
+  with_server(() => {
+    sums = add_problem(add_coach("ann"))
+    expect admin().post("/accounts", `{"name":"ann","role":"admin"}`).text_at("code")
+      == "name_taken"
+    id = admin().post("/accounts", `{"name":"head","role":"admin"}`).int_at("id")
+    head = with_token("head", admin().post("/accounts/{id}/token", "").text_at("token"))
+    expect head.post("/accounts/2/token", "").status() == 201
+    expect head.delete(sums).status() == 204
+  })
+}
+
 test "a coach is the author of the problem that they create, and a repeat makes no second one" {
   with_server(() => {
     ann = add_coach("ann")
@@ -170,6 +182,20 @@ test "an input is kept exactly, and only once in a problem" {
     expect ann.get("{sums}/tests").int_at("tests.0.bytes") == 6
     expect ann.post("{sums}/tests", body).text_at("error") == "Test 1 has the same input."
     expect ann.post("{add_problem(ann, "Paths")}/tests", body).status() == 201
+  })
+}
+
+test "two inputs are only identical if all of their bytes are, whatever the tests are called" {
+  with_server(() => {
+    path = "{add_problem(admin())}/tests"
+    for input in ["abc", "abc\n", "abc\r\n", " abc", "ABC"] {
+      body = json.object().text("name", "same").text("input", input).finish()
+      expect admin().post(path, body).status() == 201
+    }
+
+    // This is the standard's own example.
+    expect admin().get(path).text_at("tests.0.sha256")
+      == "ba7816bf8f01cfea414140de5dae2223b00361a396177a9cb410ff61f20015ad"
   })
 }
 
@@ -433,6 +459,34 @@ test "the suggested tests can be deleted, and then there's nothing more to sugge
   })
 }
 
+test "each test that has to stay comes with its reason" {
+  with_server(() => {
+    ann = add_coach("ann")
+    sums = add_problem(ann)
+    _ = ann.put(
+      "{sums}/groups",
+      `{"groups":[{"name":"g","points":100,"limits":[{"measure":"n","min":2}]}]}`,
+    )
+    for n in 1..=5 { _ = add_test(ann, sums, "n{n}", n) }
+    expect ann.get("{sums}/suggestions").text_at("must_stay.0.reason")
+      == "There's no wrong or slow solution to judge it by."
+
+    _ = add_solution(ann, sums, "greedy", "wrong", 0)
+    _ = record(ann, sums, "greedy", [(2, "accepted"), (3, "wrong_answer"), (5, "accepted")])
+    suggested = ann.get("{sums}/suggestions")
+    expect List.filled_by(5, at => suggested.text_at("must_stay.{at}.reason")) == [
+      "It's in no group, so there's nothing to compare it with.",
+      "By n, it's the smallest in group g.",
+      "Group g needs it to catch greedy.",
+      "It has no result for greedy.",
+      "By n, it's the largest in group g.",
+    ]
+
+    expect ann.put("{sums}/tests/1/groups", `{"groups":["g"]}`).text_at("error")
+      == "Group g needs n to be at least 2, and the test's is 1."
+  })
+}
+
 // ## Merges
 
 fn merge(coach: TestClient, target: Str, source: Str, review: Str = `{}`) -> Reply {
@@ -495,6 +549,16 @@ test "a review doesn't count once a result that it saw has changed" {
     expect ann.get("{sums}/merges").int_at("items.size") == 0
     expect merge(ann, sums, rival, review).json_at("added") == "[4]"
     expect ann.get("{sums}/merges").json_at("items.0.review.keep_theirs") == "[]"
+  })
+}
+
+test "a merge is refused if the problems dispute whether a solution is correct" {
+  with_server(() => {
+    ann = add_coach("ann")
+    (sums, other) = (add_sums(ann), add_problem(ann, "Other"))
+    _ = add_solution(ann, other, "brute", "correct", 100)
+    expect merge(ann, sums, other).text_at("code") == "disputed_solution"
+    expect merge(ann, other, sums).status() == 409
   })
 }
 

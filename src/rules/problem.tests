@@ -9,6 +9,15 @@ test "a test that's the only catch in a small group stays, though another catche
   problem.delete_tests(Set.of([2]))
 }
 
+test "a refused deletion names, for each group, only the tests that are in it" {
+  caught = [sized(1, 5), sized(2, 50)].map(test => run_by("greedy", test, :wrong_answer))
+  var problem = Problem.restore(small_and_full(), caught + [sized(3, 6), sized(4, 60)], [greedy], 5)
+  expect problem.delete_tests(Set.of([1, 2, 3, 4])) fails :unguarded([
+    guards.Opening { group: "small", caught_by: [1], not_run_on: [3], .. },
+    guards.Opening { group: "full", caught_by: [1, 2], not_run_on: [3, 4], .. },
+  ])
+}
+
 test "a group that's worth nothing guards nothing" {
   groups = [up_to("samples", 0, 10), up_to("full", 100, 100)]
   tests = [sized(1, 5), sized(2, 50)].map(test => run_by("greedy", test, :wrong_answer))

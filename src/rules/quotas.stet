@@ -18,6 +18,12 @@ pub fn check_one(quota: Quota, used: Int) {
 }
 
 pub fn check_contents(tests: [Test], solutions: [Solution]) {
+  claim succeeds
+    == (solutions.size <= 50
+      and tests.size <= 500
+      and tests.sum(test => test.bytes) <= 256 << 20
+      and every test in tests { test.sizes.size <= 8 and test.bytes <= 16 << 20 })
+
   check_one(:solutions, solutions.size)
   check_one(:tests, tests.size)
   for test in tests {
