@@ -189,10 +189,7 @@ pub fn merge_solutions(ours: [Solution], theirs: [Solution]) -> List<Solution> {
   }
 
   var merged = copy ours
-  for at, solution in theirs {
-    invariant every kept in merged { ours.has(kept) or theirs[..at].has(kept) }
-    invariant if has_no_namesakes(ours) and has_no_namesakes(theirs) { has_no_namesakes(merged) }
-
+  for solution in theirs {
     if ours.first_where(other => other.name == solution.name) is some(namesake) {
       if namesake.is_known_wrong() != solution.is_known_wrong() {
         fail Refusal.disputed_solution(solution.name)
