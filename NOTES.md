@@ -6,6 +6,9 @@
   raise a wrong solution above the score that it should earn, and the author can overrule that.
 - **What if a result hasn't been recorded?** It could go either way. So a score is a range, and a
   deletion is refused if a missing result could be hiding a gain.
+- **Should a missing result block a refiling too?** Today that guard only compares the ends of the
+  range. So if a wrong solution has no result on two of a group's tests, neither can be deleted, but
+  any coach can take one out of the group, and the author can then delete it.
 - **Do coaches file tests by hand?** A test joins every group whose limits it satisfies, as is usual
   at olympiads. A coach may then keep it out of some of those.
 - **When are two tests identical?** When their inputs are the same, byte for byte. Expected outputs
@@ -23,13 +26,16 @@
 5. A merge loses no test and no result, apart from those that its review decided against.
 6. Deleting the suggested tests doesn't weaken the set.
 7. A refused change changes nothing, and the rules hold when coaches work at the same time.
+8. A dry run changes nothing, and replies as the change would.
+9. Test numbers are never reused in a problem.
+10. Only the author or an admin makes the changes that README.md gives to the author.
 
 ## Other rules
 - A test that doesn't declare a size satisfies no limit on it.
 - A test that's in no group is kept, and a group may be empty. Both are reported as warnings. An empty
   group counts toward the top of a score's range, and not the bottom.
 - A group that's worth no points, such as the samples, blocks no deletion.
-- Test numbers are never reused in a problem. Test names are only labels, and may repeat.
+- Test names are only labels, and may repeat.
 - Any coach may record a result over an earlier one, but a result can't be withdrawn.
 - A test stays out of a group that a coach took it out of until it's filed by hand again, or no group
   has that name.

@@ -96,25 +96,52 @@ a problem is its author, and an admin may do whatever an author may. `P` stands 
 ## What's proved, and what isn't
 
 These are proved of the functions in src/rules/, for every problem:
-- A test is only listed or scored in groups whose limits it satisfies.
-- A problem's groups total 100 points after every change. The database checks that too.
-- A score's range holds the true score, whatever the missing results are. It's one number once every
-  result is in and no group is empty.
-- No deletion gives a wrong or slow solution points, whatever the missing results are. A deletion removes
-  just the tests that it names.
-- Unless the author overrules it, no change of groups, sizes or filing raises either end of a wrong or slow
-  solution's range to above its expected score.
-- A merge only succeeds if its review picks one side of every contradiction between the results of two tests
-  with the same SHA-256. It loses no test, no known wrong solution, and no result that the review didn't
-  decide against. That relies on the source having no two identical tests, which a unique key ensures.
+- **Filing.** A test is listed and scored in just the groups whose limits it satisfies, less those that a
+  coach took it out of.
+- **Points.** A problem's groups total 100 points after every change. The database checks that too.
+- **Numbers.** No two of a problem's tests have the same number or SHA-256, and no change gives a test a
+  number that was given out before.
+- **Scores.** A score's range holds the true score, whatever the missing results are. It's one number once
+  every result is in and no group is empty.
+- **Deletions.** A deletion of tests that exist is refused exactly if a wrong or slow solution would gain
+  points, for some outcome of its missing results. It removes just the tests that it names, and no other
+  change removes any.
+- **Refiling.** Unless the author overrules it, no change of groups, sizes or filing raises either end of a
+  wrong or slow solution's range to above its expected score. That's about the range, so a gain can still
+  hide inside it while results are missing. A test that's filed by hand is in just the groups asked for.
+- **Merges.** A merge succeeds exactly if its review picks one side of every difference, in a result or a
+  size, between two tests with the same SHA-256, and no solution is correct on just one side. The merged
+  problem has the tests and solutions of both and no others, with every result and size that the review
+  didn't decide against. Unless the review takes the source's side somewhere, no test leaves a group, and
+  the top of no score's range rises.
+- **The rest stays as it was.** Each change alters only what it's about, and a refused one alters nothing.
+  So correcting a test's sizes doesn't put it back in a group that a coach took it out of.
 
-This is checked on every call: deleting the suggested tests would be allowed, would empty no group, and
-would change no score.
+These are proved of every route, including any that's added later:
+- A dry run saves no change to a problem.
+- No problem is saved with a reused test number, or over its quotas of tests, solutions, sizes and bytes.
+- Only a problem's author or an admin removes it, merges into it, changes its groups, deletes a test,
+  revises or removes a solution, or overrules the guard on refiling.
+
+The proofs stop at src/store.stet, since they can't see what a SQL statement does. They also trust sign-in
+to say who is calling, and the library to read the request.
+
+These are checked at run time:
+- Each time that a problem is loaded: its points total 100, its names, numbers and SHA-256s are distinct,
+  and its numbers are below the next one. The proofs start from those facts.
+- On every call for suggestions: the guard would let them be deleted, and that would empty no group, change
+  no score, and leave each group its smallest and largest value of every size, including `bytes`.
 
 The rest is only tested:
-- That a deletion is refused only when a gain is possible, and that suggestions keep the extreme sizes and
-  miss no further test that could go. Both are compared with a brute-force model.
-- That sound groups and merges are accepted, and that conflicting sizes need a review.
-- The routes, their reports and explanations, who may call them, the quotas, and hashing an input.
-- Saving and loading, including changes made at once, lost replies and crashes. test/largest.py sends the
+- That a score's range is no wider than it has to be, that new groups are only refused over a gain when
+  there is one, and that suggestions miss no further test that could go. All are compared with a
+  brute-force model.
+- For each route that changes a problem: its dry run replies as the change does, a refusal saves nothing,
+  no other problem is touched, strangers are refused, and those who may use it can. A test fails if such
+  a route is missing from their list.
+- That a route passes on what it was sent, its reports and explanations, accounts, and hashing an input.
+- Changes made at once. A deletion is raced against results, limits, filing, sizes, a new solution and
+  another deletion, and a merge against changes to its target and its source. Each pair has to end as it
+  would in turn.
+- Saving and loading, including the next test number, lost replies and crashes. test/largest.py sends the
   built server the largest problem that the quotas allow.
