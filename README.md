@@ -110,10 +110,10 @@ These are proved of the functions in src/rules/, for every problem:
   wrong or slow solution's range to above its expected score. That's about the range, so a gain can still
   hide inside it while results are missing. A test that's filed by hand is in just the groups asked for.
 - **Merges.** A merge succeeds exactly if its review picks one side of every difference, in a result or a
-  size, between two tests with the same SHA-256, and no solution is correct on just one side. The merged
-  problem has the tests and solutions of both and no others, with every result and size that the review
-  didn't decide against. Unless the review takes the source's side somewhere, no test leaves a group, and
-  the top of no score's range rises.
+  size, between two tests with the same SHA-256, and no solution is correct in one problem but wrong or
+  slow in the other. The merged problem has the tests and solutions of both and no others, with every
+  result and size that the review didn't decide against. Unless the review takes the source's side
+  somewhere, no test leaves a group, and the top of no score's range rises.
 - **The rest stays as it was.** Each change alters only what it's about, and a refused one alters nothing.
   So correcting a test's sizes doesn't put it back in a group that a coach took it out of.
 
