@@ -445,6 +445,30 @@ test "correcting a test's sizes leaves it out of the groups that a coach took it
   })
 }
 
+test "a test that can't be deleted for want of a result can't be refiled out of its group either" {
+  (path, body) = each(
+    ("/tests/5/groups", `{"groups":["full"]}`),
+    ("/tests/5/sizes", `{"sizes":{"n":11}}`),
+    ("/groups", two_groups(6)),
+  )
+
+  with_server(() => {
+    ann = add_coach("ann")
+    sums = add_sums(ann)
+    _ = ann.put("{sums}/solutions/brute", `{"kind":"wrong","expected":0}`)
+    for n in [6, 7] { _ = add_test(ann, sums, "n{n}", n) }
+    reasons = ann.delete("{sums}/tests/5").json_at("reasons")
+
+    refused = ann.put("{sums}{path}", body)
+    expect refused.status() == 409 and refused.text_at("code") == "wrong_solution_gains"
+    expect refused.json_at("reasons") == reasons
+    expect ann.put("{sums}{path}?allow_gains=true&dry_run=true", body).status() == 200
+
+    _ = record(ann, sums, "brute", [(5, "accepted")])
+    expect ann.put("{sums}{path}", body).json_at("refiled.0.left") == `["small"]`
+  })
+}
+
 // ## Suggestions
 
 test "the suggested tests can be deleted, and then there's nothing more to suggest" {
