@@ -94,6 +94,32 @@ pub fn Problem.rescore(self, solution: Solution, after: Problem) -> Rescored {
 }
 
 spec fn keeps_guard(before: Problem, after: Problem) -> Bool {
+  keeps_ranges(before, after)
+    and (not has_same_stakes(before.groups, after.groups) or keeps_true_scores(before, after))
+}
+
+// The groups differ in nothing but their limits.
+spec fn has_same_stakes(before: [Group], after: [Group]) -> Bool {
+  after.size == before.size and every at in 0..before.size {
+    after[at].name == before[at].name and after[at].points == before[at].points
+  }
+}
+
+// No known wrong solution rises above what it should earn, whatever its missing results are.
+spec fn keeps_true_scores(before: Problem, after: Problem) -> Bool {
+  every solution in before.solutions {
+    every failed: List<Int> {
+      if solution.is_known_wrong()
+          and is_possible(failed, solution.name, before.tests)
+          and is_possible(failed, solution.name, after.tests) {
+        judged(failed, after.groups, after.tests)
+          <= max(judged(failed, before.groups, before.tests), solution.expected)
+      }
+    }
+  }
+}
+
+spec fn keeps_ranges(before: Problem, after: Problem) -> Bool {
   every solution in before.solutions {
     if solution.is_known_wrong() {
       after.score(solution.name).least <= max(before.score(solution.name).least, solution.expected)
@@ -106,7 +132,8 @@ spec fn keeps_guard(before: Problem, after: Problem) -> Bool {
 // A test that's refiled out of a group is as good as deleted from it, so each such change ends
 // here.
 fn Problem.refile(edit self, take refiled: Problem, allow_gains: Bool) {
-  claim succeeds == (allow_gains or keeps_guard(old self, refiled))
+  claim if succeeds { allow_gains or keeps_guard(old self, refiled) }
+  claim succeeds == (allow_gains or keeps_ranges(old self, refiled))
   claim identical(self, if succeeds { refiled } else { old self })
 
   gains = @solutions.filter_map(solution => {
