@@ -6,9 +6,9 @@
   raise a wrong solution above the score that it should earn, and the author can overrule that.
 - **What if a result hasn't been recorded?** It could go either way. So a score is a range, and a
   deletion is refused if a missing result could be hiding a gain.
-- **Should a missing result block a refiling too?** Today that guard only compares the ends of the
-  range. So if a wrong solution has no result on two of a group's tests, neither can be deleted, but
-  any coach can take one out of the group, and the author can then delete it.
+- **Should a missing result stop the author from renaming groups or moving points?** It stops a test
+  from leaving a group that keeps its name. Beyond that, only the ends of the range are compared, so
+  a gain can hide inside it. Refusing those too would block most regrouping until results are in.
 - **Do coaches file tests by hand?** A test joins every group whose limits it satisfies, as is usual
   at olympiads. A coach may then keep it out of some of those.
 - **When are two tests identical?** When their inputs are the same, byte for byte. Expected outputs
@@ -35,6 +35,9 @@
 - A test that's in no group is kept, and a group may be empty. Both are reported as warnings. An empty
   group counts toward the top of a score's range, and not the bottom.
 - A group that's worth no points, such as the samples, blocks no deletion.
+- The guard on refiling is cautious while a score is a range. If a wrong solution's new top is above
+  both its old bottom and its expected score, no group may lose what might be its last catch, even
+  if another group would make up for it.
 - Test names are only labels, and may repeat.
 - Any coach may record a result over an earlier one, but a result can't be withdrawn.
 - A test stays out of a group that a coach took it out of until it's filed by hand again, or no group

@@ -87,7 +87,8 @@ a problem is its author, and an admin may do whatever an author may. `P` stands 
 - **A refusal** has an `error` in words, and a `code` if one of the problem's rules refused it. If that's
   over scores or conflicts, it also has `reasons`, and the same facts as data.
 - **A change of groups, sizes or filing** is refused if it would raise a wrong or slow solution above its
-  expected score. The author can overrule that with `?allow_gains=true`.
+  expected score, or if a test that leaves a group has a missing result that could hide such a rise.
+  The author can overrule that with `?allow_gains=true`.
 - **Suggestions** leave each group a test that catches each solution that it catches now, and its
   smallest and largest test by each size. They only know the solutions that you've entered.
 - **Quotas.** A problem has up to 500 tests, 50 solutions, 20 groups and 256 MiB of input. A test has up
@@ -107,8 +108,9 @@ These are proved of the functions in src/rules/, for every problem:
   points, for some outcome of its missing results. It removes just the tests that it names, and no other
   change removes any.
 - **Refiling.** Unless the author overrules it, no change of groups, sizes or filing raises either end of a
-  wrong or slow solution's range to above its expected score. That's about the range, so a gain can still
-  hide inside it while results are missing. A test that's filed by hand is in just the groups asked for.
+  wrong or slow solution's range to above its expected score. Nor does one raise its true score above
+  that, whatever the missing results are, provided that the groups keep their names, order and points.
+  A test that's filed by hand is in just the groups asked for.
 - **Merges.** A merge succeeds exactly if its review picks one side of every difference, in a result or a
   size, between two tests with the same SHA-256, and no solution is correct in one problem but wrong or
   slow in the other. The merged problem has the tests and solutions of both and no others, with every
@@ -133,8 +135,8 @@ These are checked at run time:
   no score, and leave each group its smallest and largest value of every size, including `bytes`.
 
 The rest is only tested:
-- That a score's range is no wider than it has to be, that new groups are only refused over a gain when
-  there is one, and that suggestions miss no further test that could go. All are compared with a
+- That a score's range is no wider than it has to be, that a refiling is only refused over a gain as
+  NOTES.md says, and that suggestions miss no further test that could go. All are compared with a
   brute-force model.
 - For each route that changes a problem: its dry run replies as the change does, a refusal saves nothing,
   no other problem is touched, strangers are refused, and those who may use it can. A test fails if such

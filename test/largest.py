@@ -71,13 +71,14 @@ def most_rows():
     for name in SOLUTIONS:
         call("POST", f"{ours}/solutions", {"name": name, "kind": "slow", "expected": 0}, 201)
     assert len(merge(theirs, ours)["added"]) == 500
+    set_groups(theirs, 500)
+    assert len(set_groups(theirs, 1, 409)["openings"]) == 1000
 
     # Scoring is slowest when every test is in every group, and only the last one fails.
     for name in SOLUTIONS:
         record(ours, name, lambda number: "time_limit" if number == 500 else "accepted")
         record(theirs, name, lambda number: "wrong_answer")
     set_groups(ours, 500)
-    set_groups(theirs, 500)
     assert len(set_groups(ours, 499, 409)["gains"]) == 50
     assert len(call("POST", f"{ours}/deletions", {"tests": list(NUMBERS)}, 409)["openings"]) == 1000
     assert len(call("POST", f"{theirs}/deletions", {"tests": list(NUMBERS)}, 409)["openings"]) == 1000

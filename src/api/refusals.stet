@@ -34,6 +34,10 @@ pub fn respond(request: http.Request, failure: error.Error) -> http.Response {
   http.bytes(failure.status, "application/json", copy body)
 }
 
+const nothing_refiled: Text =
+  "Nothing was refiled, because a known wrong solution could earn more than it should. "
+    + "The author can overrule this with ?allow_gains=true."
+
 pub fn explain(refused: Refusal) -> error.Error {
   match refused {
     :over_quota(quota) =>
@@ -67,11 +71,16 @@ pub fn explain(refused: Refusal) -> error.Error {
     :outside_limit(group, limit, size) =>
       refuse(409, "outside_limit", describe_limit(group, limit, size))
     :overshoots(gains) => Explanation {
-      error: "Nothing was refiled, because a known wrong solution could earn more than it should. "
-        + "The author can overrule this with ?allow_gains=true.",
+      error: nothing_refiled,
       code: "wrong_solution_gains",
       reasons: gains.map(describe_gain),
       gains,
+    }.with_status(409)
+    :might_overshoot(openings) => Explanation {
+      error: nothing_refiled,
+      code: "wrong_solution_gains",
+      reasons: openings.map(describe_opening),
+      openings,
     }.with_status(409)
     :needs_review(conflicts) => Explanation {
       error: "Nothing was merged, because identical tests disagree. "

@@ -65,3 +65,33 @@ pub data Rescored is Json { solution: Name, expected: Int, before: Score, after:
 pub fn overshoots(expected: Int, before: Score, after: Score) -> Bool {
   after.least > max(before.least, expected) or after.most > max(before.most, expected)
 }
+
+// One group, and all of the problem's tests, before and after a refiling.
+pub data Regrouping { was: read Group, before: [Test], now: read Group, after: [Test] }
+
+// Whether a test that leaves the group may have been the last one in it to catch the solution.
+pub spec fn Regrouping.opens(self, solution: Name) -> Bool {
+  @now.points > 0
+    and (any test in @before {
+      test.belongs_to(@was)
+        and not passes(solution, test)
+        and not @now.members(@after).has(test.number)
+    })
+    and scoring.outcome(solution, @now, @after) is not :failed
+}
+
+pub fn Regrouping.openings(self, solutions: [Solution]) -> List<Opening> {
+  claim result.is_empty() == every solution in solutions { not @opens(solution.name) }
+
+  members = @now.members(@after)
+  leavers = @before.filter(test => test.belongs_to(@was) and not members.has(test.number))
+  solutions.filter_map(solution => {
+    if @now.points > 0
+        and leavers.any(test => not passes(solution.name, test))
+        and scoring.outcome(solution.name, @now, @after) is not :failed {
+      Opening { ..describe(solution.name, @was, leavers), points: @now.points }
+    } else {
+      none
+    }
+  })
+}

@@ -1,5 +1,6 @@
 // Compares the rules with a slow model that's written from the spec, on small generated problems.
 import ./filing { Group, Limit, Test }
+import ./names { Name }
 import ./problem { Problem }
 import ./pruning
 import ./refusal
@@ -107,25 +108,67 @@ test "a score runs from the worst that the missing results could give to the bes
   expect world.to_problem().score("x") == world.range_of_x()
 }
 
-test "new groups are refused exactly when they'd lift a wrong solution above what it should earn" (
+// Whether a group that's worth points loses a test that x may fail, and keeps none that it does.
+fn World.loses_a_catch(self, refiled: World) -> Bool {
+  [0, 1].any(group => {
+    refiled.points(group) > 0
+      and not refiled.tests.any(test => refiled.is_in(test, group) and test.x is :caught)
+      and any at, test in @tests {
+        test.x is :caught | :unknown
+          and @is_in(test, group)
+          and not refiled.is_in(refiled.tests[at], group)
+      }
+  })
+}
+
+// `refile` asks for the change that turns `world` into `refiled`.
+fn expect_guarded(
   world: World,
-  high: Small,
-  low: Small,
-  share: Small,
+  refiled: World,
   aim: Small,
+  refile: fn(edit Problem) fails refusal.Refusal,
 ) {
-  (reshaped, expected) = (World { ..world, high, low, share }, shares[aim])
-  (before, after) = (world.range_of_x(), reshaped.range_of_x())
+  (before, after, expected) = (world.range_of_x(), refiled.range_of_x(), shares[aim])
   var real = world.to_problem()
   real.revise_solution(Solution { name: "x", kind: :wrong, expected })
 
   if [(before.least, after.least), (before.most, after.most)].any(
     ((was, now)) => now > was and now > expected
   ) {
-    expect real.set_groups(reshaped.to_problem().groups, false) fails :overshoots([_])
+    expect refile(edit real) fails :overshoots([_])
+  } else if after.most > expected and after.most > before.least and world.loses_a_catch(refiled) {
+    expect refile(edit real) fails :might_overshoot(_)
   } else {
-    real.set_groups(reshaped.to_problem().groups, false)
+    refile(edit real)
     expect real.score("x") == after
+  }
+}
+
+test "new groups are refused exactly when they might lift a wrong solution too high" (
+  world: World,
+  high: Small,
+  low: Small,
+  share: Small,
+  aim: Small,
+) {
+  reshaped = World { ..world, high, low, share }
+  expect_guarded(world, reshaped, aim, real => real.set_groups(reshaped.to_problem().groups, false))
+}
+
+test "so are a test's new sizes" (world: World, n: Small, aim: Small) {
+  for at in 0..world.tests.size {
+    var resized = copy world
+    resized.tests[at].n = n
+    expect_guarded(world, resized, aim, real => real.set_sizes(at, Map.of_pairs([("n", n)]), false))
+  }
+}
+
+test "so is taking a test out of a group" (world: World, aim: Small) {
+  for at, test in world.tests {
+    var filed = copy world, wanted = Set<Name>()
+    filed.tests[at].is_kept_out = true
+    if world.is_in(test, 0) { wanted.add("a") }
+    expect_guarded(world, filed, aim, real => real.file_by_hand(at, wanted, false))
   }
 }
 

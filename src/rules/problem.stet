@@ -1,9 +1,9 @@
 // One problem's test set, and every way in which it can change.
-part proofs/deletions
+part proofs/deletions, proofs/refilings
 
 import json { Json }
 import ./filing { Amount, Group, Sizes, Test, bytes_measure }
-import ./guards { Rescored }
+import ./guards { Opening, Regrouping, Rescored }
 import ./merging { Review }
 import ./names { Name }
 import ./quotas
@@ -129,11 +129,41 @@ spec fn keeps_ranges(before: Problem, after: Problem) -> Bool {
   }
 }
 
+// While results are missing, a true score can rise inside a range whose ends stay put.
+fn Problem.at_risk(self, refiled: Problem) -> List<Solution> {
+  @solutions.filter(solution => {
+    solution.is_known_wrong()
+      and refiled.score(solution.name).most > max(@score(solution.name).least, solution.expected)
+  })
+}
+
+// Finds each group that keeps its name, but loses what may be its last catch of such a solution.
+fn Problem.hidden_gains(self, refiled: Problem) -> List<Opening> {
+  claim result.is_empty() == hides_no_gain(self, refiled)
+
+  at_risk = @at_risk(refiled)
+  @groups.flat_map(was => refiled.groups.flat_map(now => {
+    regrouping = Regrouping { was, before: @tests, now, after: refiled.tests }
+    if was.name == now.name { regrouping.openings(at_risk) } else { [] }
+  }))
+}
+
+spec fn hides_no_gain(before: Problem, after: Problem) -> Bool {
+  every was in before.groups {
+    every now in after.groups {
+      was.name != now.name or every solution in before.at_risk(after) {
+        not Regrouping { was, before: before.tests, now, after: after.tests }.opens(solution.name)
+      }
+    }
+  }
+}
+
 // A test that's refiled out of a group is as good as deleted from it, so each such change ends
 // here.
 fn Problem.refile(edit self, take refiled: Problem, allow_gains: Bool) {
   claim if succeeds { allow_gains or keeps_guard(old self, refiled) }
-  claim succeeds == (allow_gains or keeps_ranges(old self, refiled))
+  claim succeeds
+    == (allow_gains or (keeps_ranges(old self, refiled) and hides_no_gain(old self, refiled)))
   claim identical(self, if succeeds { refiled } else { old self })
 
   gains = @solutions.filter_map(solution => {
@@ -143,6 +173,23 @@ fn Problem.refile(edit self, take refiled: Problem, allow_gains: Bool) {
   })
 
   if not allow_gains and not gains.is_empty() { fail Refusal.overshoots(gains) }
+  openings = @hidden_gains(refiled)
+  if not allow_gains and not openings.is_empty() { fail Refusal.might_overshoot(openings) }
+  prove every solution in @solutions {
+    every failed: List<Int> {
+      if not allow_gains
+          and has_same_stakes(@groups, refiled.groups)
+          and solution.is_known_wrong()
+          and is_possible(failed, solution.name, @tests)
+          and is_possible(failed, solution.name, refiled.tests) {
+        judged(failed, refiled.groups, refiled.tests)
+          <= max(judged(failed, @groups, @tests), solution.expected)
+      }
+    }
+  } by {
+    no_hidden_gain_is_no_gain(self, refiled, solution, failed)
+  }
+
   self = refiled
 }
 
@@ -186,7 +233,7 @@ pub fn Problem.set_groups(edit self, take groups: List<Group>, allow_gains: Bool
   }
 
   claim if are_sound(groups) {
-    succeeds or (not allow_gains and fails :overshoots(_))
+    succeeds or (not allow_gains and fails :overshoots(_) | :might_overshoot(_))
   } else {
     fails
   }
@@ -261,7 +308,7 @@ pub fn Problem.add_test(edit self, name: Name, digest: Str, bytes: Amount, sizes
 pub fn Problem.set_sizes(edit self, number: Int, sizes: Sizes, allow_gains: Bool) {
   claim if succeeds { allow_gains or keeps_guard(old self, self) }
   claim if (old self).has_test(number) and not sizes.has("bytes") {
-    succeeds or (not allow_gains and fails :overshoots(_))
+    succeeds or (not allow_gains and fails :overshoots(_) | :might_overshoot(_))
   } else {
     fails
   }
@@ -293,7 +340,7 @@ spec fn Problem.can_file(self, number: Int, wanted: Set<Name>) -> Bool {
 pub fn Problem.file_by_hand(edit self, number: Int, wanted: Set<Name>, allow_gains: Bool) {
   claim if succeeds { allow_gains or keeps_guard(old self, self) }
   claim if (old self).can_file(number, wanted) {
-    succeeds or (not allow_gains and fails :overshoots(_))
+    succeeds or (not allow_gains and fails :overshoots(_) | :might_overshoot(_))
   } else {
     fails
   }

@@ -21,5 +21,6 @@ pub type Refusal =
   | no_such_group(Name)
   | outside_limit(group: Name, limit: Limit, size: Amount?)
   | overshoots(List<Rescored>)
+  | might_overshoot(List<Opening>)
   | needs_review(List<Conflict>)
   | disputed_solution(Name)
