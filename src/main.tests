@@ -89,6 +89,22 @@ test "every coach sees a problem, and only its author or an admin can delete it"
   })
 }
 
+test "a misspelled dry run doesn't delete a problem" {
+  with_server(() => {
+    sums = add_problem(admin())
+    expect admin().delete("{sums}?dry-run=true").status() == 400
+    expect admin().get(sums).status() == 200
+  })
+}
+
+test "a dry run doesn't end a coach's token" {
+  with_server(() => {
+    ann = add_coach("ann")
+    expect admin().post("/accounts/2/token?dry_run=true", "").status() == 400
+    expect ann.get("/problems").status() == 200
+  })
+}
+
 // ## Groups
 
 // The group small is worth 30 points and has n up to `most`, and full has every test.
