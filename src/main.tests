@@ -734,15 +734,24 @@ fn refused_writes() -> List<(Write, Text)> {
   ]
 }
 
-test "the lists above have every route that changes a problem" {
+fn writes_without_dry_run() -> List<Write> {
+  [
+    Write { method: "POST", path: "/accounts", body: `{"name":"cy","role":"coach"}` },
+    Write { method: "POST", path: "/accounts/2/token" },
+    Write { method: "POST", path: "/problems", body: `{"title":"Paths"}` },
+  ]
+}
+
+fn all_writes() -> List<Write> { coach_writes() + author_writes() + writes_without_dry_run() }
+
+test "the lists above have every route that writes" {
   with_server(() => {
-    writes = coach_writes() + author_writes()
+    writes = all_writes()
     unlisted = served_routes().filter(((method, pattern)) => {
       method != "GET" and not writes.any(listed => listed.is_for(method, pattern))
     })
 
-    expect unlisted.map(((_, pattern)) => copy pattern).sorted()
-      == ["/accounts", "/accounts/:id/token", "/problems"]
+    expect unlisted.is_empty()
   })
 }
 
@@ -765,6 +774,38 @@ test "a dry run saves nothing, and replies as the change does" {
   with_server(() => {
     (ann, _) = set_up_writes()
     expect rehearse(ann, request).status() < 300
+  })
+}
+
+test "however a dry run is asked for, each write either honors it or is refused" {
+  with_server(() => {
+    _ = set_up_writes()
+    rows = test_db.read_rows()
+    for request in all_writes() {
+      for query in ["?dry_run=true", "?dry%5Frun=true&"] {
+        status = request.send(admin(), query).status()
+        expect if writes_without_dry_run().has(request) { status == 400 } else { status < 300 }
+      }
+
+      for query in [
+        "?dryrun",
+        "?dryRun=true",
+        "?DRY_RUN=true",
+        "?dry_run+=true",
+        "?dry_run%3Dtrue",
+        "??dry_run=true",
+        "?allow_gains=true&preview=true",
+        "?allow_gains=true?dry_run=true",
+        "?allow_gains=true;dry_run=true",
+      ] {
+        expect request.send(admin(), query).status() == 400
+        expect request.send(anonymous(), query).status() == 401
+      }
+
+      rest = if request.body.is_empty() { "}" } else { ",{request.body[1..]}" }
+      expect Write { ..request, body: `{"dry_run":true` + rest }.send(admin()).status() == 400
+      expect test_db.read_rows() == rows
+    }
   })
 }
 
