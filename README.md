@@ -84,6 +84,8 @@ a problem is its author, and an admin may do whatever an author may. `P` stands 
 - **A change to a problem's contents replies with a report** of what was `added`, `deleted`, `refiled`
   and `rescored`. Its `warnings` list empty groups, tests in no group, and solutions that are off their
   expected score. Add `?dry_run=true` to see the report and save nothing.
+- **A write is refused** if it has an unknown name in its query, or a body that it doesn't take. Making
+  an account, a token or a problem has no dry run, and takes no query.
 - **A refusal** has an `error` in words, and a `code` if one of the problem's rules refused it. If that's
   over scores or conflicts, it also has `reasons`, and the same facts as data.
 - **A change of groups, sizes or filing** is refused if it would raise a wrong or slow solution above its
@@ -141,6 +143,7 @@ The rest is only tested:
 - For each route that changes a problem: its dry run replies as the change does, a refusal saves nothing,
   no other problem is touched, strangers are refused, and those who may use it can. A test fails if such
   a route is missing from their list.
+- That a misspelled dry run is refused, as is one for a write that has none.
 - That a route passes on what it was sent, its reports and explanations, accounts, and hashing an input.
 - Changes made at once. A deletion is raced against results, limits, filing, sizes, a new solution and
   another deletion, and a merge against changes to its target and its source. Each pair has to end as it

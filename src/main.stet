@@ -20,6 +20,7 @@ import ./api/problems
 import ./api/refusals
 import ./api/test_cases
 import ./api/solutions
+import ./api/strict
 import ./api/suggestions
 import ./api/merges
 
@@ -123,6 +124,7 @@ fn main() {
         request => access.sign_in(request, admin_token),
         refusals.respond,
         add_routes,
+        order: strict.StrictWrites {},
       )
     }
   })

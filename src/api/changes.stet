@@ -9,14 +9,14 @@ import /src/store { Locked }
 import ./refusals
 import ./views { Report }
 
-// A dry run gets the reply that the change would, and saves nothing. An empty value is refused, so
-// that a bare `?dry_run` isn't taken for the real thing.
-pub data Mode is http.Query { dry_run: Bool = false }
+// An empty value is refused, so that a bare `?dry_run` isn't taken for the real thing. Any other
+// name is refused by strict.stet.
+pub data Mode is http.Query {
+  dry_run: Bool = false,      // Gets the reply that the change would, and saves nothing.
+  allow_gains: Bool = false,  // Lets a refiling raise a wrong solution above its expected score.
+}
 
-// Lets a refiling raise a wrong solution above its expected score. Only the author may ask for it.
-pub data Overrule is http.Query { allow_gains: Bool = false }
-
-pub fn Overrule.right(self) -> Right {
+pub fn Mode.right_to_refile(self) -> Right {
   if @allow_gains { :author } else { :any_coach }
 }
 

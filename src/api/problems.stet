@@ -7,7 +7,7 @@ import server/verbs { Verbs }
 import /src/access { Coach }
 import /src/rules/filing { Group }
 import /src/store { Heading }
-import ./changes { Mode, Overrule }
+import ./changes { Mode }
 import ./views { ProblemView, Report }
 
 pub fn add_routes(edit router: http.Router<Text>) {
@@ -41,15 +41,8 @@ fn remove(coach: Coach, edit tx: Tx, id: Int, mode: Mode) {
 
 data NewGroups is Json { groups: List<Group> }
 
-fn set_groups(
-  coach: Coach,
-  edit tx: Tx,
-  id: Int,
-  mode: Mode,
-  overrule: Overrule,
-  new: NewGroups,
-) -> Report {
+fn set_groups(coach: Coach, edit tx: Tx, id: Int, mode: Mode, new: NewGroups) -> Report {
   changes.apply(edit tx, coach, :author, id, mode, problem => {
-    problem.set_groups(new.groups, overrule.allow_gains)
+    problem.set_groups(new.groups, mode.allow_gains)
   })
 }

@@ -9,7 +9,7 @@ import /src/access { Coach }
 import /src/rules/filing { Sizes }
 import /src/rules/names { Name }
 import /src/store
-import ./changes { Mode, Overrule }
+import ./changes { Mode }
 import ./views { Report, TestView }
 
 pub fn add_routes(edit router: http.Router<Text>) {
@@ -51,17 +51,9 @@ fn add(coach: Coach, edit tx: Tx, id: Int, mode: Mode, new: NewTest) -> Created<
 
 data NewSizes is Json { sizes: Sizes }
 
-fn set_sizes(
-  coach: Coach,
-  edit tx: Tx,
-  id: Int,
-  number: Int,
-  mode: Mode,
-  overrule: Overrule,
-  new: NewSizes,
-) -> Report {
-  changes.apply(edit tx, coach, overrule.right(), id, mode, problem => {
-    problem.set_sizes(number, new.sizes, overrule.allow_gains)
+fn set_sizes(coach: Coach, edit tx: Tx, id: Int, number: Int, mode: Mode, new: NewSizes) -> Report {
+  changes.apply(edit tx, coach, mode.right_to_refile(), id, mode, problem => {
+    problem.set_sizes(number, new.sizes, mode.allow_gains)
   })
 }
 
@@ -73,11 +65,10 @@ fn file_by_hand(
   id: Int,
   number: Int,
   mode: Mode,
-  overrule: Overrule,
   filing: Filing,
 ) -> Report {
-  changes.apply(edit tx, coach, overrule.right(), id, mode, problem => {
-    problem.file_by_hand(number, Set.of(filing.groups), overrule.allow_gains)
+  changes.apply(edit tx, coach, mode.right_to_refile(), id, mode, problem => {
+    problem.file_by_hand(number, Set.of(filing.groups), mode.allow_gains)
   })
 }
 

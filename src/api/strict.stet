@@ -1,0 +1,36 @@
+// Refuses a write that comes with something that its route would ignore, since that may have been
+// meant to ask for a dry run. The library only does that for the names in a body that it reads.
+import error
+import url
+import server/http
+
+pub data StrictWrites {}
+
+pub StrictWrites is http.Order<Text> {
+  fn answer(self, edit arrived: http.Arrived<Text>, steps: http.OrderSteps<Text>) -> http.Response {
+    route = arrived.require_route()
+    if route.writes {
+      arrived.require_caller()
+      check_write(arrived.request(), arrived.pattern(route))
+    }
+
+    arrived.run(steps, route)
+  }
+}
+
+fn check_write(request: http.Request, pattern: Str) {
+  query = url.parse_query(request.target().cut('?').1 else "")
+  if pattern.starts_with("/problems/:id") {
+    error.check(
+      query.all(param => param.name is "dry_run" | "allow_gains"),
+      "A change's query may only have dry_run and allow_gains.",
+      code: "unknown_name",
+    )
+  } else {
+    error.check(query.is_empty(), "This takes no query, and has no dry run.", code: "unknown_name")
+  }
+
+  if request.method == "DELETE" or pattern == "/accounts/:id/token" {
+    error.check(not request.has_body(), "This takes no body.", code: "unread_body")
+  }
+}
