@@ -52,6 +52,13 @@ test "only an admin hands out tokens, and a new token ends the last one" {
   })
 }
 
+test "the first admin can't be given a new token, since that wouldn't end ADMIN_TOKEN" {
+  with_server(() => {
+    refused = admin().post("/accounts/1/token", "")
+    expect refused.status() == 409 and refused.text_at("code") == "token_is_a_setting"
+  })
+}
+
 test "an account that's made as an admin may do what an admin may" {
   with_server(() => {
     sums = add_problem(add_coach("ann"))
