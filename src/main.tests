@@ -59,6 +59,41 @@ test "the first admin can't be given a new token, since that wouldn't end ADMIN_
   })
 }
 
+test "every kind of account has just one token that works, however often it asks for another" {
+  with_server(() => {
+    for role in Role.all {
+      body = json.object().text("name", "new {role.name}").text("role", role.name).finish()
+      expect admin().post("/accounts", body).status() == 201
+    }
+
+    for id in 1..=3 {
+      var holders: List<TestClient> = if id == 1 { [admin()] } else { [] }
+      for _ in 0..3 {
+        reply = admin().post("/accounts/{id}/token", "")
+        if reply.status() == 201 { holders.push(with_token("holder", reply.text_at("token"))) }
+        expect not holders.is_empty()
+        for at, holder in holders {
+          expect holder.get("/problems").status() == if at == holders.size - 1 { 200 } else { 401 }
+        }
+      }
+    }
+  })
+}
+
+test "a token that's stored for the first admin doesn't sign in" {
+  with_server(() => {
+    holder = add_coach("ann")
+    with db.Pool = db.new_pool(), db.Db = test_db.of_scene() {
+      _ = db.execute("""
+        with moved as (delete from account where id = 2 returning token_hash)
+        update account set token_hash = (select token_hash from moved) where id = 1
+        """)
+    }
+
+    expect holder.get("/problems").status() == 401
+  })
+}
+
 test "an account that's made as an admin may do what an admin may" {
   with_server(() => {
     sums = add_problem(add_coach("ann"))
