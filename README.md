@@ -55,7 +55,7 @@ a problem is its author, and an admin may do whatever an author may. `P` stands 
 | Route | Who | Body, or what it shows |
 |-|-|-|
 | `POST /accounts` | admin | `name`, and a `role` of `coach` or `admin` |
-| `POST /accounts/:id/token` | admin | A new token, which ends the last one |
+| `POST /accounts/:id/token` | admin | A new token, which ends the last one. Account 1 only has `ADMIN_TOKEN` |
 | `POST /problems` | coach | `title`. It starts with one group, worth 100 points |
 | `GET /problems` | coach | A page of `items`. Pass its `next` as `?after=` |
 | `GET P` | coach | Groups and their tests, solutions and their scores, and warnings |
