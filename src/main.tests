@@ -1035,6 +1035,14 @@ test "two changes that are sent at once end as they would in one order or the ot
 
 // ## The whole server
 
+test "a bad path or method is refused as such, ahead of a bad query" {
+  with_server(() => {
+    expect admin().delete("/problems/../1?x").status() == 400
+    expect admin().delete("/nothing?x").status() == 404
+    expect admin().delete("/problems?x").status() == 405
+  })
+}
+
 test "a merge is made whole or not at all, and once, whatever fails" {
   set_time_limit(5m)
   with_server(() => {

@@ -8,6 +8,7 @@ pub data StrictWrites {}
 
 pub StrictWrites is http.Order<Text> {
   fn answer(self, edit arrived: http.Arrived<Text>, steps: http.OrderSteps<Text>) -> http.Response {
+    arrived.require_path()
     route = arrived.require_route()
     if route.writes {
       arrived.require_caller()
