@@ -7,7 +7,9 @@ import sha256
 import tasks
 import server/access_test { Customer }
 import server/db { Schema }
-import server/scenarios { Reply, TestClient, anonymous, as_user, kill, served_routes, start }
+import server/scenarios {
+  Reply, TestClient, anonymous, as_user, becomes_true, kill, served_routes, set_peer, start,
+}
 import server/test_db
 import ./api/views { ProblemView, TestView }
 import ./rules/filing { Group }
@@ -1040,6 +1042,18 @@ test "a bad path or method is refused as such, ahead of a bad query" {
     expect admin().delete("/problems/../1?x").status() == 400
     expect admin().delete("/nothing?x").status() == 404
     expect admin().delete("/problems?x").status() == 405
+  })
+}
+
+test "a database that's down isn't taken for a wrong token or a missing problem" {
+  with_server(() => {
+    ann = add_coach("ann")
+    sums = add_sums(ann)
+    set_peer("sql", :down)
+    expect ann.get(sums).status() == 503 and admin().delete(sums).status() == 503
+
+    set_peer("sql", :ok)
+    expect becomes_true(1m, () => ann.get(sums).status() == 200)
   })
 }
 
