@@ -24,8 +24,6 @@ proof fn no_hidden_gain_is_no_gain(
     } by {
       stays_lost(before, after, before.groups[at], after.groups[at], solution.name, failed)
     }
-
-    prove judged(failed, after.groups, after.tests) <= judged(failed, before.groups, before.tests)
   }
 }
 
