@@ -9,6 +9,14 @@
 - **Should a missing result stop the author from renaming groups or moving points?** It stops a test
   from leaving a group that keeps its name. Beyond that, only the ends of the range are compared, so
   a gain can hide inside it. Refusing those too would block most regrouping until results are in.
+- **Should a reviewed merge need `allow_gains` too?** Today it doesn't. Taking the source's size or
+  verdict can remove a group's only catch, and the conflict doesn't say so. Only the merge's report,
+  or its dry run, shows the gain.
+- **Should a merged solution keep its expected score?** Today it does, although the groups may differ.
+  A slow one that earned 100 in an easier source guards against deletion, but never against refiling,
+  until the author revises it.
+- **Should it take the author to change a failure to `accepted`?** Today any coach may, and the test
+  can then be deleted. The earlier result isn't kept.
 - **Do coaches file tests by hand?** A test joins every group whose limits it satisfies, as is usual
   at olympiads. A coach may then keep it out of some of those.
 - **When are two tests identical?** When their inputs are the same, byte for byte. Expected outputs
@@ -17,6 +25,10 @@
   along with its tests, so that those stay guarded.
 - **Who is an author?** The coach who created the problem. One server is for one team, whose
   coaches all see every problem.
+- **Should there be a limit on problems?** Today coaches are trusted, and there's none. Two small
+  requests, a new problem and a merge, can store another 256 MiB.
+- **Should an admin be able to list or close accounts?** Today they shut a coach out by making a new
+  token, which needs the id from when the account was made.
 
 ## Rules that must always hold
 1. A test is only ever in groups whose limits it satisfies.
@@ -45,12 +57,13 @@
 - In a merge, any two different verdicts contradict each other, even if both are failures. So do two
   different values of one size.
 - A merge is refused if a solution is correct in one problem, and wrong or slow in the other.
-- A solution that a merge brings in keeps its expected score, although the groups may differ. One that
-  both problems have keeps the target's kind and expected score.
-- A reviewed merge may raise a wrong solution's score. Its report shows that, even in a dry run.
+- In a merge, a solution that both problems have keeps the target's kind and expected score.
+- A test that a merge brings in joins every group that it fits, even if the source kept it out of all.
 - A review's decisions about conflicts that no longer exist are ignored, and aren't recorded.
 - Nothing is suggested for a problem that has no wrong or slow solution. Nor is a test that's in no
   group, or that lacks a result for any solution.
 - A problem's author may delete the whole problem, whatever its tests catch.
+- A request that's under way when its token is replaced may still finish.
+- `GET /healthz` doesn't ask the database.
 - An `idempotency-key` header is ignored. A repeated write sets the same values again or is refused,
   and a repeated merge gets its own line in the history.

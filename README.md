@@ -95,6 +95,7 @@ a problem is its author, and an admin may do whatever an author may. `P` stands 
   smallest and largest test by each size. They only know the solutions that you've entered.
 - **Quotas.** A problem has up to 500 tests, 50 solutions, 20 groups and 256 MiB of input. A test has up
   to 16 MiB and 8 sizes, and a group up to 8 limits. A name has up to 64 letters, digits or any of `._-`.
+  A new test's JSON has up to 33 MiB, so send a large input as UTF-8, and not as `\u` escapes.
 
 ## What's proved, and what isn't
 
@@ -112,7 +113,8 @@ These are proved of the functions in src/rules/, for every problem:
 - **Refiling.** Unless the author overrules it, no change of groups, sizes or filing raises either end of a
   wrong or slow solution's range to above its expected score. Nor does one raise its true score above
   that, whatever the missing results are, provided that the groups keep their names, order and points.
-  A test that's filed by hand is in just the groups asked for.
+  This doesn't cover sizes that a merge's review changes. A test that's filed by hand is in just the
+  groups asked for.
 - **Merges.** A merge succeeds exactly if its review picks one side of every difference, in a result or a
   size, between two tests with the same SHA-256, and no solution is correct in one problem but wrong or
   slow in the other. The merged problem has the tests and solutions of both and no others, with every
