@@ -692,6 +692,119 @@ test "two problems can be merged into each other at once" {
   })
 }
 
+// ## Sizes that a merge takes
+
+fn bounded_groups(most: Int = 1000) -> Text {
+  two_groups().replace("70", `70,"limits":[{"measure":"n","max":MOST}]`.replace("MOST", "{most}"))
+}
+
+// Each test comes with its input, its n and brute's verdict, if that's known.
+fn add_collection(author: TestClient, title: Str, tests: [(Str, Int, Str?)]) -> Text {
+  path = add_problem(author, title)
+  expect add_solution(author, path, "brute", "slow", 30).status() == 201
+  for at, (input, n, seen) in tests {
+    expect add_test(author, path, input, n).status() == 201
+    if seen is some(verdict) {
+      expect record(author, path, "brute", [(at + 1, verdict)]).status() == 200
+    }
+  }
+
+  path
+}
+
+const caught_by_last: [Str?; 3] = ["accepted", "accepted", "time_limit"]
+
+// The group full has n up to 1000, so a test can outgrow it.
+fn add_bounded_sums(author: TestClient, seen: [Str?; 3] = caught_by_last) -> Text {
+  tests = [("5", 5, seen[0]), ("500", 500, seen[1]), ("900", 900, seen[2])]
+  sums = add_collection(author, "Sums", tests)
+  expect author.put("{sums}/groups", bounded_groups()).status() == 200
+  sums
+}
+
+// The merge of problem 2 into problem 1 that takes the source's side in its one conflict.
+fn taking_theirs(author: TestClient) -> Write {
+  held = merge(author, "/problems/1", "/problems/2")
+  expect held.status() == 409 and held.text_at("code") == "needs_review"
+  expect held.int_at("conflicts.size") == 1
+  review = `{"keep_theirs":` + held.json_at("conflicts") + "}"
+  write("POST", "/merges", `{"source":2,"review":` + review + "}")
+}
+
+test "a size from the source that would let a wrong solution earn too much takes a say-so" {
+  with_server(() => {
+    ann = add_coach("ann")
+    sums = add_bounded_sums(ann)
+    _ = add_collection(ann, "Source", [("900", 9000, "time_limit")])
+    request = taking_theirs(ann)
+
+    refused = rehearse(ann, request)
+    expect refused.status() == 409 and refused.text_at("code") == "wrong_solution_gains"
+    expect refused.text_at("reasons.0") == "brute would go from 30 to 100, and should earn 30."
+    expect refused.body == ann.put("{sums}/tests/3/sizes", `{"sizes":{"n":9000}}`).body
+    expect ann.get("{sums}/tests").int_at("tests.2.sizes.n") == 900
+    expect ann.get("{sums}/merges").int_at("items.size") == 0
+
+    expect rehearse(ann, request, allow_gains: true).status() == 200
+    expect ann.get("{sums}/tests").json_at("tests.2.groups") == "[]"
+    expect ann.get(sums).json_at("solutions.0.score") == scored(100, 100)
+    expect ann.get("{sums}/merges").int_at("items.size") == 1
+  })
+}
+
+test "a size from the source may take a catch out of a group, if the source brings another" {
+  with_server(() => {
+    ann = add_coach("ann")
+    sums = add_bounded_sums(ann)
+    _ = add_collection(ann, "Source", [("900", 9000, "time_limit"), ("800", 800, "time_limit")])
+    expect taking_theirs(ann).send(ann).status() == 200
+
+    tests = ann.get("{sums}/tests")
+    expect tests.json_at("tests.2.groups") == "[]" and tests.json_at("tests.3.groups") == `["full"]`
+    expect ann.get(sums).json_at("solutions.0.score") == scored(30, 30)
+  })
+}
+
+test "a size from the source is refused if a missing result could be hiding a gain" {
+  with_server(() => {
+    ann = add_coach("ann")
+    _ = add_bounded_sums(ann, ["accepted", none, none])
+    _ = add_collection(ann, "Source", [("900", 9000, none)])
+    refused = rehearse(ann, taking_theirs(ann))
+    expect refused.status() == 409 and refused.text_at("code") == "wrong_solution_gains"
+    expect refused.json_at("openings")
+      == `[{"solution":"brute","group":"full","points":70,"caught_by":[],"not_run_on":[3]}]`
+  })
+}
+
+test "a rise that comes from the source's results isn't blamed on its size" {
+  with_server(() => {
+    ann = add_coach("ann")
+    _ = add_bounded_sums(ann, [none, none, none])
+    passes: List<(Str, Int, Str?)> = [
+      ("5", 6, "accepted"),
+      ("500", 500, "accepted"),
+      ("900", 900, "accepted"),
+    ]
+    _ = add_collection(ann, "Source", passes)
+
+    merged = taking_theirs(ann).send(ann)
+    expect merged.status() == 200 and merged.json_at("warnings.off_target") == `["brute"]`
+    expect merged.json_at("rescored.0.before") == scored(0, 100)
+    expect merged.json_at("rescored.0.after") == scored(100, 100)
+  })
+}
+
+test "taking the source's verdict isn't a refiling" {
+  with_server(() => {
+    ann = add_coach("ann")
+    sums = add_bounded_sums(ann)
+    _ = add_collection(ann, "Source", [("900", 900, "accepted")])
+    expect taking_theirs(ann).send(ann).status() == 200
+    expect ann.get(sums).json_at("solutions.0.score") == scored(100, 100)
+  })
+}
+
 // ## Every route that changes a problem
 
 // A request to one of these routes, whose answer after `set_up_writes` is known.
