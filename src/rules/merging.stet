@@ -341,6 +341,20 @@ pub spec fn is_merged(merged: [Test], ours: [Test], theirs: [Test], review: Revi
     and are_newcomers(merged[ours.size..], ours, theirs)
 }
 
+// These are the merged tests, with each size that we had declared as we had it.
+pub spec fn has_our_sizes(tests: [Test], merged: [Test], ours: [Test]) -> Bool {
+  tests.size == merged.size and every at, test in tests {
+    identical(test, Test { ..merged[at], sizes: test.sizes }) and every measure: Name {
+      test.sizes.get(measure)
+        == if at < ours.size and ours[at].sizes.has(measure) {
+          ours[at].sizes.get(measure)
+        } else {
+          merged[at].sizes.get(measure)
+        }
+    }
+  }
+}
+
 // `merged` is our `test`, with each of its results that the review didn't decide against.
 spec fn carries_ours(merged: Test, test: Test, their_tests: [Test], review: Review) -> Bool {
   merged.number == test.number

@@ -28,6 +28,11 @@ pub type Problem {
   // There's no way for a test to go but the one that's guarded.
   claim every pub method except [delete_tests] { keeps_tests(old self, self) }
 
+  // Nor can one be refiled, except by the methods that claim to keep the guard on that.
+  claim every pub method except [delete_tests, set_groups, set_sizes, file_by_hand, merge] {
+    refiles_nothing(old self, self)
+  }
+
 // Each test either had its number before, or has one that was never given out.
 pub spec fn reuses_no_number(before: Problem, after: Problem) -> Bool {
   after.next_number >= before.next_number and every test in after.tests {
@@ -51,6 +56,14 @@ pub spec fn needs_no_author(before: Problem, after: Problem) -> Bool {
 spec fn keeps_tests(before: Problem, after: Problem) -> Bool {
   after.tests.size >= before.tests.size
     and every at, test in before.tests { after.tests[at].number == test.number }
+}
+
+spec fn refiles_nothing(before: Problem, after: Problem) -> Bool {
+  after.groups == before.groups
+    and after.tests.size >= before.tests.size
+    and every at, test in before.tests {
+      identical(after.tests[at], Test { ..test, results: after.tests[at].results })
+    }
 }
 
 pub fn Problem.new() -> Problem { Problem { groups: [Group { name: "all", points: 100 }] } }
@@ -562,6 +575,12 @@ pub fn Problem.record(edit self, name: Name, runs: [Run]) {
 
 // ## Merging
 
+// `unrefiled` is the merged problem, except that each size that we had declared is as it was.
+spec fn is_unrefiled(unrefiled: Problem, merged: Problem, ours: [Test]) -> Bool {
+  identical(unrefiled, Problem { ..merged, tests: unrefiled.tests })
+    and merging.has_our_sizes(unrefiled.tests, merged.tests, ours)
+}
+
 // Takes in the source's tests and solutions, which are filed and scored by this problem's groups.
 pub fn Problem.merge(edit self, source: Problem, review: Review) {
   claim succeeds
@@ -573,6 +592,13 @@ pub fn Problem.merge(edit self, source: Problem, review: Review) {
   claim if succeeds { merging.is_merged(@tests, old @tests, source.tests, review) }
   claim if succeeds {
     merging.has_solutions_of_both(@solutions, old @solutions, source.solutions)
+  }
+
+  // The sizes that it changes are held to the same guard as those that are set directly.
+  claim if succeeds {
+    any unrefiled: Problem {
+      is_unrefiled(unrefiled, self, old @tests) and keeps_guard(unrefiled, self)
+    }
   }
 
   // Unless its review takes the source's side, no test leaves a group, and no solution could earn
