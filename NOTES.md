@@ -9,9 +9,6 @@
 - **Should a missing result stop the author from renaming groups or moving points?** It stops a test
   from leaving a group that keeps its name. Beyond that, only the ends of the range are compared, so
   a gain can hide inside it. Refusing those too would block most regrouping until results are in.
-- **Should a reviewed merge need `allow_gains` too?** Today it doesn't. Taking the source's size or
-  verdict can remove a group's only catch, and the conflict doesn't say so. Only the merge's report,
-  or its dry run, shows the gain.
 - **Should a merged solution keep its expected score?** Today it does, although the groups may differ.
   A slow one that earned 100 in an easier source guards against deletion, but never against refiling,
   until the author revises it.
@@ -37,10 +34,12 @@
 4. Identical tests whose recorded results contradict each other are never merged without review.
 5. A merge loses no test and no result, apart from those that its review decided against.
 6. Deleting the suggested tests doesn't weaken the set.
-7. A refused change changes nothing, and the rules hold when coaches work at the same time.
+7. A refused change changes nothing, so a refused merge adds no line to the history. The rules hold
+   when coaches work at the same time.
 8. A dry run changes nothing, and replies as the change would.
 9. Test numbers are never reused in a problem.
 10. Only the author or an admin makes the changes that README.md gives to the author.
+11. A size that a merge takes from the source is guarded just as one that's set directly.
 
 ## Other rules
 - A test that doesn't declare a size satisfies no limit on it.
@@ -57,6 +56,9 @@
 - In a merge, any two different verdicts contradict each other, even if both are failures. So do two
   different values of one size.
 - A merge is refused if a solution is correct in one problem, and wrong or slow in the other.
+- A merge is refused as `disputed_solution` or `needs_review` before its sizes are judged.
+- A merge needs no `allow_gains` to take the source's verdict, even over a group's only catch, or a size
+  that our test didn't declare. Its report, or its dry run, shows any gain.
 - In a merge, a solution that both problems have keeps the target's kind and expected score.
 - A test that a merge brings in joins every group that it fits, even if the source kept it out of all.
 - A review's decisions about conflicts that no longer exist are ignored, and aren't recorded.

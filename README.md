@@ -91,6 +91,8 @@ a problem is its author, and an admin may do whatever an author may. `P` stands 
 - **A change of groups, sizes or filing** is refused if it would raise a wrong or slow solution above its
   expected score, or if a test that leaves a group has a missing result that could hide such a rise.
   The author can overrule that with `?allow_gains=true`.
+- **Sizes that a review takes from the source** get the same guard. It compares the merge as reviewed with
+  the same merge keeping our side in every conflict about a size, so a refusal shows those two scores.
 - **Suggestions** leave each group a test that catches each solution that it catches now, and its
   smallest and largest test by each size. They only know the solutions that you've entered.
 - **Quotas.** A problem has up to 500 tests, 50 solutions, 20 groups and 256 MiB of input. A test has up
@@ -113,13 +115,14 @@ These are proved of the functions in src/rules/, for every problem:
 - **Refiling.** Unless the author overrules it, no change of groups, sizes or filing raises either end of a
   wrong or slow solution's range to above its expected score. Nor does one raise its true score above
   that, whatever the missing results are, provided that the groups keep their names, order and points.
-  This doesn't cover sizes that a merge's review changes. A test that's filed by hand is in just the
-  groups asked for.
-- **Merges.** A merge succeeds exactly if its review picks one side of every difference, in a result or a
+  That covers the disputed sizes that a merge takes, but not the rest of the merge. No other change but a
+  deletion takes a test out of a group. A test that's filed by hand is in just the groups asked for.
+- **Merges.** A merge is refused unless its review picks one side of every difference, in a result or a
   size, between two tests with the same SHA-256, and no solution is correct in one problem but wrong or
-  slow in the other. The merged problem has the tests and solutions of both and no others, with every
-  result and size that the review didn't decide against. Unless the review takes the source's side
-  somewhere, no test leaves a group, and the top of no score's range rises.
+  slow in the other. Beyond that, only the guard on refiling refuses it, and only if it takes a disputed
+  size. The merged problem has the tests and solutions of both and no others, with every result and size
+  that the review didn't decide against. Unless the review takes the source's side somewhere, no test
+  leaves a group, and the top of no score's range rises.
 - **The rest stays as it was.** Each change alters only what it's about, and a refused one alters nothing.
   So correcting a test's sizes doesn't put it back in a group that a coach took it out of.
 

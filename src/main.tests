@@ -795,6 +795,37 @@ test "a rise that comes from the source's results isn't blamed on its size" {
   })
 }
 
+test "a missing review or a disputed solution is refused ahead of a size's gain" {
+  with_server(() => {
+    ann = add_coach("ann")
+    _ = add_bounded_sums(ann)
+    source = add_collection(ann, "Source", [("900", 9000, "time_limit")])
+    request = taking_theirs(ann)
+
+    _ = record(ann, source, "brute", [(1, "wrong_answer")])
+    expect request.send(ann).text_at("code") == "needs_review"
+    _ = record(ann, source, "brute", [(1, "time_limit")])
+    _ = ann.put("{source}/solutions/brute", `{"kind":"correct","expected":100}`)
+    expect request.send(ann).text_at("code") == "disputed_solution"
+  })
+}
+
+test "a wrong solution that only the source has is guarded from the source's size too" {
+  with_server(() => {
+    ann = add_coach("ann")
+    sums = add_bounded_sums(ann)
+    _ = ann.delete("{sums}/solutions/brute")
+    _ = add_collection(ann, "Source", [
+      ("5", 5, "accepted"),
+      ("500", 500, "accepted"),
+      ("900", 9000, "time_limit"),
+    ])
+
+    expect taking_theirs(ann).send(ann).text_at("reasons.0")
+      == "brute would go from 30 to 100, and should earn 30."
+  })
+}
+
 test "taking the source's verdict isn't a refiling" {
   with_server(() => {
     ann = add_coach("ann")
@@ -1231,7 +1262,7 @@ fn act_in_memory(edit target: Problem, source: Problem, action: Action) {
     :set_size(test, n) => target.set_sizes(test, Map.of_pairs([("n", n)]), false)
     :file_in_full(test) => target.file_by_hand(test, Set.of(["full"]), false)
     :delete_test(test) => target.delete_tests(Set.of([Int(test)]))
-    :merge(keeps_theirs) => target.merge(source, review_for(target, source, keeps_theirs))
+    :merge(keeps_theirs) => target.merge(source, review_for(target, source, keeps_theirs), false)
     :crash => {}
   }
 }

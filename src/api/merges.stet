@@ -33,7 +33,7 @@ fn merge(coach: Coach, edit tx: Tx, id: Int, mode: Mode, wanted: Merge) -> Repor
   error.check(wanted.source != id, "A problem can't be merged with itself.", code: "same_problem")
   (target, source) = store.lock_both(edit tx, id, wanted.source)
   report = changes.apply_to(edit tx, coach, :author, target, mode, problem => {
-    problem.merge(source.problem, wanted.review)
+    problem.merge(source.problem, wanted.review, mode.allow_gains)
   })
 
   if not mode.dry_run {

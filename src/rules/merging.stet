@@ -84,6 +84,7 @@ fn Review.prefers_theirs(self, found: Conflict?) -> Bool {
 
 fn check_review(ours: [Test], theirs: [Test], review: Review) {
   claim succeeds == is_reviewed(ours, theirs, review)
+  claim succeeds or fails :needs_review(_)
 
   undecided = conflicts(ours, theirs).filter(conflict => not review.decides(conflict))
   if not undecided.is_empty() { fail Refusal.needs_review(undecided) }
@@ -167,6 +168,7 @@ fn newcomers(ours: [Test], theirs: [Test], next_number: Int) -> List<Test> {
 // Returns our tests in their order, and then those that only they had, numbered from `next_number`.
 pub fn merge_tests(ours: [Test], theirs: [Test], review: Review, next_number: Int) -> List<Test> {
   claim succeeds == is_reviewed(ours, theirs, review)
+  claim succeeds or fails :needs_review(_)
   claim if succeeds { is_merged(result, ours, theirs, review) }
   claim if succeeds { keeps_ours(result, ours, theirs, review) }
   claim if succeeds and has_no_twins(theirs) { keeps_theirs(result, ours, theirs, review) }
@@ -177,6 +179,36 @@ pub fn merge_tests(ours: [Test], theirs: [Test], review: Review, next_number: In
 
   check_review(ours, theirs, review)
   ours.map(test => with_twin(test, theirs, review)) + newcomers(ours, theirs, next_number)
+}
+
+pub fn changes_a_size(merged: [Test], ours: [Test]) -> Bool {
+  require ours.size <= merged.size
+
+  any at, test in ours {
+    test.sizes.any((measure, size) => merged[at].sizes.get(measure) != size)
+  }
+}
+
+// What the merged tests would be if the review had kept our side in every conflict about a size.
+pub fn with_our_sizes(merged: [Test], ours: [Test]) -> List<Test> {
+  require ours.size <= merged.size
+  claim has_our_sizes(result, merged, ours)
+
+  List.filled_by(merged.size, at => {
+    if at < ours.size { with_sizes_of(ours[at], merged[at]) } else { copy merged[at] }
+  })
+}
+
+fn with_sizes_of(test: Test, merged: Test) -> Test {
+  claim identical(result, Test { ..merged, sizes: result.sizes })
+  claim every measure: Name {
+    result.sizes.get(measure)
+      == if test.sizes.has(measure) { test.sizes.get(measure) } else { merged.sizes.get(measure) }
+  }
+
+  var restored = copy merged
+  for measure, size in test.sizes { restored.sizes[measure] = size }
+  restored
 }
 
 // A name means the same solution in both. Where both have one, ours keeps its expected score.
@@ -281,6 +313,15 @@ spec fn takes_their_size(test: Test, twin: Test, review: Review, measure: Name) 
   theirs = twin.sizes.get(measure) else return false
   ours = test.sizes.get(measure) else return true
   ours != theirs and review.keep_theirs.has(mismatch(test, twin, measure, ours, theirs))
+}
+
+pub spec fn takes_a_disputed_size(ours: [Test], theirs: [Test], review: Review) -> Bool {
+  any test in ours {
+    any twin in theirs {
+      test.digest == twin.digest
+        and any measure, _ in test.sizes { takes_their_size(test, twin, review, measure) }
+    }
+  }
 }
 
 // Each result and size is ours, unless we have none or the review chose theirs. The rest is ours.

@@ -1,5 +1,6 @@
 // Compares the rules with a slow model that's written from the spec, on small generated problems.
 import ./filing { Group, Limit, Test }
+import ./merging { Review }
 import ./names { Name }
 import ./problem { Problem }
 import ./pruning
@@ -161,6 +162,34 @@ test "so are a test's new sizes" (world: World, n: Small, aim: Small) {
     resized.tests[at].n = n
     expect_guarded(world, resized, aim, real => real.set_sizes(at, Map.of_pairs([("n", n)]), false))
   }
+}
+
+// Only the source has the last test and the results, so they have to count on both sides. It
+// declares its own n for each of the other tests, and the review takes some of those.
+test "so are the sizes that a merge takes" (world: World, offers: [(Small, Bool); 5], aim: Small) {
+  if world.tests.is_empty() { return }
+  shared = world.tests.size - 1
+  var kept = copy world
+  kept.tests[shared].is_kept_out = false
+
+  var offered = copy kept, taken = copy kept
+  for at in 0..shared {
+    (n, is_taken) = offers[at]
+    offered.tests[at].n = n
+    if is_taken { taken.tests[at].n = n }
+  }
+
+  expect_guarded(kept, taken, aim, real => {
+    ours = real.tests[..shared].map(test => Test { ..test, results: Map() })
+    real = Problem.restore(real.groups, ours, real.solutions, shared)
+    var source = offered.to_problem(), review = Review {}
+    for conflict in merging.conflicts(real.tests, source.tests) {
+      is_taken = conflict is :size(about) and offers[about.test].1
+      if is_taken { review.keep_theirs.add(conflict) } else { review.keep_ours.add(conflict) }
+    }
+
+    real.merge(source, review, false)
+  })
 }
 
 test "so is taking a test out of a group" (world: World, aim: Small) {

@@ -177,6 +177,7 @@ fn Problem.refile(edit self, take refiled: Problem, allow_gains: Bool) {
   claim if succeeds { allow_gains or keeps_guard(old self, refiled) }
   claim succeeds
     == (allow_gains or (keeps_ranges(old self, refiled) and hides_no_gain(old self, refiled)))
+  claim succeeds or fails :overshoots(_) | :might_overshoot(_)
   claim identical(self, if succeeds { refiled } else { old self })
 
   gains = @solutions.filter_map(solution => {
@@ -581,11 +582,42 @@ spec fn is_unrefiled(unrefiled: Problem, merged: Problem, ours: [Test]) -> Bool 
     and merging.has_our_sizes(unrefiled.tests, merged.tests, ours)
 }
 
-// Takes in the source's tests and solutions, which are filed and scored by this problem's groups.
-pub fn Problem.merge(edit self, source: Problem, review: Review) {
+// Taking the source's sizes is a refiling. Its tests, solutions and results count on both sides of
+// that, so only the sizes are judged.
+fn check_sizes_taken(merged: Problem, ours: [Test], allow_gains: Bool) {
+  require ours.size <= merged.tests.size
+
+  claim if succeeds and not allow_gains {
+    any unrefiled: Problem {
+      is_unrefiled(unrefiled, merged, ours) and keeps_guard(unrefiled, merged)
+    }
+  }
+
   claim succeeds
-    == (merging.is_reviewed(old @tests, source.tests, review)
-      and merging.agree_on_kinds(old @solutions, source.solutions))
+    or (not allow_gains
+      and merging.changes_a_size(merged.tests, ours)
+      and fails :overshoots(_) | :might_overshoot(_))
+
+  if not merging.changes_a_size(merged.tests, ours) {
+    prove is_unrefiled(merged, merged, ours) and keeps_guard(merged, merged)
+    return
+  }
+
+  var unrefiled = Problem { ..merged, tests: merging.with_our_sizes(merged.tests, ours) }
+  unrefiled.refile(merged, allow_gains)
+}
+
+// Takes in the source's tests and solutions, which are filed and scored by this problem's groups.
+pub fn Problem.merge(edit self, source: Problem, review: Review, allow_gains: Bool) {
+  claim if merging.is_reviewed(old @tests, source.tests, review)
+      and merging.agree_on_kinds(old @solutions, source.solutions) {
+    succeeds
+      or (not allow_gains
+        and merging.takes_a_disputed_size(old @tests, source.tests, review)
+        and fails :overshoots(_) | :might_overshoot(_))
+  } else {
+    fails :needs_review(_) | :disputed_solution(_)
+  }
 
   // What the merged problem is.
   claim identical(@groups, old @groups)
@@ -595,7 +627,7 @@ pub fn Problem.merge(edit self, source: Problem, review: Review) {
   }
 
   // The sizes that it changes are held to the same guard as those that are set directly.
-  claim if succeeds {
+  claim if succeeds and not allow_gains {
     any unrefiled: Problem {
       is_unrefiled(unrefiled, self, old @tests) and keeps_guard(unrefiled, self)
     }
@@ -630,9 +662,10 @@ pub fn Problem.merge(edit self, source: Problem, review: Review) {
 
   solutions = merging.merge_solutions(@solutions, source.solutions)
   tests = merging.merge_tests(@tests, source.tests, review, @next_number)
-  @next_number += tests.size - @tests.size
-  @tests = tests
-  @solutions = solutions
+  next_number = @next_number + (tests.size - @tests.size)
+  merged = Problem { groups: @groups, tests, solutions, next_number }
+  check_sizes_taken(merged, @tests, allow_gains)
+  self = merged
 
   prove if review.keep_theirs.is_empty() {
     every at, test in old @tests {
