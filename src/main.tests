@@ -836,6 +836,87 @@ test "taking the source's verdict isn't a refiling" {
   })
 }
 
+// ## Wrong solutions that are expected to earn 100
+
+fn expect_brute_to_earn(author: TestClient, problem: Str, expected: Int) {
+  revision = json.object().text("kind", "slow").int("expected", expected).finish()
+  expect author.put("{problem}/solutions/brute", revision).status() == 200
+}
+
+const allows_no_rise: Str =
+  "It's known to be wrong, so its expected score of 100 allows no rise until the author revises it."
+
+fn expect_no_rise(refused: Reply, from: Int, to: Int) {
+  expect refused.status() == 409 and refused.text_at("code") == "wrong_solution_gains"
+  expect refused.json_at("gains.0.before") == scored(from, from)
+  expect refused.json_at("gains.0.after") == scored(to, to)
+  expect refused.int_at("gains.0.expected") == 100
+  expect refused.text_at("reasons.0") == "brute would go from {from} to {to}. {allows_no_rise}"
+}
+
+test "a slow solution that's expected to earn 100 is guarded against refiling" {
+  with_server(() => {
+    (ann, bo) = (add_coach("ann"), add_coach("bo"))
+    sums = add_bounded_sums(ann)
+    expect_brute_to_earn(ann, sums, 100)
+    expect_no_rise(bo.put("{sums}/tests/3/groups", `{"groups":[]}`), 30, 100)
+    expect_no_rise(bo.put("{sums}/tests/3/sizes", `{"sizes":{"n":9000}}`), 30, 100)
+    expect_no_rise(ann.put("{sums}/groups", bounded_groups(600)), 30, 100)
+
+    expect bo.get(sums).int_at("solutions.0.expected") == 100
+    expect bo.get(sums).json_at("warnings.off_target") == `["brute"]`
+    expect bo.put("{sums}/tests/2/groups", `{"groups":[]}`).status() == 200
+
+    overruled = ann.put("{sums}/tests/3/groups?allow_gains=true", `{"groups":[]}`)
+    expect overruled.status() == 200 and overruled.int_at("rescored.0.expected") == 100
+    expect overruled.json_at("warnings.off_target") == "[]"
+  })
+}
+
+test "an expected score of 100 allows no rise at all, until the author revises it" {
+  with_server(() => {
+    ann = add_coach("ann")
+    tests: List<(Str, Int, Str?)> = [
+      ("5", 5, "accepted"),
+      ("500", 500, "accepted"),
+      ("900", 900, "time_limit"),
+    ]
+    sums = add_collection(ann, "Sums", tests)
+    expect_brute_to_earn(ann, sums, 100)
+    expect_no_rise(ann.put("{sums}/groups", bounded_groups()), 0, 30)
+
+    expect_brute_to_earn(ann, sums, 30)
+    expect ann.put("{sums}/groups", bounded_groups()).status() == 200
+  })
+}
+
+test "an expected score of 100 that comes with a merge allows no rise in that merge" {
+  with_server(() => {
+    ann = add_coach("ann")
+    _ = ann.delete("{add_bounded_sums(ann)}/solutions/brute")
+    tests: List<(Str, Int, Str?)> = [
+      ("5", 5, "accepted"),
+      ("500", 500, "accepted"),
+      ("900", 9000, "time_limit"),
+    ]
+    expect_brute_to_earn(ann, add_collection(ann, "Source", tests), 100)
+    expect_no_rise(taking_theirs(ann).send(ann), 30, 100)
+  })
+}
+
+test "an expected score of 100 allows no rise that a missing result could hide" {
+  with_server(() => {
+    ann = add_coach("ann")
+    sums = add_bounded_sums(ann, ["accepted", none, none])
+    expect_brute_to_earn(ann, sums, 100)
+    (undeleted, unmoved) =
+      (ann.delete("{sums}/tests/3"), ann.put("{sums}/tests/3/groups", `{"groups":[]}`))
+
+    expect unmoved.status() == 409 and unmoved.json_at("openings") == undeleted.json_at("openings")
+    expect unmoved.text_at("reasons.0") == "{undeleted.text_at("reasons.0")} {allows_no_rise}"
+  })
+}
+
 // ## Every route that changes a problem
 
 // A request to one of these routes, whose answer after `set_up_writes` is known.
