@@ -118,6 +118,12 @@ spec fn has_same_stakes(before: [Group], after: [Group]) -> Bool {
   }
 }
 
+// The most that a refiling may leave a known wrong solution with, if it had `was` before. One
+// that's down for full marks may not rise at all.
+spec fn highest_allowed(solution: Solution, was: Int) -> Int {
+  if solution.expected == 100 { was } else { max(was, solution.expected) }
+}
+
 // No known wrong solution rises above what it should earn, whatever its missing results are.
 spec fn keeps_true_scores(before: Problem, after: Problem) -> Bool {
   every solution in before.solutions {
@@ -126,7 +132,7 @@ spec fn keeps_true_scores(before: Problem, after: Problem) -> Bool {
           and is_possible(failed, solution.name, before.tests)
           and is_possible(failed, solution.name, after.tests) {
         judged(failed, after.groups, after.tests)
-          <= max(judged(failed, before.groups, before.tests), solution.expected)
+          <= highest_allowed(solution, judged(failed, before.groups, before.tests))
       }
     }
   }
@@ -135,9 +141,10 @@ spec fn keeps_true_scores(before: Problem, after: Problem) -> Bool {
 spec fn keeps_ranges(before: Problem, after: Problem) -> Bool {
   every solution in before.solutions {
     if solution.is_known_wrong() {
-      after.score(solution.name).least <= max(before.score(solution.name).least, solution.expected)
+      after.score(solution.name).least
+          <= highest_allowed(solution, before.score(solution.name).least)
         and after.score(solution.name).most
-          <= max(before.score(solution.name).most, solution.expected)
+          <= highest_allowed(solution, before.score(solution.name).most)
     }
   }
 }
@@ -197,7 +204,7 @@ fn Problem.refile(edit self, take refiled: Problem, allow_gains: Bool) {
           and is_possible(failed, solution.name, @tests)
           and is_possible(failed, solution.name, refiled.tests) {
         judged(failed, refiled.groups, refiled.tests)
-          <= max(judged(failed, @groups, @tests), solution.expected)
+          <= highest_allowed(solution, judged(failed, @groups, @tests))
       }
     }
   } by {

@@ -14,7 +14,7 @@ proof fn no_hidden_gain_is_no_gain(
   require is_possible(failed, solution.name, after.tests)
 
   claim judged(failed, after.groups, after.tests)
-    <= max(judged(failed, before.groups, before.tests), solution.expected)
+    <= highest_allowed(solution, judged(failed, before.groups, before.tests))
 
   if before.at_risk(after).has(solution) {
     prove every at in 0..before.groups.size {
