@@ -10,8 +10,6 @@
   from leaving a group that keeps its name. Beyond that, only the ends of the range are compared, so
   a gain can hide inside it. Refusing those too would block most regrouping until results are in.
 - **Should a merged solution keep its expected score?** Today it does, although the groups may differ.
-  A slow one that earned 100 in an easier source guards against deletion, but never against refiling,
-  until the author revises it.
 - **Should it take the author to change a failure to `accepted`?** Today any coach may, and the test
   can then be deleted. The earlier result isn't kept.
 - **Do coaches file tests by hand?** A test joins every group whose limits it satisfies, as is usual
@@ -40,6 +38,8 @@
 9. Test numbers are never reused in a problem.
 10. Only the author or an admin makes the changes that README.md gives to the author.
 11. A size that a merge takes from the source is guarded just as one that's set directly.
+12. Unless the author overrules it, no refiling raises either end of the score of a wrong or slow
+    solution that's expected to earn 100.
 
 ## Other rules
 - A test that doesn't declare a size satisfies no limit on it.

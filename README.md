@@ -90,7 +90,8 @@ a problem is its author, and an admin may do whatever an author may. `P` stands 
   over scores or conflicts, it also has `reasons`, and the same facts as data.
 - **A change of groups, sizes or filing** is refused if it would raise a wrong or slow solution above its
   expected score, or if a test that leaves a group has a missing result that could hide such a rise.
-  The author can overrule that with `?allow_gains=true`.
+  One that's expected to earn 100 is judged as if that were 0, so it may not rise until the author revises
+  it. The author can overrule the guard with `?allow_gains=true`.
 - **Sizes that a review takes from the source** get the same guard. It compares the merge as reviewed with
   the same merge keeping our side in every conflict about a size, so a refusal shows those two scores.
 - **Suggestions** leave each group a test that catches each solution that it catches now, and its
@@ -115,8 +116,9 @@ These are proved of the functions in src/rules/, for every problem:
 - **Refiling.** Unless the author overrules it, no change of groups, sizes or filing raises either end of a
   wrong or slow solution's range to above its expected score. Nor does one raise its true score above
   that, whatever the missing results are, provided that the groups keep their names, order and points.
-  That covers the disputed sizes that a merge takes, but not the rest of the merge. No other change but a
-  deletion takes a test out of a group. A test that's filed by hand is in just the groups asked for.
+  For both, an expected score of 100 counts as 0. That covers the disputed sizes that a merge takes, but
+  not the rest of the merge. No other change but a deletion takes a test out of a group. A test that's
+  filed by hand is in just the groups asked for.
 - **Merges.** A merge is refused unless its review picks one side of every difference, in a result or a
   size, between two tests with the same SHA-256, and no solution is correct in one problem but wrong or
   slow in the other. Beyond that, only the guard on refiling refuses it, and only if it takes a disputed

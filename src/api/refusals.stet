@@ -3,7 +3,7 @@ import error
 import json { Json }
 import server/http
 import /src/rules/filing { Amount, Limit }
-import /src/rules/guards { Opening, Rescored }
+import /src/rules/guards { HiddenGain, Opening, Rescored }
 import /src/rules/merging { Conflict }
 import /src/rules/refusal { Refusal }
 import /src/rules/scoring { Score }
@@ -76,11 +76,11 @@ pub fn explain(refused: Refusal) -> error.Error {
       reasons: gains.map(describe_gain),
       gains,
     }.with_status(409)
-    :might_overshoot(openings) => Explanation {
+    :might_overshoot(hidden) => Explanation {
       error: nothing_refiled,
       code: "wrong_solution_gains",
-      reasons: openings.map(describe_opening),
-      openings,
+      reasons: hidden.map(describe_hidden_gain),
+      openings: hidden.map(gain => copy gain.opening),
     }.with_status(409)
     :needs_review(conflicts) => Explanation {
       error: "Nothing was merged, because identical tests disagree. "
@@ -128,9 +128,19 @@ fn describe_score(score: Score) -> Text {
   if score.least == score.most { "{score.least}" } else { "between {score.least} and {score.most}" }
 }
 
+const no_rise_allowed: Str =
+  "It's known to be wrong, so its expected score of 100 allows no rise until the author revises it."
+
 fn describe_gain(gain: Rescored) -> Text {
-  "{gain.solution} would go from {describe_score(gain.before)} to {describe_score(gain.after)}, "
-    + "and should earn {gain.expected}."
+  rise =
+    "{gain.solution} would go from {describe_score(gain.before)} to {describe_score(gain.after)}"
+  if guards.allows_no_rise(gain.expected) { return "{rise}. {no_rise_allowed}" }
+  "{rise}, and should earn {gain.expected}."
+}
+
+fn describe_hidden_gain(gain: HiddenGain) -> Text {
+  reason = describe_opening(gain.opening)
+  if guards.allows_no_rise(gain.expected) { "{reason} {no_rise_allowed}" } else { reason }
 }
 
 fn describe_conflict(conflict: Conflict) -> Text {

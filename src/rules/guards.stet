@@ -61,10 +61,21 @@ fn describe(solution: Name, group: Group, deleted: [Test]) -> Opening {
 
 pub data Rescored is Json { solution: Name, expected: Int, before: Score, after: Score }
 
+// Nobody wants full marks for a wrong solution. It has most likely come from an easier problem.
+pub fn allows_no_rise(expected: Int) -> Bool { expected == 100 }
+
 // Groups are reshaped to bring scores to what they should be, so a rise as far as that is welcome.
-pub fn overshoots(expected: Int, before: Score, after: Score) -> Bool {
-  after.least > max(before.least, expected) or after.most > max(before.most, expected)
+pub fn welcome_score(expected: Int) -> Int {
+  if allows_no_rise(expected) { 0 } else { expected }
 }
+
+pub fn overshoots(expected: Int, before: Score, after: Score) -> Bool {
+  welcome = welcome_score(expected)
+  after.least > max(before.least, welcome) or after.most > max(before.most, welcome)
+}
+
+// A group that a refiling might open, and what its solution is expected to earn.
+pub data HiddenGain { opening: Opening, expected: Int }
 
 // One group, and all of the problem's tests, before and after a refiling.
 pub data Regrouping { was: read Group, before: [Test], now: read Group, after: [Test] }
@@ -80,7 +91,7 @@ pub spec fn Regrouping.opens(self, solution: Name) -> Bool {
     and scoring.outcome(solution, @now, @after) is not :failed
 }
 
-pub fn Regrouping.openings(self, solutions: [Solution]) -> List<Opening> {
+pub fn Regrouping.hidden_gains(self, solutions: [Solution]) -> List<HiddenGain> {
   claim result.is_empty() == every solution in solutions { not @opens(solution.name) }
 
   members = @now.members(@after)
@@ -89,7 +100,8 @@ pub fn Regrouping.openings(self, solutions: [Solution]) -> List<Opening> {
     if @now.points > 0
         and leavers.any(test => not passes(solution.name, test))
         and scoring.outcome(solution.name, @now, @after) is not :failed {
-      Opening { ..describe(solution.name, @was, leavers), points: @now.points }
+      opening = Opening { ..describe(solution.name, @was, leavers), points: @now.points }
+      HiddenGain { opening, expected: solution.expected }
     } else {
       none
     }

@@ -97,25 +97,28 @@ fn World.to_problem(self) -> Problem {
   Problem.restore(groups, tests, solutions, tests.size)
 }
 
-fn World.range_of_x(self) -> Score {
+fn World.range(self, solution: Int) -> Score {
   waiting = [0, 1].filter(group => not @tests.any(test => @is_in(test, group)))
   Score {
-    least: @judge(0, 63, false) - waiting.sum(group => @points(group)),
-    most: @judge(0, 0, false),
+    least: @judge(solution, 63, false) - waiting.sum(group => @points(group)),
+    most: @judge(solution, 0, false),
   }
 }
 
 test "a score runs from the worst that the missing results could give to the best" (world: World) {
-  expect world.to_problem().score("x") == world.range_of_x()
+  expect world.to_problem().score("x") == world.range(0)
 }
 
-// Whether a group that's worth points loses a test that x may fail, and keeps none that it does.
-fn World.loses_a_catch(self, refiled: World) -> Bool {
+// Whether a group that's worth points loses a test that the solution may fail, and keeps none that
+// it does.
+fn World.loses_a_catch(self, refiled: World, solution: Int) -> Bool {
   [0, 1].any(group => {
     refiled.points(group) > 0
-      and not refiled.tests.any(test => refiled.is_in(test, group) and test.x is :caught)
+      and not refiled.tests.any(
+        test => refiled.is_in(test, group) and test.seen(solution) is :caught
+      )
       and any at, test in @tests {
-        test.x is :caught | :unknown
+        test.seen(solution) is :caught | :unknown
           and @is_in(test, group)
           and not refiled.is_in(refiled.tests[at], group)
       }
@@ -129,19 +132,33 @@ fn expect_guarded(
   aim: Small,
   refile: fn(edit Problem) fails refusal.Refusal,
 ) {
-  (before, after, expected) = (world.range_of_x(), refiled.range_of_x(), shares[aim])
-  var real = world.to_problem()
-  real.revise_solution(Solution { name: "x", kind: :wrong, expected })
+  var real = world.to_problem(), risers = List<Name>(), might_rise = false
+  real.revise_solution(Solution { name: "x", kind: :wrong, expected: shares[aim] })
+  for at, solution in real.solutions {
+    if solution.kind is :correct { continue }
+    (before, after) = (world.range(at), refiled.range(at))
+    expected = if solution.expected == 100 { 0 } else { solution.expected }
+    if [(before.least, after.least), (before.most, after.most)].any(
+      ((was, now)) => now > was and now > expected
+    ) {
+      risers.push(solution.name)
+    }
 
-  if [(before.least, after.least), (before.most, after.most)].any(
-    ((was, now)) => now > was and now > expected
-  ) {
-    expect refile(edit real) fails :overshoots([_])
-  } else if after.most > expected and after.most > before.least and world.loses_a_catch(refiled) {
-    expect refile(edit real) fails :might_overshoot(_)
-  } else {
+    if after.most > expected and after.most > before.least and world.loses_a_catch(refiled, at) {
+      might_rise = true
+    }
+  }
+
+  {
     refile(edit real)
-    expect real.score("x") == after
+    expect risers.is_empty() and not might_rise
+    expect real.score("x") == refiled.range(0)
+  } catch refusal.Refusal(refused) {
+    if risers.is_empty() {
+      expect might_rise and refused is :might_overshoot(_)
+    } else {
+      expect refused is :overshoots(gains) and gains.map(gain => copy gain.solution) == risers
+    }
   }
 }
 

@@ -3,7 +3,7 @@ part proofs/deletions, proofs/refilings
 
 import json { Json }
 import ./filing { Amount, Group, Sizes, Test, bytes_measure }
-import ./guards { Opening, Regrouping, Rescored }
+import ./guards { HiddenGain, Regrouping, Rescored }
 import ./merging { Review }
 import ./names { Name }
 import ./quotas
@@ -153,18 +153,19 @@ spec fn keeps_ranges(before: Problem, after: Problem) -> Bool {
 fn Problem.at_risk(self, refiled: Problem) -> List<Solution> {
   @solutions.filter(solution => {
     solution.is_known_wrong()
-      and refiled.score(solution.name).most > max(@score(solution.name).least, solution.expected)
+      and refiled.score(solution.name).most
+        > max(@score(solution.name).least, guards.welcome_score(solution.expected))
   })
 }
 
 // Finds each group that keeps its name, but loses what may be its last catch of such a solution.
-fn Problem.hidden_gains(self, refiled: Problem) -> List<Opening> {
+fn Problem.hidden_gains(self, refiled: Problem) -> List<HiddenGain> {
   claim result.is_empty() == hides_no_gain(self, refiled)
 
   at_risk = @at_risk(refiled)
   @groups.flat_map(was => refiled.groups.flat_map(now => {
     regrouping = Regrouping { was, before: @tests, now, after: refiled.tests }
-    if was.name == now.name { regrouping.openings(at_risk) } else { [] }
+    if was.name == now.name { regrouping.hidden_gains(at_risk) } else { [] }
   }))
 }
 
@@ -194,8 +195,8 @@ fn Problem.refile(edit self, take refiled: Problem, allow_gains: Bool) {
   })
 
   if not allow_gains and not gains.is_empty() { fail Refusal.overshoots(gains) }
-  openings = @hidden_gains(refiled)
-  if not allow_gains and not openings.is_empty() { fail Refusal.might_overshoot(openings) }
+  hidden = @hidden_gains(refiled)
+  if not allow_gains and not hidden.is_empty() { fail Refusal.might_overshoot(hidden) }
   prove every solution in @solutions {
     every failed: List<Int> {
       if not allow_gains

@@ -1,5 +1,5 @@
 import ./filing { Amount, Limit }
-import ./guards { Opening, Rescored }
+import ./guards { HiddenGain, Opening, Rescored }
 import ./merging { Conflict }
 import ./names { Name }
 import ./quotas { Quota }
@@ -21,6 +21,6 @@ pub type Refusal =
   | no_such_group(Name)
   | outside_limit(group: Name, limit: Limit, size: Amount?)
   | overshoots(List<Rescored>)
-  | might_overshoot(List<Opening>)
+  | might_overshoot(List<HiddenGain>)
   | needs_review(List<Conflict>)
   | disputed_solution(Name)
