@@ -114,6 +114,18 @@ def most_bytes():
     assert call("GET", f"{target}/tests/16/input") == inputs[15].encode()
 
 
+def most_sizes():
+    tests = f"{add_problem('sizes')}/tests"
+
+    def with_sizes(count):
+        return {"name": "t", "input": "x", "sizes": {f"{number:x}": 1 for number in range(count)}}
+
+    assert "at most 8 " in call("POST", tests, with_sizes(2_400_000), 400)["error"]
+    assert call("POST", tests, with_sizes(9), 409)["code"] == "over_quota"
+    assert call("GET", tests)["tests"] == []
+    call("POST", tests, with_sizes(8), 201)
+
+
 server = subprocess.Popen(
     [os.environ["PROGRAM"]],
     env={**os.environ, "ADMIN_TOKEN": TOKEN},
@@ -124,6 +136,7 @@ try:
     assert b"ready" in server.stdout.readline(), open("server.log").read()
     most_rows()
     most_bytes()
+    most_sizes()
 finally:
     server.terminate()
     server.wait()
