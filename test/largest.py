@@ -1,10 +1,12 @@
 #!/usr/bin/env python3
 """Sends the built server the largest problem that its quotas allow, and prints the slowest replies."""
 import base64
+import itertools
 import json
 import os
 import random
 import re
+import string
 import subprocess
 import time
 import urllib.error
@@ -16,10 +18,12 @@ slowest = {}
 
 
 def call(method, path, body=None, status=200):
+    if body is not None and not isinstance(body, str):
+        body = json.dumps(body)
     request = urllib.request.Request(
         os.environ["URL"] + path,
         method=method,
-        data=None if body is None else json.dumps(body).encode(),
+        data=None if body is None else body.encode(),
         headers={"authorization": f"Bearer {TOKEN}", "content-type": "application/json"},
     )
     began = time.monotonic()
@@ -126,6 +130,46 @@ def most_sizes():
     call("POST", tests, with_sizes(8), 201)
 
 
+def packed(items, room):
+    kept = []
+    for item in items:
+        room -= len(item) + 1
+        if room < 0:
+            return ",".join(kept)
+        kept.append(item)
+
+
+def short_members():
+    for length in itertools.count(1):
+        for name in itertools.product(string.ascii_letters + string.digits, repeat=length):
+            yield f'"{"".join(name)}":1'
+
+
+# Small entries take the most memory. So each body that may be large is filled with them, in every
+# place that has an object or a list, and has to be refused as the caller's mistake.
+def most_entries():
+    problem = add_problem("entries")
+    conflict = '{"about":"size","test":%d,"source_test":1,"measure":"n","ours":1,"theirs":2}'
+    members = packed(short_members(), 33 * MIB - 100)
+    fewer_members = packed(short_members(), 16 * MIB - 100)
+    conflicts = packed((conflict % number for number in itertools.count()), 16 * MIB - 100)
+    blanks = packed(itertools.repeat("{}"), 16 * MIB - 100)
+    for route, body, filling, status in [
+        ("tests", '{"name":"t","input":"x","sizes":{%s}}', members, 400),
+        ("tests", '{"sizes":{%s},"name":"t","input":"x"}', members, 400),
+        ("tests", '{"sizes":{%s}}', members, 400),
+        ("tests", '{"sizes":{%s', members, 400),
+        ("tests", '{"sizes":{"n":{%s}}}', members, 400),
+        ("tests", "{%s}", members, 400),
+        ("merges", "{%s}", fewer_members, 400),
+        ("merges", '{"source":0,"review":{%s}}', fewer_members, 400),
+        ("merges", '{"source":0,"review":{"keep_ours":[{"about":"size",%s}]}}', fewer_members, 400),
+        ("merges", '{"source":0,"review":{"keep_ours":[%s]}}', blanks, 400),
+        ("merges", '{"source":0,"review":{"keep_theirs":[%s]}}', conflicts, 404),
+    ]:
+        call("POST", f"{problem}/{route}", body % filling, status)
+
+
 server = subprocess.Popen(
     [os.environ["PROGRAM"]],
     env={**os.environ, "ADMIN_TOKEN": TOKEN},
@@ -136,6 +180,7 @@ try:
     assert b"ready" in server.stdout.readline(), open("server.log").read()
     most_rows()
     most_bytes()
+    most_entries()
     most_sizes()
 finally:
     server.terminate()
