@@ -49,6 +49,7 @@
 - The guard on refiling is cautious while a score is a range. If a wrong solution's new top is above
   both its old bottom and its expected score, no group may lose what might be its last catch, even
   if another group would make up for it.
+- A test with more than 8 sizes gets 409 `over_quota`, or 400 if it's new and has more than 10,000.
 - Test names are only labels, and may repeat.
 - Any coach may record a result over an earlier one, but a result can't be withdrawn.
 - A test stays out of a group that a coach took it out of until it's filed by hand again, or no group

@@ -37,7 +37,11 @@ fn download(_: Coach, edit tx: Tx, id: Int, number: Int) -> http.Response {
   http.bytes(200, "text/plain", store.input(edit tx, id, number))
 }
 
-data NewTest is Json { name: Name, input: Text, sizes: Sizes = Map() }
+// This body has room for millions of sizes, which wouldn't fit in a request's memory. So reading
+// stops well before that, but far enough past the quota to leave an ordinary excess to its refusal.
+type SentSizes = Sizes where it.size <= 10_000, "can have at most 8 entries"
+
+data NewTest is Json { name: Name, input: Text, sizes: SentSizes = Map() }
 
 fn add(coach: Coach, edit tx: Tx, id: Int, mode: Mode, new: NewTest) -> Created<Report> {
   digest = codec.hex(sha256.sha256(new.input))
