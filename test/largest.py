@@ -50,9 +50,9 @@ def add_problem(title):
     return f"/problems/{call('POST', '/problems', {'title': title}, 201)['id']}"
 
 
-def merge(target, source, status=200, **review):
+def merge(target, source, status=200, query="", **review):
     wanted = {"source": int(source.split("/")[-1]), "review": review}
-    return call("POST", f"{target}/merges", wanted, status)
+    return call("POST", f"{target}/merges{query}", wanted, status)
 
 
 def set_groups(problem, most, status=200):
@@ -64,6 +64,27 @@ def set_groups(problem, most, status=200):
 def record(problem, solution, verdict_for):
     results = [{"test": number, "verdict": verdict_for(number)} for number in NUMBERS]
     call("PATCH", f"{problem}/solutions/{solution}/results", {"results": results})
+
+
+# The source disputes every size and every result, and its sizes take test 500 out of every group.
+def most_sizes_taken(ours):
+    source = add_problem("resized")
+    for number in NUMBERS:
+        test = {"name": "t", "input": str(number), "sizes": dict.fromkeys(MEASURES, number + 1)}
+        call("POST", f"{source}/tests", test, 201)
+    for name in SOLUTIONS:
+        call("POST", f"{source}/solutions", {"name": name, "kind": "slow", "expected": 0}, 201)
+        record(source, name, lambda number: "wrong_answer")
+
+    conflicts = merge(ours, source, 409)["conflicts"]
+    assert len(conflicts) == 29_000
+    review = {
+        "keep_ours": [conflict for conflict in conflicts if conflict["about"] == "verdict"],
+        "keep_theirs": [conflict for conflict in conflicts if conflict["about"] == "size"],
+    }
+    assert len(merge(ours, source, 409, **review)["gains"]) == 50
+    overruled = merge(ours, source, query="?allow_gains=true&dry_run=true", **review)
+    assert len(overruled["rescored"]) == 50
 
 
 def most_rows():
@@ -91,6 +112,8 @@ def most_rows():
     call("PUT", f"{ours}/tests/7/groups", {"groups": GROUPS[1:]})
     call("PUT", f"{ours}/tests/7/sizes", {"sizes": dict.fromkeys(MEASURES, 7)})
     assert len(call("GET", f"{ours}/suggestions")["can_go"]) == 498
+
+    most_sizes_taken(ours)
 
     conflicts = merge(ours, theirs, 409)["conflicts"]
     assert len(conflicts) == 25_000
