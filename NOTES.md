@@ -1,30 +1,5 @@
 # Notes
 
-## Open questions about the spec
-- **May a change of limits give a wrong solution points?** The spec only refuses deletions. But a
-  test that's refiled out of its group is as good as deleted. So a refiling is refused if it would
-  raise a wrong solution above the score that it should earn, and the author can overrule that.
-- **What if a result hasn't been recorded?** It could go either way. So a score is a range, and a
-  deletion is refused if a missing result could be hiding a gain.
-- **Should a missing result stop the author from renaming groups or moving points?** It stops a test
-  from leaving a group that keeps its name. Beyond that, only the ends of the range are compared, so
-  a gain can hide inside it. Refusing those too would block most regrouping until results are in.
-- **Should a merged solution keep its expected score?** Today it does, although the groups may differ.
-- **Should it take the author to change a failure to `accepted`?** Today any coach may, and the test
-  can then be deleted. The earlier result isn't kept.
-- **Do coaches file tests by hand?** A test joins every group whose limits it satisfies, as is usual
-  at olympiads. A coach may then keep it out of some of those.
-- **When are two tests identical?** When their inputs are the same, byte for byte. Expected outputs
-  aren't stored, since the service runs nothing.
-- **Which solutions are the same in a merge?** Those with the same name. The source's others come
-  along with its tests, so that those stay guarded.
-- **Who is an author?** The coach who created the problem. One server is for one team, whose
-  coaches all see every problem.
-- **Should there be a limit on problems?** Today coaches are trusted, and there's none. Two small
-  requests, a new problem and a merge, can store another 256 MiB.
-- **Should an admin be able to list or close accounts?** Today they shut a coach out by making a new
-  token, which needs the id from when the account was made.
-
 ## Rules that must always hold
 1. A test is only ever in groups whose limits it satisfies.
 2. A problem's groups are always worth one hundred points in all.
@@ -37,11 +12,18 @@
 8. A dry run changes nothing, and replies as the change would.
 9. Test numbers are never reused in a problem.
 10. Only the author or an admin makes the changes that README.md gives to the author.
-11. A size that a merge takes from the source is guarded just as one that's set directly.
+11. A disputed size that a merge takes from the source is guarded just as one that's set directly.
 12. Unless the author overrules it, no refiling raises either end of the score of a wrong or slow
     solution that's expected to earn 100.
 
 ## Other rules
+- One server is for one team. Its coaches are trusted, so there's no limit on the number of problems.
+- Accounts can't be listed or closed. An admin shuts a coach out by making a new token for them, which
+  needs the id from when the account was made.
+- A test joins every group whose limits it satisfies. A coach may then keep it out of some of those.
+- Two tests are identical if their inputs are the same, byte for byte. Expected outputs aren't stored.
+- A result that hasn't been recorded could go either way. So a score is a range, and a deletion is
+  refused if a missing result could be hiding a gain.
 - A test that doesn't declare a size satisfies no limit on it.
 - A test that's in no group is kept, and a group may be empty. Both are reported as warnings. An empty
   group counts toward the top of a score's range, and not the bottom.
@@ -51,7 +33,8 @@
   if another group would make up for it.
 - A test with more than 8 sizes gets 409 `over_quota`, or 400 if it's new and has more than 10,000.
 - Test names are only labels, and may repeat.
-- Any coach may record a result over an earlier one, but a result can't be withdrawn.
+- Any coach may record a result over an earlier one, even `accepted` over a failure, after which the
+  test may be free to go. The earlier result isn't kept, and a result can't be withdrawn.
 - A test stays out of a group that a coach took it out of until it's filed by hand again, or no group
   has that name.
 - In a merge, any two different verdicts contradict each other, even if both are failures. So do two
@@ -60,7 +43,8 @@
 - A merge is refused as `disputed_solution` or `needs_review` before its sizes are judged.
 - A merge needs no `allow_gains` to take the source's verdict, even over a group's only catch, or a size
   that our test didn't declare. Its report, or its dry run, shows any gain.
-- In a merge, a solution that both problems have keeps the target's kind and expected score.
+- In a merge, solutions with the same name are the same, and keep the target's kind and expected score.
+  The source's others come along with its tests, and keep their expected score though the groups differ.
 - A test that a merge brings in joins every group that it fits, even if the source kept it out of all.
 - A review's decisions about conflicts that no longer exist are ignored, and aren't recorded.
 - Nothing is suggested for a problem that has no wrong or slow solution. Nor is a test that's in no

@@ -91,7 +91,8 @@ a problem is its author, and an admin may do whatever an author may. `P` stands 
 - **A change of groups, sizes or filing** is refused if it would raise a wrong or slow solution above its
   expected score, or if a test that leaves a group has a missing result that could hide such a rise.
   One that's expected to earn 100 is judged as if that were 0, so it may not rise until the author revises
-  it. The author can overrule the guard with `?allow_gains=true`.
+  it. The author can overrule the guard with `?allow_gains=true`. Renaming groups or moving points is
+  judged only by the two ends of each range, so while results are missing, a gain can hide inside one.
 - **Sizes that a review takes from the source** get the same guard. It compares the merge as reviewed with
   the same merge keeping our side in every conflict about a size, so a refusal shows those two scores.
 - **Suggestions** leave each group a test that catches each solution that it catches now, and its
@@ -121,10 +122,10 @@ These are proved of the functions in src/rules/, for every problem:
   filed by hand is in just the groups asked for.
 - **Merges.** A merge is refused unless its review picks one side of every difference, in a result or a
   size, between two tests with the same SHA-256, and no solution is correct in one problem but wrong or
-  slow in the other. Beyond that, only the guard on refiling refuses it, and only if it takes a disputed
-  size. The merged problem has the tests and solutions of both and no others, with every result and size
-  that the review didn't decide against. Unless the review takes the source's side somewhere, no test
-  leaves a group, and the top of no score's range rises.
+  slow in the other. Apart from the quotas, only the guard on refiling can then refuse it, and only if it
+  takes a disputed size. The merged problem has the tests and solutions of both and no others, with every
+  result and size that the review didn't decide against. Unless the review takes the source's side
+  somewhere, no test leaves a group, and the top of no score's range rises.
 - **The rest stays as it was.** Each change alters only what it's about, and a refused one alters nothing.
   So correcting a test's sizes doesn't put it back in a group that a coach took it out of.
 
@@ -156,4 +157,4 @@ The rest is only tested:
   another deletion, and a merge against changes to its target and its source. Each pair has to end as it
   would in turn.
 - Saving and loading, including the next test number, lost replies and crashes. test/largest.py sends the
-  built server the largest problem that the quotas allow.
+  built server the largest problem that the quotas allow, and bodies that hold millions of entries.
