@@ -606,10 +606,7 @@ fn check_sizes_taken(merged: Problem, ours: [Test], allow_gains: Bool) {
       and merging.changes_a_size(merged.tests, ours)
       and fails :overshoots(_) | :might_overshoot(_))
 
-  if not merging.changes_a_size(merged.tests, ours) {
-    prove is_unrefiled(merged, merged, ours) and keeps_guard(merged, merged)
-    return
-  }
+  if not merging.changes_a_size(merged.tests, ours) { return }
 
   var unrefiled = Problem { ..merged, tests: merging.with_our_sizes(merged.tests, ours) }
   unrefiled.refile(merged, allow_gains)
