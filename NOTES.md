@@ -15,6 +15,10 @@
 11. A disputed size that a merge takes from the source is guarded just as one that's set directly.
 12. Unless the author overrules it, no refiling raises either end of the score of a wrong or slow
     solution that's expected to earn 100.
+13. Until the author or an admin unpins it, a pinned test stays in its problem and stays pinned.
+14. No deletion of tests lowers a group's tests or catches to below its margin.
+15. Deleting the suggested tests, all together or any few of them, is never refused while the problem is
+    otherwise unchanged.
 
 ## Other rules
 - One server is for one team. Its coaches are trusted, so there's no limit on the number of problems.
@@ -27,7 +31,7 @@
 - A test that doesn't declare a size satisfies no limit on it.
 - A test that's in no group is kept, and a group may be empty. Both are reported as warnings. An empty
   group counts toward the top of a score's range, and not the bottom.
-- A group that's worth no points, such as the samples, blocks no deletion.
+- A group that's worth no points, such as the samples, blocks a deletion only by its margins.
 - The guard on refiling is cautious while a score is a range. If a wrong solution's new top is above
   both its old bottom and its expected score, no group may lose what might be its last catch, even
   if another group would make up for it.
@@ -49,7 +53,12 @@
 - A review's decisions about conflicts that no longer exist are ignored, and aren't recorded.
 - Nothing is suggested for a problem that has no wrong or slow solution. Nor is a test that's in no
   group, or that lacks a result for any solution.
-- A problem's author may delete the whole problem, whatever its tests catch.
+- A problem's author may delete the whole problem, whatever its tests catch, and though some are pinned.
+- Any coach may replace a pin's reason, whoever pinned the test. The earlier reason isn't kept.
+- A reason's characters are Unicode code points, and its control characters are those of category Cc.
+- A merge brings a source's pin each time, so it pins a test again that we've unpinned since the last.
+- Shortfalls order solutions by the bytes of their names, so `Z` comes before `a`.
+- A test's reason for staying names a margin only if nothing else keeps it.
 - A request that's under way when its token is replaced may still finish.
 - `GET /healthz` doesn't ask the database.
 - An `idempotency-key` header is ignored. A repeated write sets the same values again or is refused,
