@@ -102,5 +102,7 @@ pub Migrations is db.Schema {
         create index past_merge_by_problem on past_merge (problem_id, id)
         """,
     ),
+    // An older build would delete pinned tests, so it must not start.
+    db.step("add_test_pin", "alter table test add pin text").block_rollback(),
   ]
 }

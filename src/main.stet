@@ -62,7 +62,7 @@ spec fn is_for_real() -> Bool {
 }
 
 // Only a problem's author or an admin removes it, merges into it, overrules the guard on a
-// refiling, changes its groups, deletes a test, or revises or removes a solution.
+// refiling, changes its groups, deletes or unpins a test, or revises or removes a solution.
 claim before store.remove(_, locked) inside http.run_route { is_by_author(locked) }
 
 claim before store.save(_, locked, after) inside http.run_route {

@@ -917,6 +917,73 @@ test "an expected score of 100 allows no rise that a missing result could hide" 
   })
 }
 
+// ## Pins
+
+// Tests 1 to 3 are small. Tests 4 to 6 are large, and catch brute. Tests 2, 4 and 5 can go.
+fn add_six_sums(author: TestClient) -> Text {
+  sums = add_collection(author, "Sums", [
+    ("1", 1, "accepted"),
+    ("5", 5, "accepted"),
+    ("9", 9, "accepted"),
+    ("500", 500, "time_limit"),
+    ("700", 700, "time_limit"),
+    ("900", 900, "time_limit"),
+  ])
+
+  expect author.put("{sums}/groups", bounded_groups()).status() == 200
+  sums
+}
+
+fn pin(coach: TestClient, problem: Str, number: Int, reason: Str) -> Reply {
+  coach.put("{problem}/tests/{number}/pin", json.object().text("reason", reason).finish())
+}
+
+// The number and the reason of each pinned test.
+fn pins_of(problem: Str) -> List<(Int, Text)> {
+  json.decode<TestList>(admin().get("{problem}/tests").body).tests
+    .filter_map(test => (test.number, copy try test.pin))
+}
+
+test "any coach pins a test or replaces its reason, and only the author unpins it" {
+  with_server(() => {
+    (ann, bo) = (add_coach("ann"), add_coach("bo"))
+    sums = add_six_sums(ann)
+    (shown, listed) = (ann.get(sums).body, ann.get("{sums}/tests").body)
+    expect not listed.contains("pin")
+
+    pinned = pin(ann, sums, 4, "Slowest for brute")
+    expect pinned.json_at("refiled") == "[]" and pinned.json_at("rescored") == "[]"
+    expect pin(bo, sums, 4, "Sample").status() == 200 and ann.get(sums).body == shown
+    expect bo.delete("{sums}/tests/4/pin").status() == 403
+    kill()
+    start([])
+    expect pins_of(sums) == [(4, "Sample")]
+
+    for _ in 0..2 { expect ann.delete("{sums}/tests/4/pin").status() == 200 }
+    expect ann.get("{sums}/tests").body == listed
+  })
+}
+
+test "a pin needs a test, and a reason of 1 to 200 characters with no control among them" {
+  with_server(() => {
+    sums = add_six_sums(admin())
+    for reason in ["", "a".repeat(201), "é".repeat(201)] {
+      expect pin(admin(), sums, 2, reason).status() == 400
+    }
+
+    for control in [`\n`, `\r`, `\t`, `\u0000`, `\u007f`, `\u0085`] {
+      expect admin().put("{sums}/tests/2/pin", `{"reason":"a` + control + `b"}`).status() == 400
+    }
+
+    expect admin().put("{sums}/tests/2/pin", `{}`).status() == 400
+    expect pin(admin(), sums, 9, "Sample").status() == 404 and pins_of(sums).is_empty()
+
+    for reason in ["é".repeat(200), "😀".repeat(200), "a", `"it's" \ {}`] {
+      expect pin(admin(), sums, 2, reason).status() == 200 and pins_of(sums) == [(2, copy reason)]
+    }
+  })
+}
+
 // ## Every route that changes a problem
 
 // A request to one of these routes, whose answer after `set_up_writes` is known.
@@ -937,12 +1004,15 @@ fn Write.is_for(self, method: Str, pattern: Str) -> Bool {
     and every at in 0..parts.size { wanted[at].starts_with(":") or wanted[at] == parts[at] }
 }
 
-// Ann has Sums, where only test 1 catches greedy, and Bo has Rival.
+// Ann has Sums, where only test 1 catches greedy and test 4 is pinned, and Bo has Rival.
 fn set_up_writes() -> (TestClient, TestClient) {
   (ann, bo) = (add_coach("ann"), add_coach("bo"))
   (sums, _) = (add_sums(ann), add_rival(bo))
   _ = add_solution(ann, sums, "greedy", "wrong", 0)
   _ = record(ann, sums, "greedy", [(1, "wrong_answer"), (2, "accepted"), (3, "accepted")])
+  _ = add_test(ann, sums, "n60", 60)
+  for name in ["brute", "greedy"] { _ = record(ann, sums, name, [(4, "accepted")]) }
+  _ = pin(ann, sums, 4, "Sample")
   (ann, bo)
 }
 
@@ -956,6 +1026,7 @@ fn coach_writes() -> List<Write> {
     write("POST", "/tests", `{"name":"new","input":"new"}`),
     write("PUT", "/tests/2/sizes", `{"sizes":{"n":6}}`),
     write("PUT", "/tests/2/groups", `{"groups":[]}`),
+    write("PUT", "/tests/2/pin", `{"reason":"Sample"}`),
     write("POST", "/solutions", `{"name":"main","kind":"correct","expected":100}`),
     write("PATCH", "/solutions/brute/results", `{"results":[{"test":1,"verdict":"time_limit"}]}`),
   ]
@@ -966,6 +1037,7 @@ fn author_writes() -> List<Write> {
     write("DELETE", ""),
     write("PUT", "/groups", two_groups(50)),
     write("DELETE", "/tests/2"),
+    write("DELETE", "/tests/4/pin"),
     write("POST", "/deletions", `{"tests":[3]}`),
     write("PUT", "/solutions/brute", `{"kind":"wrong","expected":0}`),
     write("DELETE", "/solutions/brute"),
@@ -993,6 +1065,8 @@ fn refused_writes() -> List<(Write, Text)> {
     (write("PUT", "/tests/2/sizes", `{` + nine_sizes), "over_quota"),
     (write("PUT", "/tests/2/sizes", `{"sizes":{"bytes":1}}`), "declares_bytes"),
     (write("PUT", "/tests/2/groups", `{"groups":["small"]}`), "outside_limit"),
+    (write("PUT", "/tests/9/pin", `{"reason":"Sample"}`), "no_such_test"),
+    (write("DELETE", "/tests/9/pin"), "no_such_test"),
     (write("DELETE", "/tests/1"), "wrong_solution_gains"),
     (write("POST", "/deletions", `{"tests":[2,3]}`), "wrong_solution_gains"),
     (write("POST", "/solutions", `{"name":"brute","kind":"wrong","expected":0}`), "name_taken"),
@@ -1089,7 +1163,7 @@ test "a change to one problem leaves another alone, though its numbers and names
   request = each(coach_writes() + author_writes())
   with_server(() => {
     (ann, _) = set_up_writes()
-    expect merge(ann, add_problem(ann, "Twin"), "/problems/1").json_at("added") == "[1,2,3]"
+    expect merge(ann, add_problem(ann, "Twin"), "/problems/1").json_at("added") == "[1,2,3,4]"
     before = rows_of_other_problems()
     expect request.send(ann).status() < 300
     expect rows_of_other_problems() == before
@@ -1314,6 +1388,8 @@ type Action =
   | set_limit(Few)
   | set_size(Few, Few)
   | file_in_full(Few)
+  | pin(Few, Sample)
+  | unpin(Few)
   | delete_test(Few)
   | merge(keeps_theirs: Bool)
   | crash
@@ -1342,6 +1418,8 @@ fn act_in_memory(edit target: Problem, source: Problem, action: Action) {
     :set_limit(most) => target.set_groups(json.decode<GroupList>(two_groups(most)).groups, false)
     :set_size(test, n) => target.set_sizes(test, Map.of_pairs([("n", n)]), false)
     :file_in_full(test) => target.file_by_hand(test, Set.of(["full"]), false)
+    :pin(test, sample) => target.pin(test, sample.name)
+    :unpin(test) => target.unpin(test)
     :delete_test(test) => target.delete_tests(Set.of([Int(test)]))
     :merge(keeps_theirs) => target.merge(source, review_for(target, source, keeps_theirs), false)
     :crash => {}
@@ -1357,6 +1435,8 @@ fn act_on_server(path: Str, source: Str, review: Review, action: Action) -> Repl
     :set_limit(most) => admin().put("{path}/groups", two_groups(most))
     :set_size(test, n) => admin().put("{path}/tests/{test}/sizes", `{"sizes":{"n":` + "{n}\}\}")
     :file_in_full(test) => admin().put("{path}/tests/{test}/groups", `{"groups":["full"]}`)
+    :pin(test, sample) => pin(admin(), path, test, sample.name)
+    :unpin(test) => admin().delete("{path}/tests/{test}/pin")
     :delete_test(test) => admin().delete("{path}/tests/{test}")
     :merge(_) => merge(admin(), path, source, json.encode(review))
     :crash => {
@@ -1416,6 +1496,7 @@ fn set_up_coach(name: Str) -> Customer {
   _ = author.put("{sums}/tests/1/groups", `{"groups":["small"]}`)
   _ = author.put("{sums}/tests/1/sizes", `{"sizes":{"n":4}}`)
   _ = author.put("{sums}/solutions/brute", `{"kind":"wrong","expected":30}`)
+  _ = pin(other, sums, 1, "Sample")
   _ = delete_tests(author, spare, [2])
   Customer {
     people: [author, other],

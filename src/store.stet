@@ -5,7 +5,7 @@ import sql { Row }
 import server/db { Page, Tx }
 import server/tables
 import ./access { Coach }
-import ./rules/filing { Amount, Group, Limit, Points, Sizes, Test }
+import ./rules/filing { Amount, Group, Limit, Pin, Points, Sizes, Test }
 import ./rules/merging { Review }
 import ./rules/names { Name }
 import ./rules/problem { Problem }
@@ -81,6 +81,7 @@ data TestRow is Row {
   bytes: Amount,
   sizes: json.AsText<Sizes>,
   kept_out_of: List<Name>,
+  pin: Pin?,
 }
 
 data ResultRow is Row { problem_id: Int, test: Int, solution: Name, verdict: Verdict }
@@ -102,6 +103,7 @@ fn load_tests(edit tx: Tx, id: Int) -> List<Test> {
       sizes: row.sizes.value,
       kept_out_of: row.kept_out_of,
       results: results.swap_remove(row.number) else Map(),
+      pin: row.pin,
     })
 }
 
@@ -195,6 +197,7 @@ fn test_row(id: Int, test: Test) -> TestRow {
     bytes: test.bytes,
     sizes: json.AsText(copy test.sizes),
     kept_out_of: test.kept_out_of,
+    pin: test.pin,
   }
 }
 
@@ -208,7 +211,8 @@ fn save_tests(edit tx: Tx, id: Int, before: [Test], after: [Test]) {
 
   changed = after.map(test => test_row(id, test)).filter(row => saved.get(row.number) != row)
   _ = tx.insert_all(Tests.rows(), changed, on_conflict: """
-    (problem_id, number) do update set sizes = excluded.sizes, kept_out_of = excluded.kept_out_of
+    (problem_id, number) do update
+    set sizes = excluded.sizes, kept_out_of = excluded.kept_out_of, pin = excluded.pin
     """)
 }
 

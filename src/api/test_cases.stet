@@ -6,7 +6,7 @@ import server/db { Tx }
 import server/http { Created }
 import server/verbs { Verbs }
 import /src/access { Coach }
-import /src/rules/filing { Sizes }
+import /src/rules/filing { Pin, Sizes }
 import /src/rules/names { Name }
 import /src/store
 import ./changes { Mode }
@@ -17,6 +17,8 @@ pub fn add_routes(edit router: http.Router<Text>) {
   router.query("GET /problems/:id/tests/:number/input", download)
   router.change("PUT /problems/:id/tests/:number/sizes", set_sizes)
   router.change("PUT /problems/:id/tests/:number/groups", file_by_hand)
+  router.change("PUT /problems/:id/tests/:number/pin", pin)
+  router.change("DELETE /problems/:id/tests/:number/pin", unpin)
   router.change("DELETE /problems/:id/tests/:number", delete_one)
   router.change("POST /problems/:id/deletions", delete_many)
 
@@ -74,6 +76,16 @@ fn file_by_hand(
   changes.apply(edit tx, coach, mode.right_to_refile(), id, mode, problem => {
     problem.file_by_hand(number, Set.of(filing.groups), mode.allow_gains)
   })
+}
+
+data NewPin is Json { reason: Pin }
+
+fn pin(coach: Coach, edit tx: Tx, id: Int, number: Int, mode: Mode, new: NewPin) -> Report {
+  changes.apply(edit tx, coach, :any_coach, id, mode, problem => problem.pin(number, new.reason))
+}
+
+fn unpin(coach: Coach, edit tx: Tx, id: Int, number: Int, mode: Mode) -> Report {
+  changes.apply(edit tx, coach, :author, id, mode, problem => problem.unpin(number))
 }
 
 fn delete_one(coach: Coach, edit tx: Tx, id: Int, number: Int, mode: Mode) -> Report {

@@ -1,6 +1,6 @@
 // How a problem is shown to clients.
 import json { Json }
-import /src/rules/filing { Limit, Sizes, Test }
+import /src/rules/filing { Limit, Pin, Sizes, Test }
 import /src/rules/guards { Rescored }
 import /src/rules/names { Name }
 import /src/rules/problem { Problem }
@@ -83,6 +83,7 @@ pub data TestView is Json {
   groups: List<Name>,
   kept_out_of: List<Name>,
   results: Map<Name, Verdict>,
+  pin: Pin?,
 }
 
 pub fn of_test(shown: Problem, test: Test) -> TestView {
@@ -95,6 +96,7 @@ pub fn of_test(shown: Problem, test: Test) -> TestView {
     groups: test.group_names(shown.groups),
     kept_out_of: test.kept_out_of,
     results: test.results,
+    pin: test.pin,
   }
 }
 

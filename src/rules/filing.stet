@@ -12,6 +12,11 @@ pub const bytes_measure: Str = "bytes"
 
 pub type Sizes = Map<Name, Amount>
 
+// Why a coach wants a test to stay.
+pub type Pin = Text
+  where 1 <= it.char_count() <= 200 and not it.has_controls(),
+    "must be 1 to 200 characters, none of them a control character"
+
 pub data Test {
   number: Int,
   name: Name,
@@ -20,6 +25,7 @@ pub data Test {
   sizes: Sizes = Map(),
   kept_out_of: List<Name> = [],         // The groups that a coach has taken it out of.
   results: Map<Name, Verdict> = Map(),  // By the solution's name.
+  pin: Pin? = none,
 }
 
 pub data Limit is Json { measure: Name, min: Amount = 0, max: Amount? = none }

@@ -2,7 +2,7 @@
 part proofs/deletions, proofs/refilings
 
 import json { Json }
-import ./filing { Amount, Group, Sizes, Test, bytes_measure }
+import ./filing { Amount, Group, Pin, Sizes, Test, bytes_measure }
 import ./guards { HiddenGain, Regrouping, Rescored }
 import ./merging { Review }
 import ./names { Name }
@@ -42,15 +42,24 @@ pub spec fn reuses_no_number(before: Problem, after: Problem) -> Bool {
   }
 }
 
-// The groups are the same, each test and solution is still there, and if a test's sizes or filing
-// have changed, the guard on refiling held.
+// The groups are the same, each test, pin and solution is still there, and if a test's sizes or
+// filing have changed, the guard on refiling held.
 pub spec fn needs_no_author(before: Problem, after: Problem) -> Bool {
   after.groups == before.groups
     and keeps_tests(before, after)
+    and keeps_pins(before, after)
     and (every solution in before.solutions { after.solutions.has(solution) })
-    and (keeps_guard(before, after) or every at, test in before.tests {
-      identical(after.tests[at], Test { ..test, results: after.tests[at].results })
-    })
+    and (keeps_guard(before, after)
+      or every at, test in before.tests { is_filed_alike(test, after.tests[at]) })
+}
+
+// Each test that was pinned is still there and still pinned, though its reason may be new.
+pub spec fn keeps_pins(before: Problem, after: Problem) -> Bool {
+  every test in before.tests {
+    test.pin is none or any kept in after.tests {
+      kept.number == test.number and kept.digest == test.digest and kept.pin is not none
+    }
+  }
 }
 
 spec fn keeps_tests(before: Problem, after: Problem) -> Bool {
@@ -61,9 +70,11 @@ spec fn keeps_tests(before: Problem, after: Problem) -> Bool {
 spec fn refiles_nothing(before: Problem, after: Problem) -> Bool {
   after.groups == before.groups
     and after.tests.size >= before.tests.size
-    and every at, test in before.tests {
-      identical(after.tests[at], Test { ..test, results: after.tests[at].results })
-    }
+    and every at, test in before.tests { is_filed_alike(test, after.tests[at]) }
+}
+
+spec fn is_filed_alike(before: Test, after: Test) -> Bool {
+  identical(after, Test { ..before, results: after.results, pin: after.pin })
 }
 
 pub fn Problem.new() -> Problem { Problem { groups: [Group { name: "all", points: 100 }] } }
@@ -401,6 +412,29 @@ pub fn Problem.file_by_hand(edit self, number: Int, wanted: Set<Name>, allow_gai
     .filter(group => test.fits(group) and not wanted.has(group.name))
     .map(group => copy group.name)
   @refile(Problem { ..self, tests }, allow_gains)
+}
+
+// Only its pin changes, so its filing and every score stay as they were.
+spec fn changes_only_pin(number: Int, pin: Pin?, before: Problem, after: Problem) -> Bool {
+  changes_only(number, before, after) and every at, test in before.tests {
+    if test.number == number { identical(after.tests[at], Test { ..test, pin }) }
+  }
+}
+
+pub fn Problem.pin(edit self, number: Int, reason: Pin) {
+  claim succeeds == (old self).has_test(number)
+  claim changes_only_pin(number, reason, old self, self)
+
+  at = @position_of(number)
+  @tests[at].pin = reason
+}
+
+pub fn Problem.unpin(edit self, number: Int) {
+  claim succeeds == (old self).has_test(number)
+  claim changes_only_pin(number, none, old self, self)
+
+  at = @position_of(number)
+  @tests[at].pin = none
 }
 
 spec fn could_gain(problem: Problem, gone: Set<Int>) -> Bool {
