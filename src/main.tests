@@ -984,6 +984,70 @@ test "a pin needs a test, and a reason of 1 to 200 characters with no control am
   })
 }
 
+fn can_go(problem: Str) -> Text { admin().get("{problem}/suggestions").json_at("can_go") }
+
+data Kept is json.Json { test: Int, reason: Text }
+
+fn reason_to_keep(problem: Str, number: Int) -> Text {
+  must_stay = json.decode<List<Kept>>(admin().get("{problem}/suggestions").json_at("must_stay"))
+  copy (must_stay.first_where(kept => kept.test == number) else panic("it can go")).reason
+}
+
+test "a pinned test isn't suggested, and can't be deleted until the author unpins it" {
+  with_server(() => {
+    (ann, bo) = (add_coach("ann"), add_coach("bo"))
+    sums = add_six_sums(ann)
+    expect can_go(sums) == "[2,4,5]"
+    expect pin(bo, sums, 2, "Sample in the statement").status() == 200 and can_go(sums) == "[4,5]"
+    expect reason_to_keep(sums, 2) == `It's pinned: "Sample in the statement"`
+
+    deletion = write("POST", "/deletions", `{"tests":[2,4]}`)
+    for allow_gains in [false, true] {
+      refused = rehearse(ann, deletion, allow_gains)
+      expect refused.status() == 409 and refused.text_at("code") == "pinned"
+      expect refused.json_at("tests") == "[2]"
+      expect refused.text_at("reasons.0") == `Test 2 is pinned: "Sample in the statement"`
+    }
+
+    expect ann.get("{sums}/tests/4/input").status() == 200
+    expect bo.delete("{sums}/tests/2/pin").status() == 403
+    for _ in 0..2 { expect ann.delete("{sums}/tests/2/pin").status() == 200 }
+    expect deletion.send(ann).json_at("deleted") == "[2,4]"
+  })
+}
+
+test "a refusal lists the pinned tests in rising order, and a dry run pins nothing" {
+  with_server(() => {
+    sums = add_six_sums(admin())
+    for number in [5, 2, 1] { _ = pin(admin(), sums, number, "pin {number}") }
+    expect admin().put("{sums}/tests/4/pin?dry_run=true", `{"reason":"Maybe"}`).status() == 200
+
+    refused = delete_tests(admin(), sums, [5, 4, 2, 5])
+    expect refused.json_at("tests") == "[2,5]"
+    expect refused.text_at("reasons.1") == `Test 5 is pinned: "pin 5"`
+    expect admin().delete("{sums}/tests/4").status() == 200
+    expect admin().delete(sums).status() == 204
+  })
+}
+
+test "a test that's pinned and deleted at once either stays pinned, or is gone before the pin" {
+  with_server(() => {
+    (ann, bo) = (add_coach("ann"), add_coach("bo"))
+    sums = add_six_sums(ann)
+    open_connections()
+    (pinning, deletion) = simulate(only: [], () => {
+      tasks.all(() => pin(bo, sums, 2, "Sample"), () => ann.delete("{sums}/tests/2"))
+    })
+
+    if pinning.status() == 200 {
+      expect deletion.status() == 409 and deletion.text_at("code") == "pinned"
+      expect pins_of(sums) == [(2, "Sample")]
+    } else {
+      expect pinning.status() == 404 and deletion.status() == 200
+    }
+  })
+}
+
 // ## Every route that changes a problem
 
 // A request to one of these routes, whose answer after `set_up_writes` is known.
@@ -1067,6 +1131,9 @@ fn refused_writes() -> List<(Write, Text)> {
     (write("PUT", "/tests/2/groups", `{"groups":["small"]}`), "outside_limit"),
     (write("PUT", "/tests/9/pin", `{"reason":"Sample"}`), "no_such_test"),
     (write("DELETE", "/tests/9/pin"), "no_such_test"),
+    (write("DELETE", "/tests/4"), "pinned"),
+    (write("POST", "/deletions", `{"tests":[1,4]}`), "pinned"),
+    (write("POST", "/deletions", `{"tests":[4,9]}`), "no_such_test"),
     (write("DELETE", "/tests/1"), "wrong_solution_gains"),
     (write("POST", "/deletions", `{"tests":[2,3]}`), "wrong_solution_gains"),
     (write("POST", "/solutions", `{"name":"brute","kind":"wrong","expected":0}`), "name_taken"),
@@ -1252,6 +1319,7 @@ fn other_pairs() -> List<(Write, Write)> {
     (deletion, write("PUT", "/tests/2/groups", `{"groups":[]}`)),
     (deletion, write("PUT", "/tests/3/sizes", `{"sizes":{"n":9}}`)),
     (deletion, write("POST", "/solutions", `{"name":"new","kind":"wrong","expected":0}`)),
+    (deletion, write("PUT", "/tests/3/pin", `{"reason":"Sample"}`)),
     (deletion, merger),
     (merger, write("POST", "/tests", new_test)),
     (merger, write_to_source("POST", "/tests", new_test)),

@@ -13,6 +13,7 @@ data Explanation is Json {
   error: Text,
   code: Text,
   reasons: List<Text>? = none,
+  tests: List<Int>? = none,
   openings: List<Opening>? = none,
   gains: List<Rescored>? = none,
   conflicts: List<Conflict>? = none,
@@ -61,6 +62,12 @@ pub fn explain(refused: Refusal) -> error.Error {
       "correct_but_partial",
       "A correct solution should earn 100 points. Enter a partial one as wrong or slow.",
     )
+    :pinned(pins) => Explanation {
+      error: "Nothing was deleted, because a pinned test has to stay until the author unpins it.",
+      code: "pinned",
+      reasons: pins.map(((number, pin)) => "Test {number} is pinned: \"{pin}\""),
+      tests: pins.map(((number, _)) => number),
+    }.with_status(409)
     :unguarded(openings) => Explanation {
       error: "Nothing was deleted, because a known wrong solution could gain points.",
       code: "wrong_solution_gains",

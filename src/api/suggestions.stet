@@ -26,6 +26,7 @@ fn suggest(_: Coach, edit tx: Tx, id: Int) -> Suggestions {
 
 fn describe(reason: Reason) -> Text {
   match reason {
+    :pinned(pin) => "It's pinned: \"{pin}\""
     :no_wrong_solutions => "There's no wrong or slow solution to judge it by."
     :unfiled => "It's in no group, so there's nothing to compare it with."
     :not_run(solution) => "It has no result for {solution}."

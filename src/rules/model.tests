@@ -218,17 +218,48 @@ test "so is taking a test out of a group" (world: World, aim: Small) {
   }
 }
 
-test "a deletion is refused exactly when a wrong solution could gain" (world: World) {
-  var numbers = Set<Int>(), real = world.to_problem()
-  for at, test in world.tests {
+// What the coaches want kept, on top of what the world itself calls for.
+data Reserve { pins: [Bool; 6] = [false; 6] }
+
+fn Reserve.applied_to(self, world: World) -> Problem {
+  var real = world.to_problem()
+  for at in 0..world.tests.size {
+    if @pins[at] { real.pin(at, "pin {at}") }
+  }
+
+  real
+}
+
+// Most deletions would name one of so many pins, so each reserve is also tried without them.
+fn Reserve.variations(self) -> List<Reserve> { [self, Reserve {}] }
+
+fn refusal_of(real: Problem, numbers: Set<Int>) -> refusal.Refusal? {
+  var after = copy real
+  after.delete_tests(numbers) catch refused { return refused }
+  none
+}
+
+fn expect_judged_deletion(world: World, reserve: Reserve) {
+  var numbers = Set<Int>(), real = reserve.applied_to(world)
+  for at, test in reverse world.tests {
     if test.is_deleted { numbers.add(at) }
   }
 
-  if world.could_gain(0) or (world.is_y_wrong and world.could_gain(1)) {
+  pinned = numbers.keys().sorted().filter(at => reserve.pins[at])
+  if not pinned.is_empty() {
+    expect refusal_of(real, numbers) == :pinned(pinned.map(at => (at, "pin {at}")))
+  } else if world.could_gain(0) or (world.is_y_wrong and world.could_gain(1)) {
     expect real.delete_tests(numbers) fails :unguarded(_)
   } else {
     real.delete_tests(numbers)
   }
+}
+
+test "a deletion is refused exactly when it names a pin, or a wrong solution could gain" (
+  world: World,
+  reserve: Reserve,
+) {
+  for variation in reserve.variations() { expect_judged_deletion(world, variation) }
 }
 
 // For each group, whether it catches each solution, and its least and greatest of each size.
@@ -251,15 +282,21 @@ fn World.strength(self, gone: Set<Int>) -> List<(Bool, Bool, List<(Small?, Small
   })
 }
 
-fn expect_sound_suggestions(world: World) {
-  var real = world.to_problem()
+fn expect_sound_suggestions(world: World, reserve: Reserve) {
+  var real = reserve.applied_to(world)
   (gone, whole) = (pruning.advise(real).can_go, world.strength(Set()))
   expect world.strength(gone) == whole
+
+  // Any few of them can go first, and the rest after those.
+  few = gone.filter(at => world.tests[at].is_deleted)
+  var in_two_goes = copy real
+  for numbers in [copy few, gone.difference(few)] { in_two_goes.delete_tests(numbers) }
   real.delete_tests(gone)
+  expect in_two_goes.tests == real.tests
 
   for at, test in world.tests {
     is_filed = world.is_in(test, 0) or world.is_in(test, 1)
-    if not is_filed or test.x is :unknown or test.y is :unknown {
+    if reserve.pins[at] or not is_filed or test.x is :unknown or test.y is :unknown {
       expect not gone.has(at)
     } else if not gone.has(at) {
       expect world.strength(gone.union(Set.of([at]))) != whole
@@ -271,6 +308,7 @@ fn expect_sound_suggestions(world: World) {
 // is also tried with its tests alike in some measures, which leaves the rest to decide.
 test "the suggestions keep the set as strong, and leave out no test that could go too" (
   world: World,
+  reserve: Reserve,
 ) {
   for alike in 0..8 {
     var flatter = copy world
@@ -281,6 +319,6 @@ test "the suggestions keep the set as strong, and leave out no test that could g
       bytes: if (alike & 4) == 0 { test.bytes } else { 1 },
     })
 
-    expect_sound_suggestions(flatter)
+    for variation in reserve.variations() { expect_sound_suggestions(flatter, variation) }
   }
 }

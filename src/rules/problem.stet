@@ -28,7 +28,10 @@ pub type Problem {
   // There's no way for a test to go but the one that's guarded.
   claim every pub method except [delete_tests] { keeps_tests(old self, self) }
 
-  // Nor can one be refiled, except by the methods that claim to keep the guard on that.
+  // Not even that takes a pinned test, and there's only one way for a pin to go.
+  claim every pub method except [unpin] { keeps_pins(old self, self) }
+
+  // Nor can a test be refiled, except by the methods that claim to keep the guard on that.
   claim every pub method except [delete_tests, set_groups, set_sizes, file_by_hand, merge] {
     refiles_nothing(old self, self)
   }
@@ -447,6 +450,12 @@ spec fn could_gain(problem: Problem, gone: Set<Int>) -> Bool {
   }
 }
 
+pub spec fn Problem.can_delete(self, numbers: Set<Int>) -> Bool {
+  (every number in numbers { @has_test(number) })
+    and (every test in @tests { test.pin is none or not numbers.has(test.number) })
+    and not could_gain(self, numbers)
+}
+
 // The tests are judged together, since two that can each go may not both go.
 pub fn Problem.delete_tests(edit self, numbers: Set<Int>) {
   // No known wrong solution gains a point, whatever its missing results turn out to be.
@@ -458,10 +467,8 @@ pub fn Problem.delete_tests(edit self, numbers: Set<Int>) {
     }
   }
 
-  // It's only refused if a test is missing, or if such a solution really could gain.
-  claim succeeds
-    == ((every number in numbers { (old self).has_test(number) })
-      and not could_gain(old self, numbers))
+  // It's only refused if a test is missing or pinned, or if such a solution really could gain.
+  claim succeeds == (old self).can_delete(numbers)
 
   // Just the tests that were named go, or else none does.
   claim if succeeds {
@@ -473,6 +480,9 @@ pub fn Problem.delete_tests(edit self, numbers: Set<Int>) {
 
   for number in numbers { _ = @position_of(number) }
   deleted = @tests.filter(test => numbers.has(test.number))
+  pins = deleted.filter_map(test => (test.number, copy try test.pin))
+  if not pins.is_empty() { fail Refusal.pinned(pins) }
+
   kept = @tests.filter(test => not numbers.has(test.number))
   openings = guards.openings(@solutions, @groups, deleted, kept)
   prove every solution in @solutions {

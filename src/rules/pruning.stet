@@ -1,5 +1,5 @@
 // Finds tests that can all be deleted together without weakening the set.
-import ./filing { Amount, Group, Sizes, Test }
+import ./filing { Amount, Group, Pin, Sizes, Test }
 import ./guards
 import ./names { Name }
 import ./problem { Problem }
@@ -9,6 +9,7 @@ import ./scoring { is_caught, outcome }
 pub type Duty = catches(solution: Name) | smallest(measure: Name) | largest(measure: Name)
 
 pub type Reason =
+  | pinned(Pin)
   | no_wrong_solutions
   | unfiled
   | not_run(solution: Name)
@@ -32,11 +33,12 @@ pub fn advise(problem: Problem) -> Advice {
 }
 
 // Without these tests no group is newly empty or has a narrower range of sizes, every solution does
-// as it did in every group, and the guard on deletions has no objection.
+// as it did in every group, and the guards on deletions have no objection.
 fn is_as_strong(problem: Problem, gone: Set<Int>) -> Bool {
   deleted = problem.tests.filter(test => gone.has(test.number))
   kept = problem.tests.filter(test => not gone.has(test.number))
-  guards.openings(problem.solutions, problem.groups, deleted, kept).is_empty()
+  deleted.all(test => test.pin is none)
+    and guards.openings(problem.solutions, problem.groups, deleted, kept).is_empty()
     and problem.groups.all(group => {
       group.members(kept).is_empty() == group.members(problem.tests).is_empty()
         and has_same_ranges(group, kept, problem.tests)
@@ -114,6 +116,9 @@ fn choose(problem: Problem) -> Advice {
 }
 
 fn reason_to_keep(problem: Problem, rosters: [Roster], test: Test) -> Reason? {
+  // It stays on its groups' rosters, so another test that has the same duties can go.
+  if test.pin is some(pin) { return :pinned(pin) }
+
   // With no wrong solution to go by, nearly every test would look useless.
   if not problem.solutions.any(solution => solution.is_known_wrong()) { return :no_wrong_solutions }
   if not rosters.any(roster => roster.duties.has(test.number)) { return :unfiled }

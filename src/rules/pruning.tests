@@ -66,3 +66,21 @@ test "a test isn't suggested without evidence" {
   expect advise(unjudged).can_go.is_empty()
   expect advise(Problem.new()).can_go.is_empty()
 }
+
+test "a pinned test does its groups' duties, and so frees the test that would have stayed" {
+  var tests = [catching(1, 5, ["x", "y"]), catching(2, 5, ["x", "y"])]
+  expect advice_for([up_to("all", 100, 10)], copy tests).can_go == Set.of([2])
+  tests[1].pin = "Sample"
+  expect advice_for([up_to("all", 100, 10)], copy tests).can_go == Set.of([1])
+}
+
+test "a pinned test's reason is its pin, whatever else keeps it" {
+  tests = [catching(1, 5, ["x", "y"]), sized(2, 5), catching(3, 500, [])].map(test => Test {
+    ..test,
+    pin: "Sample",
+  })
+
+  solutions: List<Solution> = if each(false, true) { [wrong("x"), wrong("y")] } else { [] }
+  advice = advise(Problem.restore(small_and_full(), tests, solutions, 4))
+  for number in 1..=3 { expect advice.must_stay[number] == :pinned("Sample") }
+}

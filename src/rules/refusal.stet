@@ -1,4 +1,4 @@
-import ./filing { Amount, Limit }
+import ./filing { Amount, Limit, Pin }
 import ./guards { HiddenGain, Opening, Rescored }
 import ./merging { Conflict }
 import ./names { Name }
@@ -17,6 +17,7 @@ pub type Refusal =
   | no_such_solution(Name)
   | repeated_solution(Name)
   | correct_but_partial
+  | pinned(List<(Int, Pin)>)
   | unguarded(List<Opening>)
   | no_such_group(Name)
   | outside_limit(group: Name, limit: Limit, size: Amount?)
