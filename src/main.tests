@@ -1030,6 +1030,27 @@ test "a refusal lists the pinned tests in rising order, and a dry run pins nothi
   })
 }
 
+test "a merge brings the source's pins to new and identical tests, and our reasons stay" {
+  with_server(() => {
+    ann = add_coach("ann")
+    sums = add_six_sums(ann)
+    source = add_problem(ann, "Source")
+    for n in [1, 5, 9, 600] { _ = add_test(ann, source, "{n}", n) }
+    for (number, reason) in [(1, "ours"), (3, "largest small")] {
+      _ = pin(ann, sums, number, reason)
+    }
+
+    for (number, reason) in [(1, "theirs"), (2, "edge"), (4, "new")] {
+      _ = pin(ann, source, number, reason)
+    }
+
+    (shown, listed) = (ann.get(source).body, ann.get("{source}/tests").body)
+    expect rehearse(ann, write("POST", "/merges", `{"source":2}`)).status() == 200
+    expect pins_of(sums) == [(1, "ours"), (2, "edge"), (3, "largest small"), (7, "new")]
+    expect ann.get(source).body == shown and ann.get("{source}/tests").body == listed
+  })
+}
+
 test "a test that's pinned and deleted at once either stays pinned, or is gone before the pin" {
   with_server(() => {
     (ann, bo) = (add_coach("ann"), add_coach("bo"))
@@ -1324,6 +1345,7 @@ fn other_pairs() -> List<(Write, Write)> {
     (merger, write("POST", "/tests", new_test)),
     (merger, write_to_source("POST", "/tests", new_test)),
     (merger, write_to_source("PUT", "/tests/2/sizes", `{"sizes":{"n":91}}`)),
+    (merger, write_to_source("PUT", "/tests/2/pin", `{"reason":"Sample"}`)),
     (merger, write_to_source("DELETE", "/solutions/greedy")),
     (merger, write_to_source("DELETE", "")),
   ]

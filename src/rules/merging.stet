@@ -97,6 +97,7 @@ fn combine(test: Test, twin: Test, review: Review) -> Test {
   claim is_combined(result, test, twin, review)
 
   var combined = copy test
+  if test.pin is none { combined.pin = twin.pin }
   for solution, theirs in twin.results {
     invariant every name: Name {
       combined.results.get(name)
@@ -324,9 +325,11 @@ pub spec fn takes_a_disputed_size(ours: [Test], theirs: [Test], review: Review) 
   }
 }
 
-// Each result and size is ours, unless we have none or the review chose theirs. The rest is ours.
+// Each result and size is ours, unless we have none or the review chose theirs. The pin is ours,
+// unless we have none. The rest is ours.
 spec fn is_combined(merged: Test, test: Test, twin: Test, review: Review) -> Bool {
-  identical(merged, Test { ..test, sizes: merged.sizes, results: merged.results })
+  identical(merged, Test { ..test, sizes: merged.sizes, results: merged.results, pin: merged.pin })
+    and merged.pin == (if test.pin is none { twin.pin } else { test.pin })
     and (every solution: Name {
       merged.results.get(solution)
         == if takes_theirs(test, twin, review, solution) {

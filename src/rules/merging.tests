@@ -41,6 +41,15 @@ test "so do different sizes" {
   expect merge_tests(ours, theirs, Review { keep_theirs: found }, 2) == [sized(1, 6)]
 }
 
+test "a pin comes along, whichever side the review takes, and never replaces ours" {
+  (our_pin, takes_theirs) = (each(none, some("ours")), each(false, true))
+  ours = [Test { ..sized(1, 5), pin: our_pin.map(reason => copy reason) }]
+  theirs = [Test { ..sized(1, 6), pin: "theirs" }]
+  found = Set.of(conflicts(ours, theirs))
+  review = if takes_theirs { Review { keep_theirs: found } } else { Review { keep_ours: found } }
+  expect merge_tests(ours, theirs, review, 2)[0].pin == (our_pin else "theirs")
+}
+
 test "a solution can't be correct in one problem and wrong in the other" {
   slow = Solution { name: "x", kind: :slow, expected: 30 }
   wrong = Solution { name: "x", kind: :wrong, expected: 0 }

@@ -703,6 +703,12 @@ pub fn Problem.merge(edit self, source: Problem, review: Review, allow_gains: Bo
   }
 
   claim if succeeds {
+    every twin in source.tests {
+      twin.pin is none or any test in @tests { test.digest == twin.digest and test.pin is not none }
+    }
+  }
+
+  claim if succeeds {
     merging.keeps_wrong(@solutions, old @solutions)
       and merging.keeps_wrong(@solutions, source.solutions)
   }
