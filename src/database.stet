@@ -104,5 +104,14 @@ pub Migrations is db.Schema {
     ),
     // An older build would delete pinned tests, so it must not start.
     db.step("add_test_pin", "alter table test add pin text").block_rollback(),
+    // It would also delete tests below a margin, and clear the margins whenever it saved groups.
+    db.step(
+      "add_group_margins",
+      """
+        alter table scoring_group
+          add min_tests integer not null default 0 check (min_tests between 0 and 500),
+          add min_catches integer not null default 0 check (min_catches between 0 and 500)
+        """,
+    ).block_rollback(),
   ]
 }

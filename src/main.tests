@@ -4,6 +4,7 @@ import error
 import json
 import keys { FakeKeys }
 import sha256
+import sql
 import tasks
 import server/access_test { Customer }
 import server/db { Schema }
@@ -1030,11 +1031,12 @@ test "a refusal lists the pinned tests in rising order, and a dry run pins nothi
   })
 }
 
-test "a merge brings the source's pins to new and identical tests, and our reasons stay" {
+test "a merge brings the source's pins to new and identical tests, and our reasons and margins stay" {
   with_server(() => {
     ann = add_coach("ann")
     sums = add_six_sums(ann)
     source = add_problem(ann, "Source")
+    _ = ann.put("{source}/groups", `{"groups":[{"name":"full","points":100,"min_tests":9}]}`)
     for n in [1, 5, 9, 600] { _ = add_test(ann, source, "{n}", n) }
     for (number, reason) in [(1, "ours"), (3, "largest small")] {
       _ = pin(ann, sums, number, reason)
@@ -1047,6 +1049,7 @@ test "a merge brings the source's pins to new and identical tests, and our reaso
     (shown, listed) = (ann.get(source).body, ann.get("{source}/tests").body)
     expect rehearse(ann, write("POST", "/merges", `{"source":2}`)).status() == 200
     expect pins_of(sums) == [(1, "ours"), (2, "edge"), (3, "largest small"), (7, "new")]
+    expect margins_of(sums) == [(0, 0), (0, 0)] and margins_of(source) == [(9, 0)]
     expect ann.get(source).body == shown and ann.get("{source}/tests").body == listed
   })
 }
@@ -1066,6 +1069,78 @@ test "a test that's pinned and deleted at once either stays pinned, or is gone b
     } else {
       expect pinning.status() == 404 and deletion.status() == 200
     }
+  })
+}
+
+// ## Margins
+
+// Gives one of the groups in `bounded_groups` these margins.
+fn set_margins(author: TestClient, problem: Str, group: Str, tests: Int, catches: Int) -> Reply {
+  margined = "\"{group}\",\"min_tests\":{tests},\"min_catches\":{catches}"
+  author.put("{problem}/groups", bounded_groups().replace("\"{group}\"", margined))
+}
+
+// Each group's min_tests and min_catches.
+fn margins_of(problem: Str) -> List<(Int, Int)> {
+  json.decode<ProblemView>(admin().get(problem).body).groups
+    .map(group => (group.min_tests, group.min_catches))
+}
+
+test "margins are from 0 to 500, outlast a restart, and are 0 if they're left out" {
+  with_server(() => {
+    sums = add_six_sums(admin())
+    for (tests, catches) in [(-1, 0), (501, 0), (0, -1), (0, 501)] {
+      expect set_margins(admin(), sums, "full", tests, catches).status() == 400
+    }
+
+    expect set_margins(admin(), sums, "small", 0, 500).status() == 200
+    expect set_margins(admin(), sums, "full", 500, 2).status() == 200
+    kill()
+    start([])
+    expect margins_of(sums) == [(0, 0), (500, 2)]
+
+    expect admin().put("{sums}/groups", bounded_groups()).json_at("warnings.shortfalls") == "[]"
+    expect margins_of(sums) == [(0, 0), (0, 0)]
+  })
+}
+
+test "a change of groups or filing that leaves too few tests is made, with a warning" {
+  with_server(() => {
+    (ann, bo) = (add_coach("ann"), add_coach("bo"))
+    sums = add_six_sums(ann)
+    expect set_margins(ann, sums, "small", 5, 2).json_at("warnings.shortfalls")
+      == `[{"group":"small","wanted":5,"has":3}]`
+
+    expect pin(bo, sums, 2, "Sample").status() == 200
+    filed = bo.put("{sums}/tests/2/groups", `{"groups":["full"]}`)
+    expect filed.status() == 200 and pins_of(sums) == [(2, "Sample")]
+    expect filed.json_at("warnings.shortfalls") == `[{"group":"small","wanted":5,"has":2}]`
+    expect bo.get(sums).json_at("warnings") == filed.json_at("warnings")
+  })
+}
+
+test "a result that leaves too few catches is recorded, with a warning" {
+  with_server(() => {
+    sums = add_six_sums(admin())
+    expect set_margins(admin(), sums, "full", 0, 3).json_at("warnings.shortfalls") == "[]"
+    expect record(admin(), sums, "brute", [(4, "accepted")]).json_at("warnings.shortfalls")
+      == `[{"group":"full","solution":"brute","wanted":3,"has":2}]`
+    expect admin().put("{sums}/groups", bounded_groups()).json_at("warnings.shortfalls") == "[]"
+  })
+}
+
+test "a problem that was saved before there were pins and margins has none" {
+  saved: Sql = """
+    with sums as (insert into problem (title, author_id, next_number) values ('Sums', 1, 2)),
+      whole as (insert into scoring_group values (1, 0, 'all', 100, '[]'))
+    insert into test values (1, 1, 'a', 'digest', 1, '\{}', '\{}')
+    """
+
+  test_db.run(main, database.Migrations.steps[..8], inserts: [saved], () => {
+    sums = "/problems/1"
+    expect admin().get(sums).json_at("groups.0.tests") == "[1]"
+    expect margins_of(sums) == [(0, 0)] and pins_of(sums).is_empty()
+    expect admin().delete("{sums}/tests/1").status() == 200
   })
 }
 

@@ -5,7 +5,7 @@ import sql { Row }
 import server/db { Page, Tx }
 import server/tables
 import ./access { Coach }
-import ./rules/filing { Amount, Group, Limit, Pin, Points, Sizes, Test }
+import ./rules/filing { Amount, Group, Limit, Margin, Pin, Points, Sizes, Test }
 import ./rules/merging { Review }
 import ./rules/names { Name }
 import ./rules/problem { Problem }
@@ -66,11 +66,19 @@ data GroupRow is Row {
   name: Name,
   points: Points,
   limits: json.AsText<List<Limit>>,
+  min_tests: Margin,
+  min_catches: Margin,
 }
 
 fn load_groups(edit tx: Tx, id: Int) -> List<Group> {
   tx.all<GroupRow>("select * from {Groups.rows()} where problem_id = {id} order by position")
-    .map(row => Group { name: row.name, points: row.points, limits: row.limits.value })
+    .map(row => Group {
+      name: row.name,
+      points: row.points,
+      limits: row.limits.value,
+      min_tests: row.min_tests,
+      min_catches: row.min_catches,
+    })
 }
 
 data TestRow is Row {
@@ -180,8 +188,15 @@ pub fn save(edit tx: Tx, locked: Locked, after: Problem) {
 fn save_groups(edit tx: Tx, id: Int, groups: [Group]) {
   var rows = List<GroupRow>()
   for position, group in groups {
-    limits = json.AsText(copy group.limits)
-    rows.push(GroupRow { problem_id: id, position, name: group.name, points: group.points, limits })
+    rows.push(GroupRow {
+      problem_id: id,
+      position,
+      name: group.name,
+      points: group.points,
+      limits: json.AsText(copy group.limits),
+      min_tests: group.min_tests,
+      min_catches: group.min_catches,
+    })
   }
 
   tx.execute("delete from {Groups.rows()} where problem_id = {id}")

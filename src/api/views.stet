@@ -2,12 +2,20 @@
 import json { Json }
 import /src/rules/filing { Limit, Pin, Sizes, Test }
 import /src/rules/guards { Rescored }
+import /src/rules/margins { Shortfall }
 import /src/rules/names { Name }
 import /src/rules/problem { Problem }
 import /src/rules/scoring { Kind, Outcome, Score, Solution, Verdict }
 import /src/store { Heading }
 
-pub data GroupView is Json { name: Text, points: Int, limits: List<Limit>, tests: List<Int> }
+pub data GroupView is Json {
+  name: Text,
+  points: Int,
+  limits: List<Limit>,
+  min_tests: Int,
+  min_catches: Int,
+  tests: List<Int>,
+}
 
 pub data SolutionView is Json {
   name: Name,
@@ -47,6 +55,8 @@ pub fn of_problem(heading: Heading, shown: Problem) -> ProblemView {
       name: group.name,
       points: group.points,
       limits: group.limits,
+      min_tests: group.min_tests,
+      min_catches: group.min_catches,
       tests: group.members(shown.tests),
     }),
     solutions: shown.solutions.map(solution => of_solution(shown, solution)),
@@ -58,6 +68,7 @@ pub data Warnings is Json {
   empty_groups: List<Name>,
   unfiled_tests: List<Int>,
   off_target: List<Name>,  // The solutions whose expected score is outside their range.
+  shortfalls: List<Shortfall>,
 }
 
 fn warnings_of(shown: Problem) -> Warnings {
@@ -71,6 +82,7 @@ fn warnings_of(shown: Problem) -> Warnings {
     off_target: shown.solutions
       .filter(solution => not shown.score(solution.name).allows(solution.expected))
       .map(solution => copy solution.name),
+    shortfalls: margins.warnings(shown.solutions, shown.groups, shown.tests),
   }
 }
 

@@ -6,6 +6,7 @@ import ./scoring { Verdict }
 
 pub type Amount = Int where it >= 0
 pub type Points = Int where 0 <= it <= 100
+pub type Margin = Int where 0 <= it <= 500
 
 // The one measure that the service takes itself. A coach declares the others, such as n.
 pub const bytes_measure: Str = "bytes"
@@ -29,7 +30,14 @@ pub data Test {
 }
 
 pub data Limit is Json { measure: Name, min: Amount = 0, max: Amount? = none }
-pub data Group is Json { name: Name, points: Points, limits: List<Limit> = [] }
+
+pub data Group is Json {
+  name: Name,
+  points: Points,
+  limits: List<Limit> = [],
+  min_tests: Margin = 0,
+  min_catches: Margin = 0,  // For each wrong or slow solution.
+}
 
 pub fn Test.size_of(self, measure: Name) -> Amount? {
   claim result == if measure == "bytes" { some(@bytes) } else { @sizes.get(measure) }

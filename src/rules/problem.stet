@@ -125,7 +125,7 @@ spec fn keeps_guard(before: Problem, after: Problem) -> Bool {
     and (not has_same_stakes(before.groups, after.groups) or keeps_true_scores(before, after))
 }
 
-// The groups differ in nothing but their limits.
+// The groups differ in nothing but their limits and margins.
 spec fn has_same_stakes(before: [Group], after: [Group]) -> Bool {
   after.size == before.size and every at in 0..before.size {
     after[at].name == before[at].name and after[at].points == before[at].points

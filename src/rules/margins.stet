@@ -1,0 +1,37 @@
+// How many tests and catches each group should keep in reserve.
+import json { Json }
+import ./filing { Group, Test }
+import ./names { Name }
+import ./scoring { Solution, is_caught }
+
+// A count that's under its margin. It's of the solution's catches, or with none, of all the tests.
+pub data Shortfall is Json { group: Name, solution: Name?, wanted: Int, has: Int }
+
+fn count(group: Group, solution: Name?, tests: [Test]) -> Int {
+  name = solution else return tests.count(test => test.belongs_to(group))
+  tests.count(test => is_caught(name, test) and test.belongs_to(group))
+}
+
+fn shortfall(group: Group, solution: Name?, tests: [Test]) -> Shortfall? {
+  wanted = if solution is none { group.min_tests } else { group.min_catches }
+  if wanted == 0 { return none }  // This saves counting, in a problem that has no margins.
+
+  has = count(group, solution, tests)
+  if has < wanted { Shortfall { group: group.name, solution, wanted, has } } else { none }
+}
+
+// What each group counts, in order. The database may sort names in another way, and a change adds
+// solutions at the end.
+fn counted(solutions: [Solution]) -> List<Name?> {
+  names =
+    solutions.filter(solution => solution.is_known_wrong()).map(solution => copy solution.name)
+  [none] + names.sorted().map(name => some(copy name))
+}
+
+// A solution that a group doesn't catch at all is left out, as it may be meant to pass there.
+pub fn warnings(solutions: [Solution], groups: [Group], tests: [Test]) -> List<Shortfall> {
+  subjects = counted(solutions)
+  groups
+    .flat_map(group => subjects.filter_map(solution => shortfall(group, solution, tests)))
+    .filter(short => short.solution is none or short.has > 0)
+}
