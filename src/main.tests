@@ -1129,6 +1129,80 @@ test "a result that leaves too few catches is recorded, with a warning" {
   })
 }
 
+test "suggestions keep a margin of catches, which a pinned test counts toward" {
+  with_server(() => {
+    sums = add_six_sums(admin())
+    _ = set_margins(admin(), sums, "full", 0, 2)
+    expect can_go(sums) == "[2,5]"
+    expect reason_to_keep(sums, 4) == "Group full needs it to catch brute, for its margin of 2."
+
+    expect pin(admin(), sums, 4, "Keep").status() == 200 and can_go(sums) == "[2,5]"
+    _ = admin().delete("{sums}/tests/4/pin")
+    expect pin(admin(), sums, 5, "Keep").status() == 200 and can_go(sums) == "[2,4]"
+  })
+}
+
+test "a deletion may not go below a margin, which is the last of its refusals" {
+  with_server(() => {
+    sums = add_six_sums(admin())
+    _ = set_margins(admin(), sums, "full", 0, 2)
+    for allow_gains in [false, true] {
+      refused = rehearse(admin(), write("POST", "/deletions", `{"tests":[4,5]}`), allow_gains)
+      expect refused.status() == 409 and refused.text_at("code") == "below_margin"
+      expect refused.json_at("shortfalls")
+        == `[{"group":"full","solution":"brute","wanted":2,"has":1}]`
+      expect refused.text_at("reasons.0")
+        == "Group full would have 1 test to catch brute, and its margin is 2."
+    }
+
+    expect delete_tests(admin(), sums, [4, 5, 6]).text_at("code") == "wrong_solution_gains"
+    _ = pin(admin(), sums, 6, "Largest")
+    expect delete_tests(admin(), sums, [4, 5, 6]).text_at("code") == "pinned"
+    expect delete_tests(admin(), sums, [6, 9]).status() == 404
+    expect admin().delete("{sums}/tests/4").status() == 200
+    expect admin().delete("{sums}/tests/5").text_at("code") == "below_margin"
+  })
+}
+
+test "a count that's short already may not be lowered, and blocks no other deletion" {
+  with_server(() => {
+    sums = add_six_sums(admin())
+    _ = set_margins(admin(), sums, "small", 5, 2)
+    expect can_go(sums) == "[4,5]"
+    expect reason_to_keep(sums, 2) == "Group small needs it for its margin of 5 tests."
+
+    refused = admin().delete("{sums}/tests/2")
+    expect refused.status() == 409 and refused.text_at("code") == "below_margin"
+    expect refused.json_at("shortfalls") == `[{"group":"small","wanted":5,"has":2}]`
+    expect refused.text_at("reasons.0") == "Group small would have 2 tests, and its margin is 5."
+    expect admin().delete("{sums}/tests/4").status() == 200
+  })
+}
+
+test "a test that has no result isn't a catch" {
+  with_server(() => {
+    sums = add_six_sums(admin())
+    _ = set_margins(admin(), sums, "full", 0, 3)
+    _ = add_test(admin(), sums, "800", 800)
+    expect admin().delete("{sums}/tests/4").int_at("shortfalls.0.has") == 2
+    expect admin().delete("{sums}/tests/7").status() == 200
+  })
+}
+
+test "of two deletions at once that each leave the margin, only one is made" {
+  with_server(() => {
+    sums = add_six_sums(admin())
+    _ = set_margins(admin(), sums, "full", 0, 2)
+    open_connections()
+    replies = simulate(only: [], () => {
+      tasks.map_index(2, i => admin().delete("{sums}/tests/{i + 4}"))
+    }).sorted_by(reply => reply.status())
+
+    expect replies.map(reply => reply.status()) == [200, 409]
+    expect replies[1].text_at("code") == "below_margin"
+  })
+}
+
 test "a problem that was saved before there were pins and margins has none" {
   saved: Sql = """
     with sums as (insert into problem (title, author_id, next_number) values ('Sums', 1, 2)),
@@ -1415,6 +1489,7 @@ fn other_pairs() -> List<(Write, Write)> {
     (deletion, write("PUT", "/tests/2/groups", `{"groups":[]}`)),
     (deletion, write("PUT", "/tests/3/sizes", `{"sizes":{"n":9}}`)),
     (deletion, write("POST", "/solutions", `{"name":"new","kind":"wrong","expected":0}`)),
+    (deletion, write("PUT", "/groups", two_groups().replace("70", `70,"min_catches":2`))),
     (deletion, write("PUT", "/tests/3/pin", `{"reason":"Sample"}`)),
     (deletion, merger),
     (merger, write("POST", "/tests", new_test)),

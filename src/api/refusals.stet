@@ -4,6 +4,7 @@ import json { Json }
 import server/http
 import /src/rules/filing { Amount, Limit }
 import /src/rules/guards { HiddenGain, Opening, Rescored }
+import /src/rules/margins { Shortfall }
 import /src/rules/merging { Conflict }
 import /src/rules/refusal { Refusal }
 import /src/rules/scoring { Score }
@@ -15,6 +16,7 @@ data Explanation is Json {
   reasons: List<Text>? = none,
   tests: List<Int>? = none,
   openings: List<Opening>? = none,
+  shortfalls: List<Shortfall>? = none,
   gains: List<Rescored>? = none,
   conflicts: List<Conflict>? = none,
 }
@@ -74,6 +76,12 @@ pub fn explain(refused: Refusal) -> error.Error {
       reasons: openings.map(describe_opening),
       openings,
     }.with_status(409)
+    :below_margin(shortfalls) => Explanation {
+      error: "Nothing was deleted, because a group would be left under its margin.",
+      code: "below_margin",
+      reasons: shortfalls.map(describe_shortfall),
+      shortfalls,
+    }.with_status(409)
     :no_such_group(name) => refuse(404, "no_such_group", "The problem has no group named {name}.")
     :outside_limit(group, limit, size) =>
       refuse(409, "outside_limit", describe_limit(group, limit, size))
@@ -117,6 +125,12 @@ fn describe_opening(opening: Opening) -> Text {
   }
 
   "{opening.solution} could gain {prize}, where it's only known to fail {name_tests(opening.caught_by)}."
+}
+
+fn describe_shortfall(short: Shortfall) -> Text {
+  left = "Group {short.group} would have {short.has.with_noun("test", "tests")}"
+  solution = short.solution else return "{left}, and its margin is {short.wanted}."
+  "{left} to catch {solution}, and its margin is {short.wanted}."
 }
 
 fn describe_limit(group: Str, limit: Limit, declared: Amount?) -> Text {

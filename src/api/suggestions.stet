@@ -33,5 +33,9 @@ fn describe(reason: Reason) -> Text {
     :last_for(group, :catches(solution)) => "Group {group} needs it to catch {solution}."
     :last_for(group, :smallest(measure)) => "By {measure}, it's the smallest in group {group}."
     :last_for(group, :largest(measure)) => "By {measure}, it's the largest in group {group}."
+    :min_tests(group, wanted) =>
+      "Group {group} needs it for its margin of {wanted.with_noun("test", "tests")}."
+    :min_catches(group, wanted, solution) =>
+      "Group {group} needs it to catch {solution}, for its margin of {wanted}."
   }
 }

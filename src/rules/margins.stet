@@ -35,3 +35,44 @@ pub fn warnings(solutions: [Solution], groups: [Group], tests: [Test]) -> List<S
     .flat_map(group => subjects.filter_map(solution => shortfall(group, solution, tests)))
     .filter(short => short.solution is none or short.has > 0)
 }
+
+// The counts that a deletion lowers and leaves under their margins, even if they were short before.
+pub fn breaches(
+  solutions: [Solution],
+  groups: [Group],
+  before: [Test],
+  kept: [Test],
+) -> List<Shortfall> {
+  claim result.is_empty() == are_kept(solutions, groups, before, kept)
+
+  subjects = counted(solutions)
+  groups.flat_map(group => subjects.filter_map(solution => {
+    short = try shortfall(group, solution, kept)
+    if short.has < count(group, solution, before) { short } else { none }
+  }))
+}
+
+// ## Terms for claims
+
+spec fn size_of(group: Group, tests: [Test]) -> Int { tests.count(test => test.belongs_to(group)) }
+
+spec fn catches_of(solution: Name, group: Group, tests: [Test]) -> Int {
+  tests.count(test => {
+    test.belongs_to(group)
+      and test.results.get(solution) is some(verdict)
+      and verdict is not :accepted
+  })
+}
+
+// Each count is left at its margin or above, or else no lower than it was.
+pub spec fn are_kept(solutions: [Solution], groups: [Group], before: [Test], kept: [Test]) -> Bool {
+  every group in groups {
+    size_of(group, kept) >= min(group.min_tests, size_of(group, before))
+      and every solution in solutions {
+        if solution.is_known_wrong() {
+          catches_of(solution.name, group, kept)
+            >= min(group.min_catches, catches_of(solution.name, group, before))
+        }
+      }
+  }
+}

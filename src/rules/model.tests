@@ -1,5 +1,6 @@
 // Compares the rules with a slow model that's written from the spec, on small generated problems.
 import ./filing { Group, Limit, Test }
+import ./margins { Shortfall }
 import ./merging { Review }
 import ./names { Name }
 import ./problem { Problem }
@@ -219,10 +220,20 @@ test "so is taking a test out of a group" (world: World, aim: Small) {
 }
 
 // What the coaches want kept, on top of what the world itself calls for.
-data Reserve { pins: [Bool; 6] = [false; 6] }
+data Reserve {
+  pins: [Bool; 6] = [false; 6],
+  min_tests: [Small; 2] = [0; 2],
+  min_catches: [Small; 2] = [0; 2],
+}
 
 fn Reserve.applied_to(self, world: World) -> Problem {
-  var real = world.to_problem()
+  var real = world.to_problem(), groups = copy real.groups
+  for at in 0..2 {
+    groups[at].min_tests = @min_tests[at]
+    groups[at].min_catches = @min_catches[at]
+  }
+
+  real.set_groups(groups, false)
   for at in 0..world.tests.size {
     if @pins[at] { real.pin(at, "pin {at}") }
   }
@@ -230,8 +241,56 @@ fn Reserve.applied_to(self, world: World) -> Problem {
   real
 }
 
-// Most deletions would name one of so many pins, so each reserve is also tried without them.
-fn Reserve.variations(self) -> List<Reserve> { [self, Reserve {}] }
+// One part of a reserve often keeps what another would, so each is also tried alone.
+fn Reserve.variations(self) -> List<Reserve> {
+  [
+    self,
+    Reserve { pins: @pins },
+    Reserve { min_tests: @min_tests },
+    Reserve { min_catches: @min_catches },
+    Reserve {},
+  ]
+}
+
+// Every count that has a margin, with what it would be without these tests.
+fn Reserve.counts(self, world: World, gone: Set<Int>) -> List<Shortfall> {
+  var counts = List<Shortfall>()
+  for at, group in ["a", "b"] {
+    var members = List<PlainTest>()
+    for number, test in world.tests {
+      if world.is_in(test, at) and not gone.has(number) { members.push(test) }
+    }
+
+    counts.push(Shortfall { group, solution: none, wanted: @min_tests[at], has: members.size })
+    for solution, name in ["x", "y"] {
+      if solution == 1 and not world.is_y_wrong { continue }
+      has = members.count(test => test.seen(solution) is :caught)
+      counts.push(Shortfall { group, solution: name, wanted: @min_catches[at], has })
+    }
+  }
+
+  counts
+}
+
+fn Reserve.breaches(self, world: World, gone: Set<Int>) -> List<Shortfall> {
+  var breaches = List<Shortfall>()
+  before = @counts(world, Set())
+  for at, count in @counts(world, gone) {
+    if count.has < before[at].has and count.has < count.wanted { breaches.push(count) }
+  }
+
+  breaches
+}
+
+test "the warnings have each count that's short, but for a solution that's never caught" (
+  world: World,
+  reserve: Reserve,
+) {
+  real = reserve.applied_to(world)
+  short = reserve.counts(world, Set()).filter(count => count.has < count.wanted)
+  expect margins.warnings(real.solutions, real.groups, real.tests)
+    == short.filter(count => not (count.solution is not none and count.has == 0))
+}
 
 fn refusal_of(real: Problem, numbers: Set<Int>) -> refusal.Refusal? {
   var after = copy real
@@ -250,12 +309,14 @@ fn expect_judged_deletion(world: World, reserve: Reserve) {
     expect refusal_of(real, numbers) == :pinned(pinned.map(at => (at, "pin {at}")))
   } else if world.could_gain(0) or (world.is_y_wrong and world.could_gain(1)) {
     expect real.delete_tests(numbers) fails :unguarded(_)
+  } else if not reserve.breaches(world, numbers).is_empty() {
+    expect refusal_of(real, numbers) == :below_margin(reserve.breaches(world, numbers))
   } else {
     real.delete_tests(numbers)
   }
 }
 
-test "a deletion is refused exactly when it names a pin, or a wrong solution could gain" (
+test "a deletion is refused exactly over a pin, a possible gain or a margin, in that order" (
   world: World,
   reserve: Reserve,
 ) {
@@ -284,8 +345,9 @@ fn World.strength(self, gone: Set<Int>) -> List<(Bool, Bool, List<(Small?, Small
 
 fn expect_sound_suggestions(world: World, reserve: Reserve) {
   var real = reserve.applied_to(world)
-  (gone, whole) = (pruning.advise(real).can_go, world.strength(Set()))
-  expect world.strength(gone) == whole
+  advice = pruning.advise(real)
+  (gone, whole) = (copy advice.can_go, world.strength(Set()))
+  expect world.strength(gone) == whole and reserve.breaches(world, gone).is_empty()
 
   // Any few of them can go first, and the rest after those.
   few = gone.filter(at => world.tests[at].is_deleted)
@@ -298,8 +360,16 @@ fn expect_sound_suggestions(world: World, reserve: Reserve) {
     is_filed = world.is_in(test, 0) or world.is_in(test, 1)
     if reserve.pins[at] or not is_filed or test.x is :unknown or test.y is :unknown {
       expect not gone.has(at)
-    } else if not gone.has(at) {
-      expect world.strength(gone.union(Set.of([at]))) != whole
+    } else if not gone.has(at) and world.strength(gone.union(Set.of([at]))) == whole {
+      // Only a margin can keep it, and its reason has to name one that does.
+      expect reserve.breaches(world, gone.union(Set.of([at]))).any(short => {
+        advice.must_stay[at]
+          == if short.solution is some(name) {
+            :min_catches(short.group, short.wanted, name)
+          } else {
+            :min_tests(short.group, short.wanted)
+          }
+      })
     }
   }
 }

@@ -4,6 +4,7 @@ part proofs/deletions, proofs/refilings
 import json { Json }
 import ./filing { Amount, Group, Pin, Sizes, Test, bytes_measure }
 import ./guards { HiddenGain, Regrouping, Rescored }
+import ./margins
 import ./merging { Review }
 import ./names { Name }
 import ./quotas
@@ -454,6 +455,12 @@ pub spec fn Problem.can_delete(self, numbers: Set<Int>) -> Bool {
   (every number in numbers { @has_test(number) })
     and (every test in @tests { test.pin is none or not numbers.has(test.number) })
     and not could_gain(self, numbers)
+    and margins.are_kept(
+      @solutions,
+      @groups,
+      @tests,
+      @tests.filter(test => not numbers.has(test.number)),
+    )
 }
 
 // The tests are judged together, since two that can each go may not both go.
@@ -467,7 +474,10 @@ pub fn Problem.delete_tests(edit self, numbers: Set<Int>) {
     }
   }
 
-  // It's only refused if a test is missing or pinned, or if such a solution really could gain.
+  // No group's tests or catches are lowered to below its margin.
+  claim margins.are_kept(@solutions, @groups, old @tests, @tests)
+
+  // It's only refused over a missing test, a pin, a margin, or a gain that really could happen.
   claim succeeds == (old self).can_delete(numbers)
 
   // Just the tests that were named go, or else none does.
@@ -505,6 +515,9 @@ pub fn Problem.delete_tests(edit self, numbers: Set<Int>) {
   } by {
     no_opening_is_no_gain(self, numbers, solution.name, failed)
   }
+
+  shortfalls = margins.breaches(@solutions, @groups, @tests, kept)
+  if not shortfalls.is_empty() { fail Refusal.below_margin(shortfalls) }
 
   @tests = kept
 }

@@ -26,6 +26,19 @@ test "a group that's worth nothing guards nothing" {
   expect problem.score("greedy") == Score { least: 0, most: 0 }
 }
 
+test "a group that's worth nothing still keeps its margins, even for its last catch" {
+  groups = [
+    Group { ..up_to("samples", 0, 10), min_tests: 1, min_catches: 1 },
+    up_to("full", 100, 100),
+  ]
+  tests = [sized(1, 5), sized(2, 50)].map(test => run_by("greedy", test, :wrong_answer))
+  var problem = Problem.restore(groups, tests, [greedy], 3)
+  expect problem.delete_tests(Set.of([1])) fails :below_margin([
+    margins.Shortfall { group: "samples", solution: none, wanted: 1, has: 0 },
+    margins.Shortfall { group: "samples", solution: some("greedy"), wanted: 1, has: 0 },
+  ])
+}
+
 test "a test that only a correct solution fails can go" {
   main = Solution { name: "main", kind: :correct, expected: 100 }
   tests = [run_by("main", sized(1, 5), :accepted), run_by("main", sized(2, 6), :runtime_error)]

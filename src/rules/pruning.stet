@@ -1,6 +1,7 @@
 // Finds tests that can all be deleted together without weakening the set.
 import ./filing { Amount, Group, Pin, Sizes, Test }
 import ./guards
+import ./margins
 import ./names { Name }
 import ./problem { Problem }
 import ./scoring { is_caught, outcome }
@@ -14,6 +15,8 @@ pub type Reason =
   | unfiled
   | not_run(solution: Name)
   | last_for(group: Name, duty: Duty)
+  | min_tests(group: Name, wanted: Int)
+  | min_catches(group: Name, wanted: Int, solution: Name)
 
 pub data Advice { can_go: Set<Int>, must_stay: Map<Int, Reason> }
 
@@ -39,6 +42,7 @@ fn is_as_strong(problem: Problem, gone: Set<Int>) -> Bool {
   kept = problem.tests.filter(test => not gone.has(test.number))
   deleted.all(test => test.pin is none)
     and guards.openings(problem.solutions, problem.groups, deleted, kept).is_empty()
+    and margins.breaches(problem.solutions, problem.groups, problem.tests, kept).is_empty()
     and problem.groups.all(group => {
       group.members(kept).is_empty() == group.members(problem.tests).is_empty()
         and has_same_ranges(group, kept, problem.tests)
@@ -130,19 +134,24 @@ fn reason_to_keep(problem: Problem, rosters: [Roster], test: Test) -> Reason? {
   for roster in rosters {
     duties = roster.duties.get(test.number) else continue
     if duties.first_where(duty => roster.holders[duty] == 1) is some(duty) {
-      return :last_for(roster.group, duty)
+      return :last_for(roster.group.name, duty)
     }
+  }
+
+  // A margin comes last, so that it's only named if nothing else keeps the test.
+  for roster in rosters {
+    if roster.margin_needing(problem, test) is some(reason) { return reason }
   }
 
   none
 }
 
 // One group's duties by test, and how many of the remaining tests do each.
-type Roster { group: Name, duties: Map<Int, List<Duty>> = Map(), holders: Map<Duty, Int> = Map() }
+type Roster { group: Group, duties: Map<Int, List<Duty>> = Map(), holders: Map<Duty, Int> = Map() }
 
 fn Roster.new(problem: Problem, group: Group) -> Roster {
   ranges = ranges_in(group, problem.tests)
-  var roster = Roster { group: group.name }
+  var roster = Roster { group }
   for test in problem.tests {
     if not test.belongs_to(group) { continue }
     duties = duties_of(problem, test, ranges)
@@ -151,6 +160,19 @@ fn Roster.new(problem: Problem, group: Group) -> Roster {
   }
 
   roster
+}
+
+fn Roster.margin_needing(self, problem: Problem, test: Test) -> Reason? {
+  if not @duties.has(test.number) { return none }
+  if @duties.size <= @group.min_tests { return :min_tests(@group.name, @group.min_tests) }
+
+  solution = try problem.solutions.first_where(solution => {
+    solution.is_known_wrong()
+      and is_caught(solution.name, test)
+      and @holders[:catches(solution.name)] <= @group.min_catches
+  })
+
+  :min_catches(@group.name, @group.min_catches, solution.name)
 }
 
 fn Roster.release(edit self, number: Int) {

@@ -1,5 +1,6 @@
 import ./filing { Amount, Limit, Pin }
 import ./guards { HiddenGain, Opening, Rescored }
+import ./margins { Shortfall }
 import ./merging { Conflict }
 import ./names { Name }
 import ./quotas { Quota }
@@ -19,6 +20,7 @@ pub type Refusal =
   | correct_but_partial
   | pinned(List<(Int, Pin)>)
   | unguarded(List<Opening>)
+  | below_margin(List<Shortfall>)
   | no_such_group(Name)
   | outside_limit(group: Name, limit: Limit, size: Amount?)
   | overshoots(List<Rescored>)
