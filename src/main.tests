@@ -1075,9 +1075,13 @@ test "a test that's pinned and deleted at once either stays pinned, or is gone b
 // ## Margins
 
 // Gives one of the groups in `bounded_groups` these margins.
-fn set_margins(author: TestClient, problem: Str, group: Str, tests: Int, catches: Int) -> Reply {
+fn with_margins(group: Str, tests: Int, catches: Int) -> Text {
   margined = "\"{group}\",\"min_tests\":{tests},\"min_catches\":{catches}"
-  author.put("{problem}/groups", bounded_groups().replace("\"{group}\"", margined))
+  bounded_groups().replace("\"{group}\"", margined)
+}
+
+fn set_margins(author: TestClient, problem: Str, group: Str, tests: Int, catches: Int) -> Reply {
+  author.put("{problem}/groups", with_margins(group, tests, catches))
 }
 
 // Each group's min_tests and min_catches.
@@ -1626,6 +1630,7 @@ type Action =
   | remove_solution(Sample)
   | record(Sample, Few, Verdict)
   | set_limit(Few)
+  | set_margins(Few, Few)
   | set_size(Few, Few)
   | file_in_full(Few)
   | pin(Few, Sample)
@@ -1656,6 +1661,8 @@ fn act_in_memory(edit target: Problem, source: Problem, action: Action) {
     :remove_solution(sample) => target.remove_solution(sample.name)
     :record(sample, test, verdict) => target.record(sample.name, [Run { test, verdict }])
     :set_limit(most) => target.set_groups(json.decode<GroupList>(two_groups(most)).groups, false)
+    :set_margins(tests, catches) =>
+      target.set_groups(json.decode<GroupList>(with_margins("full", tests, catches)).groups, false)
     :set_size(test, n) => target.set_sizes(test, Map.of_pairs([("n", n)]), false)
     :file_in_full(test) => target.file_by_hand(test, Set.of(["full"]), false)
     :pin(test, sample) => target.pin(test, sample.name)
@@ -1673,6 +1680,7 @@ fn act_on_server(path: Str, source: Str, review: Review, action: Action) -> Repl
     :remove_solution(sample) => admin().delete("{path}/solutions/{sample.name}")
     :record(sample, test, verdict) => record(admin(), path, sample.name, [(test, verdict.name)])
     :set_limit(most) => admin().put("{path}/groups", two_groups(most))
+    :set_margins(tests, catches) => set_margins(admin(), path, "full", tests, catches)
     :set_size(test, n) => admin().put("{path}/tests/{test}/sizes", `{"sizes":{"n":` + "{n}\}\}")
     :file_in_full(test) => admin().put("{path}/tests/{test}/groups", `{"groups":["full"]}`)
     :pin(test, sample) => pin(admin(), path, test, sample.name)
@@ -1692,6 +1700,7 @@ fn expect_same(path: Str, kept: Problem) {
   heading = store.Heading { id: shown.id, title: shown.title, author_id: shown.author_id }
   expected = views.of_problem(heading, kept)
   expect shown.groups == expected.groups
+    and shown.warnings.shortfalls == expected.warnings.shortfalls
   expect shown.solutions == expected.solutions.sorted_by(solution => solution.name[..])
 
   tests = json.decode<TestList>(admin().get("{path}/tests").body).tests

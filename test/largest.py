@@ -55,9 +55,9 @@ def merge(target, source, status=200, query="", **review):
     return call("POST", f"{target}/merges{query}", wanted, status)
 
 
-def set_groups(problem, most, status=200):
+def set_groups(problem, most, status=200, **margins):
     limits = [{"measure": measure, "max": most} for measure in MEASURES]
-    groups = [{"name": name, "points": 5, "limits": limits} for name in GROUPS]
+    groups = [{"name": name, "points": 5, "limits": limits, **margins} for name in GROUPS]
     return call("PUT", f"{problem}/groups", {"groups": groups}, status)
 
 
@@ -87,6 +87,35 @@ def most_sizes_taken(ours):
     assert len(overruled["rescored"]) == 50
 
 
+# Every test is in every group and catches every solution, so each count has the most to go through.
+def most_pins_and_margins(source):
+    problem, pinned = add_problem("margins"), add_problem("pins")
+    merge(problem, source)
+    assert set_groups(problem, 500, min_tests=500, min_catches=500)["warnings"]["shortfalls"] == []
+    assert call("GET", f"{problem}/suggestions")["can_go"] == []
+    assert len(call("DELETE", f"{problem}/tests/7", status=409)["shortfalls"]) == 1020
+    unfiled = call("PUT", f"{problem}/tests/7/groups", {"groups": []})
+    assert len(unfiled["warnings"]["shortfalls"]) == 1020
+    assert call("GET", problem)["warnings"] == unfiled["warnings"]
+
+    set_groups(problem, 500, min_tests=100, min_catches=250)
+    can_go = call("GET", f"{problem}/suggestions")["can_go"]
+    assert len(can_go) == 249
+    call("POST", f"{problem}/deletions?dry_run=true", {"tests": can_go})
+
+    # The pins come by a merge, since 500 changes to the full problem would take minutes.
+    reason = "\N{PUSHPIN}" * 200
+    for number in NUMBERS:
+        call("POST", f"{pinned}/tests", {"name": "t", "input": str(number)}, 201)
+        call("PUT", f"{pinned}/tests/{number}/pin", {"reason": reason})
+    merge(problem, pinned)
+    call("PUT", f"{problem}/tests/7/pin", {"reason": reason[1:]})
+    call("DELETE", f"{problem}/tests/7/pin")
+    assert sum(test.get("pin") == reason for test in call("GET", f"{problem}/tests")["tests"]) == 499
+    assert len(call("POST", f"{problem}/deletions", {"tests": list(NUMBERS)}, 409)["tests"]) == 499
+    assert sum(reason in kept["reason"] for kept in call("GET", f"{problem}/suggestions")["must_stay"]) == 499
+
+
 def most_rows():
     ours, theirs = add_problem("ours"), add_problem("theirs")
     for number in NUMBERS:
@@ -114,6 +143,7 @@ def most_rows():
     assert len(call("GET", f"{ours}/suggestions")["can_go"]) == 498
 
     most_sizes_taken(ours)
+    most_pins_and_margins(theirs)
 
     conflicts = merge(ours, theirs, 409)["conflicts"]
     assert len(conflicts) == 25_000
