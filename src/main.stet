@@ -70,6 +70,11 @@ claim before store.save(_, locked, after) inside http.run_route {
     or (problem.needs_no_author(locked.problem, after) and not Problem.merge called)
 }
 
+// A pinned test stays in its problem and stays pinned, until the author or an admin unpins one.
+claim before store.save(_, locked, after) inside http.run_route {
+  problem.keeps_pins(locked.problem, after) or (is_by_author(locked) and Problem.unpin called)
+}
+
 spec fn is_by_author(locked: Locked) -> Bool {
   any access.check_right(_, right, author_id) returned _ {
     right is :author and author_id == locked.heading.author_id

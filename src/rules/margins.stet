@@ -8,6 +8,9 @@ import ./scoring { Solution, is_caught }
 pub data Shortfall is Json { group: Name, solution: Name?, wanted: Int, has: Int }
 
 fn count(group: Group, solution: Name?, tests: [Test]) -> Int {
+  claim result
+    == if solution is some(name) { catches_of(name, group, tests) } else { size_of(group, tests) }
+
   name = solution else return tests.count(test => test.belongs_to(group))
   tests.count(test => is_caught(name, test) and test.belongs_to(group))
 }
@@ -23,6 +26,17 @@ fn shortfall(group: Group, solution: Name?, tests: [Test]) -> Shortfall? {
 // What each group counts, in order. The database may sort names in another way, and a change adds
 // solutions at the end.
 fn counted(solutions: [Solution]) -> List<Name?> {
+  claim result.has(none)
+  claim every solution in solutions {
+    if solution.is_known_wrong() { result.has(solution.name) }
+  }
+
+  claim every subject in result {
+    if subject is some(name) {
+      any solution in solutions { solution.name == name and solution.is_known_wrong() }
+    }
+  }
+
   names =
     solutions.filter(solution => solution.is_known_wrong()).map(solution => copy solution.name)
   [none] + names.sorted().map(name => some(copy name))
@@ -54,9 +68,11 @@ pub fn breaches(
 
 // ## Terms for claims
 
-spec fn size_of(group: Group, tests: [Test]) -> Int { tests.count(test => test.belongs_to(group)) }
+pub spec fn size_of(group: Group, tests: [Test]) -> Int {
+  tests.count(test => test.belongs_to(group))
+}
 
-spec fn catches_of(solution: Name, group: Group, tests: [Test]) -> Int {
+pub spec fn catches_of(solution: Name, group: Group, tests: [Test]) -> Int {
   tests.count(test => {
     test.belongs_to(group)
       and test.results.get(solution) is some(verdict)

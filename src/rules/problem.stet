@@ -1,5 +1,5 @@
 // One problem's test set, and every way in which it can change.
-part proofs/deletions, proofs/refilings
+part proofs/deletions, proofs/partial_deletions, proofs/refilings
 
 import json { Json }
 import ./filing { Amount, Group, Pin, Sizes, Test, bytes_measure }
@@ -482,7 +482,7 @@ pub fn Problem.delete_tests(edit self, numbers: Set<Int>) {
 
   // Just the tests that were named go, or else none does.
   claim if succeeds {
-    @tests == (old @tests).filter(test => not numbers.has(test.number))
+    identical(@tests, (old @tests).filter(test => not numbers.has(test.number)))
   }
 
   claim if fails { identical(self, old self) }

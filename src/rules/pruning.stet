@@ -3,7 +3,7 @@ import ./filing { Amount, Group, Pin, Sizes, Test }
 import ./guards
 import ./margins
 import ./names { Name }
-import ./problem { Problem }
+import ./problem { Problem, any_few_can_go, gains_are_openings }
 import ./scoring { is_caught, outcome }
 
 // Something that a test does for a group. The group has to keep one test that does it.
@@ -30,8 +30,21 @@ pub fn advise(problem: Problem) -> Advice {
     spans(group, problem.tests.filter(test => not result.can_go.has(test.number)), problem.tests)
   }
 
+  // Nothing refuses their deletion, all together or any few of them.
+  claim every few: Set<Int> {
+    if result.can_go.has_all(few) { problem.can_delete(few) }
+  }
+
   advice = choose(problem)
   if not is_as_strong(problem, advice.can_go) { panic("the suggested tests would weaken the set") }
+  proof gains_are_openings(problem, advice.can_go)
+  prove problem.can_delete(advice.can_go)
+  prove every few: Set<Int> {
+    if advice.can_go.has_all(few) { problem.can_delete(few) }
+  } by {
+    any_few_can_go(problem, advice.can_go, few)
+  }
+
   advice
 }
 
@@ -95,6 +108,10 @@ fn widen(edit ranges: Map<Name, (Int, Int)>, sizes: Sizes) {
 // Drops one test at a time, beginning with those that catch the fewest solutions, and among those
 // with the ones that take the most room.
 fn choose(problem: Problem) -> Advice {
+  claim every number in result.can_go {
+    any test in problem.tests { test.number == number }
+  }
+
   var rosters = problem.groups.map(group => Roster.new(problem, group))
   var advice = Advice { can_go: Set(), must_stay: Map() }
   order = problem.tests.map(test => {
