@@ -495,26 +495,8 @@ pub fn Problem.delete_tests(edit self, numbers: Set<Int>) {
 
   kept = @tests.filter(test => not numbers.has(test.number))
   openings = guards.openings(@solutions, @groups, deleted, kept)
-  prove every solution in @solutions {
-    every at in 0..@groups.size {
-      if solution.is_known_wrong() and guards.opens(solution.name, @groups[at], deleted, kept) {
-        could_gain(self, numbers)
-      }
-    }
-  } by {
-    opening_is_a_gain(self, numbers, solution, at)
-  }
-
+  proof gains_are_openings(self, numbers)
   if not openings.is_empty() { fail Refusal.unguarded(openings) }
-  prove every solution in @solutions {
-    every failed: List<Int> {
-      if solution.is_known_wrong() and is_possible(failed, solution.name, @tests) {
-        judged(failed, @groups, kept) <= judged(failed, @groups, @tests)
-      }
-    }
-  } by {
-    no_opening_is_no_gain(self, numbers, solution.name, failed)
-  }
 
   shortfalls = margins.breaches(@solutions, @groups, @tests, kept)
   if not shortfalls.is_empty() { fail Refusal.below_margin(shortfalls) }

@@ -59,3 +59,46 @@ spec fn is_worst(solution: Name, gone: Set<Int>, test: Test) -> Bool {
   scoring.is_caught(solution, test)
     or (gone.has(test.number) and not scoring.passes(solution, test))
 }
+
+spec fn Problem.kept(self, gone: Set<Int>) -> List<Test> {
+  @tests.filter(test => not gone.has(test.number))
+}
+
+spec fn opens_a_group(problem: Problem, gone: Set<Int>) -> Bool {
+  deleted = problem.tests.filter(test => gone.has(test.number))
+  any solution in problem.solutions {
+    any group in problem.groups {
+      solution.is_known_wrong() and guards.opens(solution.name, group, deleted, problem.kept(gone))
+    }
+  }
+}
+
+// So the guard can be reasoned about group by group, with no scores.
+pub proof fn gains_are_openings(problem: Problem, gone: Set<Int>) {
+  claim could_gain(problem, gone) == opens_a_group(problem, gone)
+
+  deleted = problem.tests.filter(test => gone.has(test.number))
+  kept = problem.kept(gone)
+  prove every solution in problem.solutions {
+    every at in 0..problem.groups.size {
+      if solution.is_known_wrong()
+          and guards.opens(solution.name, problem.groups[at], deleted, kept) {
+        could_gain(problem, gone)
+      }
+    }
+  } by {
+    opening_is_a_gain(problem, gone, solution, at)
+  }
+
+  prove every solution in problem.solutions {
+    every failed: List<Int> {
+      if not opens_a_group(problem, gone)
+          and solution.is_known_wrong()
+          and is_possible(failed, solution.name, problem.tests) {
+        judged(failed, problem.groups, kept) <= judged(failed, problem.groups, problem.tests)
+      }
+    }
+  } by {
+    no_opening_is_no_gain(problem, gone, solution.name, failed)
+  }
+}
