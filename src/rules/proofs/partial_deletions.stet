@@ -40,7 +40,6 @@ pub proof fn any_few_can_go(problem: Problem, gone: Set<Int>, few: Set<Int>) {
   claim problem.can_delete(few)
 
   gains_are_openings(problem, gone)
-  gains_are_openings(problem, few)
   deleted = problem.tests.filter(test => few.has(test.number))
   prove every solution in problem.solutions {
     every group in problem.groups {
