@@ -3,13 +3,16 @@
 An HTTP service, on Postgres, for the coaches of a programming olympiad team. It files each problem's
 tests into scoring groups by their sizes, and scores sample solutions from the results that coaches
 enter. It merges collections of tests, suggests tests that can go, and refuses a deletion that could
-give a known wrong solution points. It doesn't run solutions. NOTES.md has the finer rules.
+give a known wrong solution points. Coaches pin the tests that must stay, and give groups a margin of
+tests to keep in reserve. It doesn't run solutions. NOTES.md has the finer rules.
 
 ## Running it
 
 `stet release` builds the server in out/. It needs `DATABASE_URL`, which names a database on Postgres 14
 or later, and `ADMIN_TOKEN`, a secret of at least 16 bytes. It makes its own tables, and listens on
 `HOST` and `PORT` (127.0.0.1:8080). To reach it by a domain name, list that in `HOSTS`.
+A build from before pins and margins would ignore them, so it won't start on a database that this one has
+opened. Stop any that's running before you upgrade.
 
 With the server running, this sets up a problem whose brute force solution should earn 30 points:
 
@@ -47,6 +50,23 @@ held=$(call POST /problems/1/merges '{"source":2}')    # 409, with the conflicts
 call POST /problems/1/merges "$(echo "$held" | jq '{source: 2, review: {keep_ours: .conflicts}}')"
 ```
 
+This pins the statement's sample, and has the group full keep three tests, two of which catch brute:
+
+```sh
+call PUT /problems/1/tests/1/pin '{"reason":"Sample in the statement"}'
+call DELETE /problems/1/tests/1     # 409: it's pinned.
+
+call PUT /problems/1/groups '{"groups":[
+  {"name":"small","points":30,"limits":[{"measure":"n","max":10}]},
+  {"name":"full","points":70,"limits":[{"measure":"n","max":1000}],"min_tests":3,"min_catches":2}]}'
+# That warns that full has only two tests, and one catch. Test 1 counts in both small and full.
+call POST /problems/1/tests '{"name":"n700","input":"700","sizes":{"n":700}}'
+call PATCH /problems/1/solutions/brute/results '{"results":[{"test":4,"verdict":"time_limit"}]}'
+
+call GET /problems/1/suggestions    # Test 4 stays, for the margin.
+call DELETE /problems/1/tests/4     # 409: full would be left under both of its margins.
+```
+
 ## Routes
 
 Every route but `GET /healthz` needs a bearer token. All coaches see all problems. The coach who creates
@@ -60,12 +80,14 @@ a problem is its author, and an admin may do whatever an author may. `P` stands 
 | `GET /problems` | coach | A page of `items`. Pass its `next` as `?after=` |
 | `GET P` | coach | Groups and their tests, solutions and their scores, and warnings |
 | `DELETE P` | author | |
-| `PUT P/groups` | author | All of the `groups`: `name`, `points`, and `limits` of `measure`, `min`, `max` |
+| `PUT P/groups` | author | All of the `groups`: `name`, `points`, `min_tests`, `min_catches`, and `limits` of `measure`, `min`, `max` |
 | `POST P/tests` | coach | `name`, `input`, `sizes`. An input that the problem has already is refused |
-| `GET P/tests` | coach | Each test's sizes, groups and results |
+| `GET P/tests` | coach | Each test's sizes, groups and results, and its `pin` if it has one |
 | `GET P/tests/:number/input` | coach | The input itself |
 | `PUT P/tests/:number/sizes` | coach | `sizes` |
 | `PUT P/tests/:number/groups` | coach | The `groups` to have it in, of those whose limits it satisfies |
+| `PUT P/tests/:number/pin` | coach | A `reason` of 1 to 200 characters, with no control character. It replaces any earlier one |
+| `DELETE P/tests/:number/pin` | author | Succeeds even if the test has no pin |
 | `DELETE P/tests/:number` | author | |
 | `POST P/deletions` | author | `tests`, a list of numbers. All of them go, or none |
 | `POST P/solutions` | coach | `name`, `expected`, and a `kind` of `correct`, `wrong` or `slow` |
@@ -82,12 +104,23 @@ a problem is its author, and an admin may do whatever an author may. `P` stands 
 - **A solution earns a group's points** if it passes all of the group's tests. A score has a `least` and
   a `most`, which differ while results are missing. A correct solution is expected to earn 100.
 - **A change to a problem's contents replies with a report** of what was `added`, `deleted`, `refiled`
-  and `rescored`. Its `warnings` list empty groups, tests in no group, and solutions that are off their
-  expected score. Add `?dry_run=true` to see the report and save nothing.
+  and `rescored`. Its `warnings` list empty groups, tests in no group, solutions that are off their
+  expected score, and `shortfalls`. Add `?dry_run=true` to see the report and save nothing.
 - **A write is refused** if it has an unknown name in its query, or a body that it doesn't take. Making
   an account, a token or a problem has no dry run, and takes no query.
 - **A refusal** has an `error` in words, and a `code` if one of the problem's rules refused it. If that's
-  over scores or conflicts, it also has `reasons`, and the same facts as data.
+  over scores, pins, margins or conflicts, it also has `reasons`, and the same facts as data.
+- **A pinned test** can't be deleted, though it can be refiled. A merge brings the source's pins along, to
+  new and identical tests alike. Where both are pinned, our reason stays.
+- **Margins** are from 0 to 500, and are 0 if they're left out when the groups are set. A merge keeps ours.
+  `min_tests` is how many tests a group should hold, and `min_catches` is how many of them should have a
+  recorded failure of each wrong or slow solution. A group's count includes the tests that it shares with
+  smaller groups, so small tests alone can meet a larger group's margin.
+- **A shortfall** is a count that's under its margin. It has the `group`, the `solution` unless it's the
+  count of tests, the margin as `wanted`, and the count as `has`. Only a deletion is refused over one, if it
+  lowers that count. Warnings leave out a solution that the group doesn't catch at all.
+- **A deletion's refusals** come in this order: `no_such_test`, `pinned` with its `tests`,
+  `wrong_solution_gains`, and `below_margin` with its `shortfalls`. `allow_gains` overrules none of them.
 - **A change of groups, sizes or filing** is refused if it would raise a wrong or slow solution above its
   expected score, or if a test that leaves a group has a missing result that could hide such a rise.
   One that's expected to earn 100 is judged as if that were 0, so it may not rise until the author revises
@@ -96,7 +129,8 @@ a problem is its author, and an admin may do whatever an author may. `P` stands 
 - **Sizes that a review takes from the source** get the same guard. It compares the merge as reviewed with
   the same merge keeping our side in every conflict about a size, so a refusal shows those two scores.
 - **Suggestions** leave each group a test that catches each solution that it catches now, and its
-  smallest and largest test by each size. They only know the solutions that you've entered.
+  smallest and largest test by each size. They keep the pins and margins too, and a pinned test counts
+  toward all that its groups need. They only know the solutions that you've entered.
 - **Quotas.** A problem has up to 500 tests, 50 solutions, 20 groups and 256 MiB of input. A test has up
   to 16 MiB and 8 sizes, and a group up to 8 limits. A name has up to 64 letters, digits or any of `._-`.
   A new test's JSON has up to 33 MiB, so send a large input as UTF-8, and not as `\u` escapes.
@@ -111,9 +145,12 @@ These are proved of the functions in src/rules/, for every problem:
   number that was given out before.
 - **Scores.** A score's range holds the true score, whatever the missing results are. It's one number once
   every result is in and no group is empty.
-- **Deletions.** A deletion of tests that exist is refused exactly if a wrong or slow solution would gain
-  points, for some outcome of its missing results. It removes just the tests that it names, and no other
-  change removes any.
+- **Deletions.** A deletion of tests that exist is refused exactly if one is pinned, if a wrong or slow
+  solution would gain points for some outcome of its missing results, or if it would lower a group's tests
+  or catches and leave them under its margin. It removes just the tests that it names, and no other change
+  removes any. If tests can be deleted together, so can any few of them, and then the rest.
+- **Pins.** No change but unpinning a test removes its pin, and none removes a pinned test. Pinning and
+  unpinning change nothing else.
 - **Refiling.** Unless the author overrules it, no change of groups, sizes or filing raises either end of a
   wrong or slow solution's range to above its expected score. Nor does one raise its true score above
   that, whatever the missing results are, provided that the groups keep their names, order and points.
@@ -124,16 +161,18 @@ These are proved of the functions in src/rules/, for every problem:
   size, between two tests with the same SHA-256, and no solution is correct in one problem but wrong or
   slow in the other. Apart from the quotas, only the guard on refiling can then refuse it, and only if it
   takes a disputed size. The merged problem has the tests and solutions of both and no others, with every
-  result and size that the review didn't decide against. Unless the review takes the source's side
-  somewhere, no test leaves a group, and the top of no score's range rises.
+  result and size that the review didn't decide against. It has our groups and margins, and the pins of
+  both, with our reason where both have one. Unless the review takes the source's side somewhere, no test
+  leaves a group, and the top of no score's range rises.
 - **The rest stays as it was.** Each change alters only what it's about, and a refused one alters nothing.
   So correcting a test's sizes doesn't put it back in a group that a coach took it out of.
 
 These are proved of every route, including any that's added later:
 - A dry run saves no change to a problem.
 - No problem is saved with a reused test number, or over its quotas of tests, solutions, sizes and bytes.
-- Only a problem's author or an admin removes it, merges into it, changes its groups, deletes a test,
-  revises or removes a solution, or overrules the guard on refiling.
+- Only a problem's author or an admin removes it, merges into it, changes its groups or margins, deletes or
+  unpins a test, revises or removes a solution, or overrules the guard on refiling.
+- A problem is only saved without one of its pinned tests, or its pin, if the request unpinned a test.
 
 The proofs stop at src/store.stet, since they can't see what a SQL statement does. They also trust sign-in
 to say who is calling, and the library to read the request.
@@ -141,20 +180,22 @@ to say who is calling, and the library to read the request.
 These are checked at run time:
 - Each time that a problem is loaded: its points total 100, its names, numbers and SHA-256s are distinct,
   and its numbers are below the next one. The proofs start from those facts.
-- On every call for suggestions: the guard would let them be deleted, and that would empty no group, change
-  no score, and leave each group its smallest and largest value of every size, including `bytes`.
+- On every call for suggestions: no pin, margin or guard would refuse their deletion, and it would empty no
+  group, change no score, and leave each group its smallest and largest value of every size, including
+  `bytes`. Given that check, it's proved that any few of them can be deleted too.
 
 The rest is only tested:
 - That a score's range is no wider than it has to be, that a refiling is only refused over a gain as
-  NOTES.md says, and that suggestions miss no further test that could go. All are compared with a
-  brute-force model.
+  NOTES.md says, and that suggestions miss no further test that could go. Also which refusal a deletion
+  gets, and the pins and shortfalls that are listed. All are compared with a brute-force model.
 - For each route that changes a problem: its dry run replies as the change does, a refusal saves nothing,
   no other problem is touched, strangers are refused, and those who may use it can. A test fails if such
   a route is missing from their list.
 - That a misspelled dry run is refused, as is one for a write that has none.
 - That a route passes on what it was sent, its reports and explanations, accounts, and hashing an input.
-- Changes made at once. A deletion is raced against results, limits, filing, sizes, a new solution and
-  another deletion, and a merge against changes to its target and its source. Each pair has to end as it
-  would in turn.
-- Saving and loading, including the next test number, lost replies and crashes. test/largest.py sends the
-  built server the largest problem that the quotas allow, and bodies that hold millions of entries.
+- Changes made at once. A deletion is raced against results, limits, margins, filing, sizes, a pin, a new
+  solution and another deletion, and a merge against changes to its target and its source. Each pair has to
+  end as it would in turn.
+- Saving and loading, including the next test number, problems from before pins and margins, lost replies
+  and crashes. test/largest.py sends the built server the largest problem that the quotas allow, and bodies
+  that hold millions of entries.
