@@ -1,5 +1,12 @@
 # Notes
 
+## Open questions
+- When converting a pinned test would make it one with its LF twin, should the pin move to the twin? Rule 13
+  says that a pinned test stays, so for now that's refused until the author unpins the copy.
+- Should converting be refused if the twin passes a wrong solution that has no result on the copy? Deleting
+  that copy can be. For now it's allowed, since converting takes a result to hold for either kind of line
+  end. So the bottom of a range can rise, as when the missing result is recorded.
+
 ## Rules that must always hold
 1. A test is only ever in groups whose limits it satisfies.
 2. A problem's groups are always worth one hundred points in all.
@@ -19,6 +26,8 @@
 14. No deletion of tests lowers a group's tests or catches to below its margin.
 15. Deleting the suggested tests, all together or any few of them, is never refused while the problem is
     otherwise unchanged.
+16. Converting changes nothing in an input but its line ends, and leaves no CRLF in it.
+17. The length and SHA-256 that are shown for a test are always those of the input that it downloads as.
 
 ## Other rules
 - One server is for one team. Its coaches are trusted, so there's no limit on the number of problems.
@@ -59,6 +68,14 @@
 - A merge brings a source's pin each time, so it pins a test again that we've unpinned since the last.
 - Shortfalls order solutions by the bytes of their names, so `Z` comes before `a`.
 - A test's reason for staying names a margin only if nothing else keeps it.
+- Converting a test is a refiling by its new length, so it has that guard, and takes `allow_gains`.
+- When converting makes two tests one, rules 3, 4, 13 and 14 hold for the copy, whatever `allow_gains` says.
+  The call has no review, so a coach first corrects any result or size on which the two differ.
+- The twin that stays keeps its own pin, and stays out of just the groups that a coach took it out of.
+- The twin stands in for the copy in each group that it ends up in, even if neither has a result. Margins
+  compare the counts before the call with those after it, so a catch that moves to the twin isn't lost.
+- If the copy's sizes bring the twin into a group, that's guarded as a refiling. The results of both tests
+  count on both sides of it.
 - A request that's under way when its token is replaced may still finish.
 - `GET /healthz` doesn't ask the database.
 - An `idempotency-key` header is ignored. A repeated write sets the same values again or is refused,
