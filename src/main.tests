@@ -1222,6 +1222,145 @@ test "a problem that was saved before there were pins and margins has none" {
   })
 }
 
+// ## Unix line ends
+
+fn add_input(coach: TestClient, problem: Str, input: Str, sizes: Str = `{}`) -> Reply {
+  body = `{"name":"new","sizes":` + sizes + `,"input":` + json.quote(input) + "}"
+  coach.post("{problem}/tests", body)
+}
+
+// Only test 3 has a CRLF. Tests 2 and 3 catch brute, which should earn 30.
+fn add_crlf_sums(author: TestClient) -> Text {
+  sums = add_problem(author)
+  expect author.put("{sums}/groups", bounded_groups()).status() == 200
+  for (n, line_end) in [(5, "\n"), (500, "\n"), (900, "\r\n")] {
+    body = json.object().text("name", "n{n}").text("input", "{n}{line_end}")
+    _ = author.post("{sums}/tests", body.object("sizes", json.object().int("n", n)).finish())
+  }
+
+  _ = add_solution(author, sums, "brute", "slow", 30)
+  results = [(1, "accepted"), (2, "time_limit"), (3, "time_limit")]
+  expect record(author, sums, "brute", results).status() == 200
+  sums
+}
+
+fn conversion(number: Int) -> Write { write("POST", "/tests/{number}/unix_lines") }
+
+fn tests_of(problem: Str) -> List<TestView> {
+  json.decode<TestList>(admin().get("{problem}/tests").body).tests
+}
+
+// Downloads each test's input, and checks the length and the SHA-256 that it's listed with.
+fn inputs_of(problem: Str) -> List<Text> {
+  tests_of(problem).map(test => {
+    input = admin().get("{problem}/tests/{test.number}/input")
+    expect input.status() == 200 and test.bytes == input.bytes().size
+    expect test.sha256 == codec.hex(sha256.sha256(input.bytes()))
+    copy input.body
+  })
+}
+
+fn reports_nothing(reply: Reply) -> Bool {
+  reply.status() == 200
+    and ["added", "deleted", "refiled", "rescored"].all(list => reply.json_at(list) == "[]")
+}
+
+test "a converted test has a new input, length and SHA-256, and keeps all the rest" {
+  with_server(() => {
+    ann = add_coach("ann")
+    sums = add_crlf_sums(ann)
+    _ = pin(ann, sums, 3, "largest")
+    var expected = tests_of(sums)
+    expected[2].bytes = 4
+    expected[2].sha256 = codec.hex(sha256.sha256("900\n"))
+
+    expect reports_nothing(rehearse(ann, conversion(3))) and tests_of(sums) == expected
+    kill()
+    start([])
+    rows = test_db.read_rows()
+    expect inputs_of(sums) == ["5\n", "500\n", "900\n"] and tests_of(sums) == expected
+
+    for number in [3, 1] { expect reports_nothing(conversion(number).send(ann)) }
+    expect test_db.read_rows() == rows
+  })
+}
+
+test "once a test is converted, its new input is taken and its old one is free" {
+  with_server(() => {
+    sums = add_crlf_sums(admin())
+    _ = conversion(3).send(admin())
+    refused = add_input(admin(), sums, "900\n")
+    expect refused.status() == 409 and refused.text_at("code") == "identical_test"
+
+    added = add_input(admin(), sums, "900\r\n")
+    expect added.status() == 201 and added.json_at("added") == "[4]"
+    expect inputs_of(sums) == ["5\n", "500\n", "900\n", "900\r\n"]
+  })
+}
+
+test "converting leaves other carriage returns, spaces, blank lines and an empty input alone" {
+  with_server(() => {
+    sums = add_crlf_sums(admin())
+    for input in ["a\r\r\nb\rc \r\n\r\né\r", ""] { _ = add_input(admin(), sums, input) }
+    for number in [4, 5] { expect conversion(number).send(admin()).status() == 200 }
+    expect inputs_of(sums)[3..] == ["a\nb\rc \n\né\r", ""] and tests_of(sums)[3].bytes == 11
+  })
+}
+
+test "a converted test is filed by its new length" {
+  with_server(() => {
+    sums = add_crlf_sums(admin())
+    tiny = `{"name":"tiny","points":0,"limits":[{"measure":"bytes","max":4}]}`
+    _ = admin().put("{sums}/groups", bounded_groups().trim_suffix("]}") + ",{tiny}]}")
+    expect admin().get(sums).json_at("groups.2.tests") == "[1,2]"
+    expect conversion(3).send(admin()).json_at("refiled")
+      == `[{"test":3,"joined":["tiny"],"left":[]}]`
+  })
+}
+
+// The group full only takes inputs of at least 5 bytes, which here are those that have a CRLF.
+fn groups_by_length() -> Text {
+  two_groups().replace("70", `70,"limits":[{"measure":"bytes","min":5}]`)
+}
+
+test "a length that would let a wrong solution earn too much takes the author's say-so" {
+  with_server(() => {
+    sums = add_crlf_sums(admin())
+    expect admin().put("{sums}/groups", groups_by_length()).status() == 200
+    refused = rehearse(admin(), conversion(3))
+    expect refused.status() == 409 and refused.text_at("code") == "wrong_solution_gains"
+    expect refused.text_at("reasons.0")
+      == "brute would go from 30 to between 30 and 100, and should earn 30."
+
+    expect rehearse(admin(), conversion(3), allow_gains: true).json_at("refiled.0.left")
+      == `["full"]`
+    expect inputs_of(sums)[2] == "900\n"
+  })
+}
+
+test "only the author or an admin converts a test, and it has to exist" {
+  with_server(() => {
+    sums = add_crlf_sums(add_coach("ann"))
+    bo = add_coach("bo")
+    for number in [3, 1, 9] { expect conversion(number).send(bo).status() == 403 }
+    expect inputs_of(sums)[2] == "900\r\n"
+    expect conversion(9).send(admin()).status() == 404
+    expect conversion(3).send(admin()).status() == 200
+  })
+}
+
+test "a merge takes inputs byte for byte, so it finds a twin once the source is converted" {
+  with_server(() => {
+    (sums, source) = (add_crlf_sums(admin()), add_problem(admin(), "Source"))
+    for n in [5, 700] { _ = add_input(admin(), source, "{n}\r\n", `{"n":` + "{n}}") }
+    expect admin().post("{sums}/merges?dry_run=true", `{"source":2}`).json_at("added") == "[4,5]"
+
+    for number in [1, 2] { _ = admin().post("{source}/tests/{number}/unix_lines", "") }
+    expect merge(admin(), sums, source).json_at("added") == "[4]"
+    expect inputs_of(sums) == ["5\n", "500\n", "900\r\n", "700\n"]
+  })
+}
+
 // ## Every route that changes a problem
 
 // A request to one of these routes, whose answer after `set_up_writes` is known.
@@ -1242,13 +1381,14 @@ fn Write.is_for(self, method: Str, pattern: Str) -> Bool {
     and every at in 0..parts.size { wanted[at].starts_with(":") or wanted[at] == parts[at] }
 }
 
-// Ann has Sums, where only test 1 catches greedy and test 4 is pinned, and Bo has Rival.
+// Ann has Sums, where only test 1 catches greedy, and test 4 is pinned and has a CRLF. Bo has
+// Rival.
 fn set_up_writes() -> (TestClient, TestClient) {
   (ann, bo) = (add_coach("ann"), add_coach("bo"))
   (sums, _) = (add_sums(ann), add_rival(bo))
   _ = add_solution(ann, sums, "greedy", "wrong", 0)
   _ = record(ann, sums, "greedy", [(1, "wrong_answer"), (2, "accepted"), (3, "accepted")])
-  _ = add_test(ann, sums, "n60", 60)
+  _ = add_input(ann, sums, "n60\r\n", `{"n":60}`)
   for name in ["brute", "greedy"] { _ = record(ann, sums, name, [(4, "accepted")]) }
   _ = pin(ann, sums, 4, "Sample")
   (ann, bo)
@@ -1276,6 +1416,7 @@ fn author_writes() -> List<Write> {
     write("PUT", "/groups", two_groups(50)),
     write("DELETE", "/tests/2"),
     write("DELETE", "/tests/4/pin"),
+    conversion(4),
     write("POST", "/deletions", `{"tests":[3]}`),
     write("PUT", "/solutions/brute", `{"kind":"wrong","expected":0}`),
     write("DELETE", "/solutions/brute"),
@@ -1305,6 +1446,7 @@ fn refused_writes() -> List<(Write, Text)> {
     (write("PUT", "/tests/2/groups", `{"groups":["small"]}`), "outside_limit"),
     (write("PUT", "/tests/9/pin", `{"reason":"Sample"}`), "no_such_test"),
     (write("DELETE", "/tests/9/pin"), "no_such_test"),
+    (conversion(9), "no_such_test"),
     (write("DELETE", "/tests/4"), "pinned"),
     (write("POST", "/deletions", `{"tests":[1,4]}`), "pinned"),
     (write("POST", "/deletions", `{"tests":[4,9]}`), "no_such_test"),

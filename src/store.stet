@@ -225,9 +225,18 @@ fn save_tests(edit tx: Tx, id: Int, before: [Test], after: [Test]) {
   }
 
   changed = after.map(test => test_row(id, test)).filter(row => saved.get(row.number) != row)
+
+  // An input's row refers to its test by the digest, so it has to go before that can change.
+  for row in changed {
+    if saved.get(row.number) is some(was) and was.digest != row.digest {
+      tx.execute("delete from {Inputs.rows()} where problem_id = {id} and digest = {was.digest}")
+    }
+  }
+
   _ = tx.insert_all(Tests.rows(), changed, on_conflict: """
     (problem_id, number) do update
-    set sizes = excluded.sizes, kept_out_of = excluded.kept_out_of, pin = excluded.pin
+    set digest = excluded.digest, bytes = excluded.bytes, sizes = excluded.sizes,
+      kept_out_of = excluded.kept_out_of, pin = excluded.pin
     """)
 }
 
@@ -264,7 +273,7 @@ fn save_results(edit tx: Tx, id: Int, before: [Test], after: [Test]) {
     """)
 }
 
-// Call this in the transaction that saved the test. The input is deleted along with it.
+// Call this in the transaction that saved a new test or digest. The input is deleted with its test.
 pub fn save_input(edit tx: Tx, id: Int, digest: Str, content: [u8]) {
   tx.execute("""
     insert into {Inputs.rows()} (problem_id, digest, content) values ({id}, {digest}, {content})

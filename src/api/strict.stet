@@ -31,7 +31,8 @@ fn check_write(request: http.Request, pattern: Str) {
     error.check(query.is_empty(), "This takes no query, and has no dry run.", code: "unknown_name")
   }
 
-  if request.method == "DELETE" or pattern == "/accounts/:id/token" {
+  if request.method == "DELETE"
+      or pattern is "/accounts/:id/token" | "/problems/:id/tests/:number/unix_lines" {
     error.check(not request.has_body(), "This takes no body.", code: "unread_body")
   }
 }

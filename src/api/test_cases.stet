@@ -7,9 +7,11 @@ import server/http { Created }
 import server/verbs { Verbs }
 import /src/access { Coach }
 import /src/rules/filing { Pin, Sizes }
+import /src/rules/line_ends
 import /src/rules/names { Name }
 import /src/store
 import ./changes { Mode }
+import ./refusals
 import ./views { Report, TestView }
 
 pub fn add_routes(edit router: http.Router<Text>) {
@@ -19,6 +21,7 @@ pub fn add_routes(edit router: http.Router<Text>) {
   router.change("PUT /problems/:id/tests/:number/groups", file_by_hand)
   router.change("PUT /problems/:id/tests/:number/pin", pin)
   router.change("DELETE /problems/:id/tests/:number/pin", unpin)
+  router.change("POST /problems/:id/tests/:number/unix_lines", convert)
   router.change("DELETE /problems/:id/tests/:number", delete_one)
   router.change("POST /problems/:id/deletions", delete_many)
 
@@ -86,6 +89,23 @@ fn pin(coach: Coach, edit tx: Tx, id: Int, number: Int, mode: Mode, new: NewPin)
 
 fn unpin(coach: Coach, edit tx: Tx, id: Int, number: Int, mode: Mode) -> Report {
   changes.apply(edit tx, coach, :author, id, mode, problem => problem.unpin(number))
+}
+
+fn convert(coach: Coach, edit tx: Tx, id: Int, number: Int, mode: Mode) -> Report {
+  // The input is read under the lock, and only once the caller and the number have been checked.
+  locked = store.lock(edit tx, id)
+  access.check_right(coach, :author, locked.heading.author_id)
+  _ = locked.problem.position_of(number) catch refused { fail refusals.explain(refused) }
+
+  input = line_ends.to_unix(store.input(edit tx, id, number))
+  digest = codec.hex(sha256.sha256(input))
+  report = changes.apply_to(edit tx, coach, :author, locked, mode, problem => {
+    problem.convert(number, digest, input.size, mode.allow_gains)
+  })
+
+  is_new = not locked.problem.tests.any(test => test.digest == digest)
+  if is_new and not mode.dry_run { store.save_input(edit tx, id, digest, input) }
+  report
 }
 
 fn delete_one(coach: Coach, edit tx: Tx, id: Int, number: Int, mode: Mode) -> Report {

@@ -317,7 +317,7 @@ spec fn changes_only(number: Int, before: Problem, after: Problem) -> Bool {
     and every at, test in before.tests { test.number == number or identical(after.tests[at], test) }
 }
 
-fn Problem.position_of(self, number: Int) -> Int {
+pub fn Problem.position_of(self, number: Int) -> Int {
   @tests.find_where(test => test.number == number) else fail Refusal.no_such_test(number)
 }
 
@@ -502,6 +502,20 @@ pub fn Problem.delete_tests(edit self, numbers: Set<Int>) {
   if not shortfalls.is_empty() { fail Refusal.below_margin(shortfalls) }
 
   @tests = kept
+}
+
+// Gives a test the digest and length that its input has with Unix line ends.
+pub fn Problem.convert(edit self, number: Int, digest: Str, bytes: Amount, allow_gains: Bool) {
+  at = @position_of(number)
+  if @tests[at].digest == digest { return }
+  if @tests.first_where(test => test.digest == digest) is some(twin) {
+    fail Refusal.identical_to(twin.number)
+  }
+
+  var tests = copy @tests
+  tests[at].digest = digest
+  tests[at].bytes = bytes
+  @refile(Problem { ..self, tests }, allow_gains)
 }
 
 // ## Solutions
