@@ -1361,6 +1361,170 @@ test "a merge takes inputs byte for byte, so it finds a twin once the source is 
   })
 }
 
+// ## Converting a test that has a twin
+
+test "a converted copy is deleted, and its twin gains its results and sizes" {
+  with_server(() => {
+    sums = add_crlf_sums(admin())
+    _ = add_input(admin(), sums, "500\r\n", `{"n":500,"m":7}`)
+    _ = record(admin(), sums, "brute", [(4, "time_limit")])
+    _ = add_solution(admin(), sums, "greedy", "wrong", 30)
+    _ = record(admin(), sums, "greedy", [(1, "accepted"), (3, "accepted"), (4, "wrong_answer")])
+
+    converted = rehearse(admin(), conversion(4))
+    expect converted.status() == 200 and converted.json_at("deleted") == "[4]"
+    twin = tests_of(sums)[1]
+    expect twin.number == 2 and twin.name == "n500"
+    expect twin.sizes == Map.of_pairs([("n", 500), ("m", 7)])
+    expect twin.results == Map.of_pairs([("brute", Verdict.time_limit), ("greedy", :wrong_answer)])
+    for at in 0..2 {
+      expect admin().get(sums).json_at("solutions.{at}.score") == scored(30, 30)
+    }
+
+    expect admin().get("{sums}/tests/4/input").status() == 404
+    expect add_input(admin(), sums, "500\r\n").json_at("added") == "[5]"
+    expect inputs_of(sums) == ["5\n", "500\n", "900\r\n", "500\r\n"]
+  })
+}
+
+test "the test that had LF all along stays, even if it's the newer one" {
+  with_server(() => {
+    sums = add_crlf_sums(admin())
+    _ = add_input(admin(), sums, "900\n", `{"n":900}`)
+    dry = conversion(3).send(admin(), "?dry_run=true")
+    expect dry.status() == 200 and dry.json_at("deleted") == "[3]"
+    expect inputs_of(sums) == ["5\n", "500\n", "900\r\n", "900\n"]
+
+    expect conversion(3).send(admin()).body == dry.body.replace(`"dry_run":true`, `"dry_run":false`)
+    twin = tests_of(sums)[2]
+    expect twin.number == 4 and twin.results["brute"] == :time_limit
+    expect inputs_of(sums) == ["5\n", "500\n", "900\n"]
+  })
+}
+
+// Sums, with a test 4 that has LF where test 3 has CRLF. It has no result.
+fn add_twin_sums(author: TestClient) -> Text {
+  sums = add_crlf_sums(author)
+  expect add_input(author, sums, "900\n", `{"n":900}`).status() == 201
+  sums
+}
+
+// Converting test 3 is refused in the same words with and without `allow_gains`.
+fn firm_refusal(code: Str) -> Reply {
+  refused = rehearse(admin(), conversion(3))
+  expect refused.status() == 409 and refused.text_at("code") == code
+  expect conversion(3).send(admin(), "?allow_gains=true").body == refused.body
+  refused
+}
+
+test "a copy that disagrees with its twin isn't converted until one of them is corrected" {
+  with_server(() => {
+    sums = add_twin_sums(admin())
+    _ = record(admin(), sums, "brute", [(4, "wrong_answer")])
+    _ = admin().put("{sums}/tests/4/sizes", `{"sizes":{"n":901}}`)
+    refused = firm_refusal("needs_review")
+    expect refused.text_at("reasons.0")
+      == "brute has wrong_answer on test 4, but time_limit on test 3."
+    expect refused.text_at("reasons.1") == "n is 901 in test 4, but 900 in test 3."
+    expect refused.int_at("conflicts.0.test") == 4
+      and refused.int_at("conflicts.0.source_test") == 3
+
+    _ = record(admin(), sums, "brute", [(4, "time_limit")])
+    expect firm_refusal("needs_review").int_at("conflicts.size") == 1
+    _ = admin().put("{sums}/tests/4/sizes", `{"sizes":{"n":900}}`)
+    expect conversion(3).send(admin()).json_at("deleted") == "[3]"
+  })
+}
+
+test "a pinned copy stays until it's unpinned, and the twin keeps its own pin" {
+  with_server(() => {
+    sums = add_twin_sums(admin())
+    for (number, reason) in [(3, "copy"), (4, "twin")] { _ = pin(admin(), sums, number, reason) }
+    expect firm_refusal("pinned").json_at("tests") == "[3]"
+
+    _ = admin().delete("{sums}/tests/3/pin")
+    expect conversion(3).send(admin()).status() == 200 and pins_of(sums) == [(4, "twin")]
+  })
+}
+
+test "a copy that's a group's last catch only goes if its twin is in that group" {
+  (path, out, back) = each(
+    ("/tests/4/groups", `{"groups":[]}`, `{"groups":["full"]}`),
+    ("/groups", groups_by_length(), bounded_groups()),
+  )
+
+  with_server(() => {
+    sums = add_twin_sums(admin())
+    _ = admin().delete("{sums}/tests/2")
+    expect admin().put("{sums}{path}", out).status() == 200
+    expect firm_refusal("wrong_solution_gains").json_at("openings")
+      == `[{"solution":"brute","group":"full","points":70,"caught_by":[3],"not_run_on":[]}]`
+
+    expect admin().put("{sums}{path}", back).status() == 200
+    expect conversion(3).send(admin()).json_at("rescored") == "[]"
+  })
+}
+
+test "a copy doesn't go if that lowers a count to below its margin" {
+  with_server(() => {
+    sums = add_twin_sums(admin())
+    _ = set_margins(admin(), sums, "full", 4, 0)
+    expect firm_refusal("below_margin").json_at("shortfalls")
+      == `[{"group":"full","wanted":4,"has":3}]`
+
+    _ = set_margins(admin(), sums, "full", 0, 3)
+    _ = record(admin(), sums, "brute", [(4, "time_limit")])
+    expect firm_refusal("below_margin").json_at("shortfalls")
+      == `[{"group":"full","solution":"brute","wanted":3,"has":2}]`
+  })
+}
+
+test "a catch that moves to the twin lowers no count, even one that's short already" {
+  with_server(() => {
+    _ = set_margins(admin(), add_twin_sums(admin()), "full", 3, 3)
+    expect conversion(3).send(admin()).json_at("warnings.shortfalls")
+      == `[{"group":"full","solution":"brute","wanted":3,"has":2}]`
+  })
+}
+
+test "a copy that lacks a result can go, since its twin stands in for it" {
+  with_server(() => {
+    sums = add_crlf_sums(admin())
+    _ = add_input(admin(), sums, "5\r\n", `{"n":5}`)
+    _ = add_solution(admin(), sums, "never_run", "wrong", 0)
+    expect_brute_to_earn(admin(), sums, 100)
+    expect admin().delete("{sums}/tests/4").int_at("openings.size") == 3
+
+    converted = conversion(4).send(admin())
+    expect converted.json_at("deleted") == "[4]" and converted.int_at("rescored.size") == 1
+    expect converted.json_at("rescored.0.after") == scored(30, 30)
+  })
+}
+
+test "a size that brings the twin into a group is guarded as a refiling" {
+  with_server(() => {
+    sums = add_crlf_sums(admin())
+    limits = `"m","max":9},{"measure":"bytes","max":2`
+    _ = admin().put("{sums}/groups", bounded_groups().replace(`"n","max":10}`, limits + "}"))
+    _ = add_input(admin(), sums, "5\r\n", `{"m":7}`)
+    expect_brute_to_earn(admin(), sums, 100)
+    expect rehearse(admin(), conversion(4)).text_at("reasons.0")
+      == "brute would go from between 0 and 30 to 30. {allows_no_rise}"
+
+    expect rehearse(admin(), conversion(4), allow_gains: true).json_at("refiled")
+      == `[{"test":1,"joined":["small"],"left":[]}]`
+  })
+}
+
+test "the twin can't be left with more sizes than a test may have" {
+  with_server(() => {
+    sums = add_twin_sums(admin())
+    _ = admin().put("{sums}/tests/3/sizes", `{"sizes":{"n":900,"a":1,"b":1,"c":1,"d":1}}`)
+    _ = admin().put("{sums}/tests/4/sizes", `{"sizes":{"n":900,"e":1,"f":1,"g":1,"h":1}}`)
+    _ = firm_refusal("over_quota")
+  })
+}
+
 // ## Every route that changes a problem
 
 // A request to one of these routes, whose answer after `set_up_writes` is known.

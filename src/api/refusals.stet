@@ -101,7 +101,7 @@ pub fn explain(refused: Refusal) -> error.Error {
       error: "Nothing was merged, because identical tests disagree. "
         + "Send the merge again with each conflict in either keep_ours or keep_theirs.",
       code: "needs_review",
-      reasons: conflicts.map(describe_conflict),
+      reasons: conflicts.map(conflict => describe_conflict(conflict, "the source's test")),
       conflicts,
     }.with_status(409)
     :disputed_solution(name) => refuse(
@@ -109,6 +109,13 @@ pub fn explain(refused: Refusal) -> error.Error {
       "disputed_solution",
       "{name} is correct in one problem and known to be wrong in the other. Revise one first.",
     )
+    :twin_disagrees(conflicts) => Explanation {
+      error: "Nothing was converted, because two tests would be identical, and they disagree. "
+        + "Correct the results or sizes of one of them first.",
+      code: "needs_review",
+      reasons: conflicts.map(conflict => describe_conflict(conflict, "test")),
+      conflicts,
+    }.with_status(409)
   }
 }
 
@@ -164,11 +171,11 @@ fn describe_hidden_gain(gain: HiddenGain) -> Text {
   if guards.allows_no_rise(gain.expected) { "{reason} {no_rise_allowed}" } else { reason }
 }
 
-fn describe_conflict(conflict: Conflict) -> Text {
+fn describe_conflict(conflict: Conflict, their_test: Str) -> Text {
   match conflict {
     :verdict(about) => "{about.solution} has {about.ours.name} on test {about.test}, "
-      + "but {about.theirs.name} on the source's test {about.source_test}."
+      + "but {about.theirs.name} on {their_test} {about.source_test}."
     :size(about) => "{about.measure} is {about.ours} in test {about.test}, "
-      + "but {about.theirs} in the source's test {about.source_test}."
+      + "but {about.theirs} in {their_test} {about.source_test}."
   }
 }

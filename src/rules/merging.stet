@@ -35,7 +35,7 @@ fn size_conflict(test: Test, twin: Test, measure: Name) -> Conflict? {
   :size(SizeConflict { test: test.number, source_test: twin.number, measure, ours, theirs })
 }
 
-fn conflicts_between(test: Test, twin: Test) -> List<Conflict> {
+pub fn conflicts_between(test: Test, twin: Test) -> List<Conflict> {
   claim every conflict in result { is_between(conflict, test, twin) }
   claim lists_differences(result, test, twin)
 
@@ -93,7 +93,7 @@ fn check_review(ours: [Test], theirs: [Test], review: Review) {
 // ## Combining
 
 // Our test, with whatever only its twin knows, and the twin's values where the review chose those.
-fn combine(test: Test, twin: Test, review: Review) -> Test {
+pub fn combine(test: Test, twin: Test, review: Review) -> Test {
   claim is_combined(result, test, twin, review)
 
   var combined = copy test

@@ -164,6 +164,14 @@ spec fn keeps_ranges(before: Problem, after: Problem) -> Bool {
   }
 }
 
+fn Problem.gains(self, refiled: Problem) -> List<Rescored> {
+  @solutions.filter_map(solution => {
+    change = @rescore(solution, refiled)
+    is_gain = guards.overshoots(change.expected, change.before, change.after)
+    if solution.is_known_wrong() and is_gain { change } else { none }
+  })
+}
+
 // While results are missing, a true score can rise inside a range whose ends stay put.
 fn Problem.at_risk(self, refiled: Problem) -> List<Solution> {
   @solutions.filter(solution => {
@@ -203,12 +211,7 @@ fn Problem.refile(edit self, take refiled: Problem, allow_gains: Bool) {
   claim succeeds or fails :overshoots(_) | :might_overshoot(_)
   claim identical(self, if succeeds { refiled } else { old self })
 
-  gains = @solutions.filter_map(solution => {
-    change = @rescore(solution, refiled)
-    is_gain = guards.overshoots(change.expected, change.before, change.after)
-    if solution.is_known_wrong() and is_gain { change } else { none }
-  })
-
+  gains = @gains(refiled)
   if not allow_gains and not gains.is_empty() { fail Refusal.overshoots(gains) }
   hidden = @hidden_gains(refiled)
   if not allow_gains and not hidden.is_empty() { fail Refusal.might_overshoot(hidden) }
@@ -504,18 +507,52 @@ pub fn Problem.delete_tests(edit self, numbers: Set<Int>) {
   @tests = kept
 }
 
-// Gives a test the digest and length that its input has with Unix line ends.
+// ## Converting
+
+// Gives a test the digest and length that its input has with Unix line ends. If another test has
+// that input already, the two become one.
 pub fn Problem.convert(edit self, number: Int, digest: Str, bytes: Amount, allow_gains: Bool) {
   at = @position_of(number)
   if @tests[at].digest == digest { return }
-  if @tests.first_where(test => test.digest == digest) is some(twin) {
-    fail Refusal.identical_to(twin.number)
+  if @tests.find_where(test => test.digest == digest) is some(twin_at) {
+    return @fold_into_twin(at, twin_at, allow_gains)
   }
 
   var tests = copy @tests
   tests[at].digest = digest
   tests[at].bytes = bytes
   @refile(Problem { ..self, tests }, allow_gains)
+}
+
+// This merges two tests, deletes one and may refile the other, so it has the guards of all three.
+fn Problem.fold_into_twin(edit self, at: Int, twin_at: Int, allow_gains: Bool) {
+  (gone, twin) = (@tests[at], @tests[twin_at])
+  conflicts = merging.conflicts_between(twin, gone)
+  if not conflicts.is_empty() { fail Refusal.twin_disagrees(conflicts) }
+  if gone.pin is some(pin) { fail Refusal.pinned([(gone.number, pin)]) }
+
+  combined = merging.combine(twin, gone, Review {})
+  var kept = copy @tests
+  kept[twin_at] = combined
+  _ = kept.remove(at)
+
+  // A group that holds the twin still has this input, so it loses no catch, known or not.
+  losers = @groups.filter(group => not combined.belongs_to(group))
+  openings = guards.openings(@solutions, losers, [copy gone], kept)
+  if not openings.is_empty() { fail Refusal.unguarded(openings) }
+
+  shortfalls = margins.breaches(@solutions, @groups, @tests, kept)
+  if not shortfalls.is_empty() { fail Refusal.below_margin(shortfalls) }
+
+  // The results of both count on both sides, so that only the change of filing is judged.
+  var pooled = copy @tests
+  pooled[at].results = combined.results
+  pooled[twin_at].results = combined.results
+  folded = Problem { ..self, tests: kept }
+  gains = Problem { ..self, tests: pooled }.gains(folded)
+  if not allow_gains and not gains.is_empty() { fail Refusal.overshoots(gains) }
+
+  self = folded
 }
 
 // ## Solutions

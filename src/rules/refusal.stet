@@ -27,3 +27,4 @@ pub type Refusal =
   | might_overshoot(List<HiddenGain>)
   | needs_review(List<Conflict>)
   | disputed_solution(Name)
+  | twin_disagrees(List<Conflict>)
