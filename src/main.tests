@@ -1525,6 +1525,35 @@ test "the twin can't be left with more sizes than a test may have" {
   })
 }
 
+test "two copies that are converted at once become one test" {
+  with_server(() => {
+    sums = add_crlf_sums(admin())
+    _ = add_input(admin(), sums, "900\r\r\n", `{"n":900}`)
+    open_connections()
+    deleted = simulate(only: [], () => {
+      tasks.map_index(2, i => conversion(i + 3).send(admin()).json_at("deleted"))
+    })
+
+    expect deleted == ["[]", "[4]"] or deleted == ["[3]", "[]"]
+    expect inputs_of(sums) == ["5\n", "500\n", "900\n"]
+    expect tests_of(sums)[2].results["brute"] == :time_limit
+  })
+}
+
+test "a conversion is made whole or not at all, whatever fails" {
+  set_time_limit(5m)
+  has_twin = each(false, true)
+  with_server(() => {
+    sums = if has_twin { add_twin_sums(admin()) } else { add_crlf_sums(admin()) }
+    before = (inputs_of(sums), tests_of(sums))
+    _ = simulate(only: [:lost_reply, :crash], () => conversion(3).send(admin()))
+
+    (inputs, tests) = (inputs_of(sums), tests_of(sums))
+    expect (inputs, tests) == before
+      or (inputs == ["5\n", "500\n", "900\n"] and tests[2].results["brute"] == :time_limit)
+  })
+}
+
 // ## Every route that changes a problem
 
 // A request to one of these routes, whose answer after `set_up_writes` is known.
@@ -1791,6 +1820,11 @@ fn unsafe_pairs() -> List<(Write, Write)> {
   ]
 }
 
+const merge_back: Str = """
+  \{"source":1,"review":\{"keep_ours":[\{"about":"verdict","test":2,"source_test":3,
+    "solution":"brute","ours":"accepted","theirs":"time_limit"}]}}
+  """
+
 fn other_pairs() -> List<(Write, Write)> {
   (deletion, merger) = (write("DELETE", "/tests/3"), write("POST", "/merges", reviewed_merge))
   new_test = `{"name":"new","input":"new"}`
@@ -1808,6 +1842,8 @@ fn other_pairs() -> List<(Write, Write)> {
     (merger, write_to_source("PUT", "/tests/2/pin", `{"reason":"Sample"}`)),
     (merger, write_to_source("DELETE", "/solutions/greedy")),
     (merger, write_to_source("DELETE", "")),
+    (conversion(4), write("POST", "/tests", `{"name":"twin","input":"n60\n"}`)),
+    (conversion(4), write_to_source("POST", "/merges", merge_back)),
   ]
 }
 
@@ -1942,6 +1978,8 @@ type Action =
   | pin(Few, Sample)
   | unpin(Few)
   | delete_test(Few)
+  | add_line(has_crlf: Bool)
+  | convert(Few)
   | merge(keeps_theirs: Bool)
   | crash
 
@@ -1956,6 +1994,15 @@ fn review_for(target: Problem, source: Problem, keeps_theirs: Bool) -> Review {
 
 data GroupList is json.Json { groups: List<Group> }
 data TestList is json.Json { tests: List<TestView> }
+
+fn line(has_crlf: Bool) -> Str {
+  if has_crlf { "new\r\n" } else { "new\n" }
+}
+
+// The input is the same as the name, but for the line end of one from `add_line`.
+fn input_of(name: Str, bytes: Int) -> Text {
+  if name == "new" { line(has_crlf: bytes == 5) } else { name }
+}
 
 fn act_in_memory(edit target: Problem, source: Problem, action: Action) {
   match action {
@@ -1974,6 +2021,15 @@ fn act_in_memory(edit target: Problem, source: Problem, action: Action) {
     :pin(test, sample) => target.pin(test, sample.name)
     :unpin(test) => target.unpin(test)
     :delete_test(test) => target.delete_tests(Set.of([Int(test)]))
+    :add_line(has_crlf) => {
+      input = line(has_crlf)
+      target.add_test("new", codec.hex(sha256.sha256(input)), input.size, Map())
+    }
+    :convert(number) => {
+      test = target.tests[target.position_of(number)]
+      input = input_of(test.name, test.bytes).replace("\r", "")
+      target.convert(number, codec.hex(sha256.sha256(input)), input.size, false)
+    }
     :merge(keeps_theirs) => target.merge(source, review_for(target, source, keeps_theirs), false)
     :crash => {}
   }
@@ -1992,6 +2048,8 @@ fn act_on_server(path: Str, source: Str, review: Review, action: Action) -> Repl
     :pin(test, sample) => pin(admin(), path, test, sample.name)
     :unpin(test) => admin().delete("{path}/tests/{test}/pin")
     :delete_test(test) => admin().delete("{path}/tests/{test}")
+    :add_line(has_crlf) => add_input(admin(), path, line(has_crlf))
+    :convert(test) => admin().post("{path}/tests/{test}/unix_lines", "")
     :merge(_) => merge(admin(), path, source, json.encode(review))
     :crash => {
       kill()
@@ -2012,7 +2070,7 @@ fn expect_same(path: Str, kept: Problem) {
   tests = json.decode<TestList>(admin().get("{path}/tests").body).tests
   expect tests == kept.tests.map(test => views.of_test(kept, test))
   for test in tests {
-    expect admin().get("{path}/tests/{test.number}/input").body == test.name
+    expect admin().get("{path}/tests/{test.number}/input").body == input_of(test.name, test.bytes)
   }
 }
 
