@@ -1,6 +1,7 @@
 #!/usr/bin/env python3
 """Sends the built server the largest problem that its quotas allow, and prints the slowest replies."""
 import base64
+import hashlib
 import itertools
 import json
 import os
@@ -116,6 +117,25 @@ def most_pins_and_margins(source):
     assert sum(reason in kept["reason"] for kept in call("GET", f"{problem}/suggestions")["must_stay"]) == 499
 
 
+# Two tests of a full problem make way for twins, and only the one with a CRLF has results.
+def most_rows_converted(source):
+    problem = add_problem("converted")
+    merge(problem, source)
+    for number, line_end in [(1, "\n"), (2, "\r\n")]:
+        call("DELETE", f"{problem}/tests/{number}")
+        test = {"name": "t", "input": line_end, "sizes": dict.fromkeys(MEASURES, 1)}
+        call("POST", f"{problem}/tests", test, 201)
+    for name in SOLUTIONS:
+        results = [{"test": 502, "verdict": "accepted"}]
+        call("PATCH", f"{problem}/solutions/{name}/results", {"results": results})
+
+    set_groups(problem, 500, min_tests=500, min_catches=500)
+    assert len(call("POST", f"{problem}/tests/502/unix_lines", status=409)["shortfalls"]) == 20
+    set_groups(problem, 500, min_tests=499, min_catches=500)
+    assert call("POST", f"{problem}/tests/502/unix_lines")["deleted"] == [502]
+    assert len(call("GET", f"{problem}/tests")["tests"][-1]["results"]) == 50
+
+
 def most_rows():
     ours, theirs = add_problem("ours"), add_problem("theirs")
     for number in NUMBERS:
@@ -144,6 +164,7 @@ def most_rows():
 
     most_sizes_taken(ours)
     most_pins_and_margins(theirs)
+    most_rows_converted(ours)
 
     conflicts = merge(ours, theirs, 409)["conflicts"]
     assert len(conflicts) == 25_000
@@ -169,6 +190,23 @@ def most_bytes():
     merge(target, source)
     call("DELETE", source, status=204)
     assert call("GET", f"{target}/tests/16/input") == inputs[15].encode()
+
+
+# A long run of carriage returns is the worst for anything that looks ahead for its line feed.
+def most_line_ends():
+    tests, run = f"{add_problem('line ends')}/tests", "\r" * (16 * MIB - 2)
+    for content, converted in [
+        ("\r\n" * (8 * MIB), "\n" * (8 * MIB)),
+        (f"{run}\r\n", "\n"),
+        (f"{run}x\n", f"{run}x\n"),
+        (f"\r\n{run}", f"\n{run}"),
+    ]:
+        [number] = call("POST", tests, {"name": "t", "input": content}, 201)["added"]
+        call("POST", f"{tests}/{number}/unix_lines")
+        assert call("GET", f"{tests}/{number}/input") == converted.encode()
+        listed = call("GET", tests)["tests"][-1]
+        assert listed["bytes"] == len(converted)
+        assert listed["sha256"] == hashlib.sha256(converted.encode()).hexdigest()
 
 
 def most_sizes():
@@ -233,6 +271,7 @@ try:
     assert b"ready" in server.stdout.readline(), open("server.log").read()
     most_rows()
     most_bytes()
+    most_line_ends()
     most_entries()
     most_sizes()
 finally:
