@@ -2,9 +2,11 @@
 // must always hold, and README.md says what enforces each. Any number of copies can share the
 // database.
 
+import codec
 import cores
 import keys
 import settings
+import sha256
 import system
 import server/config
 import server/db { Db, Tx }
@@ -27,7 +29,15 @@ import ./api/merges
 // No route saves a test under a number that another test has, or once had.
 claim before store.save(_, locked, after) { problem.reuses_no_number(locked.problem, after) }
 
-// Nor does one save a problem that's over its quotas.
+// Nor does one give a test another input, unless the author or an admin converts it.
+claim before store.save(_, locked, after) inside http.run_route {
+  problem.keeps_inputs(locked.problem, after) or (is_by_author(locked) and Problem.convert called)
+}
+
+// An input is only saved under its own SHA-256.
+claim before store.save_input(_, _, digest, content) { digest == codec.hex(sha256.sha256(content)) }
+
+// No route saves a problem that's over its quotas.
 claim before store.save(_, _, after) inside http.run_route {
   any quotas.check_contents(tests, solutions) returned _ {
     identical(tests, after.tests) and identical(solutions, after.solutions)

@@ -1,5 +1,5 @@
 // One problem's test set, and every way in which it can change.
-part proofs/deletions, proofs/partial_deletions, proofs/refilings
+part proofs/conversions, proofs/deletions, proofs/partial_deletions, proofs/refilings
 
 import json { Json }
 import ./filing { Amount, Group, Pin, Sizes, Test, bytes_measure }
@@ -26,22 +26,38 @@ pub type Problem {
   // No number is used twice, so an old one can't hit a new test.
   claim every pub method { reuses_no_number(old self, self) }
 
-  // There's no way for a test to go but the one that's guarded.
-  claim every pub method except [delete_tests] { keeps_tests(old self, self) }
+  // A number stands for one input, until that's converted.
+  claim every pub method except [convert] { keeps_inputs(old self, self) }
 
-  // Not even that takes a pinned test, and there's only one way for a pin to go.
+  // There's no way for a test to go but the two that are guarded.
+  claim every pub method except [delete_tests, convert] { keeps_tests(old self, self) }
+
+  // Not even those take a pinned test, and there's only one way for a pin to go.
   claim every pub method except [unpin] { keeps_pins(old self, self) }
 
   // Nor can a test be refiled, except by the methods that claim to keep the guard on that.
-  claim every pub method except [delete_tests, set_groups, set_sizes, file_by_hand, merge] {
-    refiles_nothing(old self, self)
-  }
+  claim every pub method except [
+    delete_tests,
+    set_groups,
+    set_sizes,
+    file_by_hand,
+    merge,
+    convert,
+  ] { refiles_nothing(old self, self) }
 
 // Each test either had its number before, or has one that was never given out.
 pub spec fn reuses_no_number(before: Problem, after: Problem) -> Bool {
   after.next_number >= before.next_number and every test in after.tests {
-    test.number >= before.next_number or any earlier in before.tests {
-      earlier.number == test.number and earlier.digest == test.digest
+    test.number >= before.next_number
+      or any earlier in before.tests { earlier.number == test.number }
+  }
+}
+
+pub spec fn keeps_inputs(before: Problem, after: Problem) -> Bool {
+  every test in after.tests {
+    every earlier in before.tests {
+      earlier.number != test.number
+        or (earlier.digest == test.digest and earlier.bytes == test.bytes)
     }
   }
 }
@@ -60,9 +76,8 @@ pub spec fn needs_no_author(before: Problem, after: Problem) -> Bool {
 // Each test that was pinned is still there and still pinned, though its reason may be new.
 pub spec fn keeps_pins(before: Problem, after: Problem) -> Bool {
   every test in before.tests {
-    test.pin is none or any kept in after.tests {
-      kept.number == test.number and kept.digest == test.digest and kept.pin is not none
-    }
+    test.pin is none
+      or any kept in after.tests { kept.number == test.number and kept.pin is not none }
   }
 }
 
@@ -509,9 +524,81 @@ pub fn Problem.delete_tests(edit self, numbers: Set<Int>) {
 
 // ## Converting
 
+// The test at `at` has gone, its twin has every result and size of both, and nothing else changed.
+spec fn is_folded(before: Problem, after: Problem, at: Int, twin_at: Int) -> Bool {
+  identical(after, Problem { ..before, tests: after.tests })
+    and after.tests.size == before.tests.size - 1
+    and every now, test in after.tests {
+      was = if now < at { now } else { now + 1 }
+      if was == twin_at {
+        stands_for_both(test, before.tests[twin_at], before.tests[at])
+      } else {
+        identical(test, before.tests[was])
+      }
+    }
+}
+
+// It has the very value that either had, so the two can't have disagreed.
+spec fn stands_for_both(combined: Test, twin: Test, gone: Test) -> Bool {
+  identical(combined, Test { ..twin, sizes: combined.sizes, results: combined.results })
+    and every name: Name {
+      (twin.results.has(name) or combined.results.get(name) == gone.results.get(name))
+        and (twin.sizes.has(name) or combined.sizes.get(name) == gone.sizes.get(name))
+        and (not twin.results.has(name) or combined.results.get(name) == twin.results.get(name))
+        and (not gone.results.has(name) or combined.results.get(name) == gone.results.get(name))
+        and (not twin.sizes.has(name) or combined.sizes.get(name) == twin.sizes.get(name))
+        and (not gone.sizes.has(name) or combined.sizes.get(name) == gone.sizes.get(name))
+    }
+}
+
+// No margin is broken, and no known wrong solution gains a point, whatever its missing results are,
+// so long as it does the same on the two tests with these numbers.
+spec fn keeps_strength(before: Problem, after: Problem, gone: Int, twin: Int) -> Bool {
+  margins.are_kept(before.solutions, before.groups, before.tests, after.tests)
+    and every solution in before.solutions {
+      every failed: List<Int> {
+        if solution.is_known_wrong()
+            and is_possible(failed, solution.name, before.tests)
+            and failed.has(gone) == failed.has(twin) {
+          judged(failed, before.groups, after.tests) <= judged(failed, before.groups, before.tests)
+        }
+      }
+    }
+}
+
 // Gives a test the digest and length that its input has with Unix line ends. If another test has
 // that input already, the two become one.
 pub fn Problem.convert(edit self, number: Int, digest: Str, bytes: Amount, allow_gains: Bool) {
+  claim if succeeds { (old self).has_test(number) } else { identical(self, old self) }
+
+  // With nothing to convert, nothing changes.
+  claim every test in old @tests {
+    if test.number == number and test.digest == digest { succeeds and identical(self, old self) }
+  }
+
+  // With no twin it's a refiling, which changes only the test's digest and length.
+  claim if (old self).has_test(number) and every test in old @tests { test.digest != digest } {
+    if succeeds {
+      changes_only(number, old self, self)
+        and (allow_gains or keeps_guard(old self, self))
+        and every at, test in old @tests {
+          if test.number == number { identical(@tests[at], Test { ..test, digest, bytes }) }
+        }
+    } else {
+      not allow_gains and fails :overshoots(_) | :might_overshoot(_)
+    }
+  }
+
+  // With a twin it's a deletion, and `allow_gains` doesn't loosen the guard on that.
+  claim every at, gone in old @tests {
+    every twin_at, twin in old @tests {
+      if succeeds and gone.number == number and twin.digest == digest and at != twin_at {
+        is_folded(old self, self, at, twin_at)
+          and keeps_strength(old self, self, number, twin.number)
+      }
+    }
+  }
+
   at = @position_of(number)
   if @tests[at].digest == digest { return }
   if @tests.find_where(test => test.digest == digest) is some(twin_at) {
@@ -526,6 +613,17 @@ pub fn Problem.convert(edit self, number: Int, digest: Str, bytes: Amount, allow
 
 // This merges two tests, deletes one and may refile the other, so it has the guards of all three.
 fn Problem.fold_into_twin(edit self, at: Int, twin_at: Int, allow_gains: Bool) {
+  proved require 0 <= at < @tests.size and 0 <= twin_at < @tests.size and at != twin_at
+
+  claim if fails { identical(self, old self) }
+  claim if succeeds {
+    is_folded(old self, self, at, twin_at) and (old @tests)[at].pin is none
+  }
+
+  claim if succeeds {
+    keeps_strength(old self, self, (old @tests)[at].number, (old @tests)[twin_at].number)
+  }
+
   (gone, twin) = (@tests[at], @tests[twin_at])
   conflicts = merging.conflicts_between(twin, gone)
   if not conflicts.is_empty() { fail Refusal.twin_disagrees(conflicts) }
@@ -551,6 +649,18 @@ fn Problem.fold_into_twin(edit self, at: Int, twin_at: Int, allow_gains: Bool) {
   folded = Problem { ..self, tests: kept }
   gains = Problem { ..self, tests: pooled }.gains(folded)
   if not allow_gains and not gains.is_empty() { fail Refusal.overshoots(gains) }
+
+  prove every solution in @solutions {
+    every failed: List<Int> {
+      if solution.is_known_wrong()
+          and is_possible(failed, solution.name, @tests)
+          and failed.has(gone.number) == failed.has(twin.number) {
+        judged(failed, @groups, folded.tests) <= judged(failed, @groups, @tests)
+      }
+    }
+  } by {
+    folding_is_no_gain(self, folded, at, twin_at, solution.name, failed)
+  }
 
   self = folded
 }
