@@ -566,6 +566,22 @@ spec fn keeps_strength(before: Problem, after: Problem, gone: Int, twin: Int) ->
     }
 }
 
+// The guard on refiling holds, if both tests are taken to have had the twin's new results.
+spec fn keeps_pooled_ranges(before: Problem, after: Problem, at: Int, twin_at: Int) -> Bool {
+  results = after.tests[if twin_at < at { twin_at } else { twin_at - 1 }].results
+  any pooled: Problem {
+    identical(pooled, Problem { ..before, tests: pooled.tests })
+      and pooled.tests.size == before.tests.size
+      and (every i, test in before.tests {
+        identical(
+          pooled.tests[i],
+          if i == at or i == twin_at { Test { ..test, results } } else { test },
+        )
+      })
+      and keeps_ranges(pooled, after)
+  }
+}
+
 // Gives a test the digest and length that its input has with Unix line ends. If another test has
 // that input already, the two become one.
 pub fn Problem.convert(edit self, number: Int, digest: Str, bytes: Amount, allow_gains: Bool) {
@@ -595,6 +611,7 @@ pub fn Problem.convert(edit self, number: Int, digest: Str, bytes: Amount, allow
       if succeeds and gone.number == number and twin.digest == digest and at != twin_at {
         is_folded(old self, self, at, twin_at)
           and keeps_strength(old self, self, number, twin.number)
+          and (allow_gains or keeps_pooled_ranges(old self, self, at, twin_at))
       }
     }
   }
@@ -622,6 +639,7 @@ fn Problem.fold_into_twin(edit self, at: Int, twin_at: Int, allow_gains: Bool) {
 
   claim if succeeds {
     keeps_strength(old self, self, (old @tests)[at].number, (old @tests)[twin_at].number)
+      and (allow_gains or keeps_pooled_ranges(old self, self, at, twin_at))
   }
 
   (gone, twin) = (@tests[at], @tests[twin_at])
