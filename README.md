@@ -88,6 +88,7 @@ a problem is its author, and an admin may do whatever an author may. `P` stands 
 | `PUT P/tests/:number/groups` | coach | The `groups` to have it in, of those whose limits it satisfies |
 | `PUT P/tests/:number/pin` | coach | A `reason` of 1 to 200 characters, with no control character. It replaces any earlier one |
 | `DELETE P/tests/:number/pin` | author | Succeeds even if the test has no pin |
+| `POST P/tests/:number/unix_lines` | author | No body. Converts the input's line ends from CRLF to LF |
 | `DELETE P/tests/:number` | author | |
 | `POST P/deletions` | author | `tests`, a list of numbers. All of them go, or none |
 | `POST P/solutions` | coach | `name`, `expected`, and a `kind` of `correct`, `wrong` or `slow` |
@@ -128,6 +129,14 @@ a problem is its author, and an admin may do whatever an author may. `P` stands 
   judged only by the two ends of each range, so while results are missing, a gain can hide inside one.
 - **Sizes that a review takes from the source** get the same guard. It compares the merge as reviewed with
   the same merge keeping our side in every conflict about a size, so a refusal shows those two scores.
+- **Converting** removes each run of carriage returns that comes just before a line feed, and nothing else.
+  The test keeps its number, name, sizes, results and pin, and is refiled by its new length, under the same
+  guard. With nothing to convert, nothing changes. Adding tests and merging never convert.
+- **If a twin has the converted input already,** the twin stays, and gains the results and sizes of the
+  copy, which is `deleted`. That's refused as `needs_review` if the two disagree, so correct one first. In
+  its `conflicts`, `test` and `ours` are the twin's, and `source_test` and `theirs` are the copy's. Then come
+  a deletion's refusals: the copy is `pinned`, it may be the last catch in a group that the twin isn't in,
+  or a count would fall `below_margin`. Last come the guard on refiling the twin, and the quota of sizes.
 - **Suggestions** leave each group a test that catches each solution that it catches now, and its
   smallest and largest test by each size. They keep the pins and margins too, and a pinned test counts
   toward all that its groups need. They only know the solutions that you've entered.
@@ -148,15 +157,15 @@ These are proved of the functions in src/rules/, for every problem:
 - **Deletions.** A deletion of tests that exist is refused exactly if one is pinned, if a wrong or slow
   solution would gain points for some outcome of its missing results, or if it would lower a group's tests
   or catches and leave them under its margin. It removes just the tests that it names, and no other change
-  removes any. If tests can be deleted together, so can any few of them, and then the rest.
+  but converting removes any. If tests can be deleted together, so can any few of them, and then the rest.
 - **Pins.** No change but unpinning a test removes its pin, and none removes a pinned test. Pinning and
   unpinning change nothing else.
 - **Refiling.** Unless the author overrules it, no change of groups, sizes or filing raises either end of a
   wrong or slow solution's range to above its expected score. Nor does one raise its true score above
   that, whatever the missing results are, provided that the groups keep their names, order and points.
   For both, an expected score of 100 counts as 0. That covers the disputed sizes that a merge takes, but
-  not the rest of the merge. No other change but a deletion takes a test out of a group. A test that's
-  filed by hand is in just the groups asked for.
+  not the rest of the merge, and a converted test that has no twin. No other change takes a test out of a
+  group without deleting it. A test that's filed by hand is in just the groups asked for.
 - **Merges.** A merge is refused unless its review picks one side of every difference, in a result or a
   size, between two tests with the same SHA-256, and no solution is correct in one problem but wrong or
   slow in the other. Apart from the quotas, only the guard on refiling can then refuse it, and only if it
@@ -164,14 +173,22 @@ These are proved of the functions in src/rules/, for every problem:
   result and size that the review didn't decide against. It has our groups and margins, and the pins of
   both, with our reason where both have one. Unless the review takes the source's side somewhere, no test
   leaves a group, and the top of no score's range rises.
+- **Converting.** Just the carriage returns that lead up to a line feed are removed, and no CRLF is left.
+  With no twin, only the test's length and SHA-256 change, and only the guard on refiling can refuse that.
+  With one, only the copy goes, and the twin has every result and size of both, so the two didn't disagree.
+  No count is lowered to below its margin, and no wrong or slow solution's true score rises, provided that
+  it does the same on both tests. Unless the author overrules it, neither end of its range rises above its
+  expected score, counting the results of both tests on both sides.
 - **The rest stays as it was.** Each change alters only what it's about, and a refused one alters nothing.
   So correcting a test's sizes doesn't put it back in a group that a coach took it out of.
 
 These are proved of every route, including any that's added later:
 - A dry run saves no change to a problem.
 - No problem is saved with a reused test number, or over its quotas of tests, solutions, sizes and bytes.
-- Only a problem's author or an admin removes it, merges into it, changes its groups or margins, deletes or
-  unpins a test, revises or removes a solution, or overrules the guard on refiling.
+- Only a problem's author or an admin removes it, merges into it, changes its groups or margins, deletes,
+  converts or unpins a test, revises or removes a solution, or overrules the guard on refiling.
+- A test's length and SHA-256 only change in a request that converts a test. An added or converted input
+  is saved under its own SHA-256.
 - A problem is only saved without one of its pinned tests, or its pin, if the request unpinned a test.
 
 The proofs stop at src/store.stet, since they can't see what a SQL statement does. They also trust sign-in
@@ -188,14 +205,17 @@ The rest is only tested:
 - That a score's range is no wider than it has to be, that a refiling is only refused over a gain as
   NOTES.md says, and that suggestions miss no further test that could go. Also which refusal a deletion
   gets, and the pins and shortfalls that are listed. All are compared with a brute-force model.
+- That a copy and its twin are only kept apart for the reasons above, and in that order.
+- That a test downloads with the length and SHA-256 that it's listed with, also after a race or a crash.
 - For each route that changes a problem: its dry run replies as the change does, a refusal saves nothing,
   no other problem is touched, strangers are refused, and those who may use it can. A test fails if such
   a route is missing from their list.
 - That a misspelled dry run is refused, as is one for a write that has none.
 - That a route passes on what it was sent, its reports and explanations, accounts, and hashing an input.
 - Changes made at once. A deletion is raced against results, limits, margins, filing, sizes, a pin, a new
-  solution and another deletion, and a merge against changes to its target and its source. Each pair has to
-  end as it would in turn.
+  solution and another deletion, and a merge against changes to its target and its source. A conversion is
+  raced against adding its twin, a merge from its problem and another conversion. Each pair has to end as it
+  would in turn.
 - Saving and loading, including the next test number, problems from before pins and margins, lost replies
   and crashes. test/largest.py sends the built server the largest problem that the quotas allow, and bodies
   that hold millions of entries.
