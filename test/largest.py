@@ -119,16 +119,18 @@ def most_pins_and_margins(source):
 
 # Two tests of a full problem make way for twins, and only the one with a CRLF has results.
 def most_rows_converted(source):
-    problem = add_problem("converted")
-    merge(problem, source)
-    for number, line_end in [(1, "\n"), (2, "\r\n")]:
-        call("DELETE", f"{problem}/tests/{number}")
+    problem, twins = add_problem("converted"), add_problem("twins")
+    for line_end in ["\n", "\r\n"]:
         test = {"name": "t", "input": line_end, "sizes": dict.fromkeys(MEASURES, 1)}
-        call("POST", f"{problem}/tests", test, 201)
+        call("POST", f"{twins}/tests", test, 201)
     for name in SOLUTIONS:
-        results = [{"test": 502, "verdict": "accepted"}]
-        call("PATCH", f"{problem}/solutions/{name}/results", {"results": results})
+        call("POST", f"{twins}/solutions", {"name": name, "kind": "slow", "expected": 0}, 201)
+        results = [{"test": 2, "verdict": "accepted"}]
+        call("PATCH", f"{twins}/solutions/{name}/results", {"results": results})
 
+    merge(problem, source)
+    call("POST", f"{problem}/deletions", {"tests": [1, 2]})
+    assert merge(problem, twins)["added"] == [501, 502]
     set_groups(problem, 500, min_tests=500, min_catches=500)
     assert len(call("POST", f"{problem}/tests/502/unix_lines", status=409)["shortfalls"]) == 20
     set_groups(problem, 500, min_tests=499, min_catches=500)
