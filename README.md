@@ -146,7 +146,9 @@ a problem is its author, and an admin may do whatever an author may. `P` stands 
 
 ## What's proved, and what isn't
 
-These are proved of the functions in src/rules/, for every problem:
+These are proved of the functions in src/rules/, for every problem. A solution's "true score" is what it
+would earn if all of its missing results were known. Deleting a whole problem is outside these rules, and
+takes its pinned tests too.
 - **Filing.** A test is listed and scored in just the groups whose limits it satisfies, less those that a
   coach took it out of.
 - **Points.** A problem's groups total 100 points after every change. The database checks that too.
@@ -160,25 +162,27 @@ These are proved of the functions in src/rules/, for every problem:
   but converting removes any. If tests can be deleted together, so can any few of them, and then the rest.
 - **Pins.** No change but unpinning a test removes its pin, and none removes a pinned test. Pinning and
   unpinning change nothing else.
-- **Refiling.** Unless the author overrules it, no change of groups, sizes or filing raises either end of a
-  wrong or slow solution's range to above its expected score. Nor does one raise its true score above
-  that, whatever the missing results are, provided that the groups keep their names, order and points.
-  For both, an expected score of 100 counts as 0. That covers the disputed sizes that a merge takes, but
-  not the rest of the merge, and a converted test that has no twin. No other change takes a test out of a
-  group without deleting it. A test that's filed by hand is in just the groups asked for.
-- **Merges.** A merge is refused unless its review picks one side of every difference, in a result or a
-  size, between two tests with the same SHA-256, and no solution is correct in one problem but wrong or
-  slow in the other. Apart from the quotas, only the guard on refiling can then refuse it, and only if it
-  takes a disputed size. The merged problem has the tests and solutions of both and no others, with every
+- **Refiling.** A refiling is setting the groups or a test's sizes, filing a test by hand, converting a test
+  that has no twin, or taking a disputed size in a merge. No other change takes a test out of a group
+  without deleting it. A test that's filed by hand is in just the groups asked for.
+- **The guard on refiling.** Unless the author overrules it, no refiling raises either end of a wrong or slow
+  solution's range to above its expected score. If the groups keep their names, order and points, the same
+  holds for its true score. Here an expected score of 100 counts as 0. The rest of a merge isn't guarded, so
+  the source's results, or a size that we hadn't declared, can raise a score.
+- **Merges.** If two tests with the same SHA-256 differ in a result or a size, a merge is refused until its
+  review picks one side. It's also refused if a solution is correct in one problem, and wrong or slow in the
+  other. Nothing else refuses it but the quotas, and the guard on refiling if it takes a disputed size.
+- **What a merge keeps.** The merged problem has the tests and solutions of both and no others, with every
   result and size that the review didn't decide against. It has our groups and margins, and the pins of
-  both, with our reason where both have one. Unless the review takes the source's side somewhere, no test
-  leaves a group, and the top of no score's range rises.
+  both, with our reason where both have one. Unless the review takes the source's side somewhere, none of
+  our tests leaves a group, and the top of no score's range rises.
 - **Converting.** Just the carriage returns that lead up to a line feed are removed, and no CRLF is left.
   With no twin, only the test's length and SHA-256 change, and only the guard on refiling can refuse that.
-  With one, only the copy goes, and the twin has every result and size of both, so the two didn't disagree.
-  No count is lowered to below its margin, and no wrong or slow solution's true score rises, provided that
-  it does the same on both tests. Unless the author overrules it, neither end of its range rises above its
-  expected score, counting the results of both tests on both sides.
+  What's proved about scores assumes that a solution does the same with either kind of line end.
+- **Converting a copy that has a twin.** Only the copy goes, and only if the two don't disagree. The twin gets
+  every result and size of both. No count is lowered to below its margin, and no wrong or slow solution's
+  true score rises. Its range can still rise past its expected score, but only if the author overrules the
+  guard, or one test's result fills in the other's missing one.
 - **The rest stays as it was.** Each change alters only what it's about, and a refused one alters nothing.
   So correcting a test's sizes doesn't put it back in a group that a coach took it out of.
 
@@ -187,8 +191,8 @@ These are proved of every route, including any that's added later:
 - No problem is saved with a reused test number, or over its quotas of tests, solutions, sizes and bytes.
 - Only a problem's author or an admin removes it, merges into it, changes its groups or margins, deletes,
   converts or unpins a test, revises or removes a solution, or overrules the guard on refiling.
-- A test's length and SHA-256 only change in a request that converts a test. An added or converted input
-  is saved under its own SHA-256.
+- A test's length and SHA-256 only change in a request that converts a test.
+- No added or converted input is saved under a SHA-256 that isn't its own.
 - A problem is only saved without one of its pinned tests, or its pin, if the request unpinned a test.
 
 The proofs stop at src/store.stet, since they can't see what a SQL statement does. They also trust sign-in
@@ -206,12 +210,14 @@ The rest is only tested:
   NOTES.md says, and that suggestions miss no further test that could go. Also which refusal a deletion
   gets, and the pins and shortfalls that are listed. All are compared with a brute-force model.
 - That a copy and its twin are only kept apart for the reasons above, and in that order.
-- That a test downloads with the length and SHA-256 that it's listed with, also after a race or a crash.
+- That a test's input is saved at all when it's added, merged or converted, and that it downloads with the
+  length and SHA-256 that it's listed with, also after a race or a crash.
 - For each route that changes a problem: its dry run replies as the change does, a refusal saves nothing,
   no other problem is touched, strangers are refused, and those who may use it can. A test fails if such
   a route is missing from their list.
 - That a misspelled dry run is refused, as is one for a write that has none.
-- That a route passes on what it was sent, its reports and explanations, accounts, and hashing an input.
+- That a route gives the proved functions the right values, such as the input to convert, and whether the
+  author asked for `allow_gains`. Also reports, explanations, accounts, and hashing an input.
 - Changes made at once. A deletion is raced against results, limits, margins, filing, sizes, a pin, a new
   solution and another deletion, and a merge against changes to its target and its source. A conversion is
   raced against adding its twin, a merge from its problem and another conversion. Each pair has to end as it
