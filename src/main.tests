@@ -572,6 +572,28 @@ test "each test that has to stay comes with its reason" {
   })
 }
 
+test "nothing is suggested until a test in a group catches a wrong or slow solution" {
+  with_server(() => {
+    ann = add_coach("ann")
+    sums = add_crlf_sums(ann)
+    for n in 11..=40 { _ = add_input(ann, sums, "{n}\n", `{"n":` + "{n}}") }
+    passes: List<(Int, Str)> = List.filled_by(33, at => (at + 1, "accepted"))
+    expect record(ann, sums, "brute", passes).status() == 200 and can_go(sums) == "[]"
+    expect reason_to_keep(sums, 2)
+      == "No wrong or slow solution is caught by a test in a group, so there's nothing to judge it by."
+    expect reason_to_keep(sums, 3) == "By n, it's the largest in group full."
+
+    all_but_two = json.encode([2] + List.filled_by(30, at => at + 4))
+    _ = record(ann, sums, "brute", [(3, "time_limit")])
+    expect can_go(sums) == all_but_two
+    _ = add_solution(ann, sums, "lucky", "wrong", 30)
+    expect record(ann, sums, "lucky", passes).status() == 200 and can_go(sums) == all_but_two
+
+    expect ann.put("{sums}/tests/3/groups?allow_gains=true", `{"groups":[]}`).status() == 200
+    expect can_go(sums) == "[]"
+  })
+}
+
 // ## Merges
 
 fn merge(coach: TestClient, target: Str, source: Str, review: Str = `{}`) -> Reply {
