@@ -24,6 +24,9 @@ pub data Advice { can_go: Set<Int>, must_stay: Map<Int, Reason> }
 pub fn advise(problem: Problem) -> Advice {
   claim is_as_strong(problem, result.can_go)
 
+  // A set that catches nothing is as strong without its tests, which is no reason to delete them.
+  claim result.can_go.is_empty() or has_a_catch(problem)
+
   // In each group, some test that stays is at least as small as any that goes, by each of its
   // sizes, and some is at least as large.
   claim every group in problem.groups {
@@ -213,6 +216,16 @@ fn duties_of(problem: Problem, test: Test, ranges: Map<Name, (Int, Int)>) -> Lis
 }
 
 // ## Terms for claims
+
+spec fn has_a_catch(problem: Problem) -> Bool {
+  any solution in problem.solutions {
+    solution.kind is :wrong | :slow and any test in problem.tests {
+      test.results.get(solution.name) is some(verdict)
+        and verdict is not :accepted
+        and any group in problem.groups { test.belongs_to(group) }
+    }
+  }
+}
 
 spec fn widened(range: (Int, Int)?, declared: Amount?) -> (Int, Int)? {
   size = declared else return range
