@@ -28,6 +28,7 @@
     otherwise unchanged.
 16. Converting changes nothing in an input but its line ends, and leaves no CRLF in it.
 17. The length and SHA-256 that are shown for a test are always those of the input that it downloads as.
+18. Nothing is suggested while no test in a group catches a wrong or slow solution.
 
 ## Other rules
 - One server is for one team. Its coaches are trusted, so there's no limit on the number of problems.
@@ -60,8 +61,9 @@
   The source's others come along with its tests, and keep their expected score though the groups differ.
 - A test that a merge brings in joins every group that it fits, even if the source kept it out of all.
 - A review's decisions about conflicts that no longer exist are ignored, and aren't recorded.
-- Nothing is suggested for a problem that has no wrong or slow solution. Nor is a test that's in no
-  group, or that lacks a result for any solution.
+- A test isn't suggested if it's in no group, or if it lacks a result for any solution.
+- A catch in a group that's worth no points is enough for rule 18. A test's reason for staying only says
+  that nothing is caught if the test has no other reason, apart from a margin.
 - A problem's author may delete the whole problem, whatever its tests catch, and though some are pinned.
 - Any coach may replace a pin's reason, whoever pinned the test. The earlier reason isn't kept.
 - A reason's characters are Unicode code points, and its control characters are those of category Cc.

@@ -139,7 +139,8 @@ a problem is its author, and an admin may do whatever an author may. `P` stands 
   or a count would fall `below_margin`. Last come the guard on refiling the twin, and the quota of sizes.
 - **Suggestions** leave each group a test that catches each solution that it catches now, and its
   smallest and largest test by each size. They keep the pins and margins too, and a pinned test counts
-  toward all that its groups need. They only know the solutions that you've entered.
+  toward all that its groups need. They only know the solutions that you've entered, so nothing is
+  suggested until a wrong or slow one has a recorded failure on a test that's in a group.
 - **Quotas.** A problem has up to 500 tests, 50 solutions, 20 groups and 256 MiB of input. A test has up
   to 16 MiB and 8 sizes, and a group up to 8 limits. A name has up to 64 letters, digits or any of `._-`.
   A new test's JSON has up to 33 MiB, so send a large input as UTF-8, and not as `\u` escapes.
@@ -183,6 +184,8 @@ takes its pinned tests too.
   every result and size of both. No count is lowered to below its margin, and no wrong or slow solution's
   true score rises. Its range can still rise past its expected score, but only if the author overrules the
   guard, or one test's result fills in the other's missing one.
+- **Suggestions.** Nothing is suggested unless a wrong or slow solution has a recorded failure on a test that's
+  in a group.
 - **The rest stays as it was.** Each change alters only what it's about, and a refused one alters nothing.
   So correcting a test's sizes doesn't put it back in a group that a coach took it out of.
 

@@ -33,6 +33,8 @@ fn describe(reason: Reason) -> Text {
     :last_for(group, :catches(solution)) => "Group {group} needs it to catch {solution}."
     :last_for(group, :smallest(measure)) => "By {measure}, it's the smallest in group {group}."
     :last_for(group, :largest(measure)) => "By {measure}, it's the largest in group {group}."
+    :nothing_caught =>
+      "No wrong or slow solution is caught by a test in a group, so there's nothing to judge it by."
     :min_tests(group, wanted) =>
       "Group {group} needs it for its margin of {wanted.with_noun("test", "tests")}."
     :min_catches(group, wanted, solution) =>

@@ -429,11 +429,22 @@ fn expect_sound_suggestions(world: World, reserve: Reserve) {
   real.delete_tests(gone)
   expect in_two_goes.tests == real.tests
 
+  has_evidence = world.tests.any(test => {
+    (world.is_in(test, 0) or world.is_in(test, 1))
+      and (test.x is :caught or (world.is_y_wrong and test.y is :caught))
+  })
+
+  expect has_evidence or gone.is_empty()
   for at, test in world.tests {
     is_filed = world.is_in(test, 0) or world.is_in(test, 1)
     if reserve.pins[at] or not is_filed or test.x is :unknown or test.y is :unknown {
       expect not gone.has(at)
     } else if not gone.has(at) and world.strength(gone.union(Set.of([at]))) == whole {
+      if not has_evidence {
+        expect advice.must_stay[at] == :nothing_caught
+        continue
+      }
+
       // Only a margin can keep it, and its reason has to name one that does.
       expect reserve.breaches(world, gone.union(Set.of([at]))).any(short => {
         advice.must_stay[at]

@@ -15,6 +15,7 @@ pub type Reason =
   | unfiled
   | not_run(solution: Name)
   | last_for(group: Name, duty: Duty)
+  | nothing_caught
   | min_tests(group: Name, wanted: Int)
   | min_catches(group: Name, wanted: Int, solution: Name)
 
@@ -115,6 +116,9 @@ fn choose(problem: Problem) -> Advice {
     any test in problem.tests { test.number == number }
   }
 
+  claim result.can_go.is_empty() or has_a_catch(problem)
+
+  has_evidence = catches_something(problem)
   var rosters = problem.groups.map(group => Roster.new(problem, group))
   var advice = Advice { can_go: Set(), must_stay: Map() }
   order = problem.tests.map(test => {
@@ -123,7 +127,7 @@ fn choose(problem: Problem) -> Advice {
 
   for at in List.filled_by(order.size, at => at).sorted_by(at => order[at]) {
     test = problem.tests[at]
-    if reason_to_keep(problem, rosters, test) is none {
+    if reason_to_keep(problem, rosters, has_evidence, test) is none {
       advice.can_go.add(test.number)
       for edit roster in rosters { roster.release(test.number) }
     }
@@ -132,14 +136,24 @@ fn choose(problem: Problem) -> Advice {
   // The reasons come last, since a test may be left as the only catch after its turn.
   for test in problem.tests {
     if advice.can_go.has(test.number) { continue }
-    advice.must_stay[test.number] = reason_to_keep(problem, rosters, test)
+    advice.must_stay[test.number] = reason_to_keep(problem, rosters, has_evidence, test)
       else panic("a test that was needed stays needed as others go")
   }
 
   advice
 }
 
-fn reason_to_keep(problem: Problem, rosters: [Roster], test: Test) -> Reason? {
+fn catches_something(problem: Problem) -> Bool {
+  claim result == has_a_catch(problem)
+
+  problem.tests.any(test => {
+    problem.groups.any(group => test.belongs_to(group)) and problem.solutions.any(solution => {
+      solution.is_known_wrong() and is_caught(solution.name, test)
+    })
+  })
+}
+
+fn reason_to_keep(problem: Problem, rosters: [Roster], has_evidence: Bool, test: Test) -> Reason? {
   // It stays on its groups' rosters, so another test that has the same duties can go.
   if test.pin is some(pin) { return :pinned(pin) }
 
@@ -157,6 +171,9 @@ fn reason_to_keep(problem: Problem, rosters: [Roster], test: Test) -> Reason? {
       return :last_for(roster.group.name, duty)
     }
   }
+
+  // A wrong solution that nothing catches tells no more than having none.
+  if not has_evidence { return :nothing_caught }
 
   // A margin comes last, so that it's only named if nothing else keeps the test.
   for roster in rosters {
