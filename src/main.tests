@@ -1576,6 +1576,37 @@ test "a conversion is made whole or not at all, whatever fails" {
   })
 }
 
+// ## Failures that a conversion carries over
+
+fn add_greedy(author: TestClient, problem: Str) {
+  _ = add_solution(author, problem, "greedy", "wrong", 30)
+  results = [(1, "accepted"), (2, "wrong_answer"), (3, "runtime_error")]
+  expect record(author, problem, "greedy", results).status() == 200
+}
+
+test "a conversion keeps the test's failures, and names the solutions to run again" {
+  with_server(() => {
+    sums = add_crlf_sums(admin())
+    add_greedy(admin(), sums)
+    expect rehearse(admin(), conversion(3)).json_at("run_again") == `["brute","greedy"]`
+    expect tests_of(sums)[2].results
+      == Map.of_pairs([("brute", Verdict.time_limit), ("greedy", :runtime_error)])
+
+    expect conversion(3).send(admin()).json_at("run_again") == "[]"
+    expect pin(admin(), sums, 3, "Largest").json_at("run_again") == "[]"
+  })
+}
+
+test "a solution needn't be run again if the twin has its own result" {
+  with_server(() => {
+    sums = add_twin_sums(admin())
+    add_greedy(admin(), sums)
+    _ = record(admin(), sums, "brute", [(4, "time_limit")])
+    converted = rehearse(admin(), conversion(3))
+    expect converted.json_at("deleted") == "[3]" and converted.json_at("run_again") == `["greedy"]`
+  })
+}
+
 // ## Every route that changes a problem
 
 // A request to one of these routes, whose answer after `set_up_writes` is known.
