@@ -1607,6 +1607,38 @@ test "a solution needn't be run again if the twin has its own result" {
   })
 }
 
+// Each recorded failure, as the input's SHA-256 and the solution's name.
+fn failures_of(problem: Str) -> List<(Text, Text)> {
+  tests_of(problem).flat_map(test => test.results.filter_map((solution, verdict) => {
+    if verdict is :accepted { none } else { (copy test.sha256, copy solution) }
+  }))
+}
+
+// There's a solution of each kind for each verdict, on each choice of tests 3 and 4.
+test "whenever a failure comes to count for an input that it wasn't recorded on, that's reported" {
+  (fourth, number) = (each("900\n", "900\r\r\n", "901\n"), each(3, 4))
+  with_server(() => {
+    sums = add_crlf_sums(admin())
+    _ = add_input(admin(), sums, fourth, `{"n":900}`)
+    for (prefix, kind) in [("a", "correct"), ("Z", "wrong"), ("9", "slow")] {
+      for verdict in Verdict.all {
+        for at, tests in [[3], [4], [3, 4]] {
+          name = "{prefix}.{verdict.name}.{at}"
+          _ = add_solution(admin(), sums, name, kind, 100)
+          results = tests.map(test => (test, verdict.name))
+          expect record(admin(), sums, name, results).status() == 200
+        }
+      }
+    }
+
+    before = failures_of(sums)
+    converted = conversion(number).send(admin())
+    carried = failures_of(sums).filter(failure => not before.has(failure))
+    names = carried.map(((_, name)) => copy name).sorted_by(name => name.bytes)
+    expect converted.json_at("run_again") == json.encode(names)
+  })
+}
+
 // ## Every route that changes a problem
 
 // A request to one of these routes, whose answer after `set_up_writes` is known.
@@ -1746,6 +1778,15 @@ test "a dry run saves nothing, and replies as the change does" {
   with_server(() => {
     (ann, _) = set_up_writes()
     expect rehearse(ann, request).status() < 300
+  })
+}
+
+test "every report has run_again, which is empty unless a conversion carries a failure over" {
+  request = each(coach_writes() + author_writes())
+  with_server(() => {
+    (ann, _) = set_up_writes()
+    reply = request.send(ann)
+    expect reply.status() == 204 or reply.json_at("run_again") == "[]"
   })
 }
 
