@@ -71,6 +71,8 @@
 - Shortfalls order solutions by the bytes of their names, so `Z` comes before `a`.
 - A test's reason for staying names a margin only if nothing else keeps it.
 - Converting a test is a refiling by its new length, so it has that guard, and takes `allow_gains`.
+- `run_again` is only in the conversion's own report and its dry run's. It isn't saved, so a repeat of the
+  request names nobody.
 - When converting makes two tests one, rules 3, 4, 13 and 14 hold for the copy, whatever `allow_gains` says.
   The call has no review, so a coach first corrects any result or size on which the two differ.
 - The twin that stays keeps its own pin, and stays out of just the groups that a coach took it out of.

@@ -106,7 +106,8 @@ a problem is its author, and an admin may do whatever an author may. `P` stands 
   a `most`, which differ while results are missing. A correct solution is expected to earn 100.
 - **A change to a problem's contents replies with a report** of what was `added`, `deleted`, `refiled`
   and `rescored`. Its `warnings` list empty groups, tests in no group, solutions that are off their
-  expected score, and `shortfalls`. Add `?dry_run=true` to see the report and save nothing.
+  expected score, and `shortfalls`. Its `run_again` is empty, except after converting. Add `?dry_run=true`
+  to see the report and save nothing.
 - **A write is refused** if it has an unknown name in its query, or a body that it doesn't take. Making
   an account, a token or a problem has no dry run, and takes no query.
 - **A refusal** has an `error` in words, and a `code` if one of the problem's rules refused it. If that's
@@ -132,6 +133,10 @@ a problem is its author, and an admin may do whatever an author may. `P` stands 
 - **Converting** removes each run of carriage returns that comes just before a line feed, and nothing else.
   The test keeps its number, name, sizes, results and pin, and is refiled by its new length, under the same
   guard. With nothing to convert, nothing changes. Adding tests and merging never convert.
+- **Run failing solutions again after converting,** since one may have failed only over a carriage return.
+  If the input changed, `run_again` names each solution, of any kind, with a recorded failure on the test,
+  unless its twin has its own result for that solution. They're in the order of their names' bytes. Those
+  failures count as catches until they're recorded over, so do that before you delete any tests.
 - **If a twin has the converted input already,** the twin stays, and gains the results and sizes of the
   copy, which is `deleted`. That's refused as `needs_review` if the two disagree, so correct one first. In
   its `conflicts`, `test` and `ours` are the twin's, and `source_test` and `theirs` are the copy's. Then come
@@ -213,6 +218,7 @@ The rest is only tested:
   NOTES.md says, and that suggestions miss no further test that could go. Also which refusal a deletion
   gets, and the pins and shortfalls that are listed. All are compared with a brute-force model.
 - That a copy and its twin are only kept apart for the reasons above, and in that order.
+- That `run_again` names just the solutions whose failures a conversion carries over to another input.
 - That a test's input is saved at all when it's added, merged or converted, and that it downloads with the
   length and SHA-256 that it's listed with, also after a race or a crash.
 - For each route that changes a problem: its dry run replies as the change does, a refusal saves nothing,

@@ -123,6 +123,7 @@ pub data Report is Json {
   deleted: List<Int>,
   refiled: List<Refiled>,
   rescored: List<Rescored>,
+  run_again: List<Name>,  // The solutions whose failures a conversion carried over to a new input.
   warnings: Warnings,
 }
 
@@ -136,6 +137,7 @@ pub fn of_change(before: Problem, after: Problem, dry_run: Bool) -> Report {
     rescored: after.solutions
       .map(solution => before.rescore(solution, after))
       .filter(change => change.before != change.after),
+    run_again: [],
     warnings: warnings_of(after),
   }
 }

@@ -628,6 +628,16 @@ pub fn Problem.convert(edit self, number: Int, digest: Str, bytes: Amount, allow
   @refile(Problem { ..self, tests }, allow_gains)
 }
 
+// The solutions whose failures on `test` would count for this other input once it's converted,
+// though they weren't recorded there. A test with nothing to convert is its own twin, so has none.
+pub fn Problem.carried_failures(self, test: Test, digest: Str) -> List<Name> {
+  twin = @tests.first_where(other => other.digest == digest)
+  test.results.keys()
+    .filter(solution => scoring.is_caught(solution, test))
+    .filter(solution => not (twin is some(found) and found.results.has(solution)))
+    .sorted()
+}
+
 // This merges two tests, deletes one and may refile the other, so it has the guards of all three.
 fn Problem.fold_into_twin(edit self, at: Int, twin_at: Int, allow_gains: Bool) {
   proved require 0 <= at < @tests.size and 0 <= twin_at < @tests.size and at != twin_at
