@@ -1252,8 +1252,8 @@ fn add_input(coach: TestClient, problem: Str, input: Str, sizes: Str = `{}`) -> 
 }
 
 // Only test 3 has a CRLF. Tests 2 and 3 catch brute, which should earn 30.
-fn add_crlf_sums(author: TestClient) -> Text {
-  sums = add_problem(author)
+fn add_crlf_sums(author: TestClient, title: Str = "Sums") -> Text {
+  sums = add_problem(author, title)
   expect author.put("{sums}/groups", bounded_groups()).status() == 200
   for (n, line_end) in [(5, "\n"), (500, "\n"), (900, "\r\n")] {
     body = json.object().text("name", "n{n}").text("input", "{n}{line_end}")
@@ -1636,6 +1636,76 @@ test "whenever a failure comes to count for an input that it wasn't recorded on,
     carried = failures_of(sums).filter(failure => not before.has(failure))
     names = carried.map(((_, name)) => copy name).sorted_by(name => name.bytes)
     expect converted.json_at("run_again") == json.encode(names)
+  })
+}
+
+// ## Withdrawn tests
+
+fn file_in(problem: Str, number: Int, groups: [Text]) -> Reply {
+  admin().put("{problem}/tests/{number}/groups", json.object().put("groups", groups).finish())
+}
+
+// The groups that a test is in, and those that it's kept out of.
+fn filing_of(problem: Str, number: Int) -> (List<Text>, List<Text>) {
+  tests = tests_of(problem)
+  test = tests.first_where(test => test.number == number) else panic("it was deleted")
+  (test.groups.map(name => copy name), test.kept_out_of.map(name => copy name))
+}
+
+test "a test that's filed in no group stays out of them all, until it's filed by hand in one" {
+  with_server(() => {
+    sums = add_crlf_sums(admin())
+    expect file_in(sums, 3, []).status() == 200 and filing_of(sums, 3) == ([], ["small", "full"])
+
+    renamed = admin().put("{sums}/groups", bounded_groups().replace("full", "large"))
+    expect renamed.status() == 200 and renamed.int_at("refiled.size") == 2
+    expect renamed.int_at("refiled.0.test") == 1 and renamed.int_at("refiled.1.test") == 2
+
+    expect reports_nothing(admin().put("{sums}/tests/3/sizes", `{"sizes":{"n":7}}`))
+    expect reports_nothing(conversion(3).send(admin()))
+    kill()
+    start([])
+    expect filing_of(sums, 3) == ([], ["small", "large"])
+
+    expect file_in(sums, 3, ["large"]).status() == 200
+    expect filing_of(sums, 3) == (["large"], ["small"])
+    expect admin().put("{sums}/groups", bounded_groups()).status() == 200
+    expect filing_of(sums, 3) == (["full"], ["small"])
+  })
+}
+
+test "a withdrawn test stays out of a group that's added" {
+  with_server(() => {
+    sums = add_crlf_sums(admin())
+    _ = file_in(sums, 3, [])
+    three_groups = bounded_groups().trim_suffix("]}") + `,{"name":"any","points":0}]}`
+    expect admin().put("{sums}/groups", three_groups).status() == 200
+    expect filing_of(sums, 3) == ([], ["small", "full", "any"])
+  })
+}
+
+test "a withdrawn test arrives withdrawn in a merge, unless we have its input already" {
+  with_server(() => {
+    source = add_crlf_sums(admin(), "Source")
+    _ = file_in(source, 3, [])
+    (pruned, fresh) = (add_crlf_sums(admin(), "Pruned"), add_crlf_sums(admin()))
+    expect admin().delete("{pruned}/tests/3").status() == 200
+
+    merged = merge(admin(), pruned, source)
+    expect merged.json_at("added") == "[4]" and merged.json_at("refiled") == "[]"
+    expect merged.json_at("warnings.unfiled_tests") == "[4]"
+    expect filing_of(pruned, 4) == ([], ["small", "full"])
+    expect tests_of(pruned)[2].results["brute"] == :time_limit
+
+    expect reports_nothing(merge(admin(), fresh, source)) and filing_of(fresh, 3) == (["full"], [])
+    expect reports_nothing(merge(admin(), source, fresh))
+    expect filing_of(source, 3) == ([], ["small", "full"])
+
+    // It's the source's groups that say whether it's withdrawn, and ours that it's kept out of.
+    other = add_problem(admin(), "Other")
+    _ = file_in(source, 1, ["small"])
+    expect merge(admin(), other, source).json_at("warnings.unfiled_tests") == "[3]"
+    expect filing_of(other, 1) == (["all"], []) and filing_of(other, 3) == ([], ["all"])
   })
 }
 
