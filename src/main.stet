@@ -85,6 +85,11 @@ claim before store.save(_, locked, after) inside http.run_route {
   problem.keeps_pins(locked.problem, after) or (is_by_author(locked) and Problem.unpin called)
 }
 
+// A withdrawn test joins no group until a coach files a test by hand.
+claim before store.save(_, locked, after) inside http.run_route {
+  problem.keeps_withdrawn(locked.problem, after) or Problem.file_by_hand called
+}
+
 spec fn is_by_author(locked: Locked) -> Bool {
   any access.check_right(_, right, author_id) returned _ {
     right is :author and author_id == locked.heading.author_id

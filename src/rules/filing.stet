@@ -67,6 +67,13 @@ pub fn Test.belongs_to(self, group: Group) -> Bool {
   @fits(group) and not @kept_out_of.has(group.name)
 }
 
+// Whatever its sizes and the limits are, it's in none of the problem's groups.
+pub fn Test.is_withdrawn(self, groups: [Group]) -> Bool {
+  claim result == every group in groups { @kept_out_of.has(group.name) }
+
+  groups.all(group => @kept_out_of.has(group.name))
+}
+
 pub spec fn is_within_limits(test: Test, group: Group) -> Bool {
   every limit in group.limits {
     test.size_of(limit.measure) is some(size)

@@ -35,6 +35,9 @@ pub type Problem {
   // Not even those take a pinned test, and there's only one way for a pin to go.
   claim every pub method except [unpin] { keeps_pins(old self, self) }
 
+  // There's only one way back into a group for a withdrawn test.
+  claim every pub method except [file_by_hand] { keeps_withdrawn(old self, self) }
+
   // Nor can a test be refiled, except by the methods that claim to keep the guard on that.
   claim every pub method except [
     delete_tests,
@@ -78,6 +81,18 @@ pub spec fn keeps_pins(before: Problem, after: Problem) -> Bool {
   every test in before.tests {
     test.pin is none
       or any kept in after.tests { kept.number == test.number and kept.pin is not none }
+  }
+}
+
+// Each test that was withdrawn is still withdrawn and in no group, unless it has been deleted.
+pub spec fn keeps_withdrawn(before: Problem, after: Problem) -> Bool {
+  every test in before.tests {
+    every kept in after.tests {
+      if kept.number == test.number and test.is_withdrawn(before.groups) {
+        kept.is_withdrawn(after.groups)
+          and every group in after.groups { not kept.belongs_to(group) }
+      }
+    }
   }
 }
 
@@ -409,6 +424,11 @@ pub fn Problem.file_by_hand(edit self, number: Int, wanted: Set<Name>, allow_gai
       identical(@tests[at], Test { ..test, kept_out_of: @tests[at].kept_out_of })
         and every group in @groups { @tests[at].belongs_to(group) == wanted.has(group.name) }
     }
+  }
+
+  // Filing it in no group withdraws it.
+  claim every test in @tests {
+    if succeeds and test.number == number { test.is_withdrawn(@groups) == wanted.is_empty() }
   }
 
   // It isn't kept out of a group that it doesn't fit, so it joins that one if it comes to fit.
@@ -857,6 +877,15 @@ pub fn Problem.merge(edit self, source: Problem, review: Review, allow_gains: Bo
   claim if succeeds { merging.is_merged(@tests, old @tests, source.tests, review) }
   claim if succeeds {
     merging.has_solutions_of_both(@solutions, old @solutions, source.solutions)
+  }
+
+  // A test that it adds is withdrawn exactly if it was in the source.
+  claim every at in (old @tests).size..@tests.size {
+    every twin in source.tests {
+      if twin.digest == @tests[at].digest {
+        @tests[at].is_withdrawn(@groups) == twin.is_withdrawn(source.groups)
+      }
+    }
   }
 
   // The sizes that it changes are held to the same guard as those that are set directly.
