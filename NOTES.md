@@ -29,6 +29,7 @@
 16. Converting changes nothing in an input but its line ends, and leaves no CRLF in it.
 17. The length and SHA-256 that are shown for a test are always those of the input that it downloads as.
 18. Nothing is suggested while no test in a group catches a wrong or slow solution.
+19. A withdrawn test joins no group until a coach files it by hand.
 
 ## Other rules
 - One server is for one team. Its coaches are trusted, so there's no limit on the number of problems.
@@ -49,8 +50,9 @@
 - Test names are only labels, and may repeat.
 - Any coach may record a result over an earlier one, even `accepted` over a failure, after which the
   test may be free to go. The earlier result isn't kept, and a result can't be withdrawn.
-- A test stays out of a group that a coach took it out of until it's filed by hand again, or no group
-  has that name.
+- A test that isn't withdrawn stays out of a group that a coach took it out of until it's filed by hand
+  again, or no group has that name.
+- A test also becomes withdrawn if the author removes every group but those that it's kept out of.
 - In a merge, any two different verdicts contradict each other, even if both are failures. So do two
   different values of one size.
 - A merge is refused if a solution is correct in one problem, and wrong or slow in the other.
@@ -59,7 +61,7 @@
   that our test didn't declare. Its report, or its dry run, shows any gain.
 - In a merge, solutions with the same name are the same, and keep the target's kind and expected score.
   The source's others come along with its tests, and keep their expected score though the groups differ.
-- A test that a merge brings in joins every group that it fits, even if the source kept it out of all.
+- A test that a merge brings in joins every group that it fits, unless the source had withdrawn it.
 - A review's decisions about conflicts that no longer exist are ignored, and aren't recorded.
 - A test isn't suggested if it's in no group, or if it lacks a result for any solution.
 - A catch in a group that's worth no points is enough for rule 18. A test's reason for staying only says

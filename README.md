@@ -82,10 +82,10 @@ a problem is its author, and an admin may do whatever an author may. `P` stands 
 | `DELETE P` | author | |
 | `PUT P/groups` | author | All of the `groups`: `name`, `points`, `min_tests`, `min_catches`, and `limits` of `measure`, `min`, `max` |
 | `POST P/tests` | coach | `name`, `input`, `sizes`. An input that the problem has already is refused |
-| `GET P/tests` | coach | Each test's sizes, groups and results, and its `pin` if it has one |
+| `GET P/tests` | coach | Each test's sizes, groups and results, the groups that it's `kept_out_of`, and its `pin` if it has one |
 | `GET P/tests/:number/input` | coach | The input itself |
 | `PUT P/tests/:number/sizes` | coach | `sizes` |
-| `PUT P/tests/:number/groups` | coach | The `groups` to have it in, of those whose limits it satisfies |
+| `PUT P/tests/:number/groups` | coach | The `groups` to have it in, of those whose limits it satisfies. With none, it's withdrawn |
 | `PUT P/tests/:number/pin` | coach | A `reason` of 1 to 200 characters, with no control character. It replaces any earlier one |
 | `DELETE P/tests/:number/pin` | author | Succeeds even if the test has no pin |
 | `POST P/tests/:number/unix_lines` | author | No body. Converts the input's line ends from CRLF to LF |
@@ -112,6 +112,11 @@ a problem is its author, and an admin may do whatever an author may. `P` stands 
   an account, a token or a problem has no dry run, and takes no query.
 - **A refusal** has an `error` in words, and a `code` if one of the problem's rules refused it. If that's
   over scores, pins, margins or conflicts, it also has `reasons`, and the same facts as data.
+- **A withdrawn test** is one that's kept out of all of its problem's groups. Filing a test in no group does
+  that, even for the groups that it doesn't fit. It stays withdrawn through any change of groups, sizes or line
+  ends, until it's filed by hand in some group. If a merge adds it, it arrives withdrawn, but if we have its
+  input already, our filing stays. Earlier builds only kept a test out of the groups that it fitted, and saved
+  tests are left as they are. So one that you took out earlier may need filing in no group again.
 - **A pinned test** can't be deleted, though it can be refiled. A merge brings the source's pins along, to
   new and identical tests alike. Where both are pinned, our reason stays.
 - **Margins** are from 0 to 500, and are 0 if they're left out when the groups are set. A merge keeps ours.
@@ -171,6 +176,8 @@ takes its pinned tests too.
 - **Refiling.** A refiling is setting the groups or a test's sizes, filing a test by hand, converting a test
   that has no twin, or taking a disputed size in a merge. No other change takes a test out of a group
   without deleting it. A test that's filed by hand is in just the groups asked for.
+- **Withdrawing.** Filing a test in no group withdraws it, and no change but filing by hand puts it in a group
+  again. A test that a merge adds is withdrawn exactly if it was in the source.
 - **The guard on refiling.** Unless the author overrules it, no refiling raises either end of a wrong or slow
   solution's range to above its expected score. If the groups keep their names, order and points, the same
   holds for its true score. Here an expected score of 100 counts as 0. The rest of a merge isn't guarded, so
@@ -202,6 +209,7 @@ These are proved of every route, including any that's added later:
 - A test's length and SHA-256 only change in a request that converts a test.
 - No added or converted input is saved under a SHA-256 that isn't its own.
 - A problem is only saved without one of its pinned tests, or its pin, if the request unpinned a test.
+- A withdrawn test is only saved as no longer withdrawn if the request filed a test by hand.
 
 The proofs stop at src/store.stet, since they can't see what a SQL statement does. They also trust sign-in
 to say who is calling, and the library to read the request.

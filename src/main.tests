@@ -471,10 +471,13 @@ test "a coach can file a test by hand, within the limits and the guard" {
     expect bo.put("{third}?allow_gains=true", `{"groups":[]}`).status() == 403
     expect ann.delete("{sums}/tests/3").status() == 409
 
-    // The choice lasts as long as a group of that name does.
+    // Unless the test is withdrawn, the choice lasts as long as a group of that name does.
+    expect bo.put("{sums}/tests/1/groups", `{"groups":["small"]}`).status() == 200
     expect ann.put("{sums}/groups", two_groups(20)).json_at("warnings.unfiled_tests") == "[2]"
+    expect ann.get(sums).json_at("groups.1.tests") == "[3]"
     expect ann.put("{sums}/groups", two_groups().replace("full", "large")).status() == 200
-    expect ann.put("{sums}/groups", two_groups()).json_at("warnings.unfiled_tests") == "[]"
+    expect ann.put("{sums}/groups", two_groups()).json_at("warnings.unfiled_tests") == "[2]"
+    expect ann.get(sums).json_at("groups.1.tests") == "[1,3]"
   })
 }
 
@@ -1684,6 +1687,31 @@ test "a withdrawn test stays out of a group that's added" {
   })
 }
 
+test "a test is withdrawn if the only groups left are those that it's kept out of" {
+  with_server(() => {
+    sums = add_crlf_sums(admin())
+    _ = file_in(sums, 1, ["small"])
+    for name in ["full", "all"] {
+      only = `{"groups":[{"name":"NAME","points":100}]}`.replace("NAME", name)
+      expect admin().put("{sums}/groups", only).json_at("warnings.unfiled_tests") == "[1]"
+    }
+  })
+}
+
+test "a saved test that's only kept out of the groups that it fits isn't withdrawn" {
+  with_server(() => {
+    sums = add_crlf_sums(admin())
+    with db.Pool = db.new_pool(), db.Db = test_db.of_scene() {
+      _ = db.execute("update test set kept_out_of = array['full'] where number = 3")
+    }
+
+    expect filing_of(sums, 3) == ([], ["full"])
+    expect admin().put("{sums}/tests/3/sizes?dry_run=true", `{"sizes":{"n":7}}`).json_at("refiled")
+      == `[{"test":3,"joined":["small"],"left":[]}]`
+    expect reports_nothing(file_in(sums, 3, [])) and filing_of(sums, 3) == ([], ["small", "full"])
+  })
+}
+
 test "a withdrawn test arrives withdrawn in a merge, unless we have its input already" {
   with_server(() => {
     source = add_crlf_sums(admin(), "Source")
@@ -2139,6 +2167,7 @@ type Action =
   | set_margins(Few, Few)
   | set_size(Few, Few)
   | file_in_full(Few)
+  | withdraw(Few)
   | pin(Few, Sample)
   | unpin(Few)
   | delete_test(Few)
@@ -2182,6 +2211,7 @@ fn act_in_memory(edit target: Problem, source: Problem, action: Action) {
       target.set_groups(json.decode<GroupList>(with_margins("full", tests, catches)).groups, false)
     :set_size(test, n) => target.set_sizes(test, Map.of_pairs([("n", n)]), false)
     :file_in_full(test) => target.file_by_hand(test, Set.of(["full"]), false)
+    :withdraw(test) => target.file_by_hand(test, Set(), false)
     :pin(test, sample) => target.pin(test, sample.name)
     :unpin(test) => target.unpin(test)
     :delete_test(test) => target.delete_tests(Set.of([Int(test)]))
@@ -2209,6 +2239,7 @@ fn act_on_server(path: Str, source: Str, review: Review, action: Action) -> Repl
     :set_margins(tests, catches) => set_margins(admin(), path, "full", tests, catches)
     :set_size(test, n) => admin().put("{path}/tests/{test}/sizes", `{"sizes":{"n":` + "{n}\}\}")
     :file_in_full(test) => admin().put("{path}/tests/{test}/groups", `{"groups":["full"]}`)
+    :withdraw(test) => file_in(path, test, [])
     :pin(test, sample) => pin(admin(), path, test, sample.name)
     :unpin(test) => admin().delete("{path}/tests/{test}/pin")
     :delete_test(test) => admin().delete("{path}/tests/{test}")

@@ -82,6 +82,12 @@ pub spec fn is_within_limits(test: Test, group: Group) -> Bool {
   }
 }
 
+pub fn names_of(groups: [Group]) -> List<Name> {
+  claim every name: Name { result.has(name) == groups.any(group => group.name == name) }
+
+  groups.map(group => copy group.name)
+}
+
 // The numbers of the group's tests.
 pub fn Group.members(self, tests: [Test]) -> List<Int> {
   claim every number in result {

@@ -1,6 +1,6 @@
 // Combines two collections of tests. Ours is the one that's merged into, and theirs is the source.
 import json { Json }
-import ./filing { Amount, Test, has_no_twins, is_numbered }
+import ./filing { Amount, Group, Test, has_no_twins, is_numbered }
 import ./names { Name }
 import ./refusal { Refusal }
 import ./scoring { Solution, Verdict, has_no_namesakes }
@@ -147,30 +147,42 @@ fn with_twin(test: Test, theirs: [Test], review: Review) -> Test {
   combine(test, twin, review)
 }
 
+pub data BothGroups { ours: [Group], theirs: [Group] }
+
 // The tests that only they have. What those were kept out of were the source's groups, which don't
-// come along.
-fn newcomers(ours: [Test], theirs: [Test], next_number: Int) -> List<Test> {
+// come along, but one that was withdrawn is kept out of all of ours.
+fn newcomers(ours: [Test], theirs: [Test], groups: BothGroups, next_number: Int) -> List<Test> {
   claim every test in theirs {
     (any other in ours { other.digest == test.digest }) or any added in result {
       added.digest == test.digest and identical(added.results, test.results)
     }
   }
 
-  claim are_newcomers(result, ours, theirs)
+  claim are_newcomers(result, ours, theirs, groups)
 
   unseen = theirs.filter(test => not ours.any(other => other.digest == test.digest))
   List.filled_by(unseen.size, at => Test {
     ..copy unseen[at],
     number: next_number + at,
-    kept_out_of: [],
+    kept_out_of: if unseen[at].is_withdrawn(groups.theirs) {
+      filing.names_of(groups.ours)
+    } else {
+      []
+    },
   })
 }
 
 // Returns our tests in their order, and then those that only they had, numbered from `next_number`.
-pub fn merge_tests(ours: [Test], theirs: [Test], review: Review, next_number: Int) -> List<Test> {
+pub fn merge_tests(
+  ours: [Test],
+  theirs: [Test],
+  review: Review,
+  groups: BothGroups,
+  next_number: Int,
+) -> List<Test> {
   claim succeeds == is_reviewed(ours, theirs, review)
   claim succeeds or fails :needs_review(_)
-  claim if succeeds { is_merged(result, ours, theirs, review) }
+  claim if succeeds { is_merged(result, ours, theirs, review, groups) }
   claim if succeeds { keeps_ours(result, ours, theirs, review) }
   claim if succeeds and has_no_twins(theirs) { keeps_theirs(result, ours, theirs, review) }
   claim if succeeds and has_no_twins(ours) and has_no_twins(theirs) { has_no_twins(result) }
@@ -179,7 +191,7 @@ pub fn merge_tests(ours: [Test], theirs: [Test], review: Review, next_number: In
   }
 
   check_review(ours, theirs, review)
-  ours.map(test => with_twin(test, theirs, review)) + newcomers(ours, theirs, next_number)
+  ours.map(test => with_twin(test, theirs, review)) + newcomers(ours, theirs, groups, next_number)
 }
 
 pub fn changes_a_size(merged: [Test], ours: [Test]) -> Bool {
@@ -359,30 +371,40 @@ spec fn is_updated(merged: Test, test: Test, theirs: [Test], review: Review) -> 
   }
 }
 
-// But for its number, it's their test, and is free to join each of our groups that it fits.
-spec fn is_brought_over(added: Test, test: Test) -> Bool {
-  added.kept_out_of.is_empty()
-    and identical(added, Test { ..test, number: added.number, kept_out_of: added.kept_out_of })
+// But for its number, it's their test. Unless it was withdrawn, it's free to join each of our
+// groups that it fits.
+spec fn is_brought_over(added: Test, test: Test, groups: BothGroups) -> Bool {
+  (if test.is_withdrawn(groups.theirs) {
+    added.is_withdrawn(groups.ours)
+  } else {
+    added.kept_out_of.is_empty()
+  }) and identical(added, Test { ..test, number: added.number, kept_out_of: added.kept_out_of })
 }
 
 // These are all of the tests that only they have, and no others.
-spec fn are_newcomers(arrivals: [Test], ours: [Test], theirs: [Test]) -> Bool {
+spec fn are_newcomers(arrivals: [Test], ours: [Test], theirs: [Test], groups: BothGroups) -> Bool {
   (every added in arrivals {
-    any test in theirs { is_brought_over(added, test) }
+    any test in theirs { is_brought_over(added, test, groups) }
   })
     and (every added in arrivals {
       every other in ours { other.digest != added.digest }
     })
     and (every test in theirs {
       (any other in ours { other.digest == test.digest })
-        or any added in arrivals { is_brought_over(added, test) }
+        or any added in arrivals { is_brought_over(added, test, groups) }
     })
 }
 
-pub spec fn is_merged(merged: [Test], ours: [Test], theirs: [Test], review: Review) -> Bool {
+pub spec fn is_merged(
+  merged: [Test],
+  ours: [Test],
+  theirs: [Test],
+  review: Review,
+  groups: BothGroups,
+) -> Bool {
   merged.size >= ours.size
     and (every at in 0..ours.size { is_updated(merged[at], ours[at], theirs, review) })
-    and are_newcomers(merged[ours.size..], ours, theirs)
+    and are_newcomers(merged[ours.size..], ours, theirs, groups)
 }
 
 // These are the merged tests, with each size that we had declared as we had it.

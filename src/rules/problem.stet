@@ -5,7 +5,7 @@ import json { Json }
 import ./filing { Amount, Group, Pin, Sizes, Test, bytes_measure }
 import ./guards { HiddenGain, Regrouping, Rescored }
 import ./margins
-import ./merging { Review }
+import ./merging { BothGroups, Review }
 import ./names { Name }
 import ./quotas
 import ./refusal { Refusal }
@@ -310,8 +310,8 @@ pub fn Problem.set_groups(edit self, take groups: List<Group>, allow_gains: Bool
 
   claim if fails { identical(self, old self) }
 
-  // A test stays out of each group that a coach took it out of, as long as one has that name.
-  // Nothing else changes.
+  // A test stays out of each group that a coach took it out of, as long as one has that name,
+  // and a withdrawn test stays out of them all. Nothing else changes.
   claim identical(self, Problem { ..old self, groups: @groups, tests: @tests })
   claim @tests.size == (old @tests).size
   claim if succeeds {
@@ -319,17 +319,23 @@ pub fn Problem.set_groups(edit self, take groups: List<Group>, allow_gains: Bool
       identical(test, Test { ..(old @tests)[at], kept_out_of: test.kept_out_of })
         and every name: Name {
           test.kept_out_of.has(name)
-            == ((old @tests)[at].kept_out_of.has(name) and groups.any(group => group.name == name))
+            == (groups.any(group => group.name == name)
+              and ((old @tests)[at].kept_out_of.has(name)
+                or (old @tests)[at].is_withdrawn(old @groups)))
         }
     }
   }
 
   check_groups(groups)
 
-  // A later group that reuses a name shouldn't inherit what was kept out of the earlier one.
   var tests = copy @tests
   for edit test in tests {
-    test.kept_out_of.retain(name => groups.any(group => group.name == name))
+    if test.is_withdrawn(@groups) {
+      test.kept_out_of = filing.names_of(groups)
+    } else {
+      // A later group that reuses a name shouldn't inherit what was kept out of the earlier one.
+      test.kept_out_of.retain(name => groups.any(group => group.name == name))
+    }
   }
 
   @refile(Problem { ..self, groups, tests }, allow_gains)
@@ -406,7 +412,8 @@ spec fn Problem.can_file(self, number: Int, wanted: Set<Name>) -> Bool {
   }
 }
 
-// Puts a test in these groups, and keeps it out of the others whose limits it satisfies.
+// Puts a test in these groups, and keeps it out of the others whose limits it satisfies. With no
+// groups, it's kept out of all of them.
 pub fn Problem.file_by_hand(edit self, number: Int, wanted: Set<Name>, allow_gains: Bool) {
   claim if succeeds { allow_gains or keeps_guard(old self, self) }
   claim if (old self).can_file(number, wanted) {
@@ -431,11 +438,13 @@ pub fn Problem.file_by_hand(edit self, number: Int, wanted: Set<Name>, allow_gai
     if succeeds and test.number == number { test.is_withdrawn(@groups) == wanted.is_empty() }
   }
 
-  // It isn't kept out of a group that it doesn't fit, so it joins that one if it comes to fit.
+  // Otherwise it isn't kept out of a group that it doesn't fit, so it joins one if it comes to fit.
   claim every test in @tests {
     if succeeds and test.number == number {
       every name in test.kept_out_of {
-        any group in @groups { group.name == name and test.fits(group) }
+        any group in @groups {
+          group.name == name and (wanted.is_empty() or test.fits(group))
+        }
       }
     }
   }
@@ -451,7 +460,7 @@ pub fn Problem.file_by_hand(edit self, number: Int, wanted: Set<Name>, allow_gai
 
   var tests = copy @tests
   tests[at].kept_out_of = @groups
-    .filter(group => test.fits(group) and not wanted.has(group.name))
+    .filter(group => wanted.is_empty() or (test.fits(group) and not wanted.has(group.name)))
     .map(group => copy group.name)
   @refile(Problem { ..self, tests }, allow_gains)
 }
@@ -874,7 +883,13 @@ pub fn Problem.merge(edit self, source: Problem, review: Review, allow_gains: Bo
 
   // What the merged problem is.
   claim identical(@groups, old @groups)
-  claim if succeeds { merging.is_merged(@tests, old @tests, source.tests, review) }
+  claim if succeeds {
+    merging.is_merged(@tests, old @tests, source.tests, review, BothGroups {
+      ours: @groups,
+      theirs: source.groups,
+    })
+  }
+
   claim if succeeds {
     merging.has_solutions_of_both(@solutions, old @solutions, source.solutions)
   }
@@ -929,7 +944,8 @@ pub fn Problem.merge(edit self, source: Problem, review: Review, allow_gains: Bo
   claim if fails { identical(self, old self) }
 
   solutions = merging.merge_solutions(@solutions, source.solutions)
-  tests = merging.merge_tests(@tests, source.tests, review, @next_number)
+  groups = BothGroups { ours: @groups, theirs: source.groups }
+  tests = merging.merge_tests(@tests, source.tests, review, groups, @next_number)
   next_number = @next_number + (tests.size - @tests.size)
   merged = Problem { groups: @groups, tests, solutions, next_number }
   check_sizes_taken(merged, @tests, allow_gains)
