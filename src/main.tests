@@ -1737,6 +1737,53 @@ test "a withdrawn test arrives withdrawn in a merge, unless we have its input al
   })
 }
 
+// ## A copy and a twin that are filed differently
+
+test "a copy isn't converted if it or its twin is in a group that the other is kept out of" {
+  withdrawn = each(3, 4)
+  with_server(() => {
+    sums = add_twin_sums(admin())
+    expect file_in(sums, withdrawn, []).status() == 200
+    refused = firm_refusal("filed_differently")
+    expect refused.json_at("groups") == `["full"]`
+    expect refused.json_at("reasons")
+      == `["One of tests 3 and 4 is in group full, and the other is kept out of it."]`
+
+    _ = pin(admin(), sums, 3, "Largest")
+    expect firm_refusal("filed_differently").body == refused.body
+    _ = record(admin(), sums, "brute", [(4, "accepted")])
+    _ = firm_refusal("needs_review")
+
+    _ = record(admin(), sums, "brute", [(4, "time_limit")])
+    _ = admin().delete("{sums}/tests/3/pin")
+    expect file_in(sums, withdrawn, ["full"]).status() == 200
+    expect conversion(3).send(admin()).json_at("deleted") == "[3]"
+  })
+}
+
+test "the groups that they're filed differently in are listed in the problem's order" {
+  with_server(() => {
+    sums = add_crlf_sums(admin())
+    _ = add_input(admin(), sums, "5\r\n", `{"n":5}`)
+    _ = record(admin(), sums, "brute", [(4, "accepted")])
+    expect file_in(sums, 1, ["full"]).status() == 200
+      and file_in(sums, 4, ["small"]).status() == 200
+    refused = rehearse(admin(), conversion(4))
+    expect refused.json_at("groups") == `["small","full"]` and refused.int_at("reasons.size") == 2
+  })
+}
+
+test "the twin is kept out of the groups that its copy was, though the copy's sizes fit them" {
+  with_server(() => {
+    sums = add_crlf_sums(admin())
+    _ = file_in(sums, 3, [])
+    _ = add_input(admin(), sums, "900\n")
+    converted = rehearse(admin(), conversion(3))
+    expect converted.json_at("deleted") == "[3]" and converted.json_at("refiled") == "[]"
+    expect tests_of(sums)[2].sizes["n"] == 900 and filing_of(sums, 4) == ([], ["small", "full"])
+  })
+}
+
 // ## Every route that changes a problem
 
 // A request to one of these routes, whose answer after `set_up_writes` is known.
