@@ -611,10 +611,33 @@ spec fn keeps_pooled_ranges(before: Problem, after: Problem, at: Int, twin_at: I
   }
 }
 
+// `now` stays out of each group that `earlier` was kept out of, and isn't kept out of any that it
+// was in.
+spec fn honors_filing(now: Test, earlier: Test, groups: [Group]) -> Bool {
+  every group in groups {
+    if earlier.kept_out_of.has(group.name) {
+      now.kept_out_of.has(group.name) and not now.belongs_to(group)
+    } else {
+      not (earlier.belongs_to(group) and now.kept_out_of.has(group.name))
+    }
+  }
+}
+
 // Gives a test the digest and length that its input has with Unix line ends. If another test has
 // that input already, the two become one.
 pub fn Problem.convert(edit self, number: Int, digest: Str, bytes: Amount, allow_gains: Bool) {
   claim if succeeds { (old self).has_test(number) } else { identical(self, old self) }
+
+  // No coach's filing of this input is undone, whichever kind of line end it had.
+  claim every earlier in old @tests {
+    every now in @tests {
+      if succeeds
+          and now.digest == digest
+          and (earlier.number == number or earlier.digest == digest) {
+        honors_filing(now, earlier, @groups)
+      }
+    }
+  }
 
   // With nothing to convert, nothing changes.
   claim every test in old @tests {
