@@ -30,6 +30,7 @@
 17. The length and SHA-256 that are shown for a test are always those of the input that it downloads as.
 18. Nothing is suggested while no test in a group catches a wrong or slow solution.
 19. A withdrawn test joins no group until a coach files it by hand.
+20. Converting never puts an input in a group that a coach took it out of, with either kind of line end.
 
 ## Other rules
 - One server is for one team. Its coaches are trusted, so there's no limit on the number of problems.
@@ -77,7 +78,9 @@
   request names nobody.
 - When converting makes two tests one, rules 3, 4, 13 and 14 hold for the copy, whatever `allow_gains` says.
   The call has no review, so a coach first corrects any result or size on which the two differ.
-- The twin that stays keeps its own pin, and stays out of just the groups that a coach took it out of.
+- The twin that stays keeps its own pin. It's withdrawn if it and the copy were kept out of every group
+  between them.
+- For `filed_differently`, the copy's groups are those that it's in before converting, by its old length.
 - The twin stands in for the copy in each group that it ends up in, even if neither has a result. Margins
   compare the counts before the call with those after it, so a catch that moves to the twin isn't lost.
 - If the copy's sizes bring the twin into a group, that's guarded as a refiling. The results of both tests

@@ -111,7 +111,7 @@ a problem is its author, and an admin may do whatever an author may. `P` stands 
 - **A write is refused** if it has an unknown name in its query, or a body that it doesn't take. Making
   an account, a token or a problem has no dry run, and takes no query.
 - **A refusal** has an `error` in words, and a `code` if one of the problem's rules refused it. If that's
-  over scores, pins, margins or conflicts, it also has `reasons`, and the same facts as data.
+  over scores, pins, margins, conflicts or a twin's filing, it also has `reasons`, and the same facts as data.
 - **A withdrawn test** is one that's kept out of all of its problem's groups. Filing a test in no group does
   that, even for the groups that it doesn't fit. It stays withdrawn through any change of groups, sizes or line
   ends, until it's filed by hand in some group. If a merge adds it, it arrives withdrawn, but if we have its
@@ -144,9 +144,12 @@ a problem is its author, and an admin may do whatever an author may. `P` stands 
   failures count as catches until they're recorded over, so do that before you delete any tests.
 - **If a twin has the converted input already,** the twin stays, and gains the results and sizes of the
   copy, which is `deleted`. That's refused as `needs_review` if the two disagree, so correct one first. In
-  its `conflicts`, `test` and `ours` are the twin's, and `source_test` and `theirs` are the copy's. Then come
-  a deletion's refusals: the copy is `pinned`, it may be the last catch in a group that the twin isn't in,
-  or a count would fall `below_margin`. Last come the guard on refiling the twin, and the quota of sizes.
+  its `conflicts`, `test` and `ours` are the twin's, and `source_test` and `theirs` are the copy's. Next, it's
+  refused as `filed_differently` if either is in a group that the other is kept out of, with those `groups` in
+  the problem's order. Otherwise the twin is kept out of every group that either was. Then come a deletion's
+  refusals: the copy is `pinned`, it may be the last catch in a group that the twin isn't in, or a count would
+  fall `below_margin`. Last come the guard on refiling the twin, which is the only one that `allow_gains`
+  overrules, and the quota of sizes.
 - **Suggestions** leave each group a test that catches each solution that it catches now, and its
   smallest and largest test by each size. They keep the pins and margins too, and a pinned test counts
   toward all that its groups need. They only know the solutions that you've entered, so nothing is
@@ -195,7 +198,8 @@ takes its pinned tests too.
 - **Converting a copy that has a twin.** Only the copy goes, and only if the two don't disagree. The twin gets
   every result and size of both. No count is lowered to below its margin, and no wrong or slow solution's
   true score rises. Its range can still rise past its expected score, but only if the author overrules the
-  guard, or one test's result fills in the other's missing one.
+  guard, or one test's result fills in the other's missing one. The twin is kept out of just the groups that
+  either was, and the two never become one if either was in one of those.
 - **Suggestions.** Nothing is suggested unless a wrong or slow solution has a recorded failure on a test that's
   in a group.
 - **The rest stays as it was.** Each change alters only what it's about, and a refused one alters nothing.

@@ -1473,19 +1473,18 @@ test "a pinned copy stays until it's unpinned, and the twin keeps its own pin" {
 }
 
 test "a copy that's a group's last catch only goes if its twin is in that group" {
-  (path, out, back) = each(
-    ("/tests/4/groups", `{"groups":[]}`, `{"groups":["full"]}`),
-    ("/groups", groups_by_length(), bounded_groups()),
-  )
-
   with_server(() => {
     sums = add_twin_sums(admin())
     _ = admin().delete("{sums}/tests/2")
-    expect admin().put("{sums}{path}", out).status() == 200
+    expect file_in(sums, 4, []).status() == 200
+    expect firm_refusal("filed_differently").json_at("groups") == `["full"]`
+    expect file_in(sums, 4, ["full"]).status() == 200
+
+    expect admin().put("{sums}/groups", groups_by_length()).status() == 200
     expect firm_refusal("wrong_solution_gains").json_at("openings")
       == `[{"solution":"brute","group":"full","points":70,"caught_by":[3],"not_run_on":[]}]`
 
-    expect admin().put("{sums}{path}", back).status() == 200
+    expect admin().put("{sums}/groups", bounded_groups()).status() == 200
     expect conversion(3).send(admin()).json_at("rescored") == "[]"
   })
 }

@@ -6,6 +6,7 @@ import /src/rules/filing { Amount, Limit }
 import /src/rules/guards { HiddenGain, Opening, Rescored }
 import /src/rules/margins { Shortfall }
 import /src/rules/merging { Conflict }
+import /src/rules/names { Name }
 import /src/rules/refusal { Refusal }
 import /src/rules/scoring { Score }
 
@@ -15,6 +16,7 @@ data Explanation is Json {
   code: Text,
   reasons: List<Text>? = none,
   tests: List<Int>? = none,
+  groups: List<Name>? = none,
   openings: List<Opening>? = none,
   shortfalls: List<Shortfall>? = none,
   gains: List<Rescored>? = none,
@@ -115,6 +117,15 @@ pub fn explain(refused: Refusal) -> error.Error {
       code: "needs_review",
       reasons: conflicts.map(conflict => describe_conflict(conflict, "test")),
       conflicts,
+    }.with_status(409)
+    :filed_differently(test, twin, groups) => Explanation {
+      error: "Nothing was converted, because two tests would be identical, and they're filed "
+        + "differently. File them alike first.",
+      code: "filed_differently",
+      reasons: groups.map(group => {
+        "One of tests {test} and {twin} is in group {group}, and the other is kept out of it."
+      }),
+      groups,
     }.with_status(409)
   }
 }

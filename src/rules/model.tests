@@ -210,16 +210,23 @@ test "so are the sizes that a merge takes" (world: World, offers: [(Small, Bool)
   })
 }
 
-// Here the limits are on the length, which is what n was.
+// Each test's length is what its n was, and the limits are on that.
+fn by_length(real: Problem) -> Problem {
+  var groups = copy real.groups, tests = copy real.tests
+  for edit group in groups { group.limits[0].measure = "bytes" }
+  for edit test in tests {
+    test.bytes = test.sizes.swap_remove("n") else panic("each has an n")
+  }
+
+  Problem.restore(groups, tests, real.solutions, tests.size)
+}
+
 test "so is a converted test's new length" (world: World, n: Small, aim: Small) {
   for at in 0..world.tests.size {
     var resized = copy world
     resized.tests[at].n = n
     expect_guarded(world, resized, aim, real => {
-      var groups = copy real.groups
-      for edit group in groups { group.limits[0].measure = "bytes" }
-      tests = real.tests.map(test => Test { ..test, bytes: test.sizes["n"] })
-      real = Problem.restore(groups, tests, real.solutions, tests.size)
+      real = by_length(real)
       real.convert(at, "converted", n, false)
     })
   }
@@ -342,22 +349,29 @@ fn Seen.contradicts(self, other: Seen) -> Bool {
   self is not :unknown and other is not :unknown and (self is :caught) != (other is :caught)
 }
 
-// The first test is converted to the input of the last, which has the same n.
+// The first test is converted to the input of the last. Here n is a test's length.
 fn expect_judged_folding(world: World, reserve: Reserve) {
   last = world.tests.size - 1
   (gone, twin) = (world.tests[0], world.tests[last])
-  var folded = copy world, real = reserve.applied_to(world), before = copy real
+  var folded = copy world, real = by_length(reserve.applied_to(world)), before = copy real
   folded.tests[last].m = twin.m else gone.m
   if twin.x is :unknown { folded.tests[last].x = gone.x }
   if twin.y is :unknown { folded.tests[last].y = gone.y }
+  folded.tests[last].is_kept_out = twin.is_kept_out or gone.is_kept_out
 
-  // With the same n, the two only differ in their groups if one is kept out of group 1.
-  is_left = world.is_in(gone, 1) and not world.is_in(twin, 1) and world.points(1) > 0
-  loses_a_catch = is_left and [0, 1].any(solution => {
+  is_filed_differently =
+    (world.is_in(gone, 1) and twin.is_kept_out) or (world.is_in(twin, 1) and gone.is_kept_out)
+  left = [0, 1].filter(group => {
+    world.is_in(gone, group) and not world.is_in(twin, group) and world.points(group) > 0
+  })
+
+  loses_a_catch = left.any(group => [0, 1].any(solution => {
     (solution == 0 or world.is_y_wrong)
       and gone.seen(solution) is :caught | :unknown
-      and not world.tests[1..].any(test => world.is_in(test, 1) and test.seen(solution) is :caught)
-  })
+      and not world.tests[1..].any(
+        test => world.is_in(test, group) and test.seen(solution) is :caught
+      )
+  }))
 
   var breaches = List<Shortfall>()
   for at, count in reserve.counts(folded, Set.of([0])) {
@@ -365,11 +379,13 @@ fn expect_judged_folding(world: World, reserve: Reserve) {
   }
 
   var refused: refusal.Refusal? = none
-  real.convert(0, "{last}", twin.bytes, false) catch reason { refused = reason }
+  real.convert(0, "{last}", twin.n, false) catch reason { refused = reason }
   if gone.x.contradicts(twin.x)
       or gone.y.contradicts(twin.y)
       or (gone.m is some(m) and folded.tests[last].m != m) {
     expect refused is some(:twin_disagrees(_))
+  } else if is_filed_differently {
+    expect refused == :filed_differently(0, last, ["b"])
   } else if reserve.pins[0] {
     expect refused == :pinned([(0, "pin 0")])
   } else if loses_a_catch {
@@ -381,18 +397,24 @@ fn expect_judged_folding(world: World, reserve: Reserve) {
   }
 
   expect real.tests
-    == if refused is none { reserve.applied_to(folded).tests[1..] } else { before.tests[..] }
+    == if refused is none {
+      by_length(reserve.applied_to(folded)).tests[1..]
+    } else {
+      before.tests[..]
+    }
 }
 
-test "a copy is only kept from its twin by a conflict, a pin, a catch or a margin, in that order" (
+test "a copy is only kept from its twin by a conflict, filing, a pin, a catch or a margin, in turn" (
   world: World,
   reserve: Reserve,
 ) {
   for at in 1..world.tests.size {
     var paired = copy world
     paired.tests.swap(at, world.tests.size - 1)
-    paired.tests[0].n = world.tests[at].n
-    for variation in reserve.variations() { expect_judged_folding(paired, variation) }
+    for n in [world.tests[at].n, world.tests[0].n] {
+      paired.tests[0].n = n
+      for variation in reserve.variations() { expect_judged_folding(paired, variation) }
+    }
   }
 }
 

@@ -553,14 +553,15 @@ pub fn Problem.delete_tests(edit self, numbers: Set<Int>) {
 
 // ## Converting
 
-// The test at `at` has gone, its twin has every result and size of both, and nothing else changed.
+// The test at `at` has gone, its twin has every result, size and filing of both, and nothing else
+// changed.
 spec fn is_folded(before: Problem, after: Problem, at: Int, twin_at: Int) -> Bool {
   identical(after, Problem { ..before, tests: after.tests })
     and after.tests.size == before.tests.size - 1
     and every now, test in after.tests {
       was = if now < at { now } else { now + 1 }
       if was == twin_at {
-        stands_for_both(test, before.tests[twin_at], before.tests[at])
+        stands_for_both(test, before.tests[twin_at], before.tests[at], before.groups)
       } else {
         identical(test, before.tests[was])
       }
@@ -568,8 +569,18 @@ spec fn is_folded(before: Problem, after: Problem, at: Int, twin_at: Int) -> Boo
 }
 
 // It has the very value that either had, so the two can't have disagreed.
-spec fn stands_for_both(combined: Test, twin: Test, gone: Test) -> Bool {
-  identical(combined, Test { ..twin, sizes: combined.sizes, results: combined.results })
+spec fn stands_for_both(combined: Test, twin: Test, gone: Test, groups: [Group]) -> Bool {
+  identical(combined, Test {
+    ..twin,
+    sizes: combined.sizes,
+    results: combined.results,
+    kept_out_of: combined.kept_out_of,
+  })
+    and honors_filing(combined, twin, groups)
+    and honors_filing(combined, gone, groups)
+    and (every name in combined.kept_out_of {
+      twin.kept_out_of.has(name) or gone.kept_out_of.has(name)
+    })
     and every name: Name {
       (twin.results.has(name) or combined.results.get(name) == gone.results.get(name))
         and (twin.sizes.has(name) or combined.sizes.get(name) == gone.sizes.get(name))
@@ -690,6 +701,23 @@ pub fn Problem.carried_failures(self, test: Test, digest: Str) -> List<Name> {
     .sorted()
 }
 
+// The twin, with all that's known about its copy, unless the two disagree in that.
+fn combine_twins(twin: Test, gone: Test, groups: [Group]) -> Test {
+  claim if succeeds and gone.pin is none { stands_for_both(result, twin, gone, groups) }
+
+  conflicts = merging.conflicts_between(twin, gone)
+  if not conflicts.is_empty() { fail Refusal.twin_disagrees(conflicts) }
+
+  barred =
+    groups.filter(group => twin.kept_out_of.has(group.name) or gone.kept_out_of.has(group.name))
+  disputed = barred.filter(group => twin.belongs_to(group) or gone.belongs_to(group))
+  if not disputed.is_empty() {
+    fail Refusal.filed_differently(gone.number, twin.number, filing.names_of(disputed))
+  }
+
+  Test { ..merging.combine(twin, gone, Review {}), kept_out_of: filing.names_of(barred) }
+}
+
 // This merges two tests, deletes one and may refile the other, so it has the guards of all three.
 fn Problem.fold_into_twin(edit self, at: Int, twin_at: Int, allow_gains: Bool) {
   proved require 0 <= at < @tests.size and 0 <= twin_at < @tests.size and at != twin_at
@@ -705,11 +733,9 @@ fn Problem.fold_into_twin(edit self, at: Int, twin_at: Int, allow_gains: Bool) {
   }
 
   (gone, twin) = (@tests[at], @tests[twin_at])
-  conflicts = merging.conflicts_between(twin, gone)
-  if not conflicts.is_empty() { fail Refusal.twin_disagrees(conflicts) }
+  combined = combine_twins(twin, gone, @groups)
   if gone.pin is some(pin) { fail Refusal.pinned([(gone.number, pin)]) }
 
-  combined = merging.combine(twin, gone, Review {})
   var kept = copy @tests
   kept[twin_at] = combined
   _ = kept.remove(at)

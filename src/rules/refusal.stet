@@ -28,3 +28,4 @@ pub type Refusal =
   | needs_review(List<Conflict>)
   | disputed_solution(Name)
   | twin_disagrees(List<Conflict>)
+  | filed_differently(test: Int, twin: Int, groups: List<Name>)

@@ -26,7 +26,7 @@ proof fn folding_is_no_gain(
 
   claim judged(failed, before.groups, after.tests) <= judged(failed, before.groups, before.tests)
 
-  prove stands_for_both(combined, twin, gone)
+  prove stands_for_both(combined, twin, gone, before.groups)
   prove is_possible(failed, name, after.tests)
   prove every group in before.groups {
     if twin.belongs_to(group) { combined.belongs_to(group) }
