@@ -36,11 +36,13 @@ fn with_token(name: Str, token: Str) -> TestClient {
 
 fn admin() -> TestClient { with_token("admin", admin_token) }
 
-fn add_coach(name: Str) -> TestClient {
-  body = json.object().text("name", name).text("role", "coach").finish()
-  id = admin().post("/accounts", body).int_at("id")
-  with_token(name, admin().post("/accounts/{id}/token", "").text_at("token"))
+fn add_account(maker: TestClient, name: Str, role: Role) -> TestClient {
+  body = json.object().text("name", name).text("role", role.name).finish()
+  id = maker.post("/accounts", body).int_at("id")
+  with_token(name, maker.post("/accounts/{id}/token", "").text_at("token"))
 }
+
+fn add_coach(name: Str) -> TestClient { add_account(admin(), name, :coach) }
 
 // ## Accounts and problems
 
@@ -106,6 +108,25 @@ test "an account that's made as an admin may do what an admin may" {
     head = with_token("head", admin().post("/accounts/{id}/token", "").text_at("token"))
     expect head.post("/accounts/2/token", "").status() == 201
     expect head.delete(sums).status() == 204
+  })
+}
+
+test "any admin, and nobody else, sees every account, whoever made it" {
+  with_server(() => {
+    (ann, eve) = (add_coach("ann"), add_account(admin(), "eve", :admin))
+    _ = add_account(eve, "spare", :admin)
+    items = [
+      `{"id":1,"name":"admin","role":"admin"}`,
+      `{"id":2,"name":"ann","role":"coach"}`,
+      `{"id":3,"name":"eve","role":"admin"}`,
+      `{"id":4,"name":"spare","role":"admin"}`,
+    ]
+
+    for caller in [admin(), eve] {
+      expect caller.get("/accounts").json_at("items") == "[{items.join(",")}]"
+    }
+
+    expect ann.get("/accounts").status() == 403 and anonymous().get("/accounts").status() == 401
   })
 }
 
