@@ -130,6 +130,51 @@ test "any admin, and nobody else, sees every account, whoever made it" {
   })
 }
 
+// Follows `next` from the first page to the last.
+fn account_ids(query: Str = "") -> List<Int> {
+  var ids = List<Int>(), after: Text = ""
+  loop {
+    page = admin().get("/accounts?after={after}{query}")
+    for at in 0..page.int_at("items.size") { ids.push(page.int_at("items.{at}.id")) }
+    after = json.parse(page.body).at("next").opt_text() else return ids
+  }
+}
+
+// For each new account, which of the admins so far makes it, and its role.
+type Makings = List<(u8, Role)> where it.size <= 6
+
+test "the first admin can shut out everyone else, knowing only what the list shows" (
+  makings: Makings,
+) {
+  with_server(() => {
+    var admins: List<TestClient> = [admin()], others = List<TestClient>()
+    for at, (maker, role) in makings {
+      made = add_account(admins[Int(maker) % admins.size], "account {at}", role)
+      if role is :admin { admins.push(made) }
+      others.push(made)
+    }
+
+    for other in others { expect other.get("/problems").status() == 200 }
+    for id in account_ids("&limit=2") { _ = admin().post("/accounts/{id}/token", "") }
+    for other in others { expect other.get("/problems").status() == 401 }
+  })
+}
+
+test "the pages have each of 300 accounts once, in order of id" {
+  with_server(() => {
+    with db.Pool = db.new_pool(), db.Db = test_db.of_scene() {
+      _ = db.execute(
+        "insert into account (name, role) select -n, 'coach' from generate_series(2, 300) n"
+      )
+    }
+
+    // This rewrites the row, which moves it in the table.
+    _ = admin().post("/accounts/2/token", "")
+    expect account_ids() == List.filled_by(300, at => at + 1)
+    expect admin().get("/accounts").int_at("items.size") == 100
+  })
+}
+
 test "a coach is the author of the problem that they create, and a repeat makes no second one" {
   with_server(() => {
     ann = add_coach("ann")
