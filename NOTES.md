@@ -34,8 +34,7 @@
 
 ## Other rules
 - One server is for one team. Its coaches are trusted, so there's no limit on the number of problems.
-- Accounts can't be listed or closed. An admin shuts a coach out by making a new token for them, which
-  needs the id from when the account was made.
+- Accounts can't be closed, and the list doesn't say who made each one.
 - A test joins every group whose limits it satisfies. A coach may then keep it out of some of those.
 - Two tests are identical if their inputs are the same, byte for byte. Expected outputs aren't stored.
 - A result that hasn't been recorded could go either way. So a score is a range, and a deletion is

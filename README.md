@@ -74,6 +74,7 @@ a problem is its author, and an admin may do whatever an author may. `P` stands 
 
 | Route | Who | Body, or what it shows |
 |-|-|-|
+| `GET /accounts` | admin | A page of `items`, as for problems. Each has an account's `id`, `name` and `role`, in order of id |
 | `POST /accounts` | admin | `name`, and a `role` of `coach` or `admin` |
 | `POST /accounts/:id/token` | admin | A new token, which ends the last one. Account 1 only has `ADMIN_TOKEN` |
 | `POST /problems` | coach | `title`. It starts with one group, worth 100 points |
@@ -99,6 +100,9 @@ a problem is its author, and an admin may do whatever an author may. `P` stands 
 | `POST P/merges` | author | `source`, which is left as it is, and a `review` with `keep_ours` and `keep_theirs` |
 | `GET P/merges` | coach | A page of past merges, and their reviews |
 
+- **To shut someone out,** make a new token for their account. An admin may have made other accounts, or
+  taken the token of one. So do the same for every other account in `GET /accounts`, and list them again in
+  case one was added meanwhile.
 - **Sizes** are whole numbers that a coach declares, such as `n`. A limit may also be on `bytes`, the
   input's length. Both ends of a limit are inside it.
 - **Verdicts** are `accepted`, `wrong_answer`, `time_limit`, `memory_limit` and `runtime_error`.

@@ -1,14 +1,16 @@
-// An admin adds accounts, and hands out their tokens.
+// An admin adds and lists accounts, and hands out their tokens.
 import error
 import json { Json }
 import sql { Row }
 import server/auth
-import server/db { Tx }
+import server/db { Page, Tx }
 import server/http { Created, Staff }
+import server/owned
 import server/verbs { Verbs }
 import /src/access { Role }
 
 pub fn add_routes(edit router: http.Router<Text>) {
+  router.query("GET /accounts", list)
   router.change("POST /accounts", add_account)
   router.change("POST /accounts/:id/token", replace_token)
 }
@@ -17,6 +19,10 @@ type AccountName = Text where 1 <= it.char_count() <= 100
 
 data NewAccount is Json { name: AccountName, role: Role }
 data Account is Json, Row { id: Int, name: Text, role: Role }
+
+fn list(admin: Staff<Text>, edit tx: Tx, paging: owned.Wanted<100>) -> Page<Account> {
+  tx.page<Account>(access.accounts_for_admin(admin), "id", paging.page())
+}
 
 fn add_account(admin: Staff<Text>, edit tx: Tx, new: NewAccount) -> Created<Account> {
   added = tx.execute_one<Account>("""
