@@ -1,11 +1,8 @@
 # Notes
 
 ## Open questions
-- When converting a pinned test would make it one with its LF twin, should the pin move to the twin? Rule 13
-  says that a pinned test stays, so for now that's refused until the author unpins the copy.
-- Should converting be refused if the twin passes a wrong solution that has no result on the copy? Deleting
-  that copy can be. For now it's allowed, since converting takes a result to hold for either kind of line
-  end. So the bottom of a range can rise, as when the missing result is recorded.
+- Should rule 20 reach a third spelling of an input, such as one with mixed line ends? For now a conversion
+  only looks at the test and its LF twin, so another copy's filing counts once that copy is converted too.
 
 ## Rules that must always hold
 1. A test is only ever in groups whose limits it satisfies.
@@ -52,6 +49,8 @@
   test may be free to go. The earlier result isn't kept, and a result can't be withdrawn.
 - A test that isn't withdrawn stays out of a group that a coach took it out of until it's filed by hand
   again, or no group has that name.
+- Withdrawing is for one input, byte for byte. A copy with other line ends that's added or merged in is filed
+  as any new test is.
 - A test also becomes withdrawn if the author removes every group but those that it's kept out of.
 - In a merge, any two different verdicts contradict each other, even if both are failures. So do two
   different values of one size.
@@ -77,6 +76,9 @@
   request names nobody.
 - When converting makes two tests one, rules 3, 4, 13 and 14 hold for the copy, whatever `allow_gains` says.
   The call has no review, so a coach first corrects any result or size on which the two differ.
+- A pinned copy is refused until it's unpinned, even if its twin is pinned.
+- A copy that lacks a result may be converted away, since its twin stands in for it. So the bottom of a range
+  can rise, as when the missing result is recorded.
 - The twin that stays keeps its own pin. It's withdrawn if it and the copy were kept out of every group
   between them.
 - For `filed_differently`, the copy's groups are those that it's in before converting, by its old length.
