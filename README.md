@@ -245,8 +245,8 @@ The rest is only tested:
   author asked for `allow_gains`. Also reports, explanations, accounts, and hashing an input.
 - Changes made at once. A deletion is raced against results, limits, margins, filing, sizes, a pin, a new
   solution and another deletion, and a merge against changes to its target and its source. A conversion is
-  raced against adding its twin, a merge from its problem and another conversion. Each pair has to end as it
-  would in turn.
+  raced against adding its twin, a merge from its problem and another conversion, and withdrawing a test against
+  renaming a group. Each pair has to end as it would in turn.
 - Saving and loading, including the next test number, problems from before pins and margins, lost replies
   and crashes. test/largest.py sends the built server the largest problem that the quotas allow, and bodies
   that hold millions of entries.

@@ -2146,6 +2146,10 @@ fn other_pairs() -> List<(Write, Write)> {
     (merger, write_to_source("PUT", "/tests/2/pin", `{"reason":"Sample"}`)),
     (merger, write_to_source("DELETE", "/solutions/greedy")),
     (merger, write_to_source("DELETE", "")),
+    (
+      write("PUT", "/tests/2/groups", `{"groups":[]}`),
+      write("PUT", "/groups", two_groups().replace("full", "large")),
+    ),
     (conversion(4), write("POST", "/tests", `{"name":"twin","input":"n60\n"}`)),
     (conversion(4), write_to_source("POST", "/merges", merge_back)),
   ]

@@ -125,7 +125,7 @@ def most_rows_converted(source):
         call("POST", f"{twins}/tests", test, 201)
     for name in SOLUTIONS:
         call("POST", f"{twins}/solutions", {"name": name, "kind": "slow", "expected": 0}, 201)
-        results = [{"test": 2, "verdict": "accepted"}]
+        results = [{"test": 2, "verdict": "time_limit"}]
         call("PATCH", f"{twins}/solutions/{name}/results", {"results": results})
 
     merge(problem, source)
@@ -134,8 +134,25 @@ def most_rows_converted(source):
     set_groups(problem, 500, min_tests=500, min_catches=500)
     assert len(call("POST", f"{problem}/tests/502/unix_lines", status=409)["shortfalls"]) == 20
     set_groups(problem, 500, min_tests=499, min_catches=500)
-    assert call("POST", f"{problem}/tests/502/unix_lines")["deleted"] == [502]
+    call("PUT", f"{problem}/tests/501/groups", {"groups": []})
+    assert call("POST", f"{problem}/tests/502/unix_lines", status=409)["groups"] == GROUPS
+    call("PUT", f"{problem}/tests/501/groups", {"groups": GROUPS})
+    converted = call("POST", f"{problem}/tests/502/unix_lines")
+    assert converted["deleted"] == [502] and converted["run_again"] == SOLUTIONS
     assert len(call("GET", f"{problem}/tests")["tests"][-1]["results"]) == 50
+
+
+# Only test 500 catches anything. Withdrawing it leaves the most to search for a catch.
+def most_rows_withdrawn(source):
+    problem, target = add_problem("withdrawn"), add_problem("withdrawn again")
+    merge(problem, source)
+    call("PUT", f"{problem}/tests/500/groups?allow_gains=true", {"groups": []})
+    assert set_groups(problem, 500)["warnings"]["unfiled_tests"] == [500]
+    assert call("GET", f"{problem}/suggestions")["can_go"] == []
+
+    set_groups(target, 500)
+    assert merge(target, problem)["warnings"]["unfiled_tests"] == [500]
+    assert call("GET", f"{target}/tests")["tests"][-1]["kept_out_of"] == GROUPS
 
 
 def most_rows():
@@ -167,6 +184,7 @@ def most_rows():
     most_sizes_taken(ours)
     most_pins_and_margins(theirs)
     most_rows_converted(ours)
+    most_rows_withdrawn(ours)
 
     conflicts = merge(ours, theirs, 409)["conflicts"]
     assert len(conflicts) == 25_000
