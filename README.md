@@ -12,7 +12,8 @@ tests to keep in reserve. It doesn't run solutions. NOTES.md has the finer rules
 or later, and `ADMIN_TOKEN`, a secret of at least 16 bytes. It makes its own tables, and listens on
 `HOST` and `PORT` (127.0.0.1:8080). To reach it by a domain name, list that in `HOSTS`.
 A build from before pins and margins would ignore them, so it won't start on a database that this one has
-opened. Stop any that's running before you upgrade.
+opened. Stop any that's running before you upgrade. One from before withdrawn tests does start, and can put
+them back in a group.
 
 With the server running, this sets up a problem whose brute force solution should earn 30 points:
 
