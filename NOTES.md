@@ -1,9 +1,5 @@
 # Notes
 
-## Open questions
-- Should rule 20 reach a third spelling of an input, such as one with mixed line ends? For now a conversion
-  only looks at the test and its LF twin, so another copy's filing counts once that copy is converted too.
-
 ## Rules that must always hold
 1. A test is only ever in groups whose limits it satisfies.
 2. A problem's groups are always worth one hundred points in all.
@@ -76,6 +72,8 @@
   request names nobody.
 - When converting makes two tests one, rules 3, 4, 13 and 14 hold for the copy, whatever `allow_gains` says.
   The call has no review, so a coach first corrects any result or size on which the two differ.
+- A conversion looks only at the test and its LF twin. So the filing of another copy, such as one with mixed
+  line ends, counts for rule 20 once that copy is converted.
 - A pinned copy is refused until it's unpinned, even if its twin is pinned.
 - A copy that lacks a result may be converted away, since its twin stands in for it. So the bottom of a range
   can rise, as when the missing result is recorded.
