@@ -2,47 +2,50 @@
 import codec
 import error
 import json
-import keys { FakeKeys }
 import sha256
 import sql
 import tasks
 import server/access_test { Customer }
 import server/db { Schema }
 import server/scenarios {
-  Reply, TestClient, anonymous, as_user, becomes_true, kill, served_routes, set_peer, start,
+  Reply, TestClient, anonymous, becomes_true, kill, served_routes, set_peer, start,
 }
 import server/test_db
-import ./api/views { ProblemView, TestView }
+import ./api/views { ProblemView }
 import ./rules/filing { Group }
 import ./rules/merging { Review }
 import ./rules/problem { Problem, Run }
 import ./rules/refusal
 import ./rules/scoring { Solution, Verdict }
 import ./store
+import ./scenes/helpers/clients {
+  add_account, add_coach, admin, open_connections, server_keys, with_token,
+}
+import ./scenes/helpers/fixtures {
+  add_bounded_sums, add_collection, add_crlf_sums, add_greedy, add_rival, add_six_sums, add_sums,
+  add_twin_sums,
+}
+import ./scenes/helpers/groups { bounded_groups, groups_by_length, two_groups, with_margins }
+import ./scenes/helpers/replies {
+  allows_no_rise, can_go, filing_of, inputs_of, margins_of, pins_of, reason_to_keep,
+  reports_nothing, scored, tests_of,
+}
+import ./scenes/helpers/requests {
+  Write, add_input, add_problem, add_solution, add_test, conversion, delete_tests,
+  expect_brute_to_earn, file_in, merge, pin, record, rehearse, set_margins, write,
+}
 
 with scenarios
+with Keys, KeyChecks = server_keys()
 
-const admin_token: Str = "the admin's token for tests"
-
-// The test database accepts any client, so its password is empty.
-with Keys, KeyChecks =
-  FakeKeys.with_keys([("DATABASE_URL", "".bytes), ("ADMIN_TOKEN", admin_token.bytes)])
-
-fn with_server(scene: fn()) { test_db.run(main, database.Migrations.steps, scene) }
-
-fn with_token(name: Str, token: Str) -> TestClient {
-  as_user(name).with_header("authorization", "Bearer {token}")
+// The database starts with these migrations applied, and these rows in it.
+pub fn with_server(
+  migrated: [db.Step] = database.Migrations.steps,
+  inserts: [Sql] = [],
+  scene: fn(),
+) {
+  test_db.run(main, migrated, inserts: inserts, scene)
 }
-
-fn admin() -> TestClient { with_token("admin", admin_token) }
-
-fn add_account(maker: TestClient, name: Str, role: Role) -> TestClient {
-  body = json.object().text("name", name).text("role", role.name).finish()
-  id = maker.post("/accounts", body).int_at("id")
-  with_token(name, maker.post("/accounts/{id}/token", "").text_at("token"))
-}
-
-fn add_coach(name: Str) -> TestClient { add_account(admin(), name, :coach) }
 
 // ## Accounts and problems
 
@@ -183,11 +186,6 @@ test "a coach is the author of the problem that they create, and a repeat makes 
   })
 }
 
-// Returns the new problem's path.
-fn add_problem(author: TestClient, title: Str = "Sums") -> Text {
-  "/problems/{author.post("/problems", json.object().text("title", title).finish()).int_at("id")}"
-}
-
 test "every coach sees a problem, and only its author or an admin can delete it" {
   with_server(() => {
     (ann, bo) = (add_coach("ann"), add_coach("bo"))
@@ -217,12 +215,6 @@ test "a dry run doesn't end a coach's token" {
 }
 
 // ## Groups
-
-// The group small is worth 30 points and has n up to `most`, and full has every test.
-fn two_groups(most: Int = 10) -> Text {
-  small = `{"name":"small","points":30,"limits":[{"measure":"n","max":MOST}]}`
-  `{"groups":[SMALL,{"name":"full","points":70}]}`.replace("SMALL", small).replace("MOST", "{most}")
-}
 
 test "a problem starts with one group, and only its author can replace that" {
   with_server(() => {
@@ -270,12 +262,6 @@ test "the database itself refuses points that don't total 100" {
 }
 
 // ## Tests
-
-// The input is the same as the name.
-fn add_test(coach: TestClient, problem: Str, name: Str, n: Int) -> Reply {
-  body = json.object().text("name", name).text("input", name)
-  coach.post("{problem}/tests", body.object("sizes", json.object().int("n", n)).finish())
-}
 
 test "tests are filed as they're added, and refiled when a limit changes" {
   with_server(() => {
@@ -345,34 +331,6 @@ test "a test's sizes are checked" {
 
 // ## Solutions
 
-fn add_solution(coach: TestClient, problem: Str, name: Str, kind: Str, expected: Int) -> Reply {
-  body = json.object().text("name", name).text("kind", kind).int("expected", expected).finish()
-  coach.post("{problem}/solutions", body)
-}
-
-fn record(coach: TestClient, problem: Str, solution: Str, results: [(Int, Str)]) -> Reply {
-  runs = results.map(((test, verdict)) => {
-    json.object().int("test", test).text("verdict", verdict).finish()
-  })
-
-  coach.patch("{problem}/solutions/{solution}/results", `{"results":[` + runs.join(",") + "]}")
-}
-
-// Test 1 is small. Tests 2 and 3 are large, and both catch brute, which should earn 30.
-fn add_sums(author: TestClient, title: Str = "Sums") -> Text {
-  sums = add_problem(author, title)
-  expect author.put("{sums}/groups", two_groups()).status() == 200
-  for n in [5, 50, 90] { expect add_test(author, sums, "n{n}", n).status() == 201 }
-  expect add_solution(author, sums, "brute", "slow", 30).status() == 201
-  results = [(1, "accepted"), (2, "time_limit"), (3, "time_limit")]
-  expect record(author, sums, "brute", results).status() == 200
-  sums
-}
-
-fn scored(least: Int, most: Int) -> Text {
-  json.object().int("least", least).int("most", most).finish()
-}
-
 test "scores follow the results and the limits" {
   with_server(() => {
     (ann, bo) = (add_coach("ann"), add_coach("bo"))
@@ -429,10 +387,6 @@ test "only the author revises or removes a solution, and its results go with it"
 
 // ## Deletions
 
-fn delete_tests(coach: TestClient, problem: Str, numbers: [Int]) -> Reply {
-  coach.post("{problem}/deletions", json.object().put("tests", numbers).finish())
-}
-
 test "the last test to catch a wrong solution can't be deleted" {
   with_server(() => {
     (ann, bo) = (add_coach("ann"), add_coach("bo"))
@@ -482,11 +436,6 @@ test "a deleted test's number isn't given out again, by a merge or after a resta
     start([])
     expect add_test(ann, sums, "n7", 7).json_at("added") == "[6]"
   })
-}
-
-// Without this, one of two racing requests is done before the other has connected to the database.
-fn open_connections() {
-  _ = tasks.map_index(4, _ => admin().get("/problems/1").status())
 }
 
 test "of two deletions at once that are each safe alone, only one is made" {
@@ -665,23 +614,6 @@ test "nothing is suggested until a test in a group catches a wrong or slow solut
 
 // ## Merges
 
-fn merge(coach: TestClient, target: Str, source: Str, review: Str = `{}`) -> Reply {
-  id = source.trim_prefix("/problems/")
-  coach.post("{target}/merges", `{"source":` + id + `,"review":` + review + "}")
-}
-
-// Its test 1 is new to Sums and catches greedy. Its test 2 is Sums' test 3, which brute passes
-// here.
-fn add_rival(author: TestClient) -> Text {
-  rival = add_problem(author, "Rival")
-  for n in [7, 90] { _ = add_test(author, rival, "n{n}", n) }
-  _ = add_solution(author, rival, "brute", "slow", 100)
-  _ = add_solution(author, rival, "greedy", "wrong", 0)
-  _ = record(author, rival, "brute", [(1, "accepted"), (2, "accepted")])
-  _ = record(author, rival, "greedy", [(1, "wrong_answer")])
-  rival
-}
-
 test "a merge waits for a review of its contradictions, and then refiles and rescores" {
   with_server(() => {
     (ann, bo) = (add_coach("ann"), add_coach("bo"))
@@ -785,34 +717,6 @@ test "two problems can be merged into each other at once" {
 }
 
 // ## Sizes that a merge takes
-
-fn bounded_groups(most: Int = 1000) -> Text {
-  two_groups().replace("70", `70,"limits":[{"measure":"n","max":MOST}]`.replace("MOST", "{most}"))
-}
-
-// Each test comes with its input, its n and brute's verdict, if that's known.
-fn add_collection(author: TestClient, title: Str, tests: [(Str, Int, Str?)]) -> Text {
-  path = add_problem(author, title)
-  expect add_solution(author, path, "brute", "slow", 30).status() == 201
-  for at, (input, n, seen) in tests {
-    expect add_test(author, path, input, n).status() == 201
-    if seen is some(verdict) {
-      expect record(author, path, "brute", [(at + 1, verdict)]).status() == 200
-    }
-  }
-
-  path
-}
-
-const caught_by_last: [Str?; 3] = ["accepted", "accepted", "time_limit"]
-
-// The group full has n up to 1000, so a test can outgrow it.
-fn add_bounded_sums(author: TestClient, seen: [Str?; 3] = caught_by_last) -> Text {
-  tests = [("5", 5, seen[0]), ("500", 500, seen[1]), ("900", 900, seen[2])]
-  sums = add_collection(author, "Sums", tests)
-  expect author.put("{sums}/groups", bounded_groups()).status() == 200
-  sums
-}
 
 // The merge of problem 2 into problem 1 that takes the source's side in its one conflict.
 fn taking_theirs(author: TestClient) -> Write {
@@ -930,14 +834,6 @@ test "taking the source's verdict isn't a refiling" {
 
 // ## Wrong solutions that are expected to earn 100
 
-fn expect_brute_to_earn(author: TestClient, problem: Str, expected: Int) {
-  revision = json.object().text("kind", "slow").int("expected", expected).finish()
-  expect author.put("{problem}/solutions/brute", revision).status() == 200
-}
-
-const allows_no_rise: Str =
-  "It's known to be wrong, so its expected score of 100 allows no rise until the author revises it."
-
 fn expect_no_rise(refused: Reply, from: Int, to: Int) {
   expect refused.status() == 409 and refused.text_at("code") == "wrong_solution_gains"
   expect refused.json_at("gains.0.before") == scored(from, from)
@@ -1011,31 +907,6 @@ test "an expected score of 100 allows no rise that a missing result could hide" 
 
 // ## Pins
 
-// Tests 1 to 3 are small. Tests 4 to 6 are large, and catch brute. Tests 2, 4 and 5 can go.
-fn add_six_sums(author: TestClient) -> Text {
-  sums = add_collection(author, "Sums", [
-    ("1", 1, "accepted"),
-    ("5", 5, "accepted"),
-    ("9", 9, "accepted"),
-    ("500", 500, "time_limit"),
-    ("700", 700, "time_limit"),
-    ("900", 900, "time_limit"),
-  ])
-
-  expect author.put("{sums}/groups", bounded_groups()).status() == 200
-  sums
-}
-
-fn pin(coach: TestClient, problem: Str, number: Int, reason: Str) -> Reply {
-  coach.put("{problem}/tests/{number}/pin", json.object().text("reason", reason).finish())
-}
-
-// The number and the reason of each pinned test.
-fn pins_of(problem: Str) -> List<(Int, Text)> {
-  json.decode<TestList>(admin().get("{problem}/tests").body).tests
-    .filter_map(test => (test.number, copy try test.pin))
-}
-
 test "any coach pins a test or replaces its reason, and only the author unpins it" {
   with_server(() => {
     (ann, bo) = (add_coach("ann"), add_coach("bo"))
@@ -1074,15 +945,6 @@ test "a pin needs a test, and a reason of 1 to 200 characters with no control am
       expect pin(admin(), sums, 2, reason).status() == 200 and pins_of(sums) == [(2, copy reason)]
     }
   })
-}
-
-fn can_go(problem: Str) -> Text { admin().get("{problem}/suggestions").json_at("can_go") }
-
-data Kept is json.Json { test: Int, reason: Text }
-
-fn reason_to_keep(problem: Str, number: Int) -> Text {
-  must_stay = json.decode<List<Kept>>(admin().get("{problem}/suggestions").json_at("must_stay"))
-  copy (must_stay.first_where(kept => kept.test == number) else panic("it can go")).reason
 }
 
 test "a pinned test isn't suggested, and can't be deleted until the author unpins it" {
@@ -1164,22 +1026,6 @@ test "a test that's pinned and deleted at once either stays pinned, or is gone b
 }
 
 // ## Margins
-
-// Gives one of the groups in `bounded_groups` these margins.
-fn with_margins(group: Str, tests: Int, catches: Int) -> Text {
-  margined = "\"{group}\",\"min_tests\":{tests},\"min_catches\":{catches}"
-  bounded_groups().replace("\"{group}\"", margined)
-}
-
-fn set_margins(author: TestClient, problem: Str, group: Str, tests: Int, catches: Int) -> Reply {
-  author.put("{problem}/groups", with_margins(group, tests, catches))
-}
-
-// Each group's min_tests and min_catches.
-fn margins_of(problem: Str) -> List<(Int, Int)> {
-  json.decode<ProblemView>(admin().get(problem).body).groups
-    .map(group => (group.min_tests, group.min_catches))
-}
 
 test "margins are from 0 to 500, outlast a restart, and are 0 if they're left out" {
   with_server(() => {
@@ -1305,7 +1151,7 @@ test "a problem that was saved before there were pins and margins has none" {
     insert into test values (1, 1, 'a', 'digest', 1, '\{}', '\{}')
     """
 
-  test_db.run(main, database.Migrations.steps[..8], inserts: [saved], () => {
+  with_server(database.Migrations.steps[..8], [saved], () => {
     sums = "/problems/1"
     expect admin().get(sums).json_at("groups.0.tests") == "[1]"
     expect margins_of(sums) == [(0, 0)] and pins_of(sums).is_empty()
@@ -1314,47 +1160,6 @@ test "a problem that was saved before there were pins and margins has none" {
 }
 
 // ## Unix line ends
-
-fn add_input(coach: TestClient, problem: Str, input: Str, sizes: Str = `{}`) -> Reply {
-  body = `{"name":"new","sizes":` + sizes + `,"input":` + json.quote(input) + "}"
-  coach.post("{problem}/tests", body)
-}
-
-// Only test 3 has a CRLF. Tests 2 and 3 catch brute, which should earn 30.
-fn add_crlf_sums(author: TestClient, title: Str = "Sums") -> Text {
-  sums = add_problem(author, title)
-  expect author.put("{sums}/groups", bounded_groups()).status() == 200
-  for (n, line_end) in [(5, "\n"), (500, "\n"), (900, "\r\n")] {
-    body = json.object().text("name", "n{n}").text("input", "{n}{line_end}")
-    _ = author.post("{sums}/tests", body.object("sizes", json.object().int("n", n)).finish())
-  }
-
-  _ = add_solution(author, sums, "brute", "slow", 30)
-  results = [(1, "accepted"), (2, "time_limit"), (3, "time_limit")]
-  expect record(author, sums, "brute", results).status() == 200
-  sums
-}
-
-fn conversion(number: Int) -> Write { write("POST", "/tests/{number}/unix_lines") }
-
-fn tests_of(problem: Str) -> List<TestView> {
-  json.decode<TestList>(admin().get("{problem}/tests").body).tests
-}
-
-// Downloads each test's input, and checks the length and the SHA-256 that it's listed with.
-fn inputs_of(problem: Str) -> List<Text> {
-  tests_of(problem).map(test => {
-    input = admin().get("{problem}/tests/{test.number}/input")
-    expect input.status() == 200 and test.bytes == input.bytes().size
-    expect test.sha256 == codec.hex(sha256.sha256(input.bytes()))
-    copy input.body
-  })
-}
-
-fn reports_nothing(reply: Reply) -> Bool {
-  reply.status() == 200
-    and ["added", "deleted", "refiled", "rescored"].all(list => reply.json_at(list) == "[]")
-}
 
 test "a converted test has a new input, length and SHA-256, and keeps all the rest" {
   with_server(() => {
@@ -1407,11 +1212,6 @@ test "a converted test is filed by its new length" {
     expect conversion(3).send(admin()).json_at("refiled")
       == `[{"test":3,"joined":["tiny"],"left":[]}]`
   })
-}
-
-// The group full only takes inputs of at least 5 bytes, which here are those that have a CRLF.
-fn groups_by_length() -> Text {
-  two_groups().replace("70", `70,"limits":[{"measure":"bytes","min":5}]`)
 }
 
 test "a length that would let a wrong solution earn too much takes the author's say-so" {
@@ -1491,13 +1291,6 @@ test "the test that had LF all along stays, even if it's the newer one" {
     expect twin.number == 4 and twin.results["brute"] == :time_limit
     expect inputs_of(sums) == ["5\n", "500\n", "900\n"]
   })
-}
-
-// Sums, with a test 4 that has LF where test 3 has CRLF. It has no result.
-fn add_twin_sums(author: TestClient) -> Text {
-  sums = add_crlf_sums(author)
-  expect add_input(author, sums, "900\n", `{"n":900}`).status() == 201
-  sums
 }
 
 // Converting test 3 is refused in the same words with and without `allow_gains`.
@@ -1646,12 +1439,6 @@ test "a conversion is made whole or not at all, whatever fails" {
 
 // ## Failures that a conversion carries over
 
-fn add_greedy(author: TestClient, problem: Str) {
-  _ = add_solution(author, problem, "greedy", "wrong", 30)
-  results = [(1, "accepted"), (2, "wrong_answer"), (3, "runtime_error")]
-  expect record(author, problem, "greedy", results).status() == 200
-}
-
 test "a conversion keeps the test's failures, and names the solutions to run again" {
   with_server(() => {
     sums = add_crlf_sums(admin())
@@ -1708,17 +1495,6 @@ test "whenever a failure comes to count for an input that it wasn't recorded on,
 }
 
 // ## Withdrawn tests
-
-fn file_in(problem: Str, number: Int, groups: [Text]) -> Reply {
-  admin().put("{problem}/tests/{number}/groups", json.object().put("groups", groups).finish())
-}
-
-// The groups that a test is in, and those that it's kept out of.
-fn filing_of(problem: Str, number: Int) -> (List<Text>, List<Text>) {
-  tests = tests_of(problem)
-  test = tests.first_where(test => test.number == number) else panic("it was deleted")
-  (test.groups.map(name => copy name), test.kept_out_of.map(name => copy name))
-}
 
 test "a test that's filed in no group stays out of them all, until it's filed by hand in one" {
   with_server(() => {
@@ -1851,17 +1627,6 @@ test "the twin is kept out of the groups that its copy was, though the copy's si
 
 // ## Every route that changes a problem
 
-// A request to one of these routes, whose answer after `set_up_writes` is known.
-data Write { method: Text, path: Text, body: Text = "" }
-
-fn write(method: Str, path: Str, body: Str = "") -> Write {
-  Write { method, path: "/problems/1{path}", body }
-}
-
-fn Write.send(self, coach: TestClient, query: Str = "") -> Reply {
-  coach.call(@method, "{@path}{query}", @body)
-}
-
 fn Write.is_for(self, method: Str, pattern: Str) -> Bool {
   (parts, wanted) = (@path.split('/').list(), pattern.split('/').list())
   @method == method
@@ -1967,20 +1732,6 @@ test "the lists above have every route that writes" {
 
     expect unlisted.is_empty()
   })
-}
-
-// Sends a dry run and then the change itself, and returns the second reply.
-fn rehearse(coach: TestClient, request: Write, allow_gains: Bool = false) -> Reply {
-  rows = test_db.read_rows()
-  dry = request.send(coach, "?allow_gains={allow_gains}&dry_run=true")
-  expect test_db.read_rows() == rows
-
-  real = request.send(coach, "?allow_gains={allow_gains}")
-  expect dry.status() == real.status()
-  expect dry.body == real.body.replace(`"dry_run":false`, `"dry_run":true`)
-  expect not real.contains(`"dry_run":true`)
-  expect (test_db.read_rows() != rows) == (real.status() < 300)
-  real
 }
 
 test "a dry run saves nothing, and replies as the change does" {
@@ -2272,6 +2023,7 @@ test "a merge is made whole or not at all, and once, whatever fails" {
 }
 
 type Few = Int where 1 <= it <= 4
+
 type Sample = brute | greedy
 
 type Action =
@@ -2302,7 +2054,6 @@ fn review_for(target: Problem, source: Problem, keeps_theirs: Bool) -> Review {
 }
 
 data GroupList is json.Json { groups: List<Group> }
-data TestList is json.Json { tests: List<TestView> }
 
 fn line(has_crlf: Bool) -> Str {
   if has_crlf { "new\r\n" } else { "new\n" }
@@ -2378,7 +2129,7 @@ fn expect_same(path: Str, kept: Problem) {
     and shown.warnings.shortfalls == expected.warnings.shortfalls
   expect shown.solutions == expected.solutions.sorted_by(solution => solution.name[..])
 
-  tests = json.decode<TestList>(admin().get("{path}/tests").body).tests
+  tests = tests_of(path)
   expect tests == kept.tests.map(test => views.of_test(kept, test))
   for test in tests {
     expect admin().get("{path}/tests/{test.number}/input").body == input_of(test.name, test.bytes)
