@@ -12,7 +12,7 @@ import server/scenarios {
 }
 import server/test_db
 import ./api/views { ProblemView }
-import ./rules/filing { Group }
+import ./rules/filing
 import ./rules/merging { Review }
 import ./rules/problem { Problem, Run }
 import ./rules/refusal
@@ -25,14 +25,14 @@ import ./scenes/helpers/fixtures {
   add_bounded_sums, add_collection, add_crlf_sums, add_greedy, add_rival, add_six_sums, add_sums,
   add_twin_sums,
 }
-import ./scenes/helpers/groups { bounded_groups, groups_by_length, two_groups, with_margins }
+import ./scenes/helpers/groups { Group, Limit, full, groups_json, small, unlimited_full }
 import ./scenes/helpers/replies {
   allows_no_rise, can_go, filing_of, inputs_of, margins_of, pins_of, reason_to_keep,
   reports_nothing, scored, tests_of,
 }
 import ./scenes/helpers/requests {
   Write, add_input, add_problem, add_solution, add_test, conversion, delete_tests,
-  expect_brute_to_earn, file_in, merge, pin, record, rehearse, set_margins, write,
+  expect_brute_to_earn, file_in, merge, pin, record, rehearse, set_groups, write,
 }
 
 with scenarios
@@ -220,12 +220,12 @@ test "a problem starts with one group, and only its author can replace that" {
   with_server(() => {
     (ann, bo) = (add_coach("ann"), add_coach("bo"))
     sums = add_problem(ann)
-    expect bo.put("{sums}/groups", two_groups()).status() == 403
-    expect ann.put("{sums}/groups?dry_run=true", two_groups()).status() == 200
-    expect ann.put("{sums}/groups?dry_run", two_groups()).status() == 400
+    expect set_groups(bo, sums, [small, unlimited_full]).status() == 403
+    expect set_groups(ann, sums, [small, unlimited_full], "?dry_run=true").status() == 200
+    expect set_groups(ann, sums, [small, unlimited_full], "?dry_run").status() == 400
     expect ann.get(sums).int_at("groups.0.points") == 100
 
-    expect ann.put("{sums}/groups", two_groups()).status() == 200
+    expect set_groups(ann, sums, [small, unlimited_full]).status() == 200
     expect bo.get(sums).int_at("groups.0.limits.0.max") == 10
     expect bo.get(sums).text_at("groups.1.name") == "full"
   })
@@ -234,16 +234,18 @@ test "a problem starts with one group, and only its author can replace that" {
 test "groups that make no sense are refused, with the reason" {
   with_server(() => {
     ann = add_coach("ann")
-    path = "{add_problem(ann)}/groups"
-    short = ann.put(path, two_groups().replace("70", "69"))
+    sums = add_problem(ann)
+    short = set_groups(ann, sums, [small, Group { ..full, points: 69 }])
     expect short.status() == 400
     expect short.text_at("error") == "The groups are worth 99 points, and have to be worth 100."
-    expect ann.put(path, `{"groups":[]}`).text_at("code") == "wrong_total"
-    expect ann.put(path, two_groups().replace("full", "small")).text_at("code") == "repeated_group"
+    expect set_groups(ann, sums, []).text_at("code") == "wrong_total"
+    expect set_groups(ann, sums, [small, full.named("small")]).text_at("code") == "repeated_group"
 
-    backward = two_groups().replace(`"max"`, `"min":11,"max"`)
-    expect ann.put(path, backward).text_at("code") == "empty_range"
-    expect ann.put(path, two_groups().replace("30", "-30").replace("70", "130")).status() == 400
+    backward = Group { ..small, limits: [Limit { measure: "n", min: 11, max: 10 }] }
+    expect set_groups(ann, sums, [backward, full]).text_at("code") == "empty_range"
+
+    out_of_range = [Group { ..small, points: -30 }, Group { ..full, points: 130 }]
+    expect set_groups(ann, sums, out_of_range).status() == 400
   })
 }
 
@@ -267,19 +269,20 @@ test "tests are filed as they're added, and refiled when a limit changes" {
   with_server(() => {
     (ann, bo) = (add_coach("ann"), add_coach("bo"))
     sums = add_problem(ann)
-    expect ann.put("{sums}/groups", two_groups()).json_at("warnings.empty_groups")
+    expect set_groups(ann, sums, [small, unlimited_full]).json_at("warnings.empty_groups")
       == `["small","full"]`
     expect add_test(bo, sums, "a", 10).json_at("refiled.0.joined") == `["small","full"]`
     expect add_test(bo, sums, "b", 11).json_at("added") == "[2]"
     expect ann.get(sums).json_at("groups.0.tests") == "[1]"
 
-    raised = ann.put("{sums}/groups", two_groups(11))
+    raised = set_groups(ann, sums, [small.up_to(11), unlimited_full])
     expect raised.json_at("refiled") == `[{"test":2,"joined":["small"],"left":[]}]`
-    expect ann.put("{sums}/groups", two_groups(9)).json_at("refiled.0.left") == `["small"]`
+    expect set_groups(ann, sums, [small.up_to(9), unlimited_full]).json_at("refiled.0.left")
+      == `["small"]`
     expect bo.get("{sums}/tests").json_at("tests.0.groups") == `["full"]`
 
-    narrow = `{"groups":[{"name":"g","points":100,"limits":[{"measure":"n","min":11}]}]}`
-    expect ann.put("{sums}/groups", narrow).json_at("warnings.unfiled_tests") == "[1]"
+    narrow = [Group { name: "g", points: 100, limits: [Limit { measure: "n", min: 11 }] }]
+    expect set_groups(ann, sums, narrow).json_at("warnings.unfiled_tests") == "[1]"
   })
 }
 
@@ -346,7 +349,7 @@ test "scores follow the results and the limits" {
       == `["main"]`
     expect bo.get("{sums}/tests").text_at("tests.1.results.main") == "runtime_error"
 
-    raised = ann.put("{sums}/groups", two_groups(50))
+    raised = set_groups(ann, sums, [small.up_to(50), unlimited_full])
     expect raised.json_at("rescored.0.before") == scored(30, 30)
     expect raised.json_at("rescored.0.after") == scored(0, 0)
   })
@@ -458,17 +461,19 @@ test "a limit that would let a wrong solution earn too much takes the author's s
   with_server(() => {
     ann = add_coach("ann")
     sums = add_sums(ann)
-    narrow = `{"groups":[{"name":"all","points":100,"limits":[{"measure":"n","max":10}]}]}`
-    expect ann.put("{sums}/groups", narrow).text_at("reasons.0")
+    narrow = [Group { name: "all", points: 100 }.up_to(10)]
+    expect set_groups(ann, sums, narrow).text_at("reasons.0")
       == "brute would go from 30 to 100, and should earn 30."
 
-    overruled = ann.put("{sums}/groups?allow_gains=true", narrow)
+    overruled = set_groups(ann, sums, narrow, "?allow_gains=true")
     expect overruled.json_at("warnings.off_target") == `["brute"]`
     expect overruled.json_at("warnings.unfiled_tests") == "[2,3]"
 
     // It may fall, and then rise as far as it should.
-    expect ann.put("{sums}/groups", two_groups(50)).json_at("rescored.0.after") == scored(0, 0)
-    expect ann.put("{sums}/groups", two_groups(49)).json_at("rescored.0.after") == scored(30, 30)
+    expect set_groups(ann, sums, [small.up_to(50), unlimited_full]).json_at("rescored.0.after")
+      == scored(0, 0)
+    expect set_groups(ann, sums, [small.up_to(49), unlimited_full]).json_at("rescored.0.after")
+      == scored(30, 30)
   })
 }
 
@@ -488,10 +493,12 @@ test "a coach can file a test by hand, within the limits and the guard" {
 
     // Unless the test is withdrawn, the choice lasts as long as a group of that name does.
     expect bo.put("{sums}/tests/1/groups", `{"groups":["small"]}`).status() == 200
-    expect ann.put("{sums}/groups", two_groups(20)).json_at("warnings.unfiled_tests") == "[2]"
+    expect set_groups(ann, sums, [small.up_to(20), unlimited_full])
+        .json_at("warnings.unfiled_tests")
+      == "[2]"
     expect ann.get(sums).json_at("groups.1.tests") == "[3]"
-    expect ann.put("{sums}/groups", two_groups().replace("full", "large")).status() == 200
-    expect ann.put("{sums}/groups", two_groups()).json_at("warnings.unfiled_tests") == "[2]"
+    expect set_groups(ann, sums, [small, unlimited_full.named("large")]).status() == 200
+    expect set_groups(ann, sums, [small, unlimited_full]).json_at("warnings.unfiled_tests") == "[2]"
     expect ann.get(sums).json_at("groups.1.tests") == "[1,3]"
   })
 }
@@ -528,7 +535,7 @@ test "a test that can't be deleted for want of a result can't be refiled out of 
   (path, body) = each(
     ("/tests/5/groups", `{"groups":["full"]}`),
     ("/tests/5/sizes", `{"sizes":{"n":11}}`),
-    ("/groups", two_groups(6)),
+    ("/groups", groups_json([small.up_to(6), unlimited_full])),
   )
 
   with_server(() => {
@@ -566,10 +573,8 @@ test "each test that has to stay comes with its reason" {
   with_server(() => {
     ann = add_coach("ann")
     sums = add_problem(ann)
-    _ = ann.put(
-      "{sums}/groups",
-      `{"groups":[{"name":"g","points":100,"limits":[{"measure":"n","min":2}]}]}`,
-    )
+    from_two = Group { name: "g", points: 100, limits: [Limit { measure: "n", min: 2 }] }
+    _ = set_groups(ann, sums, [from_two])
     for n in 1..=5 { _ = add_test(ann, sums, "n{n}", n) }
     expect ann.get("{sums}/suggestions").text_at("must_stay.0.reason")
       == "There's no wrong or slow solution to judge it by."
@@ -849,7 +854,7 @@ test "a slow solution that's expected to earn 100 is guarded against refiling" {
     expect_brute_to_earn(ann, sums, 100)
     expect_no_rise(bo.put("{sums}/tests/3/groups", `{"groups":[]}`), 30, 100)
     expect_no_rise(bo.put("{sums}/tests/3/sizes", `{"sizes":{"n":9000}}`), 30, 100)
-    expect_no_rise(ann.put("{sums}/groups", bounded_groups(600)), 30, 100)
+    expect_no_rise(set_groups(ann, sums, [small, full.up_to(600)]), 30, 100)
 
     expect bo.get(sums).int_at("solutions.0.expected") == 100
     expect bo.get(sums).json_at("warnings.off_target") == `["brute"]`
@@ -871,10 +876,10 @@ test "an expected score of 100 allows no rise at all, until the author revises i
     ]
     sums = add_collection(ann, "Sums", tests)
     expect_brute_to_earn(ann, sums, 100)
-    expect_no_rise(ann.put("{sums}/groups", bounded_groups()), 0, 30)
+    expect_no_rise(set_groups(ann, sums, [small, full]), 0, 30)
 
     expect_brute_to_earn(ann, sums, 30)
-    expect ann.put("{sums}/groups", bounded_groups()).status() == 200
+    expect set_groups(ann, sums, [small, full]).status() == 200
   })
 }
 
@@ -989,7 +994,7 @@ test "a merge brings the source's pins to new and identical tests, and our reaso
     ann = add_coach("ann")
     sums = add_six_sums(ann)
     source = add_problem(ann, "Source")
-    _ = ann.put("{source}/groups", `{"groups":[{"name":"full","points":100,"min_tests":9}]}`)
+    _ = set_groups(ann, source, [Group { name: "full", points: 100, min_tests: 9 }])
     for n in [1, 5, 9, 600] { _ = add_test(ann, source, "{n}", n) }
     for (number, reason) in [(1, "ours"), (3, "largest small")] {
       _ = pin(ann, sums, number, reason)
@@ -1031,16 +1036,16 @@ test "margins are from 0 to 500, outlast a restart, and are 0 if they're left ou
   with_server(() => {
     sums = add_six_sums(admin())
     for (tests, catches) in [(-1, 0), (501, 0), (0, -1), (0, 501)] {
-      expect set_margins(admin(), sums, "full", tests, catches).status() == 400
+      expect set_groups(admin(), sums, [small, full.with_margins(tests, catches)]).status() == 400
     }
 
-    expect set_margins(admin(), sums, "small", 0, 500).status() == 200
-    expect set_margins(admin(), sums, "full", 500, 2).status() == 200
+    expect set_groups(admin(), sums, [small.with_margins(0, 500), full]).status() == 200
+    expect set_groups(admin(), sums, [small, full.with_margins(500, 2)]).status() == 200
     kill()
     start([])
     expect margins_of(sums) == [(0, 0), (500, 2)]
 
-    expect admin().put("{sums}/groups", bounded_groups()).json_at("warnings.shortfalls") == "[]"
+    expect set_groups(admin(), sums, [small, full]).json_at("warnings.shortfalls") == "[]"
     expect margins_of(sums) == [(0, 0), (0, 0)]
   })
 }
@@ -1049,7 +1054,7 @@ test "a change of groups or filing that leaves too few tests is made, with a war
   with_server(() => {
     (ann, bo) = (add_coach("ann"), add_coach("bo"))
     sums = add_six_sums(ann)
-    expect set_margins(ann, sums, "small", 5, 2).json_at("warnings.shortfalls")
+    expect set_groups(ann, sums, [small.with_margins(5, 2), full]).json_at("warnings.shortfalls")
       == `[{"group":"small","wanted":5,"has":3}]`
 
     expect pin(bo, sums, 2, "Sample").status() == 200
@@ -1063,17 +1068,19 @@ test "a change of groups or filing that leaves too few tests is made, with a war
 test "a result that leaves too few catches is recorded, with a warning" {
   with_server(() => {
     sums = add_six_sums(admin())
-    expect set_margins(admin(), sums, "full", 0, 3).json_at("warnings.shortfalls") == "[]"
+    expect set_groups(admin(), sums, [small, full.with_margins(0, 3)])
+        .json_at("warnings.shortfalls")
+      == "[]"
     expect record(admin(), sums, "brute", [(4, "accepted")]).json_at("warnings.shortfalls")
       == `[{"group":"full","solution":"brute","wanted":3,"has":2}]`
-    expect admin().put("{sums}/groups", bounded_groups()).json_at("warnings.shortfalls") == "[]"
+    expect set_groups(admin(), sums, [small, full]).json_at("warnings.shortfalls") == "[]"
   })
 }
 
 test "suggestions keep a margin of catches, which a pinned test counts toward" {
   with_server(() => {
     sums = add_six_sums(admin())
-    _ = set_margins(admin(), sums, "full", 0, 2)
+    _ = set_groups(admin(), sums, [small, full.with_margins(0, 2)])
     expect can_go(sums) == "[2,5]"
     expect reason_to_keep(sums, 4) == "Group full needs it to catch brute, for its margin of 2."
 
@@ -1086,7 +1093,7 @@ test "suggestions keep a margin of catches, which a pinned test counts toward" {
 test "a deletion may not go below a margin, which is the last of its refusals" {
   with_server(() => {
     sums = add_six_sums(admin())
-    _ = set_margins(admin(), sums, "full", 0, 2)
+    _ = set_groups(admin(), sums, [small, full.with_margins(0, 2)])
     for allow_gains in [false, true] {
       refused = rehearse(admin(), write("POST", "/deletions", `{"tests":[4,5]}`), allow_gains)
       expect refused.status() == 409 and refused.text_at("code") == "below_margin"
@@ -1108,7 +1115,7 @@ test "a deletion may not go below a margin, which is the last of its refusals" {
 test "a count that's short already may not be lowered, and blocks no other deletion" {
   with_server(() => {
     sums = add_six_sums(admin())
-    _ = set_margins(admin(), sums, "small", 5, 2)
+    _ = set_groups(admin(), sums, [small.with_margins(5, 2), full])
     expect can_go(sums) == "[4,5]"
     expect reason_to_keep(sums, 2) == "Group small needs it for its margin of 5 tests."
 
@@ -1123,7 +1130,7 @@ test "a count that's short already may not be lowered, and blocks no other delet
 test "a test that has no result isn't a catch" {
   with_server(() => {
     sums = add_six_sums(admin())
-    _ = set_margins(admin(), sums, "full", 0, 3)
+    _ = set_groups(admin(), sums, [small, full.with_margins(0, 3)])
     _ = add_test(admin(), sums, "800", 800)
     expect admin().delete("{sums}/tests/4").int_at("shortfalls.0.has") == 2
     expect admin().delete("{sums}/tests/7").status() == 200
@@ -1133,7 +1140,7 @@ test "a test that has no result isn't a catch" {
 test "of two deletions at once that each leave the margin, only one is made" {
   with_server(() => {
     sums = add_six_sums(admin())
-    _ = set_margins(admin(), sums, "full", 0, 2)
+    _ = set_groups(admin(), sums, [small, full.with_margins(0, 2)])
     open_connections()
     replies = simulate(only: [], () => {
       tasks.map_index(2, i => admin().delete("{sums}/tests/{i + 4}"))
@@ -1206,18 +1213,21 @@ test "converting leaves other carriage returns, spaces, blank lines and an empty
 test "a converted test is filed by its new length" {
   with_server(() => {
     sums = add_crlf_sums(admin())
-    tiny = `{"name":"tiny","points":0,"limits":[{"measure":"bytes","max":4}]}`
-    _ = admin().put("{sums}/groups", bounded_groups().trim_suffix("]}") + ",{tiny}]}")
+    tiny = Group { name: "tiny", points: 0, limits: [Limit { measure: "bytes", max: 4 }] }
+    _ = set_groups(admin(), sums, [small, full, tiny])
     expect admin().get(sums).json_at("groups.2.tests") == "[1,2]"
     expect conversion(3).send(admin()).json_at("refiled")
       == `[{"test":3,"joined":["tiny"],"left":[]}]`
   })
 }
 
+// It only takes inputs of at least 5 bytes, which here are those that have a CRLF.
+const full_by_length = Group { ..full, limits: [Limit { measure: "bytes", min: 5 }] }
+
 test "a length that would let a wrong solution earn too much takes the author's say-so" {
   with_server(() => {
     sums = add_crlf_sums(admin())
-    expect admin().put("{sums}/groups", groups_by_length()).status() == 200
+    expect set_groups(admin(), sums, [small, full_by_length]).status() == 200
     refused = rehearse(admin(), conversion(3))
     expect refused.status() == 409 and refused.text_at("code") == "wrong_solution_gains"
     expect refused.text_at("reasons.0")
@@ -1339,11 +1349,11 @@ test "a copy that's a group's last catch only goes if its twin is in that group"
     expect firm_refusal("filed_differently").json_at("groups") == `["full"]`
     expect file_in(sums, 4, ["full"]).status() == 200
 
-    expect admin().put("{sums}/groups", groups_by_length()).status() == 200
+    expect set_groups(admin(), sums, [small, full_by_length]).status() == 200
     expect firm_refusal("wrong_solution_gains").json_at("openings")
       == `[{"solution":"brute","group":"full","points":70,"caught_by":[3],"not_run_on":[]}]`
 
-    expect admin().put("{sums}/groups", bounded_groups()).status() == 200
+    expect set_groups(admin(), sums, [small, full]).status() == 200
     expect conversion(3).send(admin()).json_at("rescored") == "[]"
   })
 }
@@ -1351,11 +1361,11 @@ test "a copy that's a group's last catch only goes if its twin is in that group"
 test "a copy doesn't go if that lowers a count to below its margin" {
   with_server(() => {
     sums = add_twin_sums(admin())
-    _ = set_margins(admin(), sums, "full", 4, 0)
+    _ = set_groups(admin(), sums, [small, full.with_margins(4, 0)])
     expect firm_refusal("below_margin").json_at("shortfalls")
       == `[{"group":"full","wanted":4,"has":3}]`
 
-    _ = set_margins(admin(), sums, "full", 0, 3)
+    _ = set_groups(admin(), sums, [small, full.with_margins(0, 3)])
     _ = record(admin(), sums, "brute", [(4, "time_limit")])
     expect firm_refusal("below_margin").json_at("shortfalls")
       == `[{"group":"full","solution":"brute","wanted":3,"has":2}]`
@@ -1364,7 +1374,7 @@ test "a copy doesn't go if that lowers a count to below its margin" {
 
 test "a catch that moves to the twin lowers no count, even one that's short already" {
   with_server(() => {
-    _ = set_margins(admin(), add_twin_sums(admin()), "full", 3, 3)
+    _ = set_groups(admin(), add_twin_sums(admin()), [small, full.with_margins(3, 3)])
     expect conversion(3).send(admin()).json_at("warnings.shortfalls")
       == `[{"group":"full","solution":"brute","wanted":3,"has":2}]`
   })
@@ -1387,8 +1397,8 @@ test "a copy that lacks a result can go, since its twin stands in for it" {
 test "a size that brings the twin into a group is guarded as a refiling" {
   with_server(() => {
     sums = add_crlf_sums(admin())
-    limits = `"m","max":9},{"measure":"bytes","max":2`
-    _ = admin().put("{sums}/groups", bounded_groups().replace(`"n","max":10}`, limits + "}"))
+    limits: List<Limit> = [Limit { measure: "m", max: 9 }, Limit { measure: "bytes", max: 2 }]
+    _ = set_groups(admin(), sums, [Group { ..small, limits }, full])
     _ = add_input(admin(), sums, "5\r\n", `{"m":7}`)
     expect_brute_to_earn(admin(), sums, 100)
     expect rehearse(admin(), conversion(4)).text_at("reasons.0")
@@ -1501,7 +1511,7 @@ test "a test that's filed in no group stays out of them all, until it's filed by
     sums = add_crlf_sums(admin())
     expect file_in(sums, 3, []).status() == 200 and filing_of(sums, 3) == ([], ["small", "full"])
 
-    renamed = admin().put("{sums}/groups", bounded_groups().replace("full", "large"))
+    renamed = set_groups(admin(), sums, [small, full.named("large")])
     expect renamed.status() == 200 and renamed.int_at("refiled.size") == 2
     expect renamed.int_at("refiled.0.test") == 1 and renamed.int_at("refiled.1.test") == 2
 
@@ -1513,7 +1523,7 @@ test "a test that's filed in no group stays out of them all, until it's filed by
 
     expect file_in(sums, 3, ["large"]).status() == 200
     expect filing_of(sums, 3) == (["large"], ["small"])
-    expect admin().put("{sums}/groups", bounded_groups()).status() == 200
+    expect set_groups(admin(), sums, [small, full]).status() == 200
     expect filing_of(sums, 3) == (["full"], ["small"])
   })
 }
@@ -1522,8 +1532,8 @@ test "a withdrawn test stays out of a group that's added" {
   with_server(() => {
     sums = add_crlf_sums(admin())
     _ = file_in(sums, 3, [])
-    three_groups = bounded_groups().trim_suffix("]}") + `,{"name":"any","points":0}]}`
-    expect admin().put("{sums}/groups", three_groups).status() == 200
+    three_groups = [small, full, Group { name: "any", points: 0 }]
+    expect set_groups(admin(), sums, three_groups).status() == 200
     expect filing_of(sums, 3) == ([], ["small", "full", "any"])
   })
 }
@@ -1533,8 +1543,8 @@ test "a test is withdrawn if the only groups left are those that it's kept out o
     sums = add_crlf_sums(admin())
     _ = file_in(sums, 1, ["small"])
     for name in ["full", "all"] {
-      only = `{"groups":[{"name":"NAME","points":100}]}`.replace("NAME", name)
-      expect admin().put("{sums}/groups", only).json_at("warnings.unfiled_tests") == "[1]"
+      only = [Group { name, points: 100 }]
+      expect set_groups(admin(), sums, only).json_at("warnings.unfiled_tests") == "[1]"
     }
   })
 }
@@ -1666,7 +1676,7 @@ fn coach_writes() -> List<Write> {
 fn author_writes() -> List<Write> {
   [
     write("DELETE", ""),
-    write("PUT", "/groups", two_groups(50)),
+    write("PUT", "/groups", groups_json([small.up_to(50), unlimited_full])),
     write("DELETE", "/tests/2"),
     write("DELETE", "/tests/4/pin"),
     conversion(4),
@@ -1680,7 +1690,7 @@ fn author_writes() -> List<Write> {
 // Each takes test 1 out of the group small, where greedy could then earn 30 points.
 fn gainful_refilings() -> List<Write> {
   [
-    write("PUT", "/groups", two_groups(4)),
+    write("PUT", "/groups", groups_json([small.up_to(4), unlimited_full])),
     write("PUT", "/tests/1/sizes", `{"sizes":{"n":11}}`),
     write("PUT", "/tests/1/groups", `{"groups":["full"]}`),
   ]
@@ -1691,7 +1701,7 @@ fn refused_writes() -> List<(Write, Text)> {
   nine_sizes = `"sizes":{"n":1,"a":1,"b":1,"c":1,"d":1,"e":1,"f":1,"g":1,"h":1}}`
   results = `{"results":[{"test":1,"verdict":"time_limit"},{"test":9,"verdict":"accepted"}]}`
   [
-    (write("PUT", "/groups", two_groups().replace("70", "71")), "wrong_total"),
+    (write("PUT", "/groups", groups_json([small, Group { ..full, points: 71 }])), "wrong_total"),
     (write("POST", "/tests", `{"name":"again","input":"n5"}`), "identical_test"),
     (write("POST", "/tests", `{"name":"new","input":"new",` + nine_sizes), "over_quota"),
     (write("PUT", "/tests/2/sizes", `{` + nine_sizes), "over_quota"),
@@ -1866,11 +1876,10 @@ fn write_to_source(method: Str, path: Str, body: Str = "") -> Write {
 fn unsafe_pairs() -> List<(Write, Write)> {
   (deletion, merger) = (write("DELETE", "/tests/3"), write("POST", "/merges", reviewed_merge))
   passes = `{"results":[{"test":2,"verdict":"accepted"}]}`
-  up_to_60 = two_groups().replace("70", `70,"limits":[{"measure":"n","max":60}]`)
   fails_too = passes.replace("accepted", "wrong_answer")
   [
     (deletion, write("PATCH", "/solutions/brute/results", passes)),
-    (write("DELETE", "/tests/2"), write("PUT", "/groups", up_to_60)),
+    (write("DELETE", "/tests/2"), write("PUT", "/groups", groups_json([small, full.up_to(60)]))),
     (merger, write_to_source("PATCH", "/solutions/brute/results", fails_too)),
   ]
 }
@@ -1888,7 +1897,10 @@ fn other_pairs() -> List<(Write, Write)> {
     (deletion, write("PUT", "/tests/2/groups", `{"groups":[]}`)),
     (deletion, write("PUT", "/tests/3/sizes", `{"sizes":{"n":9}}`)),
     (deletion, write("POST", "/solutions", `{"name":"new","kind":"wrong","expected":0}`)),
-    (deletion, write("PUT", "/groups", two_groups().replace("70", `70,"min_catches":2`))),
+    (
+      deletion,
+      write("PUT", "/groups", groups_json([small, Group { ..unlimited_full, min_catches: 2 }])),
+    ),
     (deletion, write("PUT", "/tests/3/pin", `{"reason":"Sample"}`)),
     (deletion, merger),
     (merger, write("POST", "/tests", new_test)),
@@ -1899,7 +1911,7 @@ fn other_pairs() -> List<(Write, Write)> {
     (merger, write_to_source("DELETE", "")),
     (
       write("PUT", "/tests/2/groups", `{"groups":[]}`),
-      write("PUT", "/groups", two_groups().replace("full", "large")),
+      write("PUT", "/groups", groups_json([small, unlimited_full.named("large")])),
     ),
     (conversion(4), write("POST", "/tests", `{"name":"twin","input":"n60\n"}`)),
     (conversion(4), write_to_source("POST", "/merges", merge_back)),
@@ -2053,7 +2065,10 @@ fn review_for(target: Problem, source: Problem, keeps_theirs: Bool) -> Review {
   if keeps_theirs { Review { keep_theirs: found } } else { Review {} }
 }
 
-data GroupList is json.Json { groups: List<Group> }
+// The same groups, as the rules have them.
+fn in_memory(groups: [Group]) -> List<filing.Group> {
+  json.decode<List<filing.Group>>(json.encode(groups))
+}
 
 fn line(has_crlf: Bool) -> Str {
   if has_crlf { "new\r\n" } else { "new\n" }
@@ -2073,9 +2088,9 @@ fn act_in_memory(edit target: Problem, source: Problem, action: Action) {
     :add_solution(sample) => target.add_solution(sample.solution())
     :remove_solution(sample) => target.remove_solution(sample.name)
     :record(sample, test, verdict) => target.record(sample.name, [Run { test, verdict }])
-    :set_limit(most) => target.set_groups(json.decode<GroupList>(two_groups(most)).groups, false)
+    :set_limit(most) => target.set_groups(in_memory([small.up_to(most), unlimited_full]), false)
     :set_margins(tests, catches) =>
-      target.set_groups(json.decode<GroupList>(with_margins("full", tests, catches)).groups, false)
+      target.set_groups(in_memory([small, full.with_margins(tests, catches)]), false)
     :set_size(test, n) => target.set_sizes(test, Map.of_pairs([("n", n)]), false)
     :file_in_full(test) => target.file_by_hand(test, Set.of(["full"]), false)
     :withdraw(test) => target.file_by_hand(test, Set(), false)
@@ -2102,8 +2117,9 @@ fn act_on_server(path: Str, source: Str, review: Review, action: Action) -> Repl
     :add_solution(sample) => add_solution(admin(), path, sample.name, "wrong", 30)
     :remove_solution(sample) => admin().delete("{path}/solutions/{sample.name}")
     :record(sample, test, verdict) => record(admin(), path, sample.name, [(test, verdict.name)])
-    :set_limit(most) => admin().put("{path}/groups", two_groups(most))
-    :set_margins(tests, catches) => set_margins(admin(), path, "full", tests, catches)
+    :set_limit(most) => set_groups(admin(), path, [small.up_to(most), unlimited_full])
+    :set_margins(tests, catches) =>
+      set_groups(admin(), path, [small, full.with_margins(tests, catches)])
     :set_size(test, n) => admin().put("{path}/tests/{test}/sizes", `{"sizes":{"n":` + "{n}\}\}")
     :file_in_full(test) => admin().put("{path}/tests/{test}/groups", `{"groups":["full"]}`)
     :withdraw(test) => file_in(path, test, [])

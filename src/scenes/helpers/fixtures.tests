@@ -1,13 +1,13 @@
 // The problems that scenes start from.
 import json
 import server/scenarios { TestClient }
-import ./groups { bounded_groups, two_groups }
-import ./requests { add_input, add_problem, add_solution, add_test, record }
+import ./groups { full, small, unlimited_full }
+import ./requests { add_input, add_problem, add_solution, add_test, record, set_groups }
 
 // Test 1 is small. Tests 2 and 3 are large, and both catch brute, which should earn 30.
 pub fn add_sums(author: TestClient, title: Str = "Sums") -> Text {
   sums = add_problem(author, title)
-  expect author.put("{sums}/groups", two_groups()).status() == 200
+  expect set_groups(author, sums, [small, unlimited_full]).status() == 200
   for n in [5, 50, 90] { expect add_test(author, sums, "n{n}", n).status() == 201 }
   expect add_solution(author, sums, "brute", "slow", 30).status() == 201
   results = [(1, "accepted"), (2, "time_limit"), (3, "time_limit")]
@@ -35,7 +35,7 @@ pub const caught_by_last: [Str?; 3] = ["accepted", "accepted", "time_limit"]
 pub fn add_bounded_sums(author: TestClient, seen: [Str?; 3] = caught_by_last) -> Text {
   tests = [("5", 5, seen[0]), ("500", 500, seen[1]), ("900", 900, seen[2])]
   sums = add_collection(author, "Sums", tests)
-  expect author.put("{sums}/groups", bounded_groups()).status() == 200
+  expect set_groups(author, sums, [small, full]).status() == 200
   sums
 }
 
@@ -50,14 +50,14 @@ pub fn add_six_sums(author: TestClient) -> Text {
     ("900", 900, "time_limit"),
   ])
 
-  expect author.put("{sums}/groups", bounded_groups()).status() == 200
+  expect set_groups(author, sums, [small, full]).status() == 200
   sums
 }
 
 // Only test 3 has a CRLF. Tests 2 and 3 catch brute, which should earn 30.
 pub fn add_crlf_sums(author: TestClient, title: Str = "Sums") -> Text {
   sums = add_problem(author, title)
-  expect author.put("{sums}/groups", bounded_groups()).status() == 200
+  expect set_groups(author, sums, [small, full]).status() == 200
   for (n, line_end) in [(5, "\n"), (500, "\n"), (900, "\r\n")] {
     body = json.object().text("name", "n{n}").text("input", "{n}{line_end}")
     _ = author.post("{sums}/tests", body.object("sizes", json.object().int("n", n)).finish())

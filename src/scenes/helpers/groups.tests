@@ -1,22 +1,31 @@
-// The groups that scenes give their problems.
+// The groups that scenes give their problems. These types are the client's own, so a scene can
+// leave a field out, or send a value that the server has to refuse.
+import json { Json }
 
-// The group small is worth 30 points and has n up to `most`, and full has every test.
-pub fn two_groups(most: Int = 10) -> Text {
-  small = `{"name":"small","points":30,"limits":[{"measure":"n","max":MOST}]}`
-  `{"groups":[SMALL,{"name":"full","points":70}]}`.replace("SMALL", small).replace("MOST", "{most}")
+pub data Limit is Json { measure: Text, min: Int? = none, max: Int? = none }
+
+pub data Group is Json {
+  name: Text,
+  points: Int,
+  limits: List<Limit>? = none,
+  min_tests: Int? = none,
+  min_catches: Int? = none,
 }
 
-pub fn bounded_groups(most: Int = 1000) -> Text {
-  two_groups().replace("70", `70,"limits":[{"measure":"n","max":MOST}]`.replace("MOST", "{most}"))
+pub const small = Group { name: "small", points: 30, limits: [Limit { measure: "n", max: 10 }] }
+pub const full = Group { name: "full", points: 70, limits: [Limit { measure: "n", max: 1000 }] }
+
+// It takes any test, even one that declares no n.
+pub const unlimited_full = Group { name: "full", points: 70 }
+
+pub fn Group.up_to(self, n: Int) -> Group {
+  Group { ..self, limits: [Limit { measure: "n", max: n }] }
 }
 
-// Gives one of the groups in `bounded_groups` these margins.
-pub fn with_margins(group: Str, tests: Int, catches: Int) -> Text {
-  margined = "\"{group}\",\"min_tests\":{tests},\"min_catches\":{catches}"
-  bounded_groups().replace("\"{group}\"", margined)
+pub fn Group.named(self, name: Str) -> Group { Group { ..self, name } }
+
+pub fn Group.with_margins(self, tests: Int, catches: Int) -> Group {
+  Group { ..self, min_tests: tests, min_catches: catches }
 }
 
-// The group full only takes inputs of at least 5 bytes, which here are those that have a CRLF.
-pub fn groups_by_length() -> Text {
-  two_groups().replace("70", `70,"limits":[{"measure":"bytes","min":5}]`)
-}
+pub fn groups_json(groups: [Group]) -> Text { json.object().put("groups", groups).finish() }

@@ -3,21 +3,15 @@ import json
 import server/scenarios { Reply, TestClient }
 import server/test_db
 import ./clients { admin }
-import ./groups { with_margins }
+import ./groups { Group, groups_json }
 
 // Returns the new problem's path.
 pub fn add_problem(author: TestClient, title: Str = "Sums") -> Text {
   "/problems/{author.post("/problems", json.object().text("title", title).finish()).int_at("id")}"
 }
 
-pub fn set_margins(
-  author: TestClient,
-  problem: Str,
-  group: Str,
-  tests: Int,
-  catches: Int,
-) -> Reply {
-  author.put("{problem}/groups", with_margins(group, tests, catches))
+pub fn set_groups(author: TestClient, problem: Str, groups: [Group], query: Str = "") -> Reply {
+  author.put("{problem}/groups{query}", groups_json(groups))
 }
 
 // The input is the same as the name.
