@@ -7,9 +7,7 @@ import sql
 import tasks
 import server/access_test { Customer }
 import server/db { Schema }
-import server/scenarios {
-  Reply, TestClient, anonymous, becomes_true, kill, served_routes, set_peer, start,
-}
+import server/scenarios { Reply, TestClient, anonymous, becomes_true, served_routes, set_peer }
 import server/test_db
 import ./api/views { ProblemView }
 import ./rules/filing
@@ -19,7 +17,7 @@ import ./rules/refusal
 import ./rules/scoring { Solution, Verdict }
 import ./store
 import ./scenes/helpers/clients {
-  add_account, add_coach, admin, open_connections, server_keys, with_token,
+  add_account, add_coach, admin, open_connections, restart, run_sql, server_keys, with_token,
 }
 import ./scenes/helpers/fixtures {
   add_bounded_sums, add_collection, add_crlf_sums, add_greedy, add_rival, add_six_sums, add_sums,
@@ -31,8 +29,8 @@ import ./scenes/helpers/replies {
   reports_nothing, scored, tests_of,
 }
 import ./scenes/helpers/requests {
-  Write, add_input, add_problem, add_solution, add_test, conversion, delete_tests,
-  expect_brute_to_earn, file_in, merge, pin, record, rehearse, set_groups, write,
+  Write, add_problem, add_solution, add_test, conversion, delete_tests, file_in, merge, pin, record,
+  rehearse, review_of, revise, set_groups, set_sizes, unpin, write,
 }
 
 with scenarios
@@ -91,12 +89,10 @@ test "every kind of account has just one token that works, however often it asks
 test "a token that's stored for the first admin doesn't sign in" {
   with_server(() => {
     holder = add_coach("ann")
-    with db.Pool = db.new_pool(), db.Db = test_db.of_scene() {
-      _ = db.execute("""
-        with moved as (delete from account where id = 2 returning token_hash)
-        update account set token_hash = (select token_hash from moved) where id = 1
-        """)
-    }
+    run_sql("""
+      with moved as (delete from account where id = 2 returning token_hash)
+      update account set token_hash = (select token_hash from moved) where id = 1
+      """)
 
     expect holder.get("/problems").status() == 401
   })
@@ -107,8 +103,7 @@ test "an account that's made as an admin may do what an admin may" {
     sums = add_problem(add_coach("ann"))
     expect admin().post("/accounts", `{"name":"ann","role":"admin"}`).text_at("code")
       == "name_taken"
-    id = admin().post("/accounts", `{"name":"head","role":"admin"}`).int_at("id")
-    head = with_token("head", admin().post("/accounts/{id}/token", "").text_at("token"))
+    head = add_account(admin(), "head", :admin)
     expect head.post("/accounts/2/token", "").status() == 201
     expect head.delete(sums).status() == 204
   })
@@ -165,11 +160,7 @@ test "the first admin can shut out everyone else, knowing only what the list sho
 
 test "the pages have each of 300 accounts once, in order of id" {
   with_server(() => {
-    with db.Pool = db.new_pool(), db.Db = test_db.of_scene() {
-      _ = db.execute(
-        "insert into account (name, role) select -n, 'coach' from generate_series(2, 300) n"
-      )
-    }
+    run_sql("insert into account (name, role) select -n, 'coach' from generate_series(2, 300) n")
 
     // This rewrites the row, which moves it in the table.
     _ = admin().post("/accounts/2/token", "")
@@ -252,13 +243,7 @@ test "groups that make no sense are refused, with the reason" {
 test "the database itself refuses points that don't total 100" {
   with_server(() => {
     _ = add_problem(admin())
-    with db.Pool = db.new_pool(), db.Db = test_db.of_scene() {
-      expect db.execute("update scoring_group set points = 99") fails error.Error {
-        status: 500,
-        ..,
-      }
-    }
-
+    expect run_sql("update scoring_group set points = 99") fails error.Error { status: 500, .. }
     expect admin().get("/problems/1").int_at("groups.0.points") == 100
   })
 }
@@ -271,18 +256,40 @@ test "tests are filed as they're added, and refiled when a limit changes" {
     sums = add_problem(ann)
     expect set_groups(ann, sums, [small, unlimited_full]).json_at("warnings.empty_groups")
       == `["small","full"]`
-    expect add_test(bo, sums, "a", 10).json_at("refiled.0.joined") == `["small","full"]`
-    expect add_test(bo, sums, "b", 11).json_at("added") == "[2]"
+    expect add_test(bo, sums, "a", n: 10).json_at("refiled.0.joined") == `["small","full"]`
+    expect add_test(bo, sums, "b", n: 11).json_at("added") == "[2]"
     expect ann.get(sums).json_at("groups.0.tests") == "[1]"
 
     raised = set_groups(ann, sums, [small.up_to(11), unlimited_full])
     expect raised.json_at("refiled") == `[{"test":2,"joined":["small"],"left":[]}]`
     expect set_groups(ann, sums, [small.up_to(9), unlimited_full]).json_at("refiled.0.left")
       == `["small"]`
-    expect bo.get("{sums}/tests").json_at("tests.0.groups") == `["full"]`
+    expect tests_of(sums)[0].groups == ["full"]
 
     narrow = [Group { name: "g", points: 100, limits: [Limit { measure: "n", min: 11 }] }]
     expect set_groups(ann, sums, narrow).json_at("warnings.unfiled_tests") == "[1]"
+  })
+}
+
+// Other scenes read the list with `tests_of`, which has the server's own names for its fields.
+test "any coach can list the tests, with all that's known about each" {
+  with_server(() => {
+    sums = add_sums(add_coach("ann"))
+    _ = file_in(admin(), sums, 1, ["small"])
+    _ = pin(admin(), sums, 1, "Sample")
+    fields = [
+      `"number":1`,
+      `"name":"new"`,
+      "\"sha256\":\"{codec.hex(sha256.sha256("n5"))}\"",
+      `"bytes":2`,
+      `"sizes":{"n":5}`,
+      `"groups":["small"]`,
+      `"kept_out_of":["full"]`,
+      `"results":{"brute":"accepted"}`,
+      `"pin":"Sample"`,
+    ]
+
+    expect add_coach("bo").get("{sums}/tests").json_at("tests.0") == "\{{fields.join(",")}}"
   })
 }
 
@@ -295,7 +302,7 @@ test "an input is kept exactly, and only once in a problem" {
 
     expect ann.post("{sums}/tests", body).status() == 201
     expect ann.get("{sums}/tests/1/input").bytes() == [0xc3, 0xa9, 0, ' ', '\r', '\n']
-    expect ann.get("{sums}/tests").int_at("tests.0.bytes") == 6
+    expect tests_of(sums)[0].bytes == 6
     expect ann.post("{sums}/tests", body).text_at("error") == "Test 1 has the same input."
     expect ann.post("{add_problem(ann, "Paths")}/tests", body).status() == 201
   })
@@ -303,14 +310,13 @@ test "an input is kept exactly, and only once in a problem" {
 
 test "two inputs are only identical if all of their bytes are, whatever the tests are called" {
   with_server(() => {
-    path = "{add_problem(admin())}/tests"
+    sums = add_problem(admin())
     for input in ["abc", "abc\n", "abc\r\n", " abc", "ABC"] {
-      body = json.object().text("name", "same").text("input", input).finish()
-      expect admin().post(path, body).status() == 201
+      expect add_test(admin(), sums, input, name: "same").status() == 201
     }
 
     // This is the standard's own example.
-    expect admin().get(path).text_at("tests.0.sha256")
+    expect tests_of(sums)[0].sha256
       == "ba7816bf8f01cfea414140de5dae2223b00361a396177a9cb410ff61f20015ad"
   })
 }
@@ -347,7 +353,7 @@ test "scores follow the results and the limits" {
     expect recorded.json_at("warnings.off_target") == "[]"
     expect record(bo, sums, "main", [(2, "runtime_error")]).json_at("warnings.off_target")
       == `["main"]`
-    expect bo.get("{sums}/tests").text_at("tests.1.results.main") == "runtime_error"
+    expect tests_of(sums)[1].results["main"] == :runtime_error
 
     raised = set_groups(ann, sums, [small.up_to(50), unlimited_full])
     expect raised.json_at("rescored.0.before") == scored(30, 30)
@@ -359,12 +365,12 @@ test "a list of results is recorded whole or not at all" {
   with_server(() => {
     ann = add_coach("ann")
     sums = add_sums(ann)
-    before = ann.get("{sums}/tests").body
+    before = tests_of(sums)
     expect record(ann, sums, "brute", [(2, "accepted"), (4, "accepted")]).status() == 404
     expect record(ann, sums, "brute", [(2, "accepted"), (2, "time_limit")]).status() == 400
     expect record(ann, sums, "brute", [(2, "fine")]).status() == 400
     expect record(ann, sums, "nobody", [(2, "accepted")]).text_at("code") == "no_such_solution"
-    expect ann.get("{sums}/tests").body == before
+    expect tests_of(sums) == before
   })
 }
 
@@ -372,13 +378,14 @@ test "only the author revises or removes a solution, and its results go with it"
   with_server(() => {
     (ann, bo) = (add_coach("ann"), add_coach("bo"))
     sums = add_sums(ann)
-    (brute, revision) = ("{sums}/solutions/brute", `{"kind":"wrong","expected":0}`)
+    brute = "{sums}/solutions/brute"
     expect add_solution(bo, sums, "brute", "correct", 100).text_at("code") == "name_taken"
     expect add_solution(bo, sums, "half", "correct", 50).text_at("code") == "correct_but_partial"
-    expect bo.put(brute, revision).status() == 403 and bo.delete(brute).status() == 403
-    expect ann.put(brute, revision.replace("wrong", "correct")).status() == 400
+    expect revise(bo, sums, "brute", "wrong", 0).status() == 403
+      and bo.delete(brute).status() == 403
+    expect revise(ann, sums, "brute", "correct", 0).status() == 400
 
-    expect ann.put(brute, revision).json_at("warnings.off_target") == `["brute"]`
+    expect revise(ann, sums, "brute", "wrong", 0).json_at("warnings.off_target") == `["brute"]`
     expect ann.get(sums).text_at("solutions.0.kind") == "wrong"
     expect ann.get(sums).json_at("solutions.0.score") == scored(30, 30)
 
@@ -402,12 +409,12 @@ test "the last test to catch a wrong solution can't be deleted" {
     expect delete_tests(ann, sums, [2, 4]).text_at("code") == "no_such_test"
     expect bo.delete("{sums}/tests/3").status() == 403
     expect ann.delete("{sums}/tests/3?dry_run=true").json_at("deleted") == "[3]"
-    expect ann.get("{sums}/tests").int_at("tests.size") == 3
+    expect tests_of(sums).size == 3
 
     expect ann.delete("{sums}/tests/3").json_at("rescored") == "[]"
     expect ann.get("{sums}/tests/3/input").status() == 404
     expect ann.delete("{sums}/tests/2").text_at("code") == "wrong_solution_gains"
-    expect add_test(ann, sums, "n90", 90).json_at("added") == "[4]"
+    expect add_test(ann, sums, "n90", n: 90).json_at("added") == "[4]"
   })
 }
 
@@ -415,7 +422,7 @@ test "a test that might catch a wrong solution stays until its result is known" 
   with_server(() => {
     ann = add_coach("ann")
     sums = add_sums(ann)
-    _ = add_test(ann, sums, "new", 7)
+    _ = add_test(ann, sums, "new", n: 7)
     expect ann.delete("{sums}/tests/4").text_at("reasons.0")
       == "brute could gain 30 points in group small, where nothing is known to catch it. "
         + "Record its result on test 4 first."
@@ -429,15 +436,14 @@ test "a deleted test's number isn't given out again, by a merge or after a resta
   with_server(() => {
     ann = add_coach("ann")
     (sums, other) = (add_sums(ann), add_problem(ann, "Other"))
-    for n in [6, 7] { _ = add_test(ann, other, "n{n}", n) }
+    for n in [6, 7] { _ = add_test(ann, other, "n{n}", n: n) }
     expect ann.delete("{sums}/tests/3").status() == 200
     expect merge(ann, sums, other).json_at("added") == "[4,5]"
 
     _ = record(ann, sums, "brute", [(5, "accepted")])
     expect ann.delete("{sums}/tests/5").status() == 200
-    kill()
-    start([])
-    expect add_test(ann, sums, "n7", 7).json_at("added") == "[6]"
+    restart()
+    expect add_test(ann, sums, "n7", n: 7).json_at("added") == "[6]"
   })
 }
 
@@ -481,18 +487,17 @@ test "a coach can file a test by hand, within the limits and the guard" {
   with_server(() => {
     (ann, bo) = (add_coach("ann"), add_coach("bo"))
     sums = add_sums(ann)
-    (second, third) = ("{sums}/tests/2/groups", "{sums}/tests/3/groups")
-    expect bo.put(second, `{"groups":["small"]}`).text_at("error")
+    expect file_in(bo, sums, 2, ["small"]).text_at("error")
       == "Group small needs n to be at most 10, and the test's is 50."
-    expect bo.put(second, `{"groups":["tiny"]}`).text_at("code") == "no_such_group"
+    expect file_in(bo, sums, 2, ["tiny"]).text_at("code") == "no_such_group"
 
-    expect bo.put(second, `{"groups":[]}`).json_at("refiled.0.left") == `["full"]`
-    expect bo.put(third, `{"groups":[]}`).text_at("code") == "wrong_solution_gains"
-    expect bo.put("{third}?allow_gains=true", `{"groups":[]}`).status() == 403
+    expect file_in(bo, sums, 2, []).json_at("refiled.0.left") == `["full"]`
+    expect file_in(bo, sums, 3, []).text_at("code") == "wrong_solution_gains"
+    expect file_in(bo, sums, 3, [], "?allow_gains=true").status() == 403
     expect ann.delete("{sums}/tests/3").status() == 409
 
     // Unless the test is withdrawn, the choice lasts as long as a group of that name does.
-    expect bo.put("{sums}/tests/1/groups", `{"groups":["small"]}`).status() == 200
+    expect file_in(bo, sums, 1, ["small"]).status() == 200
     expect set_groups(ann, sums, [small.up_to(20), unlimited_full])
         .json_at("warnings.unfiled_tests")
       == "[2]"
@@ -507,16 +512,15 @@ test "correcting a test's sizes refiles it" {
   with_server(() => {
     (ann, bo) = (add_coach("ann"), add_coach("bo"))
     sums = add_sums(ann)
-    sizes = "{sums}/tests/2/sizes"
-    expect bo.put(sizes, `{"sizes":{"n":6}}`).json_at("rescored.0.after") == scored(0, 0)
-    expect bo.put(sizes, `{"sizes":{"m":6}}`).json_at("refiled.0.left") == `["small"]`
-    expect bo.get("{sums}/tests").json_at("tests.1.sizes") == `{"m":6}`
-    expect bo.put("{sums}/tests/2/groups", `{"groups":["small"]}`).text_at("error")
+    expect set_sizes(bo, sums, 2, [("n", 6)]).json_at("rescored.0.after") == scored(0, 0)
+    expect set_sizes(bo, sums, 2, [("m", 6)]).json_at("refiled.0.left") == `["small"]`
+    expect tests_of(sums)[1].sizes == Map.of_pairs([("m", 6)])
+    expect file_in(bo, sums, 2, ["small"]).text_at("error")
       == "Group small limits n, which the test doesn't declare."
 
     _ = record(bo, sums, "brute", [(1, "wrong_answer")])
-    _ = ann.put("{sums}/solutions/brute", `{"kind":"wrong","expected":0}`)
-    expect bo.put("{sums}/tests/1/sizes", `{"sizes":{"n":11}}`).text_at("reasons.0")
+    _ = revise(ann, sums, "brute", "wrong", 0)
+    expect set_sizes(bo, sums, 1, [("n", 11)]).text_at("reasons.0")
       == "brute would go from 0 to between 0 and 30, and should earn 0."
   })
 }
@@ -525,9 +529,9 @@ test "correcting a test's sizes leaves it out of the groups that a coach took it
   with_server(() => {
     ann = add_coach("ann")
     sums = add_sums(ann)
-    expect ann.put("{sums}/tests/1/groups", `{"groups":["small"]}`).status() == 200
-    expect ann.put("{sums}/tests/1/sizes", `{"sizes":{"n":4}}`).json_at("refiled") == "[]"
-    expect ann.get("{sums}/tests").json_at("tests.0.kept_out_of") == `["full"]`
+    expect file_in(ann, sums, 1, ["small"]).status() == 200
+    expect set_sizes(ann, sums, 1, [("n", 4)]).json_at("refiled") == "[]"
+    expect tests_of(sums)[0].kept_out_of == ["full"]
   })
 }
 
@@ -541,8 +545,8 @@ test "a test that can't be deleted for want of a result can't be refiled out of 
   with_server(() => {
     ann = add_coach("ann")
     sums = add_sums(ann)
-    _ = ann.put("{sums}/solutions/brute", `{"kind":"wrong","expected":0}`)
-    for n in [6, 7] { _ = add_test(ann, sums, "n{n}", n) }
+    _ = revise(ann, sums, "brute", "wrong", 0)
+    for n in [6, 7] { _ = add_test(ann, sums, "n{n}", n: n) }
     reasons = ann.delete("{sums}/tests/5").json_at("reasons")
 
     refused = ann.put("{sums}{path}", body)
@@ -565,7 +569,7 @@ test "the suggested tests can be deleted, and then there's nothing more to sugge
     expect suggested.json_at("can_go") == "[2]"
     expect suggested.text_at("must_stay.1.reason") == "Group full needs it to catch brute."
     expect delete_tests(ann, sums, [2]).json_at("rescored") == "[]"
-    expect ann.get("{sums}/suggestions").json_at("can_go") == "[]"
+    expect can_go(sums) == "[]"
   })
 }
 
@@ -575,9 +579,8 @@ test "each test that has to stay comes with its reason" {
     sums = add_problem(ann)
     from_two = Group { name: "g", points: 100, limits: [Limit { measure: "n", min: 2 }] }
     _ = set_groups(ann, sums, [from_two])
-    for n in 1..=5 { _ = add_test(ann, sums, "n{n}", n) }
-    expect ann.get("{sums}/suggestions").text_at("must_stay.0.reason")
-      == "There's no wrong or slow solution to judge it by."
+    for n in 1..=5 { _ = add_test(ann, sums, "n{n}", n: n) }
+    expect reason_to_keep(sums, 1) == "There's no wrong or slow solution to judge it by."
 
     _ = add_solution(ann, sums, "greedy", "wrong", 0)
     _ = record(ann, sums, "greedy", [(2, "accepted"), (3, "wrong_answer"), (5, "accepted")])
@@ -590,7 +593,7 @@ test "each test that has to stay comes with its reason" {
       "By n, it's the largest in group g.",
     ]
 
-    expect ann.put("{sums}/tests/1/groups", `{"groups":["g"]}`).text_at("error")
+    expect file_in(ann, sums, 1, ["g"]).text_at("error")
       == "Group g needs n to be at least 2, and the test's is 1."
   })
 }
@@ -599,7 +602,7 @@ test "nothing is suggested until a test in a group catches a wrong or slow solut
   with_server(() => {
     ann = add_coach("ann")
     sums = add_crlf_sums(ann)
-    for n in 11..=40 { _ = add_input(ann, sums, "{n}\n", `{"n":` + "{n}}") }
+    for n in 11..=40 { _ = add_test(ann, sums, "{n}\n", n: n) }
     passes: List<(Int, Str)> = List.filled_by(33, at => (at + 1, "accepted"))
     expect record(ann, sums, "brute", passes).status() == 200 and can_go(sums) == "[]"
     expect reason_to_keep(sums, 2)
@@ -612,7 +615,7 @@ test "nothing is suggested until a test in a group catches a wrong or slow solut
     _ = add_solution(ann, sums, "lucky", "wrong", 30)
     expect record(ann, sums, "lucky", passes).status() == 200 and can_go(sums) == all_but_two
 
-    expect ann.put("{sums}/tests/3/groups?allow_gains=true", `{"groups":[]}`).status() == 200
+    expect file_in(ann, sums, 3, [], "?allow_gains=true").status() == 200
     expect can_go(sums) == "[]"
   })
 }
@@ -623,7 +626,7 @@ test "a merge waits for a review of its contradictions, and then refiles and res
   with_server(() => {
     (ann, bo) = (add_coach("ann"), add_coach("bo"))
     (sums, rival) = (add_sums(ann), add_rival(bo))
-    (sums_before, rival_before) = (ann.get(sums).body, ann.get("{rival}/tests").body)
+    (sums_before, rival_before) = (ann.get(sums).body, tests_of(rival))
     expect merge(bo, sums, rival).status() == 403
     expect merge(ann, sums, sums).status() == 400 and merge(ann, sums, "9").status() == 404
 
@@ -632,11 +635,11 @@ test "a merge waits for a review of its contradictions, and then refiles and res
     expect held.text_at("reasons.0")
       == "brute has time_limit on test 3, but accepted on the source's test 2."
 
-    merged = merge(ann, sums, rival, `{"keep_theirs":` + held.json_at("conflicts") + "}")
+    merged = merge(ann, sums, rival, review_of(held, "keep_theirs"))
     expect merged.json_at("refiled") == `[{"test":4,"joined":["small","full"],"left":[]}]`
     expect merged.json_at("rescored.0.after") == scored(0, 0)
-    expect ann.get("{sums}/tests").text_at("tests.2.results.brute") == "accepted"
-    expect ann.get("{rival}/tests").body == rival_before
+    expect tests_of(sums)[2].results["brute"] == :accepted
+    expect tests_of(rival) == rival_before
     expect ann.delete("{sums}/tests/4").text_at("openings.0.solution") == "greedy"
     expect merge(ann, sums, rival).json_at("added") == "[]"
 
@@ -653,12 +656,12 @@ test "a review doesn't count once a result that it saw has changed" {
   with_server(() => {
     ann = add_coach("ann")
     (sums, rival) = (add_sums(ann), add_rival(ann))
-    review = `{"keep_theirs":` + merge(ann, sums, rival).json_at("conflicts") + "}"
+    review = review_of(merge(ann, sums, rival), "keep_theirs")
     _ = record(ann, rival, "brute", [(2, "wrong_answer")])
     expect merge(ann, sums, rival, review).text_at("conflicts.0.theirs") == "wrong_answer"
 
     _ = record(ann, rival, "brute", [(2, "time_limit")])
-    expect ann.post("{sums}/merges?dry_run=true", `{"source":2}`).json_at("added") == "[4]"
+    expect merge(ann, sums, rival, query: "?dry_run=true").json_at("added") == "[4]"
     expect ann.get("{sums}/merges").int_at("items.size") == 0
     expect merge(ann, sums, rival, review).json_at("added") == "[4]"
     expect ann.get("{sums}/merges").json_at("items.0.review.keep_theirs") == "[]"
@@ -680,13 +683,13 @@ test "a merged test is filed by the sizes that its review chose" {
   with_server(() => {
     ann = add_coach("ann")
     (sums, other) = (add_sums(ann), add_problem(ann, "Other"))
-    _ = add_test(ann, other, "n50", 8)
+    _ = add_test(ann, other, "n50", n: 8)
     held = merge(ann, sums, other)
     expect held.text_at("reasons.0") == "n is 50 in test 2, but 8 in the source's test 1."
 
-    review = `{"SIDE":`.replace("SIDE", side) + held.json_at("conflicts") + "}"
+    review = review_of(held, side)
     expect merge(ann, sums, other, review).status() == 200
-    expect ann.get("{sums}/tests").json_at("tests.1.groups") == groups
+    expect json.encode(tests_of(sums)[1].groups) == groups
     expect ann.get("{sums}/merges").json_at("items.0.review.{side}") == held.json_at("conflicts")
   })
 }
@@ -717,7 +720,7 @@ test "two problems can be merged into each other at once" {
     })
 
     expect statuses == [200, 200]
-    for problem in both { expect ann.get("{problem}/tests").int_at("tests.size") == 4 }
+    for problem in both { expect tests_of(problem).size == 4 }
   })
 }
 
@@ -728,7 +731,7 @@ fn taking_theirs(author: TestClient) -> Write {
   held = merge(author, "/problems/1", "/problems/2")
   expect held.status() == 409 and held.text_at("code") == "needs_review"
   expect held.int_at("conflicts.size") == 1
-  review = `{"keep_theirs":` + held.json_at("conflicts") + "}"
+  review = review_of(held, "keep_theirs")
   write("POST", "/merges", `{"source":2,"review":` + review + "}")
 }
 
@@ -742,12 +745,12 @@ test "a size from the source that would let a wrong solution earn too much takes
     refused = rehearse(ann, request)
     expect refused.status() == 409 and refused.text_at("code") == "wrong_solution_gains"
     expect refused.text_at("reasons.0") == "brute would go from 30 to 100, and should earn 30."
-    expect refused.body == ann.put("{sums}/tests/3/sizes", `{"sizes":{"n":9000}}`).body
-    expect ann.get("{sums}/tests").int_at("tests.2.sizes.n") == 900
+    expect refused.body == set_sizes(ann, sums, 3, [("n", 9000)]).body
+    expect tests_of(sums)[2].sizes["n"] == 900
     expect ann.get("{sums}/merges").int_at("items.size") == 0
 
     expect rehearse(ann, request, allow_gains: true).status() == 200
-    expect ann.get("{sums}/tests").json_at("tests.2.groups") == "[]"
+    expect tests_of(sums)[2].groups.is_empty()
     expect ann.get(sums).json_at("solutions.0.score") == scored(100, 100)
     expect ann.get("{sums}/merges").int_at("items.size") == 1
   })
@@ -760,8 +763,8 @@ test "a size from the source may take a catch out of a group, if the source brin
     _ = add_collection(ann, "Source", [("900", 9000, "time_limit"), ("800", 800, "time_limit")])
     expect taking_theirs(ann).send(ann).status() == 200
 
-    tests = ann.get("{sums}/tests")
-    expect tests.json_at("tests.2.groups") == "[]" and tests.json_at("tests.3.groups") == `["full"]`
+    tests = tests_of(sums)
+    expect tests[2].groups.is_empty() and tests[3].groups == ["full"]
     expect ann.get(sums).json_at("solutions.0.score") == scored(30, 30)
   })
 }
@@ -806,7 +809,7 @@ test "a missing review or a disputed solution is refused ahead of a size's gain"
     _ = record(ann, source, "brute", [(1, "wrong_answer")])
     expect request.send(ann).text_at("code") == "needs_review"
     _ = record(ann, source, "brute", [(1, "time_limit")])
-    _ = ann.put("{source}/solutions/brute", `{"kind":"correct","expected":100}`)
+    _ = revise(ann, source, "brute", "correct", 100)
     expect request.send(ann).text_at("code") == "disputed_solution"
   })
 }
@@ -851,16 +854,16 @@ test "a slow solution that's expected to earn 100 is guarded against refiling" {
   with_server(() => {
     (ann, bo) = (add_coach("ann"), add_coach("bo"))
     sums = add_bounded_sums(ann)
-    expect_brute_to_earn(ann, sums, 100)
-    expect_no_rise(bo.put("{sums}/tests/3/groups", `{"groups":[]}`), 30, 100)
-    expect_no_rise(bo.put("{sums}/tests/3/sizes", `{"sizes":{"n":9000}}`), 30, 100)
+    expect revise(ann, sums, "brute", "slow", 100).status() == 200
+    expect_no_rise(file_in(bo, sums, 3, []), 30, 100)
+    expect_no_rise(set_sizes(bo, sums, 3, [("n", 9000)]), 30, 100)
     expect_no_rise(set_groups(ann, sums, [small, full.up_to(600)]), 30, 100)
 
     expect bo.get(sums).int_at("solutions.0.expected") == 100
     expect bo.get(sums).json_at("warnings.off_target") == `["brute"]`
-    expect bo.put("{sums}/tests/2/groups", `{"groups":[]}`).status() == 200
+    expect file_in(bo, sums, 2, []).status() == 200
 
-    overruled = ann.put("{sums}/tests/3/groups?allow_gains=true", `{"groups":[]}`)
+    overruled = file_in(ann, sums, 3, [], "?allow_gains=true")
     expect overruled.status() == 200 and overruled.int_at("rescored.0.expected") == 100
     expect overruled.json_at("warnings.off_target") == "[]"
   })
@@ -875,10 +878,10 @@ test "an expected score of 100 allows no rise at all, until the author revises i
       ("900", 900, "time_limit"),
     ]
     sums = add_collection(ann, "Sums", tests)
-    expect_brute_to_earn(ann, sums, 100)
+    expect revise(ann, sums, "brute", "slow", 100).status() == 200
     expect_no_rise(set_groups(ann, sums, [small, full]), 0, 30)
 
-    expect_brute_to_earn(ann, sums, 30)
+    expect revise(ann, sums, "brute", "slow", 30).status() == 200
     expect set_groups(ann, sums, [small, full]).status() == 200
   })
 }
@@ -892,7 +895,8 @@ test "an expected score of 100 that comes with a merge allows no rise in that me
       ("500", 500, "accepted"),
       ("900", 9000, "time_limit"),
     ]
-    expect_brute_to_earn(ann, add_collection(ann, "Source", tests), 100)
+    source = add_collection(ann, "Source", tests)
+    expect revise(ann, source, "brute", "slow", 100).status() == 200
     expect_no_rise(taking_theirs(ann).send(ann), 30, 100)
   })
 }
@@ -901,9 +905,8 @@ test "an expected score of 100 allows no rise that a missing result could hide" 
   with_server(() => {
     ann = add_coach("ann")
     sums = add_bounded_sums(ann, ["accepted", none, none])
-    expect_brute_to_earn(ann, sums, 100)
-    (undeleted, unmoved) =
-      (ann.delete("{sums}/tests/3"), ann.put("{sums}/tests/3/groups", `{"groups":[]}`))
+    expect revise(ann, sums, "brute", "slow", 100).status() == 200
+    (undeleted, unmoved) = (ann.delete("{sums}/tests/3"), file_in(ann, sums, 3, []))
 
     expect unmoved.status() == 409 and unmoved.json_at("openings") == undeleted.json_at("openings")
     expect unmoved.text_at("reasons.0") == "{undeleted.text_at("reasons.0")} {allows_no_rise}"
@@ -922,12 +925,11 @@ test "any coach pins a test or replaces its reason, and only the author unpins i
     pinned = pin(ann, sums, 4, "Slowest for brute")
     expect pinned.json_at("refiled") == "[]" and pinned.json_at("rescored") == "[]"
     expect pin(bo, sums, 4, "Sample").status() == 200 and ann.get(sums).body == shown
-    expect bo.delete("{sums}/tests/4/pin").status() == 403
-    kill()
-    start([])
+    expect unpin(bo, sums, 4).status() == 403
+    restart()
     expect pins_of(sums) == [(4, "Sample")]
 
-    for _ in 0..2 { expect ann.delete("{sums}/tests/4/pin").status() == 200 }
+    for _ in 0..2 { expect unpin(ann, sums, 4).status() == 200 }
     expect ann.get("{sums}/tests").body == listed
   })
 }
@@ -969,8 +971,8 @@ test "a pinned test isn't suggested, and can't be deleted until the author unpin
     }
 
     expect ann.get("{sums}/tests/4/input").status() == 200
-    expect bo.delete("{sums}/tests/2/pin").status() == 403
-    for _ in 0..2 { expect ann.delete("{sums}/tests/2/pin").status() == 200 }
+    expect unpin(bo, sums, 2).status() == 403
+    for _ in 0..2 { expect unpin(ann, sums, 2).status() == 200 }
     expect deletion.send(ann).json_at("deleted") == "[2,4]"
   })
 }
@@ -979,7 +981,7 @@ test "a refusal lists the pinned tests in rising order, and a dry run pins nothi
   with_server(() => {
     sums = add_six_sums(admin())
     for number in [5, 2, 1] { _ = pin(admin(), sums, number, "pin {number}") }
-    expect admin().put("{sums}/tests/4/pin?dry_run=true", `{"reason":"Maybe"}`).status() == 200
+    expect pin(admin(), sums, 4, "Maybe", "?dry_run=true").status() == 200
 
     refused = delete_tests(admin(), sums, [5, 4, 2, 5])
     expect refused.json_at("tests") == "[2,5]"
@@ -995,7 +997,7 @@ test "a merge brings the source's pins to new and identical tests, and our reaso
     sums = add_six_sums(ann)
     source = add_problem(ann, "Source")
     _ = set_groups(ann, source, [Group { name: "full", points: 100, min_tests: 9 }])
-    for n in [1, 5, 9, 600] { _ = add_test(ann, source, "{n}", n) }
+    for n in [1, 5, 9, 600] { _ = add_test(ann, source, "{n}", n: n) }
     for (number, reason) in [(1, "ours"), (3, "largest small")] {
       _ = pin(ann, sums, number, reason)
     }
@@ -1004,11 +1006,11 @@ test "a merge brings the source's pins to new and identical tests, and our reaso
       _ = pin(ann, source, number, reason)
     }
 
-    (shown, listed) = (ann.get(source).body, ann.get("{source}/tests").body)
+    (shown, listed) = (ann.get(source).body, tests_of(source))
     expect rehearse(ann, write("POST", "/merges", `{"source":2}`)).status() == 200
     expect pins_of(sums) == [(1, "ours"), (2, "edge"), (3, "largest small"), (7, "new")]
     expect margins_of(sums) == [(0, 0), (0, 0)] and margins_of(source) == [(9, 0)]
-    expect ann.get(source).body == shown and ann.get("{source}/tests").body == listed
+    expect ann.get(source).body == shown and tests_of(source) == listed
   })
 }
 
@@ -1041,8 +1043,7 @@ test "margins are from 0 to 500, outlast a restart, and are 0 if they're left ou
 
     expect set_groups(admin(), sums, [small.with_margins(0, 500), full]).status() == 200
     expect set_groups(admin(), sums, [small, full.with_margins(500, 2)]).status() == 200
-    kill()
-    start([])
+    restart()
     expect margins_of(sums) == [(0, 0), (500, 2)]
 
     expect set_groups(admin(), sums, [small, full]).json_at("warnings.shortfalls") == "[]"
@@ -1058,7 +1059,7 @@ test "a change of groups or filing that leaves too few tests is made, with a war
       == `[{"group":"small","wanted":5,"has":3}]`
 
     expect pin(bo, sums, 2, "Sample").status() == 200
-    filed = bo.put("{sums}/tests/2/groups", `{"groups":["full"]}`)
+    filed = file_in(bo, sums, 2, ["full"])
     expect filed.status() == 200 and pins_of(sums) == [(2, "Sample")]
     expect filed.json_at("warnings.shortfalls") == `[{"group":"small","wanted":5,"has":2}]`
     expect bo.get(sums).json_at("warnings") == filed.json_at("warnings")
@@ -1085,7 +1086,7 @@ test "suggestions keep a margin of catches, which a pinned test counts toward" {
     expect reason_to_keep(sums, 4) == "Group full needs it to catch brute, for its margin of 2."
 
     expect pin(admin(), sums, 4, "Keep").status() == 200 and can_go(sums) == "[2,5]"
-    _ = admin().delete("{sums}/tests/4/pin")
+    _ = unpin(admin(), sums, 4)
     expect pin(admin(), sums, 5, "Keep").status() == 200 and can_go(sums) == "[2,4]"
   })
 }
@@ -1131,7 +1132,7 @@ test "a test that has no result isn't a catch" {
   with_server(() => {
     sums = add_six_sums(admin())
     _ = set_groups(admin(), sums, [small, full.with_margins(0, 3)])
-    _ = add_test(admin(), sums, "800", 800)
+    _ = add_test(admin(), sums, "800", n: 800)
     expect admin().delete("{sums}/tests/4").int_at("shortfalls.0.has") == 2
     expect admin().delete("{sums}/tests/7").status() == 200
   })
@@ -1178,8 +1179,7 @@ test "a converted test has a new input, length and SHA-256, and keeps all the re
     expected[2].sha256 = codec.hex(sha256.sha256("900\n"))
 
     expect reports_nothing(rehearse(ann, conversion(3))) and tests_of(sums) == expected
-    kill()
-    start([])
+    restart()
     rows = test_db.read_rows()
     expect inputs_of(sums) == ["5\n", "500\n", "900\n"] and tests_of(sums) == expected
 
@@ -1192,10 +1192,10 @@ test "once a test is converted, its new input is taken and its old one is free" 
   with_server(() => {
     sums = add_crlf_sums(admin())
     _ = conversion(3).send(admin())
-    refused = add_input(admin(), sums, "900\n")
+    refused = add_test(admin(), sums, "900\n")
     expect refused.status() == 409 and refused.text_at("code") == "identical_test"
 
-    added = add_input(admin(), sums, "900\r\n")
+    added = add_test(admin(), sums, "900\r\n")
     expect added.status() == 201 and added.json_at("added") == "[4]"
     expect inputs_of(sums) == ["5\n", "500\n", "900\n", "900\r\n"]
   })
@@ -1204,7 +1204,7 @@ test "once a test is converted, its new input is taken and its old one is free" 
 test "converting leaves other carriage returns, spaces, blank lines and an empty input alone" {
   with_server(() => {
     sums = add_crlf_sums(admin())
-    for input in ["a\r\r\nb\rc \r\n\r\né\r", ""] { _ = add_input(admin(), sums, input) }
+    for input in ["a\r\r\nb\rc \r\n\r\né\r", ""] { _ = add_test(admin(), sums, input) }
     for number in [4, 5] { expect conversion(number).send(admin()).status() == 200 }
     expect inputs_of(sums)[3..] == ["a\nb\rc \n\né\r", ""] and tests_of(sums)[3].bytes == 11
   })
@@ -1253,10 +1253,10 @@ test "only the author or an admin converts a test, and it has to exist" {
 test "a merge takes inputs byte for byte, so it finds a twin once the source is converted" {
   with_server(() => {
     (sums, source) = (add_crlf_sums(admin()), add_problem(admin(), "Source"))
-    for n in [5, 700] { _ = add_input(admin(), source, "{n}\r\n", `{"n":` + "{n}}") }
-    expect admin().post("{sums}/merges?dry_run=true", `{"source":2}`).json_at("added") == "[4,5]"
+    for n in [5, 700] { _ = add_test(admin(), source, "{n}\r\n", n: n) }
+    expect merge(admin(), sums, source, query: "?dry_run=true").json_at("added") == "[4,5]"
 
-    for number in [1, 2] { _ = admin().post("{source}/tests/{number}/unix_lines", "") }
+    for number in [1, 2] { _ = conversion(number, source).send(admin()) }
     expect merge(admin(), sums, source).json_at("added") == "[4]"
     expect inputs_of(sums) == ["5\n", "500\n", "900\r\n", "700\n"]
   })
@@ -1267,7 +1267,7 @@ test "a merge takes inputs byte for byte, so it finds a twin once the source is 
 test "a converted copy is deleted, and its twin gains its results and sizes" {
   with_server(() => {
     sums = add_crlf_sums(admin())
-    _ = add_input(admin(), sums, "500\r\n", `{"n":500,"m":7}`)
+    _ = add_test(admin(), sums, "500\r\n", n: 500, m: 7)
     _ = record(admin(), sums, "brute", [(4, "time_limit")])
     _ = add_solution(admin(), sums, "greedy", "wrong", 30)
     _ = record(admin(), sums, "greedy", [(1, "accepted"), (3, "accepted"), (4, "wrong_answer")])
@@ -1283,7 +1283,7 @@ test "a converted copy is deleted, and its twin gains its results and sizes" {
     }
 
     expect admin().get("{sums}/tests/4/input").status() == 404
-    expect add_input(admin(), sums, "500\r\n").json_at("added") == "[5]"
+    expect add_test(admin(), sums, "500\r\n").json_at("added") == "[5]"
     expect inputs_of(sums) == ["5\n", "500\n", "900\r\n", "500\r\n"]
   })
 }
@@ -1291,7 +1291,7 @@ test "a converted copy is deleted, and its twin gains its results and sizes" {
 test "the test that had LF all along stays, even if it's the newer one" {
   with_server(() => {
     sums = add_crlf_sums(admin())
-    _ = add_input(admin(), sums, "900\n", `{"n":900}`)
+    _ = add_test(admin(), sums, "900\n", n: 900)
     dry = conversion(3).send(admin(), "?dry_run=true")
     expect dry.status() == 200 and dry.json_at("deleted") == "[3]"
     expect inputs_of(sums) == ["5\n", "500\n", "900\r\n", "900\n"]
@@ -1315,7 +1315,7 @@ test "a copy that disagrees with its twin isn't converted until one of them is c
   with_server(() => {
     sums = add_twin_sums(admin())
     _ = record(admin(), sums, "brute", [(4, "wrong_answer")])
-    _ = admin().put("{sums}/tests/4/sizes", `{"sizes":{"n":901}}`)
+    _ = set_sizes(admin(), sums, 4, [("n", 901)])
     refused = firm_refusal("needs_review")
     expect refused.text_at("reasons.0")
       == "brute has wrong_answer on test 4, but time_limit on test 3."
@@ -1325,7 +1325,7 @@ test "a copy that disagrees with its twin isn't converted until one of them is c
 
     _ = record(admin(), sums, "brute", [(4, "time_limit")])
     expect firm_refusal("needs_review").int_at("conflicts.size") == 1
-    _ = admin().put("{sums}/tests/4/sizes", `{"sizes":{"n":900}}`)
+    _ = set_sizes(admin(), sums, 4, [("n", 900)])
     expect conversion(3).send(admin()).json_at("deleted") == "[3]"
   })
 }
@@ -1336,7 +1336,7 @@ test "a pinned copy stays until it's unpinned, and the twin keeps its own pin" {
     for (number, reason) in [(3, "copy"), (4, "twin")] { _ = pin(admin(), sums, number, reason) }
     expect firm_refusal("pinned").json_at("tests") == "[3]"
 
-    _ = admin().delete("{sums}/tests/3/pin")
+    _ = unpin(admin(), sums, 3)
     expect conversion(3).send(admin()).status() == 200 and pins_of(sums) == [(4, "twin")]
   })
 }
@@ -1345,9 +1345,9 @@ test "a copy that's a group's last catch only goes if its twin is in that group"
   with_server(() => {
     sums = add_twin_sums(admin())
     _ = admin().delete("{sums}/tests/2")
-    expect file_in(sums, 4, []).status() == 200
+    expect file_in(admin(), sums, 4, []).status() == 200
     expect firm_refusal("filed_differently").json_at("groups") == `["full"]`
-    expect file_in(sums, 4, ["full"]).status() == 200
+    expect file_in(admin(), sums, 4, ["full"]).status() == 200
 
     expect set_groups(admin(), sums, [small, full_by_length]).status() == 200
     expect firm_refusal("wrong_solution_gains").json_at("openings")
@@ -1383,9 +1383,9 @@ test "a catch that moves to the twin lowers no count, even one that's short alre
 test "a copy that lacks a result can go, since its twin stands in for it" {
   with_server(() => {
     sums = add_crlf_sums(admin())
-    _ = add_input(admin(), sums, "5\r\n", `{"n":5}`)
+    _ = add_test(admin(), sums, "5\r\n", n: 5)
     _ = add_solution(admin(), sums, "never_run", "wrong", 0)
-    expect_brute_to_earn(admin(), sums, 100)
+    expect revise(admin(), sums, "brute", "slow", 100).status() == 200
     expect admin().delete("{sums}/tests/4").int_at("openings.size") == 3
 
     converted = conversion(4).send(admin())
@@ -1399,8 +1399,8 @@ test "a size that brings the twin into a group is guarded as a refiling" {
     sums = add_crlf_sums(admin())
     limits: List<Limit> = [Limit { measure: "m", max: 9 }, Limit { measure: "bytes", max: 2 }]
     _ = set_groups(admin(), sums, [Group { ..small, limits }, full])
-    _ = add_input(admin(), sums, "5\r\n", `{"m":7}`)
-    expect_brute_to_earn(admin(), sums, 100)
+    _ = add_test(admin(), sums, "5\r\n", m: 7)
+    expect revise(admin(), sums, "brute", "slow", 100).status() == 200
     expect rehearse(admin(), conversion(4)).text_at("reasons.0")
       == "brute would go from between 0 and 30 to 30. {allows_no_rise}"
 
@@ -1412,8 +1412,8 @@ test "a size that brings the twin into a group is guarded as a refiling" {
 test "the twin can't be left with more sizes than a test may have" {
   with_server(() => {
     sums = add_twin_sums(admin())
-    _ = admin().put("{sums}/tests/3/sizes", `{"sizes":{"n":900,"a":1,"b":1,"c":1,"d":1}}`)
-    _ = admin().put("{sums}/tests/4/sizes", `{"sizes":{"n":900,"e":1,"f":1,"g":1,"h":1}}`)
+    _ = set_sizes(admin(), sums, 3, [("n", 900), ("a", 1), ("b", 1), ("c", 1), ("d", 1)])
+    _ = set_sizes(admin(), sums, 4, [("n", 900), ("e", 1), ("f", 1), ("g", 1), ("h", 1)])
     _ = firm_refusal("over_quota")
   })
 }
@@ -1421,7 +1421,7 @@ test "the twin can't be left with more sizes than a test may have" {
 test "two copies that are converted at once become one test" {
   with_server(() => {
     sums = add_crlf_sums(admin())
-    _ = add_input(admin(), sums, "900\r\r\n", `{"n":900}`)
+    _ = add_test(admin(), sums, "900\r\r\n", n: 900)
     open_connections()
     deleted = simulate(only: [], () => {
       tasks.map_index(2, i => conversion(i + 3).send(admin()).json_at("deleted"))
@@ -1484,7 +1484,7 @@ test "whenever a failure comes to count for an input that it wasn't recorded on,
   (fourth, number) = (each("900\n", "900\r\r\n", "901\n"), each(3, 4))
   with_server(() => {
     sums = add_crlf_sums(admin())
-    _ = add_input(admin(), sums, fourth, `{"n":900}`)
+    _ = add_test(admin(), sums, fourth, n: 900)
     for (prefix, kind) in [("a", "correct"), ("Z", "wrong"), ("9", "slow")] {
       for verdict in Verdict.all {
         for at, tests in [[3], [4], [3, 4]] {
@@ -1509,19 +1509,19 @@ test "whenever a failure comes to count for an input that it wasn't recorded on,
 test "a test that's filed in no group stays out of them all, until it's filed by hand in one" {
   with_server(() => {
     sums = add_crlf_sums(admin())
-    expect file_in(sums, 3, []).status() == 200 and filing_of(sums, 3) == ([], ["small", "full"])
+    expect file_in(admin(), sums, 3, []).status() == 200
+      and filing_of(sums, 3) == ([], ["small", "full"])
 
     renamed = set_groups(admin(), sums, [small, full.named("large")])
     expect renamed.status() == 200 and renamed.int_at("refiled.size") == 2
     expect renamed.int_at("refiled.0.test") == 1 and renamed.int_at("refiled.1.test") == 2
 
-    expect reports_nothing(admin().put("{sums}/tests/3/sizes", `{"sizes":{"n":7}}`))
+    expect reports_nothing(set_sizes(admin(), sums, 3, [("n", 7)]))
     expect reports_nothing(conversion(3).send(admin()))
-    kill()
-    start([])
+    restart()
     expect filing_of(sums, 3) == ([], ["small", "large"])
 
-    expect file_in(sums, 3, ["large"]).status() == 200
+    expect file_in(admin(), sums, 3, ["large"]).status() == 200
     expect filing_of(sums, 3) == (["large"], ["small"])
     expect set_groups(admin(), sums, [small, full]).status() == 200
     expect filing_of(sums, 3) == (["full"], ["small"])
@@ -1531,7 +1531,7 @@ test "a test that's filed in no group stays out of them all, until it's filed by
 test "a withdrawn test stays out of a group that's added" {
   with_server(() => {
     sums = add_crlf_sums(admin())
-    _ = file_in(sums, 3, [])
+    _ = file_in(admin(), sums, 3, [])
     three_groups = [small, full, Group { name: "any", points: 0 }]
     expect set_groups(admin(), sums, three_groups).status() == 200
     expect filing_of(sums, 3) == ([], ["small", "full", "any"])
@@ -1541,7 +1541,7 @@ test "a withdrawn test stays out of a group that's added" {
 test "a test is withdrawn if the only groups left are those that it's kept out of" {
   with_server(() => {
     sums = add_crlf_sums(admin())
-    _ = file_in(sums, 1, ["small"])
+    _ = file_in(admin(), sums, 1, ["small"])
     for name in ["full", "all"] {
       only = [Group { name, points: 100 }]
       expect set_groups(admin(), sums, only).json_at("warnings.unfiled_tests") == "[1]"
@@ -1552,21 +1552,20 @@ test "a test is withdrawn if the only groups left are those that it's kept out o
 test "a saved test that's only kept out of the groups that it fits isn't withdrawn" {
   with_server(() => {
     sums = add_crlf_sums(admin())
-    with db.Pool = db.new_pool(), db.Db = test_db.of_scene() {
-      _ = db.execute("update test set kept_out_of = array['full'] where number = 3")
-    }
+    run_sql("update test set kept_out_of = array['full'] where number = 3")
 
     expect filing_of(sums, 3) == ([], ["full"])
-    expect admin().put("{sums}/tests/3/sizes?dry_run=true", `{"sizes":{"n":7}}`).json_at("refiled")
+    expect set_sizes(admin(), sums, 3, [("n", 7)], "?dry_run=true").json_at("refiled")
       == `[{"test":3,"joined":["small"],"left":[]}]`
-    expect reports_nothing(file_in(sums, 3, [])) and filing_of(sums, 3) == ([], ["small", "full"])
+    expect reports_nothing(file_in(admin(), sums, 3, []))
+      and filing_of(sums, 3) == ([], ["small", "full"])
   })
 }
 
 test "a withdrawn test arrives withdrawn in a merge, unless we have its input already" {
   with_server(() => {
     source = add_crlf_sums(admin(), "Source")
-    _ = file_in(source, 3, [])
+    _ = file_in(admin(), source, 3, [])
     (pruned, fresh) = (add_crlf_sums(admin(), "Pruned"), add_crlf_sums(admin()))
     expect admin().delete("{pruned}/tests/3").status() == 200
 
@@ -1582,7 +1581,7 @@ test "a withdrawn test arrives withdrawn in a merge, unless we have its input al
 
     // It's the source's groups that say whether it's withdrawn, and ours that it's kept out of.
     other = add_problem(admin(), "Other")
-    _ = file_in(source, 1, ["small"])
+    _ = file_in(admin(), source, 1, ["small"])
     expect merge(admin(), other, source).json_at("warnings.unfiled_tests") == "[3]"
     expect filing_of(other, 1) == (["all"], []) and filing_of(other, 3) == ([], ["all"])
   })
@@ -1594,7 +1593,7 @@ test "a copy isn't converted if it or its twin is in a group that the other is k
   withdrawn = each(3, 4)
   with_server(() => {
     sums = add_twin_sums(admin())
-    expect file_in(sums, withdrawn, []).status() == 200
+    expect file_in(admin(), sums, withdrawn, []).status() == 200
     refused = firm_refusal("filed_differently")
     expect refused.json_at("groups") == `["full"]`
     expect refused.json_at("reasons")
@@ -1606,8 +1605,8 @@ test "a copy isn't converted if it or its twin is in a group that the other is k
     _ = firm_refusal("needs_review")
 
     _ = record(admin(), sums, "brute", [(4, "time_limit")])
-    _ = admin().delete("{sums}/tests/3/pin")
-    expect file_in(sums, withdrawn, ["full"]).status() == 200
+    _ = unpin(admin(), sums, 3)
+    expect file_in(admin(), sums, withdrawn, ["full"]).status() == 200
     expect conversion(3).send(admin()).json_at("deleted") == "[3]"
   })
 }
@@ -1615,10 +1614,10 @@ test "a copy isn't converted if it or its twin is in a group that the other is k
 test "the groups that they're filed differently in are listed in the problem's order" {
   with_server(() => {
     sums = add_crlf_sums(admin())
-    _ = add_input(admin(), sums, "5\r\n", `{"n":5}`)
+    _ = add_test(admin(), sums, "5\r\n", n: 5)
     _ = record(admin(), sums, "brute", [(4, "accepted")])
-    expect file_in(sums, 1, ["full"]).status() == 200
-      and file_in(sums, 4, ["small"]).status() == 200
+    expect file_in(admin(), sums, 1, ["full"]).status() == 200
+      and file_in(admin(), sums, 4, ["small"]).status() == 200
     refused = rehearse(admin(), conversion(4))
     expect refused.json_at("groups") == `["small","full"]` and refused.int_at("reasons.size") == 2
   })
@@ -1627,8 +1626,8 @@ test "the groups that they're filed differently in are listed in the problem's o
 test "the twin is kept out of the groups that its copy was, though the copy's sizes fit them" {
   with_server(() => {
     sums = add_crlf_sums(admin())
-    _ = file_in(sums, 3, [])
-    _ = add_input(admin(), sums, "900\n")
+    _ = file_in(admin(), sums, 3, [])
+    _ = add_test(admin(), sums, "900\n")
     converted = rehearse(admin(), conversion(3))
     expect converted.json_at("deleted") == "[3]" and converted.json_at("refiled") == "[]"
     expect tests_of(sums)[2].sizes["n"] == 900 and filing_of(sums, 4) == ([], ["small", "full"])
@@ -1651,7 +1650,7 @@ fn set_up_writes() -> (TestClient, TestClient) {
   (sums, _) = (add_sums(ann), add_rival(bo))
   _ = add_solution(ann, sums, "greedy", "wrong", 0)
   _ = record(ann, sums, "greedy", [(1, "wrong_answer"), (2, "accepted"), (3, "accepted")])
-  _ = add_input(ann, sums, "n60\r\n", `{"n":60}`)
+  _ = add_test(ann, sums, "n60\r\n", n: 60)
   for name in ["brute", "greedy"] { _ = record(ann, sums, name, [(4, "accepted")]) }
   _ = pin(ann, sums, 4, "Sample")
   (ann, bo)
@@ -2018,7 +2017,7 @@ test "a merge is made whole or not at all, and once, whatever fails" {
   with_server(() => {
     ann = add_coach("ann")
     (sums, rival) = (add_sums(ann), add_rival(ann))
-    review = `{"keep_ours":` + merge(ann, sums, rival).json_at("conflicts") + "}"
+    review = review_of(merge(ann, sums, rival), "keep_ours")
     _ = simulate(only: [:lost_reply, :crash], () => merge(ann, sums, rival, review))
 
     counts = test_db.rows("""
@@ -2030,7 +2029,7 @@ test "a merge is made whole or not at all, and once, whatever fails" {
 
     expect counts == [["3", "3", "3", "0"]] or counts == [["4", "4", "5", "1"]]
     expect merge(ann, sums, rival, review).status() == 200
-    expect ann.get("{sums}/tests").int_at("tests.size") == 4
+    expect tests_of(sums).size == 4
   })
 }
 
@@ -2113,25 +2112,24 @@ fn act_in_memory(edit target: Problem, source: Problem, action: Action) {
 
 fn act_on_server(path: Str, source: Str, review: Review, action: Action) -> Reply {
   match action {
-    :add_test(n) => add_test(admin(), path, "n{n}", n)
+    :add_test(n) => add_test(admin(), path, "n{n}", n: n, name: "n{n}")
     :add_solution(sample) => add_solution(admin(), path, sample.name, "wrong", 30)
     :remove_solution(sample) => admin().delete("{path}/solutions/{sample.name}")
     :record(sample, test, verdict) => record(admin(), path, sample.name, [(test, verdict.name)])
     :set_limit(most) => set_groups(admin(), path, [small.up_to(most), unlimited_full])
     :set_margins(tests, catches) =>
       set_groups(admin(), path, [small, full.with_margins(tests, catches)])
-    :set_size(test, n) => admin().put("{path}/tests/{test}/sizes", `{"sizes":{"n":` + "{n}\}\}")
-    :file_in_full(test) => admin().put("{path}/tests/{test}/groups", `{"groups":["full"]}`)
-    :withdraw(test) => file_in(path, test, [])
+    :set_size(test, n) => set_sizes(admin(), path, test, [("n", n)])
+    :file_in_full(test) => file_in(admin(), path, test, ["full"])
+    :withdraw(test) => file_in(admin(), path, test, [])
     :pin(test, sample) => pin(admin(), path, test, sample.name)
-    :unpin(test) => admin().delete("{path}/tests/{test}/pin")
+    :unpin(test) => unpin(admin(), path, test)
     :delete_test(test) => admin().delete("{path}/tests/{test}")
-    :add_line(has_crlf) => add_input(admin(), path, line(has_crlf))
-    :convert(test) => admin().post("{path}/tests/{test}/unix_lines", "")
+    :add_line(has_crlf) => add_test(admin(), path, line(has_crlf))
+    :convert(test) => conversion(test, path).send(admin())
     :merge(_) => merge(admin(), path, source, json.encode(review))
     :crash => {
-      kill()
-      start([])
+      restart()
       admin().get(path)
     }
   }
@@ -2184,9 +2182,9 @@ fn set_up_coach(name: Str) -> Customer {
   (author, other) = (add_coach(name), add_coach("{name}'s colleague"))
   (sums, spare) = (add_sums(author, name), add_sums(author, "{name}'s spare"))
   _ = merge(author, sums, spare)
-  _ = author.put("{sums}/tests/1/groups", `{"groups":["small"]}`)
-  _ = author.put("{sums}/tests/1/sizes", `{"sizes":{"n":4}}`)
-  _ = author.put("{sums}/solutions/brute", `{"kind":"wrong","expected":30}`)
+  _ = file_in(author, sums, 1, ["small"])
+  _ = set_sizes(author, sums, 1, [("n", 4)])
+  _ = revise(author, sums, "brute", "wrong", 30)
   _ = pin(other, sums, 1, "Sample")
   _ = delete_tests(author, spare, [2])
   Customer {

@@ -1,14 +1,13 @@
 // The problems that scenes start from.
-import json
 import server/scenarios { TestClient }
 import ./groups { full, small, unlimited_full }
-import ./requests { add_input, add_problem, add_solution, add_test, record, set_groups }
+import ./requests { add_problem, add_solution, add_test, record, set_groups }
 
 // Test 1 is small. Tests 2 and 3 are large, and both catch brute, which should earn 30.
 pub fn add_sums(author: TestClient, title: Str = "Sums") -> Text {
   sums = add_problem(author, title)
   expect set_groups(author, sums, [small, unlimited_full]).status() == 200
-  for n in [5, 50, 90] { expect add_test(author, sums, "n{n}", n).status() == 201 }
+  for n in [5, 50, 90] { expect add_test(author, sums, "n{n}", n: n).status() == 201 }
   expect add_solution(author, sums, "brute", "slow", 30).status() == 201
   results = [(1, "accepted"), (2, "time_limit"), (3, "time_limit")]
   expect record(author, sums, "brute", results).status() == 200
@@ -20,7 +19,7 @@ pub fn add_collection(author: TestClient, title: Str, tests: [(Str, Int, Str?)])
   path = add_problem(author, title)
   expect add_solution(author, path, "brute", "slow", 30).status() == 201
   for at, (input, n, seen) in tests {
-    expect add_test(author, path, input, n).status() == 201
+    expect add_test(author, path, input, n: n).status() == 201
     if seen is some(verdict) {
       expect record(author, path, "brute", [(at + 1, verdict)]).status() == 200
     }
@@ -59,8 +58,7 @@ pub fn add_crlf_sums(author: TestClient, title: Str = "Sums") -> Text {
   sums = add_problem(author, title)
   expect set_groups(author, sums, [small, full]).status() == 200
   for (n, line_end) in [(5, "\n"), (500, "\n"), (900, "\r\n")] {
-    body = json.object().text("name", "n{n}").text("input", "{n}{line_end}")
-    _ = author.post("{sums}/tests", body.object("sizes", json.object().int("n", n)).finish())
+    _ = add_test(author, sums, "{n}{line_end}", n: n, name: "n{n}")
   }
 
   _ = add_solution(author, sums, "brute", "slow", 30)
@@ -72,7 +70,7 @@ pub fn add_crlf_sums(author: TestClient, title: Str = "Sums") -> Text {
 // Sums, with a test 4 that has LF where test 3 has CRLF. It has no result.
 pub fn add_twin_sums(author: TestClient) -> Text {
   sums = add_crlf_sums(author)
-  expect add_input(author, sums, "900\n", `{"n":900}`).status() == 201
+  expect add_test(author, sums, "900\n", n: 900).status() == 201
   sums
 }
 
@@ -86,7 +84,7 @@ pub fn add_greedy(author: TestClient, problem: Str) {
 // here.
 pub fn add_rival(author: TestClient) -> Text {
   rival = add_problem(author, "Rival")
-  for n in [7, 90] { _ = add_test(author, rival, "n{n}", n) }
+  for n in [7, 90] { _ = add_test(author, rival, "n{n}", n: n) }
   _ = add_solution(author, rival, "brute", "slow", 100)
   _ = add_solution(author, rival, "greedy", "wrong", 0)
   _ = record(author, rival, "brute", [(1, "accepted"), (2, "accepted")])

@@ -1,8 +1,7 @@
 // The requests that change a problem. `problem` is its path, such as /problems/1.
-import json
+import json { Json }
 import server/scenarios { Reply, TestClient }
 import server/test_db
-import ./clients { admin }
 import ./groups { Group, groups_json }
 
 // Returns the new problem's path.
@@ -14,23 +13,48 @@ pub fn set_groups(author: TestClient, problem: Str, groups: [Group], query: Str 
   author.put("{problem}/groups{query}", groups_json(groups))
 }
 
-// The input is the same as the name.
-pub fn add_test(coach: TestClient, problem: Str, name: Str, n: Int) -> Reply {
-  body = json.object().text("name", name).text("input", name)
-  coach.post("{problem}/tests", body.object("sizes", json.object().int("n", n)).finish())
+data Sizes is Json { n: Int?, m: Int? }
+data NewTest is Json { name: Text, input: Text, sizes: Sizes }
+
+pub fn add_test(
+  coach: TestClient,
+  problem: Str,
+  input: Str,
+  n: Int? = none,
+  m: Int? = none,
+  name: Str = "new",
+) -> Reply {
+  coach.post("{problem}/tests", json.encode(NewTest { name, input, sizes: Sizes { n, m } }))
 }
 
-pub fn add_input(coach: TestClient, problem: Str, input: Str, sizes: Str = `{}`) -> Reply {
-  body = `{"name":"new","sizes":` + sizes + `,"input":` + json.quote(input) + "}"
-  coach.post("{problem}/tests", body)
+pub fn set_sizes(
+  coach: TestClient,
+  problem: Str,
+  number: Int,
+  sizes: [(Text, Int)],
+  query: Str = "",
+) -> Reply {
+  body = json.object().put("sizes", Map.of_pairs(sizes)).finish()
+  coach.put("{problem}/tests/{number}/sizes{query}", body)
 }
 
-pub fn file_in(problem: Str, number: Int, groups: [Text]) -> Reply {
-  admin().put("{problem}/tests/{number}/groups", json.object().put("groups", groups).finish())
+pub fn file_in(
+  coach: TestClient,
+  problem: Str,
+  number: Int,
+  groups: [Text],
+  query: Str = "",
+) -> Reply {
+  body = json.object().put("groups", groups).finish()
+  coach.put("{problem}/tests/{number}/groups{query}", body)
 }
 
-pub fn pin(coach: TestClient, problem: Str, number: Int, reason: Str) -> Reply {
-  coach.put("{problem}/tests/{number}/pin", json.object().text("reason", reason).finish())
+pub fn pin(coach: TestClient, problem: Str, number: Int, reason: Str, query: Str = "") -> Reply {
+  coach.put("{problem}/tests/{number}/pin{query}", json.object().text("reason", reason).finish())
+}
+
+pub fn unpin(coach: TestClient, problem: Str, number: Int) -> Reply {
+  coach.delete("{problem}/tests/{number}/pin")
 }
 
 pub fn delete_tests(coach: TestClient, problem: Str, numbers: [Int]) -> Reply {
@@ -42,9 +66,9 @@ pub fn add_solution(coach: TestClient, problem: Str, name: Str, kind: Str, expec
   coach.post("{problem}/solutions", body)
 }
 
-pub fn expect_brute_to_earn(author: TestClient, problem: Str, expected: Int) {
-  revision = json.object().text("kind", "slow").int("expected", expected).finish()
-  expect author.put("{problem}/solutions/brute", revision).status() == 200
+pub fn revise(coach: TestClient, problem: Str, name: Str, kind: Str, expected: Int) -> Reply {
+  body = json.object().text("kind", kind).int("expected", expected).finish()
+  coach.put("{problem}/solutions/{name}", body)
 }
 
 pub fn record(coach: TestClient, problem: Str, solution: Str, results: [(Int, Str)]) -> Reply {
@@ -55,10 +79,19 @@ pub fn record(coach: TestClient, problem: Str, solution: Str, results: [(Int, St
   coach.patch("{problem}/solutions/{solution}/results", `{"results":[` + runs.join(",") + "]}")
 }
 
-pub fn merge(coach: TestClient, target: Str, source: Str, review: Str = `{}`) -> Reply {
+pub fn merge(
+  coach: TestClient,
+  target: Str,
+  source: Str,
+  review: Str = `{}`,
+  query: Str = "",
+) -> Reply {
   id = source.trim_prefix("/problems/")
-  coach.post("{target}/merges", `{"source":` + id + `,"review":` + review + "}")
+  coach.post("{target}/merges{query}", `{"source":` + id + `,"review":` + review + "}")
 }
+
+// The review that puts each conflict of a refused merge in keep_ours, or each in keep_theirs.
+pub fn review_of(held: Reply, side: Str) -> Text { "\{\"{side}\":{held.json_at("conflicts")}}" }
 
 // ## Requests that are sent later, or more than once
 
@@ -69,7 +102,9 @@ pub fn write(method: Str, path: Str, body: Str = "") -> Write {
   Write { method, path: "/problems/1{path}", body }
 }
 
-pub fn conversion(number: Int) -> Write { write("POST", "/tests/{number}/unix_lines") }
+pub fn conversion(number: Int, problem: Str = "/problems/1") -> Write {
+  Write { method: "POST", path: "{problem}/tests/{number}/unix_lines" }
+}
 
 pub fn Write.send(self, coach: TestClient, query: Str = "") -> Reply {
   coach.call(@method, "{@path}{query}", @body)
