@@ -20,10 +20,11 @@ import ./scenes/helpers/clients {
   add_account, add_coach, admin, open_connections, restart, run_sql, server_keys, with_token,
 }
 import ./scenes/helpers/fixtures {
-  add_bounded_sums, add_collection, add_crlf_sums, add_greedy, add_rival, add_six_sums, add_sums,
-  add_twin_sums,
+  Row, add_rival, add_source, add_sums, caught_by_last, six_tests, with_twin, with_verdicts,
 }
-import ./scenes/helpers/groups { Group, Limit, full, groups_json, small, unlimited_full }
+import ./scenes/helpers/groups {
+  Group, Limit, full, groups_json, only_group, small, unlimited_full,
+}
 import ./scenes/helpers/replies {
   allows_no_rise, can_go, filing_of, inputs_of, margins_of, pins_of, reason_to_keep,
   reports_nothing, scored, tests_of,
@@ -34,6 +35,7 @@ import ./scenes/helpers/requests {
 }
 
 with scenarios
+
 with Keys, KeyChecks = server_keys()
 
 // The database starts with these migrations applied, and these rows in it.
@@ -279,8 +281,8 @@ test "any coach can list the tests, with all that's known about each" {
     _ = pin(admin(), sums, 1, "Sample")
     fields = [
       `"number":1`,
-      `"name":"new"`,
-      "\"sha256\":\"{codec.hex(sha256.sha256("n5"))}\"",
+      `"name":"t1"`,
+      "\"sha256\":\"{codec.hex(sha256.sha256("5\n"))}\"",
       `"bytes":2`,
       `"sizes":{"n":5}`,
       `"groups":["small"]`,
@@ -355,7 +357,7 @@ test "scores follow the results and the limits" {
       == `["main"]`
     expect tests_of(sums)[1].results["main"] == :runtime_error
 
-    raised = set_groups(ann, sums, [small.up_to(50), unlimited_full])
+    raised = set_groups(ann, sums, [small.up_to(500), full])
     expect raised.json_at("rescored.0.before") == scored(30, 30)
     expect raised.json_at("rescored.0.after") == scored(0, 0)
   })
@@ -414,7 +416,7 @@ test "the last test to catch a wrong solution can't be deleted" {
     expect ann.delete("{sums}/tests/3").json_at("rescored") == "[]"
     expect ann.get("{sums}/tests/3/input").status() == 404
     expect ann.delete("{sums}/tests/2").text_at("code") == "wrong_solution_gains"
-    expect add_test(ann, sums, "n90", n: 90).json_at("added") == "[4]"
+    expect add_test(ann, sums, "900\r\n", n: 900).json_at("added") == "[4]"
   })
 }
 
@@ -467,7 +469,7 @@ test "a limit that would let a wrong solution earn too much takes the author's s
   with_server(() => {
     ann = add_coach("ann")
     sums = add_sums(ann)
-    narrow = [Group { name: "all", points: 100 }.up_to(10)]
+    narrow = [only_group.up_to(10)]
     expect set_groups(ann, sums, narrow).text_at("reasons.0")
       == "brute would go from 30 to 100, and should earn 30."
 
@@ -476,9 +478,9 @@ test "a limit that would let a wrong solution earn too much takes the author's s
     expect overruled.json_at("warnings.unfiled_tests") == "[2,3]"
 
     // It may fall, and then rise as far as it should.
-    expect set_groups(ann, sums, [small.up_to(50), unlimited_full]).json_at("rescored.0.after")
+    expect set_groups(ann, sums, [small.up_to(500), full]).json_at("rescored.0.after")
       == scored(0, 0)
-    expect set_groups(ann, sums, [small.up_to(49), unlimited_full]).json_at("rescored.0.after")
+    expect set_groups(ann, sums, [small.up_to(499), full]).json_at("rescored.0.after")
       == scored(30, 30)
   })
 }
@@ -488,7 +490,7 @@ test "a coach can file a test by hand, within the limits and the guard" {
     (ann, bo) = (add_coach("ann"), add_coach("bo"))
     sums = add_sums(ann)
     expect file_in(bo, sums, 2, ["small"]).text_at("error")
-      == "Group small needs n to be at most 10, and the test's is 50."
+      == "Group small needs n to be at most 10, and the test's is 500."
     expect file_in(bo, sums, 2, ["tiny"]).text_at("code") == "no_such_group"
 
     expect file_in(bo, sums, 2, []).json_at("refiled.0.left") == `["full"]`
@@ -498,12 +500,10 @@ test "a coach can file a test by hand, within the limits and the guard" {
 
     // Unless the test is withdrawn, the choice lasts as long as a group of that name does.
     expect file_in(bo, sums, 1, ["small"]).status() == 200
-    expect set_groups(ann, sums, [small.up_to(20), unlimited_full])
-        .json_at("warnings.unfiled_tests")
-      == "[2]"
+    expect set_groups(ann, sums, [small.up_to(20), full]).json_at("warnings.unfiled_tests") == "[2]"
     expect ann.get(sums).json_at("groups.1.tests") == "[3]"
-    expect set_groups(ann, sums, [small, unlimited_full.named("large")]).status() == 200
-    expect set_groups(ann, sums, [small, unlimited_full]).json_at("warnings.unfiled_tests") == "[2]"
+    expect set_groups(ann, sums, [small, full.named("large")]).status() == 200
+    expect set_groups(ann, sums, [small, full]).json_at("warnings.unfiled_tests") == "[2]"
     expect ann.get(sums).json_at("groups.1.tests") == "[1,3]"
   })
 }
@@ -511,7 +511,7 @@ test "a coach can file a test by hand, within the limits and the guard" {
 test "correcting a test's sizes refiles it" {
   with_server(() => {
     (ann, bo) = (add_coach("ann"), add_coach("bo"))
-    sums = add_sums(ann)
+    sums = add_sums(ann, groups: [small, unlimited_full])
     expect set_sizes(bo, sums, 2, [("n", 6)]).json_at("rescored.0.after") == scored(0, 0)
     expect set_sizes(bo, sums, 2, [("m", 6)]).json_at("refiled.0.left") == `["small"]`
     expect tests_of(sums)[1].sizes == Map.of_pairs([("m", 6)])
@@ -539,7 +539,7 @@ test "a test that can't be deleted for want of a result can't be refiled out of 
   (path, body) = each(
     ("/tests/5/groups", `{"groups":["full"]}`),
     ("/tests/5/sizes", `{"sizes":{"n":11}}`),
-    ("/groups", groups_json([small.up_to(6), unlimited_full])),
+    ("/groups", groups_json([small.up_to(6), full])),
   )
 
   with_server(() => {
@@ -601,7 +601,7 @@ test "each test that has to stay comes with its reason" {
 test "nothing is suggested until a test in a group catches a wrong or slow solution" {
   with_server(() => {
     ann = add_coach("ann")
-    sums = add_crlf_sums(ann)
+    sums = add_sums(ann)
     for n in 11..=40 { _ = add_test(ann, sums, "{n}\n", n: n) }
     passes: List<(Int, Str)> = List.filled_by(33, at => (at + 1, "accepted"))
     expect record(ann, sums, "brute", passes).status() == 200 and can_go(sums) == "[]"
@@ -645,7 +645,7 @@ test "a merge waits for a review of its contradictions, and then refiles and res
 
     // What was merged, and how it was reviewed, outlast the source.
     expect bo.delete(rival).status() == 204
-    expect ann.get("{sums}/tests/4/input").body == "n7"
+    expect ann.get("{sums}/tests/4/input").body == "7\n"
     history = bo.get("{sums}/merges")
     expect history.int_at("items.0.merged_by") == 2
     expect history.json_at("items.0.review.keep_theirs") == held.json_at("conflicts")
@@ -683,9 +683,9 @@ test "a merged test is filed by the sizes that its review chose" {
   with_server(() => {
     ann = add_coach("ann")
     (sums, other) = (add_sums(ann), add_problem(ann, "Other"))
-    _ = add_test(ann, other, "n50", n: 8)
+    _ = add_test(ann, other, "500\n", n: 8)
     held = merge(ann, sums, other)
-    expect held.text_at("reasons.0") == "n is 50 in test 2, but 8 in the source's test 1."
+    expect held.text_at("reasons.0") == "n is 500 in test 2, but 8 in the source's test 1."
 
     review = review_of(held, side)
     expect merge(ann, sums, other, review).status() == 200
@@ -738,8 +738,8 @@ fn taking_theirs(author: TestClient) -> Write {
 test "a size from the source that would let a wrong solution earn too much takes a say-so" {
   with_server(() => {
     ann = add_coach("ann")
-    sums = add_bounded_sums(ann)
-    _ = add_collection(ann, "Source", [("900", 9000, "time_limit")])
+    sums = add_sums(ann, tests: caught_by_last)
+    _ = add_source(ann, [("900\r\n", 9000, "time_limit")])
     request = taking_theirs(ann)
 
     refused = rehearse(ann, request)
@@ -759,8 +759,8 @@ test "a size from the source that would let a wrong solution earn too much takes
 test "a size from the source may take a catch out of a group, if the source brings another" {
   with_server(() => {
     ann = add_coach("ann")
-    sums = add_bounded_sums(ann)
-    _ = add_collection(ann, "Source", [("900", 9000, "time_limit"), ("800", 800, "time_limit")])
+    sums = add_sums(ann, tests: caught_by_last)
+    _ = add_source(ann, [("900\r\n", 9000, "time_limit"), ("800\n", 800, "time_limit")])
     expect taking_theirs(ann).send(ann).status() == 200
 
     tests = tests_of(sums)
@@ -772,8 +772,8 @@ test "a size from the source may take a catch out of a group, if the source brin
 test "a size from the source is refused if a missing result could be hiding a gain" {
   with_server(() => {
     ann = add_coach("ann")
-    _ = add_bounded_sums(ann, ["accepted", none, none])
-    _ = add_collection(ann, "Source", [("900", 9000, none)])
+    _ = add_sums(ann, tests: with_verdicts(["accepted", none, none]))
+    _ = add_source(ann, [("900\r\n", 9000, none)])
     refused = rehearse(ann, taking_theirs(ann))
     expect refused.status() == 409 and refused.text_at("code") == "wrong_solution_gains"
     expect refused.json_at("openings")
@@ -784,13 +784,13 @@ test "a size from the source is refused if a missing result could be hiding a ga
 test "a rise that comes from the source's results isn't blamed on its size" {
   with_server(() => {
     ann = add_coach("ann")
-    _ = add_bounded_sums(ann, [none, none, none])
-    passes: List<(Str, Int, Str?)> = [
-      ("5", 6, "accepted"),
-      ("500", 500, "accepted"),
-      ("900", 900, "accepted"),
+    _ = add_sums(ann, tests: with_verdicts([none, none, none]))
+    passes: List<Row> = [
+      ("5\n", 6, "accepted"),
+      ("500\n", 500, "accepted"),
+      ("900\r\n", 900, "accepted"),
     ]
-    _ = add_collection(ann, "Source", passes)
+    _ = add_source(ann, passes)
 
     merged = taking_theirs(ann).send(ann)
     expect merged.status() == 200 and merged.json_at("warnings.off_target") == `["brute"]`
@@ -802,8 +802,8 @@ test "a rise that comes from the source's results isn't blamed on its size" {
 test "a missing review or a disputed solution is refused ahead of a size's gain" {
   with_server(() => {
     ann = add_coach("ann")
-    _ = add_bounded_sums(ann)
-    source = add_collection(ann, "Source", [("900", 9000, "time_limit")])
+    _ = add_sums(ann, tests: caught_by_last)
+    source = add_source(ann, [("900\r\n", 9000, "time_limit")])
     request = taking_theirs(ann)
 
     _ = record(ann, source, "brute", [(1, "wrong_answer")])
@@ -817,12 +817,12 @@ test "a missing review or a disputed solution is refused ahead of a size's gain"
 test "a wrong solution that only the source has is guarded from the source's size too" {
   with_server(() => {
     ann = add_coach("ann")
-    sums = add_bounded_sums(ann)
+    sums = add_sums(ann, tests: caught_by_last)
     _ = ann.delete("{sums}/solutions/brute")
-    _ = add_collection(ann, "Source", [
-      ("5", 5, "accepted"),
-      ("500", 500, "accepted"),
-      ("900", 9000, "time_limit"),
+    _ = add_source(ann, [
+      ("5\n", 5, "accepted"),
+      ("500\n", 500, "accepted"),
+      ("900\r\n", 9000, "time_limit"),
     ])
 
     expect taking_theirs(ann).send(ann).text_at("reasons.0")
@@ -833,8 +833,8 @@ test "a wrong solution that only the source has is guarded from the source's siz
 test "taking the source's verdict isn't a refiling" {
   with_server(() => {
     ann = add_coach("ann")
-    sums = add_bounded_sums(ann)
-    _ = add_collection(ann, "Source", [("900", 900, "accepted")])
+    sums = add_sums(ann, tests: caught_by_last)
+    _ = add_source(ann, [("900\r\n", 900, "accepted")])
     expect taking_theirs(ann).send(ann).status() == 200
     expect ann.get(sums).json_at("solutions.0.score") == scored(100, 100)
   })
@@ -853,7 +853,7 @@ fn expect_no_rise(refused: Reply, from: Int, to: Int) {
 test "a slow solution that's expected to earn 100 is guarded against refiling" {
   with_server(() => {
     (ann, bo) = (add_coach("ann"), add_coach("bo"))
-    sums = add_bounded_sums(ann)
+    sums = add_sums(ann, tests: caught_by_last)
     expect revise(ann, sums, "brute", "slow", 100).status() == 200
     expect_no_rise(file_in(bo, sums, 3, []), 30, 100)
     expect_no_rise(set_sizes(bo, sums, 3, [("n", 9000)]), 30, 100)
@@ -872,12 +872,7 @@ test "a slow solution that's expected to earn 100 is guarded against refiling" {
 test "an expected score of 100 allows no rise at all, until the author revises it" {
   with_server(() => {
     ann = add_coach("ann")
-    tests: List<(Str, Int, Str?)> = [
-      ("5", 5, "accepted"),
-      ("500", 500, "accepted"),
-      ("900", 900, "time_limit"),
-    ]
-    sums = add_collection(ann, "Sums", tests)
+    sums = add_sums(ann, tests: caught_by_last, groups: [only_group])
     expect revise(ann, sums, "brute", "slow", 100).status() == 200
     expect_no_rise(set_groups(ann, sums, [small, full]), 0, 30)
 
@@ -889,13 +884,14 @@ test "an expected score of 100 allows no rise at all, until the author revises i
 test "an expected score of 100 that comes with a merge allows no rise in that merge" {
   with_server(() => {
     ann = add_coach("ann")
-    _ = ann.delete("{add_bounded_sums(ann)}/solutions/brute")
-    tests: List<(Str, Int, Str?)> = [
-      ("5", 5, "accepted"),
-      ("500", 500, "accepted"),
-      ("900", 9000, "time_limit"),
+    sums = add_sums(ann, tests: caught_by_last)
+    _ = ann.delete("{sums}/solutions/brute")
+    tests: List<Row> = [
+      ("5\n", 5, "accepted"),
+      ("500\n", 500, "accepted"),
+      ("900\r\n", 9000, "time_limit"),
     ]
-    source = add_collection(ann, "Source", tests)
+    source = add_source(ann, tests)
     expect revise(ann, source, "brute", "slow", 100).status() == 200
     expect_no_rise(taking_theirs(ann).send(ann), 30, 100)
   })
@@ -904,7 +900,7 @@ test "an expected score of 100 that comes with a merge allows no rise in that me
 test "an expected score of 100 allows no rise that a missing result could hide" {
   with_server(() => {
     ann = add_coach("ann")
-    sums = add_bounded_sums(ann, ["accepted", none, none])
+    sums = add_sums(ann, tests: with_verdicts(["accepted", none, none]))
     expect revise(ann, sums, "brute", "slow", 100).status() == 200
     (undeleted, unmoved) = (ann.delete("{sums}/tests/3"), file_in(ann, sums, 3, []))
 
@@ -918,7 +914,7 @@ test "an expected score of 100 allows no rise that a missing result could hide" 
 test "any coach pins a test or replaces its reason, and only the author unpins it" {
   with_server(() => {
     (ann, bo) = (add_coach("ann"), add_coach("bo"))
-    sums = add_six_sums(ann)
+    sums = add_sums(ann, tests: six_tests)
     (shown, listed) = (ann.get(sums).body, ann.get("{sums}/tests").body)
     expect not listed.contains("pin")
 
@@ -936,7 +932,7 @@ test "any coach pins a test or replaces its reason, and only the author unpins i
 
 test "a pin needs a test, and a reason of 1 to 200 characters with no control among them" {
   with_server(() => {
-    sums = add_six_sums(admin())
+    sums = add_sums(admin(), tests: six_tests)
     for reason in ["", "a".repeat(201), "é".repeat(201)] {
       expect pin(admin(), sums, 2, reason).status() == 400
     }
@@ -957,7 +953,7 @@ test "a pin needs a test, and a reason of 1 to 200 characters with no control am
 test "a pinned test isn't suggested, and can't be deleted until the author unpins it" {
   with_server(() => {
     (ann, bo) = (add_coach("ann"), add_coach("bo"))
-    sums = add_six_sums(ann)
+    sums = add_sums(ann, tests: six_tests)
     expect can_go(sums) == "[2,4,5]"
     expect pin(bo, sums, 2, "Sample in the statement").status() == 200 and can_go(sums) == "[4,5]"
     expect reason_to_keep(sums, 2) == `It's pinned: "Sample in the statement"`
@@ -979,7 +975,7 @@ test "a pinned test isn't suggested, and can't be deleted until the author unpin
 
 test "a refusal lists the pinned tests in rising order, and a dry run pins nothing" {
   with_server(() => {
-    sums = add_six_sums(admin())
+    sums = add_sums(admin(), tests: six_tests)
     for number in [5, 2, 1] { _ = pin(admin(), sums, number, "pin {number}") }
     expect pin(admin(), sums, 4, "Maybe", "?dry_run=true").status() == 200
 
@@ -994,10 +990,10 @@ test "a refusal lists the pinned tests in rising order, and a dry run pins nothi
 test "a merge brings the source's pins to new and identical tests, and our reasons and margins stay" {
   with_server(() => {
     ann = add_coach("ann")
-    sums = add_six_sums(ann)
+    sums = add_sums(ann, tests: six_tests)
     source = add_problem(ann, "Source")
     _ = set_groups(ann, source, [Group { name: "full", points: 100, min_tests: 9 }])
-    for n in [1, 5, 9, 600] { _ = add_test(ann, source, "{n}", n: n) }
+    for n in [1, 5, 9, 600] { _ = add_test(ann, source, "{n}\n", n: n) }
     for (number, reason) in [(1, "ours"), (3, "largest small")] {
       _ = pin(ann, sums, number, reason)
     }
@@ -1017,7 +1013,7 @@ test "a merge brings the source's pins to new and identical tests, and our reaso
 test "a test that's pinned and deleted at once either stays pinned, or is gone before the pin" {
   with_server(() => {
     (ann, bo) = (add_coach("ann"), add_coach("bo"))
-    sums = add_six_sums(ann)
+    sums = add_sums(ann, tests: six_tests)
     open_connections()
     (pinning, deletion) = simulate(only: [], () => {
       tasks.all(() => pin(bo, sums, 2, "Sample"), () => ann.delete("{sums}/tests/2"))
@@ -1036,7 +1032,7 @@ test "a test that's pinned and deleted at once either stays pinned, or is gone b
 
 test "margins are from 0 to 500, outlast a restart, and are 0 if they're left out" {
   with_server(() => {
-    sums = add_six_sums(admin())
+    sums = add_sums(admin(), tests: six_tests)
     for (tests, catches) in [(-1, 0), (501, 0), (0, -1), (0, 501)] {
       expect set_groups(admin(), sums, [small, full.with_margins(tests, catches)]).status() == 400
     }
@@ -1054,7 +1050,7 @@ test "margins are from 0 to 500, outlast a restart, and are 0 if they're left ou
 test "a change of groups or filing that leaves too few tests is made, with a warning" {
   with_server(() => {
     (ann, bo) = (add_coach("ann"), add_coach("bo"))
-    sums = add_six_sums(ann)
+    sums = add_sums(ann, tests: six_tests)
     expect set_groups(ann, sums, [small.with_margins(5, 2), full]).json_at("warnings.shortfalls")
       == `[{"group":"small","wanted":5,"has":3}]`
 
@@ -1068,7 +1064,7 @@ test "a change of groups or filing that leaves too few tests is made, with a war
 
 test "a result that leaves too few catches is recorded, with a warning" {
   with_server(() => {
-    sums = add_six_sums(admin())
+    sums = add_sums(admin(), tests: six_tests)
     expect set_groups(admin(), sums, [small, full.with_margins(0, 3)])
         .json_at("warnings.shortfalls")
       == "[]"
@@ -1080,7 +1076,7 @@ test "a result that leaves too few catches is recorded, with a warning" {
 
 test "suggestions keep a margin of catches, which a pinned test counts toward" {
   with_server(() => {
-    sums = add_six_sums(admin())
+    sums = add_sums(admin(), tests: six_tests)
     _ = set_groups(admin(), sums, [small, full.with_margins(0, 2)])
     expect can_go(sums) == "[2,5]"
     expect reason_to_keep(sums, 4) == "Group full needs it to catch brute, for its margin of 2."
@@ -1093,7 +1089,7 @@ test "suggestions keep a margin of catches, which a pinned test counts toward" {
 
 test "a deletion may not go below a margin, which is the last of its refusals" {
   with_server(() => {
-    sums = add_six_sums(admin())
+    sums = add_sums(admin(), tests: six_tests)
     _ = set_groups(admin(), sums, [small, full.with_margins(0, 2)])
     for allow_gains in [false, true] {
       refused = rehearse(admin(), write("POST", "/deletions", `{"tests":[4,5]}`), allow_gains)
@@ -1115,7 +1111,7 @@ test "a deletion may not go below a margin, which is the last of its refusals" {
 
 test "a count that's short already may not be lowered, and blocks no other deletion" {
   with_server(() => {
-    sums = add_six_sums(admin())
+    sums = add_sums(admin(), tests: six_tests)
     _ = set_groups(admin(), sums, [small.with_margins(5, 2), full])
     expect can_go(sums) == "[4,5]"
     expect reason_to_keep(sums, 2) == "Group small needs it for its margin of 5 tests."
@@ -1130,7 +1126,7 @@ test "a count that's short already may not be lowered, and blocks no other delet
 
 test "a test that has no result isn't a catch" {
   with_server(() => {
-    sums = add_six_sums(admin())
+    sums = add_sums(admin(), tests: six_tests)
     _ = set_groups(admin(), sums, [small, full.with_margins(0, 3)])
     _ = add_test(admin(), sums, "800", n: 800)
     expect admin().delete("{sums}/tests/4").int_at("shortfalls.0.has") == 2
@@ -1140,7 +1136,7 @@ test "a test that has no result isn't a catch" {
 
 test "of two deletions at once that each leave the margin, only one is made" {
   with_server(() => {
-    sums = add_six_sums(admin())
+    sums = add_sums(admin(), tests: six_tests)
     _ = set_groups(admin(), sums, [small, full.with_margins(0, 2)])
     open_connections()
     replies = simulate(only: [], () => {
@@ -1172,7 +1168,7 @@ test "a problem that was saved before there were pins and margins has none" {
 test "a converted test has a new input, length and SHA-256, and keeps all the rest" {
   with_server(() => {
     ann = add_coach("ann")
-    sums = add_crlf_sums(ann)
+    sums = add_sums(ann)
     _ = pin(ann, sums, 3, "largest")
     var expected = tests_of(sums)
     expected[2].bytes = 4
@@ -1190,7 +1186,7 @@ test "a converted test has a new input, length and SHA-256, and keeps all the re
 
 test "once a test is converted, its new input is taken and its old one is free" {
   with_server(() => {
-    sums = add_crlf_sums(admin())
+    sums = add_sums(admin())
     _ = conversion(3).send(admin())
     refused = add_test(admin(), sums, "900\n")
     expect refused.status() == 409 and refused.text_at("code") == "identical_test"
@@ -1203,7 +1199,7 @@ test "once a test is converted, its new input is taken and its old one is free" 
 
 test "converting leaves other carriage returns, spaces, blank lines and an empty input alone" {
   with_server(() => {
-    sums = add_crlf_sums(admin())
+    sums = add_sums(admin())
     for input in ["a\r\r\nb\rc \r\n\r\né\r", ""] { _ = add_test(admin(), sums, input) }
     for number in [4, 5] { expect conversion(number).send(admin()).status() == 200 }
     expect inputs_of(sums)[3..] == ["a\nb\rc \n\né\r", ""] and tests_of(sums)[3].bytes == 11
@@ -1212,7 +1208,7 @@ test "converting leaves other carriage returns, spaces, blank lines and an empty
 
 test "a converted test is filed by its new length" {
   with_server(() => {
-    sums = add_crlf_sums(admin())
+    sums = add_sums(admin())
     tiny = Group { name: "tiny", points: 0, limits: [Limit { measure: "bytes", max: 4 }] }
     _ = set_groups(admin(), sums, [small, full, tiny])
     expect admin().get(sums).json_at("groups.2.tests") == "[1,2]"
@@ -1226,7 +1222,7 @@ const full_by_length = Group { ..full, limits: [Limit { measure: "bytes", min: 5
 
 test "a length that would let a wrong solution earn too much takes the author's say-so" {
   with_server(() => {
-    sums = add_crlf_sums(admin())
+    sums = add_sums(admin())
     expect set_groups(admin(), sums, [small, full_by_length]).status() == 200
     refused = rehearse(admin(), conversion(3))
     expect refused.status() == 409 and refused.text_at("code") == "wrong_solution_gains"
@@ -1241,7 +1237,7 @@ test "a length that would let a wrong solution earn too much takes the author's 
 
 test "only the author or an admin converts a test, and it has to exist" {
   with_server(() => {
-    sums = add_crlf_sums(add_coach("ann"))
+    sums = add_sums(add_coach("ann"))
     bo = add_coach("bo")
     for number in [3, 1, 9] { expect conversion(number).send(bo).status() == 403 }
     expect inputs_of(sums)[2] == "900\r\n"
@@ -1252,7 +1248,7 @@ test "only the author or an admin converts a test, and it has to exist" {
 
 test "a merge takes inputs byte for byte, so it finds a twin once the source is converted" {
   with_server(() => {
-    (sums, source) = (add_crlf_sums(admin()), add_problem(admin(), "Source"))
+    (sums, source) = (add_sums(admin()), add_problem(admin(), "Source"))
     for n in [5, 700] { _ = add_test(admin(), source, "{n}\r\n", n: n) }
     expect merge(admin(), sums, source, query: "?dry_run=true").json_at("added") == "[4,5]"
 
@@ -1266,7 +1262,7 @@ test "a merge takes inputs byte for byte, so it finds a twin once the source is 
 
 test "a converted copy is deleted, and its twin gains its results and sizes" {
   with_server(() => {
-    sums = add_crlf_sums(admin())
+    sums = add_sums(admin())
     _ = add_test(admin(), sums, "500\r\n", n: 500, m: 7)
     _ = record(admin(), sums, "brute", [(4, "time_limit")])
     _ = add_solution(admin(), sums, "greedy", "wrong", 30)
@@ -1275,7 +1271,7 @@ test "a converted copy is deleted, and its twin gains its results and sizes" {
     converted = rehearse(admin(), conversion(4))
     expect converted.status() == 200 and converted.json_at("deleted") == "[4]"
     twin = tests_of(sums)[1]
-    expect twin.number == 2 and twin.name == "n500"
+    expect twin.number == 2 and twin.name == "t2"
     expect twin.sizes == Map.of_pairs([("n", 500), ("m", 7)])
     expect twin.results == Map.of_pairs([("brute", Verdict.time_limit), ("greedy", :wrong_answer)])
     for at in 0..2 {
@@ -1290,8 +1286,7 @@ test "a converted copy is deleted, and its twin gains its results and sizes" {
 
 test "the test that had LF all along stays, even if it's the newer one" {
   with_server(() => {
-    sums = add_crlf_sums(admin())
-    _ = add_test(admin(), sums, "900\n", n: 900)
+    sums = add_sums(admin(), tests: with_twin)
     dry = conversion(3).send(admin(), "?dry_run=true")
     expect dry.status() == 200 and dry.json_at("deleted") == "[3]"
     expect inputs_of(sums) == ["5\n", "500\n", "900\r\n", "900\n"]
@@ -1313,7 +1308,7 @@ fn firm_refusal(code: Str) -> Reply {
 
 test "a copy that disagrees with its twin isn't converted until one of them is corrected" {
   with_server(() => {
-    sums = add_twin_sums(admin())
+    sums = add_sums(admin(), tests: with_twin)
     _ = record(admin(), sums, "brute", [(4, "wrong_answer")])
     _ = set_sizes(admin(), sums, 4, [("n", 901)])
     refused = firm_refusal("needs_review")
@@ -1332,7 +1327,7 @@ test "a copy that disagrees with its twin isn't converted until one of them is c
 
 test "a pinned copy stays until it's unpinned, and the twin keeps its own pin" {
   with_server(() => {
-    sums = add_twin_sums(admin())
+    sums = add_sums(admin(), tests: with_twin)
     for (number, reason) in [(3, "copy"), (4, "twin")] { _ = pin(admin(), sums, number, reason) }
     expect firm_refusal("pinned").json_at("tests") == "[3]"
 
@@ -1343,7 +1338,7 @@ test "a pinned copy stays until it's unpinned, and the twin keeps its own pin" {
 
 test "a copy that's a group's last catch only goes if its twin is in that group" {
   with_server(() => {
-    sums = add_twin_sums(admin())
+    sums = add_sums(admin(), tests: with_twin)
     _ = admin().delete("{sums}/tests/2")
     expect file_in(admin(), sums, 4, []).status() == 200
     expect firm_refusal("filed_differently").json_at("groups") == `["full"]`
@@ -1360,7 +1355,7 @@ test "a copy that's a group's last catch only goes if its twin is in that group"
 
 test "a copy doesn't go if that lowers a count to below its margin" {
   with_server(() => {
-    sums = add_twin_sums(admin())
+    sums = add_sums(admin(), tests: with_twin)
     _ = set_groups(admin(), sums, [small, full.with_margins(4, 0)])
     expect firm_refusal("below_margin").json_at("shortfalls")
       == `[{"group":"full","wanted":4,"has":3}]`
@@ -1374,7 +1369,7 @@ test "a copy doesn't go if that lowers a count to below its margin" {
 
 test "a catch that moves to the twin lowers no count, even one that's short already" {
   with_server(() => {
-    _ = set_groups(admin(), add_twin_sums(admin()), [small, full.with_margins(3, 3)])
+    _ = set_groups(admin(), add_sums(admin(), tests: with_twin), [small, full.with_margins(3, 3)])
     expect conversion(3).send(admin()).json_at("warnings.shortfalls")
       == `[{"group":"full","solution":"brute","wanted":3,"has":2}]`
   })
@@ -1382,7 +1377,7 @@ test "a catch that moves to the twin lowers no count, even one that's short alre
 
 test "a copy that lacks a result can go, since its twin stands in for it" {
   with_server(() => {
-    sums = add_crlf_sums(admin())
+    sums = add_sums(admin())
     _ = add_test(admin(), sums, "5\r\n", n: 5)
     _ = add_solution(admin(), sums, "never_run", "wrong", 0)
     expect revise(admin(), sums, "brute", "slow", 100).status() == 200
@@ -1396,7 +1391,7 @@ test "a copy that lacks a result can go, since its twin stands in for it" {
 
 test "a size that brings the twin into a group is guarded as a refiling" {
   with_server(() => {
-    sums = add_crlf_sums(admin())
+    sums = add_sums(admin())
     limits: List<Limit> = [Limit { measure: "m", max: 9 }, Limit { measure: "bytes", max: 2 }]
     _ = set_groups(admin(), sums, [Group { ..small, limits }, full])
     _ = add_test(admin(), sums, "5\r\n", m: 7)
@@ -1411,7 +1406,7 @@ test "a size that brings the twin into a group is guarded as a refiling" {
 
 test "the twin can't be left with more sizes than a test may have" {
   with_server(() => {
-    sums = add_twin_sums(admin())
+    sums = add_sums(admin(), tests: with_twin)
     _ = set_sizes(admin(), sums, 3, [("n", 900), ("a", 1), ("b", 1), ("c", 1), ("d", 1)])
     _ = set_sizes(admin(), sums, 4, [("n", 900), ("e", 1), ("f", 1), ("g", 1), ("h", 1)])
     _ = firm_refusal("over_quota")
@@ -1420,7 +1415,7 @@ test "the twin can't be left with more sizes than a test may have" {
 
 test "two copies that are converted at once become one test" {
   with_server(() => {
-    sums = add_crlf_sums(admin())
+    sums = add_sums(admin())
     _ = add_test(admin(), sums, "900\r\r\n", n: 900)
     open_connections()
     deleted = simulate(only: [], () => {
@@ -1437,7 +1432,7 @@ test "a conversion is made whole or not at all, whatever fails" {
   set_time_limit(5m)
   has_twin = each(false, true)
   with_server(() => {
-    sums = if has_twin { add_twin_sums(admin()) } else { add_crlf_sums(admin()) }
+    sums = if has_twin { add_sums(admin(), tests: with_twin) } else { add_sums(admin()) }
     before = (inputs_of(sums), tests_of(sums))
     _ = simulate(only: [:lost_reply, :crash], () => conversion(3).send(admin()))
 
@@ -1449,9 +1444,15 @@ test "a conversion is made whole or not at all, whatever fails" {
 
 // ## Failures that a conversion carries over
 
+fn add_greedy(author: TestClient, problem: Str) {
+  _ = add_solution(author, problem, "greedy", "wrong", 30)
+  results = [(1, "accepted"), (2, "wrong_answer"), (3, "runtime_error")]
+  expect record(author, problem, "greedy", results).status() == 200
+}
+
 test "a conversion keeps the test's failures, and names the solutions to run again" {
   with_server(() => {
-    sums = add_crlf_sums(admin())
+    sums = add_sums(admin())
     add_greedy(admin(), sums)
     expect rehearse(admin(), conversion(3)).json_at("run_again") == `["brute","greedy"]`
     expect tests_of(sums)[2].results
@@ -1464,7 +1465,7 @@ test "a conversion keeps the test's failures, and names the solutions to run aga
 
 test "a solution needn't be run again if the twin has its own result" {
   with_server(() => {
-    sums = add_twin_sums(admin())
+    sums = add_sums(admin(), tests: with_twin)
     add_greedy(admin(), sums)
     _ = record(admin(), sums, "brute", [(4, "time_limit")])
     converted = rehearse(admin(), conversion(3))
@@ -1483,7 +1484,7 @@ fn failures_of(problem: Str) -> List<(Text, Text)> {
 test "whenever a failure comes to count for an input that it wasn't recorded on, that's reported" {
   (fourth, number) = (each("900\n", "900\r\r\n", "901\n"), each(3, 4))
   with_server(() => {
-    sums = add_crlf_sums(admin())
+    sums = add_sums(admin())
     _ = add_test(admin(), sums, fourth, n: 900)
     for (prefix, kind) in [("a", "correct"), ("Z", "wrong"), ("9", "slow")] {
       for verdict in Verdict.all {
@@ -1508,7 +1509,7 @@ test "whenever a failure comes to count for an input that it wasn't recorded on,
 
 test "a test that's filed in no group stays out of them all, until it's filed by hand in one" {
   with_server(() => {
-    sums = add_crlf_sums(admin())
+    sums = add_sums(admin())
     expect file_in(admin(), sums, 3, []).status() == 200
       and filing_of(sums, 3) == ([], ["small", "full"])
 
@@ -1530,7 +1531,7 @@ test "a test that's filed in no group stays out of them all, until it's filed by
 
 test "a withdrawn test stays out of a group that's added" {
   with_server(() => {
-    sums = add_crlf_sums(admin())
+    sums = add_sums(admin())
     _ = file_in(admin(), sums, 3, [])
     three_groups = [small, full, Group { name: "any", points: 0 }]
     expect set_groups(admin(), sums, three_groups).status() == 200
@@ -1540,7 +1541,7 @@ test "a withdrawn test stays out of a group that's added" {
 
 test "a test is withdrawn if the only groups left are those that it's kept out of" {
   with_server(() => {
-    sums = add_crlf_sums(admin())
+    sums = add_sums(admin())
     _ = file_in(admin(), sums, 1, ["small"])
     for name in ["full", "all"] {
       only = [Group { name, points: 100 }]
@@ -1551,7 +1552,7 @@ test "a test is withdrawn if the only groups left are those that it's kept out o
 
 test "a saved test that's only kept out of the groups that it fits isn't withdrawn" {
   with_server(() => {
-    sums = add_crlf_sums(admin())
+    sums = add_sums(admin())
     run_sql("update test set kept_out_of = array['full'] where number = 3")
 
     expect filing_of(sums, 3) == ([], ["full"])
@@ -1564,9 +1565,9 @@ test "a saved test that's only kept out of the groups that it fits isn't withdra
 
 test "a withdrawn test arrives withdrawn in a merge, unless we have its input already" {
   with_server(() => {
-    source = add_crlf_sums(admin(), "Source")
+    source = add_sums(admin(), "Source")
     _ = file_in(admin(), source, 3, [])
-    (pruned, fresh) = (add_crlf_sums(admin(), "Pruned"), add_crlf_sums(admin()))
+    (pruned, fresh) = (add_sums(admin(), "Pruned"), add_sums(admin()))
     expect admin().delete("{pruned}/tests/3").status() == 200
 
     merged = merge(admin(), pruned, source)
@@ -1592,7 +1593,7 @@ test "a withdrawn test arrives withdrawn in a merge, unless we have its input al
 test "a copy isn't converted if it or its twin is in a group that the other is kept out of" {
   withdrawn = each(3, 4)
   with_server(() => {
-    sums = add_twin_sums(admin())
+    sums = add_sums(admin(), tests: with_twin)
     expect file_in(admin(), sums, withdrawn, []).status() == 200
     refused = firm_refusal("filed_differently")
     expect refused.json_at("groups") == `["full"]`
@@ -1613,7 +1614,7 @@ test "a copy isn't converted if it or its twin is in a group that the other is k
 
 test "the groups that they're filed differently in are listed in the problem's order" {
   with_server(() => {
-    sums = add_crlf_sums(admin())
+    sums = add_sums(admin())
     _ = add_test(admin(), sums, "5\r\n", n: 5)
     _ = record(admin(), sums, "brute", [(4, "accepted")])
     expect file_in(admin(), sums, 1, ["full"]).status() == 200
@@ -1625,7 +1626,7 @@ test "the groups that they're filed differently in are listed in the problem's o
 
 test "the twin is kept out of the groups that its copy was, though the copy's sizes fit them" {
   with_server(() => {
-    sums = add_crlf_sums(admin())
+    sums = add_sums(admin())
     _ = file_in(admin(), sums, 3, [])
     _ = add_test(admin(), sums, "900\n")
     converted = rehearse(admin(), conversion(3))
@@ -1647,7 +1648,7 @@ fn Write.is_for(self, method: Str, pattern: Str) -> Bool {
 // Rival.
 fn set_up_writes() -> (TestClient, TestClient) {
   (ann, bo) = (add_coach("ann"), add_coach("bo"))
-  (sums, _) = (add_sums(ann), add_rival(bo))
+  (sums, _) = (add_sums(ann, groups: [small, unlimited_full]), add_rival(bo))
   _ = add_solution(ann, sums, "greedy", "wrong", 0)
   _ = record(ann, sums, "greedy", [(1, "wrong_answer"), (2, "accepted"), (3, "accepted")])
   _ = add_test(ann, sums, "n60\r\n", n: 60)
@@ -1675,7 +1676,7 @@ fn coach_writes() -> List<Write> {
 fn author_writes() -> List<Write> {
   [
     write("DELETE", ""),
-    write("PUT", "/groups", groups_json([small.up_to(50), unlimited_full])),
+    write("PUT", "/groups", groups_json([small.up_to(500), unlimited_full])),
     write("DELETE", "/tests/2"),
     write("DELETE", "/tests/4/pin"),
     conversion(4),
@@ -1701,7 +1702,7 @@ fn refused_writes() -> List<(Write, Text)> {
   results = `{"results":[{"test":1,"verdict":"time_limit"},{"test":9,"verdict":"accepted"}]}`
   [
     (write("PUT", "/groups", groups_json([small, Group { ..full, points: 71 }])), "wrong_total"),
-    (write("POST", "/tests", `{"name":"again","input":"n5"}`), "identical_test"),
+    (write("POST", "/tests", `{"name":"again","input":"5\n"}`), "identical_test"),
     (write("POST", "/tests", `{"name":"new","input":"new",` + nine_sizes), "over_quota"),
     (write("PUT", "/tests/2/sizes", `{` + nine_sizes), "over_quota"),
     (write("PUT", "/tests/2/sizes", `{"sizes":{"bytes":1}}`), "declares_bytes"),
@@ -1878,7 +1879,7 @@ fn unsafe_pairs() -> List<(Write, Write)> {
   fails_too = passes.replace("accepted", "wrong_answer")
   [
     (deletion, write("PATCH", "/solutions/brute/results", passes)),
-    (write("DELETE", "/tests/2"), write("PUT", "/groups", groups_json([small, full.up_to(60)]))),
+    (write("DELETE", "/tests/2"), write("PUT", "/groups", groups_json([small, full.up_to(600)]))),
     (merger, write_to_source("PATCH", "/solutions/brute/results", fails_too)),
   ]
 }
@@ -1904,7 +1905,7 @@ fn other_pairs() -> List<(Write, Write)> {
     (deletion, merger),
     (merger, write("POST", "/tests", new_test)),
     (merger, write_to_source("POST", "/tests", new_test)),
-    (merger, write_to_source("PUT", "/tests/2/sizes", `{"sizes":{"n":91}}`)),
+    (merger, write_to_source("PUT", "/tests/2/sizes", `{"sizes":{"n":901}}`)),
     (merger, write_to_source("PUT", "/tests/2/pin", `{"reason":"Sample"}`)),
     (merger, write_to_source("DELETE", "/solutions/greedy")),
     (merger, write_to_source("DELETE", "")),

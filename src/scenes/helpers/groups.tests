@@ -18,6 +18,9 @@ pub const full = Group { name: "full", points: 70, limits: [Limit { measure: "n"
 // It takes any test, even one that declares no n.
 pub const unlimited_full = Group { name: "full", points: 70 }
 
+// The one group that a new problem has.
+pub const only_group = Group { name: "all", points: 100 }
+
 pub fn Group.up_to(self, n: Int) -> Group {
   Group { ..self, limits: [Limit { measure: "n", max: n }] }
 }
