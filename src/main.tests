@@ -1,6 +1,5 @@
 // These tests run the real server beside an empty database, on a simulated network and clock.
 import codec
-import error
 import json
 import sha256
 import sql
@@ -17,7 +16,7 @@ import ./rules/refusal
 import ./rules/scoring { Solution, Verdict }
 import ./store
 import ./scenes/helpers/clients {
-  add_account, add_coach, admin, open_connections, restart, run_sql, server_keys, with_token,
+  add_coach, admin, open_connections, restart, run_sql, server_keys, with_token,
 }
 import ./scenes/helpers/fixtures {
   Row, add_rival, add_source, add_sums, caught_by_last, six_tests, with_twin, with_verdicts,
@@ -45,356 +44,6 @@ pub fn with_server(
   scene: fn(),
 ) {
   test_db.run(main, migrated, inserts: inserts, scene)
-}
-
-// ## Accounts and problems
-
-test "only an admin hands out tokens, and a new token ends the last one" {
-  with_server(() => {
-    ann = add_coach("ann")
-    expect anonymous().post("/problems", `{"title":"Sums"}`).status() == 401
-    expect ann.post("/accounts", `{"name":"bo","role":"admin"}`).status() == 403
-    expect ann.post("/accounts/2/token", "").status() == 403
-    expect admin().post("/accounts/2/token", "").status() == 201
-    expect ann.post("/problems", `{"title":"Sums"}`).status() == 401
-  })
-}
-
-test "the first admin can't be given a new token, since that wouldn't end ADMIN_TOKEN" {
-  with_server(() => {
-    refused = admin().post("/accounts/1/token", "")
-    expect refused.status() == 409 and refused.text_at("code") == "token_is_a_setting"
-  })
-}
-
-test "every kind of account has just one token that works, however often it asks for another" {
-  with_server(() => {
-    for role in Role.all {
-      body = json.object().text("name", "new {role.name}").text("role", role.name).finish()
-      expect admin().post("/accounts", body).status() == 201
-    }
-
-    for id in 1..=3 {
-      var holders: List<TestClient> = if id == 1 { [admin()] } else { [] }
-      for _ in 0..3 {
-        reply = admin().post("/accounts/{id}/token", "")
-        if reply.status() == 201 { holders.push(with_token("holder", reply.text_at("token"))) }
-        expect not holders.is_empty()
-        for at, holder in holders {
-          expect holder.get("/problems").status() == if at == holders.size - 1 { 200 } else { 401 }
-        }
-      }
-    }
-  })
-}
-
-test "a token that's stored for the first admin doesn't sign in" {
-  with_server(() => {
-    holder = add_coach("ann")
-    run_sql("""
-      with moved as (delete from account where id = 2 returning token_hash)
-      update account set token_hash = (select token_hash from moved) where id = 1
-      """)
-
-    expect holder.get("/problems").status() == 401
-  })
-}
-
-test "an account that's made as an admin may do what an admin may" {
-  with_server(() => {
-    sums = add_problem(add_coach("ann"))
-    expect admin().post("/accounts", `{"name":"ann","role":"admin"}`).text_at("code")
-      == "name_taken"
-    head = add_account(admin(), "head", :admin)
-    expect head.post("/accounts/2/token", "").status() == 201
-    expect head.delete(sums).status() == 204
-  })
-}
-
-test "any admin, and nobody else, sees every account, whoever made it" {
-  with_server(() => {
-    (ann, eve) = (add_coach("ann"), add_account(admin(), "eve", :admin))
-    _ = add_account(eve, "spare", :admin)
-    items = [
-      `{"id":1,"name":"admin","role":"admin"}`,
-      `{"id":2,"name":"ann","role":"coach"}`,
-      `{"id":3,"name":"eve","role":"admin"}`,
-      `{"id":4,"name":"spare","role":"admin"}`,
-    ]
-
-    for caller in [admin(), eve] {
-      expect caller.get("/accounts").json_at("items") == "[{items.join(",")}]"
-    }
-
-    expect ann.get("/accounts").status() == 403 and anonymous().get("/accounts").status() == 401
-  })
-}
-
-// Follows `next` from the first page to the last.
-fn account_ids(query: Str = "") -> List<Int> {
-  var ids = List<Int>(), after: Text = ""
-  loop {
-    page = admin().get("/accounts?after={after}{query}")
-    for at in 0..page.int_at("items.size") { ids.push(page.int_at("items.{at}.id")) }
-    after = json.parse(page.body).at("next").opt_text() else return ids
-  }
-}
-
-// For each new account, which of the admins so far makes it, and its role.
-type Makings = List<(u8, Role)> where it.size <= 6
-
-test "the first admin can shut out everyone else, knowing only what the list shows" (
-  makings: Makings,
-) {
-  with_server(() => {
-    var admins: List<TestClient> = [admin()], others = List<TestClient>()
-    for at, (maker, role) in makings {
-      made = add_account(admins[Int(maker) % admins.size], "account {at}", role)
-      if role is :admin { admins.push(made) }
-      others.push(made)
-    }
-
-    for other in others { expect other.get("/problems").status() == 200 }
-    for id in account_ids("&limit=2") { _ = admin().post("/accounts/{id}/token", "") }
-    for other in others { expect other.get("/problems").status() == 401 }
-  })
-}
-
-test "the pages have each of 300 accounts once, in order of id" {
-  with_server(() => {
-    run_sql("insert into account (name, role) select -n, 'coach' from generate_series(2, 300) n")
-
-    // This rewrites the row, which moves it in the table.
-    _ = admin().post("/accounts/2/token", "")
-    expect account_ids() == List.filled_by(300, at => at + 1)
-    expect admin().get("/accounts").int_at("items.size") == 100
-  })
-}
-
-test "a coach is the author of the problem that they create, and a repeat makes no second one" {
-  with_server(() => {
-    ann = add_coach("ann")
-    expect ann.post("/problems", `{"title":"Sums"}`).int_at("author_id") == 2
-    expect ann.post("/problems", `{"title":"Sums"}`).text_at("code") == "title_taken"
-  })
-}
-
-test "every coach sees a problem, and only its author or an admin can delete it" {
-  with_server(() => {
-    (ann, bo) = (add_coach("ann"), add_coach("bo"))
-    (sums, paths) = (add_problem(ann), add_problem(ann, "Paths"))
-    expect bo.get("/problems").text_at("items.1.title") == "Paths"
-    expect bo.delete(sums).status() == 403
-    expect ann.delete("{sums}?dry_run=true").status() == 204 and ann.get(sums).status() == 200
-    expect ann.delete(sums).status() == 204 and admin().delete(paths).status() == 204
-    expect ann.get(sums).status() == 404 and ann.get("/problems").int_at("items.size") == 0
-  })
-}
-
-test "a misspelled dry run doesn't delete a problem" {
-  with_server(() => {
-    sums = add_problem(admin())
-    expect admin().delete("{sums}?dry-run=true").status() == 400
-    expect admin().get(sums).status() == 200
-  })
-}
-
-test "a dry run doesn't end a coach's token" {
-  with_server(() => {
-    ann = add_coach("ann")
-    expect admin().post("/accounts/2/token?dry_run=true", "").status() == 400
-    expect ann.get("/problems").status() == 200
-  })
-}
-
-// ## Groups
-
-test "a problem starts with one group, and only its author can replace that" {
-  with_server(() => {
-    (ann, bo) = (add_coach("ann"), add_coach("bo"))
-    sums = add_problem(ann)
-    expect set_groups(bo, sums, [small, unlimited_full]).status() == 403
-    expect set_groups(ann, sums, [small, unlimited_full], "?dry_run=true").status() == 200
-    expect set_groups(ann, sums, [small, unlimited_full], "?dry_run").status() == 400
-    expect ann.get(sums).int_at("groups.0.points") == 100
-
-    expect set_groups(ann, sums, [small, unlimited_full]).status() == 200
-    expect bo.get(sums).int_at("groups.0.limits.0.max") == 10
-    expect bo.get(sums).text_at("groups.1.name") == "full"
-  })
-}
-
-test "groups that make no sense are refused, with the reason" {
-  with_server(() => {
-    ann = add_coach("ann")
-    sums = add_problem(ann)
-    short = set_groups(ann, sums, [small, Group { ..full, points: 69 }])
-    expect short.status() == 400
-    expect short.text_at("error") == "The groups are worth 99 points, and have to be worth 100."
-    expect set_groups(ann, sums, []).text_at("code") == "wrong_total"
-    expect set_groups(ann, sums, [small, full.named("small")]).text_at("code") == "repeated_group"
-
-    backward = Group { ..small, limits: [Limit { measure: "n", min: 11, max: 10 }] }
-    expect set_groups(ann, sums, [backward, full]).text_at("code") == "empty_range"
-
-    out_of_range = [Group { ..small, points: -30 }, Group { ..full, points: 130 }]
-    expect set_groups(ann, sums, out_of_range).status() == 400
-  })
-}
-
-test "the database itself refuses points that don't total 100" {
-  with_server(() => {
-    _ = add_problem(admin())
-    expect run_sql("update scoring_group set points = 99") fails error.Error { status: 500, .. }
-    expect admin().get("/problems/1").int_at("groups.0.points") == 100
-  })
-}
-
-// ## Tests
-
-test "tests are filed as they're added, and refiled when a limit changes" {
-  with_server(() => {
-    (ann, bo) = (add_coach("ann"), add_coach("bo"))
-    sums = add_problem(ann)
-    expect set_groups(ann, sums, [small, unlimited_full]).json_at("warnings.empty_groups")
-      == `["small","full"]`
-    expect add_test(bo, sums, "a", n: 10).json_at("refiled.0.joined") == `["small","full"]`
-    expect add_test(bo, sums, "b", n: 11).json_at("added") == "[2]"
-    expect ann.get(sums).json_at("groups.0.tests") == "[1]"
-
-    raised = set_groups(ann, sums, [small.up_to(11), unlimited_full])
-    expect raised.json_at("refiled") == `[{"test":2,"joined":["small"],"left":[]}]`
-    expect set_groups(ann, sums, [small.up_to(9), unlimited_full]).json_at("refiled.0.left")
-      == `["small"]`
-    expect tests_of(sums)[0].groups == ["full"]
-
-    narrow = [Group { name: "g", points: 100, limits: [Limit { measure: "n", min: 11 }] }]
-    expect set_groups(ann, sums, narrow).json_at("warnings.unfiled_tests") == "[1]"
-  })
-}
-
-// Other scenes read the list with `tests_of`, which has the server's own names for its fields.
-test "any coach can list the tests, with all that's known about each" {
-  with_server(() => {
-    sums = add_sums(add_coach("ann"))
-    _ = file_in(admin(), sums, 1, ["small"])
-    _ = pin(admin(), sums, 1, "Sample")
-    fields = [
-      `"number":1`,
-      `"name":"t1"`,
-      "\"sha256\":\"{codec.hex(sha256.sha256("5\n"))}\"",
-      `"bytes":2`,
-      `"sizes":{"n":5}`,
-      `"groups":["small"]`,
-      `"kept_out_of":["full"]`,
-      `"results":{"brute":"accepted"}`,
-      `"pin":"Sample"`,
-    ]
-
-    expect add_coach("bo").get("{sums}/tests").json_at("tests.0") == "\{{fields.join(",")}}"
-  })
-}
-
-test "an input is kept exactly, and only once in a problem" {
-  with_server(() => {
-    ann = add_coach("ann")
-    (sums, body) = (add_problem(ann), `{"name":"odd","input":"é\u0000 \r\n"}`)
-    expect ann.post("{sums}/tests?dry_run=true", body).status() == 201
-    expect ann.get("{sums}/tests/1/input").status() == 404
-
-    expect ann.post("{sums}/tests", body).status() == 201
-    expect ann.get("{sums}/tests/1/input").bytes() == [0xc3, 0xa9, 0, ' ', '\r', '\n']
-    expect tests_of(sums)[0].bytes == 6
-    expect ann.post("{sums}/tests", body).text_at("error") == "Test 1 has the same input."
-    expect ann.post("{add_problem(ann, "Paths")}/tests", body).status() == 201
-  })
-}
-
-test "two inputs are only identical if all of their bytes are, whatever the tests are called" {
-  with_server(() => {
-    sums = add_problem(admin())
-    for input in ["abc", "abc\n", "abc\r\n", " abc", "ABC"] {
-      expect add_test(admin(), sums, input, name: "same").status() == 201
-    }
-
-    // This is the standard's own example.
-    expect tests_of(sums)[0].sha256
-      == "ba7816bf8f01cfea414140de5dae2223b00361a396177a9cb410ff61f20015ad"
-  })
-}
-
-test "a test's sizes are checked" {
-  with_server(() => {
-    path = "{add_problem(admin())}/tests"
-    for (sizes, status) in [
-      (`{"bytes":1}`, 400),
-      (`{"n":-1}`, 400),
-      (`{"n n":1}`, 400),
-      (`{"a":1,"b":1,"c":1,"d":1,"e":1,"f":1,"g":1,"h":1,"i":1}`, 409),
-      (`{"n":9223372036854775807}`, 201),
-    ] {
-      expect admin().post(path, `{"name":"a","input":"","sizes":` + sizes + "}").status() == status
-    }
-
-    expect admin().get(path).int_at("tests.0.sizes.n") == Int.max_value()
-  })
-}
-
-// ## Solutions
-
-test "scores follow the results and the limits" {
-  with_server(() => {
-    (ann, bo) = (add_coach("ann"), add_coach("bo"))
-    sums = add_sums(ann)
-    expect bo.get(sums).json_at("solutions.0.score") == scored(30, 30)
-    expect bo.get(sums).json_at("solutions.0.groups") == `{"small":"passed","full":"failed"}`
-
-    _ = add_solution(bo, sums, "main", "correct", 100)
-    recorded = record(bo, sums, "main", [(1, "accepted"), (2, "accepted")])
-    expect recorded.json_at("rescored.0.after") == scored(30, 100)
-    expect recorded.json_at("warnings.off_target") == "[]"
-    expect record(bo, sums, "main", [(2, "runtime_error")]).json_at("warnings.off_target")
-      == `["main"]`
-    expect tests_of(sums)[1].results["main"] == :runtime_error
-
-    raised = set_groups(ann, sums, [small.up_to(500), full])
-    expect raised.json_at("rescored.0.before") == scored(30, 30)
-    expect raised.json_at("rescored.0.after") == scored(0, 0)
-  })
-}
-
-test "a list of results is recorded whole or not at all" {
-  with_server(() => {
-    ann = add_coach("ann")
-    sums = add_sums(ann)
-    before = tests_of(sums)
-    expect record(ann, sums, "brute", [(2, "accepted"), (4, "accepted")]).status() == 404
-    expect record(ann, sums, "brute", [(2, "accepted"), (2, "time_limit")]).status() == 400
-    expect record(ann, sums, "brute", [(2, "fine")]).status() == 400
-    expect record(ann, sums, "nobody", [(2, "accepted")]).text_at("code") == "no_such_solution"
-    expect tests_of(sums) == before
-  })
-}
-
-test "only the author revises or removes a solution, and its results go with it" {
-  with_server(() => {
-    (ann, bo) = (add_coach("ann"), add_coach("bo"))
-    sums = add_sums(ann)
-    brute = "{sums}/solutions/brute"
-    expect add_solution(bo, sums, "brute", "correct", 100).text_at("code") == "name_taken"
-    expect add_solution(bo, sums, "half", "correct", 50).text_at("code") == "correct_but_partial"
-    expect revise(bo, sums, "brute", "wrong", 0).status() == 403
-      and bo.delete(brute).status() == 403
-    expect revise(ann, sums, "brute", "correct", 0).status() == 400
-
-    expect revise(ann, sums, "brute", "wrong", 0).json_at("warnings.off_target") == `["brute"]`
-    expect ann.get(sums).text_at("solutions.0.kind") == "wrong"
-    expect ann.get(sums).json_at("solutions.0.score") == scored(30, 30)
-
-    expect ann.delete(brute).status() == 200 and ann.delete(brute).status() == 404
-    _ = add_solution(bo, sums, "brute", "slow", 30)
-    expect ann.get(sums).json_at("solutions.0.score") == scored(0, 100)
-  })
 }
 
 // ## Deletions

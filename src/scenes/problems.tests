@@ -1,0 +1,82 @@
+// Making and deleting whole problems, and setting their groups.
+import error
+import keys
+import server/scenarios
+import /src/main { with_server }
+import ./helpers/clients { add_coach, admin, run_sql, server_keys }
+import ./helpers/groups { Group, Limit, full, small, unlimited_full }
+import ./helpers/requests { add_problem, set_groups }
+
+with scenarios
+with Keys, keys.KeyChecks = server_keys()
+
+test "a coach is the author of the problem that they create, and a repeat makes no second one" {
+  with_server(() => {
+    ann = add_coach("ann")
+    expect ann.post("/problems", `{"title":"Sums"}`).int_at("author_id") == 2
+    expect ann.post("/problems", `{"title":"Sums"}`).text_at("code") == "title_taken"
+  })
+}
+
+test "every coach sees a problem, and only its author or an admin can delete it" {
+  with_server(() => {
+    (ann, bo) = (add_coach("ann"), add_coach("bo"))
+    (sums, paths) = (add_problem(ann), add_problem(ann, "Paths"))
+    expect bo.get("/problems").text_at("items.1.title") == "Paths"
+    expect bo.delete(sums).status() == 403
+    expect ann.delete("{sums}?dry_run=true").status() == 204 and ann.get(sums).status() == 200
+    expect ann.delete(sums).status() == 204 and admin().delete(paths).status() == 204
+    expect ann.get(sums).status() == 404 and ann.get("/problems").int_at("items.size") == 0
+  })
+}
+
+test "a misspelled dry run doesn't delete a problem" {
+  with_server(() => {
+    sums = add_problem(admin())
+    expect admin().delete("{sums}?dry-run=true").status() == 400
+    expect admin().get(sums).status() == 200
+  })
+}
+
+// ## Groups
+
+test "a problem starts with one group, and only its author can replace that" {
+  with_server(() => {
+    (ann, bo) = (add_coach("ann"), add_coach("bo"))
+    sums = add_problem(ann)
+    expect set_groups(bo, sums, [small, unlimited_full]).status() == 403
+    expect set_groups(ann, sums, [small, unlimited_full], "?dry_run=true").status() == 200
+    expect set_groups(ann, sums, [small, unlimited_full], "?dry_run").status() == 400
+    expect ann.get(sums).int_at("groups.0.points") == 100
+
+    expect set_groups(ann, sums, [small, unlimited_full]).status() == 200
+    expect bo.get(sums).int_at("groups.0.limits.0.max") == 10
+    expect bo.get(sums).text_at("groups.1.name") == "full"
+  })
+}
+
+test "groups that make no sense are refused, with the reason" {
+  with_server(() => {
+    ann = add_coach("ann")
+    sums = add_problem(ann)
+    short = set_groups(ann, sums, [small, Group { ..full, points: 69 }])
+    expect short.status() == 400
+    expect short.text_at("error") == "The groups are worth 99 points, and have to be worth 100."
+    expect set_groups(ann, sums, []).text_at("code") == "wrong_total"
+    expect set_groups(ann, sums, [small, full.named("small")]).text_at("code") == "repeated_group"
+
+    backward = Group { ..small, limits: [Limit { measure: "n", min: 11, max: 10 }] }
+    expect set_groups(ann, sums, [backward, full]).text_at("code") == "empty_range"
+
+    out_of_range = [Group { ..small, points: -30 }, Group { ..full, points: 130 }]
+    expect set_groups(ann, sums, out_of_range).status() == 400
+  })
+}
+
+test "the database itself refuses points that don't total 100" {
+  with_server(() => {
+    _ = add_problem(admin())
+    expect run_sql("update scoring_group set points = 99") fails error.Error { status: 500, .. }
+    expect admin().get("/problems/1").int_at("groups.0.points") == 100
+  })
+}
