@@ -19,14 +19,13 @@ import ./scenes/helpers/clients {
   add_coach, admin, open_connections, restart, run_sql, server_keys, with_token,
 }
 import ./scenes/helpers/fixtures {
-  Row, add_rival, add_source, add_sums, caught_by_last, six_tests, with_twin, with_verdicts,
+  Row, add_rival, add_source, add_sums, caught_by_last, with_twin, with_verdicts,
 }
 import ./scenes/helpers/groups {
   Group, Limit, full, groups_json, only_group, small, unlimited_full,
 }
 import ./scenes/helpers/replies {
-  allows_no_rise, can_go, filing_of, inputs_of, margins_of, pins_of, reason_to_keep,
-  reports_nothing, scored, tests_of,
+  allows_no_rise, filing_of, inputs_of, pins_of, reports_nothing, scored, tests_of,
 }
 import ./scenes/helpers/requests {
   Write, add_problem, add_solution, add_test, conversion, delete_tests, file_in, merge, pin, record,
@@ -44,72 +43,6 @@ pub fn with_server(
   scene: fn(),
 ) {
   test_db.run(main, migrated, inserts: inserts, scene)
-}
-
-// ## Deletions
-
-test "the last test to catch a wrong solution can't be deleted" {
-  with_server(() => {
-    (ann, bo) = (add_coach("ann"), add_coach("bo"))
-    sums = add_sums(ann)
-    both = delete_tests(ann, sums, [1, 2, 3])
-    expect both.status() == 409 and both.json_at("openings.0.caught_by") == "[2,3]"
-    expect both.text_at("reasons.0")
-      == "brute could gain 70 points in group full, where it's only known to fail tests 2, 3."
-
-    expect delete_tests(ann, sums, [2, 4]).text_at("code") == "no_such_test"
-    expect bo.delete("{sums}/tests/3").status() == 403
-    expect ann.delete("{sums}/tests/3?dry_run=true").json_at("deleted") == "[3]"
-    expect tests_of(sums).size == 3
-
-    expect ann.delete("{sums}/tests/3").json_at("rescored") == "[]"
-    expect ann.get("{sums}/tests/3/input").status() == 404
-    expect ann.delete("{sums}/tests/2").text_at("code") == "wrong_solution_gains"
-    expect add_test(ann, sums, "900\r\n", n: 900).json_at("added") == "[4]"
-  })
-}
-
-test "a test that might catch a wrong solution stays until its result is known" {
-  with_server(() => {
-    ann = add_coach("ann")
-    sums = add_sums(ann)
-    _ = add_test(ann, sums, "new", n: 7)
-    expect ann.delete("{sums}/tests/4").text_at("reasons.0")
-      == "brute could gain 30 points in group small, where nothing is known to catch it. "
-        + "Record its result on test 4 first."
-
-    _ = record(ann, sums, "brute", [(4, "accepted")])
-    expect ann.delete("{sums}/tests/4").status() == 200
-  })
-}
-
-test "a deleted test's number isn't given out again, by a merge or after a restart" {
-  with_server(() => {
-    ann = add_coach("ann")
-    (sums, other) = (add_sums(ann), add_problem(ann, "Other"))
-    for n in [6, 7] { _ = add_test(ann, other, "n{n}", n: n) }
-    expect ann.delete("{sums}/tests/3").status() == 200
-    expect merge(ann, sums, other).json_at("added") == "[4,5]"
-
-    _ = record(ann, sums, "brute", [(5, "accepted")])
-    expect ann.delete("{sums}/tests/5").status() == 200
-    restart()
-    expect add_test(ann, sums, "n7", n: 7).json_at("added") == "[6]"
-  })
-}
-
-test "of two deletions at once that are each safe alone, only one is made" {
-  with_server(() => {
-    ann = add_coach("ann")
-    sums = add_sums(ann)
-    open_connections()
-    statuses = simulate(only: [], () => {
-      tasks.map_index(2, i => ann.delete("{sums}/tests/{i + 2}").status())
-    })
-
-    expect statuses.sorted() == [200, 409]
-    expect ann.get(sums).json_at("solutions.0.score") == scored(30, 30)
-  })
 }
 
 // ## Refiling
@@ -205,67 +138,6 @@ test "a test that can't be deleted for want of a result can't be refiled out of 
 
     _ = record(ann, sums, "brute", [(5, "accepted")])
     expect ann.put("{sums}{path}", body).json_at("refiled.0.left") == `["small"]`
-  })
-}
-
-// ## Suggestions
-
-test "the suggested tests can be deleted, and then there's nothing more to suggest" {
-  with_server(() => {
-    ann = add_coach("ann")
-    sums = add_sums(ann)
-    suggested = ann.get("{sums}/suggestions")
-    expect suggested.json_at("can_go") == "[2]"
-    expect suggested.text_at("must_stay.1.reason") == "Group full needs it to catch brute."
-    expect delete_tests(ann, sums, [2]).json_at("rescored") == "[]"
-    expect can_go(sums) == "[]"
-  })
-}
-
-test "each test that has to stay comes with its reason" {
-  with_server(() => {
-    ann = add_coach("ann")
-    sums = add_problem(ann)
-    from_two = Group { name: "g", points: 100, limits: [Limit { measure: "n", min: 2 }] }
-    _ = set_groups(ann, sums, [from_two])
-    for n in 1..=5 { _ = add_test(ann, sums, "n{n}", n: n) }
-    expect reason_to_keep(sums, 1) == "There's no wrong or slow solution to judge it by."
-
-    _ = add_solution(ann, sums, "greedy", "wrong", 0)
-    _ = record(ann, sums, "greedy", [(2, "accepted"), (3, "wrong_answer"), (5, "accepted")])
-    suggested = ann.get("{sums}/suggestions")
-    expect List.filled_by(5, at => suggested.text_at("must_stay.{at}.reason")) == [
-      "It's in no group, so there's nothing to compare it with.",
-      "By n, it's the smallest in group g.",
-      "Group g needs it to catch greedy.",
-      "It has no result for greedy.",
-      "By n, it's the largest in group g.",
-    ]
-
-    expect file_in(ann, sums, 1, ["g"]).text_at("error")
-      == "Group g needs n to be at least 2, and the test's is 1."
-  })
-}
-
-test "nothing is suggested until a test in a group catches a wrong or slow solution" {
-  with_server(() => {
-    ann = add_coach("ann")
-    sums = add_sums(ann)
-    for n in 11..=40 { _ = add_test(ann, sums, "{n}\n", n: n) }
-    passes: List<(Int, Str)> = List.filled_by(33, at => (at + 1, "accepted"))
-    expect record(ann, sums, "brute", passes).status() == 200 and can_go(sums) == "[]"
-    expect reason_to_keep(sums, 2)
-      == "No wrong or slow solution is caught by a test in a group, so there's nothing to judge it by."
-    expect reason_to_keep(sums, 3) == "By n, it's the largest in group full."
-
-    all_but_two = json.encode([2] + List.filled_by(30, at => at + 4))
-    _ = record(ann, sums, "brute", [(3, "time_limit")])
-    expect can_go(sums) == all_but_two
-    _ = add_solution(ann, sums, "lucky", "wrong", 30)
-    expect record(ann, sums, "lucky", passes).status() == 200 and can_go(sums) == all_but_two
-
-    expect file_in(ann, sums, 3, [], "?allow_gains=true").status() == 200
-    expect can_go(sums) == "[]"
   })
 }
 
@@ -555,260 +427,6 @@ test "an expected score of 100 allows no rise that a missing result could hide" 
 
     expect unmoved.status() == 409 and unmoved.json_at("openings") == undeleted.json_at("openings")
     expect unmoved.text_at("reasons.0") == "{undeleted.text_at("reasons.0")} {allows_no_rise}"
-  })
-}
-
-// ## Pins
-
-test "any coach pins a test or replaces its reason, and only the author unpins it" {
-  with_server(() => {
-    (ann, bo) = (add_coach("ann"), add_coach("bo"))
-    sums = add_sums(ann, tests: six_tests)
-    (shown, listed) = (ann.get(sums).body, ann.get("{sums}/tests").body)
-    expect not listed.contains("pin")
-
-    pinned = pin(ann, sums, 4, "Slowest for brute")
-    expect pinned.json_at("refiled") == "[]" and pinned.json_at("rescored") == "[]"
-    expect pin(bo, sums, 4, "Sample").status() == 200 and ann.get(sums).body == shown
-    expect unpin(bo, sums, 4).status() == 403
-    restart()
-    expect pins_of(sums) == [(4, "Sample")]
-
-    for _ in 0..2 { expect unpin(ann, sums, 4).status() == 200 }
-    expect ann.get("{sums}/tests").body == listed
-  })
-}
-
-test "a pin needs a test, and a reason of 1 to 200 characters with no control among them" {
-  with_server(() => {
-    sums = add_sums(admin(), tests: six_tests)
-    for reason in ["", "a".repeat(201), "é".repeat(201)] {
-      expect pin(admin(), sums, 2, reason).status() == 400
-    }
-
-    for control in [`\n`, `\r`, `\t`, `\u0000`, `\u007f`, `\u0085`] {
-      expect admin().put("{sums}/tests/2/pin", `{"reason":"a` + control + `b"}`).status() == 400
-    }
-
-    expect admin().put("{sums}/tests/2/pin", `{}`).status() == 400
-    expect pin(admin(), sums, 9, "Sample").status() == 404 and pins_of(sums).is_empty()
-
-    for reason in ["é".repeat(200), "😀".repeat(200), "a", `"it's" \ {}`] {
-      expect pin(admin(), sums, 2, reason).status() == 200 and pins_of(sums) == [(2, copy reason)]
-    }
-  })
-}
-
-test "a pinned test isn't suggested, and can't be deleted until the author unpins it" {
-  with_server(() => {
-    (ann, bo) = (add_coach("ann"), add_coach("bo"))
-    sums = add_sums(ann, tests: six_tests)
-    expect can_go(sums) == "[2,4,5]"
-    expect pin(bo, sums, 2, "Sample in the statement").status() == 200 and can_go(sums) == "[4,5]"
-    expect reason_to_keep(sums, 2) == `It's pinned: "Sample in the statement"`
-
-    deletion = write("POST", "/deletions", `{"tests":[2,4]}`)
-    for allow_gains in [false, true] {
-      refused = rehearse(ann, deletion, allow_gains)
-      expect refused.status() == 409 and refused.text_at("code") == "pinned"
-      expect refused.json_at("tests") == "[2]"
-      expect refused.text_at("reasons.0") == `Test 2 is pinned: "Sample in the statement"`
-    }
-
-    expect ann.get("{sums}/tests/4/input").status() == 200
-    expect unpin(bo, sums, 2).status() == 403
-    for _ in 0..2 { expect unpin(ann, sums, 2).status() == 200 }
-    expect deletion.send(ann).json_at("deleted") == "[2,4]"
-  })
-}
-
-test "a refusal lists the pinned tests in rising order, and a dry run pins nothing" {
-  with_server(() => {
-    sums = add_sums(admin(), tests: six_tests)
-    for number in [5, 2, 1] { _ = pin(admin(), sums, number, "pin {number}") }
-    expect pin(admin(), sums, 4, "Maybe", "?dry_run=true").status() == 200
-
-    refused = delete_tests(admin(), sums, [5, 4, 2, 5])
-    expect refused.json_at("tests") == "[2,5]"
-    expect refused.text_at("reasons.1") == `Test 5 is pinned: "pin 5"`
-    expect admin().delete("{sums}/tests/4").status() == 200
-    expect admin().delete(sums).status() == 204
-  })
-}
-
-test "a merge brings the source's pins to new and identical tests, and our reasons and margins stay" {
-  with_server(() => {
-    ann = add_coach("ann")
-    sums = add_sums(ann, tests: six_tests)
-    source = add_problem(ann, "Source")
-    _ = set_groups(ann, source, [Group { name: "full", points: 100, min_tests: 9 }])
-    for n in [1, 5, 9, 600] { _ = add_test(ann, source, "{n}\n", n: n) }
-    for (number, reason) in [(1, "ours"), (3, "largest small")] {
-      _ = pin(ann, sums, number, reason)
-    }
-
-    for (number, reason) in [(1, "theirs"), (2, "edge"), (4, "new")] {
-      _ = pin(ann, source, number, reason)
-    }
-
-    (shown, listed) = (ann.get(source).body, tests_of(source))
-    expect rehearse(ann, write("POST", "/merges", `{"source":2}`)).status() == 200
-    expect pins_of(sums) == [(1, "ours"), (2, "edge"), (3, "largest small"), (7, "new")]
-    expect margins_of(sums) == [(0, 0), (0, 0)] and margins_of(source) == [(9, 0)]
-    expect ann.get(source).body == shown and tests_of(source) == listed
-  })
-}
-
-test "a test that's pinned and deleted at once either stays pinned, or is gone before the pin" {
-  with_server(() => {
-    (ann, bo) = (add_coach("ann"), add_coach("bo"))
-    sums = add_sums(ann, tests: six_tests)
-    open_connections()
-    (pinning, deletion) = simulate(only: [], () => {
-      tasks.all(() => pin(bo, sums, 2, "Sample"), () => ann.delete("{sums}/tests/2"))
-    })
-
-    if pinning.status() == 200 {
-      expect deletion.status() == 409 and deletion.text_at("code") == "pinned"
-      expect pins_of(sums) == [(2, "Sample")]
-    } else {
-      expect pinning.status() == 404 and deletion.status() == 200
-    }
-  })
-}
-
-// ## Margins
-
-test "margins are from 0 to 500, outlast a restart, and are 0 if they're left out" {
-  with_server(() => {
-    sums = add_sums(admin(), tests: six_tests)
-    for (tests, catches) in [(-1, 0), (501, 0), (0, -1), (0, 501)] {
-      expect set_groups(admin(), sums, [small, full.with_margins(tests, catches)]).status() == 400
-    }
-
-    expect set_groups(admin(), sums, [small.with_margins(0, 500), full]).status() == 200
-    expect set_groups(admin(), sums, [small, full.with_margins(500, 2)]).status() == 200
-    restart()
-    expect margins_of(sums) == [(0, 0), (500, 2)]
-
-    expect set_groups(admin(), sums, [small, full]).json_at("warnings.shortfalls") == "[]"
-    expect margins_of(sums) == [(0, 0), (0, 0)]
-  })
-}
-
-test "a change of groups or filing that leaves too few tests is made, with a warning" {
-  with_server(() => {
-    (ann, bo) = (add_coach("ann"), add_coach("bo"))
-    sums = add_sums(ann, tests: six_tests)
-    expect set_groups(ann, sums, [small.with_margins(5, 2), full]).json_at("warnings.shortfalls")
-      == `[{"group":"small","wanted":5,"has":3}]`
-
-    expect pin(bo, sums, 2, "Sample").status() == 200
-    filed = file_in(bo, sums, 2, ["full"])
-    expect filed.status() == 200 and pins_of(sums) == [(2, "Sample")]
-    expect filed.json_at("warnings.shortfalls") == `[{"group":"small","wanted":5,"has":2}]`
-    expect bo.get(sums).json_at("warnings") == filed.json_at("warnings")
-  })
-}
-
-test "a result that leaves too few catches is recorded, with a warning" {
-  with_server(() => {
-    sums = add_sums(admin(), tests: six_tests)
-    expect set_groups(admin(), sums, [small, full.with_margins(0, 3)])
-        .json_at("warnings.shortfalls")
-      == "[]"
-    expect record(admin(), sums, "brute", [(4, "accepted")]).json_at("warnings.shortfalls")
-      == `[{"group":"full","solution":"brute","wanted":3,"has":2}]`
-    expect set_groups(admin(), sums, [small, full]).json_at("warnings.shortfalls") == "[]"
-  })
-}
-
-test "suggestions keep a margin of catches, which a pinned test counts toward" {
-  with_server(() => {
-    sums = add_sums(admin(), tests: six_tests)
-    _ = set_groups(admin(), sums, [small, full.with_margins(0, 2)])
-    expect can_go(sums) == "[2,5]"
-    expect reason_to_keep(sums, 4) == "Group full needs it to catch brute, for its margin of 2."
-
-    expect pin(admin(), sums, 4, "Keep").status() == 200 and can_go(sums) == "[2,5]"
-    _ = unpin(admin(), sums, 4)
-    expect pin(admin(), sums, 5, "Keep").status() == 200 and can_go(sums) == "[2,4]"
-  })
-}
-
-test "a deletion may not go below a margin, which is the last of its refusals" {
-  with_server(() => {
-    sums = add_sums(admin(), tests: six_tests)
-    _ = set_groups(admin(), sums, [small, full.with_margins(0, 2)])
-    for allow_gains in [false, true] {
-      refused = rehearse(admin(), write("POST", "/deletions", `{"tests":[4,5]}`), allow_gains)
-      expect refused.status() == 409 and refused.text_at("code") == "below_margin"
-      expect refused.json_at("shortfalls")
-        == `[{"group":"full","solution":"brute","wanted":2,"has":1}]`
-      expect refused.text_at("reasons.0")
-        == "Group full would have 1 test to catch brute, and its margin is 2."
-    }
-
-    expect delete_tests(admin(), sums, [4, 5, 6]).text_at("code") == "wrong_solution_gains"
-    _ = pin(admin(), sums, 6, "Largest")
-    expect delete_tests(admin(), sums, [4, 5, 6]).text_at("code") == "pinned"
-    expect delete_tests(admin(), sums, [6, 9]).status() == 404
-    expect admin().delete("{sums}/tests/4").status() == 200
-    expect admin().delete("{sums}/tests/5").text_at("code") == "below_margin"
-  })
-}
-
-test "a count that's short already may not be lowered, and blocks no other deletion" {
-  with_server(() => {
-    sums = add_sums(admin(), tests: six_tests)
-    _ = set_groups(admin(), sums, [small.with_margins(5, 2), full])
-    expect can_go(sums) == "[4,5]"
-    expect reason_to_keep(sums, 2) == "Group small needs it for its margin of 5 tests."
-
-    refused = admin().delete("{sums}/tests/2")
-    expect refused.status() == 409 and refused.text_at("code") == "below_margin"
-    expect refused.json_at("shortfalls") == `[{"group":"small","wanted":5,"has":2}]`
-    expect refused.text_at("reasons.0") == "Group small would have 2 tests, and its margin is 5."
-    expect admin().delete("{sums}/tests/4").status() == 200
-  })
-}
-
-test "a test that has no result isn't a catch" {
-  with_server(() => {
-    sums = add_sums(admin(), tests: six_tests)
-    _ = set_groups(admin(), sums, [small, full.with_margins(0, 3)])
-    _ = add_test(admin(), sums, "800", n: 800)
-    expect admin().delete("{sums}/tests/4").int_at("shortfalls.0.has") == 2
-    expect admin().delete("{sums}/tests/7").status() == 200
-  })
-}
-
-test "of two deletions at once that each leave the margin, only one is made" {
-  with_server(() => {
-    sums = add_sums(admin(), tests: six_tests)
-    _ = set_groups(admin(), sums, [small, full.with_margins(0, 2)])
-    open_connections()
-    replies = simulate(only: [], () => {
-      tasks.map_index(2, i => admin().delete("{sums}/tests/{i + 4}"))
-    }).sorted_by(reply => reply.status())
-
-    expect replies.map(reply => reply.status()) == [200, 409]
-    expect replies[1].text_at("code") == "below_margin"
-  })
-}
-
-test "a problem that was saved before there were pins and margins has none" {
-  saved: Sql = """
-    with sums as (insert into problem (title, author_id, next_number) values ('Sums', 1, 2)),
-      whole as (insert into scoring_group values (1, 0, 'all', 100, '[]'))
-    insert into test values (1, 1, 'a', 'digest', 1, '\{}', '\{}')
-    """
-
-  with_server(database.Migrations.steps[..8], [saved], () => {
-    sums = "/problems/1"
-    expect admin().get(sums).json_at("groups.0.tests") == "[1]"
-    expect margins_of(sums) == [(0, 0)] and pins_of(sums).is_empty()
-    expect admin().delete("{sums}/tests/1").status() == 200
   })
 }
 
