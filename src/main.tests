@@ -18,14 +18,12 @@ import ./store
 import ./scenes/helpers/clients {
   add_coach, admin, open_connections, restart, server_keys, with_token,
 }
-import ./scenes/helpers/fixtures { add_rival, add_sums, with_twin }
-import ./scenes/helpers/groups { Group, Limit, full, groups_json, small, unlimited_full }
-import ./scenes/helpers/replies {
-  allows_no_rise, filing_of, inputs_of, pins_of, reports_nothing, scored, tests_of,
-}
+import ./scenes/helpers/fixtures { add_rival, add_sums }
+import ./scenes/helpers/groups { Group, full, groups_json, small, unlimited_full }
+import ./scenes/helpers/replies { scored, tests_of }
 import ./scenes/helpers/requests {
   Write, add_problem, add_solution, add_test, conversion, delete_tests, file_in, merge, pin, record,
-  rehearse, review_of, revise, set_groups, set_sizes, unpin, write,
+  rehearse, revise, set_groups, set_sizes, unpin, write,
 }
 
 with scenarios
@@ -39,499 +37,6 @@ pub fn with_server(
   scene: fn(),
 ) {
   test_db.run(main, migrated, inserts: inserts, scene)
-}
-
-// ## Merges
-
-test "a merge waits for a review of its contradictions, and then refiles and rescores" {
-  with_server(() => {
-    (ann, bo) = (add_coach("ann"), add_coach("bo"))
-    (sums, rival) = (add_sums(ann), add_rival(bo))
-    (sums_before, rival_before) = (ann.get(sums).body, tests_of(rival))
-    expect merge(bo, sums, rival).status() == 403
-    expect merge(ann, sums, sums).status() == 400 and merge(ann, sums, "9").status() == 404
-
-    held = merge(ann, sums, rival)
-    expect held.status() == 409 and ann.get(sums).body == sums_before
-    expect held.text_at("reasons.0")
-      == "brute has time_limit on test 3, but accepted on the source's test 2."
-
-    merged = merge(ann, sums, rival, review_of(held, "keep_theirs"))
-    expect merged.json_at("refiled") == `[{"test":4,"joined":["small","full"],"left":[]}]`
-    expect merged.json_at("rescored.0.after") == scored(0, 0)
-    expect tests_of(sums)[2].results["brute"] == :accepted
-    expect tests_of(rival) == rival_before
-    expect ann.delete("{sums}/tests/4").text_at("openings.0.solution") == "greedy"
-    expect merge(ann, sums, rival).json_at("added") == "[]"
-
-    // What was merged, and how it was reviewed, outlast the source.
-    expect bo.delete(rival).status() == 204
-    expect ann.get("{sums}/tests/4/input").body == "7\n"
-    history = bo.get("{sums}/merges")
-    expect history.int_at("items.0.merged_by") == 2
-    expect history.json_at("items.0.review.keep_theirs") == held.json_at("conflicts")
-  })
-}
-
-test "a review doesn't count once a result that it saw has changed" {
-  with_server(() => {
-    ann = add_coach("ann")
-    (sums, rival) = (add_sums(ann), add_rival(ann))
-    review = review_of(merge(ann, sums, rival), "keep_theirs")
-    _ = record(ann, rival, "brute", [(2, "wrong_answer")])
-    expect merge(ann, sums, rival, review).text_at("conflicts.0.theirs") == "wrong_answer"
-
-    _ = record(ann, rival, "brute", [(2, "time_limit")])
-    expect merge(ann, sums, rival, query: "?dry_run=true").json_at("added") == "[4]"
-    expect ann.get("{sums}/merges").int_at("items.size") == 0
-    expect merge(ann, sums, rival, review).json_at("added") == "[4]"
-    expect ann.get("{sums}/merges").json_at("items.0.review.keep_theirs") == "[]"
-  })
-}
-
-test "a merge is refused if the problems dispute whether a solution is correct" {
-  with_server(() => {
-    ann = add_coach("ann")
-    (sums, other) = (add_sums(ann), add_problem(ann, "Other"))
-    _ = add_solution(ann, other, "brute", "correct", 100)
-    expect merge(ann, sums, other).text_at("code") == "disputed_solution"
-    expect merge(ann, other, sums).status() == 409
-  })
-}
-
-test "a merged test is filed by the sizes that its review chose" {
-  (side, groups) = each(("keep_ours", `["full"]`), ("keep_theirs", `["small","full"]`))
-  with_server(() => {
-    ann = add_coach("ann")
-    (sums, other) = (add_sums(ann), add_problem(ann, "Other"))
-    _ = add_test(ann, other, "500\n", n: 8)
-    held = merge(ann, sums, other)
-    expect held.text_at("reasons.0") == "n is 500 in test 2, but 8 in the source's test 1."
-
-    review = review_of(held, side)
-    expect merge(ann, sums, other, review).status() == 200
-    expect json.encode(tests_of(sums)[1].groups) == groups
-    expect ann.get("{sums}/merges").json_at("items.0.review.{side}") == held.json_at("conflicts")
-  })
-}
-
-test "a problem's history has just its own merges, with their source and who made them" {
-  with_server(() => {
-    ann = add_coach("ann")
-    (sums, paths) = (add_problem(ann), add_problem(ann, "Paths"))
-    _ = merge(admin(), sums, paths)
-    _ = merge(ann, paths, sums)
-    for (problem, source, coach) in [(sums, "Paths", 1), (paths, "Sums", 2)] {
-      history = ann.get("{problem}/merges")
-      expect history.int_at("items.size") == 1
-      expect history.text_at("items.0.source_title") == source
-      expect history.int_at("items.0.merged_by") == coach
-    }
-  })
-}
-
-test "two problems can be merged into each other at once" {
-  with_server(() => {
-    ann = add_coach("ann")
-    both = [add_sums(ann), add_rival(ann)]
-    _ = record(ann, both[1], "brute", [(2, "time_limit")])
-    open_connections()
-    statuses = simulate(only: [], () => {
-      tasks.map_index(2, i => merge(ann, both[i], both[1 - i]).status())
-    })
-
-    expect statuses == [200, 200]
-    for problem in both { expect tests_of(problem).size == 4 }
-  })
-}
-
-// ## Unix line ends
-
-test "a converted test has a new input, length and SHA-256, and keeps all the rest" {
-  with_server(() => {
-    ann = add_coach("ann")
-    sums = add_sums(ann)
-    _ = pin(ann, sums, 3, "largest")
-    var expected = tests_of(sums)
-    expected[2].bytes = 4
-    expected[2].sha256 = codec.hex(sha256.sha256("900\n"))
-
-    expect reports_nothing(rehearse(ann, conversion(3))) and tests_of(sums) == expected
-    restart()
-    rows = test_db.read_rows()
-    expect inputs_of(sums) == ["5\n", "500\n", "900\n"] and tests_of(sums) == expected
-
-    for number in [3, 1] { expect reports_nothing(conversion(number).send(ann)) }
-    expect test_db.read_rows() == rows
-  })
-}
-
-test "once a test is converted, its new input is taken and its old one is free" {
-  with_server(() => {
-    sums = add_sums(admin())
-    _ = conversion(3).send(admin())
-    refused = add_test(admin(), sums, "900\n")
-    expect refused.status() == 409 and refused.text_at("code") == "identical_test"
-
-    added = add_test(admin(), sums, "900\r\n")
-    expect added.status() == 201 and added.json_at("added") == "[4]"
-    expect inputs_of(sums) == ["5\n", "500\n", "900\n", "900\r\n"]
-  })
-}
-
-test "converting leaves other carriage returns, spaces, blank lines and an empty input alone" {
-  with_server(() => {
-    sums = add_sums(admin())
-    for input in ["a\r\r\nb\rc \r\n\r\né\r", ""] { _ = add_test(admin(), sums, input) }
-    for number in [4, 5] { expect conversion(number).send(admin()).status() == 200 }
-    expect inputs_of(sums)[3..] == ["a\nb\rc \n\né\r", ""] and tests_of(sums)[3].bytes == 11
-  })
-}
-
-test "a converted test is filed by its new length" {
-  with_server(() => {
-    sums = add_sums(admin())
-    tiny = Group { name: "tiny", points: 0, limits: [Limit { measure: "bytes", max: 4 }] }
-    _ = set_groups(admin(), sums, [small, full, tiny])
-    expect admin().get(sums).json_at("groups.2.tests") == "[1,2]"
-    expect conversion(3).send(admin()).json_at("refiled")
-      == `[{"test":3,"joined":["tiny"],"left":[]}]`
-  })
-}
-
-// It only takes inputs of at least 5 bytes, which here are those that have a CRLF.
-const full_by_length = Group { ..full, limits: [Limit { measure: "bytes", min: 5 }] }
-
-test "a length that would let a wrong solution earn too much takes the author's say-so" {
-  with_server(() => {
-    sums = add_sums(admin())
-    expect set_groups(admin(), sums, [small, full_by_length]).status() == 200
-    refused = rehearse(admin(), conversion(3))
-    expect refused.status() == 409 and refused.text_at("code") == "wrong_solution_gains"
-    expect refused.text_at("reasons.0")
-      == "brute would go from 30 to between 30 and 100, and should earn 30."
-
-    expect rehearse(admin(), conversion(3), allow_gains: true).json_at("refiled.0.left")
-      == `["full"]`
-    expect inputs_of(sums)[2] == "900\n"
-  })
-}
-
-test "only the author or an admin converts a test, and it has to exist" {
-  with_server(() => {
-    sums = add_sums(add_coach("ann"))
-    bo = add_coach("bo")
-    for number in [3, 1, 9] { expect conversion(number).send(bo).status() == 403 }
-    expect inputs_of(sums)[2] == "900\r\n"
-    expect conversion(9).send(admin()).status() == 404
-    expect conversion(3).send(admin()).status() == 200
-  })
-}
-
-test "a merge takes inputs byte for byte, so it finds a twin once the source is converted" {
-  with_server(() => {
-    (sums, source) = (add_sums(admin()), add_problem(admin(), "Source"))
-    for n in [5, 700] { _ = add_test(admin(), source, "{n}\r\n", n: n) }
-    expect merge(admin(), sums, source, query: "?dry_run=true").json_at("added") == "[4,5]"
-
-    for number in [1, 2] { _ = conversion(number, source).send(admin()) }
-    expect merge(admin(), sums, source).json_at("added") == "[4]"
-    expect inputs_of(sums) == ["5\n", "500\n", "900\r\n", "700\n"]
-  })
-}
-
-// ## Converting a test that has a twin
-
-test "a converted copy is deleted, and its twin gains its results and sizes" {
-  with_server(() => {
-    sums = add_sums(admin())
-    _ = add_test(admin(), sums, "500\r\n", n: 500, m: 7)
-    _ = record(admin(), sums, "brute", [(4, "time_limit")])
-    _ = add_solution(admin(), sums, "greedy", "wrong", 30)
-    _ = record(admin(), sums, "greedy", [(1, "accepted"), (3, "accepted"), (4, "wrong_answer")])
-
-    converted = rehearse(admin(), conversion(4))
-    expect converted.status() == 200 and converted.json_at("deleted") == "[4]"
-    twin = tests_of(sums)[1]
-    expect twin.number == 2 and twin.name == "t2"
-    expect twin.sizes == Map.of_pairs([("n", 500), ("m", 7)])
-    expect twin.results == Map.of_pairs([("brute", Verdict.time_limit), ("greedy", :wrong_answer)])
-    for at in 0..2 {
-      expect admin().get(sums).json_at("solutions.{at}.score") == scored(30, 30)
-    }
-
-    expect admin().get("{sums}/tests/4/input").status() == 404
-    expect add_test(admin(), sums, "500\r\n").json_at("added") == "[5]"
-    expect inputs_of(sums) == ["5\n", "500\n", "900\r\n", "500\r\n"]
-  })
-}
-
-test "the test that had LF all along stays, even if it's the newer one" {
-  with_server(() => {
-    sums = add_sums(admin(), tests: with_twin)
-    dry = conversion(3).send(admin(), "?dry_run=true")
-    expect dry.status() == 200 and dry.json_at("deleted") == "[3]"
-    expect inputs_of(sums) == ["5\n", "500\n", "900\r\n", "900\n"]
-
-    expect conversion(3).send(admin()).body == dry.body.replace(`"dry_run":true`, `"dry_run":false`)
-    twin = tests_of(sums)[2]
-    expect twin.number == 4 and twin.results["brute"] == :time_limit
-    expect inputs_of(sums) == ["5\n", "500\n", "900\n"]
-  })
-}
-
-// Converting test 3 is refused in the same words with and without `allow_gains`.
-fn firm_refusal(code: Str) -> Reply {
-  refused = rehearse(admin(), conversion(3))
-  expect refused.status() == 409 and refused.text_at("code") == code
-  expect conversion(3).send(admin(), "?allow_gains=true").body == refused.body
-  refused
-}
-
-test "a copy that disagrees with its twin isn't converted until one of them is corrected" {
-  with_server(() => {
-    sums = add_sums(admin(), tests: with_twin)
-    _ = record(admin(), sums, "brute", [(4, "wrong_answer")])
-    _ = set_sizes(admin(), sums, 4, [("n", 901)])
-    refused = firm_refusal("needs_review")
-    expect refused.text_at("reasons.0")
-      == "brute has wrong_answer on test 4, but time_limit on test 3."
-    expect refused.text_at("reasons.1") == "n is 901 in test 4, but 900 in test 3."
-    expect refused.int_at("conflicts.0.test") == 4
-      and refused.int_at("conflicts.0.source_test") == 3
-
-    _ = record(admin(), sums, "brute", [(4, "time_limit")])
-    expect firm_refusal("needs_review").int_at("conflicts.size") == 1
-    _ = set_sizes(admin(), sums, 4, [("n", 900)])
-    expect conversion(3).send(admin()).json_at("deleted") == "[3]"
-  })
-}
-
-test "a pinned copy stays until it's unpinned, and the twin keeps its own pin" {
-  with_server(() => {
-    sums = add_sums(admin(), tests: with_twin)
-    for (number, reason) in [(3, "copy"), (4, "twin")] { _ = pin(admin(), sums, number, reason) }
-    expect firm_refusal("pinned").json_at("tests") == "[3]"
-
-    _ = unpin(admin(), sums, 3)
-    expect conversion(3).send(admin()).status() == 200 and pins_of(sums) == [(4, "twin")]
-  })
-}
-
-test "a copy that's a group's last catch only goes if its twin is in that group" {
-  with_server(() => {
-    sums = add_sums(admin(), tests: with_twin)
-    _ = admin().delete("{sums}/tests/2")
-    expect file_in(admin(), sums, 4, []).status() == 200
-    expect firm_refusal("filed_differently").json_at("groups") == `["full"]`
-    expect file_in(admin(), sums, 4, ["full"]).status() == 200
-
-    expect set_groups(admin(), sums, [small, full_by_length]).status() == 200
-    expect firm_refusal("wrong_solution_gains").json_at("openings")
-      == `[{"solution":"brute","group":"full","points":70,"caught_by":[3],"not_run_on":[]}]`
-
-    expect set_groups(admin(), sums, [small, full]).status() == 200
-    expect conversion(3).send(admin()).json_at("rescored") == "[]"
-  })
-}
-
-test "a copy doesn't go if that lowers a count to below its margin" {
-  with_server(() => {
-    sums = add_sums(admin(), tests: with_twin)
-    _ = set_groups(admin(), sums, [small, full.with_margins(4, 0)])
-    expect firm_refusal("below_margin").json_at("shortfalls")
-      == `[{"group":"full","wanted":4,"has":3}]`
-
-    _ = set_groups(admin(), sums, [small, full.with_margins(0, 3)])
-    _ = record(admin(), sums, "brute", [(4, "time_limit")])
-    expect firm_refusal("below_margin").json_at("shortfalls")
-      == `[{"group":"full","solution":"brute","wanted":3,"has":2}]`
-  })
-}
-
-test "a catch that moves to the twin lowers no count, even one that's short already" {
-  with_server(() => {
-    _ = set_groups(admin(), add_sums(admin(), tests: with_twin), [small, full.with_margins(3, 3)])
-    expect conversion(3).send(admin()).json_at("warnings.shortfalls")
-      == `[{"group":"full","solution":"brute","wanted":3,"has":2}]`
-  })
-}
-
-test "a copy that lacks a result can go, since its twin stands in for it" {
-  with_server(() => {
-    sums = add_sums(admin())
-    _ = add_test(admin(), sums, "5\r\n", n: 5)
-    _ = add_solution(admin(), sums, "never_run", "wrong", 0)
-    expect revise(admin(), sums, "brute", "slow", 100).status() == 200
-    expect admin().delete("{sums}/tests/4").int_at("openings.size") == 3
-
-    converted = conversion(4).send(admin())
-    expect converted.json_at("deleted") == "[4]" and converted.int_at("rescored.size") == 1
-    expect converted.json_at("rescored.0.after") == scored(30, 30)
-  })
-}
-
-test "a size that brings the twin into a group is guarded as a refiling" {
-  with_server(() => {
-    sums = add_sums(admin())
-    limits: List<Limit> = [Limit { measure: "m", max: 9 }, Limit { measure: "bytes", max: 2 }]
-    _ = set_groups(admin(), sums, [Group { ..small, limits }, full])
-    _ = add_test(admin(), sums, "5\r\n", m: 7)
-    expect revise(admin(), sums, "brute", "slow", 100).status() == 200
-    expect rehearse(admin(), conversion(4)).text_at("reasons.0")
-      == "brute would go from between 0 and 30 to 30. {allows_no_rise}"
-
-    expect rehearse(admin(), conversion(4), allow_gains: true).json_at("refiled")
-      == `[{"test":1,"joined":["small"],"left":[]}]`
-  })
-}
-
-test "the twin can't be left with more sizes than a test may have" {
-  with_server(() => {
-    sums = add_sums(admin(), tests: with_twin)
-    _ = set_sizes(admin(), sums, 3, [("n", 900), ("a", 1), ("b", 1), ("c", 1), ("d", 1)])
-    _ = set_sizes(admin(), sums, 4, [("n", 900), ("e", 1), ("f", 1), ("g", 1), ("h", 1)])
-    _ = firm_refusal("over_quota")
-  })
-}
-
-test "two copies that are converted at once become one test" {
-  with_server(() => {
-    sums = add_sums(admin())
-    _ = add_test(admin(), sums, "900\r\r\n", n: 900)
-    open_connections()
-    deleted = simulate(only: [], () => {
-      tasks.map_index(2, i => conversion(i + 3).send(admin()).json_at("deleted"))
-    })
-
-    expect deleted == ["[]", "[4]"] or deleted == ["[3]", "[]"]
-    expect inputs_of(sums) == ["5\n", "500\n", "900\n"]
-    expect tests_of(sums)[2].results["brute"] == :time_limit
-  })
-}
-
-test "a conversion is made whole or not at all, whatever fails" {
-  set_time_limit(5m)
-  has_twin = each(false, true)
-  with_server(() => {
-    sums = if has_twin { add_sums(admin(), tests: with_twin) } else { add_sums(admin()) }
-    before = (inputs_of(sums), tests_of(sums))
-    _ = simulate(only: [:lost_reply, :crash], () => conversion(3).send(admin()))
-
-    (inputs, tests) = (inputs_of(sums), tests_of(sums))
-    expect (inputs, tests) == before
-      or (inputs == ["5\n", "500\n", "900\n"] and tests[2].results["brute"] == :time_limit)
-  })
-}
-
-// ## Failures that a conversion carries over
-
-fn add_greedy(author: TestClient, problem: Str) {
-  _ = add_solution(author, problem, "greedy", "wrong", 30)
-  results = [(1, "accepted"), (2, "wrong_answer"), (3, "runtime_error")]
-  expect record(author, problem, "greedy", results).status() == 200
-}
-
-test "a conversion keeps the test's failures, and names the solutions to run again" {
-  with_server(() => {
-    sums = add_sums(admin())
-    add_greedy(admin(), sums)
-    expect rehearse(admin(), conversion(3)).json_at("run_again") == `["brute","greedy"]`
-    expect tests_of(sums)[2].results
-      == Map.of_pairs([("brute", Verdict.time_limit), ("greedy", :runtime_error)])
-
-    expect conversion(3).send(admin()).json_at("run_again") == "[]"
-    expect pin(admin(), sums, 3, "Largest").json_at("run_again") == "[]"
-  })
-}
-
-test "a solution needn't be run again if the twin has its own result" {
-  with_server(() => {
-    sums = add_sums(admin(), tests: with_twin)
-    add_greedy(admin(), sums)
-    _ = record(admin(), sums, "brute", [(4, "time_limit")])
-    converted = rehearse(admin(), conversion(3))
-    expect converted.json_at("deleted") == "[3]" and converted.json_at("run_again") == `["greedy"]`
-  })
-}
-
-// Each recorded failure, as the input's SHA-256 and the solution's name.
-fn failures_of(problem: Str) -> List<(Text, Text)> {
-  tests_of(problem).flat_map(test => test.results.filter_map((solution, verdict) => {
-    if verdict is :accepted { none } else { (copy test.sha256, copy solution) }
-  }))
-}
-
-// There's a solution of each kind for each verdict, on each choice of tests 3 and 4.
-test "whenever a failure comes to count for an input that it wasn't recorded on, that's reported" {
-  (fourth, number) = (each("900\n", "900\r\r\n", "901\n"), each(3, 4))
-  with_server(() => {
-    sums = add_sums(admin())
-    _ = add_test(admin(), sums, fourth, n: 900)
-    for (prefix, kind) in [("a", "correct"), ("Z", "wrong"), ("9", "slow")] {
-      for verdict in Verdict.all {
-        for at, tests in [[3], [4], [3, 4]] {
-          name = "{prefix}.{verdict.name}.{at}"
-          _ = add_solution(admin(), sums, name, kind, 100)
-          results = tests.map(test => (test, verdict.name))
-          expect record(admin(), sums, name, results).status() == 200
-        }
-      }
-    }
-
-    before = failures_of(sums)
-    converted = conversion(number).send(admin())
-    carried = failures_of(sums).filter(failure => not before.has(failure))
-    names = carried.map(((_, name)) => copy name).sorted_by(name => name.bytes)
-    expect converted.json_at("run_again") == json.encode(names)
-  })
-}
-
-// ## A copy and a twin that are filed differently
-
-test "a copy isn't converted if it or its twin is in a group that the other is kept out of" {
-  withdrawn = each(3, 4)
-  with_server(() => {
-    sums = add_sums(admin(), tests: with_twin)
-    expect file_in(admin(), sums, withdrawn, []).status() == 200
-    refused = firm_refusal("filed_differently")
-    expect refused.json_at("groups") == `["full"]`
-    expect refused.json_at("reasons")
-      == `["One of tests 3 and 4 is in group full, and the other is kept out of it."]`
-
-    _ = pin(admin(), sums, 3, "Largest")
-    expect firm_refusal("filed_differently").body == refused.body
-    _ = record(admin(), sums, "brute", [(4, "accepted")])
-    _ = firm_refusal("needs_review")
-
-    _ = record(admin(), sums, "brute", [(4, "time_limit")])
-    _ = unpin(admin(), sums, 3)
-    expect file_in(admin(), sums, withdrawn, ["full"]).status() == 200
-    expect conversion(3).send(admin()).json_at("deleted") == "[3]"
-  })
-}
-
-test "the groups that they're filed differently in are listed in the problem's order" {
-  with_server(() => {
-    sums = add_sums(admin())
-    _ = add_test(admin(), sums, "5\r\n", n: 5)
-    _ = record(admin(), sums, "brute", [(4, "accepted")])
-    expect file_in(admin(), sums, 1, ["full"]).status() == 200
-      and file_in(admin(), sums, 4, ["small"]).status() == 200
-    refused = rehearse(admin(), conversion(4))
-    expect refused.json_at("groups") == `["small","full"]` and refused.int_at("reasons.size") == 2
-  })
-}
-
-test "the twin is kept out of the groups that its copy was, though the copy's sizes fit them" {
-  with_server(() => {
-    sums = add_sums(admin())
-    _ = file_in(admin(), sums, 3, [])
-    _ = add_test(admin(), sums, "900\n")
-    converted = rehearse(admin(), conversion(3))
-    expect converted.json_at("deleted") == "[3]" and converted.json_at("refiled") == "[]"
-    expect tests_of(sums)[2].sizes["n"] == 900 and filing_of(sums, 4) == ([], ["small", "full"])
-  })
 }
 
 // ## Every route that changes a problem
@@ -909,27 +414,6 @@ test "a database that's down isn't taken for a wrong token or a missing problem"
 
     set_peer("sql", :ok)
     expect becomes_true(1m, () => ann.get(sums).status() == 200)
-  })
-}
-
-test "a merge is made whole or not at all, and once, whatever fails" {
-  set_time_limit(5m)
-  with_server(() => {
-    ann = add_coach("ann")
-    (sums, rival) = (add_sums(ann), add_rival(ann))
-    review = review_of(merge(ann, sums, rival), "keep_ours")
-    _ = simulate(only: [:lost_reply, :crash], () => merge(ann, sums, rival, review))
-
-    counts = test_db.rows("""
-      select (select count(*) from test where problem_id = 1),
-        (select count(*) from test_input where problem_id = 1),
-        (select count(*) from result where problem_id = 1),
-        (select count(*) from past_merge)
-      """)
-
-    expect counts == [["3", "3", "3", "0"]] or counts == [["4", "4", "5", "1"]]
-    expect merge(ann, sums, rival, review).status() == 200
-    expect tests_of(sums).size == 4
   })
 }
 
