@@ -1,7 +1,8 @@
-// The problems that scenes start from. Each function returns its problem's path.
+// The problems that scenes start from.
 import server/scenarios { TestClient }
-import ./groups { Group, full, only_group, small }
-import ./requests { add_problem, add_solution, add_test, record, revise, set_groups }
+import ./clients { add_coach }
+import ./groups { Group, full, only_group, small, unlimited_full }
+import ./requests { add_problem, add_solution, add_test, pin, record, revise, set_groups }
 
 // A test's input, its n, and brute's verdict on it, if that's known.
 pub type Row = (Text, Int, Text?)
@@ -37,7 +38,8 @@ pub const six_tests: List<Row> = [
   ("900\n", 900, "time_limit"),
 ]
 
-// Its tests are named t1, t2 and so on, and its slow solution brute should earn 30.
+// Its tests are named t1, t2 and so on, and its slow solution brute should earn 30. Like
+// the two functions after it, this returns the problem's path.
 pub fn add_sums(
   author: TestClient,
   title: Str = "Sums",
@@ -73,3 +75,24 @@ pub fn add_rival(author: TestClient) -> Text {
 pub fn add_source(author: TestClient, tests: [Row]) -> Text {
   add_sums(author, "Source", tests, [only_group])
 }
+
+// ## For the scenes that try every route
+
+// Ann has Sums, where only test 1 catches greedy, and test 4 is pinned and has a CRLF. Bo has
+// Rival.
+pub fn set_up_writes() -> (TestClient, TestClient) {
+  (ann, bo) = (add_coach("ann"), add_coach("bo"))
+  (sums, _) = (add_sums(ann, groups: [small, unlimited_full]), add_rival(bo))
+  _ = add_solution(ann, sums, "greedy", "wrong", 0)
+  _ = record(ann, sums, "greedy", [(1, "wrong_answer"), (2, "accepted"), (3, "accepted")])
+  _ = add_test(ann, sums, "n60\r\n", n: 60)
+  for name in ["brute", "greedy"] { _ = record(ann, sums, name, [(4, "accepted")]) }
+  _ = pin(ann, sums, 4, "Sample")
+  (ann, bo)
+}
+
+// Merges Rival into Sums, and takes Rival's side in their one conflict.
+pub const reviewed_merge: Str = """
+  \{"source":2,"review":\{"keep_theirs":[\{"about":"verdict","test":3,"source_test":2,
+    "solution":"brute","ours":"time_limit","theirs":"accepted"}]}}
+  """

@@ -95,9 +95,9 @@ pub fn review_of(held: Reply, side: Str) -> Text { "\{\"{side}\":{held.json_at("
 
 // ## Requests that are sent later, or more than once
 
-// A request to one of these routes, whose answer after `set_up_writes` is known.
 pub data Write { method: Text, path: Text, body: Text = "" }
 
+// A request about problem 1, which is the first that a scene makes.
 pub fn write(method: Str, path: Str, body: Str = "") -> Write {
   Write { method, path: "/problems/1{path}", body }
 }
