@@ -158,6 +158,19 @@ test "the test that had LF all along stays, even if it's the newer one" {
   })
 }
 
+test "a merge brings a converted input back as a copy, which can be converted away again" {
+  with_server(() => {
+    (sums, source) = (add_sums(admin()), add_sums(admin(), "Source"))
+    expect conversion(3).send(admin()).status() == 200
+    expect merge(admin(), sums, source).json_at("added") == "[4]"
+    expect filing_of(sums, 4) == (["full"], [])
+
+    converted = conversion(4).send(admin())
+    expect converted.status() == 200 and converted.json_at("deleted") == "[4]"
+    expect converted.json_at("run_again") == "[]"
+  })
+}
+
 test "a catch that moves to the twin lowers no count, even one that's short already" {
   with_server(() => {
     _ = set_groups(admin(), add_sums(admin(), tests: with_twin), [small, full.with_margins(3, 3)])
@@ -251,6 +264,16 @@ test "the groups that they're filed differently in are listed in the problem's o
       and file_in(admin(), sums, 4, ["small"]).status() == 200
     refused = rehearse(admin(), conversion(4))
     expect refused.json_at("groups") == `["small","full"]` and refused.int_at("reasons.size") == 2
+  })
+}
+
+test "another copy's filing only counts once that copy is converted" {
+  with_server(() => {
+    sums = add_sums(admin())
+    expect file_in(admin(), sums, 3, []).status() == 200
+    expect add_test(admin(), sums, "900\r\r\n", n: 900).json_at("refiled.0.joined") == `["full"]`
+    expect reports_nothing(conversion(4).send(admin()))
+    expect firm_refusal("filed_differently").json_at("groups") == `["full"]`
   })
 }
 

@@ -156,6 +156,20 @@ test "however a dry run is asked for, each write either honors it or is refused"
   })
 }
 
+// Each of these requests has a second fault, which would get 403, 404 or 413 by itself.
+test "a body that a route doesn't take is refused ahead of a right, a path or its own size" {
+  with_server(() => {
+    (ann, bo) = set_up_writes()
+    for (coach, request) in [
+      (bo, Write { ..conversion(4), body: `{}` }),
+      (copy ann, write("POST", "/tests/four/unix_lines", `{}`)),
+      (ann, Write { ..conversion(4), body: " ".repeat(70_000) }),
+    ] {
+      expect request.send(coach).text_at("code") == "unread_body"
+    }
+  })
+}
+
 fn rows_of_other_problems() -> List<scenarios.StoredRow> {
   test_db.read_rows().filter(row => {
     column = if row.table == "problem" { "id" } else { "problem_id" }

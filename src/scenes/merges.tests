@@ -101,6 +101,18 @@ test "a problem's history has just its own merges, with their source and who mad
   })
 }
 
+test "each repeat of a merge is in the history, whatever its idempotency key, five to a page" {
+  with_server(() => {
+    (sums, empty) = (add_sums(admin()), add_problem(admin(), "Empty"))
+    repeater = admin().with_header("idempotency-key", "same-key")
+    for _ in 0..6 { expect merge(repeater, sums, empty).status() == 200 }
+
+    first = admin().get("{sums}/merges")
+    expect first.int_at("items.size") == 5
+    expect admin().get("{sums}/merges?after={first.text_at("next")}").int_at("items.size") == 1
+  })
+}
+
 test "two problems can be merged into each other at once" {
   with_server(() => {
     ann = add_coach("ann")

@@ -8,7 +8,7 @@ import ./helpers/fixtures { add_sums, six_tests }
 import ./helpers/groups { Group }
 import ./helpers/replies { can_go, margins_of, pins_of, reason_to_keep, tests_of }
 import ./helpers/requests {
-  add_problem, add_test, delete_tests, pin, rehearse, set_groups, unpin, write,
+  add_problem, add_test, delete_tests, merge, pin, rehearse, set_groups, unpin, write,
 }
 
 with scenarios
@@ -110,6 +110,16 @@ test "a merge brings the source's pins to new and identical tests, and our reaso
     expect pins_of(sums) == [(1, "ours"), (2, "edge"), (3, "largest small"), (7, "new")]
     expect margins_of(sums) == [(0, 0), (0, 0)] and margins_of(source) == [(9, 0)]
     expect ann.get(source).body == shown and tests_of(source) == listed
+  })
+}
+
+test "merging a source again pins a test that we've unpinned since" {
+  with_server(() => {
+    (sums, source) = (add_sums(admin()), add_sums(admin(), "Source"))
+    _ = pin(admin(), source, 2, "Edge")
+    expect merge(admin(), sums, source).status() == 200 and pins_of(sums) == [(2, "Edge")]
+    expect unpin(admin(), sums, 2).status() == 200 and pins_of(sums).is_empty()
+    expect merge(admin(), sums, source).json_at("added") == "[]" and pins_of(sums) == [(2, "Edge")]
   })
 }
 

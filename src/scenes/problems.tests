@@ -4,7 +4,8 @@ import keys
 import server/scenarios
 import /src/main { with_server }
 import ./helpers/clients { add_coach, admin, run_sql, server_keys }
-import ./helpers/groups { Group, Limit, full, small, unlimited_full }
+import ./helpers/fixtures { add_sums }
+import ./helpers/groups { Group, Limit, full, only_group, small, unlimited_full }
 import ./helpers/requests { add_problem, set_groups }
 
 with scenarios
@@ -70,6 +71,30 @@ test "groups that make no sense are refused, with the reason" {
 
     out_of_range = [Group { ..small, points: -30 }, Group { ..full, points: 130 }]
     expect set_groups(ann, sums, out_of_range).status() == 400
+  })
+}
+
+test "a problem has at most 20 groups" {
+  with_server(() => {
+    sums = add_sums(admin())
+    groups =
+      List.filled_by(21, at => Group { name: "g{at}", points: if at == 0 { 100 } else { 0 } })
+    refused = set_groups(admin(), sums, groups)
+    expect refused.status() == 409 and refused.text_at("code") == "over_quota"
+    expect refused.text_at("error") == "There can be at most 20 groups in a problem."
+    expect set_groups(admin(), sums, groups[..20]).status() == 200
+  })
+}
+
+test "a group has at most 8 limits" {
+  with_server(() => {
+    sums = add_sums(admin())
+    limits = List.filled(9, Limit { measure: "n" })
+    refused = set_groups(admin(), sums, [Group { ..only_group, limits }])
+    expect refused.status() == 409 and refused.text_at("code") == "over_quota"
+    expect refused.text_at("error") == "There can be at most 8 limits in a group."
+    expect set_groups(admin(), sums, [Group { ..only_group, limits: copy limits[..8] }]).status()
+      == 200
   })
 }
 

@@ -4,7 +4,7 @@ import json
 import keys
 import server/scenarios
 import /src/main { with_server }
-import ./helpers/clients { add_coach, server_keys }
+import ./helpers/clients { add_coach, admin, server_keys }
 import ./helpers/fixtures { add_sums }
 import ./helpers/groups { Group, Limit }
 import ./helpers/replies { can_go, reason_to_keep }
@@ -52,6 +52,9 @@ test "each test that has to stay comes with its reason" {
   })
 }
 
+const nothing_caught: Str =
+  "No wrong or slow solution is caught by a test in a group, so there's nothing to judge it by."
+
 test "nothing is suggested until a test in a group catches a wrong or slow solution" {
   with_server(() => {
     ann = add_coach("ann")
@@ -59,8 +62,7 @@ test "nothing is suggested until a test in a group catches a wrong or slow solut
     for n in 11..=40 { _ = add_test(ann, sums, "{n}\n", n: n) }
     passes: List<(Int, Str)> = List.filled_by(33, at => (at + 1, "accepted"))
     expect record(ann, sums, "brute", passes).status() == 200 and can_go(sums) == "[]"
-    expect reason_to_keep(sums, 2)
-      == "No wrong or slow solution is caught by a test in a group, so there's nothing to judge it by."
+    expect reason_to_keep(sums, 2) == nothing_caught
     expect reason_to_keep(sums, 3) == "By n, it's the largest in group full."
 
     all_but_two = json.encode([2] + List.filled_by(30, at => at + 4))
@@ -71,5 +73,20 @@ test "nothing is suggested until a test in a group catches a wrong or slow solut
 
     expect file_in(ann, sums, 3, [], "?allow_gains=true").status() == 200
     expect can_go(sums) == "[]"
+  })
+}
+
+test "a correct solution's failure keeps its test, but is nothing to judge the others by" {
+  with_server(() => {
+    sums = add_sums(admin())
+    _ = add_test(admin(), sums, "600\n", n: 600)
+    _ = add_solution(admin(), sums, "model", "correct", 100)
+    passes: List<(Int, Str)> = List.filled_by(4, at => (at + 1, "accepted"))
+    for name in ["brute", "model"] { expect record(admin(), sums, name, passes).status() == 200 }
+    _ = record(admin(), sums, "model", [(2, "wrong_answer")])
+
+    expect can_go(sums) == "[]"
+    expect reason_to_keep(sums, 2) == "Group full needs it to catch model."
+    expect reason_to_keep(sums, 4) == nothing_caught
   })
 }
