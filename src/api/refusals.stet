@@ -3,12 +3,13 @@ import error
 import json { Json }
 import server/http
 import /src/rules/filing { Amount, Limit }
-import /src/rules/guards { HiddenGain, Opening, Rescored }
+import /src/rules/deletion_guard { Opening }
 import /src/rules/margins { Shortfall }
 import /src/rules/merging { Conflict }
 import /src/rules/names { Name }
+import /src/rules/refiling_guard { HiddenGain }
 import /src/rules/refusal { Refusal }
-import /src/rules/scoring { Score }
+import /src/rules/scoring { Rescored, Score }
 
 // `reasons` has a sentence for each item of whichever list comes with it.
 data Explanation is Json {
@@ -173,13 +174,13 @@ const no_rise_allowed: Str =
 fn describe_gain(gain: Rescored) -> Text {
   rise =
     "{gain.solution} would go from {describe_score(gain.before)} to {describe_score(gain.after)}"
-  if guards.allows_no_rise(gain.expected) { return "{rise}. {no_rise_allowed}" }
+  if refiling_guard.allows_no_rise(gain.expected) { return "{rise}. {no_rise_allowed}" }
   "{rise}, and should earn {gain.expected}."
 }
 
 fn describe_hidden_gain(gain: HiddenGain) -> Text {
   reason = describe_opening(gain.opening)
-  if guards.allows_no_rise(gain.expected) { "{reason} {no_rise_allowed}" } else { reason }
+  if refiling_guard.allows_no_rise(gain.expected) { "{reason} {no_rise_allowed}" } else { reason }
 }
 
 fn describe_conflict(conflict: Conflict, their_test: Str) -> Text {

@@ -1,11 +1,10 @@
 // How a problem is shown to clients.
 import json { Json }
 import /src/rules/filing { Limit, Pin, Sizes, Test }
-import /src/rules/guards { Rescored }
 import /src/rules/margins { Shortfall }
 import /src/rules/names { Name }
 import /src/rules/problem { Problem }
-import /src/rules/scoring { Kind, Outcome, Score, Solution, Verdict }
+import /src/rules/scoring { Kind, Outcome, Rescored, Score, Solution, Verdict }
 import /src/store { Heading }
 
 pub data GroupView is Json {

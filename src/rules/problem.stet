@@ -1,15 +1,16 @@
 // One problem's test set, and every way in which it can change.
-part proofs/conversions, proofs/deletions, proofs/partial_deletions, proofs/refilings
+part proofs/conversions, proofs/deletions, proofs/partial_deletions
 
 import json { Json }
 import ./filing { Amount, Group, Pin, Sizes, Test, bytes_measure }
-import ./guards { HiddenGain, Regrouping, Rescored }
+import ./deletion_guard
 import ./margins
 import ./merging { BothGroups, Review }
 import ./names { Name }
 import ./quotas
+import ./refiling_guard { hides_no_gain, keeps_guard, keeps_ranges }
 import ./refusal { Refusal }
-import ./scoring { Score, Solution, Verdict, is_possible, judged }
+import ./scoring { Rescored, Score, Solution, Verdict, is_possible, judged }
 
 pub type Problem {
   pub readonly groups: List<Group>,
@@ -151,89 +152,7 @@ pub fn Problem.rescore(self, solution: Solution, after: Problem) -> Rescored {
   }
 }
 
-spec fn keeps_guard(before: Problem, after: Problem) -> Bool {
-  keeps_ranges(before, after)
-    and (not has_same_stakes(before.groups, after.groups) or keeps_true_scores(before, after))
-}
-
-// The groups differ in nothing but their limits and margins.
-spec fn has_same_stakes(before: [Group], after: [Group]) -> Bool {
-  after.size == before.size and every at in 0..before.size {
-    after[at].name == before[at].name and after[at].points == before[at].points
-  }
-}
-
-// The most that a refiling may leave a known wrong solution with, if it had `was` before. One
-// that's down for full marks may not rise at all.
-spec fn highest_allowed(solution: Solution, was: Int) -> Int {
-  if solution.expected == 100 { was } else { max(was, solution.expected) }
-}
-
-// No known wrong solution rises above what it should earn, whatever its missing results are.
-spec fn keeps_true_scores(before: Problem, after: Problem) -> Bool {
-  every solution in before.solutions {
-    every failed: List<Int> {
-      if solution.is_known_wrong()
-          and is_possible(failed, solution.name, before.tests)
-          and is_possible(failed, solution.name, after.tests) {
-        judged(failed, after.groups, after.tests)
-          <= highest_allowed(solution, judged(failed, before.groups, before.tests))
-      }
-    }
-  }
-}
-
-spec fn keeps_ranges(before: Problem, after: Problem) -> Bool {
-  every solution in before.solutions {
-    if solution.is_known_wrong() {
-      after.score(solution.name).least
-          <= highest_allowed(solution, before.score(solution.name).least)
-        and after.score(solution.name).most
-          <= highest_allowed(solution, before.score(solution.name).most)
-    }
-  }
-}
-
-fn Problem.gains(self, refiled: Problem) -> List<Rescored> {
-  @solutions.filter_map(solution => {
-    change = @rescore(solution, refiled)
-    is_gain = guards.overshoots(change.expected, change.before, change.after)
-    if solution.is_known_wrong() and is_gain { change } else { none }
-  })
-}
-
-// While results are missing, a true score can rise inside a range whose ends stay put.
-fn Problem.at_risk(self, refiled: Problem) -> List<Solution> {
-  @solutions.filter(solution => {
-    solution.is_known_wrong()
-      and refiled.score(solution.name).most
-        > max(@score(solution.name).least, guards.welcome_score(solution.expected))
-  })
-}
-
-// Finds each group that keeps its name, but loses what may be its last catch of such a solution.
-fn Problem.hidden_gains(self, refiled: Problem) -> List<HiddenGain> {
-  claim result.is_empty() == hides_no_gain(self, refiled)
-
-  at_risk = @at_risk(refiled)
-  @groups.flat_map(was => refiled.groups.flat_map(now => {
-    regrouping = Regrouping { was, before: @tests, now, after: refiled.tests }
-    if was.name == now.name { regrouping.hidden_gains(at_risk) } else { [] }
-  }))
-}
-
-spec fn hides_no_gain(before: Problem, after: Problem) -> Bool {
-  every was in before.groups {
-    every now in after.groups {
-      was.name != now.name or every solution in before.at_risk(after) {
-        not Regrouping { was, before: before.tests, now, after: after.tests }.opens(solution.name)
-      }
-    }
-  }
-}
-
-// A test that's refiled out of a group is as good as deleted from it, so each such change ends
-// here.
+// Every change that may take a test out of a group, without deleting it, ends here.
 fn Problem.refile(edit self, take refiled: Problem, allow_gains: Bool) {
   claim if succeeds { allow_gains or keeps_guard(old self, refiled) }
   claim succeeds
@@ -241,25 +160,7 @@ fn Problem.refile(edit self, take refiled: Problem, allow_gains: Bool) {
   claim succeeds or fails :overshoots(_) | :might_overshoot(_)
   claim identical(self, if succeeds { refiled } else { old self })
 
-  gains = @gains(refiled)
-  if not allow_gains and not gains.is_empty() { fail Refusal.overshoots(gains) }
-  hidden = @hidden_gains(refiled)
-  if not allow_gains and not hidden.is_empty() { fail Refusal.might_overshoot(hidden) }
-  prove every solution in @solutions {
-    every failed: List<Int> {
-      if not allow_gains
-          and has_same_stakes(@groups, refiled.groups)
-          and solution.is_known_wrong()
-          and is_possible(failed, solution.name, @tests)
-          and is_possible(failed, solution.name, refiled.tests) {
-        judged(failed, refiled.groups, refiled.tests)
-          <= highest_allowed(solution, judged(failed, @groups, @tests))
-      }
-    }
-  } by {
-    no_hidden_gain_is_no_gain(self, refiled, solution, failed)
-  }
-
+  if not allow_gains { refiling_guard.check(self, refiled) }
   self = refiled
 }
 
@@ -541,7 +442,7 @@ pub fn Problem.delete_tests(edit self, numbers: Set<Int>) {
   if not pins.is_empty() { fail Refusal.pinned(pins) }
 
   kept = @tests.filter(test => not numbers.has(test.number))
-  openings = guards.openings(@solutions, @groups, deleted, kept)
+  openings = deletion_guard.openings(@solutions, @groups, deleted, kept)
   proof gains_are_openings(self, numbers)
   if not openings.is_empty() { fail Refusal.unguarded(openings) }
 
@@ -742,7 +643,7 @@ fn Problem.fold_into_twin(edit self, at: Int, twin_at: Int, allow_gains: Bool) {
 
   // A group that holds the twin still has this input, so it loses no catch, known or not.
   losers = @groups.filter(group => not combined.belongs_to(group))
-  openings = guards.openings(@solutions, losers, [copy gone], kept)
+  openings = deletion_guard.openings(@solutions, losers, [copy gone], kept)
   if not openings.is_empty() { fail Refusal.unguarded(openings) }
 
   shortfalls = margins.breaches(@solutions, @groups, @tests, kept)
@@ -753,8 +654,9 @@ fn Problem.fold_into_twin(edit self, at: Int, twin_at: Int, allow_gains: Bool) {
   pooled[at].results = combined.results
   pooled[twin_at].results = combined.results
   folded = Problem { ..self, tests: kept }
-  gains = Problem { ..self, tests: pooled }.gains(folded)
-  if not allow_gains and not gains.is_empty() { fail Refusal.overshoots(gains) }
+  if not allow_gains {
+    refiling_guard.check_ranges(Problem { ..self, tests: pooled }, folded)
+  }
 
   prove every solution in @solutions {
     every failed: List<Int> {

@@ -1,6 +1,6 @@
 // Finds tests that can all be deleted together without weakening the set.
 import ./filing { Amount, Group, Pin, Sizes, Test }
-import ./guards
+import ./deletion_guard
 import ./margins
 import ./names { Name }
 import ./problem { Problem, any_few_can_go, gains_are_openings }
@@ -58,7 +58,7 @@ fn is_as_strong(problem: Problem, gone: Set<Int>) -> Bool {
   deleted = problem.tests.filter(test => gone.has(test.number))
   kept = problem.tests.filter(test => not gone.has(test.number))
   deleted.all(test => test.pin is none)
-    and guards.openings(problem.solutions, problem.groups, deleted, kept).is_empty()
+    and deletion_guard.openings(problem.solutions, problem.groups, deleted, kept).is_empty()
     and margins.breaches(problem.solutions, problem.groups, problem.tests, kept).is_empty()
     and problem.groups.all(group => {
       group.members(kept).is_empty() == group.members(problem.tests).is_empty()

@@ -1,9 +1,11 @@
 import ./filing { Amount, Limit, Pin }
-import ./guards { HiddenGain, Opening, Rescored }
+import ./deletion_guard { Opening }
 import ./margins { Shortfall }
 import ./merging { Conflict }
 import ./names { Name }
 import ./quotas { Quota }
+import ./refiling_guard { HiddenGain }
+import ./scoring { Rescored }
 
 // Why a change to a problem wasn't made. A test is named by its number.
 pub type Refusal =

@@ -42,6 +42,8 @@ pub data Score is Json { least: Int, most: Int }
 
 pub fn Score.allows(self, points: Int) -> Bool { @least <= points <= @most }
 
+pub data Rescored is Json { solution: Name, expected: Int, before: Score, after: Score }
+
 pub fn score(solution: Name, groups: [Group], tests: [Test]) -> Score {
   // Whatever the missing results turn out to be, a judge's score is within the range.
   claim every failed: List<Int> {

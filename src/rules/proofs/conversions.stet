@@ -21,7 +21,7 @@ proof fn folding_is_no_gain(
   require is_possible(failed, name, before.tests)
   require failed.has(gone.number) == failed.has(twin.number)
   require every group in before.groups {
-    combined.belongs_to(group) or not guards.opens(name, group, [gone], after.tests)
+    combined.belongs_to(group) or not deletion_guard.opens(name, group, [gone], after.tests)
   }
 
   claim judged(failed, before.groups, after.tests) <= judged(failed, before.groups, before.tests)

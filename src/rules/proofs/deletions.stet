@@ -7,7 +7,7 @@ proof fn no_opening_is_no_gain(problem: Problem, gone: Set<Int>, name: Name, fai
   spec kept = problem.tests.filter(test => not gone.has(test.number))
 
   require is_possible(failed, name, problem.tests)
-  require every group in problem.groups { not guards.opens(name, group, deleted, kept) }
+  require every group in problem.groups { not deletion_guard.opens(name, group, deleted, kept) }
 
   claim judged(failed, problem.groups, kept) <= judged(failed, problem.groups, problem.tests)
 
@@ -26,7 +26,7 @@ proof fn opening_is_a_gain(problem: Problem, gone: Set<Int>, solution: Solution,
 
   require problem.solutions.has(solution) and solution.is_known_wrong()
   require 0 <= at < problem.groups.size
-    and guards.opens(solution.name, problem.groups[at], deleted, kept)
+    and deletion_guard.opens(solution.name, problem.groups[at], deleted, kept)
 
   claim could_gain(problem, gone)
 
@@ -68,7 +68,8 @@ spec fn opens_a_group(problem: Problem, gone: Set<Int>) -> Bool {
   deleted = problem.tests.filter(test => gone.has(test.number))
   any solution in problem.solutions {
     any group in problem.groups {
-      solution.is_known_wrong() and guards.opens(solution.name, group, deleted, problem.kept(gone))
+      solution.is_known_wrong()
+        and deletion_guard.opens(solution.name, group, deleted, problem.kept(gone))
     }
   }
 }
@@ -82,7 +83,7 @@ pub proof fn gains_are_openings(problem: Problem, gone: Set<Int>) {
   prove every solution in problem.solutions {
     every at in 0..problem.groups.size {
       if solution.is_known_wrong()
-          and guards.opens(solution.name, problem.groups[at], deleted, kept) {
+          and deletion_guard.opens(solution.name, problem.groups[at], deleted, kept) {
         could_gain(problem, gone)
       }
     }

@@ -9,14 +9,14 @@ proof fn fewer_open_no_more(
   few: Set<Int>,
 ) {
   require gone.has_all(few)
-  require guards.opens(
+  require deletion_guard.opens(
     name,
     group,
     tests.filter(test => few.has(test.number)),
     tests.filter(test => not few.has(test.number)),
   )
 
-  claim guards.opens(
+  claim deletion_guard.opens(
     name,
     group,
     tests.filter(test => gone.has(test.number)),
@@ -44,7 +44,7 @@ pub proof fn any_few_can_go(problem: Problem, gone: Set<Int>, few: Set<Int>) {
   prove every solution in problem.solutions {
     every group in problem.groups {
       if solution.is_known_wrong()
-          and guards.opens(solution.name, group, deleted, problem.kept(few)) {
+          and deletion_guard.opens(solution.name, group, deleted, problem.kept(few)) {
         opens_a_group(problem, gone)
       }
     }

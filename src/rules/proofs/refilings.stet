@@ -1,5 +1,5 @@
 // Why the guard on refiling holds a wrong solution's true score down, and not just its range.
-part of problem
+part of refiling_guard
 
 // Either the ranges leave it no room, or it still loses each group that it lost.
 proof fn no_hidden_gain_is_no_gain(
@@ -16,7 +16,7 @@ proof fn no_hidden_gain_is_no_gain(
   claim judged(failed, after.groups, after.tests)
     <= highest_allowed(solution, judged(failed, before.groups, before.tests))
 
-  if before.at_risk(after).has(solution) {
+  if at_risk(before, after).has(solution) {
     prove every at in 0..before.groups.size {
       if after.groups[at].points > 0 and scoring.loses(failed, before.groups[at], before.tests) {
         scoring.loses(failed, after.groups[at], after.tests)
