@@ -1,8 +1,25 @@
-// The guard on deletions, which keeps them from giving a known wrong solution points.
+// The guard on deletions, which keeps the pins, the margins, and the tests that hold a known wrong
+// solution's score down. The author can't overrule it.
 import json { Json }
 import ./filing { Group, Test }
+import ./margins
 import ./names { Name }
+import ./problem { Problem }
+import ./refusal { Refusal }
 import ./scoring { Solution, is_caught, passes }
+
+// Checks that the `deleted` tests can go, and leave the problem with those that are `kept`. Only
+// the `exposed` groups can lose a catch by it.
+pub fn check(before: Problem, deleted: [Test], kept: [Test], exposed: [Group]) {
+  pins = deleted.filter_map(test => (test.number, copy try test.pin))
+  if not pins.is_empty() { fail Refusal.pinned(pins) }
+
+  opened = openings(before.solutions, exposed, deleted, kept)
+  if not opened.is_empty() { fail Refusal.unguarded(opened) }
+
+  shortfalls = margins.breaches(before.solutions, before.groups, before.tests, kept)
+  if not shortfalls.is_empty() { fail Refusal.below_margin(shortfalls) }
+}
 
 // A group whose points a deletion would, or might, hand to a wrong solution.
 pub data Opening is Json {

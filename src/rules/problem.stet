@@ -438,17 +438,9 @@ pub fn Problem.delete_tests(edit self, numbers: Set<Int>) {
 
   for number in numbers { _ = @position_of(number) }
   deleted = @tests.filter(test => numbers.has(test.number))
-  pins = deleted.filter_map(test => (test.number, copy try test.pin))
-  if not pins.is_empty() { fail Refusal.pinned(pins) }
-
   kept = @tests.filter(test => not numbers.has(test.number))
-  openings = deletion_guard.openings(@solutions, @groups, deleted, kept)
   proof gains_are_openings(self, numbers)
-  if not openings.is_empty() { fail Refusal.unguarded(openings) }
-
-  shortfalls = margins.breaches(@solutions, @groups, @tests, kept)
-  if not shortfalls.is_empty() { fail Refusal.below_margin(shortfalls) }
-
+  deletion_guard.check(self, deleted, kept, @groups)
   @tests = kept
 }
 
@@ -635,21 +627,20 @@ fn Problem.fold_into_twin(edit self, at: Int, twin_at: Int, allow_gains: Bool) {
 
   (gone, twin) = (@tests[at], @tests[twin_at])
   combined = combine_twins(twin, gone, @groups)
-  if gone.pin is some(pin) { fail Refusal.pinned([(gone.number, pin)]) }
-
   var kept = copy @tests
   kept[twin_at] = combined
   _ = kept.remove(at)
 
   // A group that holds the twin still has this input, so it loses no catch, known or not.
-  losers = @groups.filter(group => not combined.belongs_to(group))
-  openings = deletion_guard.openings(@solutions, losers, [copy gone], kept)
-  if not openings.is_empty() { fail Refusal.unguarded(openings) }
+  exposed = @groups.filter(group => not combined.belongs_to(group))
+  deletion_guard.check(self, [copy gone], kept, exposed)
 
-  shortfalls = margins.breaches(@solutions, @groups, @tests, kept)
-  if not shortfalls.is_empty() { fail Refusal.below_margin(shortfalls) }
-
-  // The results of both count on both sides, so that only the change of filing is judged.
+  // The copy's sizes may bring the twin into a group, which can raise the bottom of a range. The
+  // results of both count on both sides, so that only the change of filing is judged.
+  //
+  // The other half of the guard on refiling is about tests that leave a group, and isn't needed.
+  // The twin leaves none, and in each that the copy leaves, either the twin stands in for it or the
+  // guard on deletions has been stricter. So no true score rises, as is proved below.
   var pooled = copy @tests
   pooled[at].results = combined.results
   pooled[twin_at].results = combined.results
