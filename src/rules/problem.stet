@@ -1,4 +1,5 @@
 // One problem's test set, and every way in which it can change.
+part problem/additions, problem/pins, problem/refilings, problem/solutions
 part proofs/conversions, proofs/deletions, proofs/partial_deletions
 
 import json { Json }
@@ -152,96 +153,6 @@ pub fn Problem.rescore(self, solution: Solution, after: Problem) -> Rescored {
   }
 }
 
-// Every change that may take a test out of a group, without deleting it, ends here.
-fn Problem.refile(edit self, take refiled: Problem, allow_gains: Bool) {
-  claim if succeeds { allow_gains or keeps_guard(old self, refiled) }
-  claim succeeds
-    == (allow_gains or (keeps_ranges(old self, refiled) and hides_no_gain(old self, refiled)))
-  claim succeeds or fails :overshoots(_) | :might_overshoot(_)
-  claim identical(self, if succeeds { refiled } else { old self })
-
-  if not allow_gains { refiling_guard.check(self, refiled) }
-  self = refiled
-}
-
-// ## Groups
-
-spec fn are_sound(groups: [Group]) -> Bool {
-  groups.sum(group => group.points) == 100
-    and filing.has_distinct_names(groups)
-    and groups.size <= 20
-    and every group in groups {
-      group.limits.size <= 8
-        and every limit in group.limits { not (limit.max is some(most) and most < limit.min) }
-    }
-}
-
-fn check_groups(groups: [Group]) {
-  claim succeeds == are_sound(groups)
-
-  quotas.check_one(:groups, groups.size)
-  total = groups.sum(group => group.points)
-  if total != 100 { fail Refusal.wrong_total(total) }
-
-  for group in groups {
-    if groups.count(other => other.name == group.name) > 1 {
-      fail Refusal.repeated_group(group.name)
-    }
-
-    quotas.check_one(:limits, group.limits.size)
-    for limit in group.limits {
-      if limit.max is some(most) and most < limit.min {
-        fail Refusal.empty_range(group.name, limit.measure)
-      }
-    }
-  }
-}
-
-// All of the groups are set at once, since points can't move to one without leaving another.
-pub fn Problem.set_groups(edit self, take groups: List<Group>, allow_gains: Bool) {
-  claim if succeeds {
-    @groups == groups and (allow_gains or keeps_guard(old self, self))
-  }
-
-  claim if are_sound(groups) {
-    succeeds or (not allow_gains and fails :overshoots(_) | :might_overshoot(_))
-  } else {
-    fails
-  }
-
-  claim if fails { identical(self, old self) }
-
-  // A test stays out of each group that a coach took it out of, as long as one has that name,
-  // and a withdrawn test stays out of them all. Nothing else changes.
-  claim identical(self, Problem { ..old self, groups: @groups, tests: @tests })
-  claim @tests.size == (old @tests).size
-  claim if succeeds {
-    every at, test in @tests {
-      identical(test, Test { ..(old @tests)[at], kept_out_of: test.kept_out_of })
-        and every name: Name {
-          test.kept_out_of.has(name)
-            == (groups.any(group => group.name == name)
-              and ((old @tests)[at].kept_out_of.has(name)
-                or (old @tests)[at].is_withdrawn(old @groups)))
-        }
-    }
-  }
-
-  check_groups(groups)
-
-  var tests = copy @tests
-  for edit test in tests {
-    if test.is_withdrawn(@groups) {
-      test.kept_out_of = filing.names_of(groups)
-    } else {
-      // A later group that reuses a name shouldn't inherit what was kept out of the earlier one.
-      test.kept_out_of.retain(name => groups.any(group => group.name == name))
-    }
-  }
-
-  @refile(Problem { ..self, groups, tests }, allow_gains)
-}
-
 // ## Tests
 
 spec fn Problem.has_test(self, number: Int) -> Bool {
@@ -259,134 +170,6 @@ spec fn changes_only(number: Int, before: Problem, after: Problem) -> Bool {
 
 pub fn Problem.position_of(self, number: Int) -> Int {
   @tests.find_where(test => test.number == number) else fail Refusal.no_such_test(number)
-}
-
-fn check_sizes(sizes: Sizes) {
-  if sizes.any((measure, _) => measure == bytes_measure) { fail Refusal.declares_bytes }
-}
-
-pub fn Problem.add_test(edit self, name: Name, digest: Str, bytes: Amount, sizes: Sizes) {
-  claim succeeds == (not sizes.has("bytes") and every test in old @tests { test.digest != digest })
-  claim if fails { identical(self, old self) }
-  claim identical(@groups, old @groups) and identical(@solutions, old @solutions)
-  claim if succeeds {
-    identical(@tests, old @tests + [Test { number: old @next_number, name, digest, bytes, sizes }])
-  }
-
-  check_sizes(sizes)
-  if @tests.first_where(test => test.digest == digest) is some(twin) {
-    fail Refusal.identical_to(twin.number)
-  }
-
-  @tests.push(Test { number: @next_number, name, digest, bytes, sizes })
-  @next_number += 1
-}
-
-pub fn Problem.set_sizes(edit self, number: Int, sizes: Sizes, allow_gains: Bool) {
-  claim if succeeds { allow_gains or keeps_guard(old self, self) }
-  claim if (old self).has_test(number) and not sizes.has("bytes") {
-    succeeds or (not allow_gains and fails :overshoots(_) | :might_overshoot(_))
-  } else {
-    fails
-  }
-
-  claim if fails { identical(self, old self) }
-
-  // Only its sizes change, so it stays out of the groups that a coach took it out of.
-  claim changes_only(number, old self, self)
-  claim every at, test in old @tests {
-    if succeeds and test.number == number { identical(@tests[at], Test { ..test, sizes }) }
-  }
-
-  at = @position_of(number)
-  check_sizes(sizes)
-  var tests = copy @tests
-  tests[at].sizes = sizes
-  @refile(Problem { ..self, tests }, allow_gains)
-}
-
-spec fn Problem.can_file(self, number: Int, wanted: Set<Name>) -> Bool {
-  any test in @tests {
-    test.number == number and every name in wanted {
-      any group in @groups { group.name == name and filing.is_within_limits(test, group) }
-    }
-  }
-}
-
-// Puts a test in these groups, and keeps it out of the others whose limits it satisfies. With no
-// groups, it's kept out of all of them.
-pub fn Problem.file_by_hand(edit self, number: Int, wanted: Set<Name>, allow_gains: Bool) {
-  claim if succeeds { allow_gains or keeps_guard(old self, self) }
-  claim if (old self).can_file(number, wanted) {
-    succeeds or (not allow_gains and fails :overshoots(_) | :might_overshoot(_))
-  } else {
-    fails
-  }
-
-  claim if fails { identical(self, old self) }
-
-  // The test ends up in just the groups that were asked for, and nothing else changes.
-  claim changes_only(number, old self, self)
-  claim every at, test in old @tests {
-    if succeeds and test.number == number {
-      identical(@tests[at], Test { ..test, kept_out_of: @tests[at].kept_out_of })
-        and every group in @groups { @tests[at].belongs_to(group) == wanted.has(group.name) }
-    }
-  }
-
-  // Filing it in no group withdraws it.
-  claim every test in @tests {
-    if succeeds and test.number == number { test.is_withdrawn(@groups) == wanted.is_empty() }
-  }
-
-  // Otherwise it isn't kept out of a group that it doesn't fit, so it joins one if it comes to fit.
-  claim every test in @tests {
-    if succeeds and test.number == number {
-      every name in test.kept_out_of {
-        any group in @groups {
-          group.name == name and (wanted.is_empty() or test.fits(group))
-        }
-      }
-    }
-  }
-
-  at = @position_of(number)
-  test = @tests[at]
-  for name in wanted {
-    group = @groups.first_where(group => group.name == name) else fail Refusal.no_such_group(name)
-    if group.limits.first_where(limit => not test.satisfies(limit)) is some(limit) {
-      fail Refusal.outside_limit(name, limit, test.size_of(limit.measure))
-    }
-  }
-
-  var tests = copy @tests
-  tests[at].kept_out_of = @groups
-    .filter(group => wanted.is_empty() or (test.fits(group) and not wanted.has(group.name)))
-    .map(group => copy group.name)
-  @refile(Problem { ..self, tests }, allow_gains)
-}
-
-// Only its pin changes, so its filing and every score stay as they were.
-spec fn changes_only_pin(number: Int, pin: Pin?, before: Problem, after: Problem) -> Bool {
-  changes_only(number, before, after) and every at, test in before.tests {
-    if test.number == number { identical(after.tests[at], Test { ..test, pin }) }
-  }
-}
-
-pub fn Problem.pin(edit self, number: Int, reason: Pin) {
-  claim succeeds == (old self).has_test(number)
-  claim changes_only_pin(number, reason, old self, self)
-
-  at = @position_of(number)
-  @tests[at].pin = reason
-}
-
-pub fn Problem.unpin(edit self, number: Int) {
-  claim succeeds == (old self).has_test(number)
-  claim changes_only_pin(number, none, old self, self)
-
-  at = @position_of(number)
-  @tests[at].pin = none
 }
 
 spec fn could_gain(problem: Problem, gone: Set<Int>) -> Bool {
@@ -662,123 +445,6 @@ fn Problem.fold_into_twin(edit self, at: Int, twin_at: Int, allow_gains: Bool) {
   }
 
   self = folded
-}
-
-// ## Solutions
-
-spec fn Problem.has_solution(self, name: Name) -> Bool {
-  any solution in @solutions { solution.name == name }
-}
-
-fn Problem.solution_position(self, name: Name) -> Int {
-  @solutions.find_where(solution => solution.name == name) else fail Refusal.no_such_solution(name)
-}
-
-// Otherwise a partial solution could be entered as correct, and its tests wouldn't be guarded.
-fn check_solution(solution: Solution) {
-  if solution.kind is :correct and solution.expected != 100 { fail Refusal.correct_but_partial }
-}
-
-pub fn Problem.add_solution(edit self, solution: Solution) {
-  claim succeeds
-    == (not (old self).has_solution(solution.name)
-      and (solution.is_known_wrong() or solution.expected == 100))
-  claim identical(self, Problem { ..old self, solutions: @solutions })
-  claim @solutions == if succeeds { old @solutions + [solution] } else { old @solutions }
-
-  check_solution(solution)
-  if @solutions.any(other => other.name == solution.name) {
-    fail Refusal.repeated_solution(solution.name)
-  }
-
-  @solutions.push(solution)
-}
-
-pub fn Problem.revise_solution(edit self, solution: Solution) {
-  claim succeeds
-    == ((old self).has_solution(solution.name)
-      and (solution.is_known_wrong() or solution.expected == 100))
-  claim identical(self, Problem { ..old self, solutions: @solutions })
-  claim @solutions.size == (old @solutions).size and every at, earlier in old @solutions {
-    @solutions[at] == if succeeds and earlier.name == solution.name { solution } else { earlier }
-  }
-
-  at = @solution_position(solution.name)
-  check_solution(solution)
-  @solutions[at] = solution
-}
-
-// The tests differ in nothing but this solution's results.
-spec fn changes_only_results(solution: Name, before: [Test], after: [Test]) -> Bool {
-  after.size == before.size and every at, test in after {
-    identical(test, Test { ..before[at], results: test.results }) and every other: Name {
-      other == solution or test.results.get(other) == before[at].results.get(other)
-    }
-  }
-}
-
-pub fn Problem.remove_solution(edit self, name: Name) {
-  claim succeeds == (old self).has_solution(name)
-  claim if fails { identical(self, old self) }
-
-  // Its results go with it, and every other solution keeps its guard.
-  claim identical(self, Problem { ..old self, tests: @tests, solutions: @solutions })
-  claim every solution: Solution {
-    @solutions.has(solution) == ((old @solutions).has(solution) and solution.name != name)
-  }
-
-  claim changes_only_results(name, old @tests, @tests)
-  claim if succeeds {
-    every test in @tests { not test.results.has(name) }
-  }
-
-  _ = @solutions.remove(@solution_position(name))
-  for edit test in @tests { test.results.swap_remove(name) }
-}
-
-pub data Run is Json { test: Int, verdict: Verdict }
-
-// A run replaces the solution's earlier result on that test.
-pub fn Problem.record(edit self, name: Name, runs: [Run]) {
-  claim succeeds
-    == ((old self).has_solution(name) and every j, run in runs {
-      (old self).has_test(run.test) and every i in 0..j { runs[i].test != run.test }
-    })
-
-  claim if fails { identical(self, old self) }
-
-  // Each run is recorded on its test, and every other result stays as it was.
-  claim identical(self, Problem { ..old self, tests: @tests })
-  claim changes_only_results(name, old @tests, @tests)
-  claim if succeeds {
-    every at, test in @tests {
-      (every run in runs {
-        if run.test == test.number { test.results.get(name) == run.verdict }
-      })
-        and (runs.any(run => run.test == test.number)
-          or test.results.get(name) == (old @tests)[at].results.get(name))
-    }
-  }
-
-  _ = @solution_position(name)
-  var verdicts = Map<Int, Verdict>()
-  for at, run in runs {
-    invariant every i in 0..at { verdicts.get(runs[i].test) == runs[i].verdict }
-    invariant every number, _ in verdicts {
-      any i in 0..at { runs[i].test == number }
-    }
-
-    invariant every j in 0..at {
-      @has_test(runs[j].test) and every i in 0..j { runs[i].test != runs[j].test }
-    }
-
-    _ = @position_of(run.test)
-    if verdicts.put(run.test, run.verdict) is not none { fail Refusal.repeated_test(run.test) }
-  }
-
-  for edit test in @tests {
-    if verdicts.get(test.number) is some(verdict) { test.results[name] = verdict }
-  }
 }
 
 // ## Merging
