@@ -5,8 +5,8 @@ part problem/pins, problem/refilings, problem/solutions
 part proofs/conversions, proofs/deletions, proofs/partial_deletions
 
 import json { Json }
-import ./filing { Amount, Group, Pin, Sizes, Test, bytes_measure }
 import ./deletion_guard
+import ./filing { Amount, Group, Pin, Sizes, Test, bytes_measure }
 import ./margins
 import ./merging { BothGroups, Review }
 import ./names { Name }
@@ -149,7 +149,8 @@ spec fn keeps_tests(before: Problem, after: Problem) -> Bool {
     and every at, test in before.tests { after.tests[at].number == test.number }
 }
 
-spec fn refiles_nothing(before: Problem, after: Problem) -> Bool {
+// This is `pub` only because check doesn't count its use by the methods in other parts.
+pub spec fn refiles_nothing(before: Problem, after: Problem) -> Bool {
   after.groups == before.groups
     and after.tests.size >= before.tests.size
     and every at, test in before.tests { is_filed_alike(test, after.tests[at]) }
