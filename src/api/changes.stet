@@ -20,6 +20,7 @@ pub fn Mode.right_to_refile(self) -> Right {
   if @allow_gains { :author } else { :any_coach }
 }
 
+// The usual change, which needs nothing from the database but the problem itself.
 pub fn apply(
   edit tx: Tx,
   coach: Coach,
@@ -29,26 +30,25 @@ pub fn apply(
   change: fn(edit Problem) fails Refusal,
 ) -> Report {
   locked = store.lock(edit tx, id)
-  apply_to(edit tx, coach, right, locked, mode, change)
+  access.check_right(coach, right, locked.heading.author_id)
+  (after, _) = make(edit tx, locked, mode, change)
+  views.of_change(locked.problem, after, mode.dry_run)
 }
 
-pub fn apply_to(
+// Returns the changed problem and what `change` returned, and saves the problem unless it's a dry
+// run. Check the caller's right first. The claims in main.stet hold each route to that.
+pub fn make<T>(
   edit tx: Tx,
-  coach: Coach,
-  right: Right,
   locked: Locked,
   mode: Mode,
-  change: fn(edit Problem) fails Refusal,
-) -> Report {
-  access.check_right(coach, right, locked.heading.author_id)
+  change: fn(edit Problem) -> T fails Refusal,
+) -> (Problem, T) {
   var after = copy locked.problem
-  {
-    change(edit after)
-    quotas.check_contents(after.tests, after.solutions)
-  } catch refused {
+  outcome = change(edit after) catch refused { fail refusals.explain(refused) }
+  quotas.check_contents(after.tests, after.solutions) catch refused {
     fail refusals.explain(refused)
   }
 
   if not mode.dry_run { store.save(edit tx, locked, after) }
-  views.of_change(locked.problem, after, mode.dry_run)
+  (after, outcome)
 }

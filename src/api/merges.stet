@@ -32,7 +32,8 @@ data Merge is Json { source: Int, review: Review = Review {} }
 fn merge(coach: Coach, edit tx: Tx, id: Int, mode: Mode, wanted: Merge) -> Report {
   error.check(wanted.source != id, "A problem can't be merged with itself.", code: "same_problem")
   (target, source) = store.lock_both(edit tx, id, wanted.source)
-  report = changes.apply_to(edit tx, coach, :author, target, mode, problem => {
+  access.check_right(coach, :author, target.heading.author_id)
+  (after, _) = changes.make(edit tx, target, mode, problem => {
     problem.merge(source.problem, wanted.review, mode.allow_gains)
   })
 
@@ -42,5 +43,5 @@ fn merge(coach: Coach, edit tx: Tx, id: Int, mode: Mode, wanted: Merge) -> Repor
     store.save_merge(edit tx, coach, source, target, decided)
   }
 
-  report
+  views.of_change(target.problem, after, mode.dry_run)
 }

@@ -95,17 +95,16 @@ fn convert(coach: Coach, edit tx: Tx, id: Int, number: Int, mode: Mode) -> Repor
   // The input is read under the lock, and only once the caller and the number have been checked.
   locked = store.lock(edit tx, id)
   access.check_right(coach, :author, locked.heading.author_id)
-  at = locked.problem.position_of(number) catch refused { fail refusals.explain(refused) }
+  _ = locked.problem.position_of(number) catch refused { fail refusals.explain(refused) }
 
   input = line_ends.to_unix(store.input(edit tx, id, number))
   digest = codec.hex(sha256.sha256(input))
-  report = changes.apply_to(edit tx, coach, :author, locked, mode, problem => {
+  (after, conversion) = changes.make(edit tx, locked, mode, problem => {
     problem.convert(number, digest, input.size, mode.allow_gains)
   })
 
-  is_new = not locked.problem.tests.any(test => test.digest == digest)
-  if is_new and not mode.dry_run { store.save_input(edit tx, id, digest, input) }
-  Report { ..report, run_again: locked.problem.carried_failures(locked.problem.tests[at], digest) }
+  if conversion.is_new_input and not mode.dry_run { store.save_input(edit tx, id, digest, input) }
+  views.of_change(locked.problem, after, mode.dry_run, conversion.run_again)
 }
 
 fn delete_one(coach: Coach, edit tx: Tx, id: Int, number: Int, mode: Mode) -> Report {

@@ -126,7 +126,7 @@ pub data Report is Json {
   warnings: Warnings,
 }
 
-pub fn of_change(before: Problem, after: Problem, dry_run: Bool) -> Report {
+pub fn of_change(before: Problem, after: Problem, dry_run: Bool, run_again: [Name] = []) -> Report {
   (was, now) = (groups_by_test(before), groups_by_test(after))
   Report {
     dry_run,
@@ -136,7 +136,7 @@ pub fn of_change(before: Problem, after: Problem, dry_run: Bool) -> Report {
     rescored: after.solutions
       .map(solution => before.rescore(solution, after))
       .filter(change => change.before != change.after),
-    run_again: [],
+    run_again,
     warnings: warnings_of(after),
   }
 }

@@ -227,7 +227,7 @@ test "so is a converted test's new length" (world: World, n: Small, aim: Small) 
     resized.tests[at].n = n
     expect_guarded(world, resized, aim, real => {
       real = by_length(real)
-      real.convert(at, "converted", n, false)
+      _ = real.convert(at, "converted", n, false)
     })
   }
 }
@@ -379,7 +379,7 @@ fn expect_judged_folding(world: World, reserve: Reserve) {
   }
 
   var refused: refusal.Refusal? = none
-  real.convert(0, "{last}", twin.n, false) catch reason { refused = reason }
+  _ = real.convert(0, "{last}", twin.n, false) catch reason { refused = reason }
   if gone.x.contradicts(twin.x)
       or gone.y.contradicts(twin.y)
       or (gone.m is some(m) and folded.tests[last].m != m) {

@@ -94,7 +94,7 @@ fn act_in_memory(edit target: Problem, source: Problem, action: Action) {
     :convert(number) => {
       test = target.tests[target.position_of(number)]
       input = input_of(test.name, test.bytes).replace("\r", "")
-      target.convert(number, codec.hex(sha256.sha256(input)), input.size, false)
+      _ = target.convert(number, codec.hex(sha256.sha256(input)), input.size, false)
     }
     :merge(keeps_theirs) => target.merge(source, review_for(target, source, keeps_theirs), false)
     :crash => {}

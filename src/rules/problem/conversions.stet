@@ -3,10 +3,24 @@
 // since `copy` is a keyword.
 part of problem
 
+pub data Conversion {
+  is_new_input: Bool,     // No test had the converted input, so it has to be saved.
+  run_again: List<Name>,  // The solutions whose failures now count for an input they didn't run on.
+}
+
 // Gives a test the digest and length that its input has with Unix line ends. If another test has
 // that input already, the two become one.
-pub fn Problem.convert(edit self, number: Int, digest: Str, bytes: Amount, allow_gains: Bool) {
+pub fn Problem.convert(
+  edit self,
+  number: Int,
+  digest: Str,
+  bytes: Amount,
+  allow_gains: Bool,
+) -> Conversion {
   claim if succeeds { (old self).has_test(number) } else { identical(self, old self) }
+  claim if succeeds {
+    result.is_new_input == every test in old @tests { test.digest != digest }
+  }
 
   // No coach's filing of this input is undone, whichever kind of line end it had.
   claim every earlier in old @tests {
@@ -49,25 +63,25 @@ pub fn Problem.convert(edit self, number: Int, digest: Str, bytes: Amount, allow
   }
 
   at = @position_of(number)
-  if @tests[at].digest == digest { return }
+  if @tests[at].digest == digest { return Conversion { is_new_input: false, run_again: [] } }
+
+  caught = caught_by(@tests[at])
   if @tests.find_where(test => test.digest == digest) is some(twin_at) {
-    return @fold_into_twin(at, twin_at, allow_gains)
+    run_again = caught.filter(solution => not @tests[twin_at].results.has(solution))
+    @fold_into_twin(at, twin_at, allow_gains)
+    return Conversion { is_new_input: false, run_again }
   }
 
   var tests = copy @tests
   tests[at].digest = digest
   tests[at].bytes = bytes
   @refile(Problem { ..self, tests }, allow_gains)
+  Conversion { is_new_input: true, run_again: caught }
 }
 
-// The solutions whose failures on `test` would count for this other input once it's converted,
-// though they weren't recorded there. A test with nothing to convert is its own twin, so has none.
-pub fn Problem.carried_failures(self, test: Test, digest: Str) -> List<Name> {
-  twin = @tests.first_where(other => other.digest == digest)
-  test.results.keys()
-    .filter(solution => scoring.is_caught(solution, test))
-    .filter(solution => not (twin is some(found) and found.results.has(solution)))
-    .sorted()
+// The solutions that have a recorded failure on the test, in the order of their names' bytes.
+fn caught_by(test: Test) -> List<Name> {
+  test.results.keys().filter(solution => scoring.is_caught(solution, test)).sorted()
 }
 
 // This merges two tests, deletes one and may refile the other, so it has the guards of all three.
