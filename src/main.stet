@@ -144,7 +144,9 @@ fn main() {
         request => access.sign_in(request, admin_token),
         refusals.respond,
         add_routes,
-        order: strict.StrictWrites {},
+        order: strict.StrictWrites {
+          bodiless: accounts.bodiless_routes + test_cases.bodiless_routes,
+        },
       )
     }
   })

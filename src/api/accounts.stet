@@ -9,10 +9,15 @@ import server/owned
 import server/verbs { Verbs }
 import /src/access { Role }
 
+const token_route = "POST /accounts/:id/token"
+
+// strict.stet refuses a body that's sent to one of these.
+pub const bodiless_routes: List<Text> = [token_route]
+
 pub fn add_routes(edit router: http.Router<Text>) {
   router.query("GET /accounts", list)
   router.change("POST /accounts", add_account)
-  router.change("POST /accounts/:id/token", replace_token)
+  router.change(token_route, replace_token)
 }
 
 type AccountName = Text where 1 <= it.char_count() <= 100

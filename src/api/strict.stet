@@ -4,7 +4,8 @@ import error
 import url
 import server/http
 
-pub data StrictWrites {}
+// No DELETE takes a body. `bodiless` has the other routes that don't, as they were added.
+pub data StrictWrites { bodiless: List<Text> }
 
 pub StrictWrites is http.Order<Text> {
   fn answer(self, edit arrived: http.Arrived<Text>, steps: http.OrderSteps<Text>) -> http.Response {
@@ -12,14 +13,14 @@ pub StrictWrites is http.Order<Text> {
     route = arrived.require_route()
     if route.writes {
       arrived.require_caller()
-      check_write(arrived.request(), arrived.pattern(route))
+      check_write(arrived.request(), arrived.pattern(route), @bodiless)
     }
 
     arrived.run(steps, route)
   }
 }
 
-fn check_write(request: http.Request, pattern: Str) {
+fn check_write(request: http.Request, pattern: Str, bodiless: [Text]) {
   query = url.parse_query(request.target().cut('?').1 else "")
   if pattern.starts_with("/problems/:id") {
     error.check(
@@ -31,8 +32,7 @@ fn check_write(request: http.Request, pattern: Str) {
     error.check(query.is_empty(), "This takes no query, and has no dry run.", code: "unknown_name")
   }
 
-  if request.method == "DELETE"
-      or pattern is "/accounts/:id/token" | "/problems/:id/tests/:number/unix_lines" {
+  if request.method == "DELETE" or bodiless.has("{request.method} {pattern}") {
     error.check(not request.has_body(), "This takes no body.", code: "unread_body")
   }
 }

@@ -14,6 +14,11 @@ import ./changes { Mode }
 import ./refusals
 import ./views { Report, TestView }
 
+const convert_route = "POST /problems/:id/tests/:number/unix_lines"
+
+// strict.stet refuses a body that's sent to one of these.
+pub const bodiless_routes: List<Text> = [convert_route]
+
 pub fn add_routes(edit router: http.Router<Text>) {
   router.query("GET /problems/:id/tests", list)
   router.query("GET /problems/:id/tests/:number/input", download)
@@ -21,7 +26,7 @@ pub fn add_routes(edit router: http.Router<Text>) {
   router.change("PUT /problems/:id/tests/:number/groups", file_by_hand)
   router.change("PUT /problems/:id/tests/:number/pin", pin)
   router.change("DELETE /problems/:id/tests/:number/pin", unpin)
-  router.change("POST /problems/:id/tests/:number/unix_lines", convert)
+  router.change(convert_route, convert)
   router.change("DELETE /problems/:id/tests/:number", delete_one)
   router.change("POST /problems/:id/deletions", delete_many)
 
