@@ -128,7 +128,7 @@ pub spec fn is_numbered(tests: [Test], next_number: Int) -> Bool {
   }
 }
 
-pub spec fn has_no_twins(tests: [Test]) -> Bool {
+pub spec fn has_distinct_inputs(tests: [Test]) -> Bool {
   every i in 0..tests.size {
     every j in 0..tests.size { i == j or tests[i].digest != tests[j].digest }
   }

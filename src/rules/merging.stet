@@ -1,6 +1,7 @@
 // Combines two collections of tests. Ours is the one that's merged into, and theirs is the source.
+// Where two tests have the same input, ours stays, and takes in what theirs knows.
 import json { Json }
-import ./filing { Amount, Group, Test, has_no_twins, is_numbered }
+import ./filing { Amount, Group, Test, has_distinct_inputs, is_numbered }
 import ./names { Name }
 import ./refusal { Refusal }
 import ./scoring { Solution, Verdict, has_no_namesakes }
@@ -23,43 +24,55 @@ pub data VerdictConflict {
 pub data SizeConflict { test: Int, source_test: Int, measure: Name, ours: Amount, theirs: Amount }
 
 // What two identical tests disagree on about this solution, if anything.
-fn verdict_conflict(test: Test, twin: Test, solution: Name) -> Conflict? {
-  (ours, theirs) = (try test.results.get(solution), try twin.results.get(solution))
+fn verdict_conflict(our_test: Test, their_test: Test, solution: Name) -> Conflict? {
+  (ours, theirs) = (try our_test.results.get(solution), try their_test.results.get(solution))
   if ours == theirs { return none }
-  :verdict(VerdictConflict { test: test.number, source_test: twin.number, solution, ours, theirs })
+  :verdict(VerdictConflict {
+    test: our_test.number,
+    source_test: their_test.number,
+    solution,
+    ours,
+    theirs,
+  })
 }
 
-fn size_conflict(test: Test, twin: Test, measure: Name) -> Conflict? {
-  (ours, theirs) = (try test.sizes.get(measure), try twin.sizes.get(measure))
+fn size_conflict(our_test: Test, their_test: Test, measure: Name) -> Conflict? {
+  (ours, theirs) = (try our_test.sizes.get(measure), try their_test.sizes.get(measure))
   if ours == theirs { return none }
-  :size(SizeConflict { test: test.number, source_test: twin.number, measure, ours, theirs })
+  :size(SizeConflict {
+    test: our_test.number,
+    source_test: their_test.number,
+    measure,
+    ours,
+    theirs,
+  })
 }
 
-pub fn conflicts_between(test: Test, twin: Test) -> List<Conflict> {
-  claim every conflict in result { is_between(conflict, test, twin) }
-  claim lists_differences(result, test, twin)
+pub fn conflicts_between(our_test: Test, their_test: Test) -> List<Conflict> {
+  claim every conflict in result { is_between(conflict, our_test, their_test) }
+  claim lists_differences(result, our_test, their_test)
 
-  test.results.keys().filter_map(solution => verdict_conflict(test, twin, solution))
-    + test.sizes.keys().filter_map(measure => size_conflict(test, twin, measure))
+  our_test.results.keys().filter_map(solution => verdict_conflict(our_test, their_test, solution))
+    + our_test.sizes.keys().filter_map(measure => size_conflict(our_test, their_test, measure))
 }
 
 pub fn conflicts(ours: [Test], theirs: [Test]) -> List<Conflict> {
   claim every conflict in result {
-    any test in ours {
-      any twin in theirs {
-        test.digest == twin.digest and is_between(conflict, test, twin)
+    any our_test in ours {
+      any their_test in theirs {
+        our_test.digest == their_test.digest and is_between(conflict, our_test, their_test)
       }
     }
   }
 
-  claim every test in ours {
-    every twin in theirs {
-      if test.digest == twin.digest { lists_differences(result, test, twin) }
+  claim every our_test in ours {
+    every their_test in theirs {
+      if our_test.digest == their_test.digest { lists_differences(result, our_test, their_test) }
     }
   }
 
-  ours.flat_map(test => theirs.flat_map(twin => {
-    if test.digest == twin.digest { conflicts_between(test, twin) } else { [] }
+  ours.flat_map(our_test => theirs.flat_map(their_test => {
+    if our_test.digest == their_test.digest { conflicts_between(our_test, their_test) } else { [] }
   }))
 }
 
@@ -92,39 +105,40 @@ fn check_review(ours: [Test], theirs: [Test], review: Review) {
 
 // ## Combining
 
-// Our test, with whatever only its twin knows, and the twin's values where the review chose those.
-pub fn combine(test: Test, twin: Test, review: Review) -> Test {
-  claim is_combined(result, test, twin, review)
+// Our test, with whatever only theirs knows, and their values where the review chose those.
+pub fn combine(our_test: Test, their_test: Test, review: Review) -> Test {
+  claim is_combined(result, our_test, their_test, review)
 
-  var combined = copy test
-  if test.pin is none { combined.pin = twin.pin }
-  for solution, theirs in twin.results {
+  var combined = copy our_test
+  if our_test.pin is none { combined.pin = their_test.pin }
+  for solution, theirs in their_test.results {
     invariant every name: Name {
       combined.results.get(name)
-        == if not _rest.has(name) and takes_theirs(test, twin, review, name) {
-          twin.results.get(name)
+        == if not _rest.has(name) and takes_theirs(our_test, their_test, review, name) {
+          their_test.results.get(name)
         } else {
-          test.results.get(name)
+          our_test.results.get(name)
         }
     }
 
-    if not test.results.has(solution)
-        or review.prefers_theirs(verdict_conflict(test, twin, solution)) {
+    if not our_test.results.has(solution)
+        or review.prefers_theirs(verdict_conflict(our_test, their_test, solution)) {
       combined.results[solution] = theirs
     }
   }
 
-  for measure, theirs in twin.sizes {
+  for measure, theirs in their_test.sizes {
     invariant every name: Name {
       combined.sizes.get(name)
-        == if not _rest.has(name) and takes_their_size(test, twin, review, name) {
-          twin.sizes.get(name)
+        == if not _rest.has(name) and takes_their_size(our_test, their_test, review, name) {
+          their_test.sizes.get(name)
         } else {
-          test.sizes.get(name)
+          our_test.sizes.get(name)
         }
     }
 
-    if not test.sizes.has(measure) or review.prefers_theirs(size_conflict(test, twin, measure)) {
+    if not our_test.sizes.has(measure)
+        or review.prefers_theirs(size_conflict(our_test, their_test, measure)) {
       combined.sizes[measure] = theirs
     }
   }
@@ -132,19 +146,20 @@ pub fn combine(test: Test, twin: Test, review: Review) -> Test {
   combined
 }
 
-fn with_twin(test: Test, theirs: [Test], review: Review) -> Test {
-  claim is_updated(result, test, theirs, review)
-  claim carries_ours(result, test, theirs, review)
-  claim every twin in theirs {
-    if twin.digest == test.digest
-        and has_no_twins(theirs)
-        and is_pair_reviewed(test, twin, review) {
-      carries_theirs(result, twin, test, review)
+fn updated(our_test: Test, theirs: [Test], review: Review) -> Test {
+  claim is_updated(result, our_test, theirs, review)
+  claim carries_ours(result, our_test, theirs, review)
+  claim every their_test in theirs {
+    if their_test.digest == our_test.digest
+        and has_distinct_inputs(theirs)
+        and is_pair_reviewed(our_test, their_test, review) {
+      carries_theirs(result, their_test, our_test, review)
     }
   }
 
-  twin = theirs.first_where(other => other.digest == test.digest) else return copy test
-  combine(test, twin, review)
+  their_test =
+    theirs.first_where(other => other.digest == our_test.digest) else return copy our_test
+  combine(our_test, their_test, review)
 }
 
 pub data BothGroups { ours: [Group], theirs: [Group] }
@@ -152,15 +167,15 @@ pub data BothGroups { ours: [Group], theirs: [Group] }
 // The tests that only they have. What those were kept out of were the source's groups, which don't
 // come along, but one that was withdrawn is kept out of all of ours.
 fn newcomers(ours: [Test], theirs: [Test], groups: BothGroups, next_number: Int) -> List<Test> {
-  claim every test in theirs {
-    (any other in ours { other.digest == test.digest }) or any added in result {
-      added.digest == test.digest and identical(added.results, test.results)
+  claim every their_test in theirs {
+    (any other in ours { other.digest == their_test.digest }) or any added in result {
+      added.digest == their_test.digest and identical(added.results, their_test.results)
     }
   }
 
   claim are_newcomers(result, ours, theirs, groups)
 
-  unseen = theirs.filter(test => not ours.any(other => other.digest == test.digest))
+  unseen = theirs.filter(their_test => not ours.any(other => other.digest == their_test.digest))
   List.filled_by(unseen.size, at => Test {
     ..copy unseen[at],
     number: next_number + at,
@@ -184,14 +199,17 @@ pub fn merge_tests(
   claim succeeds or fails :needs_review(_)
   claim if succeeds { is_merged(result, ours, theirs, review, groups) }
   claim if succeeds { keeps_ours(result, ours, theirs, review) }
-  claim if succeeds and has_no_twins(theirs) { keeps_theirs(result, ours, theirs, review) }
-  claim if succeeds and has_no_twins(ours) and has_no_twins(theirs) { has_no_twins(result) }
+  claim if succeeds and has_distinct_inputs(theirs) { keeps_theirs(result, ours, theirs, review) }
+  claim if succeeds and has_distinct_inputs(ours) and has_distinct_inputs(theirs) {
+    has_distinct_inputs(result)
+  }
+
   claim if succeeds {
     every at in ours.size..result.size { result[at].number == next_number + at - ours.size }
   }
 
   check_review(ours, theirs, review)
-  ours.map(test => with_twin(test, theirs, review)) + newcomers(ours, theirs, groups, next_number)
+  ours.map(test => updated(test, theirs, review)) + newcomers(ours, theirs, groups, next_number)
 }
 
 pub fn changes_a_size(merged: [Test], ours: [Test]) -> Bool {
@@ -250,148 +268,178 @@ pub fn merge_solutions(ours: [Solution], theirs: [Solution]) -> List<Solution> {
 // ## Terms for claims
 
 spec fn contradiction(
-  test: Test,
-  twin: Test,
+  our_test: Test,
+  their_test: Test,
   solution: Name,
   ours: Verdict,
   theirs: Verdict,
 ) -> Conflict {
-  :verdict(VerdictConflict { test: test.number, source_test: twin.number, solution, ours, theirs })
+  :verdict(VerdictConflict {
+    test: our_test.number,
+    source_test: their_test.number,
+    solution,
+    ours,
+    theirs,
+  })
 }
 
-spec fn mismatch(test: Test, twin: Test, measure: Name, ours: Amount, theirs: Amount) -> Conflict {
-  :size(SizeConflict { test: test.number, source_test: twin.number, measure, ours, theirs })
+spec fn mismatch(
+  our_test: Test,
+  their_test: Test,
+  measure: Name,
+  ours: Amount,
+  theirs: Amount,
+) -> Conflict {
+  :size(SizeConflict {
+    test: our_test.number,
+    source_test: their_test.number,
+    measure,
+    ours,
+    theirs,
+  })
 }
 
 // The two tests really do differ as the conflict says.
-spec fn is_between(conflict: Conflict, test: Test, twin: Test) -> Bool {
+spec fn is_between(conflict: Conflict, our_test: Test, their_test: Test) -> Bool {
   match conflict {
-    :verdict(about) => test.results.get(about.solution) == about.ours
-      and twin.results.get(about.solution) == about.theirs
+    :verdict(about) => our_test.results.get(about.solution) == about.ours
+      and their_test.results.get(about.solution) == about.theirs
       and about.ours != about.theirs
-      and about.test == test.number
-      and about.source_test == twin.number
-    :size(about) => test.sizes.get(about.measure) == about.ours
-      and twin.sizes.get(about.measure) == about.theirs
+      and about.test == our_test.number
+      and about.source_test == their_test.number
+    :size(about) => our_test.sizes.get(about.measure) == about.ours
+      and their_test.sizes.get(about.measure) == about.theirs
       and about.ours != about.theirs
-      and about.test == test.number
-      and about.source_test == twin.number
+      and about.test == our_test.number
+      and about.source_test == their_test.number
   }
 }
 
-spec fn lists_differences(found: [Conflict], test: Test, twin: Test) -> Bool {
-  (every solution, ours in test.results {
-    if twin.results.get(solution) is some(theirs) and ours != theirs {
-      found.has(contradiction(test, twin, solution, ours, theirs))
+spec fn lists_differences(found: [Conflict], our_test: Test, their_test: Test) -> Bool {
+  (every solution, ours in our_test.results {
+    if their_test.results.get(solution) is some(theirs) and ours != theirs {
+      found.has(contradiction(our_test, their_test, solution, ours, theirs))
     }
   })
-    and (every measure, ours in test.sizes {
-      if twin.sizes.get(measure) is some(theirs) and ours != theirs {
-        found.has(mismatch(test, twin, measure, ours, theirs))
+    and (every measure, ours in our_test.sizes {
+      if their_test.sizes.get(measure) is some(theirs) and ours != theirs {
+        found.has(mismatch(our_test, their_test, measure, ours, theirs))
       }
     })
 }
 
 // The review picks exactly one side wherever these two tests differ, in a result or in a size.
-spec fn is_pair_reviewed(test: Test, twin: Test, review: Review) -> Bool {
-  (every solution, ours in test.results {
-    if twin.results.get(solution) is some(theirs) and ours != theirs {
-      review.keep_ours.has(contradiction(test, twin, solution, ours, theirs))
-        != review.keep_theirs.has(contradiction(test, twin, solution, ours, theirs))
+spec fn is_pair_reviewed(our_test: Test, their_test: Test, review: Review) -> Bool {
+  (every solution, ours in our_test.results {
+    if their_test.results.get(solution) is some(theirs) and ours != theirs {
+      review.keep_ours.has(contradiction(our_test, their_test, solution, ours, theirs))
+        != review.keep_theirs.has(contradiction(our_test, their_test, solution, ours, theirs))
     }
   })
-    and (every measure, ours in test.sizes {
-      if twin.sizes.get(measure) is some(theirs) and ours != theirs {
-        review.keep_ours.has(mismatch(test, twin, measure, ours, theirs))
-          != review.keep_theirs.has(mismatch(test, twin, measure, ours, theirs))
+    and (every measure, ours in our_test.sizes {
+      if their_test.sizes.get(measure) is some(theirs) and ours != theirs {
+        review.keep_ours.has(mismatch(our_test, their_test, measure, ours, theirs))
+          != review.keep_theirs.has(mismatch(our_test, their_test, measure, ours, theirs))
       }
     })
 }
 
 pub spec fn is_reviewed(ours: [Test], theirs: [Test], review: Review) -> Bool {
-  every test in ours {
-    every twin in theirs {
-      if test.digest == twin.digest { is_pair_reviewed(test, twin, review) }
+  every our_test in ours {
+    every their_test in theirs {
+      if our_test.digest == their_test.digest { is_pair_reviewed(our_test, their_test, review) }
     }
   }
 }
 
-spec fn takes_theirs(test: Test, twin: Test, review: Review, solution: Name) -> Bool {
-  theirs = twin.results.get(solution) else return false
-  ours = test.results.get(solution) else return true
-  ours != theirs and review.keep_theirs.has(contradiction(test, twin, solution, ours, theirs))
+spec fn takes_theirs(our_test: Test, their_test: Test, review: Review, solution: Name) -> Bool {
+  theirs = their_test.results.get(solution) else return false
+  ours = our_test.results.get(solution) else return true
+  ours != theirs
+    and review.keep_theirs.has(contradiction(our_test, their_test, solution, ours, theirs))
 }
 
-spec fn takes_their_size(test: Test, twin: Test, review: Review, measure: Name) -> Bool {
-  theirs = twin.sizes.get(measure) else return false
-  ours = test.sizes.get(measure) else return true
-  ours != theirs and review.keep_theirs.has(mismatch(test, twin, measure, ours, theirs))
+spec fn takes_their_size(our_test: Test, their_test: Test, review: Review, measure: Name) -> Bool {
+  theirs = their_test.sizes.get(measure) else return false
+  ours = our_test.sizes.get(measure) else return true
+  ours != theirs and review.keep_theirs.has(mismatch(our_test, their_test, measure, ours, theirs))
 }
 
 pub spec fn takes_a_disputed_size(ours: [Test], theirs: [Test], review: Review) -> Bool {
-  any test in ours {
-    any twin in theirs {
-      test.digest == twin.digest
-        and any measure, _ in test.sizes { takes_their_size(test, twin, review, measure) }
+  any our_test in ours {
+    any their_test in theirs {
+      our_test.digest == their_test.digest and any measure, _ in our_test.sizes {
+        takes_their_size(our_test, their_test, review, measure)
+      }
     }
   }
 }
 
 // Each result and size is ours, unless we have none or the review chose theirs. The pin is ours,
 // unless we have none. The rest is ours.
-spec fn is_combined(merged: Test, test: Test, twin: Test, review: Review) -> Bool {
-  identical(merged, Test { ..test, sizes: merged.sizes, results: merged.results, pin: merged.pin })
-    and merged.pin == (if test.pin is none { twin.pin } else { test.pin })
+spec fn is_combined(merged: Test, our_test: Test, their_test: Test, review: Review) -> Bool {
+  identical(merged, Test {
+    ..our_test,
+    sizes: merged.sizes,
+    results: merged.results,
+    pin: merged.pin,
+  })
+    and merged.pin == (if our_test.pin is none { their_test.pin } else { our_test.pin })
     and (every solution: Name {
       merged.results.get(solution)
-        == if takes_theirs(test, twin, review, solution) {
-          twin.results.get(solution)
+        == if takes_theirs(our_test, their_test, review, solution) {
+          their_test.results.get(solution)
         } else {
-          test.results.get(solution)
+          our_test.results.get(solution)
         }
     })
     and (every measure: Name {
       merged.sizes.get(measure)
-        == if takes_their_size(test, twin, review, measure) {
-          twin.sizes.get(measure)
+        == if takes_their_size(our_test, their_test, review, measure) {
+          their_test.sizes.get(measure)
         } else {
-          test.sizes.get(measure)
+          our_test.sizes.get(measure)
         }
     })
 }
 
-// Our test is combined with its twin, or left as it is if it has none.
-spec fn is_updated(merged: Test, test: Test, theirs: [Test], review: Review) -> Bool {
-  if theirs.any(twin => twin.digest == test.digest) {
-    any twin in theirs {
-      twin.digest == test.digest and is_combined(merged, test, twin, review)
+// Our test is combined with the one of theirs that has its input, or left as it is if none has.
+spec fn is_updated(merged: Test, our_test: Test, theirs: [Test], review: Review) -> Bool {
+  if theirs.any(their_test => their_test.digest == our_test.digest) {
+    any their_test in theirs {
+      their_test.digest == our_test.digest and is_combined(merged, our_test, their_test, review)
     }
   } else {
-    identical(merged, test)
+    identical(merged, our_test)
   }
 }
 
 // But for its number, it's their test. Unless it was withdrawn, it's free to join each of our
 // groups that it fits.
-spec fn is_brought_over(added: Test, test: Test, groups: BothGroups) -> Bool {
-  (if test.is_withdrawn(groups.theirs) {
+spec fn is_brought_over(added: Test, their_test: Test, groups: BothGroups) -> Bool {
+  (if their_test.is_withdrawn(groups.theirs) {
     added.is_withdrawn(groups.ours)
   } else {
     added.kept_out_of.is_empty()
-  }) and identical(added, Test { ..test, number: added.number, kept_out_of: added.kept_out_of })
+  })
+    and identical(added, Test {
+      ..their_test,
+      number: added.number,
+      kept_out_of: added.kept_out_of,
+    })
 }
 
 // These are all of the tests that only they have, and no others.
 spec fn are_newcomers(arrivals: [Test], ours: [Test], theirs: [Test], groups: BothGroups) -> Bool {
   (every added in arrivals {
-    any test in theirs { is_brought_over(added, test, groups) }
+    any their_test in theirs { is_brought_over(added, their_test, groups) }
   })
     and (every added in arrivals {
       every other in ours { other.digest != added.digest }
     })
-    and (every test in theirs {
-      (any other in ours { other.digest == test.digest })
-        or any added in arrivals { is_brought_over(added, test, groups) }
+    and (every their_test in theirs {
+      (any other in ours { other.digest == their_test.digest })
+        or any added in arrivals { is_brought_over(added, their_test, groups) }
     })
 }
 
@@ -421,25 +469,25 @@ pub spec fn has_our_sizes(tests: [Test], merged: [Test], ours: [Test]) -> Bool {
   }
 }
 
-// `merged` is our `test`, with each of its results that the review didn't decide against.
-spec fn carries_ours(merged: Test, test: Test, their_tests: [Test], review: Review) -> Bool {
-  merged.number == test.number
-    and merged.digest == test.digest
-    and every solution, ours in test.results {
-      merged.results.get(solution) == ours or any twin in their_tests {
-        twin.digest == test.digest
-          and twin.results.get(solution) is some(theirs)
-          and review.keep_theirs.has(contradiction(test, twin, solution, ours, theirs))
+// `merged` is our test, with each of its results that the review didn't decide against.
+spec fn carries_ours(merged: Test, our_test: Test, their_tests: [Test], review: Review) -> Bool {
+  merged.number == our_test.number
+    and merged.digest == our_test.digest
+    and every solution, ours in our_test.results {
+      merged.results.get(solution) == ours or any their_test in their_tests {
+        their_test.digest == our_test.digest
+          and their_test.results.get(solution) is some(theirs)
+          and review.keep_theirs.has(contradiction(our_test, their_test, solution, ours, theirs))
       }
     }
 }
 
-// `merged` has each result of `twin`, unless the review preferred that of our `test`.
-spec fn carries_theirs(merged: Test, twin: Test, test: Test, review: Review) -> Bool {
-  merged.digest == twin.digest and every solution, theirs in twin.results {
+// `merged` has each result of their test, unless the review preferred ours.
+spec fn carries_theirs(merged: Test, their_test: Test, our_test: Test, review: Review) -> Bool {
+  merged.digest == their_test.digest and every solution, theirs in their_test.results {
     merged.results.get(solution) == theirs
-      or (test.results.get(solution) is some(ours)
-        and review.keep_ours.has(contradiction(test, twin, solution, ours, theirs)))
+      or (our_test.results.get(solution) is some(ours)
+        and review.keep_ours.has(contradiction(our_test, their_test, solution, ours, theirs)))
   }
 }
 
@@ -449,10 +497,10 @@ pub spec fn keeps_ours(merged: [Test], ours: [Test], theirs: [Test], review: Rev
 }
 
 pub spec fn keeps_theirs(merged: [Test], ours: [Test], theirs: [Test], review: Review) -> Bool {
-  merged.size >= ours.size and every twin in theirs {
-    (any at in 0..ours.size { carries_theirs(merged[at], twin, ours[at], review) })
+  merged.size >= ours.size and every their_test in theirs {
+    (any at in 0..ours.size { carries_theirs(merged[at], their_test, ours[at], review) })
       or any added in merged {
-        added.digest == twin.digest and identical(added.results, twin.results)
+        added.digest == their_test.digest and identical(added.results, their_test.results)
       }
   }
 }

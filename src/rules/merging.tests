@@ -1,8 +1,8 @@
 import ./samples { run_by, sized, small_and_full }
 
 // The same input as `test`, as another problem might have it.
-fn twin_of(test: Test) -> Test {
-  Test { number: 8, name: "twin", digest: test.digest, bytes: 10 }
+fn same_input_as(test: Test) -> Test {
+  Test { number: 8, name: "theirs", digest: test.digest, bytes: 10 }
 }
 
 // Both problems have the groups small and full.
@@ -13,11 +13,11 @@ fn merged_from(ours: [Test], theirs: [Test], review: Review, next_number: Int) -
 
 test "identical tests become one, which knows what either did" {
   ours = run_by("x", sized(1, 5), :accepted)
-  var twin = run_by("y", run_by("x", twin_of(ours), :accepted), :time_limit)
-  twin.sizes["m"] = 3
+  var their_test = run_by("y", run_by("x", same_input_as(ours), :accepted), :time_limit)
+  their_test.sizes["m"] = 3
   other = Test { ..sized(9, 7), kept_out_of: ["small"] }
 
-  merged = merged_from([copy ours], [other, twin], Review {}, 4)
+  merged = merged_from([copy ours], [other, their_test], Review {}, 4)
   expect merged.map(test => test.number) == [1, 4]
   expect merged[0].results == Map.of_pairs([("x", Verdict.accepted), ("y", :time_limit)])
   expect merged[0].sizes == Map.of_pairs([("n", 5), ("m", 3)])
@@ -29,7 +29,7 @@ test "any two different verdicts need a review, which picks one" {
   if first == second { return }
 
   ours = [run_by("x", sized(1, 5), first)]
-  theirs = [run_by("x", twin_of(ours[0]), second)]
+  theirs = [run_by("x", same_input_as(ours[0]), second)]
   found = Set.of(conflicts(ours, theirs))
   expect merged_from(ours, theirs, Review {}, 2) fails :needs_review([_])
   undecided = Review { keep_ours: found, keep_theirs: found }

@@ -25,7 +25,7 @@ pub type Problem {
   claim filing.has_distinct_names(@groups)
   claim scoring.has_no_namesakes(@solutions)
   claim filing.is_numbered(@tests, @next_number)
-  claim filing.has_no_twins(@tests)
+  claim filing.has_distinct_inputs(@tests)
 
   // No number is used twice, so an old one can't hit a new test.
   claim every pub method { reuses_no_number(old self, self) }

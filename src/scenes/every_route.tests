@@ -181,7 +181,7 @@ test "a change to one problem leaves another alone, though its numbers and names
   request = each(coach_writes() + author_writes())
   with_server(() => {
     (ann, _) = set_up_writes()
-    expect merge(ann, add_problem(ann, "Twin"), "/problems/1").json_at("added") == "[1,2,3,4]"
+    expect merge(ann, add_problem(ann, "Other"), "/problems/1").json_at("added") == "[1,2,3,4]"
     before = rows_of_other_problems()
     expect request.send(ann).status() < 300
     expect rows_of_other_problems() == before

@@ -10,8 +10,8 @@ pub fn Problem.add_test(edit self, name: Name, digest: Str, bytes: Amount, sizes
   }
 
   check_sizes(sizes)
-  if @tests.first_where(test => test.digest == digest) is some(twin) {
-    fail Refusal.identical_to(twin.number)
+  if @tests.first_where(test => test.digest == digest) is some(existing) {
+    fail Refusal.identical_to(existing.number)
   }
 
   @tests.push(Test { number: @next_number, name, digest, bytes, sizes })

@@ -99,7 +99,7 @@ fn Problem.fold_into_twin(edit self, at: Int, twin_at: Int, allow_gains: Bool) {
   }
 
   (gone, twin) = (@tests[at], @tests[twin_at])
-  combined = combine_twins(twin, gone, @groups)
+  combined = absorb_copy(twin, gone, @groups)
   var kept = copy @tests
   kept[twin_at] = combined
   _ = kept.remove(at)
@@ -137,8 +137,9 @@ fn Problem.fold_into_twin(edit self, at: Int, twin_at: Int, allow_gains: Bool) {
   self = folded
 }
 
-// The twin, with all that's known about its copy, unless the two disagree in that.
-fn combine_twins(twin: Test, gone: Test, groups: [Group]) -> Test {
+// The twin, with all that's known about its copy, unless the two disagree in that. As in a merge,
+// "ours" is the test that stays, so that's the twin, and "theirs" is the copy.
+fn absorb_copy(twin: Test, gone: Test, groups: [Group]) -> Test {
   claim if succeeds and gone.pin is none { stands_for_both(result, twin, gone, groups) }
 
   conflicts = merging.conflicts_between(twin, gone)

@@ -28,9 +28,9 @@ pub fn Problem.merge(edit self, source: Problem, review: Review, allow_gains: Bo
 
   // A test that it adds is withdrawn exactly if it was in the source.
   claim every at in (old @tests).size..@tests.size {
-    every twin in source.tests {
-      if twin.digest == @tests[at].digest {
-        @tests[at].is_withdrawn(@groups) == twin.is_withdrawn(source.groups)
+    every their_test in source.tests {
+      if their_test.digest == @tests[at].digest {
+        @tests[at].is_withdrawn(@groups) == their_test.is_withdrawn(source.groups)
       }
     }
   }
@@ -63,8 +63,9 @@ pub fn Problem.merge(edit self, source: Problem, review: Review, allow_gains: Bo
   }
 
   claim if succeeds {
-    every twin in source.tests {
-      twin.pin is none or any test in @tests { test.digest == twin.digest and test.pin is not none }
+    every their_test in source.tests {
+      their_test.pin is none
+        or any test in @tests { test.digest == their_test.digest and test.pin is not none }
     }
   }
 
