@@ -73,7 +73,7 @@ pub fn explain(refused: Refusal) -> error.Error {
       reasons: pins.map(((number, pin)) => "Test {number} is pinned: \"{pin}\""),
       tests: pins.map(((number, _)) => number),
     }.with_status(409)
-    :unguarded(openings) => Explanation {
+    :deletion_opens_groups(openings) => Explanation {
       error: "Nothing was deleted, because a known wrong solution could gain points.",
       code: "wrong_solution_gains",
       reasons: openings.map(describe_opening),
@@ -88,13 +88,13 @@ pub fn explain(refused: Refusal) -> error.Error {
     :no_such_group(name) => refuse(404, "no_such_group", "The problem has no group named {name}.")
     :outside_limit(group, limit, size) =>
       refuse(409, "outside_limit", describe_limit(group, limit, size))
-    :overshoots(gains) => Explanation {
+    :refiling_overshoots(gains) => Explanation {
       error: nothing_refiled,
       code: "wrong_solution_gains",
       reasons: gains.map(describe_gain),
       gains,
     }.with_status(409)
-    :might_overshoot(hidden) => Explanation {
+    :refiling_might_overshoot(hidden) => Explanation {
       error: nothing_refiled,
       code: "wrong_solution_gains",
       reasons: hidden.map(describe_hidden_gain),

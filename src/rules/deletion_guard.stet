@@ -15,7 +15,7 @@ pub fn check(before: Problem, deleted: [Test], kept: [Test], exposed: [Group]) {
   if not pins.is_empty() { fail Refusal.pinned(pins) }
 
   opened = openings(before.solutions, exposed, deleted, kept)
-  if not opened.is_empty() { fail Refusal.unguarded(opened) }
+  if not opened.is_empty() { fail Refusal.deletion_opens_groups(opened) }
 
   shortfalls = margins.breaches(before.solutions, before.groups, before.tests, kept)
   if not shortfalls.is_empty() { fail Refusal.below_margin(shortfalls) }

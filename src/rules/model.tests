@@ -156,9 +156,10 @@ fn expect_guarded(
     expect real.score("x") == refiled.range(0)
   } catch refusal.Refusal(refused) {
     if risers.is_empty() {
-      expect might_rise and refused is :might_overshoot(_)
+      expect might_rise and refused is :refiling_might_overshoot(_)
     } else {
-      expect refused is :overshoots(gains) and gains.map(gain => copy gain.solution) == risers
+      expect refused is :refiling_overshoots(gains)
+        and gains.map(gain => copy gain.solution) == risers
     }
   }
 }
@@ -330,7 +331,7 @@ fn expect_judged_deletion(world: World, reserve: Reserve) {
   if not pinned.is_empty() {
     expect refusal_of(real, numbers) == :pinned(pinned.map(at => (at, "pin {at}")))
   } else if world.could_gain(0) or (world.is_y_wrong and world.could_gain(1)) {
-    expect real.delete_tests(numbers) fails :unguarded(_)
+    expect real.delete_tests(numbers) fails :deletion_opens_groups(_)
   } else if not reserve.breaches(world, numbers).is_empty() {
     expect refusal_of(real, numbers) == :below_margin(reserve.breaches(world, numbers))
   } else {
@@ -389,7 +390,7 @@ fn expect_judged_folding(world: World, reserve: Reserve) {
   } else if reserve.pins[0] {
     expect refused == :pinned([(0, "pin 0")])
   } else if loses_a_catch {
-    expect refused is some(:unguarded(_))
+    expect refused is some(:deletion_opens_groups(_))
   } else if not breaches.is_empty() {
     expect refused == :below_margin(breaches)
   } else {

@@ -5,7 +5,7 @@ const greedy = Solution { name: "greedy", kind: :wrong, expected: 0 }
 test "a test that's the only catch in a small group stays, though another catches in the full one" {
   tests = [sized(1, 5), sized(2, 50)].map(test => run_by("greedy", test, :wrong_answer))
   var problem = Problem.restore(small_and_full(), copy tests, [greedy], 3)
-  expect problem.delete_tests(Set.of([1])) fails :unguarded([
+  expect problem.delete_tests(Set.of([1])) fails :deletion_opens_groups([
     deletion_guard.Opening { points: 30, .. },
   ])
   problem.delete_tests(Set.of([2]))
@@ -14,7 +14,7 @@ test "a test that's the only catch in a small group stays, though another catche
 test "a refused deletion names, for each group, only the tests that are in it" {
   caught = [sized(1, 5), sized(2, 50)].map(test => run_by("greedy", test, :wrong_answer))
   var problem = Problem.restore(small_and_full(), caught + [sized(3, 6), sized(4, 60)], [greedy], 5)
-  expect problem.delete_tests(Set.of([1, 2, 3, 4])) fails :unguarded([
+  expect problem.delete_tests(Set.of([1, 2, 3, 4])) fails :deletion_opens_groups([
     deletion_guard.Opening { group: "small", caught_by: [1], not_run_on: [3], .. },
     deletion_guard.Opening { group: "full", caught_by: [1, 2], not_run_on: [3, 4], .. },
   ])

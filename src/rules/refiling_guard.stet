@@ -13,11 +13,11 @@ import ./scoring { Rescored, Score, Solution, is_possible, judged, passes }
 pub fn check(before: Problem, after: Problem) {
   claim if succeeds { keeps_guard(before, after) }
   claim succeeds == (keeps_ranges(before, after) and hides_no_gain(before, after))
-  claim succeeds or fails :overshoots(_) | :might_overshoot(_)
+  claim succeeds or fails :refiling_overshoots(_) | :refiling_might_overshoot(_)
 
   check_ranges(before, after)
   hidden = hidden_gains(before, after)
-  if not hidden.is_empty() { fail Refusal.might_overshoot(hidden) }
+  if not hidden.is_empty() { fail Refusal.refiling_might_overshoot(hidden) }
 
   prove every solution in before.solutions {
     every failed: List<Int> {
@@ -51,7 +51,7 @@ fn overshoots(expected: Int, before: Score, after: Score) -> Bool {
 
 pub fn check_ranges(before: Problem, after: Problem) {
   claim succeeds == keeps_ranges(before, after)
-  claim succeeds or fails :overshoots(_)
+  claim succeeds or fails :refiling_overshoots(_)
 
   gains = before.solutions.filter_map(solution => {
     change = before.rescore(solution, after)
@@ -59,7 +59,7 @@ pub fn check_ranges(before: Problem, after: Problem) {
     if solution.is_known_wrong() and is_gain { change } else { none }
   })
 
-  if not gains.is_empty() { fail Refusal.overshoots(gains) }
+  if not gains.is_empty() { fail Refusal.refiling_overshoots(gains) }
 }
 
 // ## Gains that a missing result could hide

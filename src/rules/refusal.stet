@@ -1,5 +1,5 @@
-import ./filing { Amount, Limit, Pin }
 import ./deletion_guard { Opening }
+import ./filing { Amount, Limit, Pin }
 import ./margins { Shortfall }
 import ./merging { Conflict }
 import ./names { Name }
@@ -20,14 +20,22 @@ pub type Refusal =
   | no_such_solution(Name)
   | repeated_solution(Name)
   | correct_but_partial
-  | pinned(List<(Int, Pin)>)
-  | unguarded(List<Opening>)
-  | below_margin(List<Shortfall>)
   | no_such_group(Name)
   | outside_limit(group: Name, limit: Limit, size: Amount?)
-  | overshoots(List<Rescored>)
-  | might_overshoot(List<HiddenGain>)
+
+  // From the guard on deletions.
+  | pinned(List<(Int, Pin)>)
+  | deletion_opens_groups(List<Opening>)
+  | below_margin(List<Shortfall>)
+
+  // From the guard on refiling, which the author can overrule.
+  | refiling_overshoots(List<Rescored>)
+  | refiling_might_overshoot(List<HiddenGain>)
+
+  // From a merge.
   | needs_review(List<Conflict>)
   | disputed_solution(Name)
+
+  // From converting a copy that has a twin.
   | twin_disagrees(List<Conflict>)
   | filed_differently(test: Int, twin: Int, groups: List<Name>)

@@ -47,7 +47,7 @@ pub fn Problem.convert(
           if test.number == number { identical(@tests[at], Test { ..test, digest, bytes }) }
         }
     } else {
-      not allow_gains and fails :overshoots(_) | :might_overshoot(_)
+      not allow_gains and fails :refiling_overshoots(_) | :refiling_might_overshoot(_)
     }
   }
 

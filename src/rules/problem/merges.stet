@@ -8,7 +8,7 @@ pub fn Problem.merge(edit self, source: Problem, review: Review, allow_gains: Bo
     succeeds
       or (not allow_gains
         and merging.takes_a_disputed_size(old @tests, source.tests, review)
-        and fails :overshoots(_) | :might_overshoot(_))
+        and fails :refiling_overshoots(_) | :refiling_might_overshoot(_))
   } else {
     fails :needs_review(_) | :disputed_solution(_)
   }
@@ -125,7 +125,7 @@ fn check_sizes_taken(merged: Problem, ours: [Test], allow_gains: Bool) {
   claim succeeds
     or (not allow_gains
       and merging.changes_a_size(merged.tests, ours)
-      and fails :overshoots(_) | :might_overshoot(_))
+      and fails :refiling_overshoots(_) | :refiling_might_overshoot(_))
 
   if not merging.changes_a_size(merged.tests, ours) { return }
 

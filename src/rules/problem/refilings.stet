@@ -7,7 +7,7 @@ fn Problem.refile(edit self, take refiled: Problem, allow_gains: Bool) {
   claim if succeeds { allow_gains or keeps_guard(old self, refiled) }
   claim succeeds
     == (allow_gains or (keeps_ranges(old self, refiled) and hides_no_gain(old self, refiled)))
-  claim succeeds or fails :overshoots(_) | :might_overshoot(_)
+  claim succeeds or fails :refiling_overshoots(_) | :refiling_might_overshoot(_)
   claim identical(self, if succeeds { refiled } else { old self })
 
   if not allow_gains { refiling_guard.check(self, refiled) }
@@ -21,7 +21,7 @@ pub fn Problem.set_groups(edit self, take groups: List<Group>, allow_gains: Bool
   }
 
   claim if are_sound(groups) {
-    succeeds or (not allow_gains and fails :overshoots(_) | :might_overshoot(_))
+    succeeds or (not allow_gains and fails :refiling_overshoots(_) | :refiling_might_overshoot(_))
   } else {
     fails
   }
@@ -83,7 +83,7 @@ fn check_groups(groups: [Group]) {
 pub fn Problem.set_sizes(edit self, number: Int, sizes: Sizes, allow_gains: Bool) {
   claim if succeeds { allow_gains or keeps_guard(old self, self) }
   claim if (old self).has_test(number) and not sizes.has("bytes") {
-    succeeds or (not allow_gains and fails :overshoots(_) | :might_overshoot(_))
+    succeeds or (not allow_gains and fails :refiling_overshoots(_) | :refiling_might_overshoot(_))
   } else {
     fails
   }
@@ -108,7 +108,7 @@ pub fn Problem.set_sizes(edit self, number: Int, sizes: Sizes, allow_gains: Bool
 pub fn Problem.file_by_hand(edit self, number: Int, wanted: Set<Name>, allow_gains: Bool) {
   claim if succeeds { allow_gains or keeps_guard(old self, self) }
   claim if (old self).can_file(number, wanted) {
-    succeeds or (not allow_gains and fails :overshoots(_) | :might_overshoot(_))
+    succeeds or (not allow_gains and fails :refiling_overshoots(_) | :refiling_might_overshoot(_))
   } else {
     fails
   }
