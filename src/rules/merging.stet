@@ -148,14 +148,6 @@ pub fn combine(our_test: Test, their_test: Test, review: Review) -> Test {
 
 fn updated(our_test: Test, theirs: [Test], review: Review) -> Test {
   claim is_updated(result, our_test, theirs, review)
-  claim carries_ours(result, our_test, theirs, review)
-  claim every their_test in theirs {
-    if their_test.digest == our_test.digest
-        and has_distinct_inputs(theirs)
-        and is_pair_reviewed(our_test, their_test, review) {
-      carries_theirs(result, their_test, our_test, review)
-    }
-  }
 
   their_test =
     theirs.first_where(other => other.digest == our_test.digest) else return copy our_test
@@ -167,12 +159,6 @@ pub data BothGroups { ours: [Group], theirs: [Group] }
 // The tests that only they have. What those were kept out of were the source's groups, which don't
 // come along, but one that was withdrawn is kept out of all of ours.
 fn newcomers(ours: [Test], theirs: [Test], groups: BothGroups, next_number: Int) -> List<Test> {
-  claim every their_test in theirs {
-    (any other in ours { other.digest == their_test.digest }) or any added in result {
-      added.digest == their_test.digest and identical(added.results, their_test.results)
-    }
-  }
-
   claim are_newcomers(result, ours, theirs, groups)
 
   unseen = theirs.filter(their_test => not ours.any(other => other.digest == their_test.digest))
@@ -198,8 +184,6 @@ pub fn merge_tests(
   claim succeeds == is_reviewed(ours, theirs, review)
   claim succeeds or fails :needs_review(_)
   claim if succeeds { is_merged(result, ours, theirs, review, groups) }
-  claim if succeeds { keeps_ours(result, ours, theirs, review) }
-  claim if succeeds and has_distinct_inputs(theirs) { keeps_theirs(result, ours, theirs, review) }
   claim if succeeds and has_distinct_inputs(ours) and has_distinct_inputs(theirs) {
     has_distinct_inputs(result)
   }
@@ -246,7 +230,6 @@ fn with_sizes_of(test: Test, merged: Test) -> Test {
 pub fn merge_solutions(ours: [Solution], theirs: [Solution]) -> List<Solution> {
   claim if has_no_namesakes(ours) { succeeds == agree_on_kinds(ours, theirs) }
   claim if succeeds { has_solutions_of_both(result, ours, theirs) }
-  claim if succeeds { keeps_wrong(result, ours) and keeps_wrong(result, theirs) }
   claim if succeeds and has_no_namesakes(ours) and has_no_namesakes(theirs) {
     has_no_namesakes(result)
   }
@@ -265,7 +248,7 @@ pub fn merge_solutions(ours: [Solution], theirs: [Solution]) -> List<Solution> {
   merged
 }
 
-// ## Terms for claims
+// ## Terms for claims about when a merge is made, and what it makes
 
 spec fn contradiction(
   our_test: Test,
@@ -469,6 +452,31 @@ pub spec fn has_our_sizes(tests: [Test], merged: [Test], ours: [Test]) -> Bool {
   }
 }
 
+pub spec fn agree_on_kinds(ours: [Solution], theirs: [Solution]) -> Bool {
+  every solution in theirs {
+    every other in ours {
+      other.name != solution.name or other.is_known_wrong() == solution.is_known_wrong()
+    }
+  }
+}
+
+// All of ours, as they were, and those of theirs whose names we didn't have.
+pub spec fn has_solutions_of_both(
+  merged: [Solution],
+  ours: [Solution],
+  theirs: [Solution],
+) -> Bool {
+  every solution: Solution {
+    merged.has(solution)
+      == (ours.has(solution)
+        or (theirs.has(solution) and every other in ours { other.name != solution.name }))
+  }
+}
+
+// ## Terms for claims that nothing is lost
+
+// These don't build on `is_merged` or `has_solutions_of_both`, so they can catch a slip in those.
+
 // `merged` is our test, with each of its results that the review didn't decide against.
 spec fn carries_ours(merged: Test, our_test: Test, their_tests: [Test], review: Review) -> Bool {
   merged.number == our_test.number
@@ -510,26 +518,5 @@ pub spec fn keeps_wrong(merged: [Solution], earlier: [Solution]) -> Bool {
     if solution.is_known_wrong() {
       any kept in merged { kept.name == solution.name and kept.is_known_wrong() }
     }
-  }
-}
-
-pub spec fn agree_on_kinds(ours: [Solution], theirs: [Solution]) -> Bool {
-  every solution in theirs {
-    every other in ours {
-      other.name != solution.name or other.is_known_wrong() == solution.is_known_wrong()
-    }
-  }
-}
-
-// All of ours, as they were, and those of theirs whose names we didn't have.
-pub spec fn has_solutions_of_both(
-  merged: [Solution],
-  ours: [Solution],
-  theirs: [Solution],
-) -> Bool {
-  every solution: Solution {
-    merged.has(solution)
-      == (ours.has(solution)
-        or (theirs.has(solution) and every other in ours { other.name != solution.name }))
   }
 }

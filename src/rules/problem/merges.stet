@@ -3,6 +3,7 @@ part of problem
 
 // Takes in the source's tests and solutions, which are filed and scored by this problem's groups.
 pub fn Problem.merge(edit self, source: Problem, review: Review, allow_gains: Bool) {
+  // When it's refused, and that it then changes nothing.
   claim if merging.is_reviewed(old @tests, source.tests, review)
       and merging.agree_on_kinds(old @solutions, source.solutions) {
     succeeds
@@ -13,7 +14,16 @@ pub fn Problem.merge(edit self, source: Problem, review: Review, allow_gains: Bo
     fails :needs_review(_) | :disputed_solution(_)
   }
 
-  // What the merged problem is.
+  claim if fails { identical(self, old self) }
+
+  // The sizes that it changes are held to the same guard as those that are set directly.
+  claim if succeeds and not allow_gains {
+    any unrefiled: Problem {
+      is_unrefiled(unrefiled, self, old @tests) and keeps_guard(unrefiled, self)
+    }
+  }
+
+  // Exactly what the merged problem is.
   claim identical(@groups, old @groups)
   claim if succeeds {
     merging.is_merged(@tests, old @tests, source.tests, review, BothGroups {
@@ -26,7 +36,30 @@ pub fn Problem.merge(edit self, source: Problem, review: Review, allow_gains: Bo
     merging.has_solutions_of_both(@solutions, old @solutions, source.solutions)
   }
 
-  // A test that it adds is withdrawn exactly if it was in the source.
+  // Each claim from here on states a rule independently. They overlap with those above on
+  // purpose, to catch a mistake that the code and its exact description both had.
+
+  // Rule: no test or result is lost, but for a result that the review decided against.
+  claim if succeeds { merging.keeps_ours(@tests, old @tests, source.tests, review) }
+  claim if succeeds {
+    merging.keeps_theirs(@tests, old @tests, source.tests, review)
+  }
+
+  // Rule: a solution that either problem knew to be wrong is still guarded.
+  claim if succeeds {
+    merging.keeps_wrong(@solutions, old @solutions)
+      and merging.keeps_wrong(@solutions, source.solutions)
+  }
+
+  // Rule: none of the source's pins is lost. Problem's own claims cover ours.
+  claim if succeeds {
+    every their_test in source.tests {
+      their_test.pin is none
+        or any test in @tests { test.digest == their_test.digest and test.pin is not none }
+    }
+  }
+
+  // Rule: a test that it adds is withdrawn exactly if it was in the source.
   claim every at in (old @tests).size..@tests.size {
     every their_test in source.tests {
       if their_test.digest == @tests[at].digest {
@@ -35,15 +68,8 @@ pub fn Problem.merge(edit self, source: Problem, review: Review, allow_gains: Bo
     }
   }
 
-  // The sizes that it changes are held to the same guard as those that are set directly.
-  claim if succeeds and not allow_gains {
-    any unrefiled: Problem {
-      is_unrefiled(unrefiled, self, old @tests) and keeps_guard(unrefiled, self)
-    }
-  }
-
-  // Unless its review takes the source's side, no test leaves a group, and no solution could earn
-  // more than it could before.
+  // Rule: unless its review takes the source's side, no test leaves a group, and no solution could
+  // earn more than it could before.
   claim if review.keep_theirs.is_empty() {
     every at, test in old @tests {
       every group in @groups {
@@ -56,26 +82,6 @@ pub fn Problem.merge(edit self, source: Problem, review: Review, allow_gains: Bo
     every solution: Name { @score(solution).most <= (old self).score(solution).most }
   }
 
-  // Nothing is lost.
-  claim if succeeds { merging.keeps_ours(@tests, old @tests, source.tests, review) }
-  claim if succeeds {
-    merging.keeps_theirs(@tests, old @tests, source.tests, review)
-  }
-
-  claim if succeeds {
-    every their_test in source.tests {
-      their_test.pin is none
-        or any test in @tests { test.digest == their_test.digest and test.pin is not none }
-    }
-  }
-
-  claim if succeeds {
-    merging.keeps_wrong(@solutions, old @solutions)
-      and merging.keeps_wrong(@solutions, source.solutions)
-  }
-
-  claim if fails { identical(self, old self) }
-
   solutions = merging.merge_solutions(@solutions, source.solutions)
   groups = BothGroups { ours: @groups, theirs: source.groups }
   tests = merging.merge_tests(@tests, source.tests, review, groups, @next_number)
@@ -84,6 +90,8 @@ pub fn Problem.merge(edit self, source: Problem, review: Review, allow_gains: Bo
   check_sizes_taken(merged, @tests, allow_gains)
   self = merged
 
+  // These three are only steps, which the proof of the last rule needs. Each catch stays, and stays
+  // in its groups, so a solution still fails each group that it did.
   prove if review.keep_theirs.is_empty() {
     every at, test in old @tests {
       every solution: Name {
