@@ -1,5 +1,7 @@
 // Tests, groups, and which of them go together. Membership is worked out from the limits whenever
 // it's needed, and is never stored, so it can't fall behind a change.
+part withdrawing
+
 import json { Json }
 import ./names { Name }
 import ./scoring { Verdict }
@@ -24,7 +26,11 @@ pub data Test {
   digest: Text,  // The input's SHA-256, in hex.
   bytes: Amount,
   sizes: Sizes = Map(),
-  kept_out_of: List<Name> = [],         // The groups that a coach has taken it out of.
+
+  // The groups that it isn't in even if it fits them. Those are the ones that a coach took it out
+  // of, or if it's withdrawn, all of the problem's groups (withdrawing.stet).
+  kept_out_of: List<Name> = [],
+
   results: Map<Name, Verdict> = Map(),  // By the solution's name.
   pin: Pin? = none,
 }
@@ -65,13 +71,6 @@ pub fn Test.belongs_to(self, group: Group) -> Bool {
   claim result == (is_within_limits(self, group) and not @kept_out_of.has(group.name))
 
   @fits(group) and not @kept_out_of.has(group.name)
-}
-
-// Whatever its sizes and the limits are, it's in none of the problem's groups.
-pub fn Test.is_withdrawn(self, groups: [Group]) -> Bool {
-  claim result == every group in groups { @kept_out_of.has(group.name) }
-
-  groups.all(group => @kept_out_of.has(group.name))
 }
 
 pub spec fn is_within_limits(test: Test, group: Group) -> Bool {

@@ -1,7 +1,7 @@
 // Combines two collections of tests. Ours is the one that's merged into, and theirs is the source.
 // Where two tests have the same input, ours stays, and takes in what theirs knows.
 import json { Json }
-import ./filing { Amount, Group, Test, has_distinct_inputs, is_numbered }
+import ./filing { Amount, BothGroups, Test, has_distinct_inputs, is_numbered }
 import ./names { Name }
 import ./refusal { Refusal }
 import ./scoring { Solution, Verdict, has_no_namesakes }
@@ -154,22 +154,15 @@ fn updated(our_test: Test, theirs: [Test], review: Review) -> Test {
   combine(our_test, their_test, review)
 }
 
-pub data BothGroups { ours: [Group], theirs: [Group] }
-
-// The tests that only they have. What those were kept out of were the source's groups, which don't
-// come along, but one that was withdrawn is kept out of all of ours.
+// The tests that only they have. withdrawing.stet says why this needs both problems' groups.
 fn newcomers(ours: [Test], theirs: [Test], groups: BothGroups, next_number: Int) -> List<Test> {
   claim are_newcomers(result, ours, theirs, groups)
 
   unseen = theirs.filter(their_test => not ours.any(other => other.digest == their_test.digest))
-  List.filled_by(unseen.size, at => Test {
-    ..copy unseen[at],
-    number: next_number + at,
-    kept_out_of: if unseen[at].is_withdrawn(groups.theirs) {
-      filing.names_of(groups.ours)
-    } else {
-      []
-    },
+  List.filled_by(unseen.size, at => {
+    var added = Test { ..copy unseen[at], number: next_number + at }
+    added.bring_over(groups)
+    added
   })
 }
 

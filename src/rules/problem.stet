@@ -6,9 +6,9 @@ part proofs/conversions, proofs/deletions, proofs/partial_deletions
 
 import json { Json }
 import ./deletion_guard
-import ./filing { Amount, Group, Pin, Sizes, Test, bytes_measure }
+import ./filing { Amount, BothGroups, Group, Pin, Sizes, Test, bytes_measure }
 import ./margins
-import ./merging { BothGroups, Review }
+import ./merging { Review }
 import ./names { Name }
 import ./quotas
 import ./refiling_guard { hides_no_gain, keeps_guard, keeps_ranges }

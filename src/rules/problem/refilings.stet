@@ -47,15 +47,7 @@ pub fn Problem.set_groups(edit self, take groups: List<Group>, allow_gains: Bool
   check_groups(groups)
 
   var tests = copy @tests
-  for edit test in tests {
-    if test.is_withdrawn(@groups) {
-      test.kept_out_of = filing.names_of(groups)
-    } else {
-      // A later group that reuses a name shouldn't inherit what was kept out of the earlier one.
-      test.kept_out_of.retain(name => groups.any(group => group.name == name))
-    }
-  }
-
+  for edit test in tests { test.regroup(@groups, groups) }
   @refile(Problem { ..self, groups, tests }, allow_gains)
 }
 
@@ -104,7 +96,7 @@ pub fn Problem.set_sizes(edit self, number: Int, sizes: Sizes, allow_gains: Bool
 }
 
 // Puts a test in these groups, and keeps it out of the others whose limits it satisfies. With no
-// groups, it's kept out of all of them.
+// groups, it's withdrawn.
 pub fn Problem.file_by_hand(edit self, number: Int, wanted: Set<Name>, allow_gains: Bool) {
   claim if succeeds { allow_gains or keeps_guard(old self, self) }
   claim if (old self).can_file(number, wanted) {
@@ -150,9 +142,13 @@ pub fn Problem.file_by_hand(edit self, number: Int, wanted: Set<Name>, allow_gai
   }
 
   var tests = copy @tests
-  tests[at].kept_out_of = @groups
-    .filter(group => wanted.is_empty() or (test.fits(group) and not wanted.has(group.name)))
-    .map(group => copy group.name)
+  if wanted.is_empty() {
+    tests[at].withdraw(@groups)
+  } else {
+    unwanted = @groups.filter(group => test.fits(group) and not wanted.has(group.name))
+    tests[at].kept_out_of = filing.names_of(unwanted)
+  }
+
   @refile(Problem { ..self, tests }, allow_gains)
 }
 
