@@ -118,7 +118,7 @@ fn choose(problem: Problem) -> Advice {
 
   claim result.can_go.is_empty() or has_a_catch(problem)
 
-  has_evidence = catches_something(problem)
+  evidence = evidence_in(problem)
   var rosters = problem.groups.map(group => Roster.new(problem, group))
   var advice = Advice { can_go: Set(), must_stay: Map() }
   order = problem.tests.map(test => {
@@ -127,7 +127,7 @@ fn choose(problem: Problem) -> Advice {
 
   for at in List.filled_by(order.size, at => at).sorted_by(at => order[at]) {
     test = problem.tests[at]
-    if reason_to_keep(problem, rosters, has_evidence, test) is none {
+    if reason_to_keep(problem, rosters, evidence, test) is none {
       advice.can_go.add(test.number)
       for edit roster in rosters { roster.release(test.number) }
     }
@@ -136,29 +136,46 @@ fn choose(problem: Problem) -> Advice {
   // The reasons come last, since a test may be left as the only catch after its turn.
   for test in problem.tests {
     if advice.can_go.has(test.number) { continue }
-    advice.must_stay[test.number] = reason_to_keep(problem, rosters, has_evidence, test)
+    advice.must_stay[test.number] = reason_to_keep(problem, rosters, evidence, test)
       else panic("a test that was needed stays needed as others go")
   }
 
   advice
 }
 
-fn catches_something(problem: Problem) -> Bool {
-  claim result == has_a_catch(problem)
+// What there is to judge the tests by. A wrong solution that nothing catches tells no more than
+// having none.
+type Evidence = no_wrong_solutions | nothing_caught | a_catch
 
-  problem.tests.any(test => {
+fn evidence_in(problem: Problem) -> Evidence {
+  claim (result is :a_catch) == has_a_catch(problem)
+
+  if not problem.solutions.any(solution => solution.is_known_wrong()) { return :no_wrong_solutions }
+
+  is_any_caught = problem.tests.any(test => {
     problem.groups.any(group => test.belongs_to(group)) and problem.solutions.any(solution => {
       solution.is_known_wrong() and is_caught(solution.name, test)
     })
   })
+
+  if is_any_caught { :a_catch } else { :nothing_caught }
 }
 
-fn reason_to_keep(problem: Problem, rosters: [Roster], has_evidence: Bool, test: Test) -> Reason? {
+fn reason_to_keep(problem: Problem, rosters: [Roster], evidence: Evidence, test: Test) -> Reason? {
   // It stays on its groups' rosters, so another test that has the same duties can go.
   if test.pin is some(pin) { return :pinned(pin) }
 
-  // With no wrong solution to go by, nearly every test would look useless.
-  if not problem.solutions.any(solution => solution.is_known_wrong()) { return :no_wrong_solutions }
+  // Without a catch to go by, nearly every test would look useless, so they all stay. With one, a
+  // margin comes last, so that it's only named if nothing else keeps the test.
+  match evidence {
+    :no_wrong_solutions => :no_wrong_solutions
+    :nothing_caught => own_reason(problem, rosters, test) else :nothing_caught
+    :a_catch => own_reason(problem, rosters, test) else margin_reason(problem, rosters, test)
+  }
+}
+
+// Too little is known about this test, or a group has no other that does one of its duties.
+fn own_reason(problem: Problem, rosters: [Roster], test: Test) -> Reason? {
   if not rosters.any(roster => roster.duties.has(test.number)) { return :unfiled }
   if problem.solutions.first_where(solution => not test.results.has(solution.name))
       is some(solution) {
@@ -172,10 +189,10 @@ fn reason_to_keep(problem: Problem, rosters: [Roster], has_evidence: Bool, test:
     }
   }
 
-  // A wrong solution that nothing catches tells no more than having none.
-  if not has_evidence { return :nothing_caught }
+  none
+}
 
-  // A margin comes last, so that it's only named if nothing else keeps the test.
+fn margin_reason(problem: Problem, rosters: [Roster], test: Test) -> Reason? {
   for roster in rosters {
     if roster.margin_needing(problem, test) is some(reason) { return reason }
   }
