@@ -11,7 +11,7 @@
    when coaches work at the same time.
 8. A dry run changes nothing, and replies as the change would.
 9. Test numbers are never reused in a problem.
-10. Only the author or an admin makes the changes that README.md gives to the author.
+10. Only the author or an admin makes the changes that API.md gives to the author.
 11. A disputed size that a merge takes from the source is guarded just as one that's set directly.
 12. Unless the author overrules it, no refiling raises either end of the score of a wrong or slow
     solution that's expected to earn 100.

@@ -1,175 +1,117 @@
 # Pruning contest test sets
 
-An HTTP service, on Postgres, for the coaches of a programming olympiad team. It files each problem's
-tests into scoring groups by their sizes, and scores sample solutions from the results that coaches
-enter. It merges collections of tests, suggests tests that can go, and refuses a deletion that could
-give a known wrong solution points. Coaches pin the tests that must stay, and give groups a margin of
-tests to keep in reserve. It doesn't run solutions. NOTES.md has the finer rules.
+This is an HTTP service for the coaches of a programming olympiad team. It keeps the tests of each contest
+problem in Postgres, merges in the tests of another problem, and suggests tests that can go. It refuses a
+deletion that could give points to a solution that's known to be wrong. It doesn't run solutions or store
+expected outputs: coaches run the solutions themselves, and enter the results.
 
-## Running it
+If you run an older build already, see [Before you upgrade](#before-you-upgrade).
 
-`stet release` builds the server in out/. It needs `DATABASE_URL`, which names a database on Postgres 14
-or later, and `ADMIN_TOKEN`, a secret of at least 16 bytes. It makes its own tables, and listens on
-`HOST` and `PORT` (127.0.0.1:8080). To reach it by a domain name, list that in `HOSTS`.
-A build from before pins and margins would ignore them, so it won't start on a database that this one has
-opened. Stop any that's running before you upgrade. One from before withdrawn tests does start, and can put
-them back in a group.
+## The main terms
 
-With the server running, this sets up a problem whose brute force solution should earn 30 points:
+- A **problem** has tests, groups and solutions. The coach who creates it is its **author**.
+- A **test** is one input, with the **sizes** that a coach declares for it, such as `n`. Two tests are
+  **identical** if their inputs are the same, byte for byte.
+- A **group** is worth some of the problem's 100 points, and has **limits** on sizes. The service **files**
+  each test in every group whose limits it satisfies.
+- A **solution** is a sample program that's correct, wrong or slow, with the score that it's expected to earn.
+  A **result** is its verdict on one test. It earns a group's points if it passes all of the group's tests.
+- A test **catches** a solution if that solution has a recorded failure on it. Such a test is a **catch**.
+- A **merge** brings the tests and solutions of another problem, the **source**, into ours, and leaves the
+  source as it is. If two identical tests disagree on a result or a size, that's a **conflict**. The merge then
+  waits for a **review**, in which the author picks a side for each conflict.
+
+## Set up a problem, merge and prune
+
+You need Stet, curl and jq. Run all of these commands in one shell, in this folder. The first ones start the
+server on a practice database, and make an account for the coach Ann. The example expects that database to be
+empty, so before you run it a second time, remove the folder that server.log names for it.
 
 ```sh
-call() { curl -s -X "$1" "127.0.0.1:8080$2" -H "Authorization: Bearer $TOKEN" ${3:+--json "$3"}; echo; }
+unset DATABASE_URL
+export ADMIN_TOKEN="a secret for practice only"
+stet run > server.log 2>&1 &
+server=$!
+until curl -sf 127.0.0.1:8080/healthz || ! kill -0 $server; do sleep 1; done; echo
+
+call() { curl -s -X "$1" "127.0.0.1:8080$2" -H "Authorization: Bearer $TOKEN" ${3:+--json} ${3:+"$3"}; echo; }
 TOKEN=$ADMIN_TOKEN
 call POST /accounts '{"name":"ann","role":"coach"}'
 TOKEN=$(call POST /accounts/2/token | jq -r .token)
+```
 
+Ann sets up the problem Sums, with two groups and three tests. Her brute force solution is too slow for tests
+2 and 3, so it should earn only the 30 points of the small group.
+
+```sh
 call POST /problems '{"title":"Sums"}'
 call PUT /problems/1/groups '{"groups":[
   {"name":"small","points":30,"limits":[{"measure":"n","max":10}]},
   {"name":"full","points":70,"limits":[{"measure":"n","max":1000}]}]}'
-for n in 5 500 900; do
-  call POST /problems/1/tests "{\"name\":\"n$n\",\"input\":\"$n\",\"sizes\":{\"n\":$n}}"
-done
+call POST /problems/1/tests '{"name":"tiny","input":"5","sizes":{"n":5}}'
+call POST /problems/1/tests '{"name":"medium","input":"500","sizes":{"n":500}}'
+call POST /problems/1/tests '{"name":"large","input":"900","sizes":{"n":900}}'
 call POST /problems/1/solutions '{"name":"brute","kind":"slow","expected":30}'
 call PATCH /problems/1/solutions/brute/results '{"results":[{"test":1,"verdict":"accepted"},
   {"test":2,"verdict":"time_limit"},{"test":3,"verdict":"time_limit"}]}'
-
-call GET /problems/1/suggestions    # Test 2 can go.
-call DELETE /problems/1/tests/2
-call DELETE /problems/1/tests/3     # 409: brute could gain 70 points in group full.
 ```
 
-This merges in a collection that disagrees about the input 900, and reviews that:
+Last year's version of the problem has one test that's new to her, and one that's identical to her test 3.
 
 ```sh
 call POST /problems '{"title":"Sums, last year"}'
-call POST /problems/2/tests '{"name":"big","input":"900"}'
-call POST /problems/2/solutions '{"name":"brute","kind":"slow","expected":100}'
-call PATCH /problems/2/solutions/brute/results '{"results":[{"test":1,"verdict":"accepted"}]}'
-
-held=$(call POST /problems/1/merges '{"source":2}')    # 409, with the conflicts
-call POST /problems/1/merges "$(echo "$held" | jq '{source: 2, review: {keep_ours: .conflicts}}')"
+call POST /problems/2/tests '{"name":"old_medium","input":"700","sizes":{"n":700}}'
+call POST /problems/2/tests '{"name":"old_large","input":"900","sizes":{"n":900}}'
+call POST /problems/2/solutions '{"name":"brute","kind":"slow","expected":30}'
+call PATCH /problems/2/solutions/brute/results '{"results":[{"test":1,"verdict":"time_limit"},
+  {"test":2,"verdict":"accepted"}]}'
 ```
 
-This pins the statement's sample, and has the group full keep three tests, two of which catch brute:
+She merges it in. The first try is refused, because the two problems disagree on whether brute passes the
+input 900. Her review keeps her own result, and the new test arrives as test 4.
 
 ```sh
-call PUT /problems/1/tests/1/pin '{"reason":"Sample in the statement"}'
-call DELETE /problems/1/tests/1     # 409: it's pinned.
-
-call PUT /problems/1/groups '{"groups":[
-  {"name":"small","points":30,"limits":[{"measure":"n","max":10}]},
-  {"name":"full","points":70,"limits":[{"measure":"n","max":1000}],"min_tests":3,"min_catches":2}]}'
-# That warns that full has only two tests, and one catch. Test 1 counts in both small and full.
-call POST /problems/1/tests '{"name":"n700","input":"700","sizes":{"n":700}}'
-call PATCH /problems/1/solutions/brute/results '{"results":[{"test":4,"verdict":"time_limit"}]}'
-
-call GET /problems/1/suggestions    # Test 4 stays, for the margin.
-call DELETE /problems/1/tests/4     # 409: full would be left under both of its margins.
+refusal=$(call POST /problems/1/merges '{"source":2}')
+echo "$refusal" | jq .reasons
+call POST /problems/1/merges "$(echo "$refusal" | jq '{source: 2, review: {keep_ours: .conflicts}}')"
 ```
 
-## Routes
+Then she prunes. The service suggests that tests 2 and 4 can go, and says why each of the others has to stay.
+Once those two are deleted, it refuses to delete test 3, because that's the last one to catch brute. The final
+line stops the server.
 
-Every route but `GET /healthz` needs a bearer token. All coaches see all problems. The coach who creates
-a problem is its author, and an admin may do whatever an author may. `P` stands for `/problems/:id`.
+```sh
+call GET /problems/1/suggestions
+call POST /problems/1/deletions '{"tests":[2,4]}'
+call DELETE /problems/1/tests/3
+kill $server
+```
 
-| Route | Who | Body, or what it shows |
-|-|-|-|
-| `GET /accounts` | admin | A page of `items`, as for problems. Each has an account's `id`, `name` and `role`, in order of id |
-| `POST /accounts` | admin | `name`, and a `role` of `coach` or `admin` |
-| `POST /accounts/:id/token` | admin | A new token, which ends the last one. Account 1 only has `ADMIN_TOKEN` |
-| `POST /problems` | coach | `title`. It starts with one group, worth 100 points |
-| `GET /problems` | coach | A page of `items`. Pass its `next` as `?after=` |
-| `GET P` | coach | Groups and their tests, solutions and their scores, and warnings |
-| `DELETE P` | author | |
-| `PUT P/groups` | author | All of the `groups`: `name`, `points`, `min_tests`, `min_catches`, and `limits` of `measure`, `min`, `max` |
-| `POST P/tests` | coach | `name`, `input`, `sizes`. An input that the problem has already is refused |
-| `GET P/tests` | coach | Each test's sizes, groups and results, the groups that it's `kept_out_of`, and its `pin` if it has one |
-| `GET P/tests/:number/input` | coach | The input itself |
-| `PUT P/tests/:number/sizes` | coach | `sizes` |
-| `PUT P/tests/:number/groups` | coach | The `groups` to have it in, of those whose limits it satisfies. With none, it's withdrawn |
-| `PUT P/tests/:number/pin` | coach | A `reason` of 1 to 200 characters, with no control character. It replaces any earlier one |
-| `DELETE P/tests/:number/pin` | author | Succeeds even if the test has no pin |
-| `POST P/tests/:number/unix_lines` | author | No body. Converts the input's line ends from CRLF to LF |
-| `DELETE P/tests/:number` | author | |
-| `POST P/deletions` | author | `tests`, a list of numbers. All of them go, or none |
-| `POST P/solutions` | coach | `name`, `expected`, and a `kind` of `correct`, `wrong` or `slow` |
-| `PUT P/solutions/:name` | author | `kind`, `expected` |
-| `DELETE P/solutions/:name` | author | |
-| `PATCH P/solutions/:name/results` | coach | `results`, each with a `test` and a `verdict` |
-| `GET P/suggestions` | coach | The tests that `can_go` together, and why each of the others `must_stay` |
-| `POST P/merges` | author | `source`, which is left as it is, and a `review` with `keep_ours` and `keep_theirs` |
-| `GET P/merges` | coach | A page of past merges, and their reviews |
+[API.md](API.md) has every route, with its refusals and quotas. [NOTES.md](NOTES.md) has the rules that must
+always hold, and the finer ones.
 
-- **To shut someone out,** make a new token for their account. An admin may have made other accounts, or
-  taken the token of one. So do the same for every other account in `GET /accounts`, and list them again in
-  case one was added meanwhile.
-- **Sizes** are whole numbers that a coach declares, such as `n`. A limit may also be on `bytes`, the
-  input's length. Both ends of a limit are inside it.
-- **Verdicts** are `accepted`, `wrong_answer`, `time_limit`, `memory_limit` and `runtime_error`.
-- **A solution earns a group's points** if it passes all of the group's tests. A score has a `least` and
-  a `most`, which differ while results are missing. A correct solution is expected to earn 100.
-- **A change to a problem's contents replies with a report** of what was `added`, `deleted`, `refiled`
-  and `rescored`. Its `warnings` list empty groups, tests in no group, solutions that are off their
-  expected score, and `shortfalls`. Its `run_again` is empty, except after converting. Add `?dry_run=true`
-  to see the report and save nothing.
-- **A write is refused** if it has an unknown name in its query, or a body that it doesn't take. Making
-  an account, a token or a problem has no dry run, and takes no query.
-- **A refusal** has an `error` in words, and a `code` if one of the problem's rules refused it. If that's
-  over scores, pins, margins, conflicts or a twin's filing, it also has `reasons`, and the same facts as data.
-- **A withdrawn test** is one that's kept out of all of its problem's groups. Filing a test in no group does
-  that, even for the groups that it doesn't fit. It stays withdrawn through any change of groups, sizes or line
-  ends, until it's filed by hand in some group. If a merge adds it, it arrives withdrawn, but if we have its
-  input already, our filing stays. Earlier builds only kept a test out of the groups that it fitted, and saved
-  tests are left as they are. So one that you took out earlier may need filing in no group again.
-- **A pinned test** can't be deleted, though it can be refiled. A merge brings the source's pins along, to
-  new and identical tests alike. Where both are pinned, our reason stays.
-- **Margins** are from 0 to 500, and are 0 if they're left out when the groups are set. A merge keeps ours.
-  `min_tests` is how many tests a group should hold, and `min_catches` is how many of them should have a
-  recorded failure of each wrong or slow solution. A group's count includes the tests that it shares with
-  smaller groups, so small tests alone can meet a larger group's margin.
-- **A shortfall** is a count that's under its margin. It has the `group`, the `solution` unless it's the
-  count of tests, the margin as `wanted`, and the count as `has`. Only a deletion is refused over one, if it
-  lowers that count. Warnings leave out a solution that the group doesn't catch at all.
-- **A deletion's refusals** come in this order: `no_such_test`, `pinned` with its `tests`,
-  `wrong_solution_gains`, and `below_margin` with its `shortfalls`. `allow_gains` overrules none of them.
-- **A change of groups, sizes or filing** is refused if it would raise a wrong or slow solution above its
-  expected score, or if a test that leaves a group has a missing result that could hide such a rise.
-  One that's expected to earn 100 is judged as if that were 0, so it may not rise until the author revises
-  it. The author can overrule the guard with `?allow_gains=true`. Renaming groups or moving points is
-  judged only by the two ends of each range, so while results are missing, a gain can hide inside one.
-- **Sizes that a review takes from the source** get the same guard. It compares the merge as reviewed with
-  the same merge keeping our side in every conflict about a size, so a refusal shows those two scores.
-- **Converting** removes each run of carriage returns that comes just before a line feed, and nothing else.
-  The test keeps its number, name, sizes, results and pin, and is refiled by its new length, under the same
-  guard. With nothing to convert, nothing changes. Adding tests and merging never convert.
-- **Run failing solutions again after converting,** since one may have failed only over a carriage return.
-  If the input changed, `run_again` names each solution, of any kind, with a recorded failure on the test,
-  unless its twin has its own result for that solution. They're in the order of their names' bytes. Those
-  failures count as catches until they're recorded over, so do that before you delete any tests.
-- **If a twin has the converted input already,** the twin stays, and gains the results and sizes of the
-  copy, which is `deleted`. That's refused as `needs_review` if the two disagree, so correct one first. In
-  its `conflicts`, `test` and `ours` are the twin's, and `source_test` and `theirs` are the copy's. Next, it's
-  refused as `filed_differently` if either is in a group that the other is kept out of, with those `groups` in
-  the problem's order. Otherwise the twin is kept out of every group that either was. Then come a deletion's
-  refusals: the copy is `pinned`, it may be the last catch in a group that the twin isn't in, or a count would
-  fall `below_margin`. Last come the guard on refiling the twin, which is the only one that `allow_gains`
-  overrules, and the quota of sizes.
-- **Suggestions** leave each group a test that catches each solution that it catches now, and its
-  smallest and largest test by each size. They keep the pins and margins too, and a pinned test counts
-  toward all that its groups need. They only know the solutions that you've entered, so nothing is
-  suggested until a wrong or slow one has a recorded failure on a test that's in a group.
-- **Quotas.** A problem has up to 500 tests, 50 solutions, 20 groups and 256 MiB of input. A test has up
-  to 16 MiB and 8 sizes, and a group up to 8 limits. A name has up to 64 letters, digits or any of `._-`.
-  A new test's JSON has up to 33 MiB, so send a large input as UTF-8, and not as `\u` escapes.
+## What else it does
 
-## What's proved, and what isn't
+- A **dry run** shows what a change would do, and saves nothing. Add `?dry_run=true` to ask for one.
+- A result that hasn't been recorded could go either way, so a score is shown as a **range**. A solution's
+  **true score** is what it would earn if all of its missing results were known.
+- A coach can **pin** a test that has to stay, such as the statement's sample, and then it can't be deleted.
+- The author can give a group **margins**, which are the numbers of tests and of catches that it should keep.
+- A coach can **file a test by hand** in just some of the groups that it fits, and it's then **kept out** of
+  the others. A test that's filed in no group is **withdrawn**. It stays in the problem, but isn't scored.
+- The author can **convert** a test's Windows line ends (CRLF) to Unix ones (LF). If another test has the
+  converted input already, that one is the **twin** and stays. The converted test is the **copy**, and goes.
+- A **refiling** is a change that may take a test out of a group: setting the groups or a test's sizes, filing a
+  test by hand, converting one that has no twin, or taking the source's side in a conflict about a size. The
+  **guard on refiling** refuses one that could lift a wrong or slow solution above its expected score. The
+  author can **overrule** that guard.
 
-These are proved of the functions in src/rules/, for every problem. A solution's "true score" is what it
-would earn if all of its missing results were known. Deleting a whole problem is outside these rules, and
-takes its pinned tests too.
-- **Filing.** A test is listed and scored in just the groups whose limits it satisfies, less those that a
-  coach took it out of.
+## What's proved, and what's only tested
+
+Stet's compiler proves the following of the code in src/rules/, for every problem. Deleting a whole problem is
+outside these rules, so it goes whatever its tests catch, and takes its pinned tests too.
+- **Filing.** A test is listed and scored in just the groups whose limits it satisfies, less those that it's
+  kept out of.
 - **Points.** A problem's groups total 100 points after every change. The database checks that too.
 - **Numbers.** No two of a problem's tests have the same number or SHA-256, and no change gives a test a
   number that was given out before.
@@ -181,9 +123,8 @@ takes its pinned tests too.
   but converting removes any. If tests can be deleted together, so can any few of them, and then the rest.
 - **Pins.** No change but unpinning a test removes its pin, and none removes a pinned test. Pinning and
   unpinning change nothing else.
-- **Refiling.** A refiling is setting the groups or a test's sizes, filing a test by hand, converting a test
-  that has no twin, or taking a disputed size in a merge. No other change takes a test out of a group
-  without deleting it. A test that's filed by hand is in just the groups asked for.
+- **Refiling.** Only a refiling takes a test out of a group without deleting it. A test that's filed by hand
+  is in just the groups asked for.
 - **Withdrawing.** Filing a test in no group withdraws it, and no change but filing by hand puts it in a group
   again. A test that a merge adds is withdrawn exactly if it was in the source.
 - **The guard on refiling.** Unless the author overrules it, no refiling raises either end of a wrong or slow
@@ -210,7 +151,7 @@ takes its pinned tests too.
 - **The rest stays as it was.** Each change alters only what it's about, and a refused one alters nothing.
   So correcting a test's sizes doesn't put it back in a group that a coach took it out of.
 
-These are proved of every route, including any that's added later:
+The following is proved of every route, including any that's added later:
 - A dry run saves no change to a problem.
 - No problem is saved with a reused test number, or over its quotas of tests, solutions, sizes and bytes.
 - Only a problem's author or an admin removes it, merges into it, changes its groups or margins, deletes,
@@ -223,31 +164,46 @@ These are proved of every route, including any that's added later:
 The proofs stop at src/store.stet, since they can't see what a SQL statement does. They also trust sign-in
 to say who is calling, and the library to read the request.
 
-These are checked at run time:
-- Each time that a problem is loaded: its points total 100, its names, numbers and SHA-256s are distinct,
-  and its numbers are below the next one. The proofs start from those facts.
-- On every call for suggestions: no pin, margin or guard would refuse their deletion, and it would empty no
-  group, change no score, and leave each group its smallest and largest value of every size, including
-  `bytes`. Given that check, it's proved that any few of them can be deleted too.
+Two things are checked as the server runs:
+- Each time that a problem is loaded, the server checks that its points total 100, that its names, numbers and
+  SHA-256s are distinct, and that its numbers are below the next one. The proofs start from those facts.
+- On every call for suggestions, it checks that no pin, margin or guard would refuse their deletion, and that
+  deleting them would empty no group, change no score, and leave each group its smallest and largest value of
+  every size, including `bytes`. Given that check, it's proved that any few of them can be deleted too.
 
 The rest is only tested:
-- That a score's range is no wider than it has to be, that a refiling is only refused over a gain as
-  NOTES.md says, and that suggestions miss no further test that could go. Also which refusal a deletion
-  gets, and the pins and shortfalls that are listed. All are compared with a brute-force model.
-- That a copy and its twin are only kept apart for the reasons above, and in that order.
-- That `run_again` names just the solutions whose failures a conversion carries over to another input.
-- That a test's input is saved at all when it's added, merged or converted, and that it downloads with the
-  length and SHA-256 that it's listed with, also after a race or a crash.
-- For each route that changes a problem: its dry run replies as the change does, a refusal saves nothing,
+- A score's range is no wider than it has to be, a refiling is only refused over a gain as NOTES.md says, and
+  suggestions miss no further test that could go. A deletion gets the right refusal, which lists the right pins
+  or margins. All of that is compared with a brute-force model.
+- A copy and its twin are only kept apart for the reasons in API.md, and in that order.
+- A conversion's report names just the solutions whose failures it carries over to another input.
+- A test's input is saved when it's added, merged or converted, and it downloads with the length and SHA-256
+  that it's listed with, even after a race or a crash.
+- For each route that changes a problem, its dry run replies as the change does, a refusal saves nothing,
   no other problem is touched, strangers are refused, and those who may use it can. A test fails if such
   a route is missing from their list.
-- That a misspelled dry run is refused, as is one for a write that has none.
-- That a route gives the proved functions the right values, such as the input to convert, and whether the
-  author asked for `allow_gains`. Also reports, explanations, accounts, and hashing an input.
-- Changes made at once. A deletion is raced against results, limits, margins, filing, sizes, a pin, a new
-  solution and another deletion, and a merge against changes to its target and its source. A conversion is
-  raced against adding its twin, a merge from its problem and another conversion, and withdrawing a test against
-  renaming a group. Each pair has to end as it would in turn.
-- Saving and loading, including the next test number, problems from before pins and margins, lost replies
-  and crashes. test/largest.py sends the built server the largest problem that the quotas allow, and bodies
-  that hold millions of entries.
+- A misspelled dry run is refused, as is one for a write that has none.
+- Each route gives the proved functions the right values, such as the input to convert, and whether the author
+  overruled the guard. Reports, explanations, accounts and the hashing of an input are only tested too.
+- Two changes that are made at once end as they would in turn. A deletion is raced against results, limits,
+  margins, filing, sizes, a pin, a new solution and another deletion, and a merge against changes to both of
+  its problems. A conversion is raced against adding its twin, a merge from its problem and another
+  conversion, and withdrawing a test is raced against renaming a group.
+- A problem loads as it was saved, with its next test number, even if it's from before pins and margins, or
+  there was a lost reply or a crash.
+- The built server handles the largest problem that the quotas allow, and bodies that hold millions of
+  entries (test/largest.py).
+
+## Running it for a team
+
+`stet release` builds the server in out/. It needs `DATABASE_URL`, which names a database on Postgres 14
+or later, and `ADMIN_TOKEN`, a secret of at least 16 bytes. It makes its own tables, and listens on
+`HOST` and `PORT` (127.0.0.1:8080). To reach it by a domain name, list that in `HOSTS`.
+
+## Before you upgrade
+
+- Stop any older build that's running. One from before pins and margins would ignore them, so it won't start
+  on a database that this one has opened.
+- A build from before withdrawn tests does start on it, and can put those tests back in a group.
+- Those builds only kept a test out of the groups that it fitted, and saved tests are left as they are. So a
+  test that you took out of every group back then may need filing in no group again.
