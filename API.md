@@ -83,6 +83,8 @@ added meanwhile.
 - **A shortfall** is a count that's under its margin. It has the `group`, the `solution` unless it's the
   count of tests, the margin as `wanted`, and the count as `has`. Only a deletion is refused over one, if it
   lowers that count. Warnings leave out a solution that the group doesn't catch at all.
+- **A deletion is refused** if a wrong or slow solution would gain points, or if a missing result could be
+  hiding such a gain.
 - **A deletion's refusals** come in this order: `no_such_test`, `pinned` with its `tests`,
   `wrong_solution_gains`, and `below_margin` with its `shortfalls`. `allow_gains` overrules none of them.
 
@@ -95,6 +97,9 @@ catches a wrong or slow one.
 
 ## Merges
 
+- **A merge is refused** as `disputed_solution` if a solution is correct in one problem, and wrong or slow in
+  the other. It's refused as `needs_review` until each of its `conflicts` is in either `keep_ours` or
+  `keep_theirs`.
 - **Our groups and margins stay.** A test that a merge adds joins every group that it fits, unless the source
   had withdrawn it, and then it arrives withdrawn. If we have its input already, our filing stays.
 - **The source's pins come along,** to new and identical tests alike. Where both are pinned, our reason stays.
@@ -106,8 +111,8 @@ catches a wrong or slow one.
 ## Converting
 
 - **Converting** removes each run of carriage returns that comes just before a line feed, and nothing else.
-  The test keeps its number, name, sizes, results and pin, and is refiled by its new length, under the same
-  guard. With nothing to convert, nothing changes. Adding tests and merging never convert.
+  The test keeps its number, name, sizes, results and pin, and is refiled by its new length, under the guard
+  on refiling. With nothing to convert, nothing changes. Adding tests and merging never convert.
 - **Run failing solutions again after converting,** since one may have failed only over a carriage return.
   If the input changed, `run_again` names each solution, of any kind, with a recorded failure on the test,
   unless its twin has its own result for that solution. They're in the order of their names' bytes. Those
