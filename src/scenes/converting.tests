@@ -106,7 +106,7 @@ test "only the author or an admin converts a test, and it has to exist" {
   })
 }
 
-test "a merge takes inputs byte for byte, so it finds an identical test once the source is converted" {
+test "a merge takes inputs byte for byte, so two are only identical once one is converted" {
   with_server(() => {
     (sums, source) = (add_sums(admin()), add_problem(admin(), "Source"))
     for n in [5, 700] { _ = add_test(admin(), source, "{n}\r\n", n: n) }

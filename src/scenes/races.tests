@@ -22,7 +22,7 @@ fn write_to_source(method: Str, path: Str, body: Str = "") -> Write {
 fn unsafe_pairs() -> List<(Write, Write)> {
   (deletion, merger) = (write("DELETE", "/tests/3"), write("POST", "/merges", reviewed_merge))
   passes = `{"results":[{"test":2,"verdict":"accepted"}]}`
-  fails_too = passes.replace("accepted", "wrong_answer")
+  fails_too = `{"results":[{"test":2,"verdict":"wrong_answer"}]}`
   [
     (deletion, write("PATCH", "/solutions/brute/results", passes)),
     (write("DELETE", "/tests/2"), write("PUT", "/groups", groups_json([small, full.up_to(600)]))),

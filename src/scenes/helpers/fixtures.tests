@@ -38,8 +38,8 @@ pub const six_tests: List<Row> = [
   ("900\n", 900, "time_limit"),
 ]
 
-// Its tests are named t1, t2 and so on, and its slow solution brute should earn 30. Like
-// the two functions after it, this returns the problem's path.
+// Its tests are named t1, t2 and so on, and its slow solution brute should earn 30. Like the two
+// functions after it, this returns the problem's path.
 pub fn add_sums(
   author: TestClient,
   title: Str = "Sums",
